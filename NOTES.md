@@ -1,0 +1,26 @@
+# Notes
+
+## Open questions
+- **Who accepts an order?** The brief sets "accepted" against "refused", so the server accepts an order the moment that it's placed. Nobody approves it by hand. If an extra can't be done, the contractor cancels it and says why.
+- **Who says that an extra is wired?** The brief doesn't say. Anyone who works on the site may: an electrician, the foreman or the contractor.
+- **Can a room go back a stage?** The foreman can move it back one stage at a time, since a slip of the thumb would otherwise raise a buyer's prices for good. Orders that were accepted meanwhile keep their price.
+- **What comes after painted?** A painted room takes orders, at the painted price, until the foreman hands the house over.
+- **Money** is in US dollars, with no tax added. The app says what a house owes, and takes no payments.
+
+## Rules that must always hold
+Who may do what:
+- A buyer sees only their own house, and the price list. They add and remove extras there.
+- An electrician sees every house, and ticks off the extras that are wired.
+- The foreman does what an electrician does. Only the foreman moves a room to another stage, says when it's due to move, or hands a house over.
+- The contractor does what an electrician does. Only the contractor changes the price list, sets up houses and rooms, invites people, gives out roles, or says who is buying a house.
+- Nobody can order for a house but its buyers. Nobody can remove an order but those buyers and the contractor.
+
+Orders and rooms:
+- An order is accepted at the listed price for the stage that its room is at.
+- An order keeps that price, whatever happens to the room or the price list afterward.
+- An order from a screen that shows another stage or another price is refused, so nobody pays a price that they weren't shown.
+- A room can't advance while an accepted extra in it is unwired.
+- An extra that's wired can't be removed. Once its room has moved on, it can't be marked as unwired either.
+- A room starts with open walls, and moves one stage at a time.
+- A house is handed over only when every room is painted and every extra is wired. After that its rooms and orders don't change, unless the foreman reopens it.
+- Every order, removal, tick and move is written in the house's history, which nobody can edit.
