@@ -1,0 +1,27 @@
+// The rules about saved data. They run after every change, and one that breaks a rule saves
+// nothing. Each `proved require` has `stet prove` show that no mutation can break that rule.
+part of state
+
+pub State is saved_state.Stored {
+  keeps_members = true
+  keeps_jobs = true
+  staff_role = Role.contractor.rank  // Only a contractor can call an export that takes `Staff`.
+
+  fn rules(before: State, after: State, edit tx: saved_state.Tx) {
+    // A new table won't compile until it's listed here.
+    State { names, extras } = after
+    role = roles.with_rank(tx.role)
+
+    only_own_name = names.all_changes(before.names, (user_id, _, _) => user_id == tx.user_id)
+    tx.guard_rule(
+      "only the contractor can set someone else's name",
+      only_own_name or role is :contractor,
+    )
+
+    kept_price_list = tx.keeps_rule(
+      "only the contractor changes the price list",
+      extras.all_changes(before.extras, (_, _, _) => role is :contractor),
+    )
+    proved require kept_price_list
+  }
+}

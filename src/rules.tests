@@ -1,0 +1,37 @@
+// These tests break each rule on purpose. The mutations never do, so nothing else would notice if a
+// rule were weakened or removed.
+
+fn outlet() -> Extra {
+  prices = Prices { open_walls: 85, closed_walls: 160, painted: 240 }
+  Extra { name: "Outlet", description: "", category: :power, prices }
+}
+
+fn sample_state() -> State {
+  var sample = State {}
+  sample.extras.insert("outlet", outlet())
+  sample
+}
+
+// Returns the rule that this edit breaks, if any. It's made by "ann", who has the given role.
+fn broken_rule(role: Role, before: State, make_edit: fn(edit State)) -> Text? {
+  var after = copy before, tx = saved_state.fake_tx("ann", Moment.epoch(), role.rank)
+  make_edit(edit after)
+  saved_state.run_rules(before, after, edit tx)
+  tx.broken_rule.map(rule => "{rule.text()}")
+}
+
+// Returns the roles that may make this edit.
+fn who_may(before: State, make_edit: fn(edit State)) -> List<Role> {
+  Role.all.filter(role => broken_rule(role, before, make_edit) is none)
+}
+
+test "only the contractor can set someone else's name" {
+  expect who_may(sample_state(), db => db.names.put("ann", "Ann")) == Role.all
+  expect who_may(sample_state(), db => db.names.put("bo", "Bo")) == [:contractor]
+}
+
+test "only the contractor changes the price list" {
+  expect who_may(sample_state(), db => db.extras.put("another", outlet())) == [:contractor]
+  retired = Extra { ..outlet(), is_offered: false }
+  expect who_may(sample_state(), db => db.extras.put("outlet", retired)) == [:contractor]
+}
