@@ -12,7 +12,7 @@ test "a buyer reads the price list, but can't add to it" with scenarios, test_ta
   play(() => {
     signed_in("admin").send(Server.extras.add(outlet()))
     ann = joined("ann")
-    expect ann.open_tab("/").texts(css("li")) == ["Outlet: $85.00"]
+    expect ann.open_tab("/prices").texts(css("li")) == ["Outlet: $85"]
     expect ann.send(Server.extras.add(outlet())) fails e
       and e.message == "Only the contractor can change the price list."
   })

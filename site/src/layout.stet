@@ -1,20 +1,69 @@
-// What the screens share.
+// The frames that go around the screens.
+import avatar { Avatar }
+import icons { Icon }
+import router
+import widgets/dialog
+import widgets/menus
+import widgets/toasts
+import ../../src/account { Profile }
 import ./sign_in { SignInAgain }
 
-// Goes around every screen.
+// Goes around every screen, whether or not anyone is signed in.
 pub view Layout(children: view()) {
   <title>"Before the Walls Close"</title>
   if Server.session_ended { <SignInAgain/> }
 
-  // Put any header in here too. An invisible screen keeps its typing and its scroll position.
-  <div class.signed-out={Server.session_ended}>
-    <main class="flow narrow">children()</main>
-  </div>
+  // An invisible screen keeps its typing and its scroll position.
+  <div class.signed-out={Server.session_ended}>children()</div>
+  <dialog.ConfirmDialog/>
+  <toasts.ToastList/>
 
   // The last title wins, and the screen's may be private.
   if Server.session_ended { <title>"Sign in again"</title> }
 }
 
-// An input and its label. If what's typed is refused, Stet puts the reason after the label, inside
-// the div.
-pub view Field(label: Str, ...input) {<div><label>{label} <input .../></label></div>}
+// Goes around the few screens that a visitor can open.
+pub view Porch(children: view()) in Layout { <main class="flow narrow">children()</main> }
+
+// Goes around the screens that need an account.
+pub view Shell(children: view()) in Layout {
+  live me = await Server.account.profile()
+
+  // Prices and stages change while people are looking at them.
+  task live { await Server.follow_changes() }
+
+  <div class="shell">
+    <header>
+      <a class="brand" href="/"><Icon name={icons.plug_zap}/>"Before the Walls Close"</a>
+      <nav aria-label="Main">
+        <NavLink to="/prices" icon={icons.tags}>"Price list"</NavLink>
+        if @me.role is :contractor {
+          <NavLink to="/people" icon={icons.users}>"People"</NavLink>
+        }
+      </nav>
+      <AccountMenu me={@me}/>
+    </header>
+    <main class="flow">children()</main>
+  </div>
+}
+
+view NavLink(to: Href, icon: icons.Drawing, children: view()) {
+  live is_open = "{to}" == "/{router.segments().join("/")}"
+
+  <a href={to} aria-current={if @is_open { "page" }}>
+    <Icon name={icon}/>children()
+  </a>
+}
+
+view AccountMenu(me: Profile) {
+  <div class="row">
+    <menus.Menu class="ghost account-button" aria-label="Account">
+      view label() {
+        <Avatar name={me.name}/>
+        <span class="wide-only">{me.name}</span>
+      }
+      <menus.MenuLink href="/account">"Your account"</menus.MenuLink>
+      <menus.MenuItem on.click={Server.sign_out("/")}>"Sign out"</menus.MenuItem>
+    </menus.Menu>
+  </div>
+}

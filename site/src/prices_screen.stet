@@ -1,16 +1,17 @@
 // The price list.
-import locale
 import ../../src/extras
-import ./layout { Layout }
+import ./layout { Shell }
+import ./parts { dollars }
 
-view PricesScreen() at "/" in Layout {
+view PricesScreen() at "/prices" in Shell {
   live listings = await Server.extras.list()
 
   <h1>"Price list"</h1>
   <ul class="list">
     for listing in @listings {
-      <li>"{listing.details.name}: {locale.money(listing.details.prices.open_walls, "USD")}"</li>
+      <li>"{listing.details.name}: {dollars(listing.details.prices.open_walls)}"</li>
     }
   </ul>
-  <button on.click={Server.sign_out("/")}>"Sign out"</button>
 }
+
+view HomeScreen() at "/" in Shell { <h1>"Welcome"</h1> }
