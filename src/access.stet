@@ -1,7 +1,7 @@
 // Who may see and do what. Queries and mutations get their rows from these functions, and don't
 // test the user themselves.
 import calls
-import server/backend { Tx }
+import server/backend { Tx, User }
 import ./roles
 import ./roles { Role }
 
@@ -19,6 +19,8 @@ table may(role: Role, action: Action) -> Bool {
 pub fn allowed_actions(role: Role) -> List<Action> {
   Action.all.filter(action => may(role, action))
 }
+
+pub fn allows(user: User, action: Action) -> Bool { may(roles.with_rank(user.role), action) }
 
 pub fn permit(tx: Tx, action: Action) {
   if not may(roles.with_rank(tx.role), action) { fail calls.forbidden(action.refusal) }

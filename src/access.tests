@@ -48,7 +48,7 @@ fn set_up_users(name: Str) -> Customer {
   Customer {
     people: [buyer],
     staff: [copy contractor, copy foreman],  // They may see every house.
-    staff_only: ["/_calls/people/*", "/_calls/extras/add"],
+    staff_only: ["/_calls/people/*", "/_calls/extras/* except /_calls/extras/list"],
     refused: [(signed_out, "/_calls/account/profile"), (foreman, not_for_crew)],
     leavers: [(leaver, contractor.new_call(Server.people.set_disabled(leaver_id, true)))],
   }

@@ -2,6 +2,7 @@
 import icons { Icon }
 import locale
 import ../../share/pricing { Usd }
+import ../../src/state { Category }
 
 // Whole dollars are shown without their cents.
 pub fn dollars(amount: Usd) -> Text {
@@ -18,5 +19,30 @@ pub view Empty(icon: icons.Drawing, title: Str, children: view()) {
     <Icon name={icon}/>
     <h2>{title}</h2>
     children()
+  </div>
+}
+
+pub view DialogButtons(submit: Str, on.cancel) {
+  <footer>
+    <button type="button" on.click={on.cancel()}>"Cancel"</button>
+    <button class="primary">{submit}</button>
+  </footer>
+}
+
+pub table icon_of(category: Category) -> icons.Drawing {
+  :power    => icons.plug
+  :lighting => icons.lightbulb
+  :network  => icons.ethernet_port
+  :comfort  => icons.fan
+}
+
+// An extra's icon and name, with a note below. The children go beside the name.
+pub view ExtraTitle(category: Category, name: Str, note: Str, children: view()) {
+  <div class="extra">
+    <span class="symbol"><Icon name={icon_of(category)}/></span>
+    <div>
+      <span class="name"><span>{name}</span>children()</span>
+      if not note.is_blank() { <small class="muted">{note}</small> }
+    </div>
   </div>
 }
