@@ -4,15 +4,19 @@ import calls
 import server/backend { Tx, User }
 import ./roles
 import ./roles { Role }
+import ./state { House, Room, State }
 
 pub table Action | refusal: Str {
   set_prices     | "Only the contractor can change the price list."
+  set_up_houses  | "Only the contractor can set up houses and rooms."
+  see_site       | "That's only for people who work on the site."
 }
 
 // The first row that matches wins.
 table may(role: Role, action: Action) -> Bool {
-  :contractor | :set_prices => true
-  _           | _           => false
+  :contractor                             | :set_prices or :set_up_houses => true
+  :contractor or :foreman or :electrician | :see_site                     => true
+  _                                       | _                             => false
 }
 
 // The page offers only what's in this list.
@@ -24,4 +28,29 @@ pub fn allows(user: User, action: Action) -> Bool { may(roles.with_rank(user.rol
 
 pub fn permit(tx: Tx, action: Action) {
   if not may(roles.with_rank(tx.role), action) { fail calls.forbidden(action.refusal) }
+}
+
+// ## Houses
+
+// Leave to look inside one house. Only this module can make one, so an export can't skip the test.
+pub check Visit { pub readonly house_id: Text, pub readonly house: House }
+
+pub fn visit(db: State, user: User, house_id: Str) -> Visit {
+  // A stranger is told the same whether or not the house exists.
+  admit(db, roles.with_rank(user.role), house_id)
+    else fail calls.not_found("We can't find that house.")
+}
+
+pub fn visit_all(db: State, user: User) -> List<Visit> {
+  db.houses.all().keys().filter_map(id => admit(db, roles.with_rank(user.role), id))
+}
+
+fn admit(db: State, role: Role, house_id: Str) -> Visit? {
+  if not may(role, :see_site) { return none }
+  Visit { house_id, house: try db.houses.get(house_id) }
+}
+
+// The house's rooms with their ids, in the order that they were added.
+pub fn Visit.rooms(self, db: State) -> List<(Text, Room)> {
+  db.rooms.all().under(@house_id).map(row => (row.key().1, row.value()))
 }

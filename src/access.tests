@@ -36,7 +36,7 @@ test "only the contractor can tell what someone's email address is" with scenari
 // These list what a role may use after `except`, so that a route that's added later is refused too.
 const not_for_crew = """
   /_calls/* except /_calls/account/* /_calls/reset/* /_calls/session /_calls/sign_out
-  /_calls/extras/list
+  /_calls/extras/list /_calls/houses/*
   """
 
 // This is called for each of two buyers, on one server.
@@ -48,7 +48,11 @@ fn set_up_users(name: Str) -> Customer {
   Customer {
     people: [buyer],
     staff: [copy contractor, copy foreman],  // They may see every house.
-    staff_only: ["/_calls/people/*", "/_calls/extras/* except /_calls/extras/list"],
+    staff_only: [
+      "/_calls/people/*",
+      "/_calls/setup/*",
+      "/_calls/extras/* except /_calls/extras/list",
+    ],
     refused: [(signed_out, "/_calls/account/profile"), (foreman, not_for_crew)],
     leavers: [(leaver, contractor.new_call(Server.people.set_disabled(leaver_id, true)))],
   }

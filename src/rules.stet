@@ -9,7 +9,7 @@ pub State is saved_state.Stored {
 
   fn rules(before: State, after: State, edit tx: saved_state.Tx) {
     // A new table won't compile until it's listed here.
-    State { names, extras } = after
+    State { names, extras, houses, rooms } = after
     role = roles.with_rank(tx.role)
 
     only_own_name = names.all_changes(before.names, (user_id, _, _) => user_id == tx.user_id)
@@ -23,5 +23,13 @@ pub State is saved_state.Stored {
       extras.all_changes(before.extras, (_, _, _) => role is :contractor),
     )
     proved require kept_price_list
+
+    kept_setup = tx.keeps_rule(
+      "only the contractor sets up houses and rooms",
+      role is :contractor
+        or (houses.all_changes(before.houses, (_, _, _) => false)
+          and rooms.all_changes(before.rooms, (_, was, now) => was?.name == now?.name)),
+    )
+    proved require kept_setup
   }
 }

@@ -6,9 +6,13 @@ fn outlet() -> Extra {
   Extra { name: "Outlet", description: "", category: :power, prices }
 }
 
+fn kitchen() -> RoomKey { ("lot", "kitchen") }
+
 fn sample_state() -> State {
   var sample = State {}
   sample.extras.insert("outlet", outlet())
+  sample.houses.insert("lot", House { name: "Lot 4", address: "" })
+  sample.rooms.insert(kitchen(), Room { name: "Kitchen" })
   sample
 }
 
@@ -34,4 +38,12 @@ test "only the contractor changes the price list" {
   expect who_may(sample_state(), db => db.extras.put("another", outlet())) == [:contractor]
   retired = Extra { ..outlet(), is_offered: false }
   expect who_may(sample_state(), db => db.extras.put("outlet", retired)) == [:contractor]
+}
+
+test "only the contractor sets up houses and rooms" {
+  (house, room) = (House { name: "Lot 5", address: "" }, Room { name: "Hall" })
+  expect who_may(sample_state(), db => db.houses.put(each("lot", "new"), house)) == [:contractor]
+  expect who_may(sample_state(), db => db.rooms.put(("lot", each("kitchen", "new")), room))
+    == [:contractor]
+  expect who_may(sample_state(), db => db.rooms.remove(kitchen())) == [:contractor]
 }

@@ -4,7 +4,7 @@ part rules
 import server/members
 import server/saved_state
 import server/store
-import ../share/pricing { Prices }
+import ../share/pricing { Prices, Stage }
 import ./roles
 import ./roles { Role }
 
@@ -33,10 +33,18 @@ pub data Extra {
   is_offered: Bool = true,
 }
 
+pub data House { name: Name, address: Note }
+pub data Room { name: Name, stage: Stage = :open_walls }
+
+// A house's id, and then the room's.
+pub type RoomKey = (Text, Text)
+
 pub type State {
   // By user id. Show these to others, and not email addresses.
   pub names: store.Table<Text, UserName> = store.Table(),
   pub extras: store.Table<Text, Extra> = store.Table(),  // by id
+  pub houses: store.Table<Text, House> = store.Table(),  // by id
+  pub rooms: store.Table<RoomKey, Room> = store.Table(),
 }
 
 pub State is store.Tables

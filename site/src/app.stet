@@ -5,6 +5,7 @@ import ./account_screen
 import ./prices_screen
 import ./people_screen
 import ./reset_screens
+import ./site_screen
 import ./welcome { Welcome }
 
 // This takes a screen's place if there's no such address, or if a query that the screen awaits is

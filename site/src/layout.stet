@@ -36,6 +36,9 @@ pub view Shell(children: view()) in Layout {
     <header>
       <a class="brand" href="/"><Icon name={icons.plug_zap}/>"Before the Walls Close"</a>
       <nav aria-label="Main">
+        if @me.may.has(:see_site) {
+          <NavLink to="/" icon={icons.land_plot}>"Site"</NavLink>
+        }
         <NavLink to="/prices" icon={icons.tags}>"Price list"</NavLink>
         if @me.role is :contractor {
           <NavLink to="/people" icon={icons.users}>"People"</NavLink>

@@ -47,7 +47,10 @@ fn columns(may_edit: Bool) -> List<data_table.Column> {
   var all: List<data_table.Column> = [
     data_table.column("details.name", "Extra", cell_class: "wrap"),
   ]
-  for stage in Stage.all { all.push(data_table.column(price_field(stage), stage.label)) }
+  for stage in Stage.all {
+    all.push(data_table.column(price_field(stage), stage.label, width: 150))
+  }
+
   if may_edit { all.push(data_table.actions_column("Actions")) }
   all
 }
@@ -84,5 +87,3 @@ view ListingMenu(listing: Listing, on.edit) {
     </menus.MenuItem>
   </menus.Menu>
 }
-
-view HomeScreen() at "/" in Shell { <h1>"Welcome"</h1> }

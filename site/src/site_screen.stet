@@ -1,0 +1,66 @@
+// The first screen, which shows the crew every house on the site.
+import icons { Icon }
+import ../../src/account
+import ../../src/houses { House }
+import ./house_forms { NewHouseDialog }
+import ./layout { Shell }
+import ./parts { Empty }
+import ./wall { Wall }
+
+view HomeScreen() at "/" in Shell {
+  live me = await Server.account.profile()
+  live all = await Server.houses.list()
+
+  if @me.may.has(:see_site) {
+    <SiteBoard all={@all} may_set_up={@me.may.has(:set_up_houses)}/>
+  } else {
+    <Empty icon={icons.house} title="Your house isn't here yet">
+      <p>"It will appear as soon as your electrical contractor links it to your account."</p>
+    </Empty>
+  }
+}
+
+view SiteBoard(all: List<House>, may_set_up: Bool) {
+  var is_adding = false
+
+  <title>"Site"</title>
+  <header>
+    <hgroup>
+      <h1>"Site"</h1>
+      <p>"How far each room has got, and what it's waiting for."</p>
+    </hgroup>
+    if may_set_up {
+      <button class="primary" on.click={@is_adding = true}>
+        <Icon name={icons.plus}/>
+        "New house"
+      </button>
+    }
+  </header>
+  if all.is_empty() {
+    <Empty icon={icons.house} title="There are no houses yet">
+      <p>"The contractor adds each house with its rooms, and then invites its buyers."</p>
+    </Empty>
+  }
+  <div class="houses">
+    for house in all { <HouseCard house={house}/> }
+  </div>
+  if @is_adding { <NewHouseDialog on.close={@is_adding = false}/> }
+}
+
+view HouseCard(house: House) {
+  <article class="card">
+    <header>
+      <h2>{house.name}</h2>
+      <p class="muted">{house.address}</p>
+    </header>
+    <ul class="rooms">
+      for room in house.rooms {
+        <li data-stage={room.stage.name}>
+          <Wall stage={room.stage}/>
+          <span class="room-name">{room.name}</span>
+          <small class="muted">{room.stage.label}</small>
+        </li>
+      }
+    </ul>
+  </article>
+}
