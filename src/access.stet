@@ -37,20 +37,30 @@ pub check Visit { pub readonly house_id: Text, pub readonly house: House }
 
 pub fn visit(db: State, user: User, house_id: Str) -> Visit {
   // A stranger is told the same whether or not the house exists.
-  admit(db, roles.with_rank(user.role), house_id)
+  admit(db, user.id, roles.with_rank(user.role), house_id)
     else fail calls.not_found("We can't find that house.")
 }
 
 pub fn visit_all(db: State, user: User) -> List<Visit> {
-  db.houses.all().keys().filter_map(id => admit(db, roles.with_rank(user.role), id))
+  db.houses.all().keys().filter_map(id => admit(db, user.id, roles.with_rank(user.role), id))
 }
 
-fn admit(db: State, role: Role, house_id: Str) -> Visit? {
-  if not may(role, :see_site) { return none }
+fn admit(db: State, user_id: Str, role: Role, house_id: Str) -> Visit? {
+  // A buyer is let into their own house and no other, and everyone else into any.
+  claim (result is not none)
+    == (db.houses.row(house_id) is not none
+      and (role is not :buyer or db.homes.row(user_id) == house_id))
+  claim if result is some(granted) { granted.house_id == house_id }
+
+  if not may(role, :see_site) and db.homes.get(user_id) != house_id { return none }
   Visit { house_id, house: try db.houses.get(house_id) }
 }
 
 // The house's rooms with their ids, in the order that they were added.
 pub fn Visit.rooms(self, db: State) -> List<(Text, Room)> {
   db.rooms.all().under(@house_id).map(row => (row.key().1, row.value()))
+}
+
+pub fn Visit.buyer_ids(self, db: State) -> List<Text> {
+  db.homes.all_with_key(it => it.house, @house_id).keys()
 }

@@ -3,7 +3,9 @@ import server/scenarios { anonymous }
 import server/two_worlds
 import ./account { joined, signed_in }
 import ./main { play }
+import ./people
 import ./people { invited }
+import ./setup { new_house }
 
 // This fails if a user can see or change what's another's, or use what's only for staff. It finds
 // each export by itself, so keep it when you replace the example. If the app is meant to share
@@ -27,8 +29,12 @@ test "only the contractor can tell what someone's email address is" with scenari
     _ = worlds.secretly_either(
       owner: admin,
       outsiders: [bo, anonymous()],
-      () => admin.post_call(Server.people.invite("Ann", "ann@example.com", :buyer)),
-      () => admin.post_call(Server.people.invite("Ann", "amy@example.com", :buyer)),
+      () => admin.post_call(Server.people.invite("Ann", "ann@example.com", people.Assignment {
+        role: :buyer,
+      })),
+      () => admin.post_call(Server.people.invite("Ann", "amy@example.com", people.Assignment {
+        role: :buyer,
+      })),
     )
   })
 }
@@ -41,7 +47,9 @@ const not_for_crew = """
 
 // This is called for each of two buyers, on one server.
 fn set_up_users(name: Str) -> Customer {
-  (buyer, signed_out, contractor) = (joined(name), joined("old-{name}"), signed_in("admin"))
+  (signed_out, contractor) = (joined("old-{name}"), signed_in("admin"))
+  house = new_house(contractor, "Lot of {name}")
+  (buyer, _) = invited(name, :buyer, house.id)
   expect signed_out.post("/_calls/sign_out", "").status() == 204
   (foreman, _) = invited("foreman-{name}", :foreman)
   (leaver, leaver_id) = invited("left-{name}", :contractor)

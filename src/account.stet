@@ -13,11 +13,16 @@ pub type UserName = state.UserName
 
 pub fn name_of(db: State, user_id: Str) -> Text { db.names.get(user_id) else "" }
 
-pub data Profile { name: Text, role: Role, may: List<Action> }
+pub data Profile { name: Text, role: Role, may: List<Action>, house_id: Text? }
 
 export query profile(user: User, db: State) -> Profile {
   role = roles.with_rank(user.role)
-  Profile { name: name_of(db, user.id), role, may: access.allowed_actions(role) }
+  Profile {
+    name: name_of(db, user.id),
+    role,
+    may: access.allowed_actions(role),
+    house_id: db.homes.get(user.id),
+  }
 }
 
 // The page calls this twice: the first call mails a code, and the second brings it. Without that, a

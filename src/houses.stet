@@ -3,11 +3,12 @@ import server/backend { User }
 import ../share/pricing { Stage }
 import ./access
 import ./access { Visit }
+import ./account
 import ./state { State }
 
 pub data Room { key id: Text, house_id: Text, name: Text, stage: Stage }
 
-pub data House { key id: Text, name: Text, address: Text, rooms: List<Room> }
+pub data House { key id: Text, name: Text, address: Text, buyers: List<Text>, rooms: List<Room> }
 
 // A buyer gets only their own house, if they have one.
 export query list(user: User, db: State) -> List<House> {
@@ -23,6 +24,7 @@ fn describe(db: State, visit: Visit) -> House {
     id: visit.house_id,
     name: visit.house.name,
     address: visit.house.address,
+    buyers: visit.buyer_ids(db).map(id => account.name_of(db, id)),
     rooms: visit.rooms(db).map(((id, room)) => {
       Room { id, house_id: visit.house_id, name: room.name, stage: room.stage }
     }),

@@ -3,6 +3,7 @@
 //
 // Nothing here sets a password or an address, since whoever can do that can sign in as anyone, and
 // read what's private to them. People choose their own passwords, by a link that's mailed to them.
+import calls { Edit }
 import server/backend { After, Staff, Tx }
 import server/members
 import server/password_reset
@@ -25,22 +26,26 @@ pub fn add_first_admin() {
   )
 }
 
+// Only a buyer has a house, and they may not have one yet.
+pub data Assignment { role: Role, house_id: Text? = none }
+
 pub data Person {
   key id: Text,
   name: Text,
   email: Text,
-  role: Role,
+  assignment: Assignment,
   is_invited: Bool,
   is_disabled: Bool,
   may_change: Bool,
 }
 
 export query list(staff: Staff) -> List<Person> {
+  db = database.state()
   database.members().list().items.map(member => Person {
     id: member.id,
-    name: account.name_of(database.state(), member.id),
+    name: account.name_of(db, member.id),
     email: member.name,
-    role: roles.with_rank(member.role),
+    assignment: assignment_of(db, member),
     is_invited: member.invited,
     is_disabled: member.disabled,
     may_change: member.id != staff.id,
@@ -50,18 +55,24 @@ export query list(staff: Staff) -> List<Person> {
 // Adds a member, and mails them a link. Until they've used it, inviting them again sends a new one.
 // Checking the mail settings needs a port, which a transaction can't use. So this returns `After`,
 // and Invitation's `save` is the transaction.
-export mutation invite(_: Staff, name: UserName, email: Text, role: Role) -> After<Invitation, ()> {
+export mutation invite(
+  _: Staff,
+  name: UserName,
+  email: Text,
+  assignment: Assignment,
+) -> After<Invitation, ()> {
   account_mail.check_can_send()
-  After(Invitation { name, email, role })
+  After(Invitation { name, email, assignment })
 }
 
-data Invitation { name: UserName, email: Text, role: Role }
+data Invitation { name: UserName, email: Text, assignment: Assignment }
 
 Invitation is backend.Change {
   fn save(self, staff: Staff, edit db: State, edit tx: Tx) {
     member = password_reset.invite(edit tx, @email, members.as_staff(staff), database)
-    members.set_role(edit tx, member.id, @role.rank, members.as_staff(staff), database)
+    members.set_role(edit tx, member.id, @assignment.role.rank, members.as_staff(staff), database)
     db.names.put(member.id, @name)
+    set_home(edit db, member.id, @assignment)
   }
 }
 
@@ -69,10 +80,35 @@ Invitation is backend.Change {
 export mutation withdraw(staff: Staff, edit db: State, edit tx: Tx, id: Text) {
   members.withdraw_invitation(edit tx, id, members.as_staff(staff), database)
   db.names.remove(id)
+  db.homes.remove(id)
 }
 
-export mutation set_role(staff: Staff, edit _db: State, edit tx: Tx, id: Text, role: Role) {
-  members.set_role(edit tx, id, role.rank, members.as_staff(staff), database)
+// Gives someone their role and, if they're a buyer, their house.
+export mutation assign(
+  staff: Staff,
+  edit db: State,
+  edit tx: Tx,
+  id: Text,
+  change: Edit<Assignment>,
+) -> Assignment {
+  member = tx.members.get(id) else fail calls.not_found("That person's account has been removed.")
+  assignment = change.over(assignment_of(db, member))
+  members.set_role(edit tx, id, assignment.role.rank, members.as_staff(staff), database)
+  set_home(edit db, id, assignment)
+  Assignment { role: assignment.role, house_id: db.homes.get(id) }
+}
+
+fn assignment_of(db: State, member: members.Member) -> Assignment {
+  Assignment { role: roles.with_rank(member.role), house_id: db.homes.get(member.id) }
+}
+
+fn set_home(edit db: State, user_id: Str, assignment: Assignment) {
+  if assignment.role is :buyer and assignment.house_id is some(house_id) {
+    if not db.houses.has(house_id) { fail calls.not_found("We can't find that house.") }
+    db.homes.put(user_id, house_id)
+  } else {
+    db.homes.remove(user_id)
+  }
 }
 
 // For someone who has left. They're signed out and can't sign in, and their rows stay.

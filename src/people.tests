@@ -1,15 +1,18 @@
-import test_tabs { open_tab }
+import calls { Edit }
+import test_tabs { css }
 import server/scenarios { TestClient, anonymous, checkpoint }
 import ./account { mailed_code, signed_in }
 import ./main { play }
 import ./people
 import ./reset
 import ./roles { Role }
+import ./setup { new_house }
+import ./houses
 
 // Returns someone whom the contractor has invited, and their account's id.
-pub fn invited(name: Str, role: Role = :buyer) -> (TestClient, Text) {
+pub fn invited(name: Str, role: Role = :buyer, house_id: Text? = none) -> (TestClient, Text) {
   (admin, since) = (signed_in("admin"), checkpoint())
-  admin.send(Server.people.invite(name, "{name}@example.com", role))
+  admin.send(Server.people.invite(name, "{name}@example.com", Assignment { role, house_id }))
   anonymous().send(Server.reset.set_password(mailed_code(name, since), "a-password"))
   (signed_in(name), id_of(admin, name))
 }
@@ -22,17 +25,22 @@ fn id_of(staff: TestClient, name: Str) -> Text {
 test "the contractor invites a partner, demotes them, and disables them" with scenarios, test_tabs {
   play(() => {
     (office, since) = (signed_in("admin").open_tab("/people"), checkpoint())
+    office.click("Invite someone")
     office.type("Their name", "ann")
     office.type("Their email", "ann@example.com")
-    office.type("Their role", "contractor")
-    office.click("Invite")
+    office.type(css("dialog select.role"), "contractor")
+    office.click("Send invitation")
     anonymous().send(Server.reset.set_password(mailed_code("ann", since), "a-password"))
 
     ann = signed_in("ann")
     expect ann.send(Server.people.list()).size == 2
-    office.click("Make ann@example.com foreman")
+    office.click("Change ann")
+    office.click("Change role or house")
+    office.type(css("dialog select.role"), "foreman")
+    office.click("Save")
     expect ann.send(Server.people.list()) fails e and e.kind is :forbidden
-    office.click("Disable ann@example.com")
+    office.click("Change ann")
+    office.click("Disable")
     expect ann.send(Server.people.list()) fails e and e.kind is :signed_out
   })
 }
@@ -42,9 +50,10 @@ test "nobody but the contractor can invite someone, give a role or disable an ac
   play(() => {
     ((ann, ann_id), (_, bo_id)) =
       (invited("ann", each(:buyer, :electrician, :foreman)), invited("bo"))
-    inviting = Server.people.invite("cy", "cy@example.com", :buyer)
+    inviting = Server.people.invite("cy", "cy@example.com", Assignment { role: :buyer })
     expect ann.send(inviting) fails e and e.kind is :forbidden
-    expect ann.send(Server.people.set_role(ann_id, :contractor)) fails e and e.kind is :forbidden
+    promotion = Edit.of(Assignment { role: :buyer }, Assignment { role: :contractor })
+    expect ann.send(Server.people.assign(ann_id, promotion)) fails e and e.kind is :forbidden
     expect ann.send(Server.people.set_disabled(bo_id, true)) fails e and e.kind is :forbidden
   })
 }
@@ -55,5 +64,37 @@ test "a contractor can disable another, even the first, but not themselves" with
     ann.send(Server.people.set_disabled(id_of(ann, "admin"), true))
     expect first.send(Server.people.list()) fails e and e.kind is :signed_out
     expect ann.send(Server.people.set_disabled(ann_id, true)) fails e and e.kind is :forbidden
+  })
+}
+
+test "a buyer sees the house that the contractor has given them, and loses it if they're moved"
+    with scenarios, test_tabs {
+  play(() => {
+    contractor = signed_in("admin")
+    (first, second) = (new_house(contractor, "Lot 4"), new_house(contractor, "Lot 5"))
+    (ann, _) = invited("ann", :buyer, first.id)
+    expect ann.send(Server.houses.list()).map(it => it.name) == ["Lot 4"]
+    expect ann.send(Server.houses.one(second.id)) fails e and e.kind is :not_found
+
+    office = contractor.open_tab("/people")
+    office.click("Change ann")
+    office.click("Change role or house")
+    office.type(css("dialog select.house"), second.id)
+    office.click("Save")
+    expect office.has_text(css("tr", showing: "ann@example.com"), "Lot 5")
+    expect ann.send(Server.houses.one(second.id)).buyers == ["ann"]
+    expect ann.send(Server.houses.one(first.id)) fails e and e.kind is :not_found
+  })
+}
+
+test "a withdrawn invitation leaves its house without that buyer" with scenarios {
+  play(() => {
+    contractor = signed_in("admin")
+    house = new_house(contractor, "Lot 4")
+    buying = Assignment { role: :buyer, house_id: house.id }
+    contractor.send(Server.people.invite("ann", "ann@example.com", buying))
+    expect contractor.send(Server.houses.one(house.id)).buyers == ["ann"]
+    contractor.send(Server.people.withdraw(id_of(contractor, "ann")))
+    expect contractor.send(Server.houses.one(house.id)).buyers.is_empty()
   })
 }

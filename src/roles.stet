@@ -9,12 +9,11 @@ pub table Role | rank: Int | label: Str {
   contractor   | 5         | "Contractor"
 }
 
-// A rank that no role has gets the fewest rights.
-pub table with_rank(rank: Int) -> Role {
-  1    => :electrician
-  2    => :foreman
-  5    => :contractor
-  else => :buyer
+// A rank that no role has counts as the next one down.
+pub fn with_rank(rank: Int) -> Role {
+  if rank >= Role.contractor.rank { return :contractor }
+  if rank >= Role.foreman.rank { return :foreman }
+  if rank >= Role.electrician.rank { :electrician } else { :buyer }
 }
 
 claim every role: Role { with_rank(role.rank) == role }

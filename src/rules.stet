@@ -9,7 +9,7 @@ pub State is saved_state.Stored {
 
   fn rules(before: State, after: State, edit tx: saved_state.Tx) {
     // A new table won't compile until it's listed here.
-    State { names, extras, houses, rooms } = after
+    State { names, extras, houses, rooms, homes } = after
     role = roles.with_rank(tx.role)
 
     only_own_name = names.all_changes(before.names, (user_id, _, _) => user_id == tx.user_id)
@@ -31,5 +31,11 @@ pub State is saved_state.Stored {
           and rooms.all_changes(before.rooms, (_, was, now) => was?.name == now?.name)),
     )
     proved require kept_setup
+
+    kept_homes = tx.keeps_rule(
+      "only the contractor says who is buying a house",
+      homes.all_changes(before.homes, (_, _, _) => role is :contractor),
+    )
+    proved require kept_homes
   }
 }

@@ -8,11 +8,13 @@ fn outlet() -> Extra {
 
 fn kitchen() -> RoomKey { ("lot", "kitchen") }
 
+// Ann is buying a house whose kitchen has open walls.
 fn sample_state() -> State {
   var sample = State {}
   sample.extras.insert("outlet", outlet())
   sample.houses.insert("lot", House { name: "Lot 4", address: "" })
   sample.rooms.insert(kitchen(), Room { name: "Kitchen" })
+  sample.homes.insert("ann", "lot")
   sample
 }
 
@@ -46,4 +48,9 @@ test "only the contractor sets up houses and rooms" {
   expect who_may(sample_state(), db => db.rooms.put(("lot", each("kitchen", "new")), room))
     == [:contractor]
   expect who_may(sample_state(), db => db.rooms.remove(kitchen())) == [:contractor]
+}
+
+test "only the contractor says who is buying a house" {
+  expect who_may(sample_state(), db => db.homes.put("bo", "lot")) == [:contractor]
+  expect who_may(sample_state(), db => db.homes.remove("ann")) == [:contractor]
 }

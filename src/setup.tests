@@ -25,7 +25,8 @@ test "the contractor adds a house, whose rooms all start with open walls" with t
     tab.press("enter")
     tab.click("Add house")
 
-    expect tab.texts(css("article h2")) == ["Lot 4"] and tab.is_visible("12 Alder Lane")
+    expect tab.texts(css("article h2")) == ["Lot 4"]
+      and tab.is_visible("12 Alder Lane · No buyer yet")
     expect tab.texts(css("[data-stage=open_walls] .room-name"))
       == ["Kitchen", "Living room", "Main bedroom", "Bedroom 2", "Bathroom", "Studio"]
   })

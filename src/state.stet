@@ -39,12 +39,21 @@ pub data Room { name: Name, stage: Stage = :open_walls }
 // A house's id, and then the room's.
 pub type RoomKey = (Text, Text)
 
+pub data HomeIndexes { house: store.Index<Text> }
+
+pub HomeIndexes is store.Indexes<Text, Text> {
+  fn add_keys(edit self, _buyer_id: Text, house_id: Text) { @house.add(house_id) }
+}
+
 pub type State {
   // By user id. Show these to others, and not email addresses.
   pub names: store.Table<Text, UserName> = store.Table(),
   pub extras: store.Table<Text, Extra> = store.Table(),  // by id
   pub houses: store.Table<Text, House> = store.Table(),  // by id
   pub rooms: store.Table<RoomKey, Room> = store.Table(),
+
+  // The id of the house that each buyer is buying, by user id. A house may have several buyers.
+  pub homes: store.Table<Text, Text, store.InMemory, HomeIndexes> = store.Table(),
 }
 
 pub State is store.Tables

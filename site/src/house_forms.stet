@@ -23,6 +23,7 @@ pub view NewHouseDialog(on.close) {
   live suggestions = (usual_rooms + other_rooms).filter(name => text_search.contains(name, @typed))
 
   <dialog.Dialog aria-label="New house" on.close={on.close()}>
+    // allow(unchecked-edit): The rooms start as suggestions, and the form only adds.
     <form
       on.submit={
         _ = await Server.setup.add_house(form)

@@ -2,11 +2,18 @@
 import icons { Icon }
 import locale
 import ../../share/pricing { Usd }
+import ../../src/houses { House }
 import ../../src/state { Category }
 
 // Whole dollars are shown without their cents.
 pub fn dollars(amount: Usd) -> Text {
   locale.money(amount, "USD", decimals: if amount.units % 100 == 0 { 0 } else { 2 })
+}
+
+// A house's address and its buyers, as in "12 Alder Lane · Ann and Bo".
+pub fn byline(house: House) -> Text {
+  buyers = if house.buyers.is_empty() { "No buyer yet" } else { locale.list(house.buyers) }
+  if house.address.is_blank() { buyers } else { "{house.address} · {buyers}" }
 }
 
 // An input and its label. If what's typed is refused, Stet puts the reason after the label, inside

@@ -1,73 +1,110 @@
-// The contractor's list of accounts. For anyone else the query is refused, and they get the error
-// page.
+// The contractor's list of accounts. For anyone else the query is refused.
+import avatar { Avatar }
+import fields
+import icons { Icon }
+import extra/data_table
+import widgets/menus
+import widgets/toasts
+import ../../src/houses { House }
 import ../../src/people { Person }
-import ../../src/roles { Role }
 import ./layout { Shell }
-import ./parts { Field }
+import ./people_forms { AssignDialog, InviteDialog }
+
+// A person in the words that the table shows, searches and sorts by.
+data Row { id: Text, name: Text, email: Text, role: Text, house: Text, status: Text }
+
+Row is fields.Fields
+
+fn Row.new(person: Person, all_houses: [House]) -> Row {
+  Row {
+    id: person.id,
+    name: person.name,
+    email: person.email,
+    role: person.assignment.role.label,
+    house: all_houses.first_where(it => it.id == person.assignment.house_id)?.name else "",
+    status: status_of(person.is_disabled, person.is_invited),
+  }
+}
+
+table status_of(is_disabled: Bool, is_invited: Bool) -> Str {
+  true  | _     => "Disabled"
+  false | true  => "Invited"
+  false | false => "Active"
+}
 
 view PeopleScreen() at "/people" in Shell {
   live everyone = await Server.people.list()
+  live all_houses = await Server.houses.list()
+  live columns = [
+    data_table.column("name", "Name", also_shows: ["email"]),
+    data_table.column("role", "Role", filter: true),
+    data_table.column("house", "House"),
+    data_table.column("status", "Status", filter: true),
+    data_table.actions_column("Actions"),
+  ]
+  live rows = @everyone.map(person => Row(person, @all_houses))
+  live table = data_table.table(@rows, row => row.id, @columns, default_sort: "name")
+  var is_inviting = false
+  var assigned_id: Text? = none
 
   <title>"People"</title>
-  <h1>"People"</h1>
-  <ul class="list">
-    for person in @everyone { <PersonRow person={person}/> }
-  </ul>
-  <h2>"Invite someone"</h2>
-  <form
-    class="card"
-    on.submit={
-      await Server.people.invite(form)
-      form.reset()
-    }
-  >
-    <Field label="Their name" name="name" required autocomplete="off"/>
-    <Field label="Their email" name="email" type="email" required autocomplete="off"/>
-    <label>
-      "Their role"
-      <select name="role">
-        for role in Role.all key role {
-          <option value={role}>{role.name}</option>
+  <header>
+    <hgroup>
+      <h1>"People"</h1>
+      <p>"Everyone joins by your invitation, and chooses their own password."</p>
+    </hgroup>
+    <button class="primary" on.click={@is_inviting = true}>
+      <Icon name={icons.user_plus}/>
+      "Invite someone"
+    </button>
+  </header>
+  <data_table.DataTable table={@table} label="People">
+    view cell(row, field) {
+      match field {
+        "name" => <div class="person">
+          <Avatar name={row.name}/><div>{row.name}<small class="muted">{row.email}</small></div>
+        </div>
+        "actions" => if @everyone.first_where(it => it.id == row.id and it.may_change)
+            is some(person) {
+          <PersonMenu person={person} on.assign={@assigned_id = row.id}/>
         }
-      </select>
-    </label>
-    <button class="primary">"Invite"</button>
-  </form>
+        else => "{@table.cell_text(row, field)}"
+      }
+    }
+  </data_table.DataTable>
+  if @is_inviting {
+    <InviteDialog all_houses={@all_houses} on.close={@is_inviting = false}/>
+  }
+  if @everyone.first_where(it => it.id == @assigned_id) is some(person) {
+    <AssignDialog
+      person={person}
+      key={person.id}
+      all_houses={@all_houses}
+      on.close={@assigned_id = none}
+    />
+  }
 }
 
-view PersonRow(person: Person) {
-  <li tabindex="-1">
-    <div>
-      "{person.name} ({person.email})"
-      <small>
-        {person.role.name}
-        if person.is_invited { ", invited" }
-      </small>
-    </div>
-    if person.may_change {
-      for role in Role.all.filter(it => it != person.role) key role {
-        <button
-          aria-label="Make {person.email} {role.name}"
-          on.click={await Server.people.set_role(person.id, role)}
-        >
-          "Make {role.name}"
-        </button>
-      }
-      verb = if person.is_disabled { "Enable" } else { "Disable" }
-      <button
-        aria-label="{verb} {person.email}"
-        on.click={await Server.people.set_disabled(person.id, not person.is_disabled)}
-      >
-        {verb}
-      </button>
-      if person.is_invited {
-        <button
-          aria-label="Delete {person.email}"
-          on.click={await Server.people.withdraw(person.id)}
-        >
-          "Delete"
-        </button>
-      }
+view PersonMenu(person: Person, on.assign) {
+  action invite_again() {
+    skip if running
+
+    await Server.people.invite(person.name, person.email, person.assignment)
+    toasts.show("A new invitation is on its way to {person.email}.", kind: :success)
+  }
+
+  <menus.Menu class="ghost icon" aria-label="Change {person.name}">
+    view label() { <Icon name={icons.ellipsis}/> }
+    <menus.MenuItem on.click={on.assign()}>"Change role or house"</menus.MenuItem>
+    if person.is_invited {
+      <menus.MenuItem on.click={invite_again()}>"Invite again"</menus.MenuItem>
+      <menus.MenuItem on.click={Server.people.withdraw(person.id)}>
+        "Withdraw invitation"
+      </menus.MenuItem>
+    } else {
+      <menus.MenuItem on.click={Server.people.set_disabled(person.id, not person.is_disabled)}>
+        if person.is_disabled { "Enable" } else { "Disable" }
+      </menus.MenuItem>
     }
-  </li>
+  </menus.Menu>
 }

@@ -4,7 +4,7 @@ import ../../src/account
 import ../../src/houses { House }
 import ./house_forms { NewHouseDialog }
 import ./layout { Shell }
-import ./parts { Empty }
+import ./parts { byline, Empty }
 import ./wall { Wall }
 
 view HomeScreen() at "/" in Shell {
@@ -51,7 +51,7 @@ view HouseCard(house: House) {
   <article class="card">
     <header>
       <h2>{house.name}</h2>
-      <p class="muted">{house.address}</p>
+      <p class="muted">{byline(house)}</p>
     </header>
     <ul class="rooms">
       for room in house.rooms {
