@@ -5,6 +5,7 @@
 
 :root { --font-size: 15px }
 
+.house-panel { display: grid; grid-template-columns: minmax(0, 1fr); gap: 1.5rem }
 .labeled { display: grid; gap: 0.375rem }
 .short-form { max-width: 28rem }
 .account-button { gap: 0.5rem; padding-inline: 0.375rem }

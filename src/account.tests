@@ -88,7 +88,7 @@ test "each role gets its own links, and a sign-out clears every tab" with scenar
 
     tab = open_tab("/")
     join_by_form(tab, "ann")
-    expect tab.texts(links) == ["Price list"]
+    expect tab.texts(links) == ["My house", "Price list"]
     other_tab = open_tab("/")
     other_tab.click("Account")
     other_tab.click("Sign out")

@@ -1,3 +1,4 @@
+import test_tabs { css }
 import server/scenarios { anonymous }
 import ./account { joined, signed_in }
 import ./main { play }
@@ -17,5 +18,24 @@ test "the crew sees every house, and a stranger sees none" {
     expect stranger.send(Server.houses.list()).is_empty()
     expect stranger.send(Server.houses.one(house.id)) fails e and e.kind is :not_found
     expect anonymous().send(Server.houses.one(house.id)) fails e and e.kind is :signed_out
+  })
+}
+
+test "a buyer arrives at their own house, and can't open another by its address" with test_tabs {
+  play(() => {
+    contractor = signed_in("admin")
+    (other, own) = (new_house(contractor, "Lot 4"), new_house(contractor, "Lot 5"))
+    tab = invited("ann", :buyer, own.id).0.open_tab("/")
+    expect tab.texts(css("h1")) == ["Lot 5"] and tab.is_visible("Alder Lane · ann")
+    expect tab.texts(css(".cutaway strong")) == ["Kitchen", "Bedroom"]
+
+    tab.visit("/houses/{other.id}")
+    expect tab.is_visible("We can't find that house.") and not tab.screen().contains("Lot 4")
+  })
+}
+
+test "a buyer who has no house yet is told what to wait for" with test_tabs {
+  play(() => {
+    expect joined("ann").open_tab("/").is_visible("Your house isn't here yet")
   })
 }

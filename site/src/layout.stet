@@ -38,6 +38,8 @@ pub view Shell(children: view()) in Layout {
       <nav aria-label="Main">
         if @me.may.has(:see_site) {
           <NavLink to="/" icon={icons.land_plot}>"Site"</NavLink>
+        } else {
+          <NavLink to="/" icon={icons.house}>"My house"</NavLink>
         }
         <NavLink to="/prices" icon={icons.tags}>"Price list"</NavLink>
         if @me.role is :contractor {
@@ -51,7 +53,9 @@ pub view Shell(children: view()) in Layout {
 }
 
 view NavLink(to: Href, icon: icons.Drawing, children: view()) {
-  live is_open = "{to}" == "/{router.segments().join("/")}"
+  // A house's screens are reached from the first one, so they count as part of it.
+  live section = router.segments().first() else "houses"
+  live is_open = "{to}" == if @section == "houses" { "/" } else { "/{@section}" }
 
   <a href={to} aria-current={if @is_open { "page" }}>
     <Icon name={icon}/>children()

@@ -1,6 +1,9 @@
 .houses { display: grid; grid-template-columns: repeat(auto-fill, minmax(min(100%, 27rem), 1fr)); gap: 1.25rem }
 
 article { position: relative; display: grid; align-content: start; gap: 1rem }
+article:hover { border-color: var(--primary) }
+h2 a { color: inherit; text-decoration: none }
+h2 a::after { content: ""; position: absolute; inset: 0; z-index: 1 }
 article header { display: grid; gap: 0.125rem; overflow-wrap: anywhere }
 
 .rooms {

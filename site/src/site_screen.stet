@@ -1,5 +1,6 @@
-// The first screen, which shows the crew every house on the site.
+// The first screen, which shows the crew every house on the site, and sends a buyer on to theirs.
 import icons { Icon }
+import router
 import ../../src/account
 import ../../src/houses { House }
 import ./house_forms { NewHouseDialog }
@@ -11,9 +12,15 @@ view HomeScreen() at "/" in Shell {
   live me = await Server.account.profile()
   live all = await Server.houses.list()
 
+  task go_home {
+    restart on @me
+
+    if @me.house_id is some(id) { router.replace("/houses/{id}") }
+  }
+
   if @me.may.has(:see_site) {
     <SiteBoard all={@all} may_set_up={@me.may.has(:set_up_houses)}/>
-  } else {
+  } else if @me.house_id is none {
     <Empty icon={icons.house} title="Your house isn't here yet">
       <p>"It will appear as soon as your electrical contractor links it to your account."</p>
     </Empty>
@@ -50,7 +57,7 @@ view SiteBoard(all: List<House>, may_set_up: Bool) {
 view HouseCard(house: House) {
   <article class="card">
     <header>
-      <h2>{house.name}</h2>
+      <h2><a href="/houses/{house.id}">{house.name}</a></h2>
       <p class="muted">{byline(house)}</p>
     </header>
     <ul class="rooms">

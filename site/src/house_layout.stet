@@ -1,0 +1,38 @@
+// The heading and the tabs that go around each screen of one house.
+import router
+import widgets/tabs
+import ../../src/account
+import ../../src/houses
+import ./layout { Shell }
+import ./parts { byline }
+
+table HouseTab | label: Str {
+  rooms        | "Rooms"
+}
+
+fn open_tab(house_id: Str, tab: HouseTab) {
+  router.push(if tab is :rooms { "/houses/{house_id}" } else { "/houses/{house_id}/{tab.name}" })
+}
+
+pub view HouseLayout(house_id: Text, children: view()) at "/houses/{house_id}" in Shell {
+  live house = await Server.houses.one(house_id)
+  live selected = HouseTab.from_name(router.segments().get(2) else "") else :rooms
+
+  <title>{@house.name}</title>
+  <header>
+    <hgroup>
+      <h1>{@house.name}</h1>
+      <p>{byline(@house)}</p>
+    </hgroup>
+  </header>
+  <tabs.Tabs
+    id="house"
+    aria-label="This house"
+    items={HouseTab.all}
+    selected={@selected}
+    on.select={open_tab(house_id, value)}
+  >
+    view label(tab) { {tab.label} }
+  </tabs.Tabs>
+  <tabs.Panel id="house" class="house-panel">children()</tabs.Panel>
+}

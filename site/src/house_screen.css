@@ -1,0 +1,36 @@
+.overview { display: grid; grid-template-columns: minmax(0, 1fr) 19rem; align-items: start; gap: 2rem }
+
+.cutaway { --frame: light-dark(#4b3f38, #6b5d54); --wall-height: 6.5rem }
+.roof { display: block; width: 100%; height: 4.5rem; fill: var(--frame) }
+
+/* The rooms of the last row stretch, so that the house has no gaps. */
+.cutaway ul {
+  display: flex;
+  flex-wrap: wrap;
+  gap: 5px;
+  margin: -1px 2.5% 0;
+  padding: 5px 5px 10px;
+  background: var(--frame);
+}
+
+.cutaway li {
+  position: relative;
+  display: flex;
+  flex: 1 1 max(30%, 8.5rem);
+  flex-direction: column;
+  min-width: 0;
+  margin: 0;
+  background: var(--card);
+}
+
+.plate { display: grid; gap: 0.125rem 0.5rem; padding: 0.625rem 0.75rem; overflow-wrap: anywhere }
+
+.progress { --wall-height: 1.875rem; display: grid; gap: 0.625rem; padding: 0 }
+.progress li { display: grid; grid-template-columns: 2.75rem 1fr auto; align-items: center; gap: 0.75rem; margin: 0 }
+.progress :global(.wall) { border-radius: 4px }
+
+@media (width < 56rem) {
+  .overview { grid-template-columns: minmax(0, 1fr); gap: 1.25rem }
+  .cutaway { --wall-height: 5rem }
+  .roof { height: 2.75rem }
+}

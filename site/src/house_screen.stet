@@ -1,0 +1,56 @@
+// A house drawn as a cutaway, in which each room's wall shows how far it has got.
+import ../../share/pricing { Stage }
+import ../../src/houses { House, Room }
+import ./house_layout { HouseLayout }
+import ./wall { Wall }
+
+view HouseScreen(house_id: Text) at "/houses/{house_id}" in HouseLayout {
+  live house = await Server.houses.one(house_id)
+
+  <div class="overview">
+    <Cutaway rooms={@house.rooms}/>
+    <aside class="stack">
+      <Progress house={@house}/>
+    </aside>
+  </div>
+}
+
+view Cutaway(rooms: List<Room>) {
+  <div class="cutaway">
+    <svg class="roof" viewBox="0 0 600 70" preserveAspectRatio="none" aria-hidden="true">
+      <rect x="440" y="8" width="30" height="50"/>
+      <path d="M0 70 L110 12 H490 L600 70 Z"/>
+    </svg>
+    <ul>
+      for room in rooms { <RoomTile room={room}/> }
+    </ul>
+  </div>
+}
+
+view RoomTile(room: Room) {
+  <li>
+    <Wall stage={room.stage}/>
+    <div class="plate">
+      <strong>{room.name}</strong>
+      <small class="muted">{room.stage.label}</small>
+    </div>
+  </li>
+}
+
+view Progress(house: House) {
+  <section class="card stack">
+    <h2>"Progress"</h2>
+    <ul class="progress">
+      for stage in Stage.all {
+        <li>
+          <Wall stage={stage}/>
+          <span>{stage.label}</span>
+          <span class="muted">
+            {house.rooms.count(room => room.stage == stage).with_noun("room", "rooms")}
+          </span>
+        </li>
+      }
+    </ul>
+    <p class="muted">"An extra's price depends on the stage of the room that it goes in."</p>
+  </section>
+}
