@@ -7,6 +7,18 @@ pub table Stage | label: Str     | step: Int {
   painted       | "Painted"      | 2
 }
 
+pub table Stage.next(self) -> Stage? {
+  :open_walls   => :closed_walls
+  :closed_walls => :painted
+  :painted      => none
+}
+
+pub table Stage.previous(self) -> Stage? {
+  :open_walls   => none
+  :closed_walls => :open_walls
+  :painted      => :closed_walls
+}
+
 pub type Usd = Decimal(2)
 pub type Price = Usd where 0 <= it <= 1_000_000, "Enter a price from $0 to $1,000,000."
 

@@ -6,6 +6,7 @@
 :root { --font-size: 15px }
 
 .house-panel { display: grid; grid-template-columns: minmax(0, 1fr); gap: 1.5rem }
+.card-grid { display: grid; grid-template-columns: repeat(auto-fill, minmax(min(100%, 21rem), 1fr)); gap: 1.25rem }
 .labeled { display: grid; gap: 0.375rem }
 .short-form { max-width: 28rem }
 .account-button { gap: 0.5rem; padding-inline: 0.375rem }

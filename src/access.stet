@@ -10,11 +10,13 @@ pub table Action | refusal: Str {
   set_prices     | "Only the contractor can change the price list."
   set_up_houses  | "Only the contractor can set up houses and rooms."
   see_site       | "That's only for people who work on the site."
+  move_rooms     | "Only the foreman can say how far a room has got."
 }
 
 // The first row that matches wins.
 table may(role: Role, action: Action) -> Bool {
   :contractor                             | :set_prices or :set_up_houses => true
+  :foreman                                | :move_rooms                   => true
   :contractor or :foreman or :electrician | :see_site                     => true
   _                                       | _                             => false
 }
@@ -36,10 +38,17 @@ pub fn permit(tx: Tx, action: Action) {
 pub check Visit { pub readonly house_id: Text, pub readonly house: House }
 
 pub fn visit(db: State, user: User, house_id: Str) -> Visit {
-  // A stranger is told the same whether or not the house exists.
-  admit(db, user.id, roles.with_rank(user.role), house_id)
-    else fail calls.not_found("We can't find that house.")
+  admit(db, user.id, roles.with_rank(user.role), house_id) else fail no_such_house()
 }
+
+// A mutation says what it has come to do.
+pub fn visit_to(db: State, tx: Tx, action: Action, house_id: Str) -> Visit {
+  permit(tx, action)
+  admit(db, tx.user_id, roles.with_rank(tx.role), house_id) else fail no_such_house()
+}
+
+// A stranger is told the same whether or not the house exists.
+fn no_such_house() -> calls.CallError { calls.not_found("We can't find that house.") }
 
 pub fn visit_all(db: State, user: User) -> List<Visit> {
   db.houses.all().keys().filter_map(id => admit(db, user.id, roles.with_rank(user.role), id))
@@ -59,6 +68,10 @@ fn admit(db: State, user_id: Str, role: Role, house_id: Str) -> Visit? {
 // The house's rooms with their ids, in the order that they were added.
 pub fn Visit.rooms(self, db: State) -> List<(Text, Room)> {
   db.rooms.all().under(@house_id).map(row => (row.key().1, row.value()))
+}
+
+pub fn Visit.room(self, db: State, room_id: Str) -> Room {
+  db.rooms.get((@house_id, room_id)) else fail calls.not_found("We can't find that room.")
 }
 
 pub fn Visit.buyer_ids(self, db: State) -> List<Text> {

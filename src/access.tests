@@ -42,7 +42,7 @@ test "only the contractor can tell what someone's email address is" with scenari
 // These list what a role may use after `except`, so that a route that's added later is refused too.
 const not_for_crew = """
   /_calls/* except /_calls/account/* /_calls/reset/* /_calls/session /_calls/sign_out
-  /_calls/extras/list /_calls/houses/*
+  /_calls/extras/list /_calls/houses/* /_calls/stages/*
   """
 
 // This is called for each of two buyers, on one server.
@@ -59,6 +59,7 @@ fn set_up_users(name: Str) -> Customer {
     staff_only: [
       "/_calls/people/*",
       "/_calls/setup/*",
+      "/_calls/stages/*",
       "/_calls/extras/* except /_calls/extras/list",
     ],
     refused: [(signed_out, "/_calls/account/profile"), (foreman, not_for_crew)],

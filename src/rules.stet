@@ -37,5 +37,20 @@ pub State is saved_state.Stored {
       homes.all_changes(before.homes, (_, _, _) => role is :contractor),
     )
     proved require kept_homes
+
+    kept_moves = tx.keeps_rule(
+      "a room starts with open walls, and only the foreman moves it, one stage at a time",
+      rooms.all_changes(before.rooms, (_, was, now) => is_fair_move(role, was, now)),
+    )
+    proved require kept_moves
   }
+}
+
+// In each of these, `was` is none for a row that's being added, and `now` for one that's being
+// removed.
+
+fn is_fair_move(role: Role, was: Room?, now: Room?) -> Bool {
+  to = now?.stage else return true
+  from = was?.stage else return to is :open_walls
+  from == to or (role is :foreman and (to.step - from.step).abs() == 1)
 }

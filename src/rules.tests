@@ -54,3 +54,19 @@ test "only the contractor says who is buying a house" {
   expect who_may(sample_state(), db => db.homes.put("bo", "lot")) == [:contractor]
   expect who_may(sample_state(), db => db.homes.remove("ann")) == [:contractor]
 }
+
+fn set_stage(edit db: State, stage: Stage) {
+  db.rooms.put(kitchen(), Room { name: "Kitchen", stage })
+}
+
+test "a room starts with open walls, and only the foreman moves it, one stage at a time" {
+  expect who_may(sample_state(), db => set_stage(edit db, :closed_walls)) == [:foreman]
+  expect who_may(sample_state(), db => set_stage(edit db, :painted)) == []
+  painted_hall = Room { name: "Hall", stage: :painted }
+  expect who_may(sample_state(), db => db.rooms.put(("lot", "hall"), painted_hall)) == []
+
+  var painted = sample_state()
+  set_stage(edit painted, :painted)
+  expect who_may(painted, db => set_stage(edit db, :closed_walls)) == [:foreman]
+  expect who_may(painted, db => set_stage(edit db, :open_walls)) == []
+}

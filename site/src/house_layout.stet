@@ -1,13 +1,16 @@
 // The heading and the tabs that go around each screen of one house.
 import router
 import widgets/tabs
+import ../../src/access { Action }
 import ../../src/account
 import ../../src/houses
 import ./layout { Shell }
 import ./parts { byline }
 
-table HouseTab | label: Str {
-  rooms        | "Rooms"
+// A tab is only shown to those who may do what it `needs`.
+table HouseTab | label: Str  | needs: Action? {
+  rooms        | "Rooms"     | none
+  work         | "Site work" | :see_site
 }
 
 fn open_tab(house_id: Str, tab: HouseTab) {
@@ -15,7 +18,9 @@ fn open_tab(house_id: Str, tab: HouseTab) {
 }
 
 pub view HouseLayout(house_id: Text, children: view()) at "/houses/{house_id}" in Shell {
+  live me = await Server.account.profile()
   live house = await Server.houses.one(house_id)
+  live offered = HouseTab.all.filter(tab => tab.needs is not some(action) or @me.may.has(action))
   live selected = HouseTab.from_name(router.segments().get(2) else "") else :rooms
 
   <title>{@house.name}</title>
@@ -28,7 +33,7 @@ pub view HouseLayout(house_id: Text, children: view()) at "/houses/{house_id}" i
   <tabs.Tabs
     id="house"
     aria-label="This house"
-    items={HouseTab.all}
+    items={@offered}
     selected={@selected}
     on.select={open_tab(house_id, value)}
   >

@@ -32,7 +32,7 @@ view RoomTile(room: Room) {
     <Wall stage={room.stage}/>
     <div class="plate">
       <strong>{room.name}</strong>
-      <small class="muted">{room.stage.label}</small>
+      <small class="stage muted">{room.stage.label}</small>
     </div>
   </li>
 }

@@ -57,7 +57,7 @@ view SiteBoard(all: List<House>, may_set_up: Bool) {
 view HouseCard(house: House) {
   <article class="card">
     <header>
-      <h2><a href="/houses/{house.id}">{house.name}</a></h2>
+      <h2><a href="/houses/{house.id}/work">{house.name}</a></h2>
       <p class="muted">{byline(house)}</p>
     </header>
     <ul class="rooms">

@@ -1,0 +1,45 @@
+// The small building site that most scenes start from.
+import server/scenarios { TestClient }
+import ../share/pricing { Stage }
+import ./account { signed_in }
+import ./extras
+import ./houses { House, Room }
+import ./people { invited }
+import ./setup { new_house }
+import ./stages { position }
+
+// Ann is buying the house. An outlet costs $85, then $160, and then $240.
+pub data Site {
+  contractor: TestClient,
+  foreman: TestClient,
+  ann: TestClient,
+  house: House,
+  kitchen: Room,
+  bedroom: Room,
+  outlet_id: Text,
+}
+
+pub fn Site.open() -> Site {
+  contractor = signed_in("admin")
+  house = new_house(contractor, "Lot 4")
+  Site {
+    contractor,
+    foreman: invited("fay", :foreman).0,
+    ann: invited("ann", :buyer, house.id).0,
+    house,
+    kitchen: house.rooms[0],
+    bedroom: house.rooms[1],
+    outlet_id: extras.add_extra(contractor, extras.outlet()),
+  }
+}
+
+pub fn Site.electrician(self) -> TestClient { invited("eli", :electrician).0 }
+
+pub fn Site.kitchen_now(self) -> Room { @foreman.send(Server.houses.one(@house.id)).rooms[0] }
+
+// Has the foreman move a room on from open walls.
+pub fn Site.advance(self, room: Room, to: Stage) {
+  for stage in Stage.all.filter(it => it.step < to.step) {
+    @foreman.send(Server.stages.advance(position(room, stage)))
+  }
+}
