@@ -2,6 +2,7 @@
 // test the user themselves.
 import calls
 import server/backend { Tx, User }
+import server/private_rows { Private, Reader }
 import ./roles
 import ./roles { Role }
 import ./state { House, Room, State }
@@ -11,11 +12,13 @@ pub table Action | refusal: Str {
   set_up_houses  | "Only the contractor can set up houses and rooms."
   see_site       | "That's only for people who work on the site."
   move_rooms     | "Only the foreman can say how far a room has got."
+  order_extras   | "Only a house's buyers can add or remove its extras."
 }
 
 // The first row that matches wins.
 table may(role: Role, action: Action) -> Bool {
   :contractor                             | :set_prices or :set_up_houses => true
+  :buyer                                  | :order_extras                 => true
   :foreman                                | :move_rooms                   => true
   :contractor or :foreman or :electrician | :see_site                     => true
   _                                       | _                             => false
@@ -35,7 +38,7 @@ pub fn permit(tx: Tx, action: Action) {
 // ## Houses
 
 // Leave to look inside one house. Only this module can make one, so an export can't skip the test.
-pub check Visit { pub readonly house_id: Text, pub readonly house: House }
+pub check Visit { pub readonly house_id: Text, pub readonly house: House, reader: Reader }
 
 pub fn visit(db: State, user: User, house_id: Str) -> Visit {
   admit(db, user.id, roles.with_rank(user.role), house_id) else fail no_such_house()
@@ -54,15 +57,18 @@ pub fn visit_all(db: State, user: User) -> List<Visit> {
   db.houses.all().keys().filter_map(id => admit(db, user.id, roles.with_rank(user.role), id))
 }
 
-fn admit(db: State, user_id: Str, role: Role, house_id: Str) -> Visit? {
+// This is public only so that main.stet's claim can name it. Exports use the functions above.
+pub fn admit(db: State, user_id: Str, role: Role, house_id: Str) -> Visit? {
   // A buyer is let into their own house and no other, and everyone else into any.
   claim (result is not none)
     == (db.houses.row(house_id) is not none
       and (role is not :buyer or db.homes.row(user_id) == house_id))
-  claim if result is some(granted) { granted.house_id == house_id }
+  claim if result is some(granted) {
+    granted.house_id == house_id and granted.reader.owner == house_id
+  }
 
   if not may(role, :see_site) and db.homes.get(user_id) != house_id { return none }
-  Visit { house_id, house: try db.houses.get(house_id) }
+  Visit { house_id, house: try db.houses.get(house_id), reader: private_rows.read_as(house_id) }
 }
 
 // The house's rooms with their ids, in the order that they were added.
@@ -76,4 +82,8 @@ pub fn Visit.room(self, db: State, room_id: Str) -> Room {
 
 pub fn Visit.buyer_ids(self, db: State) -> List<Text> {
   db.homes.all_with_key(it => it.house, @house_id).keys()
+}
+
+pub fn Visit.read<T: Copy + Owned>(self, row: Private<T>) -> T {
+  row.read(@reader) else panic("a row that's saved under a house belongs to it")
 }

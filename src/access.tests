@@ -1,18 +1,21 @@
+import calls { Seen }
 import server/access_test { Customer }
 import server/scenarios { anonymous }
 import server/two_worlds
 import ./account { joined, signed_in }
+import ./extras { add_extra, outlet }
 import ./main { play }
 import ./people
 import ./people { invited }
 import ./setup { new_house }
+import ./ordering
 
 // This fails if a user can see or change what's another's, or use what's only for staff. It finds
 // each export by itself, so keep it when you replace the example. If the app is meant to share
 // something, list that here.
 test "each route keeps users apart" with scenarios {
   set_time_limit(5m)
-  access_test.run(play, set_up_users, [
+  access_test.run(play_with_price_list, set_up_users, [
     :shared("/_calls/account/join"),
     :shared("/_calls/reset/*"),
     :shared("/_calls/extras/list"),
@@ -43,13 +46,24 @@ test "only the contractor can tell what someone's email address is" with scenari
 const not_for_crew = """
   /_calls/* except /_calls/account/* /_calls/reset/* /_calls/session /_calls/sign_out
   /_calls/extras/list /_calls/houses/* /_calls/stages/*
+  /_calls/ordering/offers /_calls/orders/in_house
   """
+
+// The price list belongs to neither buyer, so it's there before they come.
+fn play_with_price_list(scene: fn()) {
+  play(() => {
+    _ = add_extra(signed_in("admin"), outlet())
+    scene()
+  })
+}
 
 // This is called for each of two buyers, on one server.
 fn set_up_users(name: Str) -> Customer {
   (signed_out, contractor) = (joined("old-{name}"), signed_in("admin"))
   house = new_house(contractor, "Lot of {name}")
   (buyer, _) = invited(name, :buyer, house.id)
+  quote = copy buyer.send(Server.ordering.offers(house.id, house.rooms[0].id))[0].quote
+  _ = buyer.send(Server.ordering.place(Seen.of(quote), 1, "By the desk of {name}"))
   expect signed_out.post("/_calls/sign_out", "").status() == 204
   (foreman, _) = invited("foreman-{name}", :foreman)
   (leaver, leaver_id) = invited("left-{name}", :contractor)

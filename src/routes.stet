@@ -5,6 +5,8 @@ import ./account
 import ./account_mail
 import ./extras
 import ./houses
+import ./ordering
+import ./orders
 import ./people
 import ./reset
 import ./setup
@@ -23,6 +25,8 @@ pub fn add(edit router: backend.Router) {
   account.add_routes(edit router)
   extras.add_routes(edit router)
   houses.add_routes(edit router)
+  ordering.add_routes(edit router)
+  orders.add_routes(edit router)
   people.add_routes(edit router)
   reset.add_routes(edit router)
   setup.add_routes(edit router)

@@ -70,3 +70,60 @@ test "a room starts with open walls, and only the foreman moves it, one stage at
   expect who_may(painted, db => set_stage(edit db, :closed_walls)) == [:foreman]
   expect who_may(painted, db => set_stage(edit db, :open_walls)) == []
 }
+
+// ## Orders
+
+fn order_key() -> OrderKey { ("lot", "kitchen", "order") }
+
+fn outlet_order(stage: Stage, unit_price: Price, owner: Str = "lot") -> Order {
+  terms = Terms {
+    extra_id: "outlet",
+    name: "Outlet",
+    category: :power,
+    unit_price,
+    quantity: 2,
+    placement: "",
+    accepted_at: Moment.epoch(),
+  }
+
+  Order { stage, terms: Private(owner, terms) }
+}
+
+fn state_with_order() -> State {
+  var sample = sample_state()
+  sample.orders.insert(order_key(), outlet_order(:open_walls, 85))
+  sample
+}
+
+fn who_may_save(before: State, order: Order) -> List<Role> {
+  who_may(before, db => db.orders.put(order_key(), order))
+}
+
+test "only a house's buyers add or remove its orders" {
+  expect who_may_save(sample_state(), outlet_order(:open_walls, 85)) == [:buyer]
+  expect who_may(state_with_order(), db => db.orders.remove(order_key())) == [:buyer]
+
+  var sold_to_another = state_with_order()
+  sold_to_another.homes.remove("ann")
+  second = outlet_order(:open_walls, 85)
+  expect who_may(sold_to_another, db => db.orders.put(("lot", "kitchen", "second"), second)) == []
+  expect who_may(sold_to_another, db => db.orders.remove(order_key())) == []
+}
+
+test "an order is accepted at the listed price for its room's stage" {
+  var closed = sample_state()
+  set_stage(edit closed, :closed_walls)
+  expect who_may_save(closed, outlet_order(:closed_walls, 160)) == [:buyer]
+  expect who_may_save(closed, outlet_order(:closed_walls, each(85, 159.99, 240))) == []
+  expect who_may_save(closed, outlet_order(:open_walls, each(85, 160))) == []
+  expect who_may_save(closed, outlet_order(:painted, 240)) == []
+  expect who_may_save(closed, outlet_order(:closed_walls, 160, owner: "another lot")) == []
+
+  closed.extras.put("outlet", Extra { ..outlet(), is_offered: false })
+  expect who_may_save(closed, outlet_order(:closed_walls, 160)) == []
+}
+
+test "an order keeps the stage, the price and the terms at which it was accepted" {
+  expect who_may_save(state_with_order(), outlet_order(:open_walls, 160)) == []
+  expect who_may_save(state_with_order(), outlet_order(:closed_walls, 85)) == []
+}

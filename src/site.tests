@@ -1,12 +1,16 @@
 // The small building site that most scenes start from.
+import calls { Seen }
 import server/scenarios { TestClient }
 import ../share/pricing { Stage }
 import ./account { signed_in }
 import ./extras
 import ./houses { House, Room }
+import ./ordering { Quote }
+import ./orders { Order, OrderId }
 import ./people { invited }
 import ./setup { new_house }
 import ./stages { position }
+import ./state { Quantity }
 
 // Ann is buying the house. An outlet costs $85, then $160, and then $240.
 pub data Site {
@@ -43,3 +47,16 @@ pub fn Site.advance(self, room: Room, to: Stage) {
     @foreman.send(Server.stages.advance(position(room, stage)))
   }
 }
+
+// What Ann's screen would show for an outlet.
+pub fn Site.quote(self, room: Room) -> Quote {
+  copy @ann.send(Server.ordering.offers(room.house_id, room.id))[0].quote
+}
+
+// Has Ann order outlets at today's price.
+pub fn Site.order(self, room: Room, quantity: Quantity, placement: Str = "") -> OrderId {
+  order_id = @ann.send(Server.ordering.place(Seen.of(@quote(room)), quantity, placement))
+  OrderId { house_id: room.house_id, room_id: room.id, order_id }
+}
+
+pub fn Site.orders(self) -> List<Order> { @ann.send(Server.orders.in_house(@house.id)) }

@@ -2,9 +2,10 @@
 part rules
 
 import server/members
+import server/private_rows { Private }
 import server/saved_state
 import server/store
-import ../share/pricing { Prices, Stage }
+import ../share/pricing { Price, Prices, Stage }
 import ./roles
 import ./roles { Role }
 
@@ -16,6 +17,8 @@ pub type Name = Text
   where not it.is_blank() and it.char_count() <= 60, "Enter a name of up to 60 characters."
 
 pub type Note = Text where it.char_count() <= 300, "Keep this to 300 characters."
+
+pub type Quantity = Int where 1 <= it <= 99, "Choose a number from 1 to 99."
 
 pub table Category | label: Str {
   power            | "Power"
@@ -39,6 +42,23 @@ pub data Room { name: Name, stage: Stage = :open_walls }
 // A house's id, and then the room's.
 pub type RoomKey = (Text, Text)
 
+// What was agreed when an order was accepted. It has its own copy of what the price list said then.
+pub data Terms {
+  extra_id: Text,
+  name: Name,
+  category: Category,
+  unit_price: Price,
+  quantity: Quantity,
+  placement: Note,
+  accepted_at: Moment,
+}
+
+// `stage` is the one at which it was accepted. The owner of its terms is the house.
+pub data Order { stage: Stage, terms: Private<Terms> }
+
+// The ids of a house, a room and an order.
+pub type OrderKey = (Text, Text, Text)
+
 pub data HomeIndexes { house: store.Index<Text> }
 
 pub HomeIndexes is store.Indexes<Text, Text> {
@@ -51,6 +71,7 @@ pub type State {
   pub extras: store.Table<Text, Extra> = store.Table(),  // by id
   pub houses: store.Table<Text, House> = store.Table(),  // by id
   pub rooms: store.Table<RoomKey, Room> = store.Table(),
+  pub orders: store.Table<OrderKey, Order> = store.Table(),
 
   // The id of the house that each buyer is buying, by user id. A house may have several buyers.
   pub homes: store.Table<Text, Text, store.InMemory, HomeIndexes> = store.Table(),

@@ -1,0 +1,58 @@
+// A house's orders, and how a buyer takes one back.
+import calls
+import server/backend { Tx, User }
+import ../share/pricing { Price, Stage, Usd }
+import ./access
+import ./access { Visit }
+import ./state { Category, Quantity, State }
+
+pub data OrderId { house_id: Text, room_id: Text, order_id: Text }
+
+pub fn OrderId.key(self) -> state.OrderKey { (@house_id, @room_id, @order_id) }
+
+// `stage` is the one at which it was accepted.
+pub data Order {
+  id: OrderId,
+  name: Text,
+  category: Category,
+  placement: Text,
+  quantity: Quantity,
+  stage: Stage,
+  unit_price: Price,
+  total: Usd,
+  accepted_at: Moment,
+}
+
+// The orders come room by room, with the oldest first.
+export query in_house(user: User, db: State, house_id: Text) -> List<Order> {
+  visit = access.visit(db, user, house_id)
+  visit.rooms(db).flat_map(((room_id, _)) => in_room(db, visit, room_id))
+}
+
+pub fn in_room(db: State, visit: Visit, room_id: Str) -> List<Order> {
+  db.orders.all().under((visit.house_id, room_id)).to_list().map(((key, order)) => {
+    terms = visit.read(order.terms)
+    Order {
+      id: OrderId { house_id: key.0, room_id: key.1, order_id: key.2 },
+      name: terms.name,
+      category: terms.category,
+      placement: terms.placement,
+      quantity: terms.quantity,
+      stage: order.stage,
+      unit_price: terms.unit_price,
+      total: Usd(terms.unit_price) * terms.quantity,
+      accepted_at: terms.accepted_at,
+    }
+  })
+}
+
+// An order's terms never change, so its id is enough to say what the buyer saw.
+export mutation remove(edit db: State, edit tx: Tx, id: OrderId) {
+  _ = access.visit_to(db, tx, :order_extras, id.house_id)
+  _ = find(db, id)
+  db.orders.remove(id.key())
+}
+
+pub fn find(db: State, id: OrderId) -> state.Order {
+  db.orders.get(id.key()) else fail calls.not_found("That order has been removed.")
+}
