@@ -13,6 +13,7 @@ pub table Action | refusal: Str {
   see_site       | "That's only for people who work on the site."
   move_rooms     | "Only the foreman can say how far a room has got."
   order_extras   | "Only a house's buyers can add or remove its extras."
+  tick_off       | "Only people who work on the site can say what's wired."
 }
 
 // The first row that matches wins.
@@ -20,7 +21,7 @@ table may(role: Role, action: Action) -> Bool {
   :contractor                             | :set_prices or :set_up_houses => true
   :buyer                                  | :order_extras                 => true
   :foreman                                | :move_rooms                   => true
-  :contractor or :foreman or :electrician | :see_site                     => true
+  :contractor or :foreman or :electrician | :see_site or :tick_off        => true
   _                                       | _                             => false
 }
 

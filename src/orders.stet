@@ -21,6 +21,7 @@ pub data Order {
   unit_price: Price,
   total: Usd,
   accepted_at: Moment,
+  is_wired: Bool,
 }
 
 // The orders come room by room, with the oldest first.
@@ -42,14 +43,23 @@ pub fn in_room(db: State, visit: Visit, room_id: Str) -> List<Order> {
       unit_price: terms.unit_price,
       total: Usd(terms.unit_price) * terms.quantity,
       accepted_at: terms.accepted_at,
+      is_wired: order.is_wired,
     }
   })
+}
+
+// An order for three outlets counts as three.
+pub fn count_unwired(orders: [Order]) -> Int {
+  orders.filter(order => not order.is_wired).sum(order => order.quantity)
 }
 
 // An order's terms never change, so its id is enough to say what the buyer saw.
 export mutation remove(edit db: State, edit tx: Tx, id: OrderId) {
   _ = access.visit_to(db, tx, :order_extras, id.house_id)
-  _ = find(db, id)
+  if find(db, id).is_wired {
+    fail calls.invalid("That has already been wired, so it can't be removed.")
+  }
+
   db.orders.remove(id.key())
 }
 

@@ -68,7 +68,62 @@ pub State is saved_state.Stored {
       orders.all_changes(before.orders, (_, was, now) => keeps_terms(was, now)),
     )
     proved require kept_terms
+
+    kept_wired_first = tx.keeps_rule(
+      "a room can't advance while an extra in it is unwired",
+      rooms.all_changes(before.rooms, (key, was, now) => {
+        not is_advance(was, now) or after.is_all_wired(key)
+      }),
+    )
+    proved require kept_wired_first
+
+    kept_ticks = tx.keeps_rule(
+      "only the crew says what's wired, and an extra that's wired can't be removed",
+      orders.all_changes(before.orders, (_, was, now) => is_fair_tick(role, was, now)),
+    )
+    proved require kept_ticks
+
+    if not tx.skips_proof {
+      proved require if before.buries_nothing() { after.buries_nothing() }
+    }
   }
+
+  // These are true of all the rows, and a new release tests them on the rows that it starts with.
+  fn invariants(before: State, after: State, edit checks: saved_state.Checks) {
+    State { rooms, orders, .. } = after
+
+    kept_in_reach = checks.keeps_rule(
+      "an order's room exists, and hasn't moved on if the order is unwired",
+      orders.all_changes(before.orders, (key, _, now) => {
+        now is not some(order) or after.is_in_reach(key, order)
+      }),
+    )
+    proved require kept_in_reach
+
+    kept_rooms = checks.keeps_rule(
+      "a room that has orders isn't removed",
+      rooms.all_changes(before.rooms, (key, _, now) => {
+        now is not none or orders.count_under(key) == 0
+      }),
+    )
+    proved require kept_rooms
+  }
+}
+
+// The harm that the rules about wiring are there to prevent: an extra that a buyer has been
+// promised, left unwired behind a wall that has since been closed or painted.
+spec fn State.buries_nothing(self) -> Bool {
+  every key: OrderKey {
+    if @orders.row(key) is some(order) and not order.is_wired {
+      @rooms.row((key.0, key.1)) is some(room) and room.stage.step <= order.stage.step
+    }
+  }
+}
+
+pub proof fn new_site_buries_nothing() { claim State {}.buries_nothing() }
+
+fn State.is_in_reach(self, key: OrderKey, order: Order) -> Bool {
+  @stage_of(key) is some(stage) and (order.is_wired or stage.step <= order.stage.step)
 }
 
 fn State.stage_of(self, order: OrderKey) -> Stage? { @rooms.get((order.0, order.1))?.stage }
@@ -95,4 +150,16 @@ fn is_fair_move(role: Role, was: Room?, now: Room?) -> Bool {
 fn keeps_terms(was: Order?, now: Order?) -> Bool {
   (some(accepted), some(changed)) = (was, now) else return true
   changed.stage == accepted.stage and changed.terms == accepted.terms
+}
+
+fn is_advance(was: Room?, now: Room?) -> Bool {
+  was is some(from) and now is some(to) and to.stage.step > from.stage.step
+}
+
+fn is_fair_tick(role: Role, was: Order?, now: Order?) -> Bool {
+  match (was?.is_wired, now?.is_wired) {
+    (some(true), none) | (none, some(true)) => false
+    (some(from), some(to)) => from == to or role is not :buyer
+    else => true
+  }
 }

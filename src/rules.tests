@@ -127,3 +127,36 @@ test "an order keeps the stage, the price and the terms at which it was accepted
   expect who_may_save(state_with_order(), outlet_order(:open_walls, 160)) == []
   expect who_may_save(state_with_order(), outlet_order(:closed_walls, 85)) == []
 }
+
+// ## Wiring
+
+fn wired_order() -> Order { Order { ..outlet_order(:open_walls, 85), is_wired: true } }
+
+fn state_with_wired_order() -> State {
+  var sample = sample_state()
+  sample.orders.insert(order_key(), wired_order())
+  sample
+}
+
+test "a room can't advance while an extra in it is unwired" {
+  expect who_may(state_with_order(), db => set_stage(edit db, :closed_walls)) == []
+  expect who_may(state_with_wired_order(), db => set_stage(edit db, :closed_walls)) == [:foreman]
+}
+
+test "only the crew says what's wired, and an extra that's wired can't be removed" {
+  crew: List<Role> = [:electrician, :foreman, :contractor]
+  expect who_may_save(state_with_order(), wired_order()) == crew
+  expect who_may_save(state_with_wired_order(), outlet_order(:open_walls, 85)) == crew
+  expect who_may_save(sample_state(), wired_order()) == []
+  expect who_may(state_with_wired_order(), db => db.orders.remove(order_key())) == []
+}
+
+test "an extra can't be marked as unwired once its room has moved on" {
+  var closed = state_with_wired_order()
+  set_stage(edit closed, :closed_walls)
+  expect who_may_save(closed, outlet_order(:open_walls, 85)) == []
+}
+
+test "a room that has orders isn't removed" {
+  expect who_may(state_with_wired_order(), db => db.rooms.remove(kitchen())) == []
+}

@@ -11,6 +11,7 @@ import ./people { invited }
 import ./setup { new_house }
 import ./stages { position }
 import ./state { Quantity }
+import ./wiring
 
 // Ann is buying the house. An outlet costs $85, then $160, and then $240.
 pub data Site {
@@ -60,3 +61,5 @@ pub fn Site.order(self, room: Room, quantity: Quantity, placement: Str = "") -> 
 }
 
 pub fn Site.orders(self) -> List<Order> { @ann.send(Server.orders.in_house(@house.id)) }
+
+pub fn Site.wire(self, order: OrderId) { @foreman.send(Server.wiring.set_wired(order, true)) }

@@ -3,33 +3,43 @@ import calls { Seen }
 import server/backend { Tx }
 import ../share/pricing { Stage }
 import ./access
+import ./access { Visit }
+import ./orders
 import ./state { Room, State }
 
 // A room as the foreman saw it. A press on an old screen mustn't move it a second stage.
 pub data Position { house_id: Text, room_id: Text, stage: Stage }
 
 export mutation advance(edit db: State, edit tx: Tx, seen: Seen<Position>) {
-  room = room_to_move(db, tx, seen)
+  (visit, room) = room_to_move(db, tx, seen)
   next = room.stage.next() else fail calls.invalid("{room.name} is already at the last stage.")
+  if not db.is_all_wired((visit.house_id, seen.value.room_id)) {
+    count = orders.count_unwired(orders.in_room(db, visit, seen.value.room_id))
+    fail calls.invalid(
+      "{room.name} can't move on until its extras are wired. It's waiting for {count}."
+    )
+  }
+
   move(edit db, seen.value, room, next)
 }
 
 // This is for putting a mistake right.
 export mutation move_back(edit db: State, edit tx: Tx, seen: Seen<Position>) {
-  room = room_to_move(db, tx, seen)
+  (_, room) = room_to_move(db, tx, seen)
   previous =
     room.stage.previous() else fail calls.invalid("{room.name} is still at the first stage.")
   move(edit db, seen.value, room, previous)
 }
 
-fn room_to_move(db: State, tx: Tx, seen: Seen<Position>) -> Room {
-  room = access.visit_to(db, tx, :move_rooms, seen.value.house_id).room(db, seen.value.room_id)
+fn room_to_move(db: State, tx: Tx, seen: Seen<Position>) -> (Visit, Room) {
+  visit = access.visit_to(db, tx, :move_rooms, seen.value.house_id)
+  room = visit.room(db, seen.value.room_id)
   seen.check_unchanged(
     Position { ..seen.value, stage: room.stage },
     message: "Someone has already moved {room.name} to “{room.stage.label}”, so nothing was changed.",
   )
 
-  room
+  (visit, room)
 }
 
 fn move(edit db: State, from: Position, room: Room, to: Stage) {

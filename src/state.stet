@@ -54,10 +54,18 @@ pub data Terms {
 }
 
 // `stage` is the one at which it was accepted. The owner of its terms is the house.
-pub data Order { stage: Stage, terms: Private<Terms> }
+pub data Order { stage: Stage, terms: Private<Terms>, is_wired: Bool = false }
 
 // The ids of a house, a room and an order.
 pub type OrderKey = (Text, Text, Text)
+
+pub data OrderIndexes { unwired: store.Index<RoomKey> }
+
+pub OrderIndexes is store.Indexes<OrderKey, Order> {
+  fn add_keys(edit self, key: OrderKey, order: Order) {
+    if not order.is_wired { @unwired.add((key.0, key.1)) }
+  }
+}
 
 pub data HomeIndexes { house: store.Index<Text> }
 
@@ -71,13 +79,17 @@ pub type State {
   pub extras: store.Table<Text, Extra> = store.Table(),  // by id
   pub houses: store.Table<Text, House> = store.Table(),  // by id
   pub rooms: store.Table<RoomKey, Room> = store.Table(),
-  pub orders: store.Table<OrderKey, Order> = store.Table(),
+  pub orders: store.Table<OrderKey, Order, store.InMemory, OrderIndexes> = store.Table(),
 
   // The id of the house that each buyer is buying, by user id. A house may have several buyers.
   pub homes: store.Table<Text, Text, store.InMemory, HomeIndexes> = store.Table(),
 }
 
 pub State is store.Tables
+
+pub fn State.is_all_wired(self, room: RoomKey) -> Bool {
+  @orders.count_by(it => it.unwired, room) == 0
+}
 
 pub const database = saved_state.Database<State>.new()
 
