@@ -32,6 +32,10 @@ pub fn allowed_actions(role: Role) -> List<Action> {
 
 pub fn allows(user: User, action: Action) -> Bool { may(roles.with_rank(user.role), action) }
 
+pub fn permit_reading(user: User, action: Action) {
+  if not allows(user, action) { fail calls.forbidden(action.refusal) }
+}
+
 pub fn permit(tx: Tx, action: Action) {
   if not may(roles.with_rank(tx.role), action) { fail calls.forbidden(action.refusal) }
 }

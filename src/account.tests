@@ -84,7 +84,8 @@ test "nobody joins without the code that was mailed to their address" with scena
 test "each role gets its own links, and a sign-out clears every tab" with scenarios, test_tabs {
   play(() => {
     links = css("nav[aria-label=Main] a")
-    expect signed_in("admin").open_tab("/").texts(links) == ["Site", "Price list", "People"]
+    expect signed_in("admin").open_tab("/").texts(links)
+      == ["Site", "Wiring list", "Price list", "People"]
 
     tab = open_tab("/")
     join_by_form(tab, "ann")

@@ -1,12 +1,22 @@
 // The houses on the site, as each person may see them.
 import server/backend { User }
-import ../share/pricing { Stage }
+import ../share/pricing { Stage, Usd }
 import ./access
 import ./access { Visit }
 import ./account
+import ./orders
 import ./state { State }
 
-pub data Room { key id: Text, house_id: Text, name: Text, stage: Stage }
+// `ordered` and `unwired` count an order for three outlets as three.
+pub data Room {
+  key id: Text,
+  house_id: Text,
+  name: Text,
+  stage: Stage,
+  ordered: Int,
+  unwired: Int,
+  total: Usd,
+}
 
 pub data House { key id: Text, name: Text, address: Text, buyers: List<Text>, rooms: List<Room> }
 
@@ -25,8 +35,19 @@ fn describe(db: State, visit: Visit) -> House {
     name: visit.house.name,
     address: visit.house.address,
     buyers: visit.buyer_ids(db).map(id => account.name_of(db, id)),
-    rooms: visit.rooms(db).map(((id, room)) => {
-      Room { id, house_id: visit.house_id, name: room.name, stage: room.stage }
-    }),
+    rooms: visit.rooms(db).map(((id, room)) => describe_room(db, visit, id, room)),
+  }
+}
+
+pub fn describe_room(db: State, visit: Visit, id: Str, room: state.Room) -> Room {
+  accepted = orders.in_room(db, visit, id)
+  Room {
+    id,
+    house_id: visit.house_id,
+    name: room.name,
+    stage: room.stage,
+    ordered: accepted.sum(order => order.quantity),
+    unwired: orders.count_unwired(accepted),
+    total: accepted.sum(order => order.total),
   }
 }

@@ -58,7 +58,8 @@ test "nobody but the foreman is offered a move, or can make one" with test_tabs 
     site = Site.open()
     site.advance(site.kitchen, to: :closed_walls)
     for person in [copy site.ann, copy site.contractor, site.electrician()] {
-      expect person.open_tab("/houses/{site.house.id}/work").count(css("article button")) == 0
+      tab = person.open_tab("/houses/{site.house.id}/work")
+      expect tab.count(css("article button")) == 0
       seen = position(site.kitchen, :closed_walls)
       expect person.send(Server.stages.advance(seen)) fails e and e.kind is :forbidden
       expect person.send(Server.stages.move_back(seen)) fails e and e.kind is :forbidden

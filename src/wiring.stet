@@ -1,15 +1,44 @@
 // What has to be wired in each room before it moves on, and how the crew ticks it off.
 import calls
-import server/backend { Tx }
+import server/backend { Tx, User }
+import ../share/pricing { Stage }
 import ./access
+import ./access { Visit }
+import ./houses
 import ./orders
 import ./orders { OrderId }
 import ./state { Order, State }
 
+// A room's list. It leaves out what was wired at an earlier stage, since that's settled.
+pub data Checklist { house_name: Text, room: houses.Room, items: List<orders.Order> }
+
+export query in_house(user: User, db: State, house_id: Text) -> List<Checklist> {
+  access.permit_reading(user, :see_site)
+  checklists(db, access.visit(db, user, house_id))
+}
+
+// Only rooms that have something on their list are included.
+export query on_site(user: User, db: State) -> List<Checklist> {
+  access.permit_reading(user, :see_site)
+  access.visit_all(db, user)
+    .flat_map(visit => checklists(db, visit))
+    .filter(checklist => not checklist.items.is_empty())
+}
+
+fn checklists(db: State, visit: Visit) -> List<Checklist> {
+  visit.rooms(db).map(((id, room)) => Checklist {
+    house_name: visit.house.name,
+    room: houses.describe_room(db, visit, id, room),
+    items: orders.in_room(db, visit, id).filter(order => not is_settled(order.stage, room.stage)),
+  })
+}
+
+fn is_settled(accepted_at: Stage, room_is_at: Stage) -> Bool { room_is_at.step > accepted_at.step }
+
 export mutation set_wired(edit db: State, edit tx: Tx, id: OrderId, is_wired: Bool) {
   room = access.visit_to(db, tx, :tick_off, id.house_id).room(db, id.room_id)
   order = orders.find(db, id)
-  if not is_wired and room.stage.step > order.stage.step {
+  if not is_wired and is_settled(order.stage, room.stage) {
     fail calls.invalid("{room.name} has moved on since that was wired, so it stays ticked.")
   }
 

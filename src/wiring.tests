@@ -1,4 +1,5 @@
-import server/scenarios
+import test_tabs { css, in_row }
+import server/scenarios { becomes_true }
 import ./main { play }
 import ./site { Site }
 import ./stages { position }
@@ -60,5 +61,49 @@ test "an order keeps its price if the room goes back, and still holds the room u
     expect site.orders()[0].unit_price == 160 and site.quote(site.kitchen).unit_price == 85
     expect site.foreman.send(Server.stages.advance(position(site.kitchen, :open_walls))) fails e
       and e.message.ends_with("waiting for 1.")
+  })
+}
+
+// ## Through the page
+
+test "the foreman's button waits for the last tick on the room's list" with test_tabs {
+  play(() => {
+    site = Site.open()
+    _ = (site.order(site.kitchen, 2, "Over the counter"), site.order(site.kitchen, 1, "Island"))
+    tab = site.foreman.open_tab("/")
+    expect tab.texts(css(".rooms li", showing: "to wire")).size == 1
+    expect tab.has_text(css(".rooms li", showing: "Kitchen"), "3 to wire")
+
+    tab.click("Lot 4")
+    expect tab.texts(css("article label strong")) == ["2 × Outlet", "1 × Outlet"]
+    expect tab.is_disabled("Close the walls in Kitchen")
+    expect tab.is_enabled("Close the walls in Bedroom")
+    tab.click(in_row("Over the counter", css("input")))
+    expect tab.texts(css("article .badge")) == ["1 to wire"]
+    expect tab.is_disabled("Close the walls in Kitchen")
+    tab.click(in_row("Island", css("input")))
+    expect tab.texts(css("article .badge")) == ["All wired"]
+
+    tab.click("Close the walls in Kitchen")
+    tab.click(css("dialog button", text: "Close the walls"))
+    expect tab.count(css("article label")) == 0 and tab.is_visible("3 extras were wired earlier.")
+  })
+}
+
+test "the site's wiring list has each room with work in it, and can hide those that are ready"
+    with test_tabs {
+  play(() => {
+    site = Site.open()
+    tab = site.electrician().open_tab("/wiring")
+    expect tab.is_visible("There's nothing to wire")
+
+    site.wire(site.order(site.kitchen, 2))
+    _ = (site.order(site.bedroom, 3), site.order(site.bedroom, 1))
+    rooms = css("article h2")
+    expect becomes_true(15s, () => tab.is_visible("4 extras to wire in 1 room."))
+    expect tab.texts(rooms) == ["Lot 4 · Kitchen", "Lot 4 · Bedroom"]
+    tab.click("Hide rooms that are all wired")
+    expect tab.texts(rooms) == ["Lot 4 · Bedroom"]
+    expect site.ann.open_tab("/wiring").is_visible("That's only for people who work on the site.")
   })
 }

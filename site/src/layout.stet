@@ -38,6 +38,7 @@ pub view Shell(children: view()) in Layout {
       <nav aria-label="Main">
         if @me.may.has(:see_site) {
           <NavLink to="/" icon={icons.land_plot}>"Site"</NavLink>
+          <NavLink to="/wiring" icon={icons.list_checks}>"Wiring list"</NavLink>
         } else {
           <NavLink to="/" icon={icons.house}>"My house"</NavLink>
         }

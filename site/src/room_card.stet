@@ -1,4 +1,4 @@
-// One room as the crew sees it, with the foreman's buttons.
+// One room as the crew sees it, with what must be wired there and the foreman's buttons.
 import calls
 import icons { Icon }
 import widgets/dialog
@@ -6,17 +6,61 @@ import widgets/menus
 import ../../share/pricing { Stage }
 import ../../src/access { Action }
 import ../../src/houses { Room }
+import ../../src/orders { Order }
 import ../../src/stages { Position }
+import ../../src/wiring { Checklist }
 import ./stage_track { StageTrack }
 
-pub view RoomCard(room: Room, may: List<Action>) {
+pub view RoomCard(checklist: Checklist, may: List<Action>, names_house: Bool = false) {
+  live room = checklist.room
+  live settled = @room.ordered - checklist.items.sum(order => order.quantity)
+
   <article class="card">
     <header>
-      <h2>{room.name}</h2>
+      <h2>
+        if names_house {
+          <a href="/houses/{@room.house_id}/work">{checklist.house_name}</a> " · "
+        }
+        {@room.name}
+      </h2>
+      if @room.unwired > 0 {
+        <span class="badge warning">"{@room.unwired} to wire"</span>
+      } else if not checklist.items.is_empty() {
+        <span class="badge success">"All wired"</span>
+      }
     </header>
-    <StageTrack stage={room.stage}/>
-    if may.has(:move_rooms) { <ForemanButtons room={room}/> }
+    <StageTrack stage={@room.stage}/>
+    if checklist.items.is_empty() {
+      <p class="muted">"Nothing to wire at this stage."</p>
+    } else {
+      <ul>
+        for order in checklist.items key order.id.order_id { <ChecklistItem order={order}/> }
+      </ul>
+    }
+    if @settled > 0 {
+      <small class="muted">"{@settled.with_noun("extra was", "extras were")} wired earlier."</small>
+    }
+    if may.has(:move_rooms) { <ForemanButtons room={@room}/> }
   </article>
+}
+
+view ChecklistItem(order: Order) {
+  // The box shows the tick that's being saved. If the server refuses it, the box goes back.
+  live is_wired = Server.wiring.set_wired.pending_for(order.id)?.is_wired else order.is_wired
+
+  <li>
+    <label class.done={@is_wired}>
+      <input
+        type="checkbox"
+        checked={@is_wired}
+        on.change={Server.wiring.set_wired(order.id, checked)}
+      />
+      <span>
+        <strong>"{order.quantity} × {order.name}"</strong>
+        if not order.placement.is_blank() { <small>{order.placement}</small> }
+      </span>
+    </label>
+  </li>
 }
 
 // The words on the button that moves a room to this stage.
@@ -52,9 +96,13 @@ view ForemanButtons(room: Room) {
 
   <footer class="row">
     if room.stage.next() is some(next) {
-      <button aria-label="{move_label(next)} in {room.name}" on.click={advance(next)}>
+      <button
+        aria-label="{move_label(next)} in {room.name}"
+        disabled={room.unwired > 0}
+        on.click={advance(next)}
+      >
+        <Icon name={if room.unwired > 0 { icons.lock } else { icons.arrow_right }}/>
         {move_label(next)}
-        <Icon name={icons.arrow_right}/>
       </button>
     }
     if room.stage.previous() is some(previous) {

@@ -17,3 +17,4 @@ article header { display: grid; gap: 0.125rem; overflow-wrap: anywhere }
 .rooms li { position: relative; display: grid; align-content: start; margin: 0; line-height: 1.3 }
 .rooms :global(.wall) { margin-bottom: 0.375rem; border-radius: calc(var(--radius) * 0.75) }
 .room-name { font-size: 0.9rem; font-weight: 500; overflow-wrap: anywhere }
+.rooms .badge { position: absolute; top: 0.3rem; inset-inline-end: 0.3rem; background: var(--card); box-shadow: 0 1px 3px #0004 }
