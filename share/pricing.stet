@@ -19,6 +19,8 @@ pub table Stage.previous(self) -> Stage? {
   :painted      => :closed_walls
 }
 
+pub fn Stage.later(self) -> List<Stage> { Stage.all.filter(stage => stage.step > @step) }
+
 pub type Usd = Decimal(2)
 pub type Price = Usd where 0 <= it <= 1_000_000, "Enter a price from $0 to $1,000,000."
 

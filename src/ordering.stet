@@ -1,5 +1,6 @@
 // What a buyer is offered for a room, and how an order is accepted or refused.
 import calls { Seen }
+import fields
 import server/backend { Tx, User }
 import server/private_rows { Private }
 import ../share/pricing { Price, Prices, Stage }
@@ -21,6 +22,8 @@ pub data Quote {
 
 // `prices` says what the buyer would pay if they waited.
 pub data Offer { quote: Quote, category: Category, prices: Prices }
+
+pub Offer is fields.Fields
 
 export query offers(user: User, db: State, house_id: Text, room_id: Text) -> List<Offer> {
   room = access.visit(db, user, house_id).room(db, room_id)

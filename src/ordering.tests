@@ -1,11 +1,13 @@
 import calls { Edit }
-import server/scenarios
+import test_tabs { BrowserTab, css }
+import server/scenarios { becomes_true, wait }
 import ./account { joined }
 import ./extras { Details, outlet }
 import ./main { play }
 import ./people { invited }
 import ./setup { new_house }
 import ./site { Site }
+import ./stages { position }
 import ./orders
 
 with scenarios
@@ -83,5 +85,87 @@ test "only a house's own buyers can order for it, or remove an order" {
     (partner, _) = invited("al", :buyer, site.house.id)
     partner.send(removing)
     expect site.ann.send(removing) fails e and e.message == "That order has been removed."
+  })
+}
+
+// ## Through the page
+
+fn open_kitchen(site: Site) -> BrowserTab {
+  tab = site.ann.open_tab("/")
+  tab.click("Kitchen")
+  tab
+}
+
+fn prices_shown(tab: BrowserTab) -> List<Text> { tab.texts(css("td .today, td .later > *")) }
+
+test "a buyer sees today's price beside the price for waiting, at each stage" with test_tabs {
+  play(() => {
+    site = Site.open()
+    tab = open_kitchen(site)
+    expect tab.texts(css("th")) == ["Extra", "Today", "Once walls close", "Once painted", "Add"]
+    expect prices_shown(tab) == ["$85", "$160", "$75 more", "$240", "$155 more"]
+
+    site.advance(site.kitchen, to: :closed_walls)
+    expect becomes_true(15s, () => prices_shown(tab) == ["$160", "$240", "$80 more"])
+    expect tab.texts(css("th")) == ["Extra", "Today", "Once painted", "Add"]
+    site.foreman.send(Server.stages.advance(position(site.kitchen, :closed_walls)))
+    expect becomes_true(15s, () => prices_shown(tab) == ["$240"])
+  })
+}
+
+test "a buyer orders, sees it in the room's and the house's totals, and removes it" with test_tabs {
+  play(() => {
+    site = Site.open()
+    site.wire(site.order(site.kitchen, 1))
+    site.advance(site.bedroom, to: :closed_walls)
+    _ = site.order(site.bedroom, 2)
+
+    tab = open_kitchen(site)
+    tab.click("Add Outlet")
+    tab.type("How many", "100")
+    tab.click("Place order")
+    expect tab.is_visible("Choose a number from 1 to 99.")
+    tab.type("How many", "3")
+    tab.type("Where in the room", "Island")
+    expect tab.texts(css("dialog dd")) == ["$255", "$480", "$720"]
+    tab.click("Place order")
+    expect tab.texts(css("aside strong")) == ["1 × Outlet", "$85", "3 × Outlet", "$255", "$340"]
+    expect tab.texts(css("aside .status")) == ["Wired", "To be wired"] and tab.is_visible("Island")
+    expect not tab.is_visible("Remove 1 × Outlet")
+
+    tab.click("All rooms")
+    expect tab.texts(css(".ordered")) == ["4 extras · $340", "2 extras · $320"]
+    expect tab.texts(css(".totals p")) == ["$660", "6 ordered, 1 wired"]
+    expect tab.texts(css(".progress .muted")) == ["1 room", "1 room", "0 rooms"]
+
+    tab.click("Kitchen")
+    tab.click("Remove 3 × Outlet")
+    tab.click(css("dialog button", text: "Remove"))
+    expect tab.texts(css("aside strong")) == ["1 × Outlet", "$85", "$85"]
+  })
+}
+
+test "if the walls close while a buyer is ordering, they have to agree to the new price"
+    with test_tabs {
+  play(() => {
+    site = Site.open()
+    tab = open_kitchen(site)
+    tab.click("Add Outlet")
+    tab.type("Where in the room", "Island")
+
+    // Ann presses first, but her connection is slow, and the foreman's request overtakes hers.
+    tab.set_network(:late_request(2s))
+    tab.click("Place order")
+    site.advance(site.kitchen, to: :closed_walls)
+    wait(3s)
+    tab.set_network(:ok)
+    expect becomes_true(15s, () => tab.is_visible("Continue at this price"))
+    expect tab.has_text(css("dialog"), "Nothing was ordered.") and site.orders().is_empty()
+    expect tab.has_text(css("dialog"), "Outlet is $160 each") and tab.is_disabled("Place order")
+
+    tab.click("Continue at this price")
+    expect tab.texts(css("dialog dd")) == ["$160", "$240"]
+    tab.click("Place order")
+    expect site.orders().map(it => "{it.placement} {it.total}") == ["Island 160.00"]
   })
 }

@@ -6,6 +6,7 @@ import ./prices_screen
 import ./house_screen
 import ./people_screen
 import ./reset_screens
+import ./room_screen
 import ./site_screen
 import ./welcome { Welcome }
 import ./wiring_screen

@@ -25,6 +25,14 @@
 
 .plate { display: grid; gap: 0.125rem 0.5rem; padding: 0.625rem 0.75rem; overflow-wrap: anywhere }
 
+.plate a { color: inherit; text-decoration: none }
+.plate a::after { content: ""; position: absolute; inset: 0 }
+.plate a:hover::after { outline: 3px solid var(--primary) }
+.ordered { font-weight: 600; color: var(--primary-text) }
+
+.totals { display: grid; gap: 0.25rem }
+.amount { font-size: 2rem; font-weight: 700; line-height: 1.2 }
+
 .progress { --wall-height: 1.875rem; display: grid; gap: 0.625rem; padding: 0 }
 .progress li { display: grid; grid-template-columns: 2.75rem 1fr auto; align-items: center; gap: 0.75rem; margin: 0 }
 .progress :global(.wall) { border-radius: 4px }

@@ -2,6 +2,7 @@
 import ../../share/pricing { Stage }
 import ../../src/houses { House, Room }
 import ./house_layout { HouseLayout }
+import ./parts { dollars }
 import ./wall { Wall }
 
 view HouseScreen(house_id: Text) at "/houses/{house_id}" in HouseLayout {
@@ -10,6 +11,7 @@ view HouseScreen(house_id: Text) at "/houses/{house_id}" in HouseLayout {
   <div class="overview">
     <Cutaway rooms={@house.rooms}/>
     <aside class="stack">
+      <Totals rooms={@house.rooms}/>
       <Progress house={@house}/>
     </aside>
   </div>
@@ -31,10 +33,32 @@ view RoomTile(room: Room) {
   <li>
     <Wall stage={room.stage}/>
     <div class="plate">
-      <strong>{room.name}</strong>
+      <a href="/houses/{room.house_id}/rooms/{room.id}"><strong>{room.name}</strong></a>
       <small class="stage muted">{room.stage.label}</small>
+      if room.ordered > 0 {
+        <small class="ordered">
+          "{room.ordered.with_noun("extra", "extras")} · {dollars(room.total)}"
+        </small>
+      }
     </div>
   </li>
+}
+
+view Totals(rooms: List<Room>) {
+  live ordered = rooms.sum(room => room.ordered)
+  live wired = @ordered - rooms.sum(room => room.unwired)
+
+  <section class="card totals">
+    <h2>"Extras so far"</h2>
+    <p class="amount">{dollars(rooms.sum(room => room.total))}</p>
+    <p class="muted">
+      if @ordered == 0 {
+        "Open a room to see what each extra costs there today."
+      } else {
+        "{@ordered} ordered, {@wired} wired"
+      }
+    </p>
+  </section>
 }
 
 view Progress(house: House) {

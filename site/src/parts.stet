@@ -1,13 +1,20 @@
 // Small pieces that many screens use.
 import icons { Icon }
 import locale
-import ../../share/pricing { Usd }
+import ../../share/pricing { Stage, Usd }
 import ../../src/houses { House }
 import ../../src/state { Category }
 
 // Whole dollars are shown without their cents.
 pub fn dollars(amount: Usd) -> Text {
   locale.money(amount, "USD", decimals: if amount.units % 100 == 0 { 0 } else { 2 })
+}
+
+// Heads the price that a buyer would pay by waiting until this stage.
+pub table once(stage: Stage) -> Str {
+  :open_walls   => "While walls are open"
+  :closed_walls => "Once walls close"
+  :painted      => "Once painted"
 }
 
 // A house's address and its buyers, as in "12 Alder Lane · Ann and Bo".

@@ -1,0 +1,70 @@
+// One room of a house: what each extra costs there today and later, and what has been ordered.
+import icons { Icon }
+import ../../src/account
+import ../../src/houses { Room }
+import ../../src/ordering
+import ../../src/orders { Order }
+import ./house_layout { HouseLayout }
+import ./offer_table { OfferTable }
+import ./order_parts { OrderStatus, RemoveButton }
+import ./parts { dollars }
+import ./stage_track { StageTrack }
+
+view RoomScreen(
+  house_id: Text,
+  room_id: Text,
+) at "/houses/{house_id}/rooms/{room_id}" in HouseLayout {
+  live me = await Server.account.profile()
+  live house = await Server.houses.one(house_id)
+  live offers = await Server.ordering.offers(house_id, room_id)
+  live all_orders = await Server.orders.in_house(house_id)
+  live may_order = @me.may.has(:order_extras)
+
+  room = @house.rooms.first_where(it => it.id == room_id) else return
+
+  <title>"{room.name} · {@house.name}"</title>
+  <header>
+    <div>
+      <a class="back" href="/houses/{house_id}"><Icon name={icons.arrow_left}/>"All rooms"</a>
+      <h2>{room.name}</h2>
+    </div>
+    <StageTrack stage={room.stage}/>
+  </header>
+  <div class="room">
+    <OfferTable room={room} offers={@offers} may_order={@may_order}/>
+    <RoomOrders
+      room={room}
+      accepted={@all_orders.filter(it => it.id.room_id == room_id)}
+      may_remove={@may_order}
+    />
+  </div>
+}
+
+view RoomOrders(room: Room, accepted: List<Order>, may_remove: Bool) {
+  <aside class="card stack" aria-label="Ordered for this room">
+    <h3>"Ordered for this room"</h3>
+    if accepted.is_empty() {
+      <p class="muted">"Nothing yet. An order keeps the price that it's accepted at."</p>
+    } else {
+      <ul>
+        for order in accepted key order.id.order_id {
+          <li>
+            <div class="line">
+              <strong>"{order.quantity} × {order.name}"</strong>
+              <strong class="number">{dollars(order.total)}</strong>
+            </div>
+            if not order.placement.is_blank() { <small>{order.placement}</small> }
+            <small class="muted">"{dollars(order.unit_price)} each · {order.stage.label}"</small>
+            <div class="line status-line">
+              <OrderStatus order={order}/>
+              if may_remove and not order.is_wired { <RemoveButton order={order}/> }
+            </div>
+          </li>
+        }
+      </ul>
+      <p class="line total">
+        <span>"Room total"</span><strong class="number">{dollars(room.total)}</strong>
+      </p>
+    }
+  </aside>
+}
