@@ -24,3 +24,10 @@ Orders and rooms:
 - A room starts with open walls, and moves one stage at a time.
 - A house is handed over only when every room is painted and every extra is wired. After that its rooms and orders don't change, unless the foreman reopens it.
 - Every order, removal, tick and move is written in the house's history, which nobody can edit.
+
+## Other rules
+- A room's due date is only a warning to its buyers, and never changes a price. Moving the room clears it. A date is refused once it's over in every time zone.
+- A house may have several buyers, who share its orders. An account has one house at most.
+- One order is for 1 to 99 of an extra. Counts such as "3 to wire" count each outlet or light.
+- Two extras can't share a name, and nor can two houses, or two rooms in one house.
+- An extra that's no longer offered can't be ordered, but its accepted orders stand.

@@ -1,4 +1,5 @@
 // The houses on the site, as each person may see them.
+import time
 import server/backend { User }
 import ../share/pricing { Stage, Usd }
 import ./access
@@ -13,6 +14,7 @@ pub data Room {
   house_id: Text,
   name: Text,
   stage: Stage,
+  due: time.Date?,
   ordered: Int,
   unwired: Int,
   total: Usd,
@@ -46,6 +48,7 @@ pub fn describe_room(db: State, visit: Visit, id: Str, room: state.Room) -> Room
     house_id: visit.house_id,
     name: room.name,
     stage: room.stage,
+    due: room.due,
     ordered: accepted.sum(order => order.quantity),
     unwired: orders.count_unwired(accepted),
     total: accepted.sum(order => order.total),

@@ -44,6 +44,14 @@ pub State is saved_state.Stored {
     )
     proved require kept_moves
 
+    kept_dates = tx.keeps_rule(
+      "only the foreman says when a room is due to move on",
+      rooms.all_changes(before.rooms, (_, was, now) => {
+        role is :foreman or now is none or was?.due == now?.due
+      }),
+    )
+    proved require kept_dates
+
     kept_own_orders = tx.keeps_rule(
       "only a house's buyers add or remove its orders",
       orders.all_changes(before.orders, (key, was, now) => {

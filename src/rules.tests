@@ -71,6 +71,11 @@ test "a room starts with open walls, and only the foreman moves it, one stage at
   expect who_may(painted, db => set_stage(edit db, :open_walls)) == []
 }
 
+test "only the foreman says when a room is due to move on" {
+  planned = Room { name: "Kitchen", due: time.Date.of(2027, 3, 12) }
+  expect who_may(sample_state(), db => db.rooms.put(kitchen(), planned)) == [:foreman]
+}
+
 // ## Orders
 
 fn order_key() -> OrderKey { ("lot", "kitchen", "order") }

@@ -1,5 +1,6 @@
-// How the foreman moves a room from stage to stage.
-import calls { Seen }
+// How the foreman moves a room from stage to stage, and says when that's due.
+import calls { Edit, Seen }
+import time
 import server/backend { Tx }
 import ../share/pricing { Stage }
 import ./access
@@ -31,6 +32,34 @@ export mutation move_back(edit db: State, edit tx: Tx, seen: Seen<Position>) {
   move(edit db, seen.value, room, previous)
 }
 
+// With `is_for_all`, the date goes to every room in the house that's at the same stage.
+export mutation plan(
+  edit db: State,
+  edit tx: Tx,
+  seen: Seen<Position>,
+  change: Edit<time.Date?>,
+  is_for_all: Bool,
+) -> time.Date? {
+  (visit, room) = room_to_move(db, tx, seen)
+  if room.stage.next() is none {
+    fail calls.invalid("{room.name} is already at the last stage.")
+  }
+
+  due = change.over(room.due)
+  if due is some(day) and has_passed(day, tx.now) { fail calls.invalid("That date has passed.") }
+
+  for (id, other) in visit.rooms(db) {
+    if id == seen.value.room_id or (is_for_all and other.stage == room.stage) {
+      db.rooms.put((visit.house_id, id), Room { ..other, due })
+    }
+  }
+
+  due
+}
+
+// The server doesn't know the site's time zone, so a day has passed once it's over everywhere.
+fn has_passed(day: time.Date, now: Moment) -> Bool { day < time.date(now - 12h) }
+
 fn room_to_move(db: State, tx: Tx, seen: Seen<Position>) -> (Visit, Room) {
   visit = access.visit_to(db, tx, :move_rooms, seen.value.house_id)
   room = visit.room(db, seen.value.room_id)
@@ -43,5 +72,5 @@ fn room_to_move(db: State, tx: Tx, seen: Seen<Position>) -> (Visit, Room) {
 }
 
 fn move(edit db: State, from: Position, room: Room, to: Stage) {
-  db.rooms.put((from.house_id, from.room_id), Room { ..room, stage: to })
+  db.rooms.put((from.house_id, from.room_id), Room { ..room, stage: to, due: none })
 }

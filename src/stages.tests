@@ -1,5 +1,6 @@
 import test_tabs { css }
-import server/scenarios { TestClient }
+import time
+import server/scenarios { wait }
 import ./houses
 import ./main { play }
 import ./site { Site }
@@ -64,5 +65,76 @@ test "nobody but the foreman is offered a move, or can make one" with test_tabs 
       expect person.send(Server.stages.advance(seen)) fails e and e.kind is :forbidden
       expect person.send(Server.stages.move_back(seen)) fails e and e.kind is :forbidden
     }
+  })
+}
+
+// ## Dates
+// A scene starts on March 1, 2027.
+
+fn plan_for_march(room: houses.Room, day: Int) -> calls.ExportCall<time.Date?> {
+  change = Edit<time.Date?>.of(none, time.Date.of(2027, 3, day))
+  Server.stages.plan(position(room, :open_walls), change, false)
+}
+
+test "the foreman sets a date for a whole house, and moving a room clears its own" with test_tabs {
+  play(() => {
+    site = Site.open()
+    tab = site.foreman.open_tab("/houses/{site.house.id}/work")
+    tab.click("Set a date for Kitchen")
+    tab.type("Date", "2027-02-27")
+    tab.click("Save")
+    expect tab.is_visible("That date has passed.")
+    tab.type("Date", "2027-03-05")
+    tab.click(css("input[name=is_for_all]"))
+    tab.click("Save")
+    expect tab.texts(css(".due")) == ["Walls close in 4 days", "Walls close in 4 days"]
+
+    site.advance(site.kitchen, to: :closed_walls)
+    expect site.kitchen_now().due is none
+    expect site.ann.open_tab("/").texts(css(".due")) == ["Walls close in 4 days"]
+  })
+}
+
+test "a date for a whole house leaves out the rooms that are at another stage" {
+  play(() => {
+    site = Site.open()
+    site.advance(site.kitchen, to: :closed_walls)
+    change = Edit<time.Date?>.of(none, time.Date.of(2027, 3, 5))
+    _ = site.foreman.send(Server.stages.plan(position(site.bedroom, :open_walls), change, true))
+    expect site.kitchen_now().due is none
+    expect site.foreman.send(plan_for_march(site.kitchen, 9)) fails e
+      and e.message.contains("already moved")
+  })
+}
+
+test "a date counts down, and one that goes by doesn't change the price" with test_tabs {
+  play(() => {
+    site = Site.open()
+    _ = site.foreman.send(plan_for_march(site.kitchen, 2))
+    _ = site.foreman.send(plan_for_march(site.bedroom, 25))
+    for expected in ["Walls close tomorrow", "Walls close today", "Walls close any day now"] {
+      tab = site.ann.open_tab("/")
+      expect tab.texts(css(".due")) == [expected, "Walls close Mar 25"]
+      tab.close()
+      wait(24h)
+    }
+
+    _ = site.order(site.kitchen, 1)
+    expect site.orders()[0].unit_price == 85
+  })
+}
+
+test "the room that's due soonest leads the wiring list and its house's card" with test_tabs {
+  play(() => {
+    site = Site.open()
+    _ = (site.order(site.kitchen, 1), site.order(site.bedroom, 1))
+    _ = site.foreman.send(plan_for_march(site.bedroom, 9))
+    tab = site.foreman.open_tab("/wiring")
+    expect tab.texts(css("article h2")) == ["Lot 4 · Bedroom", "Lot 4 · Kitchen"]
+
+    _ = site.foreman.send(plan_for_march(site.kitchen, 20))
+    tab.click("Site")
+    expect tab.texts(css(".next > *")) == ["Next: Bedroom", "Walls close in 8 days"]
+    expect site.contractor.send(plan_for_march(site.kitchen, 3)) fails e and e.kind is :forbidden
   })
 }

@@ -1,6 +1,7 @@
 // What the server saves. rules.stet has the rules that every change to it must follow.
 part rules
 
+import time
 import server/members
 import server/private_rows { Private }
 import server/saved_state
@@ -37,7 +38,9 @@ pub data Extra {
 }
 
 pub data House { name: Name, address: Note }
-pub data Room { name: Name, stage: Stage = :open_walls }
+
+// `due` is the day on which the foreman expects it to move on.
+pub data Room { name: Name, stage: Stage = :open_walls, due: time.Date? = none }
 
 // A house's id, and then the room's.
 pub type RoomKey = (Text, Text)

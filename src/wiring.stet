@@ -17,12 +17,13 @@ export query in_house(user: User, db: State, house_id: Text) -> List<Checklist> 
   checklists(db, access.visit(db, user, house_id))
 }
 
-// Only rooms that have something on their list are included.
+// Only rooms that have something on their list are included, with those that are due soonest first.
 export query on_site(user: User, db: State) -> List<Checklist> {
   access.permit_reading(user, :see_site)
   access.visit_all(db, user)
     .flat_map(visit => checklists(db, visit))
     .filter(checklist => not checklist.items.is_empty())
+    .sorted_by(checklist => checklist.room.due?.day_number() else Int.max_value())
 }
 
 fn checklists(db: State, visit: Visit) -> List<Checklist> {

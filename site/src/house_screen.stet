@@ -1,6 +1,7 @@
 // A house drawn as a cutaway, in which each room's wall shows how far it has got.
 import ../../share/pricing { Stage }
 import ../../src/houses { House, Room }
+import ./due_date { DueDate }
 import ./house_layout { HouseLayout }
 import ./parts { dollars }
 import ./wall { Wall }
@@ -35,6 +36,7 @@ view RoomTile(room: Room) {
     <div class="plate">
       <a href="/houses/{room.house_id}/rooms/{room.id}"><strong>{room.name}</strong></a>
       <small class="stage muted">{room.stage.label}</small>
+      <DueDate room={room}/>
       if room.ordered > 0 {
         <small class="ordered">
           "{room.ordered.with_noun("extra", "extras")} · {dollars(room.total)}"

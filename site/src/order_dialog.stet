@@ -31,9 +31,8 @@ pub view OrderDialog(room: Room, offer: Offer, latest: Offer?, on.renew: Offer, 
           name="quantity"
           type="number"
           min="1"
-          value="1"
+          value={edit @quantity}
           required
-          on.input={@quantity = Quantity.of(value.to_int() else 0)}
         />
         <Field
           label="Where in the room"

@@ -9,6 +9,8 @@ import ../../src/houses { Room }
 import ../../src/orders { Order }
 import ../../src/stages { Position }
 import ../../src/wiring { Checklist }
+import ./due_date { DueDate }
+import ./plan_dialog { PlanDialog }
 import ./stage_track { StageTrack }
 
 pub view RoomCard(checklist: Checklist, may: List<Action>, names_house: Bool = false) {
@@ -30,6 +32,7 @@ pub view RoomCard(checklist: Checklist, may: List<Action>, names_house: Bool = f
       }
     </header>
     <StageTrack stage={@room.stage}/>
+    <DueDate room={@room}/>
     if checklist.items.is_empty() {
       <p class="muted">"Nothing to wire at this stage."</p>
     } else {
@@ -73,6 +76,7 @@ table move_label(to: Stage) -> Str {
 view ForemanButtons(room: Room) {
   live decision =
     calls.deciding_on(Position { house_id: room.house_id, room_id: room.id, stage: room.stage })
+  var is_planning = false
 
   action advance(to: Stage) {
     skip if running
@@ -104,6 +108,9 @@ view ForemanButtons(room: Room) {
         <Icon name={if room.unwired > 0 { icons.lock } else { icons.arrow_right }}/>
         {move_label(next)}
       </button>
+      <button class="ghost" aria-label="Set a date for {room.name}" on.click={@is_planning = true}>
+        "Set a date"
+      </button>
     }
     if room.stage.previous() is some(previous) {
       <menus.Menu class="ghost icon end" aria-label="More for {room.name}">
@@ -114,4 +121,7 @@ view ForemanButtons(room: Room) {
       </menus.Menu>
     }
   </footer>
+  if @is_planning {
+    <PlanDialog room={room} key={room.id} seen={@decision.seen} on.close={@is_planning = false}/>
+  }
 }

@@ -4,6 +4,7 @@ import ../../src/account
 import ../../src/houses { Room }
 import ../../src/ordering
 import ../../src/orders { Order }
+import ./due_date { DueDate }
 import ./house_layout { HouseLayout }
 import ./offer_table { OfferTable }
 import ./order_parts { OrderStatus, RemoveButton }
@@ -27,6 +28,7 @@ view RoomScreen(
     <div>
       <a class="back" href="/houses/{house_id}"><Icon name={icons.arrow_left}/>"All rooms"</a>
       <h2>{room.name}</h2>
+      <DueDate room={room}/>
     </div>
     <StageTrack stage={room.stage}/>
   </header>

@@ -3,6 +3,7 @@ import icons { Icon }
 import router
 import ../../src/account
 import ../../src/houses { House }
+import ./due_date { DueDate }
 import ./house_forms { NewHouseDialog }
 import ./layout { Shell }
 import ./parts { byline, Empty }
@@ -70,5 +71,9 @@ view HouseCard(house: House) {
         </li>
       }
     </ul>
+    planned = house.rooms.filter(room => room.due is not none)
+    if planned.min_by(room => room.due?.day_number() else 0) is some(next) {
+      <p class="row next"><small class="muted">"Next: {next.name}"</small><DueDate room={next}/></p>
+    }
   </article>
 }
