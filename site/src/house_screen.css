@@ -1,7 +1,7 @@
 .overview { display: grid; grid-template-columns: minmax(0, 1fr) 19rem; align-items: start; gap: 2rem }
 
-.cutaway { --frame: light-dark(#4b3f38, #6b5d54); --wall-height: 6.5rem }
-.roof { display: block; width: 100%; height: 4.5rem; fill: var(--frame) }
+.cutaway { --frame: light-dark(#4b3f38, #6b5d54); --wall-height: 6rem }
+.roof { display: block; width: 100%; height: 5.5rem; fill: var(--frame) }
 
 /* The rooms of the last row stretch, so that the house has no gaps. */
 .cutaway ul {
@@ -25,12 +25,14 @@
 
 .plate { display: grid; gap: 0.125rem 0.5rem; padding: 0.625rem 0.75rem; overflow-wrap: anywhere }
 
+.title { display: flex; flex-wrap: wrap; align-items: baseline; justify-content: space-between; gap: 0 0.5rem }
 .plate a { color: inherit; text-decoration: none }
 .plate a::after { content: ""; position: absolute; inset: 0 }
 .plate a:hover::after { outline: 3px solid var(--primary) }
-.ordered { font-weight: 600; color: var(--primary-text) }
+.ordered { font-weight: 600 }
 
 .totals { display: grid; gap: 0.25rem }
+.totals > * { margin: 0 }
 .amount { font-size: 2rem; font-weight: 700; line-height: 1.2 }
 
 .progress { --wall-height: 1.875rem; display: grid; gap: 0.625rem; padding: 0 }

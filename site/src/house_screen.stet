@@ -21,8 +21,8 @@ view HouseScreen(house_id: Text) at "/houses/{house_id}" in HouseLayout {
 view Cutaway(rooms: List<Room>) {
   <div class="cutaway">
     <svg class="roof" viewBox="0 0 600 70" preserveAspectRatio="none" aria-hidden="true">
-      <rect x="440" y="8" width="30" height="50"/>
-      <path d="M0 70 L110 12 H490 L600 70 Z"/>
+      <rect x="430" width="26" height="50"/>
+      <path d="M0 70 L300 2 L600 70 Z"/>
     </svg>
     <ul>
       for room in rooms { <RoomTile room={room}/> }
@@ -34,13 +34,17 @@ view RoomTile(room: Room) {
   <li>
     <Wall stage={room.stage}/>
     <div class="plate">
-      <a href="/houses/{room.house_id}/rooms/{room.id}"><strong>{room.name}</strong></a>
-      <small class="stage muted">{room.stage.label}</small>
+      <div class="title">
+        <a href="/houses/{room.house_id}/rooms/{room.id}"><strong>{room.name}</strong></a>
+        <small class="stage muted">{room.stage.label}</small>
+      </div>
       <DueDate room={room}/>
       if room.ordered > 0 {
         <small class="ordered">
           "{room.ordered.with_noun("extra", "extras")} · {dollars(room.total)}"
         </small>
+      } else {
+        <small class="muted">"No extras yet"</small>
       }
     </div>
   </li>
@@ -55,7 +59,7 @@ view Totals(rooms: List<Room>) {
     <p class="amount">{dollars(rooms.sum(room => room.total))}</p>
     <p class="muted">
       if @ordered == 0 {
-        "Open a room to see what each extra costs there today."
+        "Nothing has been ordered yet."
       } else {
         "{@ordered} ordered, {@wired} wired"
       }
@@ -77,6 +81,8 @@ view Progress(house: House) {
         </li>
       }
     </ul>
-    <p class="muted">"An extra's price depends on the stage of the room that it goes in."</p>
+    <p class="muted">
+      "Each room has its own prices, which follow its stage. Open a room to see them."
+    </p>
   </section>
 }

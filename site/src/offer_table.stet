@@ -10,14 +10,14 @@ import ./parts { dollars, ExtraTitle, once }
 fn columns(stage: Stage, may_order: Bool) -> List<data_table.Column> {
   var all: List<data_table.Column> = [
     data_table.column("quote.name", "Extra", cell_class: "wrap"),
-    data_table.column("quote.unit_price", "Today", width: 90),
+    data_table.column("quote.unit_price", "Today", width: 100),
   ]
 
   for later in stage.later() {
-    all.push(data_table.column("prices.{later.name}", once(later), width: 130))
+    all.push(data_table.column("prices.{later.name}", once(later), width: 150))
   }
 
-  if may_order { all.push(data_table.actions_column("Add", width: 100)) }
+  if may_order { all.push(data_table.actions_column("Add", width: 96)) }
   all
 }
 

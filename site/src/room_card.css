@@ -1,7 +1,8 @@
 article { --wall-height: 1.75rem; display: flex; flex-direction: column; gap: 0.875rem; break-inside: avoid }
+article > :global(:not(footer)) { margin-block: 0 }
 header { display: flex; align-items: baseline; justify-content: space-between; gap: 0.75rem }
 header .badge { flex: none }
-h2 { overflow-wrap: anywhere }
+h2 { margin: 0; overflow-wrap: anywhere }
 h2 a { color: inherit }
 
 ul { padding: 0; list-style: none; border-top: 1px solid var(--border) }
@@ -14,6 +15,6 @@ label span { display: grid; min-width: 0; overflow-wrap: anywhere }
 label small { font-weight: normal; color: var(--muted-foreground) }
 .done strong { font-weight: normal; color: var(--muted-foreground); text-decoration: line-through }
 
-footer { margin-top: auto; --gap: 0.5rem }
+footer { justify-content: flex-start; margin-top: auto; --gap: 0.5rem }
 
 @media print { footer { display: none } }

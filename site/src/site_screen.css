@@ -1,6 +1,7 @@
 .houses { display: grid; grid-template-columns: repeat(auto-fill, minmax(min(100%, 27rem), 1fr)); gap: 1.25rem }
 
 article { position: relative; display: grid; align-content: start; gap: 1rem }
+article > *, header > * { margin: 0 }
 article:hover { border-color: var(--primary) }
 h2 a { color: inherit; text-decoration: none }
 h2 a::after { content: ""; position: absolute; inset: 0; z-index: 1 }
@@ -17,4 +18,4 @@ article header { display: grid; gap: 0.125rem; overflow-wrap: anywhere }
 .rooms li { position: relative; display: grid; align-content: start; margin: 0; line-height: 1.3 }
 .rooms :global(.wall) { margin-bottom: 0.375rem; border-radius: calc(var(--radius) * 0.75) }
 .room-name { font-size: 0.9rem; font-weight: 500; overflow-wrap: anywhere }
-.rooms .badge { position: absolute; top: 0.3rem; inset-inline-end: 0.3rem; background: var(--card); box-shadow: 0 1px 3px #0004 }
+.rooms .badge { position: absolute; top: 0.3rem; inset-inline-end: 0.3rem; background: var(--primary); color: var(--primary-foreground); font-weight: 600 }

@@ -67,7 +67,7 @@ view HouseCard(house: House) {
           <Wall stage={room.stage}/>
           <span class="room-name">{room.name}</span>
           <small class="muted">{room.stage.label}</small>
-          if room.unwired > 0 { <span class="badge warning">"{room.unwired} to wire"</span> }
+          if room.unwired > 0 { <span class="badge">"{room.unwired} to wire"</span> }
         </li>
       }
     </ul>
