@@ -46,7 +46,7 @@ test "only the contractor can tell what someone's email address is" with scenari
 const not_for_crew = """
   /_calls/* except /_calls/account/* /_calls/reset/* /_calls/session /_calls/sign_out
   /_calls/extras/list /_calls/houses/* /_calls/stages/*
-  /_calls/ordering/offers /_calls/orders/in_house /_calls/wiring/*
+  /_calls/ordering/offers /_calls/orders/in_house /_calls/wiring/* /_calls/history/page
   """
 
 // The price list belongs to neither buyer, so it's there before they come.

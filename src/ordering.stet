@@ -6,6 +6,7 @@ import server/private_rows { Private }
 import ../share/pricing { Price, Prices, Stage }
 import ./access
 import ./extras
+import ./history
 import ./state { Category, Extra, Note, Order, Quantity, Room, State, Terms }
 
 // Today's price for one extra in one room. An order brings back the quote that the buyer's screen
@@ -61,7 +62,8 @@ export mutation place(
   }
 
   Quote { house_id, room_id, extra_id, .. } = seen.value
-  room = access.visit_to(db, tx, :order_extras, house_id).room(db, room_id)
+  visit = access.visit_to(db, tx, :order_extras, house_id)
+  room = visit.room(db, room_id)
   extra = extras.find(db, extra_id)
   check_quote(seen.value, room, extra)
 
@@ -78,6 +80,7 @@ export mutation place(
   order_id = tx.new_id()
   order = Order { stage: room.stage, terms: Private(house_id, terms) }
   db.orders.insert((house_id, room_id, order_id), order)
+  history.record(edit db, edit tx, visit, :ordered(history.item(room.name, terms)))
   order_id
 }
 

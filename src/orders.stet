@@ -4,6 +4,7 @@ import server/backend { Tx, User }
 import ../share/pricing { Price, Stage, Usd }
 import ./access
 import ./access { Visit }
+import ./history
 import ./state { Category, Quantity, State }
 
 pub data OrderId { house_id: Text, room_id: Text, order_id: Text }
@@ -55,12 +56,15 @@ pub fn count_unwired(orders: [Order]) -> Int {
 
 // An order's terms never change, so its id is enough to say what the buyer saw.
 export mutation remove(edit db: State, edit tx: Tx, id: OrderId) {
-  _ = access.visit_to(db, tx, :order_extras, id.house_id)
-  if find(db, id).is_wired {
+  visit = access.visit_to(db, tx, :order_extras, id.house_id)
+  order = find(db, id)
+  if order.is_wired {
     fail calls.invalid("That has already been wired, so it can't be removed.")
   }
 
+  item = history.item(visit.room(db, id.room_id).name, visit.read(order.terms))
   db.orders.remove(id.key())
+  history.record(edit db, edit tx, visit, :removed(item))
 }
 
 pub fn find(db: State, id: OrderId) -> state.Order {

@@ -4,6 +4,7 @@ import server/http
 import ./account
 import ./account_mail
 import ./extras
+import ./history
 import ./houses
 import ./ordering
 import ./orders
@@ -25,6 +26,7 @@ pub fn config() -> http.Config {
 pub fn add(edit router: backend.Router) {
   account.add_routes(edit router)
   extras.add_routes(edit router)
+  history.add_routes(edit router)
   houses.add_routes(edit router)
   ordering.add_routes(edit router)
   orders.add_routes(edit router)

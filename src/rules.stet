@@ -9,7 +9,7 @@ pub State is saved_state.Stored {
 
   fn rules(before: State, after: State, edit tx: saved_state.Tx) {
     // A new table won't compile until it's listed here.
-    State { names, extras, houses, rooms, orders, homes } = after
+    State { names, extras, houses, rooms, orders, history, homes } = after
     role = roles.with_rank(tx.role)
 
     only_own_name = names.all_changes(before.names, (user_id, _, _) => user_id == tx.user_id)
@@ -91,6 +91,22 @@ pub State is saved_state.Stored {
     )
     proved require kept_ticks
 
+    kept_record = tx.keeps_rule(
+      "every change to an order or a stage is written in the house's history",
+      orders.all_changes(before.orders, (key, _, _) => has_new_entry(before, after, key.0))
+        and rooms.all_changes(before.rooms, (key, was, now) => {
+          was is none
+            or now is none
+            or was?.stage == now?.stage
+            or has_new_entry(before, after, key.0)
+        }),
+    )
+    proved require kept_record
+
+    kept_history =
+      tx.keeps_rule("the history is never edited", history.all_old_rows(before.history, _ => false))
+    proved require kept_history
+
     if not tx.skips_proof {
       proved require if before.buries_nothing() { after.buries_nothing() }
     }
@@ -144,6 +160,10 @@ fn State.is_listed_price(self, terms: Terms, stage: Stage) -> Bool {
     :closed_walls => terms.unit_price == extra.prices.closed_walls
     :painted => terms.unit_price == extra.prices.painted
   }
+}
+
+fn has_new_entry(before: State, after: State, house_id: Str) -> Bool {
+  after.history.count_under(house_id) > before.history.count_under(house_id)
 }
 
 // In each of these, `was` is none for a row that's being added, and `now` for one that's being

@@ -26,9 +26,18 @@ fn broken_rule(role: Role, before: State, make_edit: fn(edit State)) -> Text? {
   tx.broken_rule.map(rule => "{rule.text()}")
 }
 
-// Returns the roles that may make this edit.
+// Returns the roles that may make this edit, if they write it in the history.
 fn who_may(before: State, make_edit: fn(edit State)) -> List<Role> {
-  Role.all.filter(role => broken_rule(role, before, make_edit) is none)
+  Role.all.filter(role => {
+    broken_rule(role, before, db => {
+      make_edit(edit db)
+      db.history.insert(("lot", "new"), entry_by("ann"))
+    }) is none
+  })
+}
+
+fn entry_by(author_id: Str) -> Private<Entry> {
+  Private("lot", Entry { at: Moment.epoch(), author_id, event: :advanced("Kitchen", :painted) })
 }
 
 test "only the contractor can set someone else's name" {
@@ -164,4 +173,19 @@ test "an extra can't be marked as unwired once its room has moved on" {
 
 test "a room that has orders isn't removed" {
   expect who_may(state_with_wired_order(), db => db.rooms.remove(kitchen())) == []
+}
+
+// ## History
+
+test "every change to an order or a stage is written in the house's history" {
+  rule = "every change to an order or a stage is written in the house's history"
+  expect broken_rule(:buyer, state_with_order(), db => db.orders.remove(order_key())) == rule
+  expect broken_rule(:foreman, sample_state(), db => set_stage(edit db, :closed_walls)) == rule
+}
+
+test "the history is never edited" {
+  var before = sample_state()
+  before.history.insert(("lot", "first"), entry_by("ann"))
+  expect who_may(before, db => db.history.put(("lot", "first"), entry_by("bo"))) == []
+  expect who_may(before, db => db.history.remove(("lot", "first"))) == []
 }

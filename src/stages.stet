@@ -5,6 +5,7 @@ import server/backend { Tx }
 import ../share/pricing { Stage }
 import ./access
 import ./access { Visit }
+import ./history
 import ./orders
 import ./state { Room, State }
 
@@ -22,14 +23,16 @@ export mutation advance(edit db: State, edit tx: Tx, seen: Seen<Position>) {
   }
 
   move(edit db, seen.value, room, next)
+  history.record(edit db, edit tx, visit, :advanced(room.name, next))
 }
 
 // This is for putting a mistake right.
 export mutation move_back(edit db: State, edit tx: Tx, seen: Seen<Position>) {
-  (_, room) = room_to_move(db, tx, seen)
+  (visit, room) = room_to_move(db, tx, seen)
   previous =
     room.stage.previous() else fail calls.invalid("{room.name} is still at the first stage.")
   move(edit db, seen.value, room, previous)
+  history.record(edit db, edit tx, visit, :moved_back(room.name, previous))
 }
 
 // With `is_for_all`, the date goes to every room in the house that's at the same stage.
@@ -50,7 +53,7 @@ export mutation plan(
 
   for (id, other) in visit.rooms(db) {
     if id == seen.value.room_id or (is_for_all and other.stage == room.stage) {
-      db.rooms.put((visit.house_id, id), Room { ..other, due })
+      _ = db.rooms.update((visit.house_id, id), planned => { planned.due = due })
     }
   }
 

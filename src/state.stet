@@ -70,6 +70,19 @@ pub OrderIndexes is store.Indexes<OrderKey, Order> {
   }
 }
 
+// The history has its own copy of each name, so that it still makes sense after a change.
+pub data Item { room_name: Text, name: Name, quantity: Quantity, unit_price: Price }
+
+pub type Event =
+  | ordered(Item)
+  | removed(Item)
+  | wired(Item)
+  | unticked(Item)
+  | advanced(room_name: Text, to: Stage)
+  | moved_back(room_name: Text, to: Stage)
+
+pub data Entry { at: Moment, author_id: Text, event: Event }
+
 pub data HomeIndexes { house: store.Index<Text> }
 
 pub HomeIndexes is store.Indexes<Text, Text> {
@@ -83,6 +96,7 @@ pub type State {
   pub houses: store.Table<Text, House> = store.Table(),  // by id
   pub rooms: store.Table<RoomKey, Room> = store.Table(),
   pub orders: store.Table<OrderKey, Order, store.InMemory, OrderIndexes> = store.Table(),
+  pub history: store.Table<(Text, Text), Private<Entry>> = store.Table(),  // by house and id
 
   // The id of the house that each buyer is buying, by user id. A house may have several buyers.
   pub homes: store.Table<Text, Text, store.InMemory, HomeIndexes> = store.Table(),

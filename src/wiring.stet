@@ -4,6 +4,7 @@ import server/backend { Tx, User }
 import ../share/pricing { Stage }
 import ./access
 import ./access { Visit }
+import ./history
 import ./houses
 import ./orders
 import ./orders { OrderId }
@@ -37,11 +38,14 @@ fn checklists(db: State, visit: Visit) -> List<Checklist> {
 fn is_settled(accepted_at: Stage, room_is_at: Stage) -> Bool { room_is_at.step > accepted_at.step }
 
 export mutation set_wired(edit db: State, edit tx: Tx, id: OrderId, is_wired: Bool) {
-  room = access.visit_to(db, tx, :tick_off, id.house_id).room(db, id.room_id)
-  order = orders.find(db, id)
+  visit = access.visit_to(db, tx, :tick_off, id.house_id)
+  (room, order) = (visit.room(db, id.room_id), orders.find(db, id))
+  if order.is_wired == is_wired { return }
   if not is_wired and is_settled(order.stage, room.stage) {
     fail calls.invalid("{room.name} has moved on since that was wired, so it stays ticked.")
   }
 
   db.orders.put(id.key(), Order { ..order, is_wired })
+  item = history.item(room.name, visit.read(order.terms))
+  history.record(edit db, edit tx, visit, if is_wired { :wired(item) } else { :unticked(item) })
 }

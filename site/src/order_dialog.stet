@@ -18,6 +18,7 @@ pub view OrderDialog(room: Room, offer: Offer, latest: Offer?, on.renew: Offer, 
   <dialog.Dialog aria-label="Add to {room.name}" on.close={on.close()}>
     <form
       on.submit={
+        // allow(unchecked-edit): No refresh changes this quote, as the comment above explains.
         _ = await Server.ordering.place(Seen.of(@quote), form)
         toasts.show("Your order is accepted, and its price is locked in.", kind: :success)
         await on.close()

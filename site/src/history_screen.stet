@@ -1,0 +1,62 @@
+// Everything that has happened in a house, newest first.
+import icons { Icon }
+import locale
+import ../../src/history
+import ../../src/state { Event, Item }
+import ./house_layout { HouseLayout }
+import ./parts { dollars, Empty }
+
+view HistoryScreen(
+  house_id: Text,
+  before: Text? = none,
+) at "/houses/{house_id}/history" in HouseLayout {
+  live page = await Server.history.page(house_id, before)
+
+  if @page.lines.is_empty() {
+    <Empty icon={icons.history} title="Nothing has happened yet">
+      <p>"Each order, and each room's move to a new stage, will be recorded here."</p>
+    </Empty>
+  }
+  <ol>
+    for line in @page.lines {
+      <li>
+        <span class="mark"><Icon name={icon_of(line.event)}/></span>
+        <div>
+          <span class="event"><strong>{line.author}</strong>" {describe(line.event)}"</span>
+          <small class="muted">{locale.date_time(line.at)}</small>
+        </div>
+      </li>
+    }
+  </ol>
+  <nav class="row" aria-label="Pages">
+    if before is not none { <a href="/houses/{house_id}/history">"Newest"</a> }
+    if @page.next is some(next) {
+      <a href="/houses/{house_id}/history?before={next}">"Older"</a>
+    }
+  </nav>
+}
+
+// This follows the name of whoever did it.
+fn describe(event: Event) -> Text {
+  match event {
+    :ordered(item) => "ordered {placed(item)}, at {dollars(item.unit_price)} each."
+    :removed(item) => "removed {placed(item)}."
+    :wired(item) => "marked {placed(item)} as wired."
+    :unticked(item) => "marked {placed(item)} as still to be wired."
+    :advanced(room, stage) => "moved {room} to {stage.label.lower_ascii()}."
+    :moved_back(room, stage) => "moved {room} back to {stage.label.lower_ascii()}."
+  }
+}
+
+fn placed(item: Item) -> Text { "{item.quantity} × {item.name} in {item.room_name}" }
+
+fn icon_of(event: Event) -> icons.Drawing {
+  match event {
+    :ordered(_) => icons.plus
+    :removed(_) => icons.minus
+    :wired(_) => icons.zap
+    :unticked(_) | :moved_back(_, _) => icons.undo_2
+    :advanced(_, :painted) => icons.paint_roller
+    :advanced(_, _) => icons.hammer
+  }
+}

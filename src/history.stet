@@ -1,0 +1,36 @@
+// What has happened in a house, so that anyone can check when a room moved and what was ordered
+// first.
+import server/backend { Tx, User }
+import server/private_rows { Private }
+import ./access
+import ./access { Visit }
+import ./account
+import ./state { Entry, Event, Item, State, Terms }
+
+pub data Line { key id: Text, at: Moment, author: Text, event: Event }
+
+// `next` is what to pass as `before` for the following page, if there is one.
+pub data Page { lines: List<Line>, next: Text? }
+
+const page_size = 50
+
+// The newest lines come first.
+export query page(user: User, db: State, house_id: Text, before: Text?) -> Page {
+  visit = access.visit(db, user, house_id)
+  newest_first = db.history.all().under(house_id).reversed()
+  found = newest_first.page(before else "", page_size, (key, row) => {
+    Entry { at, author_id, event } = visit.read(row)
+    Line { id: key.1, at, author: account.name_of(db, author_id), event }
+  })
+
+  Page { lines: found.items, next: found.next }
+}
+
+pub fn record(edit db: State, edit tx: Tx, visit: Visit, take event: Event) {
+  entry = Entry { at: tx.now, author_id: tx.user_id, event }
+  db.history.insert((visit.house_id, tx.new_id()), Private(visit.house_id, entry))
+}
+
+pub fn item(room_name: Str, terms: Terms) -> Item {
+  Item { room_name, name: terms.name, quantity: terms.quantity, unit_price: terms.unit_price }
+}
