@@ -13,16 +13,17 @@ pub table Action | refusal: Str {
   see_site       | "That's only for people who work on the site."
   move_rooms     | "Only the foreman can say how far a room has got."
   order_extras   | "Only a house's buyers can add or remove its extras."
+  manage_orders  | "Only the contractor can do that with orders."
   tick_off       | "Only people who work on the site can say what's wired."
 }
 
 // The first row that matches wins.
 table may(role: Role, action: Action) -> Bool {
-  :contractor                             | :set_prices or :set_up_houses => true
-  :buyer                                  | :order_extras                 => true
-  :foreman                                | :move_rooms                   => true
-  :contractor or :foreman or :electrician | :see_site or :tick_off        => true
-  _                                       | _                             => false
+  :contractor                             | :set_prices or :set_up_houses or :manage_orders => true
+  :buyer                                  | :order_extras          => true
+  :foreman                                | :move_rooms            => true
+  :contractor or :foreman or :electrician | :see_site or :tick_off => true
+  _                                       | _                      => false
 }
 
 // The page offers only what's in this list.

@@ -75,6 +75,7 @@ fn set_up_users(name: Str) -> Customer {
       "/_calls/setup/*",
       "/_calls/stages/*",
       "/_calls/wiring/*",
+      "/_calls/orders/cancel",
       "/_calls/extras/* except /_calls/extras/list",
     ],
     refused: [(signed_out, "/_calls/account/profile"), (foreman, not_for_crew)],

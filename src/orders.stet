@@ -1,11 +1,12 @@
-// A house's orders, and how a buyer takes one back.
+// A house's orders, and how one is taken back.
 import calls
+import fields
 import server/backend { Tx, User }
 import ../share/pricing { Price, Stage, Usd }
 import ./access
 import ./access { Visit }
 import ./history
-import ./state { Category, Quantity, State }
+import ./state { Category, Item, Quantity, Reason, State }
 
 pub data OrderId { house_id: Text, room_id: Text, order_id: Text }
 
@@ -14,6 +15,7 @@ pub fn OrderId.key(self) -> state.OrderKey { (@house_id, @room_id, @order_id) }
 // `stage` is the one at which it was accepted.
 pub data Order {
   id: OrderId,
+  room_name: Text,
   name: Text,
   category: Category,
   placement: Text,
@@ -25,6 +27,8 @@ pub data Order {
   is_wired: Bool,
 }
 
+pub Order is fields.Fields
+
 // The orders come room by room, with the oldest first.
 export query in_house(user: User, db: State, house_id: Text) -> List<Order> {
   visit = access.visit(db, user, house_id)
@@ -32,10 +36,12 @@ export query in_house(user: User, db: State, house_id: Text) -> List<Order> {
 }
 
 pub fn in_room(db: State, visit: Visit, room_id: Str) -> List<Order> {
+  room_name = visit.room(db, room_id).name
   db.orders.all().under((visit.house_id, room_id)).to_list().map(((key, order)) => {
     terms = visit.read(order.terms)
     Order {
       id: OrderId { house_id: key.0, room_id: key.1, order_id: key.2 },
+      room_name,
       name: terms.name,
       category: terms.category,
       placement: terms.placement,
@@ -57,14 +63,25 @@ pub fn count_unwired(orders: [Order]) -> Int {
 // An order's terms never change, so its id is enough to say what the buyer saw.
 export mutation remove(edit db: State, edit tx: Tx, id: OrderId) {
   visit = access.visit_to(db, tx, :order_extras, id.house_id)
+  item = take_out(edit db, visit, id)
+  history.record(edit db, edit tx, visit, :removed(item))
+}
+
+// Without this, an extra that can't be put in would hold its room up until the buyer removed it.
+export mutation cancel(edit db: State, edit tx: Tx, id: OrderId, reason: Reason) {
+  visit = access.visit_to(db, tx, :manage_orders, id.house_id)
+  item = take_out(edit db, visit, id)
+  history.record(edit db, edit tx, visit, :canceled(item, reason))
+}
+
+fn take_out(edit db: State, visit: Visit, id: OrderId) -> Item {
   order = find(db, id)
   if order.is_wired {
     fail calls.invalid("That has already been wired, so it can't be removed.")
   }
 
-  item = history.item(visit.room(db, id.room_id).name, visit.read(order.terms))
   db.orders.remove(id.key())
-  history.record(edit db, edit tx, visit, :removed(item))
+  history.item(visit.room(db, id.room_id).name, visit.read(order.terms))
 }
 
 pub fn find(db: State, id: OrderId) -> state.Order {

@@ -53,9 +53,10 @@ pub State is saved_state.Stored {
     proved require kept_dates
 
     kept_own_orders = tx.keeps_rule(
-      "only a house's buyers add or remove its orders",
+      "only a house's buyers order for it, and only they or the contractor remove an order",
       orders.all_changes(before.orders, (key, was, now) => {
-        (was is none) == (now is none) or (role is :buyer and homes.get(tx.user_id) == key.0)
+        is_its_buyer = role is :buyer and homes.get(tx.user_id) == key.0
+        is_its_buyer or (was is not none and (now is not none or role is :contractor))
       }),
     )
     proved require kept_own_orders

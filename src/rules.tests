@@ -113,15 +113,15 @@ fn who_may_save(before: State, order: Order) -> List<Role> {
   who_may(before, db => db.orders.put(order_key(), order))
 }
 
-test "only a house's buyers add or remove its orders" {
+test "only a house's buyers order for it, and only they or the contractor remove an order" {
   expect who_may_save(sample_state(), outlet_order(:open_walls, 85)) == [:buyer]
-  expect who_may(state_with_order(), db => db.orders.remove(order_key())) == [:buyer]
+  expect who_may(state_with_order(), db => db.orders.remove(order_key())) == [:buyer, :contractor]
 
   var sold_to_another = state_with_order()
   sold_to_another.homes.remove("ann")
   second = outlet_order(:open_walls, 85)
   expect who_may(sold_to_another, db => db.orders.put(("lot", "kitchen", "second"), second)) == []
-  expect who_may(sold_to_another, db => db.orders.remove(order_key())) == []
+  expect who_may(sold_to_another, db => db.orders.remove(order_key())) == [:contractor]
 }
 
 test "an order is accepted at the listed price for its room's stage" {

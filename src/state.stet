@@ -19,6 +19,9 @@ pub type Name = Text
 
 pub type Note = Text where it.char_count() <= 300, "Keep this to 300 characters."
 
+pub type Reason = Text
+  where not it.is_blank() and it.char_count() <= 300, "Say why, in up to 300 characters."
+
 pub type Quantity = Int where 1 <= it <= 99, "Choose a number from 1 to 99."
 
 pub table Category | label: Str {
@@ -76,6 +79,7 @@ pub data Item { room_name: Text, name: Name, quantity: Quantity, unit_price: Pri
 pub type Event =
   | ordered(Item)
   | removed(Item)
+  | canceled(Item, Reason)
   | wired(Item)
   | unticked(Item)
   | advanced(room_name: Text, to: Stage)

@@ -9,6 +9,7 @@ import ./people_screen
 import ./reset_screens
 import ./room_screen
 import ./site_screen
+import ./statement_screen
 import ./welcome { Welcome }
 import ./wiring_screen
 import ./work_screen

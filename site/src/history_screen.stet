@@ -41,6 +41,7 @@ fn describe(event: Event) -> Text {
   match event {
     :ordered(item) => "ordered {placed(item)}, at {dollars(item.unit_price)} each."
     :removed(item) => "removed {placed(item)}."
+    :canceled(item, reason) => "canceled {placed(item)}: “{reason}”"
     :wired(item) => "marked {placed(item)} as wired."
     :unticked(item) => "marked {placed(item)} as still to be wired."
     :advanced(room, stage) => "moved {room} to {stage.label.lower_ascii()}."
@@ -53,7 +54,7 @@ fn placed(item: Item) -> Text { "{item.quantity} × {item.name} in {item.room_na
 fn icon_of(event: Event) -> icons.Drawing {
   match event {
     :ordered(_) => icons.plus
-    :removed(_) => icons.minus
+    :removed(_) | :canceled(_, _) => icons.minus
     :wired(_) => icons.zap
     :unticked(_) | :moved_back(_, _) => icons.undo_2
     :advanced(_, :painted) => icons.paint_roller

@@ -11,6 +11,7 @@ import ./parts { byline }
 table HouseTab | label: Str  | needs: Action? {
   rooms        | "Rooms"     | none
   work         | "Site work" | :see_site
+  statement    | "Statement" | none
   history      | "History"   | none
 }
 

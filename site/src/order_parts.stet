@@ -1,7 +1,7 @@
 // What goes beside an order, wherever it's listed.
 import widgets/dialog
 import ../../src/orders { Order }
-import ./parts { dollars }
+import ./parts { dollars, Field }
 
 pub view OrderStatus(order: Order) {
   if order.is_wired {
@@ -29,10 +29,31 @@ pub view RemoveButton(order: Order) {
   }
 
   <button
-    class="ghost small"
+    class="ghost small screen-only"
     aria-label="Remove {order.quantity} × {order.name}"
     on.click={remove()}
   >
     "Remove"
   </button>
+}
+
+pub view CancelDialog(order: Order, on.close) {
+  <dialog.Dialog aria-label="Cancel an order" on.close={on.close()}>
+    <form
+      on.submit={
+        await Server.orders.cancel(order.id, form)
+        await on.close()
+      }
+    >
+      <h2>"Cancel {order.quantity} × {order.name} in {order.room_name}?"</h2>
+      <p class="muted">
+        "{dollars(order.total)} comes off the statement. The buyers can read your reason in their house's history."
+      </p>
+      <Field label="Reason" name="reason" required autocomplete="off" autofocus/>
+      <footer>
+        <button type="button" on.click={on.close()}>"Keep it"</button>
+        <button class="danger">"Cancel the order"</button>
+      </footer>
+    </form>
+  </dialog.Dialog>
 }
