@@ -13,7 +13,7 @@ pub table Action | refusal: Str {
   see_site       | "That's only for people who work on the site."
   move_rooms     | "Only the foreman can say how far a room has got."
   order_extras   | "Only a house's buyers can add or remove its extras."
-  manage_orders  | "Only the contractor can do that with orders."
+  manage_orders  | "Only the contractor can list the site's orders, or cancel one."
   tick_off       | "Only people who work on the site can say what's wired."
 }
 

@@ -76,6 +76,7 @@ fn set_up_users(name: Str) -> Customer {
       "/_calls/stages/*",
       "/_calls/wiring/*",
       "/_calls/orders/cancel",
+      "/_calls/orders/on_site",
       "/_calls/extras/* except /_calls/extras/list",
     ],
     refused: [(signed_out, "/_calls/account/profile"), (foreman, not_for_crew)],

@@ -15,6 +15,7 @@ pub fn OrderId.key(self) -> state.OrderKey { (@house_id, @room_id, @order_id) }
 // `stage` is the one at which it was accepted.
 pub data Order {
   id: OrderId,
+  house_name: Text,
   room_name: Text,
   name: Text,
   category: Category,
@@ -31,7 +32,15 @@ pub Order is fields.Fields
 
 // The orders come room by room, with the oldest first.
 export query in_house(user: User, db: State, house_id: Text) -> List<Order> {
-  visit = access.visit(db, user, house_id)
+  in_every_room(db, access.visit(db, user, house_id))
+}
+
+export query on_site(user: User, db: State) -> List<Order> {
+  access.permit_reading(user, :manage_orders)
+  access.visit_all(db, user).flat_map(visit => in_every_room(db, visit))
+}
+
+fn in_every_room(db: State, visit: Visit) -> List<Order> {
   visit.rooms(db).flat_map(((room_id, _)) => in_room(db, visit, room_id))
 }
 
@@ -41,6 +50,7 @@ pub fn in_room(db: State, visit: Visit, room_id: Str) -> List<Order> {
     terms = visit.read(order.terms)
     Order {
       id: OrderId { house_id: key.0, room_id: key.1, order_id: key.2 },
+      house_name: visit.house.name,
       room_name,
       name: terms.name,
       category: terms.category,

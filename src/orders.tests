@@ -1,7 +1,11 @@
+import calls { Seen }
 import test_tabs { css }
-import server/scenarios
+import server/scenarios { becomes_true }
 import ./main { play }
+import ./people { invited }
+import ./setup { new_house }
 import ./site { Site }
+import ./ordering
 
 with scenarios
 
@@ -54,5 +58,27 @@ test "only the contractor can cancel an order, and not one that's wired" {
 
     site.wire(order)
     expect site.contractor.send(canceling) fails e and e.message.contains("already been wired")
+  })
+}
+
+test "the contractor's totals and download cover the whole site, or what's searched for"
+    with test_tabs {
+  play(() => {
+    site = site_with_orders()
+    house = new_house(site.contractor, "Heron Court")
+    (bo, _) = invited("bo", :buyer, house.id)
+    quote = copy bo.send(Server.ordering.offers(house.id, house.rooms[0].id))[0].quote
+    _ = bo.send(Server.ordering.place(Seen.of(quote), 4, "=1+1, by the door"))
+
+    office = site.contractor.open_tab("/orders")
+    expect office.texts(css(".stats dd")) == ["$1,390", "$170", "$1,220"]
+    expect office.texts(css("td.numeric")) == ["4", "$340", "1", "$160", "3", "$720", "2", "$170"]
+    office.type(css("input[type=search]"), "heron")
+    expect becomes_true(2s, () => office.texts(css(".stats dd")) == ["$340", "$0", "$340"])
+
+    office.click("Download CSV")
+    expect office.downloads()[0].text().replace("\"", "").lines()[1..]
+      == ["Heron Court,Kitchen,Outlet,'=1+1, by the door,2027-03-01,Open walls,4,85.00,340.00,no"]
+    expect bo.send(Server.orders.on_site()) fails e and e.kind is :forbidden
   })
 }

@@ -5,6 +5,7 @@ import ./account_screen
 import ./prices_screen
 import ./history_screen
 import ./house_screen
+import ./orders_screen
 import ./people_screen
 import ./reset_screens
 import ./room_screen

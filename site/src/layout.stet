@@ -42,6 +42,9 @@ pub view Shell(children: view()) in Layout {
         } else {
           <NavLink to="/" icon={icons.house}>"My house"</NavLink>
         }
+        if @me.may.has(:manage_orders) {
+          <NavLink to="/orders" icon={icons.receipt_text}>"Orders"</NavLink>
+        }
         <NavLink to="/prices" icon={icons.tags}>"Price list"</NavLink>
         if @me.role is :contractor {
           <NavLink to="/people" icon={icons.users}>"People"</NavLink>

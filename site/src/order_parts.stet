@@ -1,4 +1,4 @@
-// What goes beside an order, wherever it's listed.
+// What goes beside orders, wherever they're listed.
 import widgets/dialog
 import ../../src/orders { Order }
 import ./parts { dollars, Field }
@@ -9,6 +9,17 @@ pub view OrderStatus(order: Order) {
   } else {
     <span class="status warning">"To be wired"</span>
   }
+}
+
+pub view OrderTotals(accepted: List<Order>) {
+  live total = accepted.sum(order => order.total)
+  live wired = accepted.filter(order => order.is_wired).sum(order => order.total)
+
+  <dl class="stats">
+    <div><dt>"Total"</dt><dd>{dollars(@total)}</dd></div>
+    <div><dt>"Wired"</dt><dd>{dollars(@wired)}</dd></div>
+    <div><dt>"To be wired"</dt><dd>{dollars(@total - @wired)}</dd></div>
+  </dl>
 }
 
 pub view RemoveButton(order: Order) {

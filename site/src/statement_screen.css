@@ -1,3 +1,3 @@
 .summary { align-items: start; flex-wrap: nowrap }
-.stats { flex: 1; margin: 0 }
+.summary :global(.stats) { flex: 1; margin: 0 }
 .accepted { display: inline-grid; line-height: 1.3 }

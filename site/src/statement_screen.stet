@@ -5,7 +5,7 @@ import extra/data_table
 import ../../src/account
 import ../../src/orders { Order }
 import ./house_layout { HouseLayout }
-import ./order_parts { CancelDialog, OrderStatus, RemoveButton }
+import ./order_parts { CancelDialog, OrderStatus, OrderTotals, RemoveButton }
 import ./parts { dollars, Empty, ExtraTitle }
 
 view StatementScreen(house_id: Text) at "/houses/{house_id}/statement" in HouseLayout {
@@ -18,7 +18,7 @@ view StatementScreen(house_id: Text) at "/houses/{house_id}/statement" in HouseL
     </Empty>
   } else {
     <div class="row summary">
-      <Totals accepted={@accepted}/>
+      <OrderTotals accepted={@accepted}/>
       <button class="screen-only wide-only" on.click={Window.print()}>
         <Icon name={icons.printer}/>"Print"
       </button>
@@ -29,17 +29,6 @@ view StatementScreen(house_id: Text) at "/houses/{house_id}/statement" in HouseL
       may_cancel={@me.may.has(:manage_orders)}
     />
   }
-}
-
-pub view Totals(accepted: List<Order>) {
-  live total = accepted.sum(order => order.total)
-  live wired = accepted.filter(order => order.is_wired).sum(order => order.total)
-
-  <dl class="stats">
-    <div><dt>"Total"</dt><dd>{dollars(@total)}</dd></div>
-    <div><dt>"Wired"</dt><dd>{dollars(@wired)}</dd></div>
-    <div><dt>"To be wired"</dt><dd>{dollars(@total - @wired)}</dd></div>
-  </dl>
 }
 
 view Lines(accepted: List<Order>, may_remove: Bool, may_cancel: Bool) {
