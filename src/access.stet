@@ -12,6 +12,7 @@ pub table Action | refusal: Str {
   set_up_houses  | "Only the contractor can set up houses and rooms."
   see_site       | "That's only for people who work on the site."
   move_rooms     | "Only the foreman can say how far a room has got."
+  hand_over      | "Only the foreman can hand a house over, or reopen it."
   order_extras   | "Only a house's buyers can add or remove its extras."
   manage_orders  | "Only the contractor can list the site's orders, or cancel one."
   tick_off       | "Only people who work on the site can say what's wired."
@@ -20,10 +21,10 @@ pub table Action | refusal: Str {
 // The first row that matches wins.
 table may(role: Role, action: Action) -> Bool {
   :contractor                             | :set_prices or :set_up_houses or :manage_orders => true
-  :buyer                                  | :order_extras          => true
-  :foreman                                | :move_rooms            => true
-  :contractor or :foreman or :electrician | :see_site or :tick_off => true
-  _                                       | _                      => false
+  :buyer                                  | :order_extras             => true
+  :foreman                                | :move_rooms or :hand_over => true
+  :contractor or :foreman or :electrician | :see_site or :tick_off    => true
+  _                                       | _                         => false
 }
 
 // The page offers only what's in this list.
@@ -53,7 +54,12 @@ pub fn visit(db: State, user: User, house_id: Str) -> Visit {
 // A mutation says what it has come to do.
 pub fn visit_to(db: State, tx: Tx, action: Action, house_id: Str) -> Visit {
   permit(tx, action)
-  admit(db, tx.user_id, roles.with_rank(tx.role), house_id) else fail no_such_house()
+  granted = admit(db, tx.user_id, roles.with_rank(tx.role), house_id) else fail no_such_house()
+  if granted.house.is_handed_over and action is not :hand_over {
+    fail calls.invalid("{granted.house.name} has been handed over, so it can't be changed.")
+  }
+
+  granted
 }
 
 // A stranger is told the same whether or not the house exists.

@@ -45,7 +45,7 @@ test "only the contractor can tell what someone's email address is" with scenari
 // These list what a role may use after `except`, so that a route that's added later is refused too.
 const not_for_crew = """
   /_calls/* except /_calls/account/* /_calls/reset/* /_calls/session /_calls/sign_out
-  /_calls/extras/list /_calls/houses/* /_calls/stages/*
+  /_calls/extras/list /_calls/houses/* /_calls/stages/* /_calls/handover/*
   /_calls/ordering/offers /_calls/orders/in_house /_calls/wiring/* /_calls/history/page
   """
 
@@ -74,6 +74,7 @@ fn set_up_users(name: Str) -> Customer {
       "/_calls/people/*",
       "/_calls/setup/*",
       "/_calls/stages/*",
+      "/_calls/handover/*",
       "/_calls/wiring/*",
       "/_calls/orders/cancel",
       "/_calls/orders/on_site",

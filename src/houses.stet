@@ -20,7 +20,14 @@ pub data Room {
   total: Usd,
 }
 
-pub data House { key id: Text, name: Text, address: Text, buyers: List<Text>, rooms: List<Room> }
+pub data House {
+  key id: Text,
+  name: Text,
+  address: Text,
+  is_handed_over: Bool,
+  buyers: List<Text>,
+  rooms: List<Room>,
+}
 
 // A buyer gets only their own house, if they have one.
 export query list(user: User, db: State) -> List<House> {
@@ -36,6 +43,7 @@ fn describe(db: State, visit: Visit) -> House {
     id: visit.house_id,
     name: visit.house.name,
     address: visit.house.address,
+    is_handed_over: visit.house.is_handed_over,
     buyers: visit.buyer_ids(db).map(id => account.name_of(db, id)),
     rooms: visit.rooms(db).map(((id, room)) => describe_room(db, visit, id, room)),
   }

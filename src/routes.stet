@@ -4,6 +4,7 @@ import server/http
 import ./account
 import ./account_mail
 import ./extras
+import ./handover
 import ./history
 import ./houses
 import ./ordering
@@ -26,6 +27,7 @@ pub fn config() -> http.Config {
 pub fn add(edit router: backend.Router) {
   account.add_routes(edit router)
   extras.add_routes(edit router)
+  handover.add_routes(edit router)
   history.add_routes(edit router)
   houses.add_routes(edit router)
   ordering.add_routes(edit router)

@@ -27,8 +27,9 @@ pub State is saved_state.Stored {
     kept_setup = tx.keeps_rule(
       "only the contractor sets up houses and rooms",
       role is :contractor
-        or (houses.all_changes(before.houses, (_, _, _) => false)
-          and rooms.all_changes(before.rooms, (_, was, now) => was?.name == now?.name)),
+        or (houses.all_changes(before.houses, (_, was, now) => {
+          was?.name == now?.name and was?.address == now?.address
+        }) and rooms.all_changes(before.rooms, (_, was, now) => was?.name == now?.name)),
     )
     proved require kept_setup
 
@@ -92,6 +93,22 @@ pub State is saved_state.Stored {
     )
     proved require kept_ticks
 
+    kept_handover = tx.keeps_rule(
+      "only the foreman hands a house over or reopens it, and it has to be finished first",
+      houses.all_changes(before.houses, (id, _, _) => {
+        (was, now) = (before.is_handed_over(id), after.is_handed_over(id))
+        was == now or (role is :foreman and (was or after.is_finished(id)))
+      }),
+    )
+    proved require kept_handover
+
+    kept_closed = tx.keeps_rule(
+      "the rooms and orders of a house that's been handed over don't change",
+      rooms.all_changes(before.rooms, (key, _, _) => not before.is_handed_over(key.0))
+        and orders.all_changes(before.orders, (key, _, _) => not before.is_handed_over(key.0)),
+    )
+    proved require kept_closed
+
     kept_record = tx.keeps_rule(
       "every change to an order or a stage is written in the house's history",
       orders.all_changes(before.orders, (key, _, _) => has_new_entry(before, after, key.0))
@@ -149,6 +166,10 @@ pub proof fn new_site_buries_nothing() { claim State {}.buries_nothing() }
 
 fn State.is_in_reach(self, key: OrderKey, order: Order) -> Bool {
   @stage_of(key) is some(stage) and (order.is_wired or stage.step <= order.stage.step)
+}
+
+fn State.is_handed_over(self, house_id: Str) -> Bool {
+  @houses.get(house_id)?.is_handed_over == true
 }
 
 fn State.stage_of(self, order: OrderKey) -> Stage? { @rooms.get((order.0, order.1))?.stage }

@@ -175,6 +175,34 @@ test "a room that has orders isn't removed" {
   expect who_may(state_with_wired_order(), db => db.rooms.remove(kitchen())) == []
 }
 
+// ## Handing over
+
+fn hand_over(edit db: State, is_handed_over: Bool = true) {
+  db.houses.put("lot", House { name: "Lot 4", address: "", is_handed_over })
+}
+
+test "only the foreman hands a house over or reopens it, and it has to be finished first" {
+  var site = sample_state()
+  expect who_may(site, db => hand_over(edit db)) == []
+  set_stage(edit site, :painted)
+  expect who_may(site, db => hand_over(edit db)) == [:foreman]
+
+  var unwired = copy site
+  unwired.orders.insert(order_key(), outlet_order(:painted, 240))
+  expect who_may(unwired, db => hand_over(edit db)) == []
+
+  hand_over(edit site)
+  expect who_may(site, db => hand_over(edit db, false)) == [:foreman]
+}
+
+test "the rooms and orders of a house that's been handed over don't change" {
+  var site = sample_state()
+  set_stage(edit site, :painted)
+  hand_over(edit site)
+  expect who_may(site, db => set_stage(edit db, :closed_walls)) == []
+  expect who_may_save(site, outlet_order(:painted, 240)) == []
+}
+
 // ## History
 
 test "every change to an order or a stage is written in the house's history" {

@@ -40,7 +40,7 @@ pub data Extra {
   is_offered: Bool = true,
 }
 
-pub data House { name: Name, address: Note }
+pub data House { name: Name, address: Note, is_handed_over: Bool = false }
 
 // `due` is the day on which the foreman expects it to move on.
 pub data Room { name: Name, stage: Stage = :open_walls, due: time.Date? = none }
@@ -84,6 +84,8 @@ pub type Event =
   | unticked(Item)
   | advanced(room_name: Text, to: Stage)
   | moved_back(room_name: Text, to: Stage)
+  | handed_over
+  | reopened
 
 pub data Entry { at: Moment, author_id: Text, event: Event }
 
@@ -110,6 +112,13 @@ pub State is store.Tables
 
 pub fn State.is_all_wired(self, room: RoomKey) -> Bool {
   @orders.count_by(it => it.unwired, room) == 0
+}
+
+pub fn State.is_finished(self, house_id: Str) -> Bool {
+  @rooms.all()
+    .under(house_id)
+    .to_list()
+    .all(((key, room)) => { room.stage is :painted and @is_all_wired(key) })
 }
 
 pub const database = saved_state.Database<State>.new()

@@ -22,6 +22,7 @@ export query in_house(user: User, db: State, house_id: Text) -> List<Checklist> 
 export query on_site(user: User, db: State) -> List<Checklist> {
   access.permit_reading(user, :see_site)
   access.visit_all(db, user)
+    .filter(visit => not visit.house.is_handed_over)
     .flat_map(visit => checklists(db, visit))
     .filter(checklist => not checklist.items.is_empty())
     .sorted_by(checklist => checklist.room.due?.day_number() else Int.max_value())

@@ -46,6 +46,8 @@ fn describe(event: Event) -> Text {
     :unticked(item) => "marked {placed(item)} as still to be wired."
     :advanced(room, stage) => "moved {room} to {stage.label.lower_ascii()}."
     :moved_back(room, stage) => "moved {room} back to {stage.label.lower_ascii()}."
+    :handed_over => "handed the house over."
+    :reopened => "reopened the house."
   }
 }
 
@@ -56,7 +58,8 @@ fn icon_of(event: Event) -> icons.Drawing {
     :ordered(_) => icons.plus
     :removed(_) | :canceled(_, _) => icons.minus
     :wired(_) => icons.zap
-    :unticked(_) | :moved_back(_, _) => icons.undo_2
+    :unticked(_) | :moved_back(_, _) | :reopened => icons.undo_2
+    :handed_over => icons.key_round
     :advanced(_, :painted) => icons.paint_roller
     :advanced(_, _) => icons.hammer
   }

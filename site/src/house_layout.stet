@@ -4,6 +4,7 @@ import widgets/tabs
 import ../../src/access { Action }
 import ../../src/account
 import ../../src/houses
+import ./handover_button { HandoverButton }
 import ./layout { Shell }
 import ./parts { byline }
 
@@ -28,9 +29,13 @@ pub view HouseLayout(house_id: Text, children: view()) at "/houses/{house_id}" i
   <title>{@house.name}</title>
   <header>
     <hgroup>
-      <h1>{@house.name}</h1>
+      <div class="row">
+        <h1>{@house.name}</h1>
+        if @house.is_handed_over { <span class="badge success">"Handed over"</span> }
+      </div>
       <p>{byline(@house)}</p>
     </hgroup>
+    if @me.may.has(:hand_over) { <HandoverButton house={@house}/> }
   </header>
   <tabs.Tabs
     id="house"

@@ -37,7 +37,9 @@ pub view RoomCard(checklist: Checklist, may: List<Action>, names_house: Bool = f
       <p class="muted">"Nothing to wire at this stage."</p>
     } else {
       <ul>
-        for order in checklist.items key order.id.order_id { <ChecklistItem order={order}/> }
+        for order in checklist.items key order.id.order_id {
+          <ChecklistItem order={order} may_tick={may.has(:tick_off)}/>
+        }
       </ul>
     }
     if @settled > 0 {
@@ -47,7 +49,7 @@ pub view RoomCard(checklist: Checklist, may: List<Action>, names_house: Bool = f
   </article>
 }
 
-view ChecklistItem(order: Order) {
+view ChecklistItem(order: Order, may_tick: Bool) {
   // The box shows the tick that's being saved. If the server refuses it, the box goes back.
   live is_wired = Server.wiring.set_wired.pending_for(order.id)?.is_wired else order.is_wired
 
@@ -56,6 +58,7 @@ view ChecklistItem(order: Order) {
       <input
         type="checkbox"
         checked={@is_wired}
+        disabled={not may_tick}
         on.change={Server.wiring.set_wired(order.id, checked)}
       />
       <span>

@@ -8,7 +8,7 @@ import ./due_date { DueDate }
 import ./house_layout { HouseLayout }
 import ./offer_table { OfferTable }
 import ./order_parts { OrderStatus, RemoveButton }
-import ./parts { dollars }
+import ./parts { dollars, Empty }
 import ./stage_track { StageTrack }
 
 view RoomScreen(
@@ -33,7 +33,13 @@ view RoomScreen(
     <StageTrack stage={room.stage}/>
   </header>
   <div class="room">
-    <OfferTable room={room} offers={@offers} may_order={@may_order}/>
+    if @house.is_handed_over {
+      <Empty icon={icons.key_round} title="This house is finished">
+        <p>"Orders closed when it was handed over."</p>
+      </Empty>
+    } else {
+      <OfferTable room={room} offers={@offers} may_order={@may_order}/>
+    }
     <RoomOrders
       room={room}
       accepted={@all_orders.filter(it => it.id.room_id == room_id)}

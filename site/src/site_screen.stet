@@ -29,6 +29,7 @@ view HomeScreen() at "/" in Shell {
 }
 
 view SiteBoard(all: List<House>, may_set_up: Bool) {
+  live finished = all.filter(house => house.is_handed_over)
   var is_adding = false
 
   <title>"Site"</title>
@@ -50,8 +51,16 @@ view SiteBoard(all: List<House>, may_set_up: Bool) {
     </Empty>
   }
   <div class="houses">
-    for house in all { <HouseCard house={house}/> }
+    for house in all if not house.is_handed_over { <HouseCard house={house}/> }
   </div>
+  if not @finished.is_empty() {
+    <details>
+      <summary>"{@finished.size.with_noun("house", "houses")} handed over"</summary>
+      <div class="houses">
+        for house in @finished { <HouseCard house={house}/> }
+      </div>
+    </details>
+  }
   if @is_adding { <NewHouseDialog on.close={@is_adding = false}/> }
 }
 

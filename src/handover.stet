@@ -1,0 +1,26 @@
+// How the foreman hands a finished house over, which closes it to orders.
+import calls
+import server/backend { Tx }
+import ./access
+import ./history
+import ./state { House, State }
+
+export mutation hand_over(edit db: State, edit tx: Tx, house_id: Text) {
+  visit = access.visit_to(db, tx, :hand_over, house_id)
+  if visit.house.is_handed_over { return }
+  if not db.is_finished(house_id) {
+    fail calls.invalid(
+      "A house can't be handed over until every room is painted and every extra is wired."
+    )
+  }
+
+  db.houses.put(house_id, House { ..visit.house, is_handed_over: true })
+  history.record(edit db, edit tx, visit, :handed_over)
+}
+
+export mutation reopen(edit db: State, edit tx: Tx, house_id: Text) {
+  visit = access.visit_to(db, tx, :hand_over, house_id)
+  if not visit.house.is_handed_over { return }
+  db.houses.put(house_id, House { ..visit.house, is_handed_over: false })
+  history.record(edit db, edit tx, visit, :reopened)
+}
