@@ -31,3 +31,5 @@ Orders and rooms:
 - One order is for 1 to 99 of an extra. Counts such as "3 to wire" count each outlet or light.
 - Two extras can't share a name, and nor can two houses, or two rooms in one house.
 - An extra that's no longer offered can't be ordered, but its accepted orders stand.
+- A room can be deleted only if it has no orders and isn't the house's last. A house can be deleted only if it has no buyers and no history.
+- Orders and history belong to the house. If it gets a new buyer, they see and take over what the last one ordered.

@@ -6,13 +6,13 @@ import ./access
 import ./access { Visit }
 import ./account
 import ./orders
-import ./state { State }
+import ./state { Name, State }
 
 // `ordered` and `unwired` count an order for three outlets as three.
 pub data Room {
   key id: Text,
   house_id: Text,
-  name: Text,
+  name: Name,
   stage: Stage,
   due: time.Date?,
   ordered: Int,

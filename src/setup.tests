@@ -3,6 +3,8 @@ import server/scenarios { TestClient }
 import ./account { signed_in }
 import ./houses
 import ./main { play }
+import ./site { Site }
+import ./orders
 
 with scenarios
 
@@ -44,5 +46,53 @@ test "a house needs rooms, and names that tell it and them apart" {
     expect contractor.send(Server.setup.add_house(free, ["Hall", "HALL"])) fails e
       and e.message == "A house can't have two rooms called “HALL”."
     expect contractor.send(Server.houses.list()).size == 1
+  })
+}
+
+test "the contractor corrects a house's address and its rooms" with test_tabs {
+  play(() => {
+    contractor = signed_in("admin")
+    tab = contractor.open_tab("/houses/{new_house(contractor, "Lot 4").id}")
+    tab.click("Setup")
+    tab.type("Address", "3 Heron Court")
+    tab.click("Save")
+    expect tab.is_visible("3 Heron Court · No buyer yet")
+
+    tab.type("Another room", "Loft")
+    tab.click("Add room")
+    tab.click("Rename Bedroom")
+    tab.type("Room's name", "loft")
+    tab.click("Rename")
+    expect tab.is_visible("A house can't have two rooms called “loft”.")
+    tab.type("Room's name", "Nursery")
+    tab.click("Rename")
+    tab.click("Delete Kitchen")
+    tab.click(css("dialog button", text: "Delete"))
+    expect tab.texts(css(".room-name")) == ["Nursery", "Loft"]
+
+    tab.click("Delete this house")
+    tab.click(css("dialog button", text: "Delete"))
+    expect tab.is_visible("There are no houses yet")
+  })
+}
+
+test "nothing that a buyer relies on can be deleted" {
+  play(() => {
+    site = Site.open()
+    (contractor, house_id) = (copy site.contractor, copy site.house.id)
+    expect contractor.send(Server.setup.remove_house(house_id)) fails e
+      and e.message == "Lot 4 has a buyer. Take them off it under People first."
+
+    order = site.order(site.kitchen, 1)
+    removing_kitchen = Server.setup.remove_room(house_id, site.kitchen.id)
+    expect contractor.send(removing_kitchen) fails e
+      and e.message == "Kitchen has orders, so it can't be deleted."
+
+    site.ann.send(Server.orders.remove(order))
+    contractor.send(removing_kitchen)
+    expect contractor.send(Server.setup.remove_room(house_id, site.bedroom.id)) fails e
+      and e.message == "A house needs at least one room."
+    expect contractor.send(Server.setup.remove_house(house_id)) fails e
+      and e.message == "Work on Lot 4 has begun, so it stays on record."
   })
 }

@@ -9,6 +9,7 @@ import ./orders_screen
 import ./people_screen
 import ./reset_screens
 import ./room_screen
+import ./setup_screen
 import ./site_screen
 import ./statement_screen
 import ./welcome { Welcome }

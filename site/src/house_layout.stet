@@ -14,6 +14,7 @@ table HouseTab | label: Str  | needs: Action? {
   work         | "Site work" | :see_site
   statement    | "Statement" | none
   history      | "History"   | none
+  setup        | "Setup"     | :set_up_houses
 }
 
 fn open_tab(house_id: Str, tab: HouseTab) {
