@@ -1,3 +1,4 @@
+// These tests find each export by themselves, so they also cover those that are added later.
 import calls { Seen }
 import server/access_test { Customer }
 import server/scenarios { anonymous }
@@ -5,16 +6,20 @@ import server/two_worlds
 import ./account { joined, signed_in }
 import ./extras { add_extra, outlet }
 import ./main { play }
-import ./people
-import ./people { invited }
-import ./setup { new_house }
 import ./ordering
+import ./orders { OrderId }
+import ./people { Assignment, invited }
+import ./setup { new_house }
+import ./site { Site }
+import ./stages { position }
+import ./wiring
 
-// This fails if a user can see or change what's another's, or use what's only for staff. It finds
-// each export by itself, so keep it when you replace the example. If the app is meant to share
-// something, list that here.
-test "each route keeps users apart" with scenarios {
-  set_time_limit(5m)
+with scenarios
+
+// This fails if a buyer can see or change another's house, or anyone can use what their role may
+// not.
+test "each route keeps users apart" {
+  set_time_limit(10m)
   access_test.run(play_with_price_list, set_up_users, [
     :shared("/_calls/account/join"),
     :shared("/_calls/reset/*"),
@@ -22,32 +27,57 @@ test "each route keeps users apart" with scenarios {
   ])
 }
 
-// The test above lets a `:shared` route send anything. This one plays a scene twice, changing only
-// a secret, and fails if any route then sends an outsider something different. Copy it for each
-// thing that your app hides, such as a private title or a bid.
-test "only the contractor can tell what someone's email address is" with scenarios {
-  set_time_limit(5m)
+// These play a scene twice, changing only a secret, and fail if any route then sends an outsider
+// something different.
+test "a neighbor can't tell what's been ordered next door, or how far that house has got" {
+  set_time_limit(10m)
+  two_worlds.run(play, worlds => {
+    site = Site.open()
+    (neighbor, _) = invited("bo", :buyer, new_house(site.contractor, "Lot 5").id)
+    _ = worlds.secretly(owner: site.ann, outsiders: [neighbor, anonymous()], () => {
+      site.advance(site.bedroom, to: :closed_walls)
+      site.ann.post_call(Server.ordering.place(Seen.of(site.quote(site.kitchen)), 3, "Island"))
+    })
+  })
+}
+
+test "only the contractor can tell what someone's email address is" {
+  set_time_limit(10m)
   two_worlds.run(play, worlds => {
     (admin, (bo, _)) = (signed_in("admin"), invited("bo"))
+    as_buyer = Assignment { role: :buyer }
     _ = worlds.secretly_either(
       owner: admin,
       outsiders: [bo, anonymous()],
-      () => admin.post_call(Server.people.invite("Ann", "ann@example.com", people.Assignment {
-        role: :buyer,
-      })),
-      () => admin.post_call(Server.people.invite("Ann", "amy@example.com", people.Assignment {
-        role: :buyer,
-      })),
+      () => admin.post_call(Server.people.invite("Ann", "ann@example.com", as_buyer)),
+      () => admin.post_call(Server.people.invite("Ann", "amy@example.com", as_buyer)),
     )
   })
 }
 
 // These list what a role may use after `except`, so that a route that's added later is refused too.
-const not_for_crew = """
+const not_for_electricians = """
   /_calls/* except /_calls/account/* /_calls/reset/* /_calls/session /_calls/sign_out
-  /_calls/extras/list /_calls/houses/* /_calls/stages/* /_calls/handover/*
-  /_calls/ordering/offers /_calls/orders/in_house /_calls/wiring/* /_calls/history/page
+  /_calls/extras/list /_calls/houses/* /_calls/history/page /_calls/ordering/offers
+  /_calls/orders/in_house /_calls/wiring/*
   """
+
+const not_for_foremen = "{not_for_electricians} /_calls/stages/* /_calls/handover/*"
+
+const not_for_contractors = """
+  /_calls/stages/* /_calls/handover/* /_calls/ordering/place /_calls/orders/remove
+  """
+
+const not_for_buyers: List<Text> = [
+  "/_calls/extras/* except /_calls/extras/list",
+  "/_calls/handover/*",
+  "/_calls/orders/cancel",
+  "/_calls/orders/on_site",
+  "/_calls/people/*",
+  "/_calls/setup/*",
+  "/_calls/stages/*",
+  "/_calls/wiring/*",
+]
 
 // The price list belongs to neither buyer, so it's there before they come.
 fn play_with_price_list(scene: fn()) {
@@ -59,28 +89,42 @@ fn play_with_price_list(scene: fn()) {
 
 // This is called for each of two buyers, on one server.
 fn set_up_users(name: Str) -> Customer {
-  (signed_out, contractor) = (joined("old-{name}"), signed_in("admin"))
-  house = new_house(contractor, "Lot of {name}")
-  (buyer, _) = invited(name, :buyer, house.id)
-  quote = copy buyer.send(Server.ordering.offers(house.id, house.rooms[0].id))[0].quote
-  _ = buyer.send(Server.ordering.place(Seen.of(quote), 1, "By the desk of {name}"))
+  (contractor, signed_out) = (signed_in("admin"), joined("old-{name}"))
   expect signed_out.post("/_calls/sign_out", "").status() == 204
   (foreman, _) = invited("foreman-{name}", :foreman)
-  (leaver, leaver_id) = invited("left-{name}", :contractor)
+  (electrician, _) = invited("electrician-{name}", :electrician)
+
+  extra_id = copy contractor.send(Server.extras.list())[0].id
+  for is_offered in [false, true] {
+    contractor.send(Server.extras.set_offered(extra_id, is_offered))
+  }
+
+  house = new_house(contractor, "Lot of {name}")
+  (buyer, _) = invited(name, :buyer, house.id)
+  (leaver, leaver_id) = invited("left-{name}", :buyer, house.id)
+  for room in house.rooms {
+    quote = copy buyer.send(Server.ordering.offers(house.id, room.id))[0].quote
+    order_id = buyer.send(Server.ordering.place(Seen.of(quote), 1, "By the desk of {name}"))
+    if room.name == "Bedroom" {
+      order = OrderId { house_id: house.id, room_id: room.id, order_id }
+      for is_wired in [true, false, true] {
+        electrician.send(Server.wiring.set_wired(order, is_wired))
+      }
+
+      foreman.send(Server.stages.advance(position(room, :open_walls)))
+    }
+  }
+
   Customer {
     people: [buyer],
-    staff: [copy contractor, copy foreman],  // They may see every house.
-    staff_only: [
-      "/_calls/people/*",
-      "/_calls/setup/*",
-      "/_calls/stages/*",
-      "/_calls/handover/*",
-      "/_calls/wiring/*",
-      "/_calls/orders/cancel",
-      "/_calls/orders/on_site",
-      "/_calls/extras/* except /_calls/extras/list",
+    staff: [copy contractor, copy foreman, copy electrician],  // They may see every house.
+    staff_only: not_for_buyers,
+    refused: [
+      (signed_out, "/_calls/account/profile"),
+      (electrician, not_for_electricians),
+      (foreman, not_for_foremen),
+      (copy contractor, not_for_contractors),
     ],
-    refused: [(signed_out, "/_calls/account/profile"), (foreman, not_for_crew)],
     leavers: [(leaver, contractor.new_call(Server.people.set_disabled(leaver_id, true)))],
   }
 }
