@@ -86,6 +86,20 @@ test "a foreman who confirms after an order has come in is told why the room sta
   })
 }
 
+test "if an extra is wired while its buyer is being asked about removing it, they're told"
+    with test_tabs {
+  play(() => {
+    site = Site.open()
+    order = site.order(site.kitchen, 2)
+    tab = site.ann.open_tab("/houses/{site.house.id}/{each("statement", "rooms/{order.room_id}")}")
+    tab.click("Remove 2 × Outlet")
+    site.wire(order)
+    wait(15s)
+    expect tab.has_text(css("body"), "This page changed before you could answer")
+    expect tab.texts(css(".status")) == ["Wired"] and tab.count(css("dialog button")) == 0
+  })
+}
+
 test "a tick on an order that has just been removed is taken back, with the reason" with test_tabs {
   play(() => {
     site = Site.open()

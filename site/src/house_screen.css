@@ -43,4 +43,5 @@
   .overview { grid-template-columns: minmax(0, 1fr); gap: 1.25rem }
   .cutaway { --wall-height: 5rem }
   .roof { height: 2.75rem }
+  .title { flex-direction: column }
 }

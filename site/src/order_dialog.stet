@@ -38,7 +38,7 @@ pub view OrderDialog(room: Room, offer: Offer, latest: Offer?, on.renew: Offer, 
         <Field
           label="Where in the room"
           name="placement"
-          placeholder="Left of the window, at desk height"
+          placeholder="Left of the window"
           autocomplete="off"
           autofocus
         />

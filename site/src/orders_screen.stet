@@ -43,7 +43,7 @@ view OrdersScreen() at "/orders" in Shell {
       "Download CSV"
     </button>
   </header>
-  <OrderTotals accepted={@matching}/>
+  <div class="totals"><OrderTotals accepted={@matching}/></div>
   <data_table.DataTable table={@table} label="Orders" empty="No buyer has ordered anything yet.">
     view cell(order, field) {
       match field {

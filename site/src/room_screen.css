@@ -13,4 +13,7 @@ li:first-child { padding-top: 0 }
 
 @media (width < 62rem) {
   header, .room { grid-template-columns: minmax(0, 1fr) }
+
+  /* On a phone, what has been ordered would otherwise be lost below the whole price list. */
+  aside:has(ul) { order: -1 }
 }

@@ -29,7 +29,7 @@ view SetupScreen(house_id: Text) at "/houses/{house_id}/setup" in HouseLayout {
     </section>
     <div class="stack">
       <DetailsForm house_id={house_id} details={@details}/>
-      <RemoveHouse house={@house}/>
+      if @house.buyers.is_empty() { <RemoveHouse house={@house}/> }
     </div>
   </div>
 }
@@ -58,7 +58,7 @@ view RemoveHouse(house: House) {
   action remove() {
     skip if running
 
-    detail = "This only works for a house that has no buyers and no history."
+    detail = "This only works if nothing has happened in it yet."
     if await dialog.confirm(
       "Delete {house.name}?",
       detail,

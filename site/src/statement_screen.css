@@ -1,3 +1,4 @@
 .summary { align-items: start; flex-wrap: nowrap }
 .summary :global(.stats) { flex: 1; margin: 0 }
 .accepted { display: inline-grid; line-height: 1.3 }
+.summary :global(.stats > div) { padding-top: 0; border-top: 0 }

@@ -35,11 +35,11 @@ view Lines(accepted: List<Order>, may_remove: Bool, may_cancel: Bool) {
   live columns = [
     data_table.column("name", "Extra", cell_class: "wrap"),
     data_table.column("room_name", "Room", hidden: true),
-    data_table.column("accepted_at", "Accepted"),
-    data_table.column("is_wired", "Status"),
-    data_table.column("quantity", "Quantity"),
-    data_table.column("unit_price", "Each"),
-    data_table.column("total", "Amount"),
+    data_table.column("accepted_at", "Accepted", width: 140),
+    data_table.column("is_wired", "Status", width: 140),
+    data_table.column("quantity", "Quantity", width: 110),
+    data_table.column("unit_price", "Each", width: 110),
+    data_table.column("total", "Amount", width: 120),
     data_table.actions_column("Actions", width: 100),
   ]
   live table = data_table.table(accepted, order => order.id.order_id, @columns, is_paged: false)

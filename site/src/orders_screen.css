@@ -1,0 +1,1 @@
+.totals { margin-bottom: 1.5rem }
