@@ -20,11 +20,12 @@ pub table Action | refusal: Str {
 
 // The first row that matches wins.
 table may(role: Role, action: Action) -> Bool {
-  :contractor                             | :set_prices or :set_up_houses or :manage_orders => true
-  :buyer                                  | :order_extras             => true
-  :foreman                                | :move_rooms or :hand_over => true
-  :contractor or :foreman or :electrician | :see_site or :tick_off    => true
-  _                                       | _                         => false
+  :contractor | :set_prices or :set_up_houses or :manage_orders => true
+  :foreman    | :move_rooms or :hand_over => true
+  :buyer      | :order_extras             => true
+  :buyer      | _                         => false
+  _           | :see_site or :tick_off    => true
+  _           | _                         => false
 }
 
 // The page offers only what's in this list.
@@ -44,7 +45,8 @@ pub fn permit(tx: Tx, action: Action) {
 
 // ## Houses
 
-// Leave to look inside one house. Only this module can make one, so an export can't skip the test.
+// Permission to look inside one house. Only this module can make one, so an export can't skip the
+// test.
 pub check Visit { pub readonly house_id: Text, pub readonly house: House, reader: Reader }
 
 pub fn visit(db: State, user: User, house_id: Str) -> Visit {
@@ -69,8 +71,7 @@ pub fn visit_all(db: State, user: User) -> List<Visit> {
   db.houses.all().keys().filter_map(id => admit(db, user.id, roles.with_rank(user.role), id))
 }
 
-// This is public only so that main.stet's claim can name it. Exports use the functions above.
-pub fn admit(db: State, user_id: Str, role: Role, house_id: Str) -> Visit? {
+fn admit(db: State, user_id: Str, role: Role, house_id: Str) -> Visit? {
   // A buyer is let into their own house and no other, and everyone else into any.
   claim (result is not none)
     == (db.houses.row(house_id) is not none

@@ -1,5 +1,7 @@
 // The rules about saved data. They run after every change, and one that breaks a rule saves
 // nothing. Each `proved require` has `stet prove` show that no mutation can break that rule.
+//
+// Throughout, `was` is none for a row that's being added, and `now` for one that's being removed.
 part of state
 
 pub State is saved_state.Stored {
@@ -8,60 +10,16 @@ pub State is saved_state.Stored {
   staff_role = Role.contractor.rank  // Only a contractor can call an export that takes `Staff`.
 
   fn rules(before: State, after: State, edit tx: saved_state.Tx) {
-    // A new table won't compile until it's listed here.
-    State { names, extras, houses, rooms, orders, history, homes } = after
-    role = roles.with_rank(tx.role)
+    // A new table won't compile until it's listed here, which is a reminder to give it a rule.
+    State { orders, names: _, extras: _, houses: _, rooms: _, history: _, homes: _ } = after
 
-    only_own_name = names.all_changes(before.names, (user_id, _, _) => user_id == tx.user_id)
-    tx.guard_rule(
-      "only the contractor can set someone else's name",
-      only_own_name or role is :contractor,
-    )
+    office_rules(before, after, edit tx)
+    room_rules(before, after, edit tx)
+    order_rules(before, after, edit tx)
+    handover_rules(before, after, edit tx)
+    history_rules(before, after, edit tx)
 
-    kept_price_list = tx.keeps_rule(
-      "only the contractor changes the price list",
-      extras.all_changes(before.extras, (_, _, _) => role is :contractor),
-    )
-    proved require kept_price_list
-
-    kept_setup = tx.keeps_rule(
-      "only the contractor sets up houses and rooms",
-      role is :contractor
-        or (houses.all_changes(before.houses, (_, was, now) => {
-          was?.name == now?.name and was?.address == now?.address
-        }) and rooms.all_changes(before.rooms, (_, was, now) => was?.name == now?.name)),
-    )
-    proved require kept_setup
-
-    kept_homes = tx.keeps_rule(
-      "only the contractor says who is buying a house",
-      homes.all_changes(before.homes, (_, _, _) => role is :contractor),
-    )
-    proved require kept_homes
-
-    kept_moves = tx.keeps_rule(
-      "a room starts with open walls, and only the foreman moves it, one stage at a time",
-      rooms.all_changes(before.rooms, (_, was, now) => is_fair_move(role, was, now)),
-    )
-    proved require kept_moves
-
-    kept_dates = tx.keeps_rule(
-      "only the foreman says when a room is due to move on",
-      rooms.all_changes(before.rooms, (_, was, now) => {
-        role is :foreman or now is none or was?.due == now?.due
-      }),
-    )
-    proved require kept_dates
-
-    kept_own_orders = tx.keeps_rule(
-      "only a house's buyers order for it, and only they or the contractor remove an order",
-      orders.all_changes(before.orders, (key, was, now) => {
-        is_its_buyer = role is :buyer and homes.get(tx.user_id) == key.0
-        is_its_buyer or (was is not none and (now is not none or role is :contractor))
-      }),
-    )
-    proved require kept_own_orders
-
+    // This one has to look inside an order, which main.stet only lets this function do.
     kept_pricing = tx.keeps_rule(
       "an order is accepted at the listed price for its room's stage",
       orders.all_changes(before.orders, (key, was, now) => {
@@ -72,58 +30,6 @@ pub State is saved_state.Stored {
       }),
     )
     proved require kept_pricing
-
-    kept_terms = tx.keeps_rule(
-      "an order keeps the stage, the price and the terms at which it was accepted",
-      orders.all_changes(before.orders, (_, was, now) => keeps_terms(was, now)),
-    )
-    proved require kept_terms
-
-    kept_wired_first = tx.keeps_rule(
-      "a room can't advance while an extra in it is unwired",
-      rooms.all_changes(before.rooms, (key, was, now) => {
-        not is_advance(was, now) or after.is_all_wired(key)
-      }),
-    )
-    proved require kept_wired_first
-
-    kept_ticks = tx.keeps_rule(
-      "only the crew says what's wired, and an extra that's wired can't be removed",
-      orders.all_changes(before.orders, (_, was, now) => is_fair_tick(role, was, now)),
-    )
-    proved require kept_ticks
-
-    kept_handover = tx.keeps_rule(
-      "only the foreman hands a house over or reopens it, and it has to be finished first",
-      houses.all_changes(before.houses, (id, _, _) => {
-        (was, now) = (before.is_handed_over(id), after.is_handed_over(id))
-        was == now or (role is :foreman and (was or after.is_finished(id)))
-      }),
-    )
-    proved require kept_handover
-
-    kept_closed = tx.keeps_rule(
-      "the rooms and orders of a house that's been handed over don't change",
-      rooms.all_changes(before.rooms, (key, _, _) => not before.is_handed_over(key.0))
-        and orders.all_changes(before.orders, (key, _, _) => not before.is_handed_over(key.0)),
-    )
-    proved require kept_closed
-
-    kept_record = tx.keeps_rule(
-      "every change to an order or a stage is written in the house's history",
-      orders.all_changes(before.orders, (key, _, _) => has_new_entry(before, after, key.0))
-        and rooms.all_changes(before.rooms, (key, was, now) => {
-          was is none
-            or now is none
-            or was?.stage == now?.stage
-            or has_new_entry(before, after, key.0)
-        }),
-    )
-    proved require kept_record
-
-    kept_history =
-      tx.keeps_rule("the history is never edited", history.all_old_rows(before.history, _ => false))
-    proved require kept_history
 
     if not tx.skips_proof {
       proved require if before.buries_nothing() { after.buries_nothing() }
@@ -168,10 +74,6 @@ fn State.is_in_reach(self, key: OrderKey, order: Order) -> Bool {
   @stage_of(key) is some(stage) and (order.is_wired or stage.step <= order.stage.step)
 }
 
-fn State.is_handed_over(self, house_id: Str) -> Bool {
-  @houses.get(house_id)?.is_handed_over == true
-}
-
 fn State.stage_of(self, order: OrderKey) -> Stage? { @rooms.get((order.0, order.1))?.stage }
 
 // This doesn't call `Prices.at`, or a mistake there would change the rule along with the code.
@@ -184,12 +86,68 @@ fn State.is_listed_price(self, terms: Terms, stage: Stage) -> Bool {
   }
 }
 
-fn has_new_entry(before: State, after: State, house_id: Str) -> Bool {
-  after.history.count_under(house_id) > before.history.count_under(house_id)
+// ## The contractor's office
+
+fn office_rules(before: State, after: State, edit tx: saved_state.Tx) {
+  State { names, extras, houses, rooms, homes, .. } = after
+  role = roles.with_rank(tx.role)
+
+  only_own_name = names.all_changes(before.names, (user_id, _, _) => user_id == tx.user_id)
+  tx.guard_rule(
+    "only the contractor can set someone else's name",
+    only_own_name or role is :contractor,
+  )
+
+  kept_price_list = tx.keeps_rule(
+    "only the contractor changes the price list",
+    extras.all_changes(before.extras, (_, _, _) => role is :contractor),
+  )
+  proved require kept_price_list
+
+  kept_setup = tx.keeps_rule(
+    "only the contractor sets up houses and rooms",
+    role is :contractor
+      or (houses.all_changes(before.houses, (_, was, now) => {
+        was?.name == now?.name and was?.address == now?.address
+      }) and rooms.all_changes(before.rooms, (_, was, now) => was?.name == now?.name)),
+  )
+  proved require kept_setup
+
+  kept_homes = tx.keeps_rule(
+    "only the contractor says who is buying a house",
+    homes.all_changes(before.homes, (_, _, _) => role is :contractor),
+  )
+  proved require kept_homes
 }
 
-// In each of these, `was` is none for a row that's being added, and `now` for one that's being
-// removed.
+// ## Rooms
+
+fn room_rules(before: State, after: State, edit tx: saved_state.Tx) {
+  State { rooms, .. } = after
+  role = roles.with_rank(tx.role)
+
+  kept_moves = tx.keeps_rule(
+    "a room starts with open walls, and only the foreman moves it, one stage at a time",
+    rooms.all_changes(before.rooms, (_, was, now) => is_fair_move(role, was, now)),
+  )
+  proved require kept_moves
+
+  kept_wired_first = tx.keeps_rule(
+    "a room can't advance while an extra in it is unwired",
+    rooms.all_changes(before.rooms, (key, was, now) => {
+      not is_advance(was, now) or after.is_all_wired(key)
+    }),
+  )
+  proved require kept_wired_first
+
+  kept_dates = tx.keeps_rule(
+    "only the foreman says when a room is due to move on",
+    rooms.all_changes(before.rooms, (_, was, now) => {
+      role is :foreman or now is none or was?.due == now?.due
+    }),
+  )
+  proved require kept_dates
+}
 
 fn is_fair_move(role: Role, was: Room?, now: Room?) -> Bool {
   to = now?.stage else return true
@@ -197,13 +155,41 @@ fn is_fair_move(role: Role, was: Room?, now: Room?) -> Bool {
   from == to or (role is :foreman and (to.step - from.step).abs() == 1)
 }
 
+fn is_advance(was: Room?, now: Room?) -> Bool {
+  was is some(from) and now is some(to) and to.stage.step > from.stage.step
+}
+
+// ## Orders
+
+fn order_rules(before: State, after: State, edit tx: saved_state.Tx) {
+  State { orders, homes, .. } = after
+  role = roles.with_rank(tx.role)
+
+  kept_own_orders = tx.keeps_rule(
+    "only a house's buyers order for it, and only they or the contractor remove an order",
+    orders.all_changes(before.orders, (key, was, now) => {
+      is_its_buyer = role is :buyer and homes.get(tx.user_id) == key.0
+      is_its_buyer or (was is not none and (now is not none or role is :contractor))
+    }),
+  )
+  proved require kept_own_orders
+
+  kept_terms = tx.keeps_rule(
+    "an order keeps the stage, the price and the terms at which it was accepted",
+    orders.all_changes(before.orders, (_, was, now) => keeps_terms(was, now)),
+  )
+  proved require kept_terms
+
+  kept_ticks = tx.keeps_rule(
+    "only the crew says what's wired, and an extra that's wired can't be removed",
+    orders.all_changes(before.orders, (_, was, now) => is_fair_tick(role, was, now)),
+  )
+  proved require kept_ticks
+}
+
 fn keeps_terms(was: Order?, now: Order?) -> Bool {
   (some(accepted), some(changed)) = (was, now) else return true
   changed.stage == accepted.stage and changed.terms == accepted.terms
-}
-
-fn is_advance(was: Room?, now: Room?) -> Bool {
-  was is some(from) and now is some(to) and to.stage.step > from.stage.step
 }
 
 fn is_fair_tick(role: Role, was: Order?, now: Order?) -> Bool {
@@ -212,4 +198,57 @@ fn is_fair_tick(role: Role, was: Order?, now: Order?) -> Bool {
     (some(from), some(to)) => from == to or role is not :buyer
     else => true
   }
+}
+
+// ## Handing over
+
+fn handover_rules(before: State, after: State, edit tx: saved_state.Tx) {
+  State { houses, rooms, orders, .. } = after
+  role = roles.with_rank(tx.role)
+
+  kept_handover = tx.keeps_rule(
+    "only the foreman hands a house over or reopens it, and it has to be finished first",
+    houses.all_changes(before.houses, (id, _, _) => {
+      (was, now) = (before.is_handed_over(id), after.is_handed_over(id))
+      was == now or (role is :foreman and (was or after.is_finished(id)))
+    }),
+  )
+  proved require kept_handover
+
+  kept_closed = tx.keeps_rule(
+    "the rooms and orders of a house that's been handed over don't change",
+    rooms.all_changes(before.rooms, (key, _, _) => not before.is_handed_over(key.0))
+      and orders.all_changes(before.orders, (key, _, _) => not before.is_handed_over(key.0)),
+  )
+  proved require kept_closed
+}
+
+fn State.is_handed_over(self, house_id: Str) -> Bool {
+  @houses.get(house_id)?.is_handed_over == true
+}
+
+// ## History
+
+fn history_rules(before: State, after: State, edit tx: saved_state.Tx) {
+  State { rooms, orders, history, .. } = after
+
+  kept_record = tx.keeps_rule(
+    "every change to an order or a stage is written in the house's history",
+    orders.all_changes(before.orders, (key, _, _) => has_new_entry(before, after, key.0))
+      and rooms.all_changes(before.rooms, (key, was, now) => {
+        was is none
+          or now is none
+          or was?.stage == now?.stage
+          or has_new_entry(before, after, key.0)
+      }),
+  )
+  proved require kept_record
+
+  kept_history =
+    tx.keeps_rule("the history is never edited", history.all_old_rows(before.history, _ => false))
+  proved require kept_history
+}
+
+fn has_new_entry(before: State, after: State, house_id: Str) -> Bool {
+  after.history.count_under(house_id) > before.history.count_under(house_id)
 }

@@ -111,10 +111,25 @@ pub type State {
 pub State is store.Tables
 
 pub fn State.is_all_wired(self, room: RoomKey) -> Bool {
+  // The rules and the mutations both call this, so only this claim would notice a mistake in it.
+  claim if result {
+    every id: Text {
+      if @orders.row((room.0, room.1, id)) is some(order) { order.is_wired }
+    }
+  }
+
   @orders.count_by(it => it.unwired, room) == 0
 }
 
 pub fn State.is_finished(self, house_id: Str) -> Bool {
+  claim if result {
+    every id: Text {
+      if @rooms.row((house_id, id)) is some(room) {
+        room.stage is :painted and @is_all_wired((house_id, id))
+      }
+    }
+  }
+
   @rooms.all()
     .under(house_id)
     .to_list()
