@@ -1,9 +1,11 @@
 import test_tabs { css }
 import server/scenarios { anonymous }
+import ../share/pricing { Stage }
 import ./account { joined, signed_in }
 import ./main { play }
 import ./people { invited }
 import ./setup { new_house }
+import ./site { Site }
 
 with scenarios
 
@@ -37,5 +39,20 @@ test "a buyer arrives at their own house, and can't open another by its address"
 test "a buyer who has no house yet is told what to wait for" with test_tabs {
   play(() => {
     expect joined("ann").open_tab("/").is_visible("Your house isn't here yet")
+  })
+}
+
+test "each room is drawn and labeled at its own stage, for the buyer and the crew" with test_tabs {
+  play(() => {
+    site = Site.open()
+    (stage, drawn_with) = each((Stage.closed_walls, ".board"), (Stage.painted, ".paint"))
+    site.advance(site.bedroom, to: stage)
+    for (person, room) in [(copy site.ann, ".cutaway li"), (copy site.foreman, ".rooms li")] {
+      tab = person.open_tab("/")
+      expect tab.has_text(css("{room}:has(.timber)"), "Kitchen")
+      expect tab.has_text(css("{room}:has(.timber)"), "Open walls")
+      expect tab.has_text(css("{room}:has({drawn_with})"), "Bedroom")
+      expect tab.has_text(css("{room}:has({drawn_with})"), stage.label)
+    }
   })
 }

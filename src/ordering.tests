@@ -113,6 +113,15 @@ test "a buyer sees today's price beside the price for waiting, at each stage" wi
   })
 }
 
+test "a later price that's the same or lower isn't shown as a rise" with test_tabs {
+  play(() => {
+    site = Site.open()
+    odd = Details { ..outlet(), prices: Prices { open_walls: 85, closed_walls: 85, painted: 60.5 } }
+    _ = site.contractor.send(Server.extras.update(site.outlet_id, Edit.of(outlet(), odd)))
+    expect prices_shown(open_kitchen(site)) == ["$85", "$85", "no change", "$60.50", "$24.50 less"]
+  })
+}
+
 test "a buyer orders, sees it in the room's and the house's totals, and removes it" with test_tabs {
   play(() => {
     site = Site.open()
@@ -131,6 +140,7 @@ test "a buyer orders, sees it in the room's and the house's totals, and removes 
     tab.click("Place order")
     expect tab.texts(css("aside strong")) == ["1 × Outlet", "$85", "3 × Outlet", "$255", "$340"]
     expect tab.texts(css("aside .status")) == ["Wired", "To be wired"] and tab.is_visible("Island")
+    expect tab.texts(css("aside li .muted")) == ["$85 each · Open walls", "$85 each · Open walls"]
     expect not tab.is_visible("Remove 1 × Outlet")
 
     tab.click("All rooms")

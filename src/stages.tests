@@ -107,6 +107,17 @@ test "a date for a whole house leaves out the rooms that are at another stage" {
   })
 }
 
+test "a date is accepted until it's over everywhere" {
+  play(() => {
+    site = Site.open()
+    wait(26h)  // It's now 11:00 UTC on March 2, and still March 1 in the far west.
+    _ = site.foreman.send(plan_for_march(site.kitchen, 1))
+    wait(1h)
+    expect site.foreman.send(plan_for_march(site.bedroom, 1)) fails e
+      and e.message == "That date has passed."
+  })
+}
+
 test "a date counts down, and one that goes by doesn't change the price" with test_tabs {
   play(() => {
     site = Site.open()

@@ -59,6 +59,7 @@ test "an order keeps its price if the room goes back, and still holds the room u
     _ = site.order(site.kitchen, 1)
     site.foreman.send(Server.stages.move_back(position(site.kitchen, :closed_walls)))
     expect site.orders()[0].unit_price == 160 and site.quote(site.kitchen).unit_price == 85
+    expect site.foreman.send(Server.wiring.in_house(site.house.id))[0].items.size == 1
     expect site.foreman.send(Server.stages.advance(position(site.kitchen, :open_walls))) fails e
       and e.message.ends_with("waiting for 1.")
   })

@@ -3,13 +3,7 @@ import ../../share/pricing { Stage }
 
 // The drawing is wider than any box that it's in, and is cropped to fill that.
 pub view Wall(stage: Stage) {
-  <svg
-    class="wall"
-    viewBox="0 0 480 120"
-    preserveAspectRatio="xMidYMax slice"
-    aria-hidden="true"
-    data-stage={stage.name}
-  >
+  <svg class="wall" viewBox="0 0 480 120" preserveAspectRatio="xMidYMax slice" aria-hidden="true">
     match stage {
       :open_walls => <Studs/>
       :closed_walls => <Drywall/>
