@@ -7,6 +7,7 @@
 
 .house-panel { display: grid; grid-template-columns: minmax(0, 1fr); gap: 1.5rem }
 .card-grid { display: grid; grid-template-columns: repeat(auto-fill, minmax(min(100%, 21rem), 1fr)); gap: 1.25rem }
+.refusal { max-width: 34rem; margin: 4rem auto; padding-inline: 1rem; text-align: center }
 .labeled { display: grid; gap: 0.375rem }
 .short-form { max-width: 28rem }
 .account-button { gap: 0.5rem; padding-inline: 0.375rem }
@@ -18,5 +19,9 @@
 .sign-in-again > .row { order: -1 }
 .sign-in-again::backdrop { background: var(--background) }
 fieldset[name=code] { display: contents }
+
+/* On a tablet, the contractor's five links need the whole bar. */
+@media (width < 64rem) { .user-name { display: none } }
+@media (48rem <= width < 56rem) { .app-name { display: none } }
 
 @media print { .screen-only { display: none } }

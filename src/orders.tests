@@ -26,7 +26,7 @@ test "a statement has each order at its own price, with subtotals and a total" w
     expect tab.texts(css(".stats dd")) == ["$1,050", "$170", "$880"]
     expect tab.texts(css(".subtotal")) == ["$720", "$330"]  // The rooms go by name.
     expect tab.texts(css("tr:has(.extra) td.numeric"))
-      == ["3", "$240", "$720", "2", "$85", "$170", "1", "$160", "$160"]
+      == ["3 × $240", "$720", "2 × $85", "$170", "1 × $160", "$160"]
     expect tab.texts(css(".accepted small")) == ["Painted", "Open walls", "Closed walls"]
     expect tab.texts(css("td button.small")) == ["Remove", "Remove"]
   })

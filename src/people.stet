@@ -16,13 +16,13 @@ import ./state { database, State }
 
 // If the role went to whoever joined first, a stranger could take over a new server. If no
 // contractor can sign in, a new ADMIN_EMAIL adds another, who can then disable the old ones.
-pub fn add_first_admin() {
+pub fn add_first_contractor() {
   members.add_admin_from_env_with(
     "ADMIN_EMAIL",
     "ADMIN_PASSWORD",
     database,
     Role.contractor.rank,
-    (draft, admin) => { draft.state.names.insert(admin.id, "Contractor") },
+    (draft, first) => { draft.state.names.insert(first.id, "Contractor") },
   )
 }
 

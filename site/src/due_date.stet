@@ -32,11 +32,7 @@ pub fn due_text(stage: Stage, due: time.Date, on_day: time.Date) -> Text {
 // Draws nothing if the room has no date.
 pub view DueDate(room: Room) {
   if room.due is some(due) {
-    <span
-      class="due"
-      class.soon={time.days_between(@today, due) <= 3}
-      title="Planned for {locale.date(due)}"
-    >
+    <span class="due" class.soon={time.days_between(@today, due) <= 3}>
       <Icon name={icons.calendar_clock}/>
       {due_text(room.stage, due, @today)}
     </span>

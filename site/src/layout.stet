@@ -34,7 +34,9 @@ pub view Shell(children: view()) in Layout {
 
   <div class="shell">
     <header>
-      <a class="brand" href="/"><Icon name={icons.plug_zap}/>"Before the Walls Close"</a>
+      <a class="brand" href="/" aria-label="Before the Walls Close">
+        <Icon name={icons.plug_zap}/><span class="app-name">"Before the Walls Close"</span>
+      </a>
       <nav aria-label="Main">
         if @me.may.has(:see_site) {
           <NavLink to="/" icon={icons.land_plot}>"Site"</NavLink>
@@ -71,7 +73,7 @@ view AccountMenu(me: Profile) {
     <menus.Menu class="ghost account-button" aria-label="Account">
       view label() {
         <Avatar name={me.name}/>
-        <span class="wide-only">{me.name}</span>
+        <span class="user-name">{me.name}</span>
       }
       <menus.MenuLink href="/account">"Your account"</menus.MenuLink>
       <menus.MenuItem on.click={Server.sign_out("/")}>"Sign out"</menus.MenuItem>

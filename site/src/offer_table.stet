@@ -17,7 +17,7 @@ fn columns(stage: Stage, may_order: Bool) -> List<data_table.Column> {
     all.push(data_table.column("prices.{later.name}", once(later), width: 150))
   }
 
-  if may_order { all.push(data_table.actions_column("Add", width: 96)) }
+  if may_order { all.push(data_table.actions_column("Add", width: 104)) }
   all
 }
 

@@ -1,5 +1,5 @@
 article { --wall-height: 1.75rem; display: flex; flex-direction: column; gap: 0.875rem; break-inside: avoid }
-article > :global(:not(footer)) { margin-block: 0 }
+article > :global(:not(footer, dialog)) { margin-block: 0 }
 header { display: flex; align-items: baseline; justify-content: space-between; gap: 0.75rem }
 header .badge { flex: none }
 h2 { margin: 0; overflow-wrap: anywhere }

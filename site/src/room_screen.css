@@ -11,9 +11,9 @@ li:first-child { padding-top: 0 }
 .status-line { align-items: center; min-height: 1.875rem }
 .total { font-size: 1.1rem }
 
-@media (width < 62rem) {
+@media (width < 75rem) {
   header, .room { grid-template-columns: minmax(0, 1fr) }
 
-  /* On a phone, what has been ordered would otherwise be lost below the whole price list. */
+  /* In one column, what has been ordered would otherwise be lost below the whole price list. */
   aside:has(ul) { order: -1 }
 }

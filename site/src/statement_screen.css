@@ -2,3 +2,8 @@
 .summary :global(.stats) { flex: 1; margin: 0 }
 .accepted { display: inline-grid; line-height: 1.3 }
 .summary :global(.stats > div) { padding-top: 0; border-top: 0 }
+
+/* On a tablet or on paper, the extra's name needs the room more than its icon does. */
+@media (48rem <= width < 62rem), print {
+  .lines :global(.symbol) { display: none }
+}

@@ -35,17 +35,16 @@ view Lines(accepted: List<Order>, may_remove: Bool, may_cancel: Bool) {
   live columns = [
     data_table.column("name", "Extra", cell_class: "wrap"),
     data_table.column("room_name", "Room", hidden: true),
-    data_table.column("accepted_at", "Accepted", width: 140),
-    data_table.column("is_wired", "Status", width: 140),
-    data_table.column("quantity", "Quantity", width: 110),
-    data_table.column("unit_price", "Each", width: 110),
-    data_table.column("total", "Amount", width: 120),
+    data_table.column("accepted_at", "Accepted", width: 120),
+    data_table.column("is_wired", "Status", width: 130),
+    data_table.column("unit_price", "Price", width: 125),
+    data_table.column("total", "Amount", width: 110),
     data_table.actions_column("Actions", width: 100),
   ]
   live table = data_table.table(accepted, order => order.id.order_id, @columns, is_paged: false)
   var canceling: Order? = none
 
-  <data_table.GroupedTable table={@table} label="Statement" group_by="room_name">
+  <data_table.GroupedTable table={@table} label="Statement" group_by="room_name" class="lines">
     view cell(order, field) {
       match field {
         "name" => <ExtraTitle category={order.category} name={order.name} note={order.placement}/>
@@ -53,8 +52,7 @@ view Lines(accepted: List<Order>, may_remove: Bool, may_cancel: Bool) {
           {locale.moment_date(order.accepted_at)}<small class="muted">{order.stage.label}</small>
         </span>
         "is_wired" => <OrderStatus order={order}/>
-        "quantity" => "{order.quantity}"
-        "unit_price" => "{dollars(order.unit_price)}"
+        "unit_price" => "{order.quantity} × {dollars(order.unit_price)}"
         "total" => "{dollars(order.total)}"
         else => if not order.is_wired {
           if may_remove { <RemoveButton order={order}/> }
