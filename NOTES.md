@@ -33,3 +33,5 @@ Orders and rooms:
 - An extra that's no longer offered can't be ordered, but its accepted orders stand.
 - A room can be deleted only if it has no orders and isn't the house's last. A house can be deleted only if it has no buyers and no history.
 - Orders and history belong to the house. If it gets a new buyer, they see and take over what the last one ordered.
+- A price is from $0 to $1,000,000, and needn't rise from one stage to the next.
+- Everyone who works on the site can read each house's statement and history.
