@@ -7,6 +7,7 @@ import ../share/pricing { Price, Prices, Stage }
 import ./access
 import ./extras
 import ./history
+import ./roles
 import ./state { Category, Extra, Note, Order, Quantity, Room, State, Terms }
 
 // Today's price for one extra in one room. An order brings back the quote that the buyer's screen
@@ -27,6 +28,26 @@ pub data Offer { quote: Quote, category: Category, prices: Prices }
 pub Offer is fields.Fields
 
 export query offers(user: User, db: State, house_id: Text, room_id: Text) -> List<Offer> {
+  // Each offer has today's price for this very room, and the listed prices for waiting.
+  claim if succeeds {
+    every offer in result {
+      (offer.quote.house_id, offer.quote.room_id) == (house_id, room_id)
+        and db.rooms.row((house_id, room_id)) is some(room)
+        and db.extras.row(offer.quote.extra_id) is some(extra)
+        and is_current(offer.quote, room, extra)
+        and offer.prices == extra.prices
+    }
+  }
+
+  // Nothing that's on offer is left out.
+  claim if succeeds {
+    every id: Text {
+      if db.extras.row(id)?.is_offered == true {
+        any offer in result { offer.quote.extra_id == id }
+      }
+    }
+  }
+
   room = access.visit(db, user, house_id).room(db, room_id)
   db.extras.all().to_list().filter(((_, extra)) => extra.is_offered).map(((extra_id, extra)) => {
     quote = Quote {
@@ -51,14 +72,36 @@ export mutation place(
   quantity: Quantity,
   placement: Note,
 ) -> Text {
-  // The buyer gets the stage, the price and the quantity that their screen showed.
+  spec quote = seen.value
+  spec key = (quote.house_id, quote.room_id, result)
+
+  // A buyer's order for their own open house goes through exactly when their screen is up to date.
+  claim succeeds
+    == (roles.with_rank(old tx.role) is :buyer
+      and old db.homes.row(tx.user_id) == quote.house_id
+      and old db.houses.row(quote.house_id)?.is_handed_over == false
+      and old db.rooms.row((quote.house_id, quote.room_id)) is some(room)
+      and old db.extras.row(quote.extra_id) is some(extra)
+      and is_current(quote, room, extra))
+
+  // What's saved is what their screen showed and what they typed, and it's still to be wired.
   claim if succeeds {
-    db.orders.row((seen.value.house_id, seen.value.room_id, result)) is some(order)
-      and order.stage == seen.value.stage
-      and order.terms.read(private_rows.read_as(seen.value.house_id)) is some(saved)
-      and saved.extra_id == seen.value.extra_id
-      and saved.unit_price == seen.value.unit_price
+    db.orders.row(key) is some(order)
+      and order.stage == quote.stage
+      and not order.is_wired
+      and order.terms.read(private_rows.read_as(quote.house_id)) is some(saved)
+      and saved.extra_id == quote.extra_id
+      and saved.name == quote.name
+      and saved.category == db.extras.row(quote.extra_id)?.category
+      and saved.unit_price == quote.unit_price
       and saved.quantity == quantity
+      and saved.placement == placement
+      and saved.accepted_at == tx.now
+  }
+
+  // It's one new order, and no other changes.
+  claim if succeeds {
+    old db.orders.row(key) is none and db.orders.differs_only_at(old db.orders, key)
   }
 
   Quote { house_id, room_id, extra_id, .. } = seen.value
@@ -84,14 +127,23 @@ export mutation place(
   order_id
 }
 
+// This doesn't call `Prices.at`, or a mistake there would change the claims along with the code.
+spec fn is_current(quote: Quote, room: Room, extra: Extra) -> Bool {
+  listed = match room.stage {
+    :open_walls => extra.prices.open_walls
+    :closed_walls => extra.prices.closed_walls
+    :painted => extra.prices.painted
+  }
+
+  extra.is_offered
+    and quote.stage == room.stage
+    and quote.unit_price == listed
+    and quote.name == extra.name
+    and quote.description == extra.description
+}
+
 fn check_quote(quote: Quote, room: Room, extra: Extra) {
-  // The rules would all hold if every order were refused, so this says exactly when one isn't.
-  claim succeeds
-    == (extra.is_offered
-      and quote.stage == room.stage
-      and quote.unit_price == extra.prices.at(room.stage)
-      and quote.name == extra.name
-      and quote.description == extra.description)
+  claim succeeds == is_current(quote, room, extra)
 
   if not extra.is_offered { fail out_of_date("{extra.name} is no longer offered") }
   if quote.stage != room.stage {
