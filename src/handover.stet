@@ -3,9 +3,17 @@ import calls
 import server/backend { Tx }
 import ./access
 import ./history
+import ./roles
 import ./state { House, State }
 
 export mutation hand_over(edit db: State, edit tx: Tx, house_id: Text) {
+  // The foreman can always hand a finished house over, and a second press does no harm.
+  claim succeeds
+    == (roles.with_rank(old tx.role) is :foreman
+      and old db.houses.row(house_id) is some(house)
+      and (house.is_handed_over or old db.is_painted_and_wired(house_id)))
+  claim if succeeds { db.houses.row(house_id)?.is_handed_over == true }
+
   visit = access.visit_to(db, tx, :hand_over, house_id)
   if visit.house.is_handed_over { return }
   if not db.is_finished(house_id) {
@@ -19,6 +27,10 @@ export mutation hand_over(edit db: State, edit tx: Tx, house_id: Text) {
 }
 
 export mutation reopen(edit db: State, edit tx: Tx, house_id: Text) {
+  claim succeeds
+    == (roles.with_rank(old tx.role) is :foreman and old db.houses.row(house_id) is not none)
+  claim if succeeds { db.houses.row(house_id)?.is_handed_over == false }
+
   visit = access.visit_to(db, tx, :hand_over, house_id)
   if not visit.house.is_handed_over { return }
   db.houses.put(house_id, House { ..visit.house, is_handed_over: false })

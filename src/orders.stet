@@ -6,6 +6,7 @@ import ../share/pricing { Price, Stage, Usd }
 import ./access
 import ./access { Visit }
 import ./history
+import ./roles
 import ./state { Category, Item, Quantity, Reason, State }
 
 pub data OrderId { house_id: Text, room_id: Text, order_id: Text }
@@ -72,6 +73,12 @@ pub fn count_unwired(orders: [Order]) -> Int {
 
 // An order's terms never change, so its id is enough to say what the buyer saw.
 export mutation remove(edit db: State, edit tx: Tx, id: OrderId) {
+  claim succeeds
+    == (roles.with_rank(old tx.role) is :buyer
+      and old db.homes.row(tx.user_id) == id.house_id
+      and can_be_taken_out(old db, id))
+  claim if succeeds { is_taken_out(old db, db, id) }
+
   visit = access.visit_to(db, tx, :order_extras, id.house_id)
   item = take_out(edit db, visit, id)
   history.record(edit db, edit tx, visit, :removed(item))
@@ -79,9 +86,23 @@ export mutation remove(edit db: State, edit tx: Tx, id: OrderId) {
 
 // Without this, an extra that can't be put in would hold its room up until the buyer removed it.
 export mutation cancel(edit db: State, edit tx: Tx, id: OrderId, reason: Reason) {
+  claim succeeds == (roles.with_rank(old tx.role) is :contractor and can_be_taken_out(old db, id))
+  claim if succeeds { is_taken_out(old db, db, id) }
+
   visit = access.visit_to(db, tx, :manage_orders, id.house_id)
   item = take_out(edit db, visit, id)
   history.record(edit db, edit tx, visit, :canceled(item, reason))
+}
+
+spec fn can_be_taken_out(db: State, id: OrderId) -> Bool {
+  db.houses.row(id.house_id)?.is_handed_over == false
+    and db.rooms.row((id.house_id, id.room_id)) is not none
+    and db.is_waiting(id.key())
+}
+
+// That order has gone, and no other has changed.
+spec fn is_taken_out(before: State, after: State, id: OrderId) -> Bool {
+  after.orders.row(id.key()) is none and after.orders.differs_only_at(before.orders, id.key())
 }
 
 fn take_out(edit db: State, visit: Visit, id: OrderId) -> Item {

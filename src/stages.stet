@@ -7,12 +7,20 @@ import ./access
 import ./access { Visit }
 import ./history
 import ./orders
+import ./roles
 import ./state { Room, State }
 
 // A room as the foreman saw it. A press on an old screen mustn't move it a second stage.
 pub data Position { house_id: Text, room_id: Text, stage: Stage }
 
 export mutation advance(edit db: State, edit tx: Tx, seen: Seen<Position>) {
+  // Nothing holds a room up but an unwired extra.
+  claim succeeds
+    == (may_move(old db, old tx, seen.value)
+      and seen.value.stage is not :painted
+      and old db.has_nothing_waiting((seen.value.house_id, seen.value.room_id)))
+  claim if succeeds { has_moved(old db, db, seen.value, steps: 1) }
+
   (visit, room) = room_to_move(db, tx, seen)
   next = room.stage.next() else fail calls.invalid("{room.name} is already at the last stage.")
   if not db.is_all_wired((visit.house_id, seen.value.room_id)) {
@@ -28,11 +36,30 @@ export mutation advance(edit db: State, edit tx: Tx, seen: Seen<Position>) {
 
 // This is for putting a mistake right.
 export mutation move_back(edit db: State, edit tx: Tx, seen: Seen<Position>) {
+  claim succeeds == (may_move(old db, old tx, seen.value) and seen.value.stage is not :open_walls)
+  claim if succeeds { has_moved(old db, db, seen.value, steps: -1) }
+
   (visit, room) = room_to_move(db, tx, seen)
   previous =
     room.stage.previous() else fail calls.invalid("{room.name} is still at the first stage.")
   move(edit db, seen.value, room, previous)
   history.record(edit db, edit tx, visit, :moved_back(room.name, previous))
+}
+
+// The foreman is asking, the house is open, and the room is still at the stage that they saw.
+spec fn may_move(db: State, tx: Tx, seen: Position) -> Bool {
+  roles.with_rank(tx.role) is :foreman
+    and db.houses.row(seen.house_id)?.is_handed_over == false
+    and db.rooms.row((seen.house_id, seen.room_id))?.stage == seen.stage
+}
+
+// That room has moved and lost its date, and no other has changed.
+spec fn has_moved(before: State, after: State, from: Position, steps: Int) -> Bool {
+  key = (from.house_id, from.room_id)
+  after.rooms.row(key) is some(room)
+    and room.stage.step == from.stage.step + steps
+    and room.due is none
+    and after.rooms.differs_only_at(before.rooms, key)
 }
 
 // With `is_for_all`, the date goes to every room in the house that's at the same stage.

@@ -110,30 +110,34 @@ pub type State {
 
 pub State is store.Tables
 
-pub fn State.is_all_wired(self, room: RoomKey) -> Bool {
-  // The rules and the mutations both call this, so only this claim would notice a mistake in it.
-  claim if result {
-    every id: Text {
-      if @orders.row((room.0, room.1, id)) is some(order) { order.is_wired }
+// An order that holds its room up. The claims go by the rows, where the code goes by an index.
+pub spec fn State.is_waiting(self, key: OrderKey) -> Bool { @orders.row(key)?.is_wired == false }
+
+pub spec fn State.has_nothing_waiting(self, room: RoomKey) -> Bool {
+  every id: Text { not @is_waiting((room.0, room.1, id)) }
+}
+
+pub spec fn State.is_painted_and_wired(self, house_id: Str) -> Bool {
+  every id: Text {
+    if @rooms.row((house_id, id)) is some(room) {
+      room.stage is :painted and @has_nothing_waiting((house_id, id))
     }
   }
+}
+
+pub fn State.is_all_wired(self, room: RoomKey) -> Bool {
+  // The rules and the mutations both call this, so only this claim would notice a mistake in it.
+  claim result == @has_nothing_waiting(room)
 
   @orders.count_by(it => it.unwired, room) == 0
 }
 
 pub fn State.is_finished(self, house_id: Str) -> Bool {
-  claim if result {
-    every id: Text {
-      if @rooms.row((house_id, id)) is some(room) {
-        room.stage is :painted and @is_all_wired((house_id, id))
-      }
-    }
-  }
+  claim result == @is_painted_and_wired(house_id)
 
-  @rooms.all()
-    .under(house_id)
-    .to_list()
-    .all(((key, room)) => { room.stage is :painted and @is_all_wired(key) })
+  rooms = @rooms.all().under(house_id).to_list()
+  prove every (key, room) in rooms { @rooms.row((house_id, key.1)) == room }
+  rooms.all(((key, room)) => room.stage is :painted and @is_all_wired(key))
 }
 
 pub const database = saved_state.Database<State>.new()

@@ -8,6 +8,7 @@ import ./history
 import ./houses
 import ./orders
 import ./orders { OrderId }
+import ./roles
 import ./state { Order, State }
 
 // A room's list. It leaves out what was wired at an earlier stage, since that's settled.
@@ -39,6 +40,18 @@ fn checklists(db: State, visit: Visit) -> List<Checklist> {
 fn is_settled(accepted_at: Stage, room_is_at: Stage) -> Bool { room_is_at.step > accepted_at.step }
 
 export mutation set_wired(edit db: State, edit tx: Tx, id: OrderId, is_wired: Bool) {
+  // The crew can tick off any order in an open house, and take a tick back until its room moves on.
+  claim succeeds
+    == (roles.with_rank(old tx.role) is not :buyer
+      and old db.houses.row(id.house_id)?.is_handed_over == false
+      and old db.rooms.row((id.house_id, id.room_id)) is some(room)
+      and old db.orders.row(id.key()) is some(order)
+      and (is_wired or not order.is_wired or room.stage.step <= order.stage.step))
+  claim if succeeds {
+    db.orders.row(id.key())?.is_wired == is_wired
+      and db.orders.differs_only_at(old db.orders, id.key())
+  }
+
   visit = access.visit_to(db, tx, :tick_off, id.house_id)
   (room, order) = (visit.room(db, id.room_id), orders.find(db, id))
   if order.is_wired == is_wired { return }
