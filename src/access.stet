@@ -5,7 +5,7 @@ import server/backend { Tx, User }
 import server/private_rows { Private, Reader }
 import ./roles
 import ./roles { Role }
-import ./state { House, Room, State }
+import ./state { House, Order, OrderKey, Room, State }
 
 pub table Action | refusal: Str {
   set_prices     | "Only the contractor can change the price list."
@@ -68,7 +68,19 @@ pub fn visit_to(db: State, tx: Tx, action: Action, house_id: Str) -> Visit {
 fn no_such_house() -> calls.CallError { calls.not_found("We can't find that house.") }
 
 pub fn visit_all(db: State, user: User) -> List<Visit> {
+  claim identical(result.map(it => (it.house_id, it.house)), houses_for(db, user))
+
   db.houses.all().keys().filter_map(id => admit(db, user.id, roles.with_rank(user.role), id))
+}
+
+// A buyer may look inside their own house and no other, and everyone else inside any.
+pub spec fn may_enter(db: State, user: User, house_id: Str) -> Bool {
+  db.houses.row(house_id) is not none
+    and (roles.with_rank(user.role) is not :buyer or db.homes.row(user.id) == house_id)
+}
+
+pub spec fn houses_for(db: State, user: User) -> List<(Text, House)> {
+  db.houses.entries().filter(((id, _)) => may_enter(db, user, id))
 }
 
 fn admit(db: State, user_id: Str, role: Role, house_id: Str) -> Visit? {
@@ -77,7 +89,9 @@ fn admit(db: State, user_id: Str, role: Role, house_id: Str) -> Visit? {
     == (db.houses.row(house_id) is not none
       and (role is not :buyer or db.homes.row(user_id) == house_id))
   claim if result is some(granted) {
-    granted.house_id == house_id and granted.reader.owner == house_id
+    granted.house_id == house_id
+      and granted.reader.owner == house_id
+      and granted.house == db.houses.row(house_id)
   }
 
   if not may(role, :see_site) and db.homes.get(user_id) != house_id { return none }
@@ -86,15 +100,39 @@ fn admit(db: State, user_id: Str, role: Role, house_id: Str) -> Visit? {
 
 // The house's rooms with their ids, in the order that they were added.
 pub fn Visit.rooms(self, db: State) -> List<(Text, Room)> {
-  db.rooms.all().under(@house_id).map(row => (row.key().1, row.value()))
+  claim identical(result, db.rooms_in(@house_id))
+
+  found = db.rooms.all().under(@house_id).to_list()
+  spec wanted = db.rooms.entries().filter(((key, _)) => key.0 == @house_id)
+  prove every row in found { db.rooms.entries().has(row) }
+  prove every row in found { wanted.has(row) }
+  proof state.same_rows(found, wanted)
+  found.map(((key, room)) => (key.1, room))
 }
 
 pub fn Visit.room(self, db: State, room_id: Str) -> Room {
   db.rooms.get((@house_id, room_id)) else fail calls.not_found("We can't find that room.")
 }
 
+pub fn Visit.orders(self, db: State, room_id: Str) -> List<(OrderKey, Order)> {
+  claim identical(result, db.orders_in((@house_id, room_id)))
+
+  found = db.orders.all().under((@house_id, room_id)).to_list()
+  prove every row in found { db.orders.entries().has(row) }
+  prove every row in found { db.orders_in((@house_id, room_id)).has(row) }
+  proof state.same_rows(found, db.orders_in((@house_id, room_id)))
+  found
+}
+
 pub fn Visit.buyer_ids(self, db: State) -> List<Text> {
-  db.homes.all_with_key(it => it.house, @house_id).keys()
+  claim identical(result, db.buyers_of(@house_id))
+
+  found = db.homes.all_with_key(it => it.house, @house_id).to_list()
+  spec wanted = db.homes.entries().filter(((_, home)) => home == @house_id)
+  prove every row in found { db.homes.entries().has(row) }
+  prove every row in found { wanted.has(row) }
+  proof state.same_rows(found, wanted)
+  found.map(((user_id, _)) => user_id)
 }
 
 pub fn Visit.read<T: Copy + Owned>(self, row: Private<T>) -> T {

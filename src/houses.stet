@@ -5,6 +5,7 @@ import ../share/pricing { Stage, Usd }
 import ./access
 import ./access { Visit }
 import ./account
+import ./expected
 import ./orders
 import ./state { Name, State }
 
@@ -31,14 +32,26 @@ pub data House {
 
 // A buyer gets only their own house, if they have one.
 export query list(user: User, db: State) -> List<House> {
+  spec theirs = access.houses_for(db, user)
+  claim succeeds and result.size == theirs.size
+  claim if succeeds {
+    every i, (id, house) in theirs { expected.is_house(db, result[i], id, house) }
+  }
+
   access.visit_all(db, user).map(visit => describe(db, visit))
 }
 
 export query one(user: User, db: State, house_id: Text) -> House {
+  claim if succeeds {
+    db.houses.row(house_id) is some(house) and expected.is_house(db, result, house_id, house)
+  }
+
   describe(db, access.visit(db, user, house_id))
 }
 
 fn describe(db: State, visit: Visit) -> House {
+  claim succeeds and expected.is_house(db, result, visit.house_id, visit.house)
+
   House {
     id: visit.house_id,
     name: visit.house.name,
@@ -50,6 +63,9 @@ fn describe(db: State, visit: Visit) -> House {
 }
 
 pub fn describe_room(db: State, visit: Visit, id: Str, room: state.Room) -> Room {
+  claim succeeds == (db.rooms.row((visit.house_id, id)) is not none)
+  claim if succeeds { expected.is_room(db, result, (visit.house_id, id), room) }
+
   accepted = orders.in_room(db, visit, id)
   Room {
     id,

@@ -5,6 +5,7 @@ import server/backend { Tx, User }
 import ../share/pricing { Price, Stage, Usd }
 import ./access
 import ./access { Visit }
+import ./expected
 import ./history
 import ./roles
 import ./state { Category, Item, Quantity, Reason, State }
@@ -33,21 +34,43 @@ pub Order is fields.Fields
 
 // The orders come room by room, with the oldest first.
 export query in_house(user: User, db: State, house_id: Text) -> List<Order> {
+  claim if succeeds {
+    db.houses.row(house_id) is some(house) and result == expected.house_lines(db, house_id, house)
+  }
+
   in_every_room(db, access.visit(db, user, house_id))
 }
 
 export query on_site(user: User, db: State) -> List<Order> {
+  claim if succeeds { result == expected.site_lines(db) }
+
   access.permit_reading(user, :manage_orders)
-  access.visit_all(db, user).flat_map(visit => in_every_room(db, visit))
+  visits = access.visit_all(db, user)
+  prove identical(access.houses_for(db, user), db.houses.entries())
+  proof flat_map_same(
+    visits,
+    visit => expected.house_lines(db, visit.house_id, visit.house),
+    db.houses.entries(),
+    ((id, house)) => expected.house_lines(db, id, house),
+  )
+  visits.flat_map(visit => in_every_room(db, visit))
 }
 
 fn in_every_room(db: State, visit: Visit) -> List<Order> {
+  claim succeeds and result == expected.house_lines(db, visit.house_id, visit.house)
+
   visit.rooms(db).flat_map(((room_id, _)) => in_room(db, visit, room_id))
 }
 
 pub fn in_room(db: State, visit: Visit, room_id: Str) -> List<Order> {
+  spec room_key = (visit.house_id, room_id)
+  claim succeeds == (db.rooms.row(room_key) is not none)
+  claim if succeeds and db.rooms.row(room_key) is some(room) {
+    result == expected.room_lines(db, visit.house, room_key, room)
+  }
+
   room_name = visit.room(db, room_id).name
-  db.orders.all().under((visit.house_id, room_id)).to_list().map(((key, order)) => {
+  visit.orders(db, room_id).map(((key, order)) => {
     terms = visit.read(order.terms)
     Order {
       id: OrderId { house_id: key.0, room_id: key.1, order_id: key.2 },

@@ -1,4 +1,5 @@
 // What the server saves. rules.stet has the rules that every change to it must follow.
+part facts
 part rules
 
 import time
@@ -109,21 +110,6 @@ pub type State {
 }
 
 pub State is store.Tables
-
-// An order that holds its room up. The claims go by the rows, where the code goes by an index.
-pub spec fn State.is_waiting(self, key: OrderKey) -> Bool { @orders.row(key)?.is_wired == false }
-
-pub spec fn State.has_nothing_waiting(self, room: RoomKey) -> Bool {
-  every id: Text { not @is_waiting((room.0, room.1, id)) }
-}
-
-pub spec fn State.is_painted_and_wired(self, house_id: Str) -> Bool {
-  every id: Text {
-    if @rooms.row((house_id, id)) is some(room) {
-      room.stage is :painted and @has_nothing_waiting((house_id, id))
-    }
-  }
-}
 
 pub fn State.is_all_wired(self, room: RoomKey) -> Bool {
   // The rules and the mutations both call this, so only this claim would notice a mistake in it.

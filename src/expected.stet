@@ -1,0 +1,153 @@
+// What each query should send, worked out plainly from the saved rows. Each query claims to agree
+// with this file. Don't share code between the two, or one slip would change both.
+import ../share/pricing { Usd }
+import ./houses
+import ./orders
+import ./state { House, Order, OrderKey, Room, RoomKey, State }
+
+// ## Orders
+
+// What an order costs: the price at which it was accepted, times its quantity.
+pub spec fn cost(order: Order) -> Usd { Usd(order.agreed().unit_price) * order.agreed().quantity }
+
+pub spec fn line(house: House, room: Room, key: OrderKey, order: Order) -> orders.Order {
+  terms = order.agreed()
+  orders.Order {
+    id: orders.OrderId { house_id: key.0, room_id: key.1, order_id: key.2 },
+    house_name: house.name,
+    room_name: room.name,
+    name: terms.name,
+    category: terms.category,
+    placement: terms.placement,
+    quantity: terms.quantity,
+    stage: order.stage,
+    unit_price: terms.unit_price,
+    total: cost(order),
+    accepted_at: terms.accepted_at,
+    is_wired: order.is_wired,
+  }
+}
+
+pub spec fn room_lines(db: State, house: House, key: RoomKey, room: Room) -> List<orders.Order> {
+  db.orders_in(key).map(((order_key, order)) => line(house, room, order_key, order))
+}
+
+pub spec fn house_lines(db: State, house_id: Text, house: House) -> List<orders.Order> {
+  db.rooms_in(house_id).flat_map(((id, room)) => room_lines(db, house, (house_id, id), room))
+}
+
+pub spec fn site_lines(db: State) -> List<orders.Order> {
+  db.houses.entries().flat_map(((id, house)) => house_lines(db, id, house))
+}
+
+// The harm that those are there to prevent: an order that's billed twice, left off, or billed to
+// another house.
+pub proof fn statement_has_each_order_once(db: State, house_id: Text, house: House, key: OrderKey) {
+  claim times_listed(house_lines(db, house_id, house), key)
+    == if key.0 == house_id and is_in_a_room(db, key) { 1 } else { 0 }
+
+  rooms = db.rooms_in(house_id)
+  is_saved = key.0 == house_id and db.orders.row(key) is not none
+  prove every (id, room) in rooms {
+    times_listed(room_lines(db, house, (house_id, id), room), key)
+      == if is_saved and id == key.1 { 1 } else { 0 }
+  } by {
+    room_has_each_order_once(db, house, (house_id, id), room, key)
+  }
+
+  listed_under_one(
+    rooms,
+    ((id, room)) => room_lines(db, house, (house_id, id), room),
+    key.1,
+    key,
+    is_saved,
+  )
+}
+
+pub proof fn site_has_each_order_once(db: State, key: OrderKey) {
+  claim times_listed(site_lines(db), key)
+    == if db.houses.row(key.0) is not none and is_in_a_room(db, key) { 1 } else { 0 }
+
+  prove every (id, house) in db.houses.entries() {
+    times_listed(house_lines(db, id, house), key)
+      == if is_in_a_room(db, key) and id == key.0 { 1 } else { 0 }
+  } by {
+    statement_has_each_order_once(db, id, house, key)
+  }
+
+  listed_under_one(
+    db.houses.entries(),
+    ((id, house)) => house_lines(db, id, house),
+    key.0,
+    key,
+    is_in_a_room(db, key),
+  )
+}
+
+pub proof fn room_has_each_order_once(
+  db: State,
+  house: House,
+  room_key: RoomKey,
+  room: Room,
+  key: OrderKey,
+) {
+  claim times_listed(room_lines(db, house, room_key, room), key)
+    == if (key.0, key.1) == room_key and db.orders.row(key) is not none { 1 } else { 0 }
+
+  accepted = db.orders_in(room_key)
+  prove accepted.strictly_sorted((a, b) => a.0 < b.0)
+  state.key_comes_once(accepted, key)
+  prove times_listed(room_lines(db, house, room_key, room), key)
+    == accepted.count(row => row.0 == key)
+}
+
+spec fn times_listed(lines: [orders.Order], key: OrderKey) -> Int {
+  lines.count(it => (it.id.house_id, it.id.room_id, it.id.order_id) == key)
+}
+
+spec fn is_in_a_room(db: State, key: OrderKey) -> Bool {
+  db.orders.row(key) is not none and db.rooms.row((key.0, key.1)) is not none
+}
+
+// If only the group with this id can list an order, the groups together list it just as often.
+proof fn listed_under_one<V: Exact>(
+  groups: [(Text, V)],
+  lines: fn((Text, V)) -> List<orders.Order>,
+  id: Text,
+  key: OrderKey,
+  is_listed: Bool,
+) {
+  require groups.strictly_sorted((a, b) => a.0 < b.0)
+  require every group in groups {
+    times_listed(lines(group), key) == if is_listed and group.0 == id { 1 } else { 0 }
+  }
+
+  claim times_listed(groups.flat_map(lines), key)
+    == if is_listed and groups.any(group => group.0 == id) { 1 } else { 0 }
+
+  if groups.size > 0 {
+    listed_under_one(groups[..groups.size - 1], lines, id, key, is_listed)
+  }
+}
+
+// ## Rooms and houses
+
+// Each of the room's orders is in its figures once.
+pub spec fn is_room(db: State, shown: houses.Room, key: RoomKey, room: Room) -> Bool {
+  accepted = db.orders_in(key)
+  (shown.house_id, shown.id) == key
+    and (shown.name, shown.stage, shown.due) == (room.name, room.stage, room.due)
+    and shown.total == accepted.sum(((_, order)) => cost(order))
+    and shown.ordered == accepted.sum(((_, order)) => order.agreed().quantity)
+    and shown.unwired
+      == accepted.sum(((_, order)) => if order.is_wired { 0 } else { order.agreed().quantity })
+}
+
+pub spec fn is_house(db: State, shown: houses.House, id: Text, house: House) -> Bool {
+  rooms = db.rooms_in(id)
+  (shown.id, shown.name, shown.address) == (id, house.name, house.address)
+    and shown.is_handed_over == house.is_handed_over
+    and shown.buyers == db.buyers_of(id).map(buyer_id => db.names.row(buyer_id) else "")
+    and shown.rooms.size == rooms.size
+    and every i, (room_id, room) in rooms { is_room(db, shown.rooms[i], (id, room_id), room) }
+}
