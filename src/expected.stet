@@ -4,6 +4,7 @@ import ../share/pricing { Usd }
 import ./houses
 import ./orders
 import ./state { House, Order, OrderKey, Room, RoomKey, State }
+import ./wiring { Checklist }
 
 // ## Orders
 
@@ -150,4 +151,67 @@ pub spec fn is_house(db: State, shown: houses.House, id: Text, house: House) -> 
     and shown.buyers == db.buyers_of(id).map(buyer_id => db.names.row(buyer_id) else "")
     and shown.rooms.size == rooms.size
     and every i, (room_id, room) in rooms { is_room(db, shown.rooms[i], (id, room_id), room) }
+}
+
+// ## Wiring lists
+
+// A room's list has all that's unwired, and what's been ticked but can still be unticked.
+pub spec fn list_items(db: State, house: House, key: RoomKey, room: Room) -> List<orders.Order> {
+  room_lines(db, house, key, room).filter(it => not it.is_wired or it.stage.step >= room.stage.step)
+}
+
+pub spec fn is_checklist(db: State, shown: Checklist) -> Bool {
+  key = shown.room_key()
+  db.houses.row(key.0) is some(house)
+    and db.rooms.row(key) is some(room)
+    and shown.house_name == house.name
+    and is_room(db, shown.room, key, room)
+    and shown.items == list_items(db, house, key, room)
+}
+
+// No room of the house is without its list.
+pub spec fn covers(db: State, lists: [Checklist], house_id: Text) -> Bool {
+  every id: Text {
+    if db.rooms.row((house_id, id)) is not none {
+      any checklist in lists { checklist.room_key() == (house_id, id) }
+    }
+  }
+}
+
+// There's one list for each room of the house, in the rooms' order.
+pub spec fn has_each_room(db: State, lists: [Checklist], house_id: Text) -> Bool {
+  lists.map(it => it.room_key()) == db.rooms_in(house_id).map(((id, _)) => (house_id, id))
+    and every checklist in lists { is_checklist(db, checklist) }
+}
+
+// The harm that a list is there to prevent: a room that's held up by something that the crew isn't
+// shown. `stages.advance` claims that only what's waiting holds a room up.
+pub proof fn list_has_all_that_holds_a_room_up(db: State, shown: Checklist) {
+  require is_checklist(db, shown)
+
+  spec key = shown.room_key()
+  claim every id: Text {
+    db.is_waiting((key.0, key.1, id))
+      == any item in shown.items { item.id.order_id == id and not item.is_wired }
+  }
+
+  claim shown.items.all(item => item.is_wired) == db.has_nothing_waiting(key)
+
+  // The page goes by this count to let the foreman press the button.
+  claim (shown.room.unwired == 0) == db.has_nothing_waiting(key)
+
+  accepted = db.orders_in(key)
+  prove every (order_key, order) in accepted { db.orders.row((key.0, key.1, order_key.2)) == order }
+  prove every id: Text {
+    if db.orders.row((key.0, key.1, id)) is some(order) {
+      accepted.has(((key.0, key.1, id), order))
+    }
+  }
+
+  prove accepted.all(((_, order)) => order.is_wired) == db.has_nothing_waiting(key)
+  if db.houses.row(key.0) is some(house) and db.rooms.row(key) is some(room) {
+    prove every (order_key, order) in accepted {
+      order.is_wired or shown.items.has(line(house, room, order_key, order))
+    }
+  }
 }

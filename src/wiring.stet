@@ -4,37 +4,107 @@ import server/backend { Tx, User }
 import ../share/pricing { Stage }
 import ./access
 import ./access { Visit }
+import ./expected
 import ./history
 import ./houses
 import ./orders
 import ./orders { OrderId }
 import ./roles
-import ./state { Order, State }
+import ./state { Order, OrderKey, Room, RoomKey, State }
 
-// A room's list. It leaves out what was wired at an earlier stage, since that's settled.
+// A room's list. It leaves out what was wired at an earlier stage, since that's settled, and never
+// anything that's unwired.
 pub data Checklist { house_name: Text, room: houses.Room, items: List<orders.Order> }
 
+pub spec fn Checklist.room_key(self) -> RoomKey { (@room.house_id, @room.id) }
+
 export query in_house(user: User, db: State, house_id: Text) -> List<Checklist> {
+  claim if succeeds { expected.has_each_room(db, result, house_id) }
+
   access.permit_reading(user, :see_site)
   checklists(db, access.visit(db, user, house_id))
 }
 
 // Only rooms that have something on their list are included, with those that are due soonest first.
 export query on_site(user: User, db: State) -> List<Checklist> {
+  claim if succeeds {
+    every checklist in result { expected.is_checklist(db, checklist) }
+  }
+
+  // No room that's held up is left out.
+  claim if succeeds {
+    every key: OrderKey {
+      if db.is_waiting(key)
+          and db.rooms.row((key.0, key.1)) is not none
+          and db.houses.row(key.0)?.is_handed_over == false {
+        any checklist in result { checklist.room_key() == (key.0, key.1) }
+      }
+    }
+  }
+
   access.permit_reading(user, :see_site)
-  access.visit_all(db, user)
-    .filter(visit => not visit.house.is_handed_over)
-    .flat_map(visit => checklists(db, visit))
+  every_room = in_open_houses(db, user)
+  prove every checklist in every_room {
+    checklist.items.size > 0 or db.has_nothing_waiting(checklist.room_key())
+  } by {
+    expected.list_has_all_that_holds_a_room_up(db, checklist)
+  }
+
+  every_room
     .filter(checklist => not checklist.items.is_empty())
     .sorted_by(checklist => checklist.room.due?.day_number() else Int.max_value())
 }
 
+fn in_open_houses(db: State, user: User) -> List<Checklist> {
+  claim succeeds and every checklist in result { expected.is_checklist(db, checklist) }
+  claim succeeds and every key: RoomKey {
+    if db.rooms.row(key) is not none
+        and db.houses.row(key.0)?.is_handed_over == false
+        and access.may_enter(db, user, key.0) {
+      any checklist in result { checklist.room_key() == key }
+    }
+  }
+
+  open = access.visit_all(db, user).filter(visit => not visit.house.is_handed_over)
+  prove every visit in open { db.houses.row(visit.house_id) == visit.house }
+  prove every id: Text {
+    if db.houses.row(id)?.is_handed_over == false and access.may_enter(db, user, id) {
+      any visit in open { visit.house_id == id }
+    }
+  }
+
+  var found = List<Checklist>()
+  for done, visit in open {
+    invariant every checklist in found { expected.is_checklist(db, checklist) }
+    invariant every earlier in open[..done] { expected.covers(db, found, earlier.house_id) }
+
+    found.append(checklists(db, visit))
+  }
+
+  found
+}
+
 fn checklists(db: State, visit: Visit) -> List<Checklist> {
-  visit.rooms(db).map(((id, room)) => Checklist {
+  proved require db.houses.row(visit.house_id) == visit.house
+  claim succeeds and expected.has_each_room(db, result, visit.house_id)
+  claim succeeds and expected.covers(db, result, visit.house_id)
+
+  rooms = visit.rooms(db)
+  prove every (id, room) in rooms { db.rooms.row((visit.house_id, id)) == room }
+  rooms.map(((id, room)) => checklist_of(db, visit, id, room))
+}
+
+fn checklist_of(db: State, visit: Visit, id: Text, room: Room) -> Checklist {
+  proved require db.houses.row(visit.house_id) == visit.house
+  proved require db.rooms.row((visit.house_id, id)) == room
+  claim succeeds and result.room_key() == (visit.house_id, id) and expected.is_checklist(db, result)
+
+  Checklist {
     house_name: visit.house.name,
     room: houses.describe_room(db, visit, id, room),
-    items: orders.in_room(db, visit, id).filter(order => not is_settled(order.stage, room.stage)),
-  })
+    items: orders.in_room(db, visit, id)
+      .filter(order => not (order.is_wired and is_settled(order.stage, room.stage))),
+  }
 }
 
 fn is_settled(accepted_at: Stage, room_is_at: Stage) -> Bool { room_is_at.step > accepted_at.step }
