@@ -2,6 +2,7 @@
 import calls
 import fields
 import server/backend { Tx, User }
+import server/private_rows
 import ../share/pricing { Price, Stage, Usd }
 import ./access
 import ./access { Visit }
@@ -111,6 +112,15 @@ export mutation remove(edit db: State, edit tx: Tx, id: OrderId) {
 export mutation cancel(edit db: State, edit tx: Tx, id: OrderId, reason: Reason) {
   claim succeeds == (roles.with_rank(old tx.role) is :contractor and can_be_taken_out(old db, id))
   claim if succeeds { is_taken_out(old db, db, id) }
+
+  // The rules check the rest of the entry, but can't see the reason that was sent.
+  claim if succeeds {
+    every key: (Text, Text) {
+      if old db.history.row(key) is none and db.history.row(key) is some(row) {
+        row.read(private_rows.read_as(key.0))?.event is some(:canceled(_, told)) and told == reason
+      }
+    }
+  }
 
   visit = access.visit_to(db, tx, :manage_orders, id.house_id)
   item = take_out(edit db, visit, id)

@@ -19,7 +19,7 @@ pub State is saved_state.Stored {
     handover_rules(before, after, edit tx)
     history_rules(before, after, edit tx)
 
-    // This one has to look inside an order, which main.stet only lets this function do.
+    // main.stet lets this function, and those that it calls, look inside an order or an entry.
     kept_pricing = tx.keeps_rule(
       "an order is accepted at the listed price for its room's stage",
       orders.all_changes(before.orders, (key, was, now) => {
@@ -229,26 +229,128 @@ fn State.is_handed_over(self, house_id: Str) -> Bool {
 
 // ## History
 
+// A change does one thing to a house, and writes one entry there that says what it was.
 fn history_rules(before: State, after: State, edit tx: saved_state.Tx) {
-  State { rooms, orders, history, .. } = after
+  State { houses, rooms, orders, history, .. } = after
+  role = roles.with_rank(tx.role)
 
   kept_record = tx.keeps_rule(
-    "every change to an order or a stage is written in the house's history",
-    orders.all_changes(before.orders, (key, _, _) => has_new_entry(before, after, key.0))
+    "every change to an order or a stage, and every handover, is written once in the history",
+    orders.all_changes(before.orders, (key, _, _) => has_one_new_entry(before, after, key.0))
       and rooms.all_changes(before.rooms, (key, was, now) => {
-        was is none
-          or now is none
-          or was?.stage == now?.stage
-          or has_new_entry(before, after, key.0)
+        not is_move(was, now) or has_one_new_entry(before, after, key.0)
+      })
+      and houses.all_changes(before.houses, (id, _, _) => {
+        before.is_handed_over(id) == after.is_handed_over(id)
+          or has_one_new_entry(before, after, id)
       }),
   )
   proved require kept_record
+
+  kept_authors = tx.keeps_rule(
+    "an entry belongs to its house, and has its true author and time",
+    history.all_changes(before.history, (key, was, now) => {
+      (none, some(row)) = (was, now) else return true
+      entry = row.read(private_rows.read_as(key.0)) else return false
+      entry.author_id == tx.user_id and entry.at == tx.now
+    }),
+  )
+  proved require kept_authors
+
+  kept_order_entries = tx.keeps_rule(
+    "an entry says what was done to an order, with its room, name, quantity and price",
+    orders.all_changes(before.orders, (key, was, now) => {
+      item = item_of(after, key, now else was) else return false
+      all_new_events(before, after, key.0, event => tells_of_order(event, role, item, was, now))
+    }),
+  )
+  proved require kept_order_entries
+
+  kept_move_entries = tx.keeps_rule(
+    "an entry says which room moved, which way, and to which stage",
+    rooms.all_changes(before.rooms, (key, was, now) => {
+      not is_move(was, now)
+        or all_new_events(before, after, key.0, event => tells_of_move(event, was, now))
+    }),
+  )
+  proved require kept_move_entries
+
+  kept_handover_entries = tx.keeps_rule(
+    "an entry says whether a house was handed over or reopened",
+    houses.all_changes(before.houses, (id, _, _) => {
+      is_closed = after.is_handed_over(id)
+      before.is_handed_over(id) == is_closed
+        or all_new_events(before, after, id, event => if is_closed {
+          event is :handed_over
+        } else {
+          event is :reopened
+        })
+    }),
+  )
+  proved require kept_handover_entries
+
+  kept_real = tx.keeps_rule(
+    "no entry is written for a house in which nothing happened",
+    history.all_changes(before.history, (key, was, _) => {
+      was is not none or not is_quiet(before, after, key.0)
+    }),
+  )
+  proved require kept_real
 
   kept_history =
     tx.keeps_rule("the history is never edited", history.all_old_rows(before.history, _ => false))
   proved require kept_history
 }
 
-fn has_new_entry(before: State, after: State, house_id: Str) -> Bool {
-  after.history.count_under(house_id) > before.history.count_under(house_id)
+fn has_one_new_entry(before: State, after: State, house_id: Str) -> Bool {
+  after.history.count_under(house_id) == before.history.count_under(house_id) + 1
+}
+
+fn all_new_events(before: State, after: State, house_id: Str, is_true: fn(Event) -> Bool) -> Bool {
+  after.history.all_changes(before.history, (key, _, now) => {
+    row = now else return true
+    key.0 != house_id
+      or (row.read(private_rows.read_as(house_id)) is some(entry) and is_true(entry.event))
+  })
+}
+
+fn is_quiet(before: State, after: State, house_id: Str) -> Bool {
+  before.is_handed_over(house_id) == after.is_handed_over(house_id)
+    and after.orders.all_changes(before.orders, (key, _, _) => key.0 != house_id)
+    and after.rooms.all_changes(
+      before.rooms,
+      (key, was, now) => key.0 != house_id or not is_move(was, now),
+    )
+}
+
+fn is_move(was: Room?, now: Room?) -> Bool {
+  was is some(from) and now is some(to) and from.stage != to.stage
+}
+
+// This doesn't call `history.item`, or a mistake there would change the rule along with the code.
+fn item_of(db: State, key: OrderKey, order: Order?) -> Item? {
+  saved = (try order).terms
+  Terms { name, quantity, unit_price, .. } = try saved.read(private_rows.read_as(saved.owner))
+  Item { room_name: (try db.rooms.get((key.0, key.1))).name, name, quantity, unit_price }
+}
+
+fn tells_of_order(event: Event, role: Role, item: Item, was: Order?, now: Order?) -> Bool {
+  match event {
+    :ordered(told) => told == item and was is none
+    :removed(told) => told == item and now is none and role is :buyer
+    :canceled(told, _) => told == item and now is none and role is :contractor
+    :wired(told) => told == item and was?.is_wired == false and now?.is_wired == true
+    :unticked(told) => told == item and was?.is_wired == true and now?.is_wired == false
+    else => false
+  }
+}
+
+fn tells_of_move(event: Event, was: Room?, now: Room?) -> Bool {
+  (some(from), some(to)) = (was, now) else return false
+  match event {
+    :advanced(name, stage) => (name, stage) == (to.name, to.stage) and stage.step > from.stage.step
+    :moved_back(name, stage) =>
+      (name, stage) == (to.name, to.stage) and stage.step < from.stage.step
+    else => false
+  }
 }

@@ -26,18 +26,66 @@ fn broken_rule(role: Role, before: State, make_edit: fn(edit State)) -> Text? {
   tx.broken_rule.map(rule => "{rule.text()}")
 }
 
-// Returns the roles that may make this edit, if they write it in the history.
+// Returns the roles that may make this edit, with whichever entry in the history suits it, if any.
 fn who_may(before: State, make_edit: fn(edit State)) -> List<Role> {
   Role.all.filter(role => {
+    broken_rule(role, before, make_edit) is none or events_for(role, before, make_edit).size > 0
+  })
+}
+
+// Returns those of `sample_events` that the rules accept as the record of this edit.
+fn events_for(role: Role, before: State, make_edit: fn(edit State)) -> List<Event> {
+  sample_events().filter(event => {
     broken_rule(role, before, db => {
       make_edit(edit db)
-      db.history.insert(("lot", "new"), entry_by("ann"))
+      db.history.insert(("lot", "new"), entry_by("ann", event))
     }) is none
   })
 }
 
-fn entry_by(author_id: Str) -> Private<Entry> {
-  Private("lot", Entry { at: Moment.epoch(), author_id, event: :advanced("Kitchen", :painted) })
+// These have the true record of each edit in this file, even a forbidden one, so that it's never
+// the history that refuses it. They also have records that are wrong in just one way.
+fn sample_events() -> List<Event> {
+  var items: List<Item> = [
+    Item { ..two_outlets(), room_name: "Hall" },
+    Item { ..two_outlets(), name: "Light" },
+    Item { ..two_outlets(), quantity: 1 },
+  ]
+
+  prices: List<Price> = [85, 159.99, 160, 240]
+  for unit_price in prices { items.push(Item { ..two_outlets(), unit_price }) }
+
+  var events: List<Event> = [:handed_over, :reopened]
+  for item in items {
+    events.append([
+      :ordered(item),
+      :removed(item),
+      :canceled(item, "Why"),
+      :wired(item),
+      :unticked(item),
+    ])
+  }
+
+  for stage in Stage.all {
+    for name in ["Kitchen", "Hall"] {
+      events.append([:advanced(name, stage), :moved_back(name, stage)])
+    }
+  }
+
+  events
+}
+
+fn two_outlets() -> Item {
+  Item { room_name: "Kitchen", name: "Outlet", quantity: 2, unit_price: 85 }
+}
+
+fn entry_by(
+  author_id: Str,
+  event: Event,
+  at: Moment = Moment.epoch(),
+  owner: Str = "lot",
+) -> Private<Entry> {
+  Private(owner, Entry { at, author_id, event })
 }
 
 test "only the contractor can set someone else's name" {
@@ -53,9 +101,9 @@ test "only the contractor changes the price list" {
 
 test "only the contractor sets up houses and rooms" {
   (house, room) = (House { name: "Lot 5", address: "" }, Room { name: "Hall" })
-  expect who_may(sample_state(), db => db.houses.put(each("lot", "new"), house)) == [:contractor]
-  expect who_may(sample_state(), db => db.rooms.put(("lot", each("kitchen", "new")), room))
-    == [:contractor]
+  (house_id, room_id) = each(("lot", "kitchen"), ("new", "new"))
+  expect who_may(sample_state(), db => db.houses.put(house_id, house)) == [:contractor]
+  expect who_may(sample_state(), db => db.rooms.put(("lot", room_id), room)) == [:contractor]
   expect who_may(sample_state(), db => db.rooms.remove(kitchen())) == [:contractor]
 }
 
@@ -138,8 +186,12 @@ test "an order is accepted at the listed price for its room's stage" {
 }
 
 test "an order keeps the stage, the price and the terms at which it was accepted" {
-  expect who_may_save(state_with_order(), outlet_order(:open_walls, 160)) == []
-  expect who_may_save(state_with_order(), outlet_order(:closed_walls, 85)) == []
+  // No entry can tell of such a change alone, so it's also tried along with a tick.
+  is_wired = each(false, true)
+  expect who_may_save(state_with_order(), Order { ..outlet_order(:open_walls, 160), is_wired })
+    == []
+  expect who_may_save(state_with_order(), Order { ..outlet_order(:closed_walls, 85), is_wired })
+    == []
 }
 
 // ## Wiring
@@ -205,15 +257,91 @@ test "the rooms and orders of a house that's been handed over don't change" {
 
 // ## History
 
-test "every change to an order or a stage is written in the house's history" {
-  rule = "every change to an order or a stage is written in the house's history"
+test "every change to an order or a stage, and every handover, is written once in the history" {
+  rule = "every change to an order or a stage, and every handover, is written once in the history"
   expect broken_rule(:buyer, state_with_order(), db => db.orders.remove(order_key())) == rule
   expect broken_rule(:foreman, sample_state(), db => set_stage(edit db, :closed_walls)) == rule
+  expect broken_rule(:foreman, painted_state(), db => hand_over(edit db)) == rule
+
+  written_twice = broken_rule(:buyer, state_with_order(), db => {
+    db.orders.remove(order_key())
+    for id in ["one", "two"] {
+      db.history.insert(("lot", id), entry_by("ann", :removed(two_outlets())))
+    }
+  })
+
+  expect written_twice == rule
+}
+
+fn painted_state() -> State {
+  var sample = sample_state()
+  set_stage(edit sample, :painted)
+  sample
+}
+
+test "an entry belongs to its house, and has its true author and time" {
+  event = Event.removed(two_outlets())
+  entry = each(
+    entry_by("bo", event),
+    entry_by("ann", event, at: Moment.epoch() + 1ms),
+    entry_by("ann", event, owner: "another lot"),
+  )
+
+  broken = broken_rule(:buyer, state_with_order(), db => {
+    db.orders.remove(order_key())
+    db.history.insert(("lot", "new"), entry)
+  })
+
+  expect broken == "an entry belongs to its house, and has its true author and time"
+}
+
+test "an entry says what was done to an order, with its room, name, quantity and price" {
+  (item, unwired) = (two_outlets(), outlet_order(:open_walls, 85))
+  expect events_for(:buyer, sample_state(), db => db.orders.put(order_key(), unwired))
+    == [:ordered(item)]
+  expect events_for(:buyer, state_with_order(), db => db.orders.remove(order_key()))
+    == [:removed(item)]
+  expect events_for(:contractor, state_with_order(), db => db.orders.remove(order_key()))
+    == [:canceled(item, "Why")]
+  expect events_for(:foreman, state_with_order(), db => db.orders.put(order_key(), wired_order()))
+    == [:wired(item)]
+  expect events_for(:foreman, state_with_wired_order(), db => db.orders.put(order_key(), unwired))
+    == [:unticked(item)]
+}
+
+test "an entry says which room moved, which way, and to which stage" {
+  expect events_for(:foreman, sample_state(), db => set_stage(edit db, :closed_walls))
+    == [:advanced("Kitchen", :closed_walls)]
+  expect events_for(:foreman, painted_state(), db => set_stage(edit db, :closed_walls))
+    == [:moved_back("Kitchen", :closed_walls)]
+}
+
+test "an entry says whether a house was handed over or reopened" {
+  var site = painted_state()
+  expect events_for(:foreman, site, db => hand_over(edit db)) == [:handed_over]
+  hand_over(edit site)
+  expect events_for(:foreman, site, db => hand_over(edit db, false)) == [:reopened]
+}
+
+test "no entry is written for a house in which nothing happened" {
+  expect events_for(each(Role.all), state_with_order(), _ => {}) == []
+
+  also_next_door = broken_rule(:foreman, sample_state(), db => {
+    set_stage(edit db, :closed_walls)
+    for house_id in ["lot", "next door"] {
+      db.history.insert(
+        (house_id, "new"),
+        entry_by("ann", :advanced("Kitchen", :closed_walls), owner: house_id),
+      )
+    }
+  })
+
+  expect also_next_door == "no entry is written for a house in which nothing happened"
 }
 
 test "the history is never edited" {
   var before = sample_state()
-  before.history.insert(("lot", "first"), entry_by("ann"))
-  expect who_may(before, db => db.history.put(("lot", "first"), entry_by("bo"))) == []
+  before.history.insert(("lot", "first"), entry_by("ann", :reopened))
+  expect who_may(before, db => db.history.put(("lot", "first"), entry_by("bo", :reopened))) == []
   expect who_may(before, db => db.history.remove(("lot", "first"))) == []
 }
