@@ -65,7 +65,7 @@ pub fn visit_to(db: State, tx: Tx, action: Action, house_id: Str) -> Visit {
 }
 
 // A stranger is told the same whether or not the house exists.
-fn no_such_house() -> calls.CallError { calls.not_found("We can't find that house.") }
+pub fn no_such_house() -> calls.CallError { calls.not_found("We can't find that house.") }
 
 pub fn visit_all(db: State, user: User) -> List<Visit> {
   claim identical(result.map(it => (it.house_id, it.house)), houses_for(db, user))
@@ -77,6 +77,10 @@ pub fn visit_all(db: State, user: User) -> List<Visit> {
 pub spec fn may_enter(db: State, user: User, house_id: Str) -> Bool {
   db.houses.row(house_id) is not none
     and (roles.with_rank(user.role) is not :buyer or db.homes.row(user.id) == house_id)
+}
+
+pub spec fn is_stranger(db: State, tx: Tx, house_id: Str) -> Bool {
+  roles.with_rank(tx.role) is :buyer and db.homes.row(tx.user_id) != house_id
 }
 
 pub spec fn houses_for(db: State, user: User) -> List<(Text, House)> {
@@ -122,6 +126,11 @@ pub fn Visit.orders(self, db: State, room_id: Str) -> List<(OrderKey, Order)> {
   prove every row in found { db.orders_in((@house_id, room_id)).has(row) }
   proof state.same_rows(found, db.orders_in((@house_id, room_id)))
   found
+}
+
+pub fn Visit.order(self, db: State, room_id: Str, order_id: Str) -> Order {
+  db.orders.get((@house_id, room_id, order_id))
+    else fail calls.not_found("That order has been removed.")
 }
 
 pub fn Visit.buyer_ids(self, db: State) -> List<Text> {

@@ -16,14 +16,27 @@ const page_size = 50
 
 // The newest lines come first.
 export query page(user: User, db: State, house_id: Text, before: Text?) -> Page {
+  claim succeeds == access.may_enter(db, user, house_id)
+
+  // Each line is an entry of this house, as it was written.
+  claim if succeeds {
+    every line in result.lines {
+      db.history.row((house_id, line.id)) is some(row)
+        and row.read(private_rows.read_as(house_id)) is some(entry)
+        and (line.at, line.event) == (entry.at, entry.event)
+        and line.author == (db.names.row(entry.author_id) else "")
+    }
+  }
+
   visit = access.visit(db, user, house_id)
-  newest_first = db.history.all().under(house_id).reversed()
-  found = newest_first.page(before else "", page_size, (key, row) => {
+  newest_first = db.history.all().under(visit.house_id).reversed()
+  found = newest_first.page(before else "", page_size, (key, row) => some((copy key.1, copy row)))
+  lines = found.items.map(((id, row)) => {
     Entry { at, author_id, event } = visit.read(row)
-    Line { id: key.1, at, author: account.name_of(db, author_id), event }
+    Line { id, at, author: account.name_of(db, author_id), event }
   })
 
-  Page { lines: found.items, next: found.next }
+  Page { lines, next: found.next }
 }
 
 pub fn record(edit db: State, edit tx: Tx, visit: Visit, take event: Event) {

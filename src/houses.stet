@@ -42,6 +42,7 @@ export query list(user: User, db: State) -> List<House> {
 }
 
 export query one(user: User, db: State, house_id: Text) -> House {
+  claim succeeds == access.may_enter(db, user, house_id)
   claim if succeeds {
     db.houses.row(house_id) is some(house) and expected.is_house(db, result, house_id, house)
   }

@@ -28,6 +28,9 @@ pub data Offer { quote: Quote, category: Category, prices: Prices }
 pub Offer is fields.Fields
 
 export query offers(user: User, db: State, house_id: Text, room_id: Text) -> List<Offer> {
+  claim succeeds
+    == (access.may_enter(db, user, house_id) and db.rooms.row((house_id, room_id)) is not none)
+
   // Each offer has today's price for this very room, and the listed prices for waiting.
   claim if succeeds {
     every offer in result {
@@ -102,6 +105,11 @@ export mutation place(
   // It's one new order, and no other changes.
   claim if succeeds {
     old db.orders.row(key) is none and db.orders.differs_only_at(old db.orders, key)
+  }
+
+  // A neighbor's refusal says nothing about the house.
+  claim if fails calls.CallError(refusal) and access.is_stranger(old db, old tx, quote.house_id) {
+    refusal == access.no_such_house()
   }
 
   Quote { house_id, room_id, extra_id, .. } = seen.value

@@ -35,6 +35,7 @@ pub Order is fields.Fields
 
 // The orders come room by room, with the oldest first.
 export query in_house(user: User, db: State, house_id: Text) -> List<Order> {
+  claim succeeds == access.may_enter(db, user, house_id)
   claim if succeeds {
     db.houses.row(house_id) is some(house) and result == expected.house_lines(db, house_id, house)
   }
@@ -43,6 +44,7 @@ export query in_house(user: User, db: State, house_id: Text) -> List<Order> {
 }
 
 export query on_site(user: User, db: State) -> List<Order> {
+  claim succeeds == (roles.with_rank(user.role) is :contractor)
   claim if succeeds { result == expected.site_lines(db) }
 
   access.permit_reading(user, :manage_orders)
@@ -103,6 +105,11 @@ export mutation remove(edit db: State, edit tx: Tx, id: OrderId) {
       and can_be_taken_out(old db, id))
   claim if succeeds { is_taken_out(old db, db, id) }
 
+  // A neighbor's refusal says nothing about the house.
+  claim if fails calls.CallError(refusal) and access.is_stranger(old db, old tx, id.house_id) {
+    refusal == access.no_such_house()
+  }
+
   visit = access.visit_to(db, tx, :order_extras, id.house_id)
   item = take_out(edit db, visit, id)
   history.record(edit db, edit tx, visit, :removed(item))
@@ -139,15 +146,11 @@ spec fn is_taken_out(before: State, after: State, id: OrderId) -> Bool {
 }
 
 fn take_out(edit db: State, visit: Visit, id: OrderId) -> Item {
-  order = find(db, id)
+  order = visit.order(db, id.room_id, id.order_id)
   if order.is_wired {
     fail calls.invalid("That has already been wired, so it can't be removed.")
   }
 
   db.orders.remove(id.key())
   history.item(visit.room(db, id.room_id).name, visit.read(order.terms))
-}
-
-pub fn find(db: State, id: OrderId) -> state.Order {
-  db.orders.get(id.key()) else fail calls.not_found("That order has been removed.")
 }

@@ -19,6 +19,8 @@ pub data Checklist { house_name: Text, room: houses.Room, items: List<orders.Ord
 pub spec fn Checklist.room_key(self) -> RoomKey { (@room.house_id, @room.id) }
 
 export query in_house(user: User, db: State, house_id: Text) -> List<Checklist> {
+  claim succeeds
+    == (roles.with_rank(user.role) is not :buyer and db.houses.row(house_id) is not none)
   claim if succeeds { expected.has_each_room(db, result, house_id) }
 
   access.permit_reading(user, :see_site)
@@ -27,6 +29,7 @@ export query in_house(user: User, db: State, house_id: Text) -> List<Checklist> 
 
 // Only rooms that have something on their list are included, with those that are due soonest first.
 export query on_site(user: User, db: State) -> List<Checklist> {
+  claim succeeds == (roles.with_rank(user.role) is not :buyer)
   claim if succeeds {
     every checklist in result { expected.is_checklist(db, checklist) }
   }
@@ -123,7 +126,7 @@ export mutation set_wired(edit db: State, edit tx: Tx, id: OrderId, is_wired: Bo
   }
 
   visit = access.visit_to(db, tx, :tick_off, id.house_id)
-  (room, order) = (visit.room(db, id.room_id), orders.find(db, id))
+  (room, order) = (visit.room(db, id.room_id), visit.order(db, id.room_id, id.order_id))
   if order.is_wired == is_wired { return }
   if not is_wired and is_settled(order.stage, room.stage) {
     fail calls.invalid("{room.name} has moved on since that was wired, so it stays ticked.")
