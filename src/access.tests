@@ -1,10 +1,12 @@
 // These tests find each export by themselves, so they also cover those that are added later.
-import calls { Seen }
+import calls { Edit, Seen }
+import time
 import server/access_test { Customer }
 import server/scenarios { anonymous }
 import server/two_worlds
 import ./account { joined, signed_in }
 import ./extras { add_extra, outlet }
+import ./handover
 import ./main { play }
 import ./ordering
 import ./orders { OrderId }
@@ -39,6 +41,60 @@ test "a neighbor can't tell what's been ordered next door, or how far that house
       site.ann.post_call(Server.ordering.place(Seen.of(site.quote(site.kitchen)), 3, "Island"))
     })
   })
+}
+
+test "a neighbor can't tell of a removal, a cancellation, a tick, a date or a move back" {
+  set_time_limit(10m)
+  two_worlds.run(play, worlds => {
+    site = Site.open()
+    next_door = new_house(site.contractor, "Lot 5")
+    (neighbor, _) = invited("bo", :buyer, next_door.id)
+    ordered = [1, 2, 3, 4].map(quantity => site.order(site.kitchen, quantity))
+    site.wire(ordered[3])
+    site.advance(site.bedroom, to: :closed_walls)
+    _ = worlds.secretly(owner: site.ann, outsiders: [neighbor, anonymous()], () => {
+      site.contractor.send(Server.orders.cancel(ordered[1], "That circuit is full."))
+      site.wire(ordered[2])
+      site.foreman.send(Server.stages.move_back(position(site.bedroom, :closed_walls)))
+      date = Edit<time.Date?>.of(none, time.Date.of(2027, 3, 12))
+      _ = site.foreman.send(Server.stages.plan(position(site.kitchen, :open_walls), date, true))
+      site.ann.post_call(Server.orders.remove(ordered[0]))
+    })
+
+    // The neighbor tries each order, and then makes one whose id and history could give a count
+    // away.
+    for order in ordered { _ = neighbor.post_call(Server.orders.remove(order)) }
+    offered = neighbor.send(Server.ordering.offers(next_door.id, next_door.rooms[0].id))
+    _ = neighbor.send(Server.ordering.place(Seen.of(offered[0].quote), 1, ""))
+  })
+}
+
+test "a buyer who has moved can't tell that their old house has been resold and handed over" {
+  set_time_limit(10m)
+  two_worlds.run(play, worlds => {
+    site = Site.open()
+    ((leaver, leaver_id), (_, newcomer_id)) = (invited("bo", :buyer, site.house.id), invited("cy"))
+    for room in site.house.rooms { site.advance(room, to: :painted) }
+    (order, quote) = (site.order(site.kitchen, 2), site.quote(site.kitchen))
+    next_door = new_house(site.contractor, "Lot 5")
+    rehouse(site, leaver_id, from: site.house.id, to: next_door.id)
+    _ = worlds.secretly(owner: site.ann, outsiders: [leaver, anonymous()], () => {
+      rehouse(site, newcomer_id, from: none, to: site.house.id)
+      _ = new_house(site.contractor, "Lot 6")
+      site.wire(order)
+      site.foreman.post_call(Server.handover.hand_over(site.house.id))
+    })
+
+    // They still have a screen open from before the move.
+    _ = leaver.post_call(Server.ordering.place(Seen.of(quote), 1, ""))
+    _ = leaver.post_call(Server.orders.remove(order))
+  })
+}
+
+fn rehouse(site: Site, buyer_id: Str, from: Text? = none, to: Text? = none) {
+  change =
+    Edit.of(Assignment { role: :buyer, house_id: from }, Assignment { role: :buyer, house_id: to })
+  _ = site.contractor.send(Server.people.assign(buyer_id, change))
 }
 
 test "only the contractor can tell what someone's email address is" {
