@@ -1,0 +1,299 @@
+// Long runs of mixed steps on the real server. Each has to be accepted or refused as model.tests
+// says, and what each person is then shown has to match too.
+import calls { Edit, Seen }
+import random
+import time
+import server/scenarios { TestClient, kill, start }
+import ../share/pricing { Price, Prices, Stage, Usd }
+import ./account { signed_in }
+import ./extras { Details, add_extra, outlet }
+import ./handover
+import ./history
+import ./houses
+import ./main { play }
+import ./model { Model, Person, Step }
+import ./ordering { Quote }
+import ./orders { Order }
+import ./people { Assignment, invited }
+import ./setup { new_house }
+import ./stages { Position }
+import ./state { Category, Event, Name, Quantity }
+import ./wiring { Checklist }
+
+with scenarios
+
+test "after any run of steps, everyone is shown what a plain model says" (seed: u32) {
+  set_time_limit(5m)
+  play(() => { _ = run(seed, length: 150) })
+}
+
+// Drawn steps would prove little if they were mostly refused, or never got as far as a handover.
+test "a long run gets to every kind of event, and has both orders and refusals" {
+  set_time_limit(5m)
+  play(() => {
+    (site, refusals) = run(1, length: 600)
+    events = site.houses.flat_map(house => house.history.map(entry => kind_of(entry.1)))
+    expect Set.of(events).size == 9
+    expect site.orders.size >= 30 and 100 <= refusals <= 300
+    expect site.houses.any(house => house.history.size > 50)  // which takes a second page
+  })
+}
+
+fn kind_of(event: Event) -> Int {
+  match event {
+    :ordered(_) => 0
+    :removed(_) => 1
+    :canceled(_, _) => 2
+    :wired(_) => 3
+    :unticked(_) => 4
+    :advanced(_, _) => 5
+    :moved_back(_, _) => 6
+    :handed_over => 7
+    :reopened => 8
+  }
+}
+
+// Each person's client and account id, in the order of `Person.all`.
+type Accounts = List<(TestClient, Text)>
+
+// Returns the model as it ends up, and how many steps were refused.
+fn run(seed: Int, length: Int) -> (Model, Int) {
+  (accounts, opened) = open_site()
+  var site = opened, earlier = copy opened, rng = random.new(seed), refusals = 0
+  for number in 1..=length {
+    var step = draw_step(edit rng, site, earlier, number)
+
+    // Without a second draw, half of all steps would be refused, and the site would change little.
+    if not site.allows(usual_person(site, step), step) {
+      step = draw_step(edit rng, site, earlier, number)
+    }
+
+    who = if rng.below(8) == 0 { pick(edit rng, Person.all) } else { usual_person(site, step) }
+    reply = some(send(accounts, who, site, step)) catch refusal {
+      expect refusal.kind is :invalid | :forbidden | :not_found
+      none
+    }
+
+    expect (number, who, step, reply is not none) == (number, who, step, site.allows(who, step))
+    if reply is some(new_id) { site.apply(who, step, new_id) } else { refusals += 1 }
+    if number % 10 == 0 { earlier = copy site }
+    if rng.below(100) == 0 {
+      kill()
+      start([])
+    }
+
+    onlooker = pick(edit rng, Person.all)
+    check_screens(accounts[Int(onlooker)].0, onlooker, site)
+  }
+
+  for who in Person.all { check_screens(accounts[Int(who)].0, who, site) }
+  (site, refusals)
+}
+
+// Ann and Bo each have a house, and Cy has none yet.
+fn open_site() -> (Accounts, Model) {
+  contractor = signed_in("admin")
+  var site = Model { houses: [], rooms: [], extras: [], homes: Map() }
+  for house, name in ["Lot 4", "Lot 5"] {
+    added = new_house(contractor, name)
+    site.houses.push(model.House { id: added.id, name })
+    for room in added.rooms {
+      site.rooms.push(model.Room { id: room.id, house, name: room.name })
+    }
+  }
+
+  for details in [outlet(), Details { ..outlet(), name: "Light", category: :lighting }] {
+    site.extras.push(model.Extra { id: add_extra(contractor, details), details })
+  }
+
+  site.homes[:ann] = 0
+  site.homes[:bo] = 1
+  accounts: Accounts = [
+    (contractor, ""),
+    invited("fay", :foreman),
+    invited("eli", :electrician),
+    invited("ann", :buyer, site.houses[0].id),
+    invited("bo", :buyer, site.houses[1].id),
+    invited("cy"),
+  ]
+
+  (accounts, site)
+}
+
+// ## Drawing steps
+
+fn pick<T: Copy>(edit rng: random.Rng, choices: [T]) -> T { copy choices[rng.below(choices.size)] }
+
+// Some steps come from a screen that still shows the site as it was `earlier`.
+fn draw_step(edit rng: random.Rng, site: Model, earlier: Model, number: Int) -> Step {
+  screen = if rng.below(4) == 0 { earlier } else { site }
+  (house, room, extra) = (rng.below(2), rng.below(4), rng.below(2))
+  kind = rng.below(100)
+  if kind < 18 or site.orders.is_empty() {
+    quantity = pick<Quantity>(edit rng, [1, 2, 3, 99])
+    return :order(room, extra, screen.quote(room, extra), quantity, "Spot {number}")
+  }
+
+  any_order = rng.below(site.orders.size)
+  recent = max(any_order, site.orders.size - 1 - rng.below(3))
+  waiting = site.orders.find_where(it => not it.is_wired and not it.is_gone) else any_order
+  match kind {
+    0..=22 => :remove(recent)
+    23..=26 => :cancel(recent, "Reason {number}")
+    27..=42 => :tick(waiting, true)
+    43..=45 => :tick(any_order, true)
+    46..=51 => :tick(pick(edit rng, [recent, any_order]), false)
+    52..=66 => :advance(room, screen.rooms[room].stage)
+    67..=72 => :move_back(room, screen.rooms[room].stage)
+    // Day 0 is none.
+    73..=77 => :plan(room, time.Date.of(2027, 4, rng.below(5)), rng.below(2) == 0)
+    78..=82 => :hand_over(house)
+    83..=87 => :reopen(house)
+    88..=91 => :change_extra(extra, draw_details(edit rng, site.extras[extra].details, number))
+    92..=93 => :set_offered(extra, not site.extras[extra].is_offered or rng.below(2) == 0)
+    94..=95 => :rename_room(room, "Room {number}")
+    else => :rehouse(
+      pick<Person>(edit rng, [:ann, :bo, :cy]),
+      if rng.below(5) > 0 { house } else { none },
+    )
+  }
+}
+
+// With so few prices, two stages often cost the same, and a later one is often cheaper.
+fn draw_details(edit rng: random.Rng, was: Details, number: Int) -> Details {
+  amounts: List<Price> = [0, 0.01, 85, 160.55, 1_000_000]
+  [open_walls, closed_walls, painted] = List.filled_by(3, _ => pick(edit rng, amounts)) else never
+  match rng.below(4) {
+    0 => Details { ..was, name: "Extra {number}", category: pick(edit rng, Category.all) }
+    1 => Details { ..was, description: "Model {number}" }
+    else => Details { ..was, prices: Prices { open_walls, closed_walls, painted } }
+  }
+}
+
+fn usual_person(site: Model, step: Step) -> Person {
+  match step {
+    :order(room, _, _, _, _) => a_buyer_of(site, room)
+    :remove(order) => a_buyer_of(site, site.orders[order].room)
+    :tick(_, _) => :electrician
+    :advance(_, _) | :move_back(_, _) | :plan(_, _, _) | :hand_over(_) | :reopen(_) => :foreman
+    else => :contractor
+  }
+}
+
+fn a_buyer_of(site: Model, room: Int) -> Person {
+  Person.all.last_where(who => site.homes.get(who) == site.rooms[room].house) else :ann
+}
+
+// ## Talking to the server
+
+// Returns the id of a new order, and otherwise "".
+fn send(accounts: Accounts, who: Person, site: Model, step: Step) -> Text {
+  client = accounts[Int(who)].0
+  match step {
+    :order(_, _, quote, quantity, placement) =>
+      return client.send(Server.ordering.place(Seen.of(quote), quantity, placement))
+    :remove(order) => client.send(Server.orders.remove(site.orders[order].id))
+    :cancel(order, reason) => client.send(Server.orders.cancel(site.orders[order].id, reason))
+    :tick(order, is_wired) => client.send(Server.wiring.set_wired(site.orders[order].id, is_wired))
+    :advance(room, seen) => client.send(Server.stages.advance(position(site, room, seen)))
+    :move_back(room, seen) => client.send(Server.stages.move_back(position(site, room, seen)))
+    :plan(room, due, is_for_all) => {
+      (seen, change) =
+        (position(site, room, site.rooms[room].stage), Edit.of(site.rooms[room].due, due))
+      _ = client.send(Server.stages.plan(seen, change, is_for_all))
+    }
+    :hand_over(house) => client.send(Server.handover.hand_over(site.houses[house].id))
+    :reopen(house) => client.send(Server.handover.reopen(site.houses[house].id))
+    :change_extra(extra, details) => {
+      was = site.extras[extra]
+      _ = client.send(Server.extras.update(was.id, Edit.of(was.details, details)))
+    }
+    :set_offered(extra, is_offered) =>
+      client.send(Server.extras.set_offered(site.extras[extra].id, is_offered))
+    :rename_room(room, name) => {
+      was = site.rooms[room]
+      _ = client.send(
+        Server.setup.rename_room(site.houses[was.house].id, was.id, Edit.of(was.name, name))
+      )
+    }
+    :rehouse(buyer, house) => {
+      change = Edit.of(buying(site, site.homes.get(buyer)), buying(site, house))
+      _ = client.send(Server.people.assign(accounts[Int(buyer)].1, change))
+    }
+  }
+
+  ""
+}
+
+fn position(site: Model, room: Int, stage: Stage) -> Seen<Position> {
+  Seen.of(Position {
+    house_id: site.houses[site.rooms[room].house].id,
+    room_id: site.rooms[room].id,
+    stage,
+  })
+}
+
+fn buying(site: Model, house: Int?) -> Assignment {
+  Assignment { role: :buyer, house_id: house.map(at => copy site.houses[at].id) }
+}
+
+fn check_screens(client: TestClient, who: Person, site: Model) {
+  theirs = [0, 1].filter(house => site.can_see(who, house))
+  expect client.send(Server.houses.list()) == theirs.map(house => site.house(house))
+  expect client.send(Server.account.profile()).house_id
+    == buying(site, site.homes.get(who)).house_id
+  for at, house in site.houses {
+    if theirs.has(at) {
+      check_house(client, who, site, at)
+    } else {
+      check_shut_out(client, site, at)
+    }
+  }
+
+  if who is :contractor {
+    expect undated(client.send(Server.orders.on_site())) == site.statement(0) + site.statement(1)
+  }
+
+  if not who.is_buyer {
+    expect undated_lists(client.send(Server.wiring.on_site())) == site.site_checklists()
+  }
+}
+
+fn check_house(client: TestClient, who: Person, site: Model, house: Int) {
+  id = site.houses[house].id
+  expect client.send(Server.houses.one(id)) == site.house(house)
+  expect undated(client.send(Server.orders.in_house(id))) == site.statement(house)
+  expect whole_history(client, id) == site.houses[house].history.reversed()
+  if who.is_buyer {
+    for room in site.rooms_of(house) {
+      expect client.send(Server.ordering.offers(id, site.rooms[room].id)) == site.offers(room)
+    }
+  } else {
+    expect undated_lists(client.send(Server.wiring.in_house(id))) == site.checklists(house)
+  }
+}
+
+fn check_shut_out(client: TestClient, site: Model, house: Int) {
+  (id, room) = (site.houses[house].id, site.rooms[site.rooms_of(house)[0]])
+  expect client.send(Server.houses.one(id)) fails e and e.kind is :not_found
+  expect client.send(Server.orders.in_house(id)) fails e and e.kind is :not_found
+  expect client.send(Server.history.page(id, none)) fails e and e.kind is :not_found
+  expect client.send(Server.ordering.offers(id, room.id)) fails e and e.kind is :not_found
+}
+
+fn whole_history(client: TestClient, house_id: Str) -> List<(Text, Event)> {
+  var entries = List<(Text, Event)>(), before: Text? = none
+  loop {
+    page = client.send(Server.history.page(house_id, before))
+    for line in page.lines { entries.push((line.author, line.event)) }
+    before = page.next else return entries
+  }
+}
+
+fn undated(lines: [Order]) -> List<Order> {
+  lines.map(line => Order { ..line, accepted_at: Moment.epoch() })
+}
+
+fn undated_lists(lists: [Checklist]) -> List<Checklist> {
+  lists.map(list => Checklist { ..list, items: undated(list.items) })
+}

@@ -1,0 +1,295 @@
+// A plain model of the site, written from SPEC.md and NOTES.md, for long_runs.tests. It uses the
+// server's types, but none of its code, so that one mistake can't be in both.
+import time
+import ../share/pricing { Price, Prices, Stage, Usd }
+import ./extras { Details }
+import ./houses
+import ./ordering { Offer, Quote }
+import ./orders { Order, OrderId }
+import ./state { Event, Item, Name, Quantity }
+import ./wiring { Checklist }
+
+pub table Person | shown_as: Str | is_buyer: Bool {
+  contractor     | "Contractor"  | false
+  foreman        | "fay"         | false
+  electrician    | "eli"         | false
+  ann            | "ann"         | true
+  bo             | "bo"          | true
+  cy             | "cy"          | true
+}
+
+// Houses, rooms, extras and orders go by their positions in the model's lists.
+pub type Step =
+  | order(room: Int, extra: Int, quote: Quote, quantity: Quantity, placement: Text)
+  | remove(order: Int)
+  | cancel(order: Int, reason: Name)
+  | tick(order: Int, is_wired: Bool)
+  | advance(room: Int, seen: Stage)
+  | move_back(room: Int, seen: Stage)
+  | plan(room: Int, due: time.Date?, is_for_all: Bool)
+  | hand_over(house: Int)
+  | reopen(house: Int)
+  | change_extra(extra: Int, details: Details)
+  | set_offered(extra: Int, is_offered: Bool)
+  | rename_room(room: Int, name: Name)
+  | rehouse(buyer: Person, house: Int?)
+
+pub data House { id: Text, name: Text, is_closed: Bool = false, history: List<(Text, Event)> = [] }
+
+pub data Room {
+  id: Text,
+  house: Int,
+  name: Name,
+  stage: Stage = :open_walls,
+  due: time.Date? = none,
+}
+
+pub data Extra { id: Text, details: Details, is_offered: Bool = true }
+
+pub data Accepted {
+  id: OrderId,
+  room: Int,
+  details: Details,  // as they were then
+  stage: Stage,
+  quantity: Quantity,
+  placement: Text,
+  is_wired: Bool = false,
+  is_gone: Bool = false,
+}
+
+pub data Model {
+  houses: List<House>,
+  rooms: List<Room>,
+  extras: List<Extra>,
+  homes: Map<Person, Int>,
+  orders: List<Accepted> = [],
+}
+
+fn price_at(prices: Prices, stage: Stage) -> Price {
+  [prices.open_walls, prices.closed_walls, prices.painted][Int(stage)]
+}
+
+// ## Steps
+
+pub fn Model.allows(self, who: Person, step: Step) -> Bool {
+  match step {
+    :order(room, extra, quote, _, _) => @is_buyer_of(who, room)
+      and @is_open(room)
+      and @extras[extra].is_offered
+      and quote == @quote(room, extra)
+    :remove(order) => @is_buyer_of(who, @orders[order].room) and @can_go(@orders[order])
+    :cancel(order, _) => who is :contractor and @can_go(@orders[order])
+    :tick(at, is_wired) => {
+      order = @orders[at]
+      not who.is_buyer
+        and not order.is_gone
+        and @is_open(order.room)
+        and (is_wired or not @has_moved_on(order))
+    }
+    :advance(room, seen) => @can_move(who, room, seen) and seen is not :painted and @is_wired(room)
+    :move_back(room, seen) => @can_move(who, room, seen) and seen is not :open_walls
+    :plan(room, _, _) => who is :foreman and @is_open(room) and @rooms[room].stage is not :painted
+    :hand_over(house) => who is :foreman
+      and @rooms_of(house).all(room => @rooms[room].stage is :painted and @is_wired(room))
+    :reopen(_) => who is :foreman
+    :rename_room(room, _) => who is :contractor and @is_open(room)
+    :change_extra(_, _) | :set_offered(_, _) | :rehouse(_, _) => who is :contractor
+  }
+}
+
+// `new_id` is the id that the server gave an order.
+pub fn Model.apply(edit self, who: Person, step: Step, new_id: Text) {
+  match step {
+    :order(room, extra, quote, quantity, placement) => {
+      id = OrderId { house_id: quote.house_id, room_id: quote.room_id, order_id: new_id }
+      (details, stage) = (copy @extras[extra].details, @rooms[room].stage)
+      @orders.push(Accepted { id, room, details, stage, quantity, placement })
+      @write(who, @rooms[room].house, :ordered(@item(@orders.size - 1)))
+    }
+    :remove(order) => {
+      @orders[order].is_gone = true
+      @write(who, @house_of(order), :removed(@item(order)))
+    }
+    :cancel(order, reason) => {
+      @orders[order].is_gone = true
+      @write(who, @house_of(order), :canceled(@item(order), reason))
+    }
+    :tick(order, is_wired) => if @orders[order].is_wired != is_wired {
+      @orders[order].is_wired = is_wired
+      @write(
+        who,
+        @house_of(order),
+        if is_wired { :wired(@item(order)) } else { :unticked(@item(order)) },
+      )
+    }
+    :advance(room, seen) => {
+      @rooms[room] = Room { ..@rooms[room], stage: Stage.all[Int(seen) + 1], due: none }
+      @write(who, @rooms[room].house, :advanced(@rooms[room].name, @rooms[room].stage))
+    }
+    :move_back(room, seen) => {
+      @rooms[room] = Room { ..@rooms[room], stage: Stage.all[Int(seen) - 1], due: none }
+      @write(who, @rooms[room].house, :moved_back(@rooms[room].name, @rooms[room].stage))
+    }
+    :plan(room, due, is_for_all) => for other in @rooms_of(@rooms[room].house) {
+      if other == room or (is_for_all and @rooms[other].stage == @rooms[room].stage) {
+        @rooms[other].due = due
+      }
+    }
+    :hand_over(house) => if not @houses[house].is_closed {
+      @houses[house].is_closed = true
+      @write(who, house, :handed_over)
+    }
+    :reopen(house) => if @houses[house].is_closed {
+      @houses[house].is_closed = false
+      @write(who, house, :reopened)
+    }
+    :change_extra(extra, details) => @extras[extra].details = details
+    :set_offered(extra, is_offered) => @extras[extra].is_offered = is_offered
+    :rename_room(room, name) => @rooms[room].name = name
+    :rehouse(buyer, some(house)) => @homes[buyer] = house
+    :rehouse(buyer, none) => _ = @homes.swap_remove(buyer)
+  }
+}
+
+fn Model.write(edit self, who: Person, house: Int, take event: Event) {
+  @houses[house].history.push((who.shown_as, event))
+}
+
+fn Model.item(self, at: Int) -> Item {
+  Accepted { room, details, stage, quantity, .. } = @orders[at]
+  Item {
+    room_name: @rooms[room].name,
+    name: details.name,
+    quantity,
+    unit_price: price_at(details.prices, stage),
+  }
+}
+
+pub fn Model.rooms_of(self, house: Int) -> List<Int> {
+  List.filled_by(@rooms.size, room => room).filter(room => @rooms[room].house == house)
+}
+
+fn Model.orders_of(self, room: Int) -> List<Accepted> {
+  @orders.filter(it => it.room == room and not it.is_gone)
+}
+
+fn Model.house_of(self, order: Int) -> Int { @rooms[@orders[order].room].house }
+
+fn Model.is_buyer_of(self, who: Person, room: Int) -> Bool { @homes.get(who) == @rooms[room].house }
+
+fn Model.is_open(self, room: Int) -> Bool { not @houses[@rooms[room].house].is_closed }
+
+fn Model.is_wired(self, room: Int) -> Bool { @orders_of(room).all(it => it.is_wired) }
+
+fn Model.has_moved_on(self, order: Accepted) -> Bool {
+  Int(@rooms[order.room].stage) > Int(order.stage)
+}
+
+fn Model.can_go(self, order: Accepted) -> Bool {
+  not order.is_gone and not order.is_wired and @is_open(order.room)
+}
+
+fn Model.can_move(self, who: Person, room: Int, seen: Stage) -> Bool {
+  who is :foreman and @is_open(room) and @rooms[room].stage == seen
+}
+
+// ## What's shown
+
+pub fn Model.can_see(self, who: Person, house: Int) -> Bool {
+  not who.is_buyer or @homes.get(who) == house
+}
+
+pub fn Model.quote(self, at: Int, extra: Int) -> Quote {
+  (room, Extra { id, details, .. }) = (@rooms[at], @extras[extra])
+  Quote {
+    house_id: @houses[room.house].id,
+    room_id: room.id,
+    extra_id: id,
+    name: details.name,
+    description: details.description,
+    stage: room.stage,
+    unit_price: price_at(details.prices, room.stage),
+  }
+}
+
+pub fn Model.offers(self, room: Int) -> List<Offer> {
+  var offered = List<Offer>()
+  for at, Extra { details, is_offered, .. } in @extras {
+    if is_offered {
+      offered.push(Offer {
+        quote: @quote(room, at),
+        category: details.category,
+        prices: details.prices,
+      })
+    }
+  }
+
+  offered
+}
+
+// The model has no clock, so each line is dated at the epoch.
+fn Model.lines(self, room: Int) -> List<Order> {
+  @orders_of(room).map(order => Order {
+    id: order.id,
+    house_name: @houses[@rooms[room].house].name,
+    room_name: @rooms[room].name,
+    name: order.details.name,
+    category: order.details.category,
+    placement: order.placement,
+    quantity: order.quantity,
+    stage: order.stage,
+    unit_price: price_at(order.details.prices, order.stage),
+    total: Usd.units(price_at(order.details.prices, order.stage).units * order.quantity),
+    accepted_at: Moment.epoch(),
+    is_wired: order.is_wired,
+  })
+}
+
+pub fn Model.statement(self, house: Int) -> List<Order> {
+  @rooms_of(house).flat_map(room => @lines(room))
+}
+
+fn Model.room(self, at: Int) -> houses.Room {
+  (Room { id, house, name, stage, due }, lines) = (@rooms[at], @lines(at))
+  houses.Room {
+    id,
+    house_id: @houses[house].id,
+    name,
+    stage,
+    due,
+    ordered: lines.sum(it => it.quantity),
+    unwired: lines.sum(it => if it.is_wired { 0 } else { it.quantity }),
+    total: lines.sum(it => it.total),
+  }
+}
+
+pub fn Model.house(self, at: Int) -> houses.House {
+  houses.House {
+    id: @houses[at].id,
+    name: @houses[at].name,
+    address: "Alder Lane",
+    is_handed_over: @houses[at].is_closed,
+    buyers: Person.all.filter(who => @homes.get(who) == at).map(who => Text(who.shown_as)),
+    rooms: @rooms_of(at).map(room => @room(room)),
+  }
+}
+
+pub fn Model.checklists(self, house: Int) -> List<Checklist> {
+  @rooms_of(house).map(room => Checklist {
+    house_name: @houses[house].name,
+    room: @room(room),
+    items: @lines(room).filter(it => Int(it.stage) >= Int(@rooms[room].stage)),
+  })
+}
+
+// Rooms with a date come first, soonest first.
+pub fn Model.site_checklists(self) -> List<Checklist> {
+  var lists = List<Checklist>()
+  for at, house in @houses {
+    if not house.is_closed {
+      lists.append(@checklists(at).filter(it => it.items.size > 0))
+    }
+  }
+
+  lists.sorted_by(it => (it.room.due is none, it.room.due?.day else 0))
+}
