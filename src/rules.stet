@@ -38,7 +38,7 @@ pub State is saved_state.Stored {
 
   // These are true of all the rows, and a new release tests them on the rows that it starts with.
   fn invariants(before: State, after: State, edit checks: saved_state.Checks) {
-    State { rooms, orders, .. } = after
+    State { houses, rooms, orders, history, .. } = after
 
     kept_in_reach = checks.keeps_rule(
       "an order's room exists, and hasn't moved on if the order is unwired",
@@ -55,6 +55,21 @@ pub State is saved_state.Stored {
       }),
     )
     proved require kept_rooms
+
+    // Every screen gets to a room or an entry through its house, so it would be lost without one.
+    kept_in_house = checks.keeps_rule(
+      "a room's house exists",
+      rooms.all_changes(before.rooms, (key, _, now) => now is none or houses.has(key.0)),
+    )
+    proved require kept_in_house
+
+    kept_houses = checks.keeps_rule(
+      "a house that has rooms or a history isn't removed",
+      houses.all_changes(before.houses, (id, _, now) => {
+        now is not none or (rooms.count_under(id) == 0 and history.count_under(id) == 0)
+      }),
+    )
+    proved require kept_houses
   }
 }
 

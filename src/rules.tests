@@ -227,6 +227,20 @@ test "a room that has orders isn't removed" {
   expect who_may(state_with_wired_order(), db => db.rooms.remove(kitchen())) == []
 }
 
+test "a room's house exists" {
+  expect who_may(sample_state(), db => db.rooms.put(("no lot", "hall"), Room { name: "Hall" }))
+    == []
+}
+
+test "a house that has rooms or a history isn't removed" {
+  var site = sample_state()
+  expect who_may(site, db => db.houses.remove("lot")) == []
+  site.rooms.remove(kitchen())
+  expect who_may(site, db => db.houses.remove("lot")) == [:contractor]
+  site.history.insert(("lot", "first"), entry_by("ann", :reopened))
+  expect who_may(site, db => db.houses.remove("lot")) == []
+}
+
 // ## Handing over
 
 fn hand_over(edit db: State, is_handed_over: Bool = true) {

@@ -51,7 +51,7 @@ export mutation update_house(
 // This is for a house that was added by mistake.
 export mutation remove_house(edit db: State, edit tx: Tx, house_id: Text) {
   visit = access.visit_to(db, tx, :set_up_houses, house_id)
-  if db.history.count_under(house_id) > 0 {
+  if db.history.count_under(house_id) > 0 or db.orders.count_under(house_id) > 0 {
     fail calls.invalid("Work on {visit.house.name} has begun, so it stays on record.")
   }
 
@@ -59,7 +59,7 @@ export mutation remove_house(edit db: State, edit tx: Tx, house_id: Text) {
     fail calls.invalid("{visit.house.name} has a buyer. Take them off it under People first.")
   }
 
-  for (room_id, room) in visit.rooms(db) { delete_room(edit db, (house_id, room_id), room.name) }
+  _ = db.rooms.remove_range(:under(house_id))
   db.houses.remove(house_id)
 }
 
