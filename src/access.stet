@@ -138,7 +138,6 @@ pub fn Visit.buyer_ids(self, db: State) -> List<Text> {
 
   found = db.homes.all_with_key(it => it.house, @house_id).to_list()
   spec wanted = db.homes.entries().filter(((_, home)) => home == @house_id)
-  prove every row in found { db.homes.entries().has(row) }
   prove every row in found { wanted.has(row) }
   proof state.same_rows(found, wanted)
   found.map(((user_id, _)) => user_id)

@@ -96,10 +96,7 @@ pub proof fn room_has_each_order_once(
     == if (key.0, key.1) == room_key and db.orders.row(key) is not none { 1 } else { 0 }
 
   accepted = db.orders_in(room_key)
-  prove accepted.strictly_sorted((a, b) => a.0 < b.0)
   state.key_comes_once(accepted, key)
-  prove times_listed(room_lines(db, house, room_key, room), key)
-    == accepted.count(row => row.0 == key)
 }
 
 spec fn times_listed(lines: [orders.Order], key: OrderKey) -> Int {

@@ -50,12 +50,6 @@ export query on_site(user: User, db: State) -> List<Order> {
   access.permit_reading(user, :manage_orders)
   visits = access.visit_all(db, user)
   prove identical(access.houses_for(db, user), db.houses.entries())
-  proof flat_map_same(
-    visits,
-    visit => expected.house_lines(db, visit.house_id, visit.house),
-    db.houses.entries(),
-    ((id, house)) => expected.house_lines(db, id, house),
-  )
   visits.flat_map(visit => in_every_room(db, visit))
 }
 

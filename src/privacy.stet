@@ -153,9 +153,6 @@ proof fn same_summary(
   claim identical(in_a, in_b)
 
   same_contents(a, b, home)
-  prove every id in a.buyers_of(home) { a.names.row(id) == b.names.row(id) }
-  prove in_a.buyers == in_b.buyers
-  prove every i in 0..in_a.rooms.size { identical(in_a.rooms[i], in_b.rooms[i]) }
 }
 
 proof fn same_contents(a: State, b: State, home: Text) {

@@ -78,7 +78,6 @@ fn in_open_houses(db: State, user: User) -> List<Checklist> {
 
   var found = List<Checklist>()
   for done, visit in open {
-    invariant every checklist in found { expected.is_checklist(db, checklist) }
     invariant every earlier in open[..done] { expected.covers(db, found, earlier.house_id) }
 
     found.append(checklists(db, visit))
@@ -93,7 +92,6 @@ fn checklists(db: State, visit: Visit) -> List<Checklist> {
   claim succeeds and expected.covers(db, result, visit.house_id)
 
   rooms = visit.rooms(db)
-  prove every (id, room) in rooms { db.rooms.row((visit.house_id, id)) == room }
   rooms.map(((id, room)) => checklist_of(db, visit, id, room))
 }
 
