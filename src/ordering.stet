@@ -108,8 +108,8 @@ export mutation place(
   }
 
   // A neighbor's refusal says nothing about the house.
-  claim if fails calls.CallError(refusal) and access.is_stranger(old db, old tx, quote.house_id) {
-    refusal == access.no_such_house()
+  claim if access.is_stranger(old db, old tx, quote.house_id) {
+    fails calls.CallError(refusal) and refusal == access.no_such_house()
   }
 
   Quote { house_id, room_id, extra_id, .. } = seen.value

@@ -100,8 +100,8 @@ export mutation remove(edit db: State, edit tx: Tx, id: OrderId) {
   claim if succeeds { is_taken_out(old db, db, id) }
 
   // A neighbor's refusal says nothing about the house.
-  claim if fails calls.CallError(refusal) and access.is_stranger(old db, old tx, id.house_id) {
-    refusal == access.no_such_house()
+  claim if access.is_stranger(old db, old tx, id.house_id) {
+    fails calls.CallError(refusal) and refusal == access.no_such_house()
   }
 
   visit = access.visit_to(db, tx, :order_extras, id.house_id)
