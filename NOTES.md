@@ -23,7 +23,9 @@ Orders and rooms:
 - An extra that's wired can't be removed. Once its room has moved on, it can't be marked as unwired either.
 - A room starts with open walls, and moves one stage at a time.
 - A house is handed over only when every room is painted and every extra is wired. After that its rooms and orders don't change, unless the foreman reopens it.
-- Every order, removal, tick and move is written in the house's history, which nobody can edit.
+- A room's list, and the site's, has every extra that holds the room up. Once it's all ticked, the foreman can move the room on.
+- A house owes each of its orders once, at the accepted price times the quantity.
+- Every order, removal, tick, move, handover and reopening is written once in the house's history, with who did it, when, and to what. Nothing else is written there, and nobody can edit it.
 
 ## Other rules
 - A room's due date is only a warning to its buyers, and never changes a price. Moving the room clears it. A date is refused once it's over in every time zone.

@@ -17,27 +17,49 @@ Open http://127.0.0.1:8081 and sign in with those, as the contractor. Under Pric
 `stet test` runs the tests, which need Node 22.15 or later and Chromium, and `stet prove` checks the proofs.
 
 ## What's proved
-These are proved of every change that the server can make (src/rules.stet), and are checked again as each is saved:
-- A new order has the listed price for its room's stage, and its stage, price and quantity never change.
-- A room never advances while an extra in it is unwired, so no unwired extra is ever left in a room that has moved past the stage at which it was ordered.
-- An extra that's wired isn't removed, and nor is a room that has orders.
+**Of every change that the server can make** (src/rules.stet). All but "no unwired extra is left" are also checked as each change is saved:
+- A new order has the listed price for its room's stage, and its stage, price, quantity and other terms never change.
+- A room never advances while an extra in it is unwired, so no unwired extra is left in a room that has moved past the stage at which it was ordered.
+- An extra that's wired isn't removed. Nor is a room that has orders, or a house that has rooms or a history.
 - Only a house's buyers order for it, and only they or the contractor remove an order. No buyer changes what's wired.
 - Only the foreman moves a room, one stage at a time, sets its date or hands a house over. Only the contractor changes the price list, sets up houses and rooms, or says who is buying.
 - A house is handed over only when it's all painted and wired, and its rooms and orders then stay as they are until it's reopened.
-- Each change to an order or a stage adds to the house's history, and no entry is edited or removed. What an entry says is only tested.
+- Each order, removal, cancellation, tick, untick, move, handover and reopening writes one entry in its house's history. The entry has the true author, time and kind of event, and the true room, stage, extra, quantity and price where it has those. No other entry is written, and none is edited or removed.
 
-These are proved of the function that decides:
-- An order that's accepted is saved with the stage, the price and the quantity that the buyer's page sent. A quote passes exactly when it matches the room and the price list (src/ordering.stet).
-- A buyer is let into their own house and no other (`admit` in src/access.stet). The compiler checks that nothing else, apart from the rules, can unlock an order's terms or a history entry.
+**Of the mutations that do the day's work** (the claims at the top of each):
+- A buyer's order for their own house, unless it's been handed over, goes through exactly when their screen matches the room's stage and the price list. It's saved with the extra, the name, the stage and the price that they saw, and the quantity and the place that they typed.
+- The foreman can move an unpainted room of an open house on, from the stage that they saw, exactly when nothing in it is unwired. They can always hand a finished house over.
+- Removing, canceling, ticking, moving back and reopening each go through exactly when NOTES.md allows. A removal, a cancellation or a tick changes no other order, and a move no other room. A cancellation's entry has the reason that was given.
+
+**Of what the queries send** (src/expected.stet):
+- A house's statement and the contractor's list have each order exactly once, at its accepted price times its quantity. A room's total and counts add up just that room's orders, each once.
+- A room's wiring list has every extra that holds the room up. It's all ticked, and its count of what's to wire is 0, exactly when nothing does. The site's list has that list for each room that's held up, in every house that hasn't been handed over.
+- A buyer is offered every extra that's on offer, at the listed price for that room's stage, with the listed prices for waiting.
+- Each line on a page of history is an entry of that house, as it was written.
+
+**That buyers see only their own house** (src/privacy.stet):
+- However two sites differ outside a buyer's house, the price list and that buyer's account, each query that's listed there gives that buyer the same reply or the same refusal. For a page of history, that covers only whether it's refused.
+- A buyer who orders for another house, or removes an order there, is always told just that the house can't be found.
+- The compiler checks that only `admit` in src/access.stet, and the rules, can unlock an order's terms or a history entry.
+
+### Where the proofs stop
+- They take Stet's word for the store, and for who is signed in and with which role. They say nothing of a call that panics, which saves nothing, or of how long a reply takes.
+- They end at the server's reply. The page adds up a statement's lines and a house's rooms by itself.
+- The privacy proof lists today's queries by hand, and leaves out the list of people, which the library refuses to all but the contractor. Houses, rooms, names and ticks aren't locked as terms are, so a new query could read them without a `Visit`. Only the tests in src/access.tests, which try each new query by themselves, would notice.
+- Rows that another release saved aren't covered. At start, `State.invariants` checks that each order has a room, each room has a house, and no unwired extra has been left behind.
+
+## What's checked at run time
+Only the contractor can set someone else's name. That's a `guard_rule`, which refuses a change that breaks it.
 
 ## What's only tested
-- That each query asks `admit` about the person who is calling, and so shows a buyer nothing of another house. One test tries every route as every role, and another compares a neighbor's replies with and without an order next door.
-- That what's allowed does succeed, and what each refusal says.
-- Totals, counts, wiring lists, dates, accounts, and all that the page shows or sends.
+- Long runs of mixed steps by six people, with stale screens and restarts, are compared with a plain model: whether each step is accepted, and what one of them is then shown (src/long_runs.tests). That also covers due dates, the order of the site's wiring list and that it has no room twice, and that the history's pages have every entry, newest first.
+- Every route is tried as every role. Other tests compare all of a neighbor's replies, to writes too, with and without orders, removals, cancellations, ticks, dates, moves, a resale and a handover next door (src/access.tests).
+- Each rule in src/rules.stet refuses a change that breaks it (src/rules.tests).
+- That setting up houses, prices, dates and accounts succeeds, that names are unique, what other refusals say, and all that the page shows or sends.
 - Presses at the same moment, lost replies, crashes and restarts (src/mishaps.tests).
 
 ## The code
-src/ is the server. Start at state.stet for the data, rules.stet for how it may change, and access.stet for who may do what. site/src/ is the page, which starts in app.stet, and share/ has the stages and prices that both use. Most tests start from the small site in src/site.tests.
+src/ is the server. Start at state.stet for the data, rules.stet for how it may change, and access.stet for who may do what. facts.stet, expected.stet and privacy.stet are only for proofs. site/src/ is the page, which starts in app.stet, and share/ has the stages and prices that both use. Most tests start from the small site in src/site.tests.
 
 The page uses Stet's look, data tables, dialogs, toasts, tabs, menus, icons and MultiSelect. It leaves these parts:
 - `relative_time`, since a history that settles who was first needs exact times.
