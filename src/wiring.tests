@@ -65,6 +65,30 @@ test "an order keeps its price if the room goes back, and still holds the room u
   })
 }
 
+test "an extra that's wired after its room went back stays ticked once the room moves on again" {
+  play(() => {
+    site = Site.open()
+    site.advance(site.kitchen, to: :closed_walls)
+    (early, late) = (site.order(site.kitchen, 1), site.order(site.kitchen, 2))
+    site.wire(early)
+    site.foreman.send(Server.stages.move_back(position(site.kitchen, :closed_walls)))
+    site.wire(late)
+    site.advance(site.kitchen, to: :closed_walls)
+
+    for order in [early, late] {
+      expect site.foreman.send(Server.wiring.set_wired(order, false)) fails e
+        and e.message == "Kitchen has moved on since that was wired, so it stays ticked."
+    }
+
+    expect site.foreman.send(Server.wiring.in_house(site.house.id))[0].items.is_empty()
+
+    // Opening the walls again is how a wrong tick is put right.
+    site.foreman.send(Server.stages.move_back(position(site.kitchen, :closed_walls)))
+    site.foreman.send(Server.wiring.set_wired(late, false))
+    expect site.orders().map(it => (it.unit_price, it.is_wired)) == [(160, true), (160, false)]
+  })
+}
+
 // ## Through the page
 
 test "the foreman's button waits for the last tick on the room's list" with test_tabs {
