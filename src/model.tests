@@ -55,6 +55,7 @@ pub data Accepted {
   placement: Text,
   is_wired: Bool = false,
   is_gone: Bool = false,
+  layers: Int = 0,  // how many of wallboard and paint have gone on over it
 }
 
 pub data Model {
@@ -84,7 +85,7 @@ pub fn Model.allows(self, who: Person, step: Step) -> Bool {
       not who.is_buyer
         and not order.is_gone
         and @is_open(order.room)
-        and (is_wired or not @has_moved_on(order))
+        and (is_wired or order.layers == 0)
     }
     :advance(room, seen) => @can_move(who, room, seen) and seen is not :painted and @is_wired(room)
     :move_back(room, seen) => @can_move(who, room, seen) and seen is not :open_walls
@@ -124,10 +125,18 @@ pub fn Model.apply(edit self, who: Person, step: Step, new_id: Text) {
     }
     :advance(room, seen) => {
       @rooms[room] = Room { ..@rooms[room], stage: Stage.all[Int(seen) + 1], due: none }
+      for edit order in @orders {
+        if order.room == room { order.layers += 1 }
+      }
+
       @write(who, @rooms[room].house, :advanced(@rooms[room].name, @rooms[room].stage))
     }
     :move_back(room, seen) => {
       @rooms[room] = Room { ..@rooms[room], stage: Stage.all[Int(seen) - 1], due: none }
+      for edit order in @orders {
+        if order.room == room and order.layers > 0 { order.layers -= 1 }
+      }
+
       @write(who, @rooms[room].house, :moved_back(@rooms[room].name, @rooms[room].stage))
     }
     :plan(room, due, is_for_all) => for other in @rooms_of(@rooms[room].house) {
@@ -180,10 +189,6 @@ fn Model.is_buyer_of(self, who: Person, room: Int) -> Bool { @homes.get(who) == 
 fn Model.is_open(self, room: Int) -> Bool { not @houses[@rooms[room].house].is_closed }
 
 fn Model.is_wired(self, room: Int) -> Bool { @orders_of(room).all(it => it.is_wired) }
-
-fn Model.has_moved_on(self, order: Accepted) -> Bool {
-  Int(@rooms[order.room].stage) > Int(order.stage)
-}
 
 fn Model.can_go(self, order: Accepted) -> Bool {
   not order.is_gone and not order.is_wired and @is_open(order.room)
@@ -278,7 +283,7 @@ pub fn Model.checklists(self, house: Int) -> List<Checklist> {
   @rooms_of(house).map(room => Checklist {
     house_name: @houses[house].name,
     room: @room(room),
-    items: @lines(room).filter(it => Int(it.stage) >= Int(@rooms[room].stage)),
+    items: @lines(room).filter(line => @orders.any(it => it.id == line.id and it.layers == 0)),
   })
 }
 

@@ -138,7 +138,7 @@ fn office_rules(before: State, after: State, edit tx: saved_state.Tx) {
 // ## Rooms
 
 fn room_rules(before: State, after: State, edit tx: saved_state.Tx) {
-  State { rooms, .. } = after
+  State { rooms, orders, .. } = after
   role = roles.with_rank(tx.role)
 
   kept_moves = tx.keeps_rule(
@@ -154,6 +154,18 @@ fn room_rules(before: State, after: State, edit tx: saved_state.Tx) {
     }),
   )
   proved require kept_wired_first
+
+  // With the rule that a settled order doesn't change, this keeps an extra that's behind a wall
+  // ticked, and so on the statement, until the foreman moves the room back.
+  kept_settling = tx.keeps_rule(
+    "a room that moves on settles every order in it",
+    rooms.all_changes(before.rooms, (key, was, now) => {
+      room = now else return true
+      not is_advance(was, now)
+        or orders.all().under(key).to_list().all(((_, order)) => order.is_settled(room.stage))
+    }),
+  )
+  proved require kept_settling
 
   kept_dates = tx.keeps_rule(
     "only the foreman says when a room is due to move on",
@@ -200,6 +212,15 @@ fn order_rules(before: State, after: State, edit tx: saved_state.Tx) {
     orders.all_changes(before.orders, (_, was, now) => is_fair_tick(role, was, now)),
   )
   proved require kept_ticks
+
+  kept_settled = tx.keeps_rule(
+    "an order that's wired and settled doesn't change",
+    orders.all_changes(before.orders, (key, was, now) => {
+      (some(order), some(stage)) = (was, before.stage_of(key)) else return true
+      not (order.is_wired and order.is_settled(stage)) or now == was
+    }),
+  )
+  proved require kept_settled
 }
 
 fn keeps_terms(was: Order?, now: Order?) -> Bool {

@@ -223,6 +223,15 @@ test "an extra can't be marked as unwired once its room has moved on" {
   expect who_may_save(closed, outlet_order(:open_walls, 85)) == []
 }
 
+// The kitchen has gone back to open walls since this order was accepted.
+fn late_order() -> Order { Order { ..outlet_order(:closed_walls, 160), is_wired: true } }
+
+test "a room that moves on settles every order in it" {
+  var site = sample_state()
+  site.orders.insert(order_key(), late_order())
+  expect who_may(site, db => set_stage(edit db, :closed_walls)) == []
+}
+
 test "a room that has orders isn't removed" {
   expect who_may(state_with_wired_order(), db => db.rooms.remove(kitchen())) == []
 }

@@ -63,6 +63,9 @@ pub data Terms {
 // `stage` is the one at which it was accepted. The owner of its terms is the house.
 pub data Order { stage: Stage, terms: Private<Terms>, is_wired: Bool = false }
 
+// Whether its room, which is now at this stage, has moved on since it was wired.
+pub fn Order.is_settled(self, room_is_at: Stage) -> Bool { room_is_at.step > @stage.step }
+
 // The ids of a house, a room and an order.
 pub type OrderKey = (Text, Text, Text)
 
