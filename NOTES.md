@@ -20,7 +20,7 @@ Orders and rooms:
 - An order keeps that price, whatever happens to the room or the price list afterward.
 - An order from a screen that shows another stage or another price is refused, so nobody pays a price that they weren't shown.
 - A room can't advance while an accepted extra in it is unwired.
-- An extra that's wired can't be removed. Once its room has moved on, it can't be marked as unwired either.
+- An extra that's wired can't be removed. Once its room has moved on, it can't be marked as unwired either, unless the foreman takes that move back.
 - A room starts with open walls, and moves one stage at a time.
 - A house is handed over only when every room is painted and every extra is wired. After that its rooms and orders don't change, unless the foreman reopens it.
 - A room's list, and the site's, has every extra that holds the room up. Once it's all ticked, the foreman can move the room on.

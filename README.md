@@ -20,6 +20,7 @@ Open http://127.0.0.1:8081 and sign in with those, as the contractor. Under Pric
 **Of every change that the server can make** (src/rules.stet). All but "no unwired extra is left" are also checked as each change is saved:
 - A new order has the listed price for its room's stage, and its stage, price, quantity and other terms never change.
 - A room never advances while an extra in it is unwired, so no unwired extra is left in a room that has moved past the stage at which it was ordered.
+- Once a room moves on, each extra in it stays ticked until the room is moved back, whatever stage it was ordered at.
 - An extra that's wired isn't removed. Nor is a room that has orders, or a house that has rooms or a history.
 - Only a house's buyers order for it, and only they or the contractor remove an order. No buyer changes what's wired.
 - Only the foreman moves a room, one stage at a time, sets its date or hands a house over. Only the contractor changes the price list, sets up houses and rooms, or says who is buying.

@@ -26,6 +26,7 @@ pub spec fn line(house: House, room: Room, key: OrderKey, order: Order) -> order
     total: cost(order),
     accepted_at: terms.accepted_at,
     is_wired: order.is_wired,
+    stays_ticked: order.stays_ticked(room),
   }
 }
 
@@ -154,7 +155,7 @@ pub spec fn is_house(db: State, shown: houses.House, id: Text, house: House) -> 
 
 // A room's list has all that's unwired, and what's been ticked but can still be unticked.
 pub spec fn list_items(db: State, house: House, key: RoomKey, room: Room) -> List<orders.Order> {
-  room_lines(db, house, key, room).filter(it => not it.is_wired or it.stage.step >= room.stage.step)
+  room_lines(db, house, key, room).filter(it => not it.stays_ticked)
 }
 
 pub spec fn is_checklist(db: State, shown: Checklist) -> Bool {

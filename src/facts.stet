@@ -33,6 +33,13 @@ const no_terms = Terms {
 // An order that holds its room up.
 pub spec fn State.is_waiting(self, key: OrderKey) -> Bool { @orders.row(key)?.is_wired == false }
 
+// An order whose tick can't be taken back.
+pub spec fn Order.stays_ticked(self, room: Room) -> Bool {
+  @is_wired
+    and (@stage.step < room.stage.step
+      or (@wired_by is some(stage) and stage.step < room.stage.step))
+}
+
 pub spec fn State.has_nothing_waiting(self, room: RoomKey) -> Bool {
   every id: Text { not @is_waiting((room.0, room.1, id)) }
 }

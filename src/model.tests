@@ -247,6 +247,7 @@ fn Model.lines(self, room: Int) -> List<Order> {
     total: Usd.units(price_at(order.details.prices, order.stage).units * order.quantity),
     accepted_at: Moment.epoch(),
     is_wired: order.is_wired,
+    stays_ticked: order.layers > 0,
   })
 }
 
@@ -283,7 +284,7 @@ pub fn Model.checklists(self, house: Int) -> List<Checklist> {
   @rooms_of(house).map(room => Checklist {
     house_name: @houses[house].name,
     room: @room(room),
-    items: @lines(room).filter(line => @orders.any(it => it.id == line.id and it.layers == 0)),
+    items: @lines(room).filter(it => not it.stays_ticked),
   })
 }
 

@@ -9,7 +9,7 @@ import ./access { Visit }
 import ./expected
 import ./history
 import ./roles
-import ./state { Category, Item, Quantity, Reason, State }
+import ./state { Category, Item, Quantity, Reason, Room, State }
 
 pub data OrderId { house_id: Text, room_id: Text, order_id: Text }
 
@@ -29,6 +29,7 @@ pub data Order {
   total: Usd,
   accepted_at: Moment,
   is_wired: Bool,
+  stays_ticked: Bool,  // since its room has moved on
 }
 
 pub Order is fields.Fields
@@ -66,7 +67,7 @@ pub fn in_room(db: State, visit: Visit, room_id: Str) -> List<Order> {
     result == expected.room_lines(db, visit.house, room_key, room)
   }
 
-  room_name = visit.room(db, room_id).name
+  Room { name: room_name, stage: room_is_at, .. } = visit.room(db, room_id)
   visit.orders(db, room_id).map(((key, order)) => {
     terms = visit.read(order.terms)
     Order {
@@ -82,6 +83,7 @@ pub fn in_room(db: State, visit: Visit, room_id: Str) -> List<Order> {
       total: Usd(terms.unit_price) * terms.quantity,
       accepted_at: terms.accepted_at,
       is_wired: order.is_wired,
+      stays_ticked: order.is_wired and order.is_settled(room_is_at),
     }
   })
 }

@@ -138,7 +138,7 @@ fn office_rules(before: State, after: State, edit tx: saved_state.Tx) {
 // ## Rooms
 
 fn room_rules(before: State, after: State, edit tx: saved_state.Tx) {
-  State { rooms, orders, .. } = after
+  State { rooms, .. } = after
   role = roles.with_rank(tx.role)
 
   kept_moves = tx.keeps_rule(
@@ -161,8 +161,7 @@ fn room_rules(before: State, after: State, edit tx: saved_state.Tx) {
     "a room that moves on settles every order in it",
     rooms.all_changes(before.rooms, (key, was, now) => {
       room = now else return true
-      not is_advance(was, now)
-        or orders.all().under(key).to_list().all(((_, order)) => order.is_settled(room.stage))
+      not is_advance(was, now) or after.is_all_settled(key, room.stage)
     }),
   )
   proved require kept_settling
@@ -174,6 +173,16 @@ fn room_rules(before: State, after: State, edit tx: saved_state.Tx) {
     }),
   )
   proved require kept_dates
+}
+
+fn State.is_all_settled(self, room: RoomKey, stage: Stage) -> Bool {
+  claim result == every id: Text {
+    @orders.row((room.0, room.1, id))?.is_settled(stage) != false
+  }
+
+  found = @orders.all().under(room).to_list()
+  prove every (key, order) in found { @orders.row((room.0, room.1, key.2)) == order }
+  found.all(((_, order)) => order.is_settled(stage))
 }
 
 fn is_fair_move(role: Role, was: Room?, now: Room?) -> Bool {
@@ -296,6 +305,7 @@ fn history_rules(before: State, after: State, edit tx: saved_state.Tx) {
   kept_order_entries = tx.keeps_rule(
     "an entry says what was done to an order, with its room, name, quantity and price",
     orders.all_changes(before.orders, (key, was, now) => {
+      if is_settled_by_move(before, after, key, was, now) { return true }
       item = item_of(after, key, now else was) else return false
       all_new_events(before, after, key.0, event => tells_of_order(event, role, item, was, now))
     }),
@@ -361,6 +371,19 @@ fn is_quiet(before: State, after: State, house_id: Str) -> Bool {
 
 fn is_move(was: Room?, now: Room?) -> Bool {
   was is some(from) and now is some(to) and from.stage != to.stage
+}
+
+// The move has its own entry, and nothing else about the order has changed.
+fn is_settled_by_move(
+  before: State,
+  after: State,
+  key: OrderKey,
+  was: Order?,
+  now: Order?,
+) -> Bool {
+  (some(from), some(to)) = (was, now) else return false
+  is_advance(before.rooms.get((key.0, key.1)), after.rooms.get((key.0, key.1)))
+    and to == Order { ..from, wired_by: to.wired_by }
 }
 
 // This doesn't call `history.item`, or a mistake there would change the rule along with the code.

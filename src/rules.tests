@@ -230,6 +230,24 @@ test "a room that moves on settles every order in it" {
   var site = sample_state()
   site.orders.insert(order_key(), late_order())
   expect who_may(site, db => set_stage(edit db, :closed_walls)) == []
+
+  settled = Order { ..late_order(), wired_by: Stage.open_walls }
+  expect who_may_save(site, settled) == []
+  events = events_for(:foreman, site, db => {
+    db.orders.put(order_key(), settled)
+    set_stage(edit db, :closed_walls)
+  })
+
+  expect events == [:advanced("Kitchen", :closed_walls)]
+}
+
+test "an order that's wired and settled doesn't change" {
+  var site = sample_state()
+  site.orders.insert(order_key(), Order { ..late_order(), wired_by: Stage.open_walls })
+  set_stage(edit site, :closed_walls)
+  expect who_may_save(site, outlet_order(:closed_walls, 160)) == []
+  set_stage(edit site, :open_walls)
+  expect who_may_save(site, outlet_order(:closed_walls, 160)).size == 3
 }
 
 test "a room that has orders isn't removed" {

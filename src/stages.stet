@@ -8,7 +8,7 @@ import ./access { Visit }
 import ./history
 import ./orders
 import ./roles
-import ./state { Room, State }
+import ./state { Order, OrderKey, OrderTable, Room, RoomKey, State }
 
 // A room as the foreman saw it. A press on an old screen mustn't move it a second stage.
 pub data Position { house_id: Text, room_id: Text, stage: Stage }
@@ -30,8 +30,34 @@ export mutation advance(edit db: State, edit tx: Tx, seen: Seen<Position>) {
     )
   }
 
+  settle(edit db.orders, (visit.house_id, seen.value.room_id), room.stage)
   move(edit db, seen.value, room, next)
   history.record(edit db, edit tx, visit, :advanced(room.name, next))
+}
+
+// This only changes an order that was accepted at a later stage, before its room went back.
+fn settle(edit all: OrderTable, room: RoomKey, from: Stage) {
+  claim every key: OrderKey {
+    if (key.0, key.1) == room and (old all).row(key) is some(order) {
+      all.row(key) == order.settled_from(from)
+    } else {
+      all.row(key) == (old all).row(key)
+    }
+  }
+
+  found = all.all().under(room).to_list()
+  for done, (key, order) in found {
+    invariant every other: OrderKey {
+      if found[..done].any(it => it.0 == other) and (old all).row(other) is some(was) {
+        all.row(other) == was.settled_from(from)
+      } else {
+        all.row(other) == (old all).row(other)
+      }
+    }
+
+    settled = order.settled_from(from)
+    if settled != order { all.put(key, settled) }
+  }
 }
 
 // This is for putting a mistake right.

@@ -60,11 +60,25 @@ pub data Terms {
   accepted_at: Moment,
 }
 
-// `stage` is the one at which it was accepted. The owner of its terms is the house.
-pub data Order { stage: Stage, terms: Private<Terms>, is_wired: Bool = false }
+pub data Order {
+  stage: Stage,           // the one at which it was accepted
+  terms: Private<Terms>,  // whose owner is the house
+  is_wired: Bool = false,
 
-// Whether its room, which is now at this stage, has moved on since it was wired.
-pub fn Order.is_settled(self, room_is_at: Stage) -> Bool { room_is_at.step > @stage.step }
+  // A room may go back, and then move on from a stage that's earlier than the order's own. This is
+  // the earliest such stage.
+  wired_by: Stage? = none,
+}
+
+// Whether its room, which is now at this stage, has moved on over it.
+pub fn Order.is_settled(self, room_is_at: Stage) -> Bool { room_is_at.step > @earliest_step() }
+
+// The order as it's left when its room moves on from this stage.
+pub fn Order.settled_from(self, stage: Stage) -> Order {
+  if stage.step < @earliest_step() { Order { ..self, wired_by: stage } } else { self }
+}
+
+fn Order.earliest_step(self) -> Int { min(@stage.step, (@wired_by else @stage).step) }
 
 // The ids of a house, a room and an order.
 pub type OrderKey = (Text, Text, Text)
@@ -76,6 +90,8 @@ pub OrderIndexes is store.Indexes<OrderKey, Order> {
     if not order.is_wired { @unwired.add((key.0, key.1)) }
   }
 }
+
+pub type OrderTable = store.Table<OrderKey, Order, store.InMemory, OrderIndexes>
 
 // The history has its own copy of each name, so that it still makes sense after a change.
 pub data Item { room_name: Text, name: Name, quantity: Quantity, unit_price: Price }
@@ -105,7 +121,7 @@ pub type State {
   pub extras: store.Table<Text, Extra> = store.Table(),  // by id
   pub houses: store.Table<Text, House> = store.Table(),  // by id
   pub rooms: store.Table<RoomKey, Room> = store.Table(),
-  pub orders: store.Table<OrderKey, Order, store.InMemory, OrderIndexes> = store.Table(),
+  pub orders: OrderTable = store.Table(),
   pub history: store.Table<(Text, Text), Private<Entry>> = store.Table(),  // by house and id
 
   // The id of the house that each buyer is buying, by user id. A house may have several buyers.

@@ -1,7 +1,6 @@
 // What has to be wired in each room before it moves on, and how the crew ticks it off.
 import calls
 import server/backend { Tx, User }
-import ../share/pricing { Stage }
 import ./access
 import ./access { Visit }
 import ./expected
@@ -103,12 +102,9 @@ fn checklist_of(db: State, visit: Visit, id: Text, room: Room) -> Checklist {
   Checklist {
     house_name: visit.house.name,
     room: houses.describe_room(db, visit, id, room),
-    items: orders.in_room(db, visit, id)
-      .filter(order => not (order.is_wired and is_settled(order.stage, room.stage))),
+    items: orders.in_room(db, visit, id).filter(order => not order.stays_ticked),
   }
 }
-
-fn is_settled(accepted_at: Stage, room_is_at: Stage) -> Bool { room_is_at.step > accepted_at.step }
 
 export mutation set_wired(edit db: State, edit tx: Tx, id: OrderId, is_wired: Bool) {
   // The crew can tick off any order in an open house, and take a tick back until its room moves on.
@@ -117,7 +113,7 @@ export mutation set_wired(edit db: State, edit tx: Tx, id: OrderId, is_wired: Bo
       and old db.houses.row(id.house_id)?.is_handed_over == false
       and old db.rooms.row((id.house_id, id.room_id)) is some(room)
       and old db.orders.row(id.key()) is some(order)
-      and (is_wired or not order.is_wired or room.stage.step <= order.stage.step))
+      and (is_wired or not order.stays_ticked(room)))
   claim if succeeds {
     db.orders.row(id.key())?.is_wired == is_wired
       and db.orders.differs_only_at(old db.orders, id.key())
