@@ -1,6 +1,6 @@
 import calls { Edit }
 import test_tabs { css }
-import server/scenarios { TestClient, anonymous, checkpoint }
+import server/scenarios { TestClient, anonymous, checkpoint, wait }
 import ./account { mailed_code, signed_in }
 import ./main { play }
 import ./people
@@ -96,5 +96,31 @@ test "a withdrawn invitation leaves its house without that buyer" with scenarios
     expect contractor.send(Server.houses.one(house.id)).buyers == ["ann"]
     contractor.send(Server.people.withdraw(id_of(contractor, "ann")))
     expect contractor.send(Server.houses.one(house.id)).buyers.is_empty()
+  })
+}
+
+// ## Two contractors at once
+
+test "inviting a buyer again from an old screen doesn't put them back in their old house"
+    with scenarios, test_tabs {
+  play(() => {
+    contractor = signed_in("admin")
+    (wrong, right) = (new_house(contractor, "Lot 4"), new_house(contractor, "Lot 5"))
+    mistake = Assignment { role: :buyer, house_id: wrong.id }
+    since_first = checkpoint()
+    contractor.send(Server.people.invite("ann", "ann@example.com", mistake))
+    first_code = mailed_code("ann", since_first)
+
+    (office, since) = (contractor.open_tab("/people"), checkpoint())
+    office.click("Change ann")
+    office.set_network(:late_request(3s))
+    office.click("Invite again")
+    correction = Edit.of(mistake, Assignment { role: :buyer, house_id: right.id })
+    _ = contractor.send(Server.people.assign(id_of(contractor, "ann"), correction))
+    wait(20s)
+
+    expect anonymous().send(Server.reset.set_password(first_code, "a-password")) fails _
+    anonymous().send(Server.reset.set_password(mailed_code("ann", since), "a-password"))
+    expect signed_in("ann").send(Server.houses.list()).map(it => it.name) == ["Lot 5"]
   })
 }
