@@ -69,6 +69,16 @@ data Invitation { name: UserName, email: Text, assignment: Assignment }
 
 Invitation is backend.Change {
   fn save(self, staff: Staff, edit db: State, edit tx: Tx) {
+    // Only `assign` checks what the contractor was looking at, so an invitation changes nobody who
+    // is already listed.
+    claim if succeeds {
+      every id: Text {
+        if old db.names.row(id) is some(name) {
+          db.names.row(id) == name and db.homes.row(id) == old db.homes.row(id)
+        }
+      }
+    }
+
     member = password_reset.invite(edit tx, @email, members.as_staff(staff), database)
     members.set_role(edit tx, member.id, @assignment.role.rank, members.as_staff(staff), database)
     db.names.put(member.id, @name)

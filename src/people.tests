@@ -1,5 +1,5 @@
 import calls { Edit }
-import test_tabs { css }
+import test_tabs { BrowserTab, css }
 import server/scenarios { TestClient, anonymous, checkpoint, wait }
 import ./account { mailed_code, signed_in }
 import ./main { play }
@@ -123,4 +123,60 @@ test "inviting a buyer again from an old screen doesn't put them back in their o
     anonymous().send(Server.reset.set_password(mailed_code("ann", since), "a-password"))
     expect signed_in("ann").send(Server.houses.list()).map(it => it.name) == ["Lot 5"]
   })
+}
+
+type Press = invite_again | invite_anew | assign
+type Correction = move_house | change_role | withdraw
+
+test "whatever is pressed on an old People screen, another contractor's correction stands"
+    with scenarios, test_tabs {
+  set_time_limit(2m)
+  play(() => {
+    contractor = signed_in("admin")
+    (first, second) = (new_house(contractor, "Lot 4"), new_house(contractor, "Lot 5"))
+    was = each(Assignment { role: :buyer, house_id: first.id }, Assignment { role: :contractor })
+    contractor.send(Server.people.invite("ann", "ann@example.com", was))
+    (id, press, correction) = (id_of(contractor, "ann"), each(Press.all), each(Correction.all))
+
+    // A withdrawal frees the address, so it's right that a new invitation then goes through.
+    if press is :invite_anew and correction is :withdraw { return }
+
+    office = contractor.open_tab("/people")
+    last_button = start_press(office, press)
+    office.set_network(:late_request(3s))
+    office.click(last_button)
+    moved = Edit.of(was, Assignment { role: :buyer, house_id: second.id })
+    match correction {
+      :move_house => _ = contractor.send(Server.people.assign(id, moved))
+      :change_role => _ =
+        contractor.send(Server.people.assign(id, Edit.of(was, Assignment { role: :electrician })))
+      :withdraw => contractor.send(Server.people.withdraw(id))
+    }
+
+    corrected = contractor.send(Server.people.list())
+    wait(20s)
+    expect contractor.send(Server.people.list()) == corrected
+  })
+}
+
+// Does all but the last click, and returns that button.
+fn start_press(office: BrowserTab, press: Press) -> Text {
+  match press {
+    :invite_again => {
+      office.click("Change ann")
+      "Invite again"
+    }
+    :invite_anew => {
+      office.click("Invite someone")
+      office.type("Their name", "Ann Lee")
+      office.type("Their email", "ANN@example.com")
+      "Send invitation"
+    }
+    :assign => {
+      office.click("Change ann")
+      office.click("Change role or house")
+      office.type(css("dialog select.role"), "foreman")
+      "Save"
+    }
+  }
 }
