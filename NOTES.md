@@ -30,6 +30,7 @@ Orders and rooms:
 ## Other rules
 - A room's due date is only a warning to its buyers, and never changes a price. Moving the room clears it. A date is refused once it's over in every time zone.
 - A house may have several buyers, who share its orders. An account has one house at most.
+- An address is invited once. "Invite again" sends a new link, and changes nothing else. To correct an invited person's name, withdraw the invitation and make another.
 - One order is for 1 to 99 of an extra. Counts such as "3 to wire" count each outlet or light.
 - Two extras can't share a name, and nor can two houses, or two rooms in one house.
 - An extra that's no longer offered can't be ordered, but its accepted orders stand.

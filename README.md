@@ -57,6 +57,7 @@ Only the contractor can set someone else's name. That's a `guard_rule`, which re
 - Every route is tried as every role. Other tests compare all of a neighbor's replies, to writes too, with and without orders, removals, cancellations, ticks, dates, moves, a resale and a handover next door (src/access.tests).
 - Each rule in src/rules.stet refuses a change that breaks it (src/rules.tests).
 - That setting up houses, prices, dates and accounts succeeds, that names are unique, what other refusals say, and all that the page shows or sends.
+- That a press on an old People screen doesn't undo another contractor's correction (src/people.tests).
 - Presses at the same moment, lost replies, crashes and restarts (src/mishaps.tests).
 
 ## The code

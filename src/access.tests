@@ -108,6 +108,12 @@ test "only the contractor can tell what someone's email address is" {
       () => admin.post_call(Server.people.invite("Ann", "ann@example.com", as_buyer)),
       () => admin.post_call(Server.people.invite("Ann", "amy@example.com", as_buyer)),
     )
+
+    for person in admin.send(Server.people.list()) {
+      for outsider in [copy bo, anonymous()] {
+        _ = outsider.post_call(Server.people.invite_again(person.id))
+      }
+    }
   })
 }
 

@@ -52,9 +52,8 @@ export query list(staff: Staff) -> List<Person> {
   })
 }
 
-// Adds a member, and mails them a link. Until they've used it, inviting them again sends a new one.
-// Checking the mail settings needs a port, which a transaction can't use. So this returns `After`,
-// and Invitation's `save` is the transaction.
+// Adds a member, and mails them a link. Checking the mail settings needs a port, which a
+// transaction can't use. So this returns `After`, and Invitation's `save` is the transaction.
 export mutation invite(
   _: Staff,
   name: UserName,
@@ -80,9 +79,31 @@ Invitation is backend.Change {
     }
 
     member = password_reset.invite(edit tx, @email, members.as_staff(staff), database)
+    if db.names.has(member.id) {
+      fail calls.invalid(
+        "That address has already been invited. Find it in the list to send a new link.",
+        field: "email",
+      )
+    }
+
     members.set_role(edit tx, member.id, @assignment.role.rank, members.as_staff(staff), database)
-    db.names.put(member.id, @name)
+    db.names.insert(member.id, @name)
     set_home(edit db, member.id, @assignment)
+  }
+}
+
+// Mails a new link to someone who hasn't accepted, and ends their old one.
+export mutation invite_again(_: Staff, id: Text) -> After<NewLink, ()> {
+  account_mail.check_can_send()
+  After(NewLink { id })
+}
+
+data NewLink { id: Text }
+
+NewLink is backend.Change {
+  fn save(self, staff: Staff, edit _db: State, edit tx: Tx) {
+    address = find_member(tx, @id).name
+    _ = password_reset.invite(edit tx, address, members.as_staff(staff), database)
   }
 }
 
@@ -101,11 +122,14 @@ export mutation assign(
   id: Text,
   change: Edit<Assignment>,
 ) -> Assignment {
-  member = tx.members.get(id) else fail calls.not_found("That person's account has been removed.")
-  assignment = change.over(assignment_of(db, member))
+  assignment = change.over(assignment_of(db, find_member(tx, id)))
   members.set_role(edit tx, id, assignment.role.rank, members.as_staff(staff), database)
   set_home(edit db, id, assignment)
   Assignment { role: assignment.role, house_id: db.homes.get(id) }
+}
+
+fn find_member(tx: Tx, id: Str) -> members.Member {
+  tx.members.get(id) else fail calls.not_found("That person's account has been removed.")
 }
 
 fn assignment_of(db: State, member: members.Member) -> Assignment {

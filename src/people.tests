@@ -52,6 +52,7 @@ test "nobody but the contractor can invite someone, give a role or disable an ac
       (invited("ann", each(:buyer, :electrician, :foreman)), invited("bo"))
     inviting = Server.people.invite("cy", "cy@example.com", Assignment { role: :buyer })
     expect ann.send(inviting) fails e and e.kind is :forbidden
+    expect ann.send(Server.people.invite_again(bo_id)) fails e and e.kind is :forbidden
     promotion = Edit.of(Assignment { role: :buyer }, Assignment { role: :contractor })
     expect ann.send(Server.people.assign(ann_id, promotion)) fails e and e.kind is :forbidden
     expect ann.send(Server.people.set_disabled(bo_id, true)) fails e and e.kind is :forbidden
@@ -96,6 +97,23 @@ test "a withdrawn invitation leaves its house without that buyer" with scenarios
     expect contractor.send(Server.houses.one(house.id)).buyers == ["ann"]
     contractor.send(Server.people.withdraw(id_of(contractor, "ann")))
     expect contractor.send(Server.houses.one(house.id)).buyers.is_empty()
+  })
+}
+
+test "an address that has been invited can't be invited as someone else, and keeps its link"
+    with scenarios {
+  play(() => {
+    (contractor, since) = (signed_in("admin"), checkpoint())
+    contractor.send(Server.people.invite("ann", "ann@example.com", Assignment { role: :buyer }))
+    code = mailed_code("ann", since)
+    as_foreman = Server.people.invite("amy", "ann@example.com", Assignment { role: :foreman })
+    expect contractor.send(as_foreman) fails e and e.message.contains("already been invited")
+
+    anonymous().send(Server.reset.set_password(code, "a-password"))
+    profile = signed_in("ann").send(Server.account.profile())
+    expect profile.name == "ann" and profile.role is :buyer
+    expect contractor.send(Server.people.invite_again(id_of(contractor, "ann"))) fails e
+      and e.code == "taken"
   })
 }
 

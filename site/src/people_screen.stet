@@ -89,7 +89,7 @@ view PersonMenu(person: Person, on.assign) {
   action invite_again() {
     skip if running
 
-    await Server.people.invite(person.name, person.email, person.assignment)
+    await Server.people.invite_again(person.id)
     toasts.show("A new invitation is on its way to {person.email}.", kind: :success)
   }
 
