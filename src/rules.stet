@@ -198,7 +198,7 @@ fn is_advance(was: Room?, now: Room?) -> Bool {
 // ## Orders
 
 fn order_rules(before: State, after: State, edit tx: saved_state.Tx) {
-  State { orders, homes, .. } = after
+  State { orders, history, homes, .. } = after
   role = roles.with_rank(tx.role)
 
   kept_own_orders = tx.keeps_rule(
@@ -209,6 +209,16 @@ fn order_rules(before: State, after: State, edit tx: saved_state.Tx) {
     }),
   )
   proved require kept_own_orders
+
+  // Removing an order writes an entry too, but each can be removed only once.
+  kept_limits = tx.keeps_rule(
+    "an order never takes a house past its limits",
+    orders.all_changes(before.orders, (key, was, _) => {
+      was is not none
+        or (orders.count_under(key.0) <= max_orders and history.count_under(key.0) <= max_entries)
+    }),
+  )
+  proved require kept_limits
 
   kept_terms = tx.keeps_rule(
     "an order keeps the stage, the price and the terms at which it was accepted",

@@ -194,6 +194,22 @@ test "an order keeps the stage, the price and the terms at which it was accepted
     == []
 }
 
+test "an order never takes a house past its limits" {
+  (orders, entries, is_allowed) = each((499, 9_999, true), (500, 0, false), (0, 10_000, false))
+  var site = sample_state()
+  for n in 0..orders { site.orders.insert(("lot", "kitchen", "{n}"), wired_order()) }
+  for n in 0..entries {
+    site.history.insert(("lot", "{n}"), entry_by("ann", :reopened))
+  }
+
+  broken = broken_rule(:buyer, site, db => {
+    db.orders.insert(order_key(), outlet_order(:open_walls, 85))
+    db.history.insert(("lot", "new"), entry_by("ann", :ordered(two_outlets())))
+  })
+
+  expect broken == if is_allowed { none } else { "an order never takes a house past its limits" }
+}
+
 // ## Wiring
 
 fn wired_order() -> Order { Order { ..outlet_order(:open_walls, 85), is_wired: true } }

@@ -25,6 +25,11 @@ pub type Reason = Text
 
 pub type Quantity = Int where 1 <= it <= 99, "Choose a number from 1 to 99."
 
+// The crew's screens have every house's orders, and a history is kept for good. So a house takes no
+// order once it has this many of either, or one buyer could stop the site from working.
+pub const max_orders = 500
+pub const max_entries = 10_000
+
 pub table Category | label: Str {
   power            | "Power"
   lighting         | "Lighting"
