@@ -5,6 +5,7 @@
 - **Who says that an extra is wired?** The brief doesn't say. Anyone who works on the site may: an electrician, the foreman or the contractor.
 - **Can a room go back a stage?** The foreman can move it back one stage at a time, since a slip of the thumb would otherwise raise a buyer's prices for good. Orders that were accepted meanwhile keep their price.
 - **What comes after painted?** A painted room takes orders, at the painted price, until the foreman hands the house over.
+- **Are a house's limits high enough?** The brief sets none, but without them one buyer could stop the crew's screens from loading. A house can have 500 orders at a time, each for up to 99. It takes no more once its history has 10,000 entries, and nobody can lift that from the page.
 - **Money** is in US dollars, with no tax added. The app says what a house owes, and takes no payments.
 
 ## Rules that must always hold
@@ -24,6 +25,7 @@ Orders and rooms:
 - A room starts with open walls, and moves one stage at a time.
 - A house is handed over only when every room is painted and every extra is wired. After that its rooms and orders don't change, unless the foreman reopens it.
 - A room's list, and the site's, has every extra that holds the room up. Once it's all ticked, the foreman can move the room on.
+- An order never takes a house past its limits. They don't stop a removal, a tick, a move or a handover.
 - A house owes each of its orders once, at the accepted price times the quantity.
 - Every order, removal, tick, move, handover and reopening is written once in the house's history, with who did it, when, and to what. Nothing else is written there, and nobody can edit it.
 

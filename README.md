@@ -22,13 +22,14 @@ Open http://127.0.0.1:8081 and sign in with those, as the contractor. Under Pric
 - A room never advances while an extra in it is unwired, so no unwired extra is left in a room that has moved past the stage at which it was ordered.
 - Once a room moves on, each extra in it stays ticked until the room is moved back, whatever stage it was ordered at.
 - An extra that's wired isn't removed. Nor is a room that has orders, or a house that has rooms or a history.
+- An order never takes a house past 500 orders, or past 10,000 entries in its history.
 - Only a house's buyers order for it, and only they or the contractor remove an order. No buyer changes what's wired.
 - Only the foreman moves a room, one stage at a time, sets its date or hands a house over. Only the contractor changes the price list, sets up houses and rooms, or says who is buying.
 - A house is handed over only when it's all painted and wired, and its rooms and orders then stay as they are until it's reopened.
 - Each order, removal, cancellation, tick, untick, move, handover and reopening writes one entry in its house's history. The entry has the true author, time and kind of event, and the true room, stage, extra, quantity and price where it has those. No other entry is written, and none is edited or removed.
 
 **Of the mutations that do the day's work** (the claims at the top of each):
-- A buyer's order for their own house, unless it's been handed over, goes through exactly when their screen matches the room's stage and the price list. It's saved with the extra, the name, the stage and the price that they saw, and the quantity and the place that they typed.
+- A buyer's order for their own house, unless it's been handed over, goes through exactly when their screen matches the room's stage and the price list, and the house is within its limits. It's saved with the extra, the name, the stage and the price that they saw, and the quantity and the place that they typed.
 - The foreman can move an unpainted room of an open house on, from the stage that they saw, exactly when nothing in it is unwired. They can always hand a finished house over.
 - Removing, canceling, ticking, moving back and reopening each go through exactly when NOTES.md allows. A removal, a cancellation or a tick changes no other order, and a move no other room. A cancellation's entry has the reason that was given.
 
@@ -58,6 +59,7 @@ Only the contractor can set someone else's name. That's a `guard_rule`, which re
 - Each rule in src/rules.stet refuses a change that breaks it (src/rules.tests).
 - That setting up houses, prices, dates and accounts succeeds, that names are unique, what other refusals say, and all that the page shows or sends.
 - That a press on an old People screen doesn't undo another contractor's correction (src/people.tests).
+- A buyer who floods the built server with the largest orders is stopped, and the crew's screens still load (test/flood.mjs).
 - Presses at the same moment, lost replies, crashes and restarts (src/mishaps.tests).
 
 ## The code

@@ -78,14 +78,17 @@ export mutation place(
   spec quote = seen.value
   spec key = (quote.house_id, quote.room_id, result)
 
-  // A buyer's order for their own open house goes through exactly when their screen is up to date.
+  // A buyer's order for their own open house goes through exactly when their screen is up to date
+  // and the house is within its limits.
   claim succeeds
     == (roles.with_rank(old tx.role) is :buyer
       and old db.homes.row(tx.user_id) == quote.house_id
       and old db.houses.row(quote.house_id)?.is_handed_over == false
       and old db.rooms.row((quote.house_id, quote.room_id)) is some(room)
       and old db.extras.row(quote.extra_id) is some(extra)
-      and is_current(quote, room, extra))
+      and is_current(quote, room, extra)
+      and old db.orders.count_in(:under(quote.house_id)) < 500
+      and old db.history.count_in(:under(quote.house_id)) < 10_000)
 
   // What's saved is what their screen showed and what they typed, and it's still to be wired.
   claim if succeeds {
@@ -117,6 +120,7 @@ export mutation place(
   room = visit.room(db, room_id)
   extra = extras.find(db, extra_id)
   check_quote(seen.value, room, extra)
+  check_limits(db, house_id)
 
   terms = Terms {
     extra_id,
@@ -164,6 +168,20 @@ fn check_quote(quote: Quote, room: Room, extra: Extra) {
 
   if quote.name != extra.name or quote.description != extra.description {
     fail out_of_date("The contractor has changed this extra")
+  }
+}
+
+fn check_limits(db: State, house_id: Str) {
+  if db.history.count_under(house_id) >= state.max_entries {
+    fail calls.invalid(
+      "This house has had too many changes to take more orders. Please ask your contractor."
+    )
+  }
+
+  if db.orders.count_under(house_id) >= state.max_orders {
+    fail calls.invalid(
+      "A house can have up to {state.max_orders} orders. Remove one before you add another."
+    )
   }
 }
 

@@ -9,6 +9,7 @@ import ./setup { new_house }
 import ./site { Site }
 import ./stages { position }
 import ./orders
+import ./handover
 
 with scenarios
 
@@ -85,6 +86,24 @@ test "only a house's own buyers can order for it, or remove an order" {
     (partner, _) = invited("al", :buyer, site.house.id)
     partner.send(removing)
     expect site.ann.send(removing) fails e and e.message == "That order has been removed."
+  })
+}
+
+test "a house takes 500 orders in all its rooms, and another once one is removed" {
+  set_time_limit(2m)
+  play(() => {
+    site = Site.open()
+    ordered = List.filled_by(500, n => site.order(site.house.rooms[n % 2], 99))
+    one_more = Server.ordering.place(Seen.of(site.quote(site.kitchen)), 1, "")
+    expect site.ann.send(one_more) fails e
+      and e.message == "A house can have up to 500 orders. Remove one before you add another."
+
+    site.ann.send(Server.orders.remove(ordered[1]))
+    _ = site.ann.send(one_more)
+    for order in site.orders() { site.wire(order.id) }
+    for room in site.house.rooms { site.advance(room, to: :painted) }
+    site.foreman.send(Server.handover.hand_over(site.house.id))
+    expect site.orders().sum(it => it.total) == 4_199_170  // 499 × 99 + 1 outlets, at $85
   })
 }
 

@@ -11,8 +11,8 @@ import { setTimeout as sleep } from "node:timers/promises";
 const { PROGRAM, URL } = process.env;
 const password = "a-password";
 
-// This many would be too much for one reply.
-const give_up_after = 100_000;
+const at_once = 16;
+const give_up_after = 10_000;
 
 const DATA = mkdtempSync(join(tmpdir(), "flood-"));
 const settings = { DATA, SMTP: "log", ADMIN_EMAIL: "admin@example.com", ADMIN_PASSWORD: password };
@@ -85,7 +85,7 @@ async function flood(buyer, after_each = () => {}) {
     }
   };
 
-  await Promise.all(Array.from({ length: 16 }, keep_ordering));
+  await Promise.all(Array.from({ length: at_once }, keep_ordering));
   return accepted;
 }
 
@@ -95,18 +95,19 @@ try {
   await send(contractor, "extras/add_common");
 
   const kept = await flood(await new_buyer(contractor, "ann"));
+  assert.equal(kept, 500);
   await send(contractor, "houses/list");
   assert.equal((await send(contractor, "wiring/on_site"))[0].items.length, kept);
   assert.equal((await send(contractor, "orders/on_site")).length, kept);
 
   // An order that's removed at once still leaves two entries in the history, which stay for good.
+  // The last few orders may be accepted before their removals are written.
   const bo = await new_buyer(contractor, "bo");
   const taken_back = await flood(bo, bo.remove);
-  assert.ok(taken_back < give_up_after, "a buyer can add to the history without end");
+  assert.ok(5_000 <= taken_back && taken_back <= 5_000 + at_once / 2, `${taken_back} were accepted`);
 
   const neighbor = await new_buyer(contractor, "cy");
   assert.equal((await neighbor.order()).status, 200);
-  console.log(`Stopped after ${kept} orders, and after ${taken_back} that were each removed.`);
 } finally {
   server.kill();
   await stopped;
