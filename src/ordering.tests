@@ -198,3 +198,19 @@ test "if the walls close while a buyer is ordering, they have to agree to the ne
     expect site.orders().map(it => "{it.placement} {it.total}") == ["Island 160.00"]
   })
 }
+
+test "the order dialog follows a change to the price for waiting" with test_tabs {
+  play(() => {
+    site = Site.open()
+    tab = open_kitchen(site)
+    tab.click("Add Outlet")
+    dearer_later = Details {
+      ..outlet(),
+      prices: Prices { open_walls: 85, closed_walls: 900, painted: 990 },
+    }
+
+    _ = site.contractor.send(Server.extras.update(site.outlet_id, Edit.of(outlet(), dearer_later)))
+    wait(15s)
+    expect tab.texts(css("dialog dd")) == ["$85", "$900", "$990"] and tab.is_enabled("Place order")
+  })
+}
