@@ -214,3 +214,33 @@ test "the order dialog follows a change to the price for waiting" with test_tabs
     expect tab.texts(css("dialog dd")) == ["$85", "$900", "$990"] and tab.is_enabled("Place order")
   })
 }
+
+test "whichever prices change, the order dialog shows the new ones or asks the buyer first"
+    with test_tabs {
+  set_time_limit(3m)
+  play(() => {
+    site = Site.open()
+    stage = each(Stage.all)
+    site.advance(site.kitchen, to: stage)
+    tab = open_kitchen(site)
+    tab.click("Add Outlet")
+    tab.type("How many", "2")
+
+    prices = Prices {
+      open_walls: each(85, 90),
+      closed_walls: each(160, 150),
+      painted: each(240, 300),
+    }
+
+    change = Edit.of(outlet(), Details { ..outlet(), prices })
+    _ = site.contractor.send(Server.extras.update(site.outlet_id, change))
+    wait(15s)
+    if prices.at(stage) != outlet().prices.at(stage) {
+      expect tab.is_disabled("Place order") and tab.count(css("dialog dd")) == 0
+      tab.click("Continue at this price")
+    }
+
+    for_two = Stage.all[stage.step..].map(it => "${prices.at(it).units * 2 / 100}")
+    expect tab.texts(css("dialog dd")) == for_two and tab.is_enabled("Place order")
+  })
+}
