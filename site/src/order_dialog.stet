@@ -8,8 +8,9 @@ import ../../src/ordering { Offer }
 import ../../src/state { Quantity }
 import ./parts { dollars, ExtraTitle, Field, once }
 
-// The dialog keeps the `offer` that it opened with, so that a price never changes under the buyer's
-// finger. If the `latest` one differs, it says so, and waits for them to agree to that.
+// The dialog keeps the quote that it opened with, so that today's price never changes under the
+// buyer's finger. If the `latest` one differs, it says so, and waits for them to agree to that. The
+// prices for waiting aren't agreed to, so those are always the latest.
 pub view OrderDialog(room: Room, offer: Offer, latest: Offer?, on.renew: Offer, on.close) {
   live quote = offer.quote
   live is_current = latest?.quote == @quote
@@ -45,8 +46,8 @@ pub view OrderDialog(room: Room, offer: Offer, latest: Offer?, on.renew: Offer, 
       </div>
       if not @is_current {
         <OutOfDate room={room} latest={latest} on.renew={on.renew(value)}/>
-      } else if @quantity is some(quantity) {
-        <Comparison offer={offer} quantity={quantity}/>
+      } else if latest is some(listed) and @quantity is some(quantity) {
+        <Comparison offer={listed} quantity={quantity}/>
       }
       <footer>
         <button type="button" on.click={on.close()}>"Cancel"</button>
