@@ -49,6 +49,16 @@ test "a house needs rooms, and names that tell it and them apart" {
   })
 }
 
+test "a second space doesn't make a house's name a new one" {
+  play(() => {
+    contractor = signed_in("admin")
+    _ = new_house(contractor, "Lot 4")
+    twin = Details { name: "Lot  4", address: "" }
+    expect contractor.send(Server.setup.add_house(twin, ["Hall"])) fails e
+      and e.message == "There's already a house with that name."
+  })
+}
+
 test "the contractor corrects a house's address and its rooms" with test_tabs {
   play(() => {
     contractor = signed_in("admin")
