@@ -34,7 +34,7 @@ Orders and rooms:
 - A house may have several buyers, who share its orders. An account has one house at most.
 - An address is invited once. "Invite again" sends a new link, and changes nothing else. To correct an invited person's name, withdraw the invitation and make another.
 - One order is for 1 to 99 of an extra. Counts such as "3 to wire" count each outlet or light.
-- Two extras can't share a name, and nor can two houses, or two rooms in one house.
+- Two extras can't share a name, and nor can two houses, or two rooms in one house. A difference in case, in the kind or number of spaces, or in invisible characters doesn't make a name a new one.
 - An extra that's no longer offered can't be ordered, but its accepted orders stand.
 - A room can be deleted only if it has no orders and isn't the house's last. A house can be deleted only if it has no buyers and no history.
 - Orders and history belong to the house. If it gets a new buyer, they see and take over what the last one ordered.

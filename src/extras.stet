@@ -1,11 +1,11 @@
 // The contractor's price list, which everyone who is signed in may read.
 import calls { Edit }
 import fields
-import unicode
 import server/backend { Tx, User }
 import ../share/pricing { Prices }
 import ./access
 import ./common_extras
+import ./names
 import ./state { Category, Extra, Name, Note, State }
 
 // The part of an extra that its form edits.
@@ -70,8 +70,9 @@ pub fn find(db: State, id: Str) -> Extra {
 
 // A wiring list names its extras, so two with one name couldn't be told apart.
 fn check_name_is_free(db: State, id: Str, name: Str) {
+  wanted = names.key_of(name)
   for row in db.extras.all() {
-    if row.key() != id and unicode.name_key(row.value().name) == unicode.name_key(name) {
+    if row.key() != id and names.key_of(row.value().name) == wanted {
       fail calls.invalid("There's already an extra with that name.", field: "name")
     }
   }

@@ -1,8 +1,8 @@
 // How the contractor sets up a house and its rooms.
 import calls { Edit }
-import unicode
 import server/backend { Tx, User }
 import ./access
+import ./names
 import ./state { House, Name, Note, Room, RoomKey, State }
 
 pub data Details { name: Name, address: Note }
@@ -108,19 +108,19 @@ fn delete_room(edit db: State, key: RoomKey, name: Str) {
 
 // The crew goes by names, so two houses can't share one, and nor can two rooms in a house.
 fn check_house_name(db: State, house_id: Str, name: Str) {
+  wanted = names.key_of(name)
   for row in db.houses.all() {
-    if row.key() != house_id and is_same_name(row.value().name, name) {
+    if row.key() != house_id and names.key_of(row.value().name) == wanted {
       fail calls.invalid("There's already a house with that name.", field: "name")
     }
   }
 }
 
 fn check_room_name(db: State, house_id: Str, room_id: Str, name: Str) {
+  wanted = names.key_of(name)
   for row in db.rooms.all().under(house_id) {
-    if row.key().1 != room_id and is_same_name(row.value().name, name) {
+    if row.key().1 != room_id and names.key_of(row.value().name) == wanted {
       fail calls.invalid("A house can't have two rooms called “{name}”.")
     }
   }
 }
-
-fn is_same_name(a: Str, b: Str) -> Bool { unicode.name_key(a) == unicode.name_key(b) }
