@@ -42,6 +42,7 @@ Open http://127.0.0.1:8081 and sign in with those, as the contractor. Under Pric
 **That buyers see only their own house** (src/privacy.stet):
 - However two sites differ outside a buyer's house, the price list and that buyer's account, each query that's listed there gives that buyer the same reply or the same refusal. For a page of history, that covers only whether it's refused.
 - A buyer who orders for another house, or removes an order there, is always told just that the house can't be found.
+- `set_home` in src/people.stet leaves someone with just the house that it's given, or with none if they aren't a buyer, and changes nobody else's. An invitation changes the name and the house of nobody who is already listed. That the contractor's choice is what reaches `set_home` is only tested.
 - The compiler checks that only `admit` in src/access.stet, and the rules, can unlock an order's terms or a history entry.
 
 ### Where the proofs stop

@@ -137,6 +137,12 @@ fn assignment_of(db: State, member: members.Member) -> Assignment {
 }
 
 fn set_home(edit db: State, user_id: Str, assignment: Assignment) {
+  // The privacy proof starts from this table, so it wouldn't notice a buyer left in an old house.
+  claim if succeeds {
+    db.homes.row(user_id) == (if assignment.role is :buyer { assignment.house_id } else { none })
+      and db.homes.differs_only_at(old db.homes, user_id)
+  }
+
   if assignment.role is :buyer and assignment.house_id is some(house_id) {
     if not db.houses.has(house_id) { fail calls.not_found("We can't find that house.") }
     db.homes.put(user_id, house_id)
