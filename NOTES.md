@@ -5,6 +5,8 @@
 - **Who says that an extra is wired?** The brief doesn't say. Anyone who works on the site may: an electrician, the foreman or the contractor.
 - **Can a room go back a stage?** The foreman can move it back one stage at a time, since a slip of the thumb would otherwise raise a buyer's prices for good. Orders that were accepted meanwhile keep their price.
 - **What comes after painted?** A painted room takes orders, at the painted price, until the foreman hands the house over.
+- **Should a house's new buyer see the last one's name?** Today they do. Orders and history belong to the house, so the new buyer reads who ordered what and any reason for a cancellation, and takes over the orders. The last buyer loses their statement. The alternative is to start a new buyer's history on the day that they got the house.
+- **Should disabling a contractor end the invitations that they sent?** Today it doesn't. One who has invited a second address of their own as a contractor can still accept that, and then disable everyone else. So when a contractor leaves, check People for invitations and accounts that you don't know.
 - **Are a house's limits high enough?** The brief sets none, but without them one buyer could stop the crew's screens from loading. A house can have 500 orders at a time, each for up to 99. It takes no more once its history has 10,000 entries, and nobody can lift that from the page.
 - **Money** is in US dollars, with no tax added. The app says what a house owes, and takes no payments.
 
@@ -37,6 +39,5 @@ Orders and rooms:
 - Two extras can't share a name, and nor can two houses, or two rooms in one house. A difference in case, in the kind or number of spaces, or in invisible characters doesn't make a name a new one.
 - An extra that's no longer offered can't be ordered, but its accepted orders stand.
 - A room can be deleted only if it has no orders and isn't the house's last. A house can be deleted only if it has no buyers and no history.
-- Orders and history belong to the house. If it gets a new buyer, they see and take over what the last one ordered.
 - A price is from $0 to $1,000,000, and needn't rise from one stage to the next.
 - Everyone who works on the site can read each house's statement and history.

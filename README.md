@@ -47,7 +47,8 @@ Open http://127.0.0.1:8081 and sign in with those, as the contractor. Under Pric
 
 ### Where the proofs stop
 - They take Stet's word for the store, and for who is signed in and with which role. They say nothing of a call that panics, which saves nothing, or of how long a reply takes.
-- They end at the server's reply. The page adds up a statement's lines and a house's rooms by itself.
+- They end at the server's reply. The page adds up a statement's lines and a house's rooms by itself, and works out the order dialog's figures.
+- They say what's on a page of history, but would let it leave entries out.
 - The privacy proof lists today's queries by hand, and leaves out the list of people, which the library refuses to all but the contractor. Houses, rooms, names and ticks aren't locked as terms are, so a new query could read them without a `Visit`. Only the tests in src/access.tests, which try each new query by themselves, would notice.
 - Rows that another release saved aren't covered. At start, `State.invariants` checks that each order has a room, each room has a house, and no unwired extra has been left behind.
 
@@ -58,7 +59,7 @@ Only the contractor can set someone else's name. That's a `guard_rule`, which re
 - Long runs of mixed steps by six people, with stale screens and restarts, are compared with a plain model: whether each step is accepted, and what one of them is then shown (src/long_runs.tests). That also covers due dates, the order of the site's wiring list and that it has no room twice, and that the history's pages have every entry, newest first.
 - Every route is tried as every role. Other tests compare all of a neighbor's replies, to writes too, with and without orders, removals, cancellations, ticks, dates, moves, a resale and a handover next door (src/access.tests).
 - Each rule in src/rules.stet refuses a change that breaks it (src/rules.tests).
-- That setting up houses, prices, dates and accounts succeeds, that names are unique, what other refusals say, and all that the page shows or sends.
+- That setting up houses, prices, dates and accounts succeeds, that names are unique and don't look alike (src/names.tests), what other refusals say, and all that the page shows or sends.
 - That a press on an old People screen doesn't undo another contractor's correction (src/people.tests).
 - A buyer who floods the built server with the largest orders is stopped, and the crew's screens still load (test/flood.mjs).
 - Presses at the same moment, lost replies, crashes and restarts (src/mishaps.tests).
