@@ -1,14 +1,7 @@
 # Notes
 
 ## Open questions
-- **Who accepts an order?** The brief sets "accepted" against "refused", so the server accepts an order the moment that it's placed. Nobody approves it by hand. If an extra can't be done, the contractor cancels it and says why.
-- **Who says that an extra is wired?** The brief doesn't say. Anyone who works on the site may: an electrician, the foreman or the contractor.
-- **Can a room go back a stage?** The foreman can move it back one stage at a time, since a slip of the thumb would otherwise raise a buyer's prices for good. Orders that were accepted meanwhile keep their price.
-- **What comes after painted?** A painted room takes orders, at the painted price, until the foreman hands the house over.
-- **Should a house's new buyer see the last one's name?** Today they do. Orders and history belong to the house, so the new buyer reads who ordered what and any reason for a cancellation, and takes over the orders. The last buyer loses their statement. The alternative is to start a new buyer's history on the day that they got the house.
-- **Should disabling a contractor end the invitations that they sent?** Today it doesn't. One who has invited a second address of their own as a contractor can still accept that, and then disable everyone else. So when a contractor leaves, check People for invitations and accounts that you don't know.
-- **Are a house's limits high enough?** The brief sets none, but without them one buyer could stop the crew's screens from loading. A house can have 500 orders at a time, each for up to 99. It takes no more once its history has 10,000 entries, and nobody can lift that from the page.
-- **Money** is in US dollars, with no tax added. The app says what a house owes, and takes no payments.
+None.
 
 ## Rules that must always hold
 Who may do what:
@@ -31,7 +24,21 @@ Orders and rooms:
 - A house owes each of its orders once, at the accepted price times the quantity.
 - Every order, removal, tick, move, handover and reopening is written once in the house's history, with who did it, when, and to what. Nothing else is written there, and nobody can edit it.
 
+A house that changes hands:
+- A buyer's history never gives a past buyer's name as its author. An order or a removal by someone who isn't now buying that house reads "A previous buyer".
+- A buyer is shown a cancellation's reason only if they've had the house, without a break, since before it was canceled.
+- What's hidden from a buyer never reaches their browser. The crew and the contractor see every name and reason.
+- Hiding those changes no order, price, total or saved entry, and drops no entry.
+
 ## Other rules
+- An order is accepted the moment that it's placed, and nobody approves it by hand. If an extra can't be done, the contractor cancels it and says why.
+- The foreman may move a room back, one stage at a time. Orders that were accepted meanwhile keep their price.
+- A painted room takes orders, at the painted price, until the house is handed over.
+- Money is in US dollars, with no tax added. The app says what a house owes, and takes no payments.
+- A house can have 500 orders at a time, and takes no more once its history has 10,000 entries.
+- Orders and history belong to the house. Its next buyer takes the orders over at their accepted prices, each with the place that was typed for it.
+- A buyer has a house from when the contractor gives it to them, even if they haven't accepted their invitation or are disabled. Another house, no house or another role is a break, and saving the same role and house again isn't. Whoever had a house before this was recorded counts as having had it from the start.
+- A name is hidden by what was done, and not by its author's role today. So if a past buyer joins the crew, their orders read "A previous buyer" and their ticks have their name.
 - A room's due date is only a warning to its buyers, and never changes a price. Moving the room clears it. A date is refused once it's over in every time zone.
 - A house may have several buyers, who share its orders. An account has one house at most.
 - An address is invited once. "Invite again" sends a new link, and changes nothing else. To correct an invited person's name, withdraw the invitation and make another.

@@ -6,7 +6,7 @@ An electrician's portal for new-home buyers, where an extra outlet's price depen
 - **The foreman** gets each room's list of extras to wire, says when it's due to move on, moves it, and hands the house over. **Electricians** tick those lists off.
 - **The contractor** keeps the price list, sets up houses, invites everyone, and can download the site's orders.
 
-[NOTES.md](NOTES.md) has the rules, and the questions that the brief left open.
+[NOTES.md](NOTES.md) has the rules.
 
 ## Starting it
 
