@@ -198,3 +198,25 @@ fn start_press(office: BrowserTab, press: Press) -> Text {
     }
   }
 }
+
+// ## A contractor who leaves
+
+test "a contractor who has been removed can't come back by an invitation to themselves"
+    with scenarios {
+  play(() => {
+    (owner, (mal, mal_id), since) = (signed_in("admin"), invited("mal", :contractor), checkpoint())
+    as_contractor = Assignment { role: :contractor }
+    mal.send(Server.people.invite("spare", "spare@example.com", as_contractor))
+    code = mailed_code("spare", since)
+
+    if each(true, false) {
+      owner.send(Server.people.set_disabled(mal_id, true))
+    } else {
+      demotion = Edit.of(as_contractor, Assignment { role: :electrician })
+      _ = owner.send(Server.people.assign(mal_id, demotion))
+    }
+
+    expect anonymous().send(Server.reset.set_password(code, "a-password")) fails e
+      and e.message == "This link has been used or has expired."
+  })
+}
