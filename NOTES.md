@@ -11,6 +11,14 @@ Who may do what:
 - The contractor does what an electrician does. Only the contractor changes the price list, sets up houses and rooms, invites people, gives out roles, or says who is buying a house.
 - Nobody can order for a house but its buyers. Nobody can remove an order but those buyers and the contractor.
 
+Invitations:
+- Once a contractor is removed, nobody gets in by an invitation of theirs unless another contractor sends it again.
+- An invitation belongs to the last contractor who sent it, sent it again, or changed its role or house.
+- When a contractor is disabled or given another role, each of their unaccepted invitations stops at once. Its link is refused as an expired one is, and asking for a forgotten password brings no other.
+- Only "Invite again" makes a stopped invitation work, by a new link. Restoring the contractor doesn't, and nor does changing its role or house.
+- Other contractors' invitations, and accounts already accepted, are untouched.
+- An invitation that was saved before senders were stops when any contractor is disabled or given another role.
+
 Orders and rooms:
 - An order is accepted at the listed price for the stage that its room is at.
 - An order keeps that price, whatever happens to the room or the price list afterward.
@@ -42,6 +50,8 @@ A house that changes hands:
 - A room's due date is only a warning to its buyers, and never changes a price. Moving the room clears it. A date is refused once it's over in every time zone.
 - A house may have several buyers, who share its orders. An account has one house at most.
 - An address is invited once. "Invite again" sends a new link, and changes nothing else. To correct an invited person's name, withdraw the invitation and make another.
+- A stopped invitation keeps its name, role and house, and can be withdrawn.
+- Saving an invitation's role and house unchanged doesn't make it yours. Someone who has only been invited as a contractor isn't one yet, so changing their role stops no invitation.
 - One order is for 1 to 99 of an extra. Counts such as "3 to wire" count each outlet or light.
 - Two extras can't share a name, and nor can two houses, or two rooms in one house. A difference in case, in the kind or number of spaces, or in invisible characters doesn't make a name a new one.
 - An extra that's no longer offered can't be ordered, but its accepted orders stand.

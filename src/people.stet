@@ -10,6 +10,7 @@ import server/password_reset
 import ./account
 import ./account { UserName }
 import ./account_mail
+import ./invitations
 import ./roles
 import ./roles { Role }
 import ./state { database, State }
@@ -78,18 +79,26 @@ Invitation is backend.Change {
       }
     }
 
-    member = password_reset.invite(edit tx, @email, members.as_staff(staff), database)
-    if db.names.has(member.id) {
-      fail calls.invalid(
-        "That address has already been invited. Find it in the list to send a new link.",
-        field: "email",
-      )
+    // The library would say that this address has an account.
+    if tx.members.by_name(@email) is some(listed) and invitations.is_stopped(db, listed.id) {
+      fail already_invited()
     }
+
+    member = password_reset.invite(edit tx, @email, members.as_staff(staff), database)
+    if db.names.has(member.id) { fail already_invited() }
 
     members.set_role(edit tx, member.id, @assignment.role.rank, members.as_staff(staff), database)
     db.names.insert(member.id, @name)
     set_home(edit db, member.id, @assignment)
+    invitations.take_over(edit db, tx, member.id)
   }
+}
+
+fn already_invited() -> calls.CallError {
+  calls.invalid(
+    "That address has already been invited. Find it in the list to send a new link.",
+    field: "email",
+  )
 }
 
 // Mails a new link to someone who hasn't accepted, and ends their old one.
@@ -101,9 +110,9 @@ export mutation invite_again(_: Staff, id: Text) -> After<NewLink, ()> {
 data NewLink { id: Text }
 
 NewLink is backend.Change {
-  fn save(self, staff: Staff, edit _db: State, edit tx: Tx) {
-    address = find_member(tx, @id).name
-    _ = password_reset.invite(edit tx, address, members.as_staff(staff), database)
+  fn save(self, staff: Staff, edit db: State, edit tx: Tx) {
+    invitee = find_member(tx, @id)
+    invitations.send_again(edit db, edit tx, staff, invitee)
   }
 }
 
@@ -112,6 +121,7 @@ export mutation withdraw(staff: Staff, edit db: State, edit tx: Tx, id: Text) {
   members.withdraw_invitation(edit tx, id, members.as_staff(staff), database)
   db.names.remove(id)
   db.homes.remove(id)
+  db.invitations.remove(id)
 }
 
 // Gives someone their role and, if they're a buyer, their house.
@@ -122,10 +132,15 @@ export mutation assign(
   id: Text,
   change: Edit<Assignment>,
 ) -> Assignment {
-  assignment = change.over(assignment_of(db, find_member(tx, id)))
+  member = find_member(tx, id)
+  was = assignment_of(db, member)
+  assignment = change.over(was)
   members.set_role(edit tx, id, assignment.role.rank, members.as_staff(staff), database)
   set_home(edit db, id, assignment)
-  Assignment { role: assignment.role, house_id: db.homes.get(id) }
+  saved = Assignment { role: assignment.role, house_id: db.homes.get(id) }
+  if member.invited and saved != was { invitations.take_over(edit db, tx, id) }
+  if saved.role != was.role { invitations.stop_all_from(edit db, edit tx, staff, member) }
+  saved
 }
 
 fn find_member(tx: Tx, id: Str) -> members.Member {
@@ -154,13 +169,17 @@ fn set_home(edit db: State, user_id: Str, assignment: Assignment) {
 // For someone who has left. They're signed out and can't sign in, and their rows stay.
 export mutation set_disabled(
   staff: Staff,
-  edit _db: State,
+  edit db: State,
   edit tx: Tx,
   id: Text,
   is_disabled: Bool,
 ) {
   if is_disabled {
     members.disable(edit tx, id, members.as_staff(staff), database)
+    leaver = find_member(tx, id)
+    invitations.stop_all_from(edit db, edit tx, staff, leaver)
+  } else if invitations.is_stopped(db, id) {
+    fail calls.invalid("That invitation has stopped. Invite them again to send a new link.")
   } else {
     members.enable(edit tx, id, members.as_staff(staff), database)
   }

@@ -11,9 +11,19 @@ pub State is saved_state.Stored {
 
   fn rules(before: State, after: State, edit tx: saved_state.Tx) {
     // A new table won't compile until it's listed here, which is a reminder to give it a rule.
-    State { orders, names: _, extras: _, houses: _, rooms: _, history: _, homes: _ } = after
+    State {
+      orders,
+      names: _,
+      extras: _,
+      houses: _,
+      rooms: _,
+      history: _,
+      homes: _,
+      invitations: _,
+    } = after
 
     office_rules(before, after, edit tx)
+    invitation_rules(before, after, edit tx)
     room_rules(before, after, edit tx)
     order_rules(before, after, edit tx)
     handover_rules(before, after, edit tx)
@@ -133,6 +143,32 @@ fn office_rules(before: State, after: State, edit tx: saved_state.Tx) {
     homes.all_changes(before.homes, (_, _, _) => role is :contractor),
   )
   proved require kept_homes
+}
+
+// ## Invitations
+
+fn invitation_rules(before: State, after: State, edit tx: saved_state.Tx) {
+  State { invitations, .. } = after
+  role = roles.with_rank(tx.role)
+
+  kept_senders = tx.keeps_rule(
+    "only a contractor sends or stops an invitation, and never in another's name",
+    invitations.all_changes(before.invitations, (_, _, now) => match now {
+      some(:belongs_to(contractor_id)) => role is :contractor and contractor_id == tx.user_id
+      some(:stopped) => role is :contractor
+      none => true
+    }),
+  )
+  proved require kept_senders
+
+  // The library should have refused the link before this, but a proof can't see that.
+  tx.guard_rule(
+    "only a contractor withdraws an invitation, and one that has stopped is never accepted",
+    invitations.all_changes(before.invitations, (id, was, now) => {
+      now is not none
+        or if id == tx.user_id { was is not some(:stopped) } else { role is :contractor }
+    }),
+  )
 }
 
 // ## Rooms

@@ -112,6 +112,25 @@ test "only the contractor says who is buying a house" {
   expect who_may(sample_state(), db => db.homes.remove("ann")) == [:contractor]
 }
 
+fn who_may_invite(invitation: Invitation) -> List<Role> {
+  who_may(sample_state(), db => db.invitations.put("bo", invitation))
+}
+
+test "only a contractor sends or stops an invitation, and never in another's name" {
+  expect who_may_invite(each<Invitation>(:belongs_to("ann"), :stopped)) == [:contractor]
+  expect who_may_invite(:belongs_to("mal")) == []
+}
+
+test "only a contractor withdraws an invitation, and one that has stopped is never accepted" {
+  var site = sample_state()
+  for id in ["ann", "bo"] { site.invitations.insert(id, :belongs_to("mal")) }
+  expect who_may(site, db => db.invitations.remove("ann")) == Role.all
+  expect who_may(site, db => db.invitations.remove("bo")) == [:contractor]
+  for id in ["ann", "bo"] { site.invitations.put(id, :stopped) }
+  expect who_may(site, db => db.invitations.remove("ann")) == []
+  expect who_may(site, db => db.invitations.remove("bo")) == [:contractor]
+}
+
 fn set_stage(edit db: State, stage: Stage) {
   db.rooms.put(kitchen(), Room { name: "Kitchen", stage })
 }

@@ -120,6 +120,10 @@ pub HomeIndexes is store.Indexes<Text, Text> {
   fn add_keys(edit self, _buyer_id: Text, house_id: Text) { @house.add(house_id) }
 }
 
+// An invitation belongs to the last contractor who sent it, or changed its role or house. It stops
+// when they're disabled or given another role.
+pub type Invitation = belongs_to(contractor_id: Text) | stopped
+
 pub type State {
   // By user id. Show these to others, and not email addresses.
   pub names: store.Table<Text, UserName> = store.Table(),
@@ -131,6 +135,9 @@ pub type State {
 
   // The id of the house that each buyer is buying, by user id. A house may have several buyers.
   pub homes: store.Table<Text, Text, store.InMemory, HomeIndexes> = store.Table(),
+
+  // By the id of someone who hasn't accepted. One that was sent before this table came has no row.
+  pub invitations: store.Table<Text, Invitation> = store.Table(),
 }
 
 pub State is store.Tables
