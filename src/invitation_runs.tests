@@ -209,8 +209,8 @@ fn Office.check(self, contractor: Account) {
   }
 
   listed = signed_in(contractor.name).send(Server.people.list())
-  expect listed.map(it => (it.id, it.assignment, it.is_invited))
-    == @accounts.map(it => (it.id, it.assignment, it.sender is not none))
+  expect listed.map(it => (it.id, it.assignment, it.is_invited, it.is_stopped))
+    == @accounts.map(it => (it.id, it.assignment, it.sender is not none, it.is_stopped))
   for at, account in @accounts {
     expect account.is_stopped or listed[at].is_disabled == account.is_disabled
   }

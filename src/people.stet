@@ -36,6 +36,7 @@ pub data Person {
   email: Text,
   assignment: Assignment,
   is_invited: Bool,
+  is_stopped: Bool,  // of an invitation
   is_disabled: Bool,
   may_change: Bool,
 }
@@ -48,6 +49,7 @@ export query list(staff: Staff) -> List<Person> {
     email: member.name,
     assignment: assignment_of(db, member),
     is_invited: member.invited,
+    is_stopped: invitations.is_stopped(db, member.id),
     is_disabled: member.disabled,
     may_change: member.id != staff.id,
   })

@@ -22,14 +22,15 @@ fn Row.new(person: Person, all_houses: [House]) -> Row {
     email: person.email,
     role: person.assignment.role.label,
     house: all_houses.first_where(it => it.id == person.assignment.house_id)?.name else "",
-    status: status_of(person.is_disabled, person.is_invited),
+    status: status_of(person.is_stopped, person.is_disabled, person.is_invited),
   }
 }
 
-table status_of(is_disabled: Bool, is_invited: Bool) -> Str {
-  true  | _     => "Disabled"
-  false | true  => "Invited"
-  false | false => "Active"
+table status_of(is_stopped: Bool, is_disabled: Bool, is_invited: Bool) -> Str {
+  true  | _     | _     => "Stopped"
+  false | true  | _     => "Disabled"
+  false | false | true  => "Invited"
+  false | false | false => "Active"
 }
 
 view PeopleScreen() at "/people" in Shell {
@@ -58,6 +59,11 @@ view PeopleScreen() at "/people" in Shell {
       "Invite someone"
     </button>
   </header>
+  if @everyone.any(it => it.is_stopped) {
+    <p class="muted">
+      "An invitation stops when its contractor is disabled or given another role. If you know the person, choose “Invite again” to send a new link."
+    </p>
+  }
   <data_table.DataTable table={@table} label="People">
     view cell(row, field) {
       match field {
