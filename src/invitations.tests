@@ -1,6 +1,11 @@
 import calls { Edit }
+import tasks
 import test_tabs { BrowserTab, css }
-import server/scenarios { TestClient, anonymous, checkpoint, kill, start, wait }
+import server/rules
+import server/saved_state
+import server/scenarios {
+  TestClient, anonymous, checkpoint, kill, main_host, set_peer, start, wait,
+}
 import ./account { mailed_code, signed_in }
 import ./main { play }
 import ./people { Assignment, id_of, invited }
@@ -130,5 +135,119 @@ test "an invitation can be accepted in a browser where someone else is signed in
     (ann, _) = invited("ann")
     ann.send(Server.reset.set_password(invite(signed_in("admin"), "bo", :buyer), "a-password"))
     expect signed_in("bo").send(Server.account.profile()).name == "bo"
+  })
+}
+
+// ## Mishaps
+
+test "an invitation that's still waiting to be mailed stops too" {
+  play(() => {
+    (owner, (mal, mal_id)) = (signed_in("admin"), invited("mal", :contractor))
+    set_peer("smtp", :down)
+    mal.send(Server.people.invite("spare", "spare@example.com", Assignment { role: :contractor }))
+    wait(5s)
+    for is_disabled in [true, false] { owner.send(Server.people.set_disabled(mal_id, is_disabled)) }
+
+    since = checkpoint()
+    set_peer("smtp", :ok)
+    wait(2h)
+    expect since.outgoing_calls("MAIL").is_empty()
+  })
+}
+
+type LastAct = invite | invite_again | assign | accept
+
+test "whatever a contractor does at the moment of being removed, no open invitation is theirs" {
+  set_time_limit(2m)
+  play(() => {
+    (owner, (mal, mal_id)) = (signed_in("admin"), invited("mal", :contractor))
+    (spare, _) = (invite(mal, "spare", :contractor), invite(owner, "gus", :buyer))
+    (gus_id, as_contractor) = (id_of(owner, "gus"), Assignment { role: :contractor })
+    removal = if each(true, false) {
+      owner.new_call(Server.people.set_disabled(mal_id, true))
+    } else {
+      owner.new_call(Server.people.assign(mal_id, Edit.of(as_contractor, Assignment {
+        role: :foreman,
+      })))
+    }
+
+    act = each(LastAct.all)
+    last_call = match act {
+      :invite => mal.new_call(Server.people.invite("third", "third@example.com", as_contractor))
+      :invite_again => mal.new_call(Server.people.invite_again(gus_id))
+      :assign => mal.new_call(
+        Server.people.assign(gus_id, Edit.of(Assignment { role: :buyer }, as_contractor))
+      )
+      :accept => anonymous().new_call(Server.reset.set_password(spare, "a-password"))
+    }
+
+    removal_turn = each(0, 1)
+    simulate(only: [], () => {
+      statuses = tasks.map_index(2, turn => {
+        if turn == removal_turn { removal.send().status() } else { last_call.send().status() }
+      })
+
+      expect statuses[removal_turn] == 200 and statuses[1 - removal_turn] < 500
+      stopped: List<Text> = match (act, statuses[1 - removal_turn] == 200) {
+        (_, false) => ["spare"]
+        (:invite, true) => ["spare", "third"]
+        (:invite_again | :assign, true) => ["spare", "gus"]
+        (:accept, true) => []
+      }
+
+      expect stopped_names(owner) == stopped
+    })
+  })
+}
+
+fn stopped_names(contractor: TestClient) -> List<Text> {
+  contractor.send(Server.people.list()).filter(it => it.is_stopped).map(it => copy it.name)
+}
+
+// ## Invitations that were saved before senders were
+
+// Saves an invitation with no sender, as an earlier release did. Returns the code in its link.
+fn invite_long_ago(name: Str) -> Text {
+  since = checkpoint()
+  kill()
+  main_host().run_function(() => {
+    with saved_state.Store = database.open(state.store_options) {
+      database.change(rules.no_caller(), (_, tx) => {
+        _ = password_reset.invite(edit tx, "{name}@example.com", members.allowed_by_app(), database)
+      })
+    }
+  })
+
+  start([])
+  mailed_code(name, since)
+}
+
+test "an invitation with no known sender stops when any contractor is removed, and not before" {
+  play(() => {
+    owner = signed_in("admin")
+    ((_, mal_id), (_, fay_id)) = (invited("mal", :contractor), invited("fay", :foreman))
+    [early, changed, late] = ["early", "changed", "late"].map(invite_long_ago) else never
+
+    // None of these removes a contractor.
+    owner.send(Server.people.set_disabled(fay_id, true))
+    change_role(owner, "fay", from: :foreman, to: :electrician)
+    change_role(owner, "mal", from: :contractor, to: :contractor)
+    change_role(owner, "changed", from: :buyer, to: :contractor)
+    change_role(owner, "changed", from: :contractor, to: :foreman)
+    accept(early)
+
+    if each(true, false) {
+      owner.send(Server.people.set_disabled(mal_id, true))
+    } else {
+      change_role(owner, "mal", from: :contractor, to: :buyer)
+    }
+
+    check_shut_out("late", late)
+    accept(changed)
+    expect signed_in("early").send(Server.account.profile()).role is :buyer
+
+    since = checkpoint()
+    owner.send(Server.people.invite_again(id_of(owner, "late")))
+    accept(mailed_code("late", since))
   })
 }
