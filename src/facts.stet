@@ -52,6 +52,13 @@ pub spec fn State.is_painted_and_wired(self, house_id: Str) -> Bool {
   }
 }
 
+// The house's history ends with this entry, or is empty if that's none.
+pub spec fn State.is_newest_entry(self, house_id: Str, newest: Text?) -> Bool {
+  (newest is not some(last) or @history.row((house_id, last)) is not none) and every id: Text {
+    if @history.row((house_id, id)) is not none { newest is some(last) and id <= last }
+  }
+}
+
 // Two lists of rows that are in the order of their keys are the same if they have the same rows.
 pub proof fn same_rows<K: Ordered + Exact, V: Exact>(a: [(K, V)], b: [(K, V)]) {
   require a.strictly_sorted((x, y) => x.0 < y.0), b.strictly_sorted((x, y) => x.0 < y.0)

@@ -123,6 +123,7 @@ export mutation withdraw(staff: Staff, edit db: State, edit tx: Tx, id: Text) {
   members.withdraw_invitation(edit tx, id, members.as_staff(staff), database)
   db.names.remove(id)
   db.homes.remove(id)
+  db.arrivals.remove(id)
   db.invitations.remove(id)
 }
 
@@ -162,9 +163,15 @@ fn set_home(edit db: State, user_id: Str, assignment: Assignment) {
 
   if assignment.role is :buyer and assignment.house_id is some(house_id) {
     if not db.houses.has(house_id) { fail calls.not_found("We can't find that house.") }
+    if db.homes.get(user_id) == house_id { return }
     db.homes.put(user_id, house_id)
+    match db.newest_entry_id(house_id) {
+      some(entry_id) => db.arrivals.put(user_id, entry_id)
+      none => db.arrivals.remove(user_id)
+    }
   } else {
     db.homes.remove(user_id)
+    db.arrivals.remove(user_id)
   }
 }
 

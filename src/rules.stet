@@ -19,6 +19,7 @@ pub State is saved_state.Stored {
       rooms: _,
       history: _,
       homes: _,
+      arrivals: _,
       invitations: _,
     } = after
 
@@ -114,7 +115,7 @@ fn State.is_listed_price(self, terms: Terms, stage: Stage) -> Bool {
 // ## The contractor's office
 
 fn office_rules(before: State, after: State, edit tx: saved_state.Tx) {
-  State { names, extras, houses, rooms, homes, .. } = after
+  State { names, extras, houses, rooms, homes, arrivals, .. } = after
   role = roles.with_rank(tx.role)
 
   only_own_name = names.all_changes(before.names, (user_id, _, _) => user_id == tx.user_id)
@@ -143,6 +144,20 @@ fn office_rules(before: State, after: State, edit tx: saved_state.Tx) {
     homes.all_changes(before.homes, (_, _, _) => role is :contractor),
   )
   proved require kept_homes
+
+  kept_arrivals = tx.keeps_rule(
+    "a buyer arrives at the end of a house's history, and only when they're given that house",
+    homes.all_changes(before.homes, (id, _, _) => is_fair_arrival(before, after, id))
+      and arrivals.all_changes(before.arrivals, (id, _, _) => is_fair_arrival(before, after, id)),
+  )
+  proved require kept_arrivals
+}
+
+fn is_fair_arrival(before: State, after: State, buyer_id: Str) -> Bool {
+  arrival = after.arrivals.get(buyer_id)
+  home = after.homes.get(buyer_id) else return arrival is none
+  if before.homes.get(buyer_id) == home { return arrival == before.arrivals.get(buyer_id) }
+  arrival == after.newest_entry_id(home)
 }
 
 // ## Invitations

@@ -112,6 +112,25 @@ test "only the contractor says who is buying a house" {
   expect who_may(sample_state(), db => db.homes.remove("ann")) == [:contractor]
 }
 
+test "a buyer arrives at the end of a house's history, and only when they're given that house" {
+  var site = sample_state()
+  for key in [("lot", "1"), ("lot", "2"), ("next door", "3")] {
+    site.history.insert(key, entry_by("ann", :reopened, owner: key.0))
+  }
+
+  arrival = each<Text?>(none, "1", "2", "3")
+  moving_in = who_may(site, db => {
+    db.homes.put("bo", "lot")
+    if arrival is some(entry_id) { db.arrivals.put("bo", entry_id) }
+  })
+
+  expect moving_in == Role.all.filter(role => role is :contractor and arrival == "2")
+  expect who_may(site, db => db.arrivals.put("ann", "2")) == []
+  site.arrivals.insert("ann", "1")
+  expect who_may(site, db => db.arrivals.remove("ann")) == []
+  expect who_may(site, db => db.homes.remove("ann")) == []
+}
+
 fn who_may_invite(invitation: Invitation) -> List<Role> {
   who_may(sample_state(), db => db.invitations.put("bo", invitation))
 }

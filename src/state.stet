@@ -136,6 +136,10 @@ pub type State {
   // The id of the house that each buyer is buying, by user id. A house may have several buyers.
   pub homes: store.Table<Text, Text, store.InMemory, HomeIndexes> = store.Table(),
 
+  // By buyer's id, the id of the newest entry that their house's history had when they got it.
+  // There's no row if it had none, or if they got it before this table came.
+  pub arrivals: store.Table<Text, Text> = store.Table(),
+
   // By the id of someone who hasn't accepted. One that was sent before this table came has no row.
   pub invitations: store.Table<Text, Invitation> = store.Table(),
 }
@@ -155,6 +159,13 @@ pub fn State.is_finished(self, house_id: Str) -> Bool {
   rooms = @rooms.all().under(house_id).to_list()
   prove every (key, room) in rooms { @rooms.row((house_id, key.1)) == room }
   rooms.all(((key, room)) => room.stage is :painted and @is_all_wired(key))
+}
+
+// An entry's id sorts after those of all earlier ones, even if the clock has been set back.
+pub fn State.newest_entry_id(self, house_id: Str) -> Text? {
+  claim @is_newest_entry(house_id, result)
+
+  @history.all().under(house_id).reversed().limit(1).keys().first().map(key => copy key.1)
 }
 
 pub const database = saved_state.Database<State>.new()
