@@ -3,9 +3,11 @@
 import calls
 import server/backend { Tx, User }
 import server/private_rows { Private, Reader }
+import ./account
+import ./history { Line, ShownEvent }
 import ./roles
 import ./roles { Role }
-import ./state { House, Order, OrderKey, Room, State }
+import ./state { Entry, House, Order, OrderKey, Room, State, Terms }
 
 pub table Action | refusal: Str {
   set_prices     | "Only the contractor can change the price list."
@@ -47,7 +49,12 @@ pub fn permit(tx: Tx, action: Action) {
 
 // Permission to look inside one house. Only this module can make one, so an export can't skip the
 // test.
-pub check Visit { pub readonly house_id: Text, pub readonly house: House, reader: Reader }
+pub check Visit {
+  pub readonly house_id: Text,
+  pub readonly house: House,
+  reader: Reader,
+  buyer_id: Text?,  // This is none for someone who works on the site.
+}
 
 pub fn visit(db: State, user: User, house_id: Str) -> Visit {
   admit(db, user.id, roles.with_rank(user.role), house_id) else fail no_such_house()
@@ -96,10 +103,16 @@ fn admit(db: State, user_id: Str, role: Role, house_id: Str) -> Visit? {
     granted.house_id == house_id
       and granted.reader.owner == house_id
       and granted.house == db.houses.row(house_id)
+      and granted.buyer_id == (if role is :buyer { user_id } else { none })
   }
 
   if not may(role, :see_site) and db.homes.get(user_id) != house_id { return none }
-  Visit { house_id, house: try db.houses.get(house_id), reader: private_rows.read_as(house_id) }
+  Visit {
+    house_id,
+    house: try db.houses.get(house_id),
+    reader: private_rows.read_as(house_id),
+    buyer_id: if may(role, :see_site) { none } else { user_id },
+  }
 }
 
 // The house's rooms with their ids, in the order that they were added.
@@ -143,6 +156,26 @@ pub fn Visit.buyer_ids(self, db: State) -> List<Text> {
   found.map(((user_id, _)) => user_id)
 }
 
-pub fn Visit.read<T: Copy + Owned>(self, row: Private<T>) -> T {
+pub fn Visit.terms(self, order: Order) -> Terms { @read(order.terms) }
+
+// This is the only way to read an entry, so no query can show a buyer their house's past buyers.
+pub fn Visit.line(self, db: State, id: Str, row: Private<Entry>) -> Line {
+  Entry { at, author_id, event } = @read(row)
+  is_by_past_buyer = event is :ordered(_) | :removed(_) and db.homes.get(author_id) != @house_id
+  author: Text = if @buyer_id is not none and is_by_past_buyer {
+    "A previous buyer"
+  } else {
+    account.name_of(db, author_id)
+  }
+
+  Line { id, at, author, event: ShownEvent(event, shows_reason: not @came_after(db, id)) }
+}
+
+// Whether the visitor is a buyer who was given the house after this entry was written.
+fn Visit.came_after(self, db: State, entry_id: Str) -> Bool {
+  @buyer_id is some(buyer_id) and db.arrivals.get(buyer_id) is some(newest) and entry_id <= newest
+}
+
+fn Visit.read<T: Copy + Owned>(self, row: Private<T>) -> T {
   row.read(@reader) else panic("a row that's saved under a house belongs to it")
 }

@@ -91,6 +91,23 @@ test "a buyer who has moved can't tell that their old house has been resold and 
   })
 }
 
+test "a house's next buyer can't tell why an order was canceled before they came" {
+  set_time_limit(10m)
+  two_worlds.run(play, worlds => {
+    site = Site.open()
+    (order, (bo, bo_id)) = (site.order(site.kitchen, 1), invited("bo"))
+    _ = worlds.secretly_either(
+      owner: site.ann,
+      outsiders: [bo, anonymous()],
+      () => site.contractor.post_call(Server.orders.cancel(order, "Her loan fell through")),
+      () => site.contractor.post_call(Server.orders.cancel(order, "That circuit is full.")),
+    )
+
+    rehouse(site, bo_id, from: none, to: site.house.id)
+    expect bo.send(Server.history.page(site.house.id, none)).lines.size == 2
+  })
+}
+
 fn rehouse(site: Site, buyer_id: Str, from: Text? = none, to: Text? = none) {
   change =
     Edit.of(Assignment { role: :buyer, house_id: from }, Assignment { role: :buyer, house_id: to })

@@ -1,9 +1,12 @@
 // What each query should send, worked out plainly from the saved rows. Each query claims to agree
 // with this file. Don't share code between the two, or one slip would change both.
+import server/backend { User }
 import ../share/pricing { Usd }
+import ./history { Line }
 import ./houses
 import ./orders
-import ./state { House, Order, OrderKey, Room, RoomKey, State }
+import ./roles
+import ./state { Entry, House, Order, OrderKey, Room, RoomKey, State }
 import ./wiring { Checklist }
 
 // ## Orders
@@ -149,6 +152,27 @@ pub spec fn is_house(db: State, shown: houses.House, id: Text, house: House) -> 
     and shown.buyers == db.buyers_of(id).map(buyer_id => db.names.row(buyer_id) else "")
     and shown.rooms.size == rooms.size
     and every i, (room_id, room) in rooms { is_room(db, shown.rooms[i], (id, room_id), room) }
+}
+
+// ## History
+
+pub spec fn is_history_line(db: State, user: User, house_id: Text, shown: Line, entry: Entry) -> Bool {
+  is_crew = roles.with_rank(user.role) is not :buyer
+  name = db.names.row(entry.author_id) else ""
+  is_still_buying = db.buyers_of(house_id).has(entry.author_id)
+  had_the_house = db.arrivals.row(user.id) is not some(newest) or newest < shown.id
+  shown.at == entry.at and match (entry.event, shown.event) {
+    (:ordered(item), :ordered(told)) | (:removed(item), :removed(told)) =>
+      told == item and shown.author == if is_crew or is_still_buying { name } else { "A previous buyer" }
+    (:canceled(item, reason), :canceled(told, why)) =>
+      told == item and shown.author == name and why == if is_crew or had_the_house { some(reason) } else { none }
+    (:wired(item), :wired(told)) | (:unticked(item), :unticked(told)) =>
+      told == item and shown.author == name
+    (:advanced(room, stage), :advanced(told, to)) | (:moved_back(room, stage), :moved_back(told, to)) =>
+      (told, to) == (room, stage) and shown.author == name
+    (:handed_over, :handed_over) | (:reopened, :reopened) => shown.author == name
+    else => false
+  }
 }
 
 // ## Wiring lists

@@ -2,12 +2,39 @@
 // first.
 import server/backend { Tx, User }
 import server/private_rows { Private }
+import ../share/pricing { Stage }
 import ./access
 import ./access { Visit }
-import ./account
-import ./state { Entry, Event, Item, State, Terms }
+import ./expected
+import ./state { Entry, Event, Item, Reason, State, Terms }
 
-pub data Line { key id: Text, at: Moment, author: Text, event: Event }
+pub data Line { key id: Text, at: Moment, author: Text, event: ShownEvent }
+
+// This differs from a saved Event only in that a cancellation may have no reason.
+pub type ShownEvent =
+  | ordered(Item)
+  | removed(Item)
+  | canceled(Item, Reason?)
+  | wired(Item)
+  | unticked(Item)
+  | advanced(room_name: Text, to: Stage)
+  | moved_back(room_name: Text, to: Stage)
+  | handed_over
+  | reopened
+
+pub fn ShownEvent.new(event: Event, shows_reason: Bool) -> ShownEvent {
+  match event {
+    :ordered(item) => :ordered(item)
+    :removed(item) => :removed(item)
+    :canceled(item, reason) => :canceled(item, if shows_reason { reason } else { none })
+    :wired(item) => :wired(item)
+    :unticked(item) => :unticked(item)
+    :advanced(room_name, to) => :advanced(room_name, to)
+    :moved_back(room_name, to) => :moved_back(room_name, to)
+    :handed_over => :handed_over
+    :reopened => :reopened
+  }
+}
 
 // `next` is what to pass as `before` for the following page, if there is one.
 pub data Page { lines: List<Line>, next: Text? }
@@ -18,25 +45,19 @@ const page_size = 50
 export query page(user: User, db: State, house_id: Text, before: Text?) -> Page {
   claim succeeds == access.may_enter(db, user, house_id)
 
-  // Each line is an entry of this house, as it was written.
+  // Each line is an entry of this house, as it was written, but for what's kept from a buyer.
   claim if succeeds {
     every line in result.lines {
       db.history.row((house_id, line.id)) is some(row)
         and row.read(private_rows.read_as(house_id)) is some(entry)
-        and (line.at, line.event) == (entry.at, entry.event)
-        and line.author == (db.names.row(entry.author_id) else "")
+        and expected.is_history_line(db, user, house_id, line, entry)
     }
   }
 
   visit = access.visit(db, user, house_id)
   newest_first = db.history.all().under(visit.house_id).reversed()
   found = newest_first.page(before else "", page_size, (key, row) => some((copy key.1, copy row)))
-  lines = found.items.map(((id, row)) => {
-    Entry { at, author_id, event } = visit.read(row)
-    Line { id, at, author: account.name_of(db, author_id), event }
-  })
-
-  Page { lines, next: found.next }
+  Page { lines: found.items.map(((id, row)) => visit.line(db, id, row)), next: found.next }
 }
 
 pub fn record(edit db: State, edit tx: Tx, visit: Visit, take event: Event) {

@@ -8,7 +8,7 @@ import ../share/pricing { Price, Prices, Stage, Usd }
 import ./account { signed_in }
 import ./extras { Details, add_extra, outlet }
 import ./handover
-import ./history
+import ./history { ShownEvent }
 import ./houses
 import ./main { play }
 import ./model { Model, Person, Step }
@@ -17,7 +17,7 @@ import ./orders { Order }
 import ./people { Assignment, invited }
 import ./setup { new_house }
 import ./stages { Position }
-import ./state { Category, Event, Name, Quantity }
+import ./state { Category, Name, Quantity }
 import ./wiring { Checklist }
 
 with scenarios
@@ -32,14 +32,19 @@ test "a long run gets to every kind of event, and has both orders and refusals" 
   set_time_limit(5m)
   play(() => {
     (site, refusals) = run(1, length: 600)
-    events = site.houses.flat_map(house => house.history.map(entry => kind_of(entry.1)))
+    events = site.houses.flat_map(house => house.history.map(entry => kind_of(entry.event)))
     expect Set.of(events).size == 9
     expect site.orders.size >= 30 and 100 <= refusals <= 300
     expect site.houses.any(house => house.history.size > 50)  // which takes a second page
+
+    // Some buyer ends up with a house that has a past.
+    shown = Person.all.flat_map(who => site.homes.get(who).map(it => site.history(who, it)) else [])
+    expect shown.any(line => line.0 == "A previous buyer")
+    expect shown.any(line => line.1 is :canceled(_, none))
   })
 }
 
-fn kind_of(event: Event) -> Int {
+fn kind_of(event: ShownEvent) -> Int {
   match event {
     :ordered(_) => 0
     :removed(_) => 1
@@ -263,7 +268,7 @@ fn check_house(client: TestClient, who: Person, site: Model, house: Int) {
   id = site.houses[house].id
   expect client.send(Server.houses.one(id)) == site.house(house)
   expect undated(client.send(Server.orders.in_house(id))) == site.statement(house)
-  expect whole_history(client, id) == site.houses[house].history.reversed()
+  expect whole_history(client, id) == site.history(who, house)
   if who.is_buyer {
     for room in site.rooms_of(house) {
       expect client.send(Server.ordering.offers(id, site.rooms[room].id)) == site.offers(room)
@@ -281,8 +286,8 @@ fn check_shut_out(client: TestClient, site: Model, house: Int) {
   expect client.send(Server.ordering.offers(id, room.id)) fails e and e.kind is :not_found
 }
 
-fn whole_history(client: TestClient, house_id: Str) -> List<(Text, Event)> {
-  var entries = List<(Text, Event)>(), before: Text? = none
+fn whole_history(client: TestClient, house_id: Str) -> List<(Text, ShownEvent)> {
+  var entries = List<(Text, ShownEvent)>(), before: Text? = none
   loop {
     page = client.send(Server.history.page(house_id, before))
     for line in page.lines { entries.push((line.author, line.event)) }

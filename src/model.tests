@@ -3,10 +3,11 @@
 import time
 import ../share/pricing { Price, Prices, Stage, Usd }
 import ./extras { Details }
+import ./history { ShownEvent }
 import ./houses
 import ./ordering { Offer, Quote }
 import ./orders { Order, OrderId }
-import ./state { Event, Item, Name, Quantity }
+import ./state { Item, Name, Quantity }
 import ./wiring { Checklist }
 
 pub table Person | shown_as: Str | is_buyer: Bool {
@@ -34,7 +35,10 @@ pub type Step =
   | rename_room(room: Int, name: Name)
   | rehouse(buyer: Person, house: Int?)
 
-pub data House { id: Text, name: Text, is_closed: Bool = false, history: List<(Text, Event)> = [] }
+pub data House { id: Text, name: Text, is_closed: Bool = false, history: List<Entry> = [] }
+
+// `witnesses` are the buyers who had the house then, and have had it ever since.
+pub data Entry { author: Person, event: ShownEvent, witnesses: List<Person> }
 
 pub data Room {
   id: Text,
@@ -155,13 +159,19 @@ pub fn Model.apply(edit self, who: Person, step: Step, new_id: Text) {
     :change_extra(extra, details) => @extras[extra].details = details
     :set_offered(extra, is_offered) => @extras[extra].is_offered = is_offered
     :rename_room(room, name) => @rooms[room].name = name
-    :rehouse(buyer, some(house)) => @homes[buyer] = house
-    :rehouse(buyer, none) => _ = @homes.swap_remove(buyer)
+    :rehouse(buyer, home) => {
+      if home is some(house) { @homes[buyer] = house } else { _ = @homes.swap_remove(buyer) }
+      for house in 0..@houses.size {
+        if home == house { continue }
+        for edit entry in @houses[house].history { entry.witnesses.retain(it => it != buyer) }
+      }
+    }
   }
 }
 
-fn Model.write(edit self, who: Person, house: Int, take event: Event) {
-  @houses[house].history.push((who.shown_as, event))
+fn Model.write(edit self, who: Person, house: Int, take event: ShownEvent) {
+  witnesses = Person.all.filter(it => @homes.get(it) == house)
+  @houses[house].history.push(Entry { author: who, event, witnesses })
 }
 
 fn Model.item(self, at: Int) -> Item {
@@ -278,6 +288,21 @@ pub fn Model.house(self, at: Int) -> houses.House {
     buyers: Person.all.filter(who => @homes.get(who) == at).map(who => Text(who.shown_as)),
     rooms: @rooms_of(at).map(room => @room(room)),
   }
+}
+
+// Each line's author and event, newest first.
+pub fn Model.history(self, reader: Person, house: Int) -> List<(Text, ShownEvent)> {
+  @houses[house].history.reversed().map(entry => {
+    Entry { author, event, witnesses } = entry
+    if not reader.is_buyer { return (Text(author.shown_as), event) }
+    has_left = author.is_buyer and @homes.get(author) != house
+    name: Text = if has_left { "A previous buyer" } else { author.shown_as }
+    if event is :canceled(item, _) and not witnesses.has(reader) {
+      return (name, ShownEvent.canceled(item, none))
+    }
+
+    (name, event)
+  })
 }
 
 pub fn Model.checklists(self, house: Int) -> List<Checklist> {

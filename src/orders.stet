@@ -69,7 +69,7 @@ pub fn in_room(db: State, visit: Visit, room_id: Str) -> List<Order> {
 
   Room { name: room_name, stage: room_is_at, .. } = visit.room(db, room_id)
   visit.orders(db, room_id).map(((key, order)) => {
-    terms = visit.read(order.terms)
+    terms = visit.terms(order)
     Order {
       id: OrderId { house_id: key.0, room_id: key.1, order_id: key.2 },
       house_name: visit.house.name,
@@ -148,5 +148,5 @@ fn take_out(edit db: State, visit: Visit, id: OrderId) -> Item {
   }
 
   db.orders.remove(id.key())
-  history.item(visit.room(db, id.room_id).name, visit.read(order.terms))
+  history.item(visit.room(db, id.room_id).name, visit.terms(order))
 }

@@ -127,6 +127,6 @@ export mutation set_wired(edit db: State, edit tx: Tx, id: OrderId, is_wired: Bo
   }
 
   db.orders.put(id.key(), Order { ..order, is_wired })
-  item = history.item(room.name, visit.read(order.terms))
+  item = history.item(room.name, visit.terms(order))
   history.record(edit db, edit tx, visit, if is_wired { :wired(item) } else { :unticked(item) })
 }

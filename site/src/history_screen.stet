@@ -1,8 +1,8 @@
 // Everything that has happened in a house, newest first.
 import icons { Icon }
 import locale
-import ../../src/history
-import ../../src/state { Event, Item }
+import ../../src/history { ShownEvent }
+import ../../src/state { Item }
 import ./house_layout { HouseLayout }
 import ./parts { dollars, Empty }
 
@@ -37,11 +37,12 @@ view HistoryScreen(
 }
 
 // This follows the name of whoever did it.
-fn describe(event: Event) -> Text {
+fn describe(event: ShownEvent) -> Text {
   match event {
     :ordered(item) => "ordered {placed(item)}, at {dollars(item.unit_price)} each."
     :removed(item) => "removed {placed(item)}."
-    :canceled(item, reason) => "canceled {placed(item)}: “{reason}”"
+    :canceled(item, some(reason)) => "canceled {placed(item)}: “{reason}”"
+    :canceled(item, none) => "canceled {placed(item)}."
     :wired(item) => "marked {placed(item)} as wired."
     :unticked(item) => "marked {placed(item)} as still to be wired."
     :advanced(room, stage) => "moved {room} to {stage.label.lower_ascii()}."
@@ -53,7 +54,7 @@ fn describe(event: Event) -> Text {
 
 fn placed(item: Item) -> Text { "{item.quantity} × {item.name} in {item.room_name}" }
 
-fn icon_of(event: Event) -> icons.Drawing {
+fn icon_of(event: ShownEvent) -> icons.Drawing {
   match event {
     :ordered(_) => icons.plus
     :removed(_) | :canceled(_, _) => icons.minus
