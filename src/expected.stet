@@ -156,22 +156,49 @@ pub spec fn is_house(db: State, shown: houses.House, id: Text, house: House) -> 
 
 // ## History
 
-pub spec fn is_history_line(db: State, user: User, house_id: Text, shown: Line, entry: Entry) -> Bool {
+pub spec fn is_history_line(
+  db: State,
+  user: User,
+  house_id: Text,
+  shown: Line,
+  entry: Entry,
+) -> Bool {
   is_crew = roles.with_rank(user.role) is not :buyer
   name = db.names.row(entry.author_id) else ""
   is_still_buying = db.buyers_of(house_id).has(entry.author_id)
   had_the_house = db.arrivals.row(user.id) is not some(newest) or newest < shown.id
   shown.at == entry.at and match (entry.event, shown.event) {
-    (:ordered(item), :ordered(told)) | (:removed(item), :removed(told)) =>
-      told == item and shown.author == if is_crew or is_still_buying { name } else { "A previous buyer" }
-    (:canceled(item, reason), :canceled(told, why)) =>
-      told == item and shown.author == name and why == if is_crew or had_the_house { some(reason) } else { none }
+    (:ordered(item), :ordered(told)) | (:removed(item), :removed(told)) => told == item
+      and shown.author == if is_crew or is_still_buying { name } else { "A previous buyer" }
+    (:canceled(item, reason), :canceled(told, why)) => told == item
+      and shown.author == name
+      and why == if is_crew or had_the_house { some(reason) } else { none }
     (:wired(item), :wired(told)) | (:unticked(item), :unticked(told)) =>
       told == item and shown.author == name
-    (:advanced(room, stage), :advanced(told, to)) | (:moved_back(room, stage), :moved_back(told, to)) =>
-      (told, to) == (room, stage) and shown.author == name
+    (:advanced(room, stage), :advanced(told, to))
+      | (:moved_back(room, stage), :moved_back(told, to)) =>
+        (told, to) == (room, stage) and shown.author == name
     (:handed_over, :handed_over) | (:reopened, :reopened) => shown.author == name
     else => false
+  }
+}
+
+// The harm that an arrival is there to prevent: a buyer reading the reason for a cancellation that
+// was already in the history when they got the house. The rules make the first `require` true
+// as they get it, and keep the second true for as long as they have it.
+pub proof fn newcomer_reads_no_old_reason(
+  then: State,
+  now: State,
+  user: User,
+  house_id: Text,
+  shown: Line,
+  entry: Entry,
+) {
+  require then.is_newest_entry(house_id, then.arrivals.row(user.id))
+  require now.arrivals.row(user.id) == then.arrivals.row(user.id)
+  require roles.with_rank(user.role) is :buyer, is_history_line(now, user, house_id, shown, entry)
+  claim if then.history.row((house_id, shown.id)) is not none {
+    shown.event is not :canceled(_, some(_))
   }
 }
 

@@ -6,6 +6,7 @@ import ../share/pricing { Stage }
 import ./access
 import ./access { Visit }
 import ./expected
+import ./roles
 import ./state { Entry, Event, Item, Reason, State, Terms }
 
 pub data Line { key id: Text, at: Moment, author: Text, event: ShownEvent }
@@ -51,6 +52,17 @@ export query page(user: User, db: State, house_id: Text, before: Text?) -> Page 
       db.history.row((house_id, line.id)) is some(row)
         and row.read(private_rows.read_as(house_id)) is some(entry)
         and expected.is_history_line(db, user, house_id, line, entry)
+    }
+  }
+
+  // No order or removal tells a buyer the name of someone who isn't buying the house with them.
+  claim if succeeds and roles.with_rank(user.role) is :buyer {
+    every line in result.lines {
+      if line.event is :ordered(_) | :removed(_) and line.author != "A previous buyer" {
+        any id: Text {
+          db.homes.row(id) == house_id and line.author == (db.names.row(id) else "")
+        }
+      }
     }
   }
 

@@ -10,8 +10,19 @@ import ./state { database, State }
 
 pub fn is_stopped(db: State, id: Str) -> Bool { db.invitations.get(id) is some(:stopped) }
 
+pub spec fn revives_none(before: State, after: State) -> Bool {
+  every id: Text {
+    if before.invitations.row(id) is some(:stopped) { after.invitations.row(id) is some(:stopped) }
+  }
+}
+
 // Mails a new link in place of any old one. Nothing else makes a stopped invitation work again.
 pub fn send_again(edit db: State, edit tx: Tx, staff: Staff, invitee: members.Member) {
+  claim if succeeds {
+    db.invitations.row(invitee.id) == some(:belongs_to(tx.user_id))
+      and db.invitations.differs_only_at(old db.invitations, invitee.id)
+  }
+
   if is_stopped(db, invitee.id) {
     members.enable(edit tx, invitee.id, members.as_staff(staff), database)
   }
@@ -27,6 +38,21 @@ pub fn take_over(edit db: State, tx: Tx, id: Str) {
 
 // For someone who is being disabled or given another role. `leaver` has the role that they had.
 pub fn stop_all_from(edit db: State, edit tx: Tx, staff: Staff, leaver: members.Member) {
+  // None that's unaccepted is left with a contractor who is removed, or with no known sender.
+  claim if succeeds and not leaver.invited and roles.with_rank(leaver.role) is :contractor {
+    every member in old tx.members.list().items {
+      if member.invited {
+        db.invitations.row(member.id) is some(invitation) and invitation != :belongs_to(leaver.id)
+      }
+    }
+  }
+
+  // Other contractors' are untouched, and nothing is done to any but to stop it.
+  claim every id: Text {
+    (was, now) = (old db.invitations.row(id), db.invitations.row(id))
+    now == was or (now is some(:stopped) and (was is none or was == some(:belongs_to(leaver.id))))
+  }
+
   // Someone who has only been invited as a contractor can't have sent any.
   if leaver.invited or roles.with_rank(leaver.role) is not :contractor { return }
 

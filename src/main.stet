@@ -10,6 +10,7 @@ import server/compression
 import server/config
 import server/earlier_pages
 import server/http
+import server/members
 import server/private_rows
 import server/saved_state
 import ./access
@@ -21,6 +22,10 @@ import ./state { database }
 // Nothing can look inside a house's private rows but the rules, and those whom access.admit lets
 // in.
 claim never uses private_rows.read_as except [access.admit, state.State.rules]
+
+// Whatever disables someone or changes their role has to stop their invitations, as these do.
+claim never uses members.disable except [people.set_disabled, people.assign]
+claim never uses members.set_role except [people.assign, people.Invitation.save]
 
 fn main() {
   system.private_file_modes()  // so that this machine's other users can't read what it saves

@@ -135,6 +135,8 @@ export mutation assign(
   id: Text,
   change: Edit<Assignment>,
 ) -> Assignment {
+  claim invitations.revives_none(old db, db)
+
   member = find_member(tx, id)
   was = assignment_of(db, member)
   assignment = change.over(was)
@@ -183,6 +185,9 @@ export mutation set_disabled(
   id: Text,
   is_disabled: Bool,
 ) {
+  claim invitations.revives_none(old db, db)
+  claim if not is_disabled and old db.invitations.row(id) is some(:stopped) { fails }
+
   if is_disabled {
     members.disable(edit tx, id, members.as_staff(staff), database)
     leaver = find_member(tx, id)
