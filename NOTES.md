@@ -14,7 +14,7 @@ Who may do what:
 Invitations:
 - Once a contractor is removed, nobody gets in by an invitation of theirs unless another contractor sends it again.
 - An invitation belongs to the last contractor who sent it, sent it again, or changed its role or house.
-- When a contractor is disabled or given another role, each of their unaccepted invitations stops at once. Its link is refused as an expired one is, and asking for a forgotten password brings no other.
+- When a contractor is disabled or given another role, each of their unaccepted invitations stops at once. Its link is refused as an expired one is, and asking for a forgotten password brings no link that works.
 - Only "Invite again" makes a stopped invitation work, by a new link. Restoring the contractor doesn't, and nor does changing its role or house.
 - Other contractors' invitations, and accounts already accepted, are untouched.
 - An invitation that was saved before senders were stops when any contractor is disabled or given another role.

@@ -52,6 +52,13 @@ pub spec fn State.is_painted_and_wired(self, house_id: Str) -> Bool {
   }
 }
 
+// No invitation is ahead of its contractor's count, so their next removal stops it.
+pub spec fn State.counts_are_in_order(self) -> Bool {
+  every id: Text {
+    if @invitations.row(id) is some(it) { it.removals <= (@removals.row(it.contractor_id) else 0) }
+  }
+}
+
 // The house's history ends with this entry, or is empty if that's none.
 pub spec fn State.is_newest_entry(self, house_id: Str, newest: Text?) -> Bool {
   (newest is not some(last) or @history.row((house_id, last)) is not none) and every id: Text {

@@ -161,7 +161,6 @@ fn Office.press(edit self, actor: Account, target: Account, step: Step) {
 fn is_allowed(target: Account, step: Step) -> Bool {
   match step {
     :invite_again => target.is_stopped or not target.is_disabled
-    :enable => not target.is_stopped
     :accept => target.link is not none
     else => true
   }
@@ -211,7 +210,5 @@ fn Office.check(self, contractor: Account) {
   listed = signed_in(contractor.name).send(Server.people.list())
   expect listed.map(it => (it.id, it.assignment, it.is_invited, it.is_stopped))
     == @accounts.map(it => (it.id, it.assignment, it.sender is not none, it.is_stopped))
-  for at, account in @accounts {
-    expect account.is_stopped or listed[at].is_disabled == account.is_disabled
-  }
+  expect listed.map(it => it.is_disabled) == @accounts.map(it => it.is_disabled)
 }

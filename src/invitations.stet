@@ -1,70 +1,68 @@
-// Whose each invitation is, so that none outlasts the contractor who is behind it.
-//
-// Someone whose invitation has stopped is disabled. That ends their link, and any mail that's still
-// on its way, and they can't ask for another.
+// Whose each invitation is, so that none outlasts the contractor who is behind it. state.stet says
+// when one has stopped.
+import error
 import server/backend { Staff, Tx }
 import server/members
 import server/password_reset
 import ./roles
-import ./state { database, State }
-
-pub fn is_stopped(db: State, id: Str) -> Bool { db.invitations.get(id) is some(:stopped) }
+import ./state { database, Invitation, State }
 
 pub spec fn revives_none(before: State, after: State) -> Bool {
   every id: Text {
-    if before.invitations.row(id) is some(:stopped) { after.invitations.row(id) is some(:stopped) }
+    if before.is_stopped(id) { after.is_stopped(id) }
   }
 }
 
-// Mails a new link in place of any old one. Nothing else makes a stopped invitation work again.
-pub fn send_again(edit db: State, edit tx: Tx, staff: Staff, invitee: members.Member) {
-  claim if succeeds {
-    db.invitations.row(invitee.id) == some(:belongs_to(tx.user_id))
-      and db.invitations.differs_only_at(old db.invitations, invitee.id)
+// Makes it the caller's. Nothing else makes a stopped invitation work again.
+pub fn record_sender(edit db: State, tx: Tx, id: Str) {
+  claim not db.is_stopped(id) and db.invitations.row(id)?.contractor_id == tx.user_id
+  claim every other: Text {
+    other == id or db.is_stopped(other) == old db.is_stopped(other)
   }
 
-  if is_stopped(db, invitee.id) {
+  db.invitations.put(id, Invitation {
+    contractor_id: tx.user_id,
+    removals: db.removals_of(tx.user_id),
+  })
+}
+
+// Mails a new link in place of any old one.
+pub fn send_again(edit db: State, edit tx: Tx, staff: Staff, invitee: members.Member) {
+  // The page can't enable an invitee, but whoever left may have disabled this one.
+  if invitee.invited and db.is_stopped(invitee.id) {
     members.enable(edit tx, invitee.id, members.as_staff(staff), database)
   }
 
   _ = password_reset.invite(edit tx, invitee.name, members.as_staff(staff), database)
-  db.invitations.put(invitee.id, :belongs_to(tx.user_id))
-}
-
-// For a contractor who has just sent an invitation, or changed its role or house.
-pub fn take_over(edit db: State, tx: Tx, id: Str) {
-  if not is_stopped(db, id) { db.invitations.put(id, :belongs_to(tx.user_id)) }
+  record_sender(edit db, tx, invitee.id)
 }
 
 // For someone who is being disabled or given another role. `leaver` has the role that they had.
 pub fn stop_all_from(edit db: State, edit tx: Tx, staff: Staff, leaver: members.Member) {
-  // None that's unaccepted is left with a contractor who is removed, or with no known sender.
-  claim if succeeds and not leaver.invited and roles.with_rank(leaver.role) is :contractor {
-    every member in old tx.members.list().items {
-      if member.invited {
-        db.invitations.row(member.id) is some(invitation) and invitation != :belongs_to(leaver.id)
-      }
+  // Someone who has only been invited as a contractor can't have sent any.
+  spec is_contractor = not leaver.invited and roles.with_rank(leaver.role) is :contractor
+  claim if old db.counts_are_in_order() {
+    every id: Text {
+      may_be_theirs = db.invitations.row(id) is not some(it) or it.contractor_id == leaver.id
+      db.is_stopped(id) == (old db.is_stopped(id) or (is_contractor and may_be_theirs))
     }
   }
 
-  // Other contractors' are untouched, and nothing is done to any but to stop it.
-  claim every id: Text {
-    (was, now) = (old db.invitations.row(id), db.invitations.row(id))
-    now == was or (now is some(:stopped) and (was is none or was == some(:belongs_to(leaver.id))))
-  }
-
-  // Someone who has only been invited as a contractor can't have sent any.
   if leaver.invited or roles.with_rank(leaver.role) is not :contractor { return }
+  db.removals.put(leaver.id, db.removals_of(leaver.id) + 1)
 
-  theirs = tx.members.list().items.filter(it => it.invited and may_be_from(db, it.id, leaver.id))
-  for invitee in theirs {
-    members.disable(edit tx, invitee.id, members.as_staff(staff), database)
-    db.invitations.put(invitee.id, :stopped)
+  // `check_open` now refuses their links. Ending them too means that no more are mailed. That's
+  // bounded, or a contractor could invite so many that the change which removes them won't fit.
+  for member in tx.members.list(limit: 10_000).items {
+    if member.invited and db.is_stopped(member.id) {
+      members.end_sessions(edit tx, member.id, members.as_staff(staff), database)
+    }
   }
 }
 
-// An invitation that was saved before senders were could be anyone's.
-fn may_be_from(db: State, id: Str, contractor_id: Str) -> Bool {
-  invitation = db.invitations.get(id) else return true
-  invitation is :belongs_to(owner_id) and owner_id == contractor_id
+// For an invitee who is choosing their password.
+pub fn check_open(db: State, id: Str) {
+  claim fails == db.is_stopped(id)
+
+  if db.is_stopped(id) { fail error.forbidden(code: "stopped") }
 }

@@ -108,11 +108,24 @@ test "a stopped invitation isn't revived by a new role, by enabling it, or by th
     owner.send(Server.people.set_disabled(mal_id, true))
 
     change_role(owner, "spare", from: :contractor, to: :foreman)
-    expect owner.send(Server.people.set_disabled(id_of(owner, "spare"), false)) fails e
-      and e.message.starts_with("That invitation has stopped.")
+    owner.send(Server.people.set_disabled(id_of(owner, "spare"), false))
     anew = Server.people.invite("spare", "SPARE@example.com", Assignment { role: :buyer })
     expect owner.send(anew) fails e and e.message.contains("already been invited")
     check_shut_out("spare", spare)
+    expect stopped_names(owner) == ["spare"]
+  })
+}
+
+test "someone who has accepted can still reset their password once their sender is removed" {
+  play(() => {
+    (owner, (mal, mal_id)) = (signed_in("admin"), invited("mal", :contractor))
+    accept(invite(mal, "eli", :electrician))
+    wait(11m)
+    (name, since) = (each("eli", "admin"), checkpoint())
+    anonymous().send(Server.reset.send_link("{name}@example.com"))
+    code = mailed_code(name, since)
+    owner.send(Server.people.set_disabled(mal_id, true))
+    accept(code)
   })
 }
 
@@ -150,8 +163,17 @@ test "an invitation that's still waiting to be mailed stops too" {
 
     since = checkpoint()
     set_peer("smtp", :ok)
-    wait(2h)
-    expect since.outgoing_calls("MAIL").is_empty()
+    code = mailed_code("spare", since)
+    for_expired = anonymous().post_call(Server.reset.set_password("expired", "a-password"))
+    reply = anonymous().post_call(Server.reset.set_password(code, "a-password"))
+    expect (reply.status(), reply.body) == (for_expired.status(), for_expired.body)
+    expect anonymous().send(Server.account.sign_in("spare@example.com", "a-password")) fails _
+
+    // Sending it again doesn't bring the first link back.
+    since_again = checkpoint()
+    owner.send(Server.people.invite_again(id_of(owner, "spare")))
+    expect accept(code) fails e and e.code == "bad-link"
+    accept(mailed_code("spare", since_again))
   })
 }
 

@@ -49,7 +49,7 @@ export query list(staff: Staff) -> List<Person> {
     email: member.name,
     assignment: assignment_of(db, member),
     is_invited: member.invited,
-    is_stopped: invitations.is_stopped(db, member.id),
+    is_stopped: member.invited and db.is_stopped(member.id),
     is_disabled: member.disabled,
     may_change: member.id != staff.id,
   })
@@ -81,26 +81,19 @@ Invitation is backend.Change {
       }
     }
 
-    // The library would say that this address has an account.
-    if tx.members.by_name(@email) is some(listed) and invitations.is_stopped(db, listed.id) {
-      fail already_invited()
-    }
-
     member = password_reset.invite(edit tx, @email, members.as_staff(staff), database)
-    if db.names.has(member.id) { fail already_invited() }
+    if db.names.has(member.id) {
+      fail calls.invalid(
+        "That address has already been invited. Find it in the list to send a new link.",
+        field: "email",
+      )
+    }
 
     members.set_role(edit tx, member.id, @assignment.role.rank, members.as_staff(staff), database)
     db.names.insert(member.id, @name)
     set_home(edit db, member.id, @assignment)
-    invitations.take_over(edit db, tx, member.id)
+    invitations.record_sender(edit db, tx, member.id)
   }
-}
-
-fn already_invited() -> calls.CallError {
-  calls.invalid(
-    "That address has already been invited. Find it in the list to send a new link.",
-    field: "email",
-  )
 }
 
 // Mails a new link to someone who hasn't accepted, and ends their old one.
@@ -143,7 +136,10 @@ export mutation assign(
   members.set_role(edit tx, id, assignment.role.rank, members.as_staff(staff), database)
   set_home(edit db, id, assignment)
   saved = Assignment { role: assignment.role, house_id: db.homes.get(id) }
-  if member.invited and saved != was { invitations.take_over(edit db, tx, id) }
+  if member.invited and saved != was and not db.is_stopped(id) {
+    invitations.record_sender(edit db, tx, id)
+  }
+
   if saved.role != was.role { invitations.stop_all_from(edit db, edit tx, staff, member) }
   saved
 }
@@ -186,14 +182,11 @@ export mutation set_disabled(
   is_disabled: Bool,
 ) {
   claim invitations.revives_none(old db, db)
-  claim if not is_disabled and old db.invitations.row(id) is some(:stopped) { fails }
 
   if is_disabled {
     members.disable(edit tx, id, members.as_staff(staff), database)
     leaver = find_member(tx, id)
     invitations.stop_all_from(edit db, edit tx, staff, leaver)
-  } else if invitations.is_stopped(db, id) {
-    fail calls.invalid("That invitation has stopped. Invite them again to send a new link.")
   } else {
     members.enable(edit tx, id, members.as_staff(staff), database)
   }

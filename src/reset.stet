@@ -1,7 +1,10 @@
 // Choosing a password by a mailed link, for someone who has forgotten theirs or has been invited.
+import calls
+import error
 import server/backend { Password, Session }
 import server/backend_password_reset
 import ./account_mail
+import ./invitations
 import ./state { database }
 
 // This succeeds whether or not the address has an account, so it can't be used to look for members.
@@ -12,7 +15,12 @@ export mutation send_link(edit session: Session, email: Text) by anyone {
 
 // A link works once. This signs the member out everywhere, and doesn't sign them in.
 export mutation set_password(edit session: Session, code: Text, password: Password) by anyone {
+  // By the time of the change, an invitee no longer counts as one.
+  listed = database.members()
   backend_password_reset.finish(session, code, password, database, (draft, member) => {
-    draft.state.invitations.remove(member.id)
-  })
+    if listed.get(member.id)?.invited != false { invitations.check_open(draft.state, member.id) }
+  }) catch error.Error(failure) {
+    if failure.client_code() != "stopped" { fail failure }
+    fail calls.invalid("This link has been used or has expired.").with_code("bad-link")
+  }
 }

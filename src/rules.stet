@@ -21,6 +21,7 @@ pub State is saved_state.Stored {
       homes: _,
       arrivals: _,
       invitations: _,
+      removals: _,
     } = after
 
     office_rules(before, after, edit tx)
@@ -44,6 +45,7 @@ pub State is saved_state.Stored {
 
     if not tx.skips_proof {
       proved require if before.buries_nothing() { after.buries_nothing() }
+      proved require if before.counts_are_in_order() { after.counts_are_in_order() }
     }
   }
 
@@ -95,6 +97,8 @@ spec fn State.buries_nothing(self) -> Bool {
 }
 
 pub proof fn new_site_buries_nothing() { claim State {}.buries_nothing() }
+
+pub proof fn new_site_has_counts_in_order() { claim State {}.counts_are_in_order() }
 
 fn State.is_in_reach(self, key: OrderKey, order: Order) -> Bool {
   @stage_of(key) is some(stage) and (order.is_wired or stage.step <= order.stage.step)
@@ -163,27 +167,25 @@ fn is_fair_arrival(before: State, after: State, buyer_id: Str) -> Bool {
 // ## Invitations
 
 fn invitation_rules(before: State, after: State, edit tx: saved_state.Tx) {
-  State { invitations, .. } = after
+  State { invitations, removals, .. } = after
   role = roles.with_rank(tx.role)
 
   kept_senders = tx.keeps_rule(
-    "only a contractor sends or stops an invitation, and never in another's name",
-    invitations.all_changes(before.invitations, (_, _, now) => match now {
-      some(:belongs_to(contractor_id)) => role is :contractor and contractor_id == tx.user_id
-      some(:stopped) => role is :contractor
-      none => true
+    "only a contractor changes an invitation, and it's then theirs until they're next removed",
+    invitations.all_changes(before.invitations, (_, _, now) => {
+      theirs = Invitation { contractor_id: tx.user_id, removals: removals.get(tx.user_id) else 0 }
+      role is :contractor and (now is none or now == theirs)
     }),
   )
   proved require kept_senders
 
-  // The library should have refused the link before this, but a proof can't see that.
-  tx.guard_rule(
-    "only a contractor withdraws an invitation, and one that has stopped is never accepted",
-    invitations.all_changes(before.invitations, (id, was, now) => {
-      now is not none
-        or if id == tx.user_id { was is not some(:stopped) } else { role is :contractor }
+  kept_removals = tx.keeps_rule(
+    "only a contractor removes another, and that's never forgotten",
+    removals.all_changes(before.removals, (_, was, now) => {
+      role is :contractor and now == (was else 0) + 1
     }),
   )
+  proved require kept_removals
 }
 
 // ## Rooms

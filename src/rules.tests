@@ -131,23 +131,29 @@ test "a buyer arrives at the end of a house's history, and only when they're giv
   expect who_may(site, db => db.homes.remove("ann")) == []
 }
 
-fn who_may_invite(invitation: Invitation) -> List<Role> {
-  who_may(sample_state(), db => db.invitations.put("bo", invitation))
-}
-
-test "only a contractor sends or stops an invitation, and never in another's name" {
-  expect who_may_invite(each<Invitation>(:belongs_to("ann"), :stopped)) == [:contractor]
-  expect who_may_invite(:belongs_to("mal")) == []
-}
-
-test "only a contractor withdraws an invitation, and one that has stopped is never accepted" {
+test "only a contractor changes an invitation, and it's then theirs until they're next removed" {
   var site = sample_state()
-  for id in ["ann", "bo"] { site.invitations.insert(id, :belongs_to("mal")) }
-  expect who_may(site, db => db.invitations.remove("ann")) == Role.all
+  site.removals.insert("ann", 1)
+  theirs = Invitation { contractor_id: "ann", removals: 1 }
+  expect who_may(site, db => db.invitations.put("bo", theirs)) == [:contractor]
+  wrong = each(
+    Invitation { ..theirs, contractor_id: "mal" },
+    Invitation { ..theirs, removals: 0 },
+    Invitation { ..theirs, removals: 2 },
+  )
+
+  expect who_may(site, db => db.invitations.put("bo", wrong)) == []
+  site.invitations.insert("bo", theirs)
   expect who_may(site, db => db.invitations.remove("bo")) == [:contractor]
-  for id in ["ann", "bo"] { site.invitations.put(id, :stopped) }
-  expect who_may(site, db => db.invitations.remove("ann")) == []
-  expect who_may(site, db => db.invitations.remove("bo")) == [:contractor]
+}
+
+test "only a contractor removes another, and that's never forgotten" {
+  var site = sample_state()
+  expect who_may(site, db => db.removals.put("mal", 1)) == [:contractor]
+  site.removals.insert("mal", 2)
+  expect who_may(site, db => db.removals.put("mal", 3)) == [:contractor]
+  expect who_may(site, db => db.removals.put("mal", 1)) == []
+  expect who_may(site, db => db.removals.remove("mal")) == []
 }
 
 fn set_stage(edit db: State, stage: Stage) {

@@ -120,9 +120,9 @@ pub HomeIndexes is store.Indexes<Text, Text> {
   fn add_keys(edit self, _buyer_id: Text, house_id: Text) { @house.add(house_id) }
 }
 
-// An invitation belongs to the last contractor who sent it, or changed its role or house. It stops
-// when they're disabled or given another role.
-pub type Invitation = belongs_to(contractor_id: Text) | stopped
+// An invitation belongs to the last contractor who sent it, or changed its role or house.
+// `removals` is how often they had been removed by then.
+pub data Invitation { contractor_id: Text, removals: Int }
 
 pub type State {
   // By user id. Show these to others, and not email addresses.
@@ -140,8 +140,11 @@ pub type State {
   // There's no row if it had none, or if they got it before this table came.
   pub arrivals: store.Table<Text, Text> = store.Table(),
 
-  // By the id of someone who hasn't accepted. One that was sent before this table came has no row.
+  // By invitee's id. One that was sent before this table came has no row.
   pub invitations: store.Table<Text, Invitation> = store.Table(),
+
+  // How often each contractor has been disabled or given another role, if ever.
+  pub removals: store.Table<Text, Int> = store.Table(),
 }
 
 pub State is store.Tables
@@ -159,6 +162,15 @@ pub fn State.is_finished(self, house_id: Str) -> Bool {
   rooms = @rooms.all().under(house_id).to_list()
   prove every (key, room) in rooms { @rooms.row((house_id, key.1)) == room }
   rooms.all(((key, room)) => room.stage is :painted and @is_all_wired(key))
+}
+
+pub fn State.removals_of(self, contractor_id: Str) -> Int { @removals.get(contractor_id) else 0 }
+
+// Only ask this of someone who hasn't accepted. An invitation with no known sender could be
+// anyone's.
+pub fn State.is_stopped(self, invitee_id: Str) -> Bool {
+  invitation = @invitations.get(invitee_id) else return @removals.size() > 0
+  @removals_of(invitation.contractor_id) > invitation.removals
 }
 
 // An entry's id sorts after those of all earlier ones, even if the clock has been set back.
