@@ -49,7 +49,7 @@ A house that changes hands:
 - A name is hidden by what was done, and not by its author's role today. So if a past buyer joins the crew, their orders read "A previous buyer" and their ticks have their name.
 - A room's due date is only a warning to its buyers, and never changes a price. Moving the room clears it. A date is refused once it's over in every time zone.
 - A house may have several buyers, who share its orders. An account has one house at most.
-- An address is invited once. "Invite again" sends a new link, and changes nothing else. To correct an invited person's name, withdraw the invitation and make another.
+- An address is invited once. "Invite again" sends a new link, and changes no name, role or house. To correct an invited person's name, withdraw the invitation and make another.
 - A stopped invitation keeps its name, role and house, and can be withdrawn.
 - Saving an invitation's role and house unchanged doesn't make it yours. Someone who has only been invited as a contractor isn't one yet, so changing their role stops no invitation.
 - One order is for 1 to 99 of an extra. Counts such as "3 to wire" count each outlet or light.

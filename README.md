@@ -14,6 +14,10 @@ An electrician's portal for new-home buyers, where an extra outlet's price depen
 
 Open http://127.0.0.1:8081 and sign in with those, as the contractor. Under Price list, start with the common extras. Under Site, add a house. Under People, invite a foreman and a buyer: `stet run` prints each invitation's link in place of mailing it. Any contractor can demote or disable another.
 
+**When a contractor leaves,** disable them or give them another role. Their unaccepted invitations stop, and People marks those as stopped. Choose "Invite again" for anyone whom you still want. Accounts that were already accepted keep working, so look through People for accounts that the departing contractor made, or whose role they changed.
+
+**When a sale falls through,** take the house from its buyer under People, and give it to the next. They take over its orders, but don't see the last buyer's name in its history, or why earlier orders were canceled. They do see the place that was typed for each order.
+
 `stet test` runs the tests, which need Node 22.15 or later and Chromium, and `stet prove` checks the proofs.
 
 ## What's proved
@@ -25,6 +29,8 @@ Open http://127.0.0.1:8081 and sign in with those, as the contractor. Under Pric
 - An order never takes a house past 500 orders, or past 10,000 entries in its history.
 - Only a house's buyers order for it, and only they or the contractor remove an order. No buyer changes what's wired.
 - Only the foreman moves a room, one stage at a time, sets its date or hands a house over. Only the contractor changes the price list, sets up houses and rooms, or says who is buying.
+- When a buyer is given a house, the point that its history has reached is recorded, and stays as it is for as long as they have that house.
+- Only a contractor changes whose an invitation is, and only to themselves. A contractor's recorded removal is never taken back.
 - A house is handed over only when it's all painted and wired, and its rooms and orders then stay as they are until it's reopened.
 - Each order, removal, cancellation, tick, untick, move, handover and reopening writes one entry in its house's history. The entry has the true author, time and kind of event, and the true room, stage, extra, quantity and price where it has those. No other entry is written, and none is edited or removed.
 
@@ -33,20 +39,25 @@ Open http://127.0.0.1:8081 and sign in with those, as the contractor. Under Pric
 - The foreman can move an unpainted room of an open house on, from the stage that they saw, exactly when nothing in it is unwired. They can always hand a finished house over.
 - Removing, canceling, ticking, moving back and reopening each go through exactly when NOTES.md allows. A removal, a cancellation or a tick changes no other order, and a move no other room. A cancellation's entry has the reason that was given.
 
+**Of invitations** (src/invitations.stet):
+- Recording a contractor's removal stops exactly their invitations and those with no known sender. `check_open` refuses exactly those that have stopped. That disabling and demoting record a removal, and that choosing a password asks `check_open`, are only tested.
+- Disabling, enabling, and changing a role or a house leave every stopped invitation stopped.
+- The compiler checks that no other export disables someone or sets a role, apart from inviting.
+
 **Of what the queries send** (src/expected.stet):
 - A house's statement and the contractor's list have each order exactly once, at its accepted price times its quantity. A room's total and counts add up just that room's orders, each once.
 - A room's wiring list has every extra that holds the room up. It's all ticked, and its count of what's to wire is 0, exactly when nothing does. The site's list has that list for each room that's held up, in every house that hasn't been handed over.
 - A buyer is offered every extra that's on offer, at the listed price for that room's stage, with the listed prices for waiting.
-- Each line on a page of history is an entry of that house, as it was written.
+- Each line on a page of history is an entry of that house, as it was written, with two exceptions for a buyer and none for the crew. An order or a removal by someone who isn't now buying the house reads "A previous buyer". A cancellation has no reason if it comes at or before the point recorded for that buyer, as all do that were in the history when they got the house.
 
 **That buyers see only their own house** (src/privacy.stet):
 - However two sites differ outside a buyer's house, the price list and that buyer's account, each query that's listed there gives that buyer the same reply or the same refusal. For a page of history, that covers only whether it's refused.
 - A buyer who orders for another house, or removes an order there, is always told just that the house can't be found.
 - `set_home` in src/people.stet leaves someone with just the house that it's given, or with none if they aren't a buyer, and changes nobody else's. An invitation changes the name and the house of nobody who is already listed. That the contractor's choice is what reaches `set_home` is only tested.
-- The compiler checks that only `admit` in src/access.stet, and the rules, can unlock an order's terms or a history entry.
+- The compiler checks that only `admit` in src/access.stet, and the rules, can unlock an order's terms or a history entry. A `Visit` gives out an entry only as the line that its visitor may see.
 
 ### Where the proofs stop
-- They take Stet's word for the store, and for who is signed in and with which role. They say nothing of a call that panics, which saves nothing, or of how long a reply takes.
+- They take Stet's word for the store, for accounts and their mailed links, for who is signed in and with which role, and that a later entry's id sorts after an earlier one's. They say nothing of a call that panics, which saves nothing, or of how long a reply takes.
 - They end at the server's reply. The page adds up a statement's lines and a house's rooms by itself, and works out the order dialog's figures.
 - They say what's on a page of history, but would let it leave entries out.
 - The privacy proof lists today's queries by hand, and leaves out the list of people, which the library refuses to all but the contractor. Houses, rooms, names and ticks aren't locked as terms are, so a new query could read them without a `Visit`. Only the tests in src/access.tests, which try each new query by themselves, would notice.
@@ -57,7 +68,8 @@ Only the contractor can set someone else's name. That's a `guard_rule`, which re
 
 ## What's only tested
 - Long runs of mixed steps by six people, with stale screens and restarts, are compared with a plain model: whether each step is accepted, and what one of them is then shown (src/long_runs.tests). That also covers due dates, the order of the site's wiring list and that it has no room twice, and that the history's pages have every entry, newest first.
-- Every route is tried as every role. Other tests compare all of a neighbor's replies, to writes too, with and without orders, removals, cancellations, ticks, dates, moves, a resale and a handover next door (src/access.tests).
+- Runs of invitations by contractors who are disabled, demoted and restored are compared with a model of whose each invitation is, which links work, and what People marks as stopped (src/invitation_runs.tests). src/invitations.tests adds races, unsent mail and invitations from an earlier release, and test/invitation_flood.mjs removes a contractor who has sent 11,000.
+- Every route is tried as every role. Other tests compare all of a neighbor's replies, to writes too, with and without orders, removals, cancellations, ticks, dates, moves, a resale and a handover next door, and all of a house's next buyer's replies with two different reasons for a cancellation (src/access.tests).
 - Each rule in src/rules.stet refuses a change that breaks it (src/rules.tests).
 - That setting up houses, prices, dates and accounts succeeds, that names are unique and don't look alike (src/names.tests), what other refusals say, and all that the page shows or sends.
 - That a press on an old People screen doesn't undo another contractor's correction (src/people.tests).
@@ -80,3 +92,5 @@ For a hosting service, run `stet release --verify --target x86_64-linux-gnu` and
 - DATA is the folder that it saves in, which has to be on a disk that lasts. After the first start, set DATA_THERE=1, so that it won't start empty if that disk is missing. Back it up with `out/backup --from FOLDER --to NEW_FOLDER`, and never with cp.
 - ADMIN_EMAIL and ADMIN_PASSWORD add the first contractor. Use an address that's yours, since its mail can reset the password. If no contractor can sign in, a new address adds another.
 - SMTP is the mail relay's HOST:PORT, and SMTP_LOGIN is user:password@HOST if it needs a login. MAIL_FROM is the sender's address, and SITE_URL is where a mail's links lead. Nobody can be invited without these.
+
+An invitation from a release that didn't record senders stops when any contractor is next disabled or given another role. If one left before that upgrade, their invitations may work for the rest of their week, so withdraw any that you don't know.
