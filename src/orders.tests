@@ -6,6 +6,7 @@ import ./people { invited }
 import ./setup { new_house }
 import ./site { Site }
 import ./ordering
+import ./houses
 
 with scenarios
 
@@ -24,11 +25,30 @@ test "a statement has each order at its own price, with subtotals and a total" w
     tab = site_with_orders().ann.open_tab("/")
     tab.click("Statement")
     expect tab.texts(css(".stats dd")) == ["$1,050", "$170", "$880"]
-    expect tab.texts(css(".subtotal")) == ["$720", "$330"]  // The rooms go by name.
+    expect tab.texts(css(".subtotal")) == ["$330", "$720"]
     expect tab.texts(css("tr:has(.extra) td.numeric"))
-      == ["3 × $240", "$720", "2 × $85", "$170", "1 × $160", "$160"]
-    expect tab.texts(css(".accepted small")) == ["Painted", "Open walls", "Closed walls"]
+      == ["2 × $85", "$170", "1 × $160", "$160", "3 × $240", "$720"]
+    expect tab.texts(css(".accepted small")) == ["Open walls", "Closed walls", "Painted"]
     expect tab.texts(css("td button.small")) == ["Remove", "Remove"]
+  })
+}
+
+test "a statement has its rooms in the house's order, and counts their extras" with test_tabs {
+  play(() => {
+    site = site_with_orders()
+    for name in ["Hall", "Attic"] {
+      site.contractor.send(Server.setup.add_room(site.house.id, name))
+    }
+
+    _ = site.order(site.ann.send(Server.houses.one(site.house.id)).rooms[3], 1)
+    tab = site.ann.open_tab("/houses/{site.house.id}/statement")
+    headings: List<Text> = ["Kitchen · 3 extras", "Bedroom · 3 extras", "Attic · 1 extra"]
+    expect tab.texts(css(".table-group button")) == headings
+    tab.click("Amount")
+    expect tab.texts(css(".table-group button")) == headings
+    tab.click(css(".table-group button", text: "Bedroom · 3 extras"))
+    expect tab.texts(css("tr:has(.extra) td.numeric"))
+      == ["1 × $160", "$160", "2 × $85", "$170", "1 × $85", "$85"]
   })
 }
 

@@ -3,6 +3,9 @@
 .accepted { display: inline-grid; line-height: 1.3 }
 .summary :global(.stats > div) { padding-top: 0; border-top: 0 }
 
+/* The table counts a room's orders, and the heading beside this counts its extras. */
+.lines :global(.table-count) { display: none }
+
 /* On a tablet or on paper, the extra's name needs the room more than its icon does. */
 @media (48rem <= width < 62rem), print {
   .lines :global(.symbol) { display: none }

@@ -2,6 +2,7 @@
 import icons { Icon }
 import locale
 import extra/data_table
+import extra/data_table/showing
 import ../../src/account
 import ../../src/orders { Order }
 import ./house_layout { HouseLayout }
@@ -42,41 +43,84 @@ view Lines(accepted: List<Order>, may_remove: Bool, may_cancel: Bool) {
     data_table.actions_column("Actions", width: 100),
   ]
   live table = data_table.table(accepted, order => order.id.order_id, @columns, is_paged: false)
+  live grouping = data_table.grouping(@table, "room_name")
+
+  // A GroupedTable would have its rooms by alphabet. The orders come in the house's order.
+  live groups = @grouping.groups.sorted_by(group => group.positions.min() else 0).map(group => {
+    extras = @table.rows_at(group.positions).sum(order => order.quantity)
+    data_table.Group { ..group, label: "{group.label} · {extras.with_noun("extra", "extras")}" }
+  })
+
+  live lines = showing.lines_of(@groups)
   var canceling: Order? = none
 
-  <data_table.GroupedTable table={@table} label="Statement" group_by="room_name" class="lines">
-    view cell(order, field) {
-      match field {
-        "name" => <ExtraTitle category={order.category} name={order.name} note={order.placement}/>
-        "accepted_at" => <span class="accepted">
-          {locale.moment_date(order.accepted_at)}<small class="muted">{order.stage.label}</small>
-        </span>
-        "is_wired" => <OrderStatus order={order}/>
-        "unit_price" => "{order.quantity} × {dollars(order.unit_price)}"
-        "total" => "{dollars(order.total)}"
-        else => if not order.is_wired {
-          if may_remove { <RemoveButton order={order}/> }
-          if may_cancel {
-            <button
-              class="ghost small screen-only"
-              aria-label="Cancel {order.quantity} × {order.name}"
-              on.click={@canceling = order}
-            >
-              "Cancel"
-            </button>
+  <data_table.Table table={@table} label="Statement" class="lines">
+    view body() {
+      for index, line in @lines key line_key(@table.records, @groups, line) {
+        match line {
+          :heading(at) => <data_table.GroupRow
+            table={@table}
+            index={index}
+            group={@groups[at]}
+            on.fold={@grouping.set_folded(@groups[at], value)}
+          >
+            view subtotal(group, field) {
+              if field == "total" {
+                <strong class="subtotal">
+                  {dollars(@table.rows_at(group.positions).sum(it => it.total))}
+                </strong>
+              }
+            }
+          </data_table.GroupRow>
+          :row(position) => if @table.row_at(position) is some(row) {
+            <data_table.TableRow table={@table} index={index} row={row}>
+              view cell(order, field) {
+                <Cell
+                  order={order}
+                  field={field}
+                  may_remove={may_remove}
+                  may_cancel={may_cancel}
+                  on.cancel={@canceling = order}
+                />
+              }
+            </data_table.TableRow>
           }
         }
       }
     }
-    view subtotal(group, field) {
-      if field == "total" {
-        <strong class="subtotal">
-          {dollars(@table.rows_at(group.positions).sum(it => it.total))}
-        </strong>
-      }
-    }
-  </data_table.GroupedTable>
+  </data_table.Table>
   if @canceling is some(order) {
     <CancelDialog order={order} on.close={@canceling = none}/>
+  }
+}
+
+fn line_key(accepted: [Order], groups: [data_table.Group], line: data_table.Line) -> Text {
+  match line {
+    :heading(at) => "room {groups[at].name}"
+    :row(position) => "order {accepted[position].id.order_id}"
+  }
+}
+
+view Cell(order: Order, field: Str, may_remove: Bool, may_cancel: Bool, on.cancel) {
+  match field {
+    "name" => <ExtraTitle category={order.category} name={order.name} note={order.placement}/>
+    "accepted_at" => <span class="accepted">
+      {locale.moment_date(order.accepted_at)}<small class="muted">{order.stage.label}</small>
+    </span>
+    "is_wired" => <OrderStatus order={order}/>
+    "unit_price" => "{order.quantity} × {dollars(order.unit_price)}"
+    "total" => "{dollars(order.total)}"
+    else => if not order.is_wired {
+      if may_remove { <RemoveButton order={order}/> }
+      if may_cancel {
+        <button
+          class="ghost small screen-only"
+          aria-label="Cancel {order.quantity} × {order.name}"
+          on.click={on.cancel()}
+        >
+          "Cancel"
+        </button>
+      }
+    }
   }
 }
