@@ -56,3 +56,19 @@ test "each room is drawn and labeled at its own stage, for the buyer and the cre
     }
   })
 }
+
+test "a seven-room house has its rooms drawn equally wide" with test_tabs {
+  play(() => {
+    site = Site.open()
+    for n in 3..=7 {
+      site.contractor.send(Server.setup.add_room(site.house.id, "Room {n}"))
+    }
+
+    tab = site.ann.open_tab("/")
+    for width in [1280, 390] {
+      tab.resize(width, 800)
+      widths = tab.bounding_boxes(css(".cutaway li")).map(box => box.width)
+      expect widths.size == 7 and widths.all(it => (it - widths[0]).abs() < 1)
+    }
+  })
+}

@@ -1,26 +1,28 @@
 .overview { display: grid; grid-template-columns: minmax(0, 1fr) 19rem; align-items: start; gap: 2rem }
 
-.cutaway { --frame: light-dark(#4b3f38, #6b5d54); --wall-height: 6rem }
+.cutaway { --frame: light-dark(#4b3f38, #6b5d54); --siding: light-dark(#b9aa9c, #4a403a); --wall-height: 6rem }
 .roof { display: block; width: 100%; height: 5.5rem; fill: var(--frame) }
 
-/* The rooms of the last row stretch, so that the house has no gaps. */
+/* The rooms are equally wide. What's left of the last row is the house's outside wall. */
 .cutaway ul {
-  display: flex;
-  flex-wrap: wrap;
+  display: grid;
+  grid-template-columns: repeat(auto-fit, minmax(max(30%, 8.5rem), 1fr));
   gap: 5px;
   margin: -1px 2.5% 0;
-  padding: 5px 5px 10px;
-  background: var(--frame);
+  padding: 0;
+  border: solid var(--frame);
+  border-width: 5px 5px 10px;
+  background: repeating-linear-gradient(var(--siding) 0 1.125rem, var(--frame) 0 calc(1.125rem + 1px));
 }
 
 .cutaway li {
   position: relative;
   display: flex;
-  flex: 1 1 max(30%, 8.5rem);
   flex-direction: column;
   min-width: 0;
   margin: 0;
   background: var(--card);
+  box-shadow: 0 0 0 5px var(--frame);
 }
 
 .plate { display: grid; gap: 0.125rem 0.5rem; padding: 0.625rem 0.75rem; overflow-wrap: anywhere }
