@@ -14,6 +14,7 @@ pub table Action | refusal: Str {
   set_up_houses  | "Only the contractor can set up houses and rooms."
   see_site       | "That's only for people who work on the site."
   move_rooms     | "Only the foreman can say how far a room has got."
+  set_deadlines  | "Only the foreman can set or lift a deadline."
   hand_over      | "Only the foreman can hand a house over, or reopen it."
   order_extras   | "Only a house's buyers can add or remove its extras."
   manage_orders  | "Only the contractor can list the site's orders, or cancel one."
@@ -23,11 +24,11 @@ pub table Action | refusal: Str {
 // The first row that matches wins.
 table may(role: Role, action: Action) -> Bool {
   :contractor | :set_prices or :set_up_houses or :manage_orders => true
-  :foreman    | :move_rooms or :hand_over => true
-  :buyer      | :order_extras             => true
-  :buyer      | _                         => false
-  _           | :see_site or :tick_off    => true
-  _           | _                         => false
+  :foreman    | :move_rooms or :set_deadlines or :hand_over => true
+  :buyer      | :order_extras          => true
+  :buyer      | _                      => false
+  _           | :see_site or :tick_off => true
+  _           | _                      => false
 }
 
 // The page offers only what's in this list.

@@ -141,13 +141,16 @@ const not_for_electricians = """
   /_calls/orders/in_house /_calls/wiring/*
   """
 
-const not_for_foremen = "{not_for_electricians} /_calls/stages/* /_calls/handover/*"
+const not_for_foremen =
+  "{not_for_electricians} /_calls/stages/* /_calls/handover/* /_calls/deadlines/set"
 
 const not_for_contractors = """
   /_calls/stages/* /_calls/handover/* /_calls/ordering/place /_calls/orders/remove
+  /_calls/deadlines/set
   """
 
 const not_for_buyers: List<Text> = [
+  "/_calls/deadlines/set",
   "/_calls/extras/* except /_calls/extras/list",
   "/_calls/handover/*",
   "/_calls/orders/cancel",

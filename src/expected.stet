@@ -139,6 +139,7 @@ pub spec fn is_room(db: State, shown: houses.Room, key: RoomKey, room: Room) -> 
   accepted = db.orders_in(key)
   (shown.house_id, shown.id) == key
     and (shown.name, shown.stage, shown.due) == (room.name, room.stage, room.due)
+    and shown.deadline == room.deadline
     and shown.total == accepted.sum(((_, order)) => cost(order))
     and shown.ordered == accepted.sum(((_, order)) => order.agreed().quantity)
     and shown.unwired
@@ -179,6 +180,8 @@ pub spec fn is_history_line(
       | (:moved_back(room, stage), :moved_back(told, to)) =>
         (told, to) == (room, stage) and shown.author == name
     (:handed_over, :handed_over) | (:reopened, :reopened) => shown.author == name
+    (:set_deadline(rooms, time), :set_deadline(told, to)) =>
+      (told, to) == (rooms, time) and shown.author == name
     else => false
   }
 }

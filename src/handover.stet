@@ -2,6 +2,7 @@
 import calls
 import server/backend { Tx }
 import ./access
+import ./deadlines
 import ./history
 import ./roles
 import ./state { House, State }
@@ -23,6 +24,7 @@ export mutation hand_over(edit db: State, edit tx: Tx, house_id: Text) {
   }
 
   db.houses.put(house_id, House { ..visit.house, is_handed_over: true })
+  deadlines.clear_all(edit db, visit)
   history.record(edit db, edit tx, visit, :handed_over)
 }
 

@@ -22,6 +22,7 @@ pub type ShownEvent =
   | moved_back(room_name: Text, to: Stage)
   | handed_over
   | reopened
+  | set_deadline(room_names: List<Text>, to: Moment?)
 
 pub fn ShownEvent.new(event: Event, shows_reason: Bool) -> ShownEvent {
   match event {
@@ -34,6 +35,7 @@ pub fn ShownEvent.new(event: Event, shows_reason: Bool) -> ShownEvent {
     :moved_back(room_name, to) => :moved_back(room_name, to)
     :handed_over => :handed_over
     :reopened => :reopened
+    :set_deadline(room_names, to) => :set_deadline(room_names, to)
   }
 }
 

@@ -16,6 +16,7 @@ pub data Room {
   name: Name,
   stage: Stage,
   due: time.Date?,
+  deadline: Moment?,
   ordered: Int,
   unwired: Int,
   total: Usd,
@@ -74,6 +75,7 @@ pub fn describe_room(db: State, visit: Visit, id: Str, room: state.Room) -> Room
     name: room.name,
     stage: room.stage,
     due: room.due,
+    deadline: room.deadline,
     ordered: accepted.sum(order => order.quantity),
     unwired: orders.count_unwired(accepted),
     total: accepted.sum(order => order.total),

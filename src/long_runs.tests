@@ -3,9 +3,10 @@
 import calls { Edit, Seen }
 import random
 import time
-import server/scenarios { TestClient, kill, start }
+import server/scenarios { TestClient, kill, move_clock, start }
 import ../share/pricing { Price, Prices, Stage, Usd }
 import ./account { signed_in }
+import ./deadlines { server_time }
 import ./extras { Details, add_extra, outlet }
 import ./handover
 import ./history { ShownEvent }
@@ -33,7 +34,7 @@ test "a long run gets to every kind of event, and has both orders and refusals" 
   play(() => {
     (site, refusals) = run(1, length: 600)
     events = site.houses.flat_map(house => house.history.map(entry => kind_of(entry.event)))
-    expect Set.of(events).size == 9
+    expect Set.of(events).size == 10
     expect site.orders.size >= 30 and 100 <= refusals <= 300
     expect site.houses.any(house => house.history.size > 50)  // which takes a second page
 
@@ -55,6 +56,7 @@ fn kind_of(event: ShownEvent) -> Int {
     :moved_back(_, _) => 6
     :handed_over => 7
     :reopened => 8
+    :set_deadline(_, _) => 9
   }
 }
 
@@ -66,6 +68,8 @@ fn run(seed: Int, length: Int) -> (Model, Int) {
   (accounts, opened) = open_site()
   var site = opened, earlier = copy opened, rng = random.new(seed), refusals = 0
   for number in 1..=length {
+    if rng.below(6) == 0 { move_clock(1h) }
+    site.now = server_time()
     var step = draw_step(edit rng, site, earlier, number)
 
     // Without a second draw, half of all steps would be refused, and the site would change little.
@@ -133,7 +137,7 @@ fn pick<T: Copy>(edit rng: random.Rng, choices: [T]) -> T { copy choices[rng.bel
 fn draw_step(edit rng: random.Rng, site: Model, earlier: Model, number: Int) -> Step {
   screen = if rng.below(4) == 0 { earlier } else { site }
   (house, room, extra) = (rng.below(2), rng.below(4), rng.below(2))
-  kind = rng.below(100)
+  kind = rng.below(108)
   if kind < 18 or site.orders.is_empty() {
     quantity = pick<Quantity>(edit rng, [1, 2, 3, 99])
     return :order(room, extra, screen.quote(room, extra), quantity, "Spot {number}")
@@ -157,6 +161,18 @@ fn draw_step(edit rng: random.Rng, site: Model, earlier: Model, number: Int) -> 
     88..=91 => :change_extra(extra, draw_details(edit rng, site.extras[extra].details, number))
     92..=93 => :set_offered(extra, not site.extras[extra].is_offered or rng.below(2) == 0)
     94..=95 => :rename_room(room, "Room {number}")
+    // The half hour keeps a deadline from passing while a step is on its way.
+    100..=107 => :set_deadline(
+      room,
+      pick<Moment?>(edit rng, [
+        none,
+        site.now - 30m,
+        site.now + 30m,
+        site.now + 30m,
+        site.now + 150m,
+      ]),
+      rng.below(2) == 0,
+    )
     else => :rehouse(
       pick<Person>(edit rng, [:ann, :bo, :cy]),
       if rng.below(5) > 0 { house } else { none },
@@ -181,6 +197,7 @@ fn usual_person(site: Model, step: Step) -> Person {
     :remove(order) => a_buyer_of(site, site.orders[order].room)
     :tick(_, _) => :electrician
     :advance(_, _) | :move_back(_, _) | :plan(_, _, _) | :hand_over(_) | :reopen(_) => :foreman
+    :set_deadline(_, _, _) => :foreman
     else => :contractor
   }
 }
@@ -207,6 +224,8 @@ fn send(accounts: Accounts, who: Person, site: Model, step: Step) -> Text {
         (position(site, room, site.rooms[room].stage), Edit.of(site.rooms[room].due, due))
       _ = client.send(Server.stages.plan(seen, change, is_for_all))
     }
+    :set_deadline(room, to, is_for_all) =>
+      _ = client.send(deadlines.setting(site.room(room), to, is_for_all))
     :hand_over(house) => client.send(Server.handover.hand_over(site.houses[house].id))
     :reopen(house) => client.send(Server.handover.reopen(site.houses[house].id))
     :change_extra(extra, details) => {

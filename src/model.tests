@@ -28,6 +28,7 @@ pub type Step =
   | advance(room: Int, seen: Stage)
   | move_back(room: Int, seen: Stage)
   | plan(room: Int, due: time.Date?, is_for_all: Bool)
+  | set_deadline(room: Int, to: Moment?, is_for_all: Bool)
   | hand_over(house: Int)
   | reopen(house: Int)
   | change_extra(extra: Int, details: Details)
@@ -46,6 +47,7 @@ pub data Room {
   name: Name,
   stage: Stage = :open_walls,
   due: time.Date? = none,
+  deadline: Moment? = none,
 }
 
 pub data Extra { id: Text, details: Details, is_offered: Bool = true }
@@ -68,6 +70,7 @@ pub data Model {
   extras: List<Extra>,
   homes: Map<Person, Int>,
   orders: List<Accepted> = [],
+  now: Moment = Moment.epoch(),
 }
 
 fn price_at(prices: Prices, stage: Stage) -> Price {
@@ -80,6 +83,7 @@ pub fn Model.allows(self, who: Person, step: Step) -> Bool {
   match step {
     :order(room, extra, quote, _, _) => @is_buyer_of(who, room)
       and @is_open(room)
+      and not @is_late(room)
       and @extras[extra].is_offered
       and quote == @quote(room, extra)
     :remove(order) => @is_buyer_of(who, @orders[order].room) and @can_go(@orders[order])
@@ -94,6 +98,7 @@ pub fn Model.allows(self, who: Person, step: Step) -> Bool {
     :advance(room, seen) => @can_move(who, room, seen) and seen is not :painted and @is_wired(room)
     :move_back(room, seen) => @can_move(who, room, seen) and seen is not :open_walls
     :plan(room, _, _) => who is :foreman and @is_open(room) and @rooms[room].stage is not :painted
+    :set_deadline(room, to, _) => who is :foreman and @is_open(room) and (to else @now + 1h) > @now
     :hand_over(house) => who is :foreman
       and @rooms_of(house).all(room => @rooms[room].stage is :painted and @is_wired(room))
     :reopen(_) => who is :foreman
@@ -128,7 +133,13 @@ pub fn Model.apply(edit self, who: Person, step: Step, new_id: Text) {
       )
     }
     :advance(room, seen) => {
-      @rooms[room] = Room { ..@rooms[room], stage: Stage.all[Int(seen) + 1], due: none }
+      @rooms[room] = Room {
+        ..@rooms[room],
+        stage: Stage.all[Int(seen) + 1],
+        due: none,
+        deadline: none,
+      }
+
       for edit order in @orders {
         if order.room == room { order.layers += 1 }
       }
@@ -136,7 +147,13 @@ pub fn Model.apply(edit self, who: Person, step: Step, new_id: Text) {
       @write(who, @rooms[room].house, :advanced(@rooms[room].name, @rooms[room].stage))
     }
     :move_back(room, seen) => {
-      @rooms[room] = Room { ..@rooms[room], stage: Stage.all[Int(seen) - 1], due: none }
+      @rooms[room] = Room {
+        ..@rooms[room],
+        stage: Stage.all[Int(seen) - 1],
+        due: none,
+        deadline: none,
+      }
+
       for edit order in @orders {
         if order.room == room and order.layers > 0 { order.layers -= 1 }
       }
@@ -148,7 +165,21 @@ pub fn Model.apply(edit self, who: Person, step: Step, new_id: Text) {
         @rooms[other].due = due
       }
     }
+    :set_deadline(room, to, is_for_all) => {
+      var names = List<Text>()
+      for other in @rooms_of(@rooms[room].house) {
+        if other != room and not (is_for_all and @rooms[other].stage == @rooms[room].stage) {
+          continue
+        }
+
+        if @rooms[other].deadline != to { names.push(@rooms[other].name) }
+        @rooms[other].deadline = to
+      }
+
+      if names.size > 0 { @write(who, @rooms[room].house, :set_deadline(names, to)) }
+    }
     :hand_over(house) => if not @houses[house].is_closed {
+      for room in @rooms_of(house) { @rooms[room].deadline = none }
       @houses[house].is_closed = true
       @write(who, house, :handed_over)
     }
@@ -198,6 +229,8 @@ fn Model.is_buyer_of(self, who: Person, room: Int) -> Bool { @homes.get(who) == 
 
 fn Model.is_open(self, room: Int) -> Bool { not @houses[@rooms[room].house].is_closed }
 
+pub fn Model.is_late(self, room: Int) -> Bool { @rooms[room].deadline is some(at) and @now >= at }
+
 fn Model.is_wired(self, room: Int) -> Bool { @orders_of(room).all(it => it.is_wired) }
 
 fn Model.can_go(self, order: Accepted) -> Bool {
@@ -242,7 +275,7 @@ pub fn Model.offers(self, room: Int) -> List<Offer> {
   offered
 }
 
-// The model has no clock, so each line is dated at the epoch.
+// The model's clock isn't exact, so each line is dated at the epoch.
 fn Model.lines(self, room: Int) -> List<Order> {
   @orders_of(room).map(order => Order {
     id: order.id,
@@ -265,14 +298,15 @@ pub fn Model.statement(self, house: Int) -> List<Order> {
   @rooms_of(house).flat_map(room => @lines(room))
 }
 
-fn Model.room(self, at: Int) -> houses.Room {
-  (Room { id, house, name, stage, due }, lines) = (@rooms[at], @lines(at))
+pub fn Model.room(self, at: Int) -> houses.Room {
+  (Room { id, house, name, stage, due, deadline }, lines) = (@rooms[at], @lines(at))
   houses.Room {
     id,
     house_id: @houses[house].id,
     name,
     stage,
     due,
+    deadline,
     ordered: lines.sum(it => it.quantity),
     unwired: lines.sum(it => if it.is_wired { 0 } else { it.quantity }),
     total: lines.sum(it => it.total),

@@ -5,6 +5,7 @@ import server/backend { Tx, User }
 import server/private_rows { Private }
 import ../share/pricing { Price, Prices, Stage }
 import ./access
+import ./deadlines
 import ./extras
 import ./history
 import ./roles
@@ -78,8 +79,8 @@ export mutation place(
   spec quote = seen.value
   spec key = (quote.house_id, quote.room_id, result)
 
-  // A buyer's order for their own open house goes through exactly when their screen is up to date
-  // and the house is within its limits.
+  // A buyer's order for their own open house goes through exactly when their screen is up to date,
+  // the room isn't past its deadline, and the house is within its limits.
   claim succeeds
     == (roles.with_rank(old tx.role) is :buyer
       and old db.homes.row(tx.user_id) == quote.house_id
@@ -87,6 +88,7 @@ export mutation place(
       and old db.rooms.row((quote.house_id, quote.room_id)) is some(room)
       and old db.extras.row(quote.extra_id) is some(extra)
       and is_current(quote, room, extra)
+      and (room.deadline is not some(deadline) or old tx.now < deadline)
       and old db.orders.count_in(:under(quote.house_id)) < 500
       and old db.history.count_in(:under(quote.house_id)) < 10_000)
 
@@ -120,6 +122,10 @@ export mutation place(
   room = visit.room(db, room_id)
   extra = extras.find(db, extra_id)
   check_quote(seen.value, room, extra)
+  if deadlines.has_passed(room, tx.now) {
+    fail out_of_date("{room.name} is past its deadline for orders")
+  }
+
   check_limits(db, house_id)
 
   terms = Terms {

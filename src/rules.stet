@@ -27,6 +27,7 @@ pub State is saved_state.Stored {
     office_rules(before, after, edit tx)
     invitation_rules(before, after, edit tx)
     room_rules(before, after, edit tx)
+    deadline_rules(before, after, edit tx)
     order_rules(before, after, edit tx)
     handover_rules(before, after, edit tx)
     history_rules(before, after, edit tx)
@@ -248,6 +249,53 @@ fn is_advance(was: Room?, now: Room?) -> Bool {
   was is some(from) and now is some(to) and to.stage.step > from.stage.step
 }
 
+// ## Deadlines
+
+fn deadline_rules(before: State, after: State, edit tx: saved_state.Tx) {
+  State { houses, rooms, orders, .. } = after
+  role = roles.with_rank(tx.role)
+
+  kept_deadlines = tx.keeps_rule(
+    "only the foreman changes a deadline, and a new one is in the future",
+    rooms.all_changes(before.rooms, (_, was, now) => {
+      now is none
+        or was?.deadline == now?.deadline
+        or (role is :foreman and not is_past_deadline(now, tx.now))
+    }),
+  )
+  proved require kept_deadlines
+
+  kept_clearing = tx.keeps_rule(
+    "a move clears its room's deadline, and a handover all of its house's",
+    rooms.all_changes(before.rooms, (_, was, now) => not is_move(was, now) or now?.deadline is none)
+      and houses.all_changes(before.houses, (id, _, _) => {
+        not is_handover(before, after, id) or after.has_no_deadline(id)
+      }),
+  )
+  proved require kept_clearing
+
+  kept_final = tx.keeps_rule(
+    "past its deadline, a room gains no order",
+    orders.all_changes(before.orders, (key, was, _) => {
+      was is not none or not is_past_deadline(before.rooms.get((key.0, key.1)), tx.now)
+    }),
+  )
+  proved require kept_final
+}
+
+// This doesn't call `deadlines.has_passed`, or a mistake there would change the rules too.
+fn is_past_deadline(room: Room?, now: Moment) -> Bool {
+  room?.deadline is some(deadline) and now >= deadline
+}
+
+fn State.has_no_deadline(self, house_id: Str) -> Bool {
+  claim result == every id: Text { @rooms.row((house_id, id))?.deadline is none }
+
+  found = @rooms.all().under(house_id).to_list()
+  prove every (key, room) in found { @rooms.row((house_id, key.1)) == room }
+  found.all(((_, room)) => room.deadline is none)
+}
+
 // ## Orders
 
 fn order_rules(before: State, after: State, edit tx: saved_state.Tx) {
@@ -335,6 +383,10 @@ fn State.is_handed_over(self, house_id: Str) -> Bool {
   @houses.get(house_id)?.is_handed_over == true
 }
 
+fn is_handover(before: State, after: State, house_id: Str) -> Bool {
+  not before.is_handed_over(house_id) and after.is_handed_over(house_id)
+}
+
 // ## History
 
 // A change does one thing to a house, and writes one entry there that says what it was.
@@ -384,6 +436,16 @@ fn history_rules(before: State, after: State, edit tx: saved_state.Tx) {
   )
   proved require kept_move_entries
 
+  kept_deadline_entries = tx.keeps_rule(
+    "a press that changes deadlines writes one entry, with each of its rooms and the new time",
+    rooms.all_changes(before.rooms, (key, was, now) => {
+      if not is_new_deadline(was, now) or is_handover(before, after, key.0) { return true }
+      has_one_new_entry(before, after, key.0)
+        and all_new_events(before, after, key.0, event => tells_of_deadline(event, now))
+    }),
+  )
+  proved require kept_deadline_entries
+
   kept_handover_entries = tx.keeps_rule(
     "an entry says whether a house was handed over or reopened",
     houses.all_changes(before.houses, (id, _, _) => {
@@ -428,12 +490,17 @@ fn is_quiet(before: State, after: State, house_id: Str) -> Bool {
     and after.orders.all_changes(before.orders, (key, _, _) => key.0 != house_id)
     and after.rooms.all_changes(
       before.rooms,
-      (key, was, now) => key.0 != house_id or not is_move(was, now),
+      (key, was, now) => key.0 != house_id or not (is_move(was, now) or is_new_deadline(was, now)),
     )
 }
 
 fn is_move(was: Room?, now: Room?) -> Bool {
   was is some(from) and now is some(to) and from.stage != to.stage
+}
+
+// A move has its own entry, and always clears the deadline.
+fn is_new_deadline(was: Room?, now: Room?) -> Bool {
+  was is some(from) and now is some(to) and from.stage == to.stage and from.deadline != to.deadline
 }
 
 // The move has its own entry, and nothing else about the order has changed.
@@ -475,4 +542,9 @@ fn tells_of_move(event: Event, was: Room?, now: Room?) -> Bool {
       (name, stage) == (to.name, to.stage) and stage.step < from.stage.step
     else => false
   }
+}
+
+fn tells_of_deadline(event: Event, now: Room?) -> Bool {
+  (:set_deadline(names, to), some(room)) = (event, now) else return false
+  names.has(room.name) and to == room.deadline
 }

@@ -66,6 +66,10 @@ fn sample_events() -> List<Event> {
     ])
   }
 
+  for to in [none, some(soon), some(Moment.epoch())] {
+    events.append([:set_deadline(["Kitchen"], to), :set_deadline(["Hall"], to)])
+  }
+
   for stage in Stage.all {
     for name in ["Kitchen", "Hall"] {
       events.append([:advanced(name, stage), :moved_back(name, stage)])
@@ -175,6 +179,57 @@ test "a room starts with open walls, and only the foreman moves it, one stage at
 test "only the foreman says when a room is due to move on" {
   planned = Room { name: "Kitchen", due: time.Date.of(2027, 3, 12) }
   expect who_may(sample_state(), db => db.rooms.put(kitchen(), planned)) == [:foreman]
+}
+
+// ## Deadlines
+// Each edit is made at the epoch.
+
+const soon = Moment.epoch() + 1ms
+
+fn set_deadline(edit db: State, to: Moment?) {
+  _ = db.rooms.update(kitchen(), room => { room.deadline = to })
+}
+
+fn late_state() -> State {
+  var sample = sample_state()
+  set_deadline(edit sample, Moment.epoch())
+  sample
+}
+
+test "only the foreman changes a deadline, and a new one is in the future" {
+  expect who_may(sample_state(), db => set_deadline(edit db, soon)) == [:foreman]
+  expect who_may(sample_state(), db => set_deadline(edit db, Moment.epoch())) == []
+  expect who_may(late_state(), db => set_deadline(edit db, none)) == [:foreman]
+}
+
+test "a move clears its room's deadline, and a handover all of its house's" {
+  moved = Room { name: "Kitchen", stage: :closed_walls, deadline: Moment.epoch() }
+  expect who_may(late_state(), db => db.rooms.put(kitchen(), moved)) == []
+  expect who_may(late_state(), db => set_stage(edit db, :closed_walls)) == [:foreman]
+
+  var painted = painted_state()
+  set_deadline(edit painted, soon)
+  expect who_may(painted, db => hand_over(edit db)) == []
+  events = events_for(:foreman, painted, db => {
+    hand_over(edit db)
+    set_deadline(edit db, none)
+  })
+
+  expect events == [:handed_over]
+}
+
+test "past its deadline, a room gains no order" {
+  var site = late_state()
+  expect who_may_save(site, outlet_order(:open_walls, 85)) == []
+  set_deadline(edit site, soon)
+  expect who_may_save(site, outlet_order(:open_walls, 85)) == [:buyer]
+}
+
+test "a press that changes deadlines writes one entry, with each of its rooms and the new time" {
+  to = each<Moment?>(soon, none)
+  expect broken_rule(:foreman, late_state(), db => set_deadline(edit db, to)) is not none
+  expect events_for(:foreman, late_state(), db => set_deadline(edit db, to))
+    == [:set_deadline(["Kitchen"], to)]
 }
 
 // ## Orders

@@ -4,7 +4,7 @@ import time
 import server/backend { Tx }
 import ../share/pricing { Stage }
 import ./access
-import ./access { Visit }
+import ./access { Action, Visit }
 import ./history
 import ./orders
 import ./roles
@@ -21,7 +21,7 @@ export mutation advance(edit db: State, edit tx: Tx, seen: Seen<Position>) {
       and old db.has_nothing_waiting((seen.value.house_id, seen.value.room_id)))
   claim if succeeds { has_moved(old db, db, seen.value, steps: 1) }
 
-  (visit, room) = room_to_move(db, tx, seen)
+  (visit, room) = room_as_seen(db, tx, :move_rooms, seen)
   next = room.stage.next() else fail calls.invalid("{room.name} is already at the last stage.")
   if not db.is_all_wired((visit.house_id, seen.value.room_id)) {
     count = orders.count_unwired(orders.in_room(db, visit, seen.value.room_id))
@@ -65,7 +65,7 @@ export mutation move_back(edit db: State, edit tx: Tx, seen: Seen<Position>) {
   claim succeeds == (may_move(old db, old tx, seen.value) and seen.value.stage is not :open_walls)
   claim if succeeds { has_moved(old db, db, seen.value, steps: -1) }
 
-  (visit, room) = room_to_move(db, tx, seen)
+  (visit, room) = room_as_seen(db, tx, :move_rooms, seen)
   previous =
     room.stage.previous() else fail calls.invalid("{room.name} is still at the first stage.")
   move(edit db, seen.value, room, previous)
@@ -73,18 +73,19 @@ export mutation move_back(edit db: State, edit tx: Tx, seen: Seen<Position>) {
 }
 
 // The foreman is asking, the house is open, and the room is still at the stage that they saw.
-spec fn may_move(db: State, tx: Tx, seen: Position) -> Bool {
+pub spec fn may_move(db: State, tx: Tx, seen: Position) -> Bool {
   roles.with_rank(tx.role) is :foreman
     and db.houses.row(seen.house_id)?.is_handed_over == false
     and db.rooms.row((seen.house_id, seen.room_id))?.stage == seen.stage
 }
 
-// That room has moved and lost its date, and no other has changed.
+// That room has moved and lost its date and its deadline, and no other has changed.
 spec fn has_moved(before: State, after: State, from: Position, steps: Int) -> Bool {
   key = (from.house_id, from.room_id)
   after.rooms.row(key) is some(room)
     and room.stage.step == from.stage.step + steps
     and room.due is none
+    and room.deadline is none
     and after.rooms.differs_only_at(before.rooms, key)
 }
 
@@ -96,7 +97,7 @@ export mutation plan(
   change: Edit<time.Date?>,
   is_for_all: Bool,
 ) -> time.Date? {
-  (visit, room) = room_to_move(db, tx, seen)
+  (visit, room) = room_as_seen(db, tx, :move_rooms, seen)
   if room.stage.next() is none {
     fail calls.invalid("{room.name} is already at the last stage.")
   }
@@ -116,8 +117,8 @@ export mutation plan(
 // The server doesn't know the site's time zone, so a day has passed once it's over everywhere.
 fn has_passed(day: time.Date, now: Moment) -> Bool { day < time.date(now - 12h) }
 
-fn room_to_move(db: State, tx: Tx, seen: Seen<Position>) -> (Visit, Room) {
-  visit = access.visit_to(db, tx, :move_rooms, seen.value.house_id)
+pub fn room_as_seen(db: State, tx: Tx, action: Action, seen: Seen<Position>) -> (Visit, Room) {
+  visit = access.visit_to(db, tx, action, seen.value.house_id)
   room = visit.room(db, seen.value.room_id)
   seen.check_unchanged(
     Position { ..seen.value, stage: room.stage },
@@ -128,5 +129,5 @@ fn room_to_move(db: State, tx: Tx, seen: Seen<Position>) -> (Visit, Room) {
 }
 
 fn move(edit db: State, from: Position, room: Room, to: Stage) {
-  db.rooms.put((from.house_id, from.room_id), Room { ..room, stage: to, due: none })
+  db.rooms.put((from.house_id, from.room_id), Room { ..room, stage: to, due: none, deadline: none })
 }

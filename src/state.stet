@@ -48,8 +48,12 @@ pub data Extra {
 
 pub data House { name: Name, address: Note, is_handed_over: Bool = false }
 
-// `due` is the day on which the foreman expects it to move on.
-pub data Room { name: Name, stage: Stage = :open_walls, due: time.Date? = none }
+pub data Room {
+  name: Name,
+  stage: Stage = :open_walls,
+  due: time.Date? = none,    // the day on which the foreman expects it to move on
+  deadline: Moment? = none,  // the instant from which its buyers can't order
+}
 
 // A house's id, and then the room's.
 pub type RoomKey = (Text, Text)
@@ -111,6 +115,7 @@ pub type Event =
   | moved_back(room_name: Text, to: Stage)
   | handed_over
   | reopened
+  | set_deadline(room_names: List<Text>, to: Moment?)
 
 pub data Entry { at: Moment, author_id: Text, event: Event }
 

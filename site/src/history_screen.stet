@@ -49,6 +49,9 @@ fn describe(event: ShownEvent) -> Text {
     :moved_back(room, stage) => "moved {room} back to {stage.label.lower_ascii()}."
     :handed_over => "handed the house over."
     :reopened => "reopened the house."
+    :set_deadline(rooms, some(at)) =>
+      "set the ordering deadline for {locale.list(rooms)} to {locale.date_time(at)}."
+    :set_deadline(rooms, none) => "lifted the ordering deadline for {locale.list(rooms)}."
   }
 }
 
@@ -61,6 +64,7 @@ fn icon_of(event: ShownEvent) -> icons.Drawing {
     :wired(_) => icons.zap
     :unticked(_) | :moved_back(_, _) | :reopened => icons.undo_2
     :handed_over => icons.key_round
+    :set_deadline(_, _) => icons.alarm_clock
     :advanced(_, :painted) => icons.paint_roller
     :advanced(_, _) => icons.hammer
   }

@@ -1,0 +1,113 @@
+import server/scenarios { checkpoint, kill, move_clock, start }
+import ../share/pricing { Stage }
+import ./handover
+import ./houses
+import ./main { play }
+import ./orders
+import ./site { Site }
+import ./stages { position }
+
+with scenarios
+
+pub fn server_time() -> Moment {
+  Moment.checked_from_ms(checkpoint().at) else panic("too late")
+}
+
+// The call that a screen which shows `room` would make.
+pub fn setting(
+  room: houses.Room,
+  to: Moment?,
+  is_for_all: Bool = false,
+) -> calls.ExportCall<Moment?> {
+  Server.deadlines.set(position(room, room.stage), Edit.of(room.deadline, to), is_for_all)
+}
+
+fn deadlines_of(site: Site) -> List<Moment?> {
+  site.ann.send(Server.houses.one(site.house.id)).rooms.map(room => room.deadline)
+}
+
+fn events(site: Site) -> List<history.ShownEvent> {
+  site.ann.send(Server.history.page(site.house.id, none)).lines.map(line => copy line.event)
+}
+
+test "only the foreman sets a deadline, at any stage, and not one that has passed" {
+  play(() => {
+    (site, friday) = (Site.open(), server_time() + 100h)
+    site.advance(site.kitchen, to: each(Stage.all))
+    kitchen = site.kitchen_now()
+    for person in [copy site.ann, copy site.contractor, site.electrician()] {
+      expect person.send(setting(kitchen, friday)) fails e and e.kind is :forbidden
+    }
+
+    expect site.foreman.send(setting(kitchen, server_time())) fails e
+      and e.message == "That time has passed."
+    _ = site.foreman.send(setting(kitchen, friday))
+    expect deadlines_of(site) == [some(friday), none]
+  })
+}
+
+test "a press writes one entry with the rooms that it changed, or none if it changed none" {
+  play(() => {
+    (site, friday) = (Site.open(), server_time() + 100h)
+    _ = site.foreman.send(setting(site.bedroom, friday))
+    for _ in 0..2 {
+      _ = site.foreman.send(setting(site.kitchen_now(), friday, is_for_all: true))
+    }
+
+    for _ in 0..2 {
+      _ = site.foreman.send(setting(site.kitchen_now(), none, is_for_all: true))
+    }
+
+    expect events(site) == [
+      :set_deadline(["Kitchen", "Bedroom"], none),
+      :set_deadline(["Kitchen"], friday),
+      :set_deadline(["Bedroom"], friday),
+    ]
+  })
+}
+
+test "a press on an old screen doesn't undo a newer deadline, or reach a room that has moved" {
+  play(() => {
+    (site, friday) = (Site.open(), server_time() + 100h)
+    _ = site.foreman.send(setting(site.kitchen, friday))
+    site.advance(site.bedroom, to: :closed_walls)
+    for room in site.house.rooms { expect site.foreman.send(setting(room, friday + 1h)) fails _ }
+    expect deadlines_of(site) == [some(friday), none]
+  })
+}
+
+test "past its deadline a room takes no order until that's lifted, but one can be removed" {
+  play(() => {
+    site = Site.open()
+    _ = site.foreman.send(setting(site.kitchen, server_time() + 1h))
+    order = site.order(site.kitchen, 1)
+    move_clock(1h)
+    kill()
+    start([])
+    expect site.order(site.kitchen, 1) fails e
+      and e.message == "Kitchen is past its deadline for orders. Nothing was ordered."
+    site.ann.send(Server.orders.remove(order))
+    _ = site.order(site.bedroom, 2)
+    _ = site.foreman.send(setting(site.kitchen_now(), each(none, some(server_time() + 1h))))
+    _ = site.order(site.kitchen, 3)
+    expect site.orders().map(it => it.quantity) == [3, 2]
+  })
+}
+
+test "a move either way clears its room's deadline, and a handover clears them all" {
+  play(() => {
+    (site, friday) = (Site.open(), server_time() + 100h)
+    for room in site.house.rooms { site.advance(room, to: :painted) }
+    _ = site.foreman.send(setting(site.kitchen_now(), friday, is_for_all: true))
+    site.foreman.send(Server.stages.move_back(position(site.kitchen, :painted)))
+    expect deadlines_of(site) == [none, some(friday)]
+    _ = site.foreman.send(setting(site.kitchen_now(), friday))
+    site.foreman.send(Server.stages.advance(position(site.kitchen, :closed_walls)))
+    expect deadlines_of(site) == [none, some(friday)]
+
+    site.foreman.send(Server.handover.hand_over(site.house.id))
+    expect site.foreman.send(setting(site.kitchen_now(), friday)) fails e
+      and e.message.contains("has been handed over")
+    expect deadlines_of(site) == [none, none]
+  })
+}
