@@ -24,6 +24,7 @@ test "each route keeps users apart" {
   set_time_limit(10m)
   access_test.run(play_with_price_list, set_up_users, [
     :shared("/_calls/account/join"),
+    :shared("/_calls/deadlines/clock"),
     :shared("/_calls/reset/*"),
     :shared("/_calls/extras/list"),
   ])
@@ -138,7 +139,7 @@ test "only the contractor can tell what someone's email address is" {
 const not_for_electricians = """
   /_calls/* except /_calls/account/* /_calls/reset/* /_calls/session /_calls/sign_out
   /_calls/extras/list /_calls/houses/* /_calls/history/page /_calls/ordering/offers
-  /_calls/orders/in_house /_calls/wiring/*
+  /_calls/orders/in_house /_calls/wiring/* /_calls/deadlines/clock
   """
 
 const not_for_foremen =

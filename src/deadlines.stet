@@ -1,6 +1,6 @@
 // How the foreman says when a room stops taking orders.
 import calls { Edit, Seen }
-import server/backend { Tx }
+import server/backend { Now, Tx, User }
 import ./access { Visit }
 import ./history
 import ./stages
@@ -34,6 +34,9 @@ export mutation set(
   history.record(edit db, edit tx, visit, :set_deadline(room_names, deadline))
   deadline
 }
+
+// The page goes by this to tell whether a deadline has passed, since a device's clock may be wrong.
+export query clock(_: User, now: Now) -> Moment { now }
 
 // For a house that's being handed over.
 pub fn clear_all(edit db: State, visit: Visit) {

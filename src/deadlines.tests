@@ -1,4 +1,5 @@
-import server/scenarios { checkpoint, kill, move_clock, start }
+import test_tabs { BrowserTab, css, open_blank_tab }
+import server/scenarios { TestClient, checkpoint, kill, move_clock, start, wait }
 import ../share/pricing { Stage }
 import ./handover
 import ./houses
@@ -109,5 +110,59 @@ test "a move either way clears its room's deadline, and a handover clears them a
     expect site.foreman.send(setting(site.kitchen_now(), friday)) fails e
       and e.message.contains("has been handed over")
     expect deadlines_of(site) == [none, none]
+  })
+}
+
+// ## Through the page
+// A scene starts on Monday, March 1, 2027, just after 09:00 UTC.
+
+pub fn tab_in(zone: Str, person: TestClient, address: Str) -> BrowserTab {
+  blank = open_blank_tab(browser: zone)
+  blank.set_time_zone(zone)
+  person.open_tab(address, browser: zone)
+}
+
+test "the foreman sets a deadline, each person sees it in their zone, and she lifts it"
+    with test_tabs {
+  play(() => {
+    site = Site.open()
+    _ = site.order(site.kitchen, 1)
+    tab = tab_in("America/Chicago", site.foreman, "/houses/{site.house.id}/work")
+    tab.click("Deadline for Kitchen")
+    tab.type(css("dialog input[type=datetime-local]"), "2027-03-01T02:59")
+    tab.click("Save")
+    expect tab.is_visible("That time has passed.")
+    tab.type(css("dialog input[type=datetime-local]"), "2027-03-05T17:00")
+    tab.click(css("input[name=is_for_all]"))
+    tab.click("Save")
+    tab.click("Wiring list")
+    expect tab.texts(css(".deadline")) == ["Orders close Fri, Mar 5, 2027, 5:00 PM"]
+
+    home = tab_in("America/New_York", site.ann, "/")
+    at_six = "Orders close Fri, Mar 5, 2027, 6:00 PM"
+    expect home.texts(css(".cutaway .deadline")) == [at_six, at_six]
+    home.click("Kitchen")
+    expect home.texts(css(".deadline")) == [at_six]
+
+    tab.click("Deadline for Kitchen")
+    tab.click("Lift the deadline")
+    expect tab.count(css(".deadline, dialog form")) == 0
+    home.click("History")
+    expect home.texts(css(".event"))[..2] == [
+      "fay lifted the ordering deadline for Kitchen.",
+      "fay set the ordering deadline for Kitchen and Bedroom to Mar 5, 2027, 6:00 PM.",
+    ]
+  })
+}
+
+test "an open screen shows a deadline pass" with test_tabs {
+  play(() => {
+    site = Site.open()
+    _ = site.foreman.send(setting(site.kitchen, server_time() + 1m))
+    tab = site.ann.open_tab("/")
+    wait(55s)
+    expect tab.has_text(css(".deadline"), "Orders close ")
+    wait(6s)
+    expect tab.has_text(css(".deadline"), "Orders closed ")
   })
 }

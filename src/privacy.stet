@@ -40,7 +40,8 @@ spec fn agree_on_house(a: State, b: State, home: Text) -> Bool {
     })
 }
 
-// Every query that a buyer's call can reach, with its arguments. Add a case for each new one.
+// Every query that reads the site and that a buyer's call can reach, with its arguments. Add a case
+// for each new one.
 pub type Query =
   | profile
   | price_list

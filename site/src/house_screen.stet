@@ -1,6 +1,7 @@
 // A house drawn as a cutaway, in which each room's wall shows how far it has got.
 import ../../share/pricing { Stage }
 import ../../src/houses { House, Room }
+import ./deadline { Deadline }
 import ./due_date { DueDate }
 import ./house_layout { HouseLayout }
 import ./parts { dollars }
@@ -39,6 +40,7 @@ view RoomTile(room: Room) {
         <small class="stage muted">{room.stage.label}</small>
       </div>
       <DueDate room={room}/>
+      <Deadline room={room}/>
       if room.ordered > 0 {
         <small class="ordered">
           "{room.ordered.with_noun("extra", "extras")} · {dollars(room.total)}"

@@ -6,6 +6,7 @@ import widgets/dialog
 import widgets/menus
 import widgets/toasts
 import ../../src/account { Profile }
+import ./deadline
 import ./sign_in { SignInAgain }
 
 // Goes around every screen, whether or not anyone is signed in.
@@ -31,6 +32,13 @@ pub view Shell(children: view()) in Layout {
 
   // Prices and stages change while people are looking at them.
   task live { await Server.follow_changes() }
+
+  task keep_time {
+    loop {
+      await deadline.read_server_clock()
+      await sleep(10m)
+    }
+  }
 
   <div class="shell">
     <header>

@@ -9,6 +9,8 @@ import ../../src/houses { Room }
 import ../../src/orders { Order }
 import ../../src/stages { Position }
 import ../../src/wiring { Checklist }
+import ./deadline { Deadline }
+import ./deadline_dialog { DeadlineDialog }
 import ./due_date { DueDate }
 import ./plan_dialog { PlanDialog }
 import ./stage_track { StageTrack }
@@ -33,6 +35,7 @@ pub view RoomCard(checklist: Checklist, may: List<Action>, names_house: Bool = f
     </header>
     <StageTrack stage={@room.stage}/>
     <DueDate room={@room}/>
+    <Deadline room={@room}/>
     if checklist.items.is_empty() {
       <p class="muted">"Nothing to wire at this stage."</p>
     } else {
@@ -80,6 +83,7 @@ view ForemanButtons(room: Room) {
   live decision =
     calls.deciding_on(Position { house_id: room.house_id, room_id: room.id, stage: room.stage })
   var is_planning = false
+  var is_setting_deadline = false
 
   action advance(to: Stage) {
     skip if running
@@ -115,6 +119,13 @@ view ForemanButtons(room: Room) {
         "Set a date"
       </button>
     }
+    <button
+      class="ghost"
+      aria-label="Deadline for {room.name}"
+      on.click={@is_setting_deadline = true}
+    >
+      "Deadline"
+    </button>
     if room.stage.previous() is some(previous) {
       <menus.Menu class="ghost icon end" aria-label="More for {room.name}">
         view label() { <Icon name={icons.ellipsis}/> }
@@ -126,5 +137,13 @@ view ForemanButtons(room: Room) {
   </footer>
   if @is_planning {
     <PlanDialog room={room} key={room.id} seen={@decision.seen} on.close={@is_planning = false}/>
+  }
+  if @is_setting_deadline {
+    <DeadlineDialog
+      room={room}
+      key={room.id}
+      seen={@decision.seen}
+      on.close={@is_setting_deadline = false}
+    />
   }
 }

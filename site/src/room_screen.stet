@@ -4,6 +4,7 @@ import ../../src/account
 import ../../src/houses { Room }
 import ../../src/ordering
 import ../../src/orders { Order }
+import ./deadline { Deadline }
 import ./due_date { DueDate }
 import ./house_layout { HouseLayout }
 import ./offer_table { OfferTable }
@@ -29,6 +30,7 @@ view RoomScreen(
       <a class="back" href="/houses/{house_id}"><Icon name={icons.arrow_left}/>"All rooms"</a>
       <h2>{room.name}</h2>
       <DueDate room={room}/>
+      <Deadline room={room}/>
     </div>
     <StageTrack stage={room.stage}/>
   </header>
