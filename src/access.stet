@@ -7,7 +7,7 @@ import ./account
 import ./history { Line, ShownEvent }
 import ./roles
 import ./roles { Role }
-import ./state { Entry, House, Order, OrderKey, Room, State, Terms }
+import ./state { Entry, House, Order, OrderKey, Request, RequestKey, Room, State, Terms, Wish }
 
 pub table Action | refusal: Str {
   set_prices     | "Only the contractor can change the price list."
@@ -17,6 +17,7 @@ pub table Action | refusal: Str {
   set_deadlines  | "Only the foreman can set or lift a deadline."
   hand_over      | "Only the foreman can hand a house over, or reopen it."
   order_extras   | "Only a house's buyers can add or remove its extras."
+  ask_late       | "Only a house's buyers can make a request, or withdraw one."
   manage_orders  | "Only the contractor can list the site's orders, or cancel one."
   tick_off       | "Only people who work on the site can say what's wired."
 }
@@ -25,10 +26,10 @@ pub table Action | refusal: Str {
 table may(role: Role, action: Action) -> Bool {
   :contractor | :set_prices or :set_up_houses or :manage_orders => true
   :foreman    | :move_rooms or :set_deadlines or :hand_over => true
-  :buyer      | :order_extras          => true
-  :buyer      | _                      => false
-  _           | :see_site or :tick_off => true
-  _           | _                      => false
+  :buyer      | :order_extras or :ask_late => true
+  :buyer      | _                          => false
+  _           | :see_site or :tick_off     => true
+  _           | _                          => false
 }
 
 // The page offers only what's in this list.
@@ -147,6 +148,15 @@ pub fn Visit.order(self, db: State, room_id: Str, order_id: Str) -> Order {
     else fail calls.not_found("That order has been removed.")
 }
 
+pub fn Visit.requests(self, db: State) -> List<(RequestKey, Request)> {
+  db.requests.all().under(@house_id).to_list()
+}
+
+pub fn Visit.request(self, db: State, room_id: Str, request_id: Str) -> Request {
+  db.requests.get((@house_id, room_id, request_id))
+    else fail calls.not_found("That request is no longer waiting.")
+}
+
 pub fn Visit.buyer_ids(self, db: State) -> List<Text> {
   claim identical(result, db.buyers_of(@house_id))
 
@@ -159,10 +169,13 @@ pub fn Visit.buyer_ids(self, db: State) -> List<Text> {
 
 pub fn Visit.terms(self, order: Order) -> Terms { @read(order.terms) }
 
+pub fn Visit.wish(self, request: Request) -> Wish { @read(request.wish) }
+
 // This is the only way to read an entry, so no query can show a buyer their house's past buyers.
 pub fn Visit.line(self, db: State, id: Str, row: Private<Entry>) -> Line {
   Entry { at, author_id, event } = @read(row)
-  is_by_past_buyer = event is :ordered(_) | :removed(_) and db.homes.get(author_id) != @house_id
+  is_by_past_buyer = event is :ordered(_) | :removed(_) | :requested(_) | :withdrew(_)
+    and db.homes.get(author_id) != @house_id
   author: Text = if @buyer_id is not none and is_by_past_buyer {
     "A previous buyer"
   } else {

@@ -2,9 +2,10 @@
 import calls { Edit, Seen }
 import time
 import server/access_test { Customer }
-import server/scenarios { anonymous }
+import server/scenarios { anonymous, move_clock }
 import server/two_worlds
 import ./account { joined, signed_in }
+import ./deadlines { server_time, setting }
 import ./extras { add_extra, outlet }
 import ./handover
 import ./main { play }
@@ -15,6 +16,8 @@ import ./setup { new_house }
 import ./site { Site }
 import ./stages { position }
 import ./wiring
+import ./houses
+import ./requests
 
 with scenarios
 
@@ -140,6 +143,7 @@ const not_for_electricians = """
   /_calls/* except /_calls/account/* /_calls/reset/* /_calls/session /_calls/sign_out
   /_calls/extras/list /_calls/houses/* /_calls/history/page /_calls/ordering/offers
   /_calls/orders/in_house /_calls/wiring/* /_calls/deadlines/clock
+  /_calls/requests/in_house /_calls/requests/on_site /_calls/requests/count
   """
 
 const not_for_foremen =
@@ -147,7 +151,7 @@ const not_for_foremen =
 
 const not_for_contractors = """
   /_calls/stages/* /_calls/handover/* /_calls/ordering/place /_calls/orders/remove
-  /_calls/deadlines/set
+  /_calls/deadlines/set /_calls/requests/ask /_calls/requests/withdraw
   """
 
 const not_for_buyers: List<Text> = [
@@ -157,6 +161,8 @@ const not_for_buyers: List<Text> = [
   "/_calls/orders/cancel",
   "/_calls/orders/on_site",
   "/_calls/people/*",
+  "/_calls/requests/count",
+  "/_calls/requests/on_site",
   "/_calls/setup/*",
   "/_calls/stages/*",
   "/_calls/wiring/*",
@@ -196,6 +202,14 @@ fn set_up_users(name: Str) -> Customer {
 
       foreman.send(Server.stages.advance(position(room, :open_walls)))
     }
+  }
+
+  bedroom = copy buyer.send(Server.houses.one(house.id)).rooms[1]
+  _ = foreman.send(setting(bedroom, server_time() + 1s))
+  move_clock(1s)
+  late = copy buyer.send(Server.ordering.offers(house.id, bedroom.id))[0].quote
+  for _ in 0..3 {
+    _ = buyer.send(Server.requests.ask(Seen.of(late), 1, "By the bed of {name}"))
   }
 
   Customer {

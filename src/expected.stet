@@ -169,8 +169,11 @@ pub spec fn is_history_line(
   is_still_buying = db.buyers_of(house_id).has(entry.author_id)
   had_the_house = db.arrivals.row(user.id) is not some(newest) or newest < shown.id
   shown.at == entry.at and match (entry.event, shown.event) {
-    (:ordered(item), :ordered(told)) | (:removed(item), :removed(told)) => told == item
-      and shown.author == if is_crew or is_still_buying { name } else { "A previous buyer" }
+    (:ordered(item), :ordered(told))
+      | (:removed(item), :removed(told))
+      | (:requested(item), :requested(told))
+      | (:withdrew(item), :withdrew(told)) => told == item
+        and shown.author == if is_crew or is_still_buying { name } else { "A previous buyer" }
     (:canceled(item, reason), :canceled(told, why)) => told == item
       and shown.author == name
       and why == if is_crew or had_the_house { some(reason) } else { none }

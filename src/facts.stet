@@ -11,6 +11,10 @@ pub spec fn State.orders_in(self, room: RoomKey) -> List<(OrderKey, Order)> {
   @orders.entries().filter(((key, _)) => (key.0, key.1) == room)
 }
 
+pub spec fn State.requests_in(self, house_id: Str) -> List<(RequestKey, Request)> {
+  @requests.entries().filter(((key, _)) => key.0 == house_id)
+}
+
 pub spec fn State.buyers_of(self, house_id: Str) -> List<Text> {
   @homes.entries().filter(((_, home)) => home == house_id).map(((user_id, _)) => user_id)
 }
@@ -28,6 +32,20 @@ const no_terms = Terms {
   quantity: 1,
   placement: "",
   accepted_at: Moment.epoch(),
+}
+
+pub spec fn Request.asked(self) -> Wish {
+  @wish.read(private_rows.read_as(@wish.owner)) else no_wish
+}
+
+const no_wish = Wish {
+  extra_id: "",
+  name: "None",
+  description: "",
+  unit_price: 0,
+  quantity: 1,
+  placement: "",
+  asked_at: Moment.epoch(),
 }
 
 // An order that holds its room up.

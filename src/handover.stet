@@ -4,6 +4,7 @@ import server/backend { Tx }
 import ./access
 import ./deadlines
 import ./history
+import ./requests
 import ./roles
 import ./state { House, State }
 
@@ -25,6 +26,7 @@ export mutation hand_over(edit db: State, edit tx: Tx, house_id: Text) {
 
   db.houses.put(house_id, House { ..visit.house, is_handed_over: true })
   deadlines.clear_all(edit db, visit)
+  requests.lapse_in_house(edit db, visit)
   history.record(edit db, edit tx, visit, :handed_over)
 }
 

@@ -23,6 +23,8 @@ pub type ShownEvent =
   | handed_over
   | reopened
   | set_deadline(room_names: List<Text>, to: Moment?)
+  | requested(Item)
+  | withdrew(Item)
 
 pub fn ShownEvent.new(event: Event, shows_reason: Bool) -> ShownEvent {
   match event {
@@ -36,6 +38,8 @@ pub fn ShownEvent.new(event: Event, shows_reason: Bool) -> ShownEvent {
     :handed_over => :handed_over
     :reopened => :reopened
     :set_deadline(room_names, to) => :set_deadline(room_names, to)
+    :requested(item) => :requested(item)
+    :withdrew(item) => :withdrew(item)
   }
 }
 
@@ -57,10 +61,12 @@ export query page(user: User, db: State, house_id: Text, before: Text?) -> Page 
     }
   }
 
-  // No order or removal tells a buyer the name of someone who isn't buying the house with them.
+  // Nothing that a buyer did tells another the name of someone who isn't buying the house with
+  // them.
   claim if succeeds and roles.with_rank(user.role) is :buyer {
     every line in result.lines {
-      if line.event is :ordered(_) | :removed(_) and line.author != "A previous buyer" {
+      if line.event is :ordered(_) | :removed(_) | :requested(_) | :withdrew(_)
+          and line.author != "A previous buyer" {
         any id: Text {
           db.homes.row(id) == house_id and line.author == (db.names.row(id) else "")
         }

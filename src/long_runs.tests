@@ -57,6 +57,8 @@ fn kind_of(event: ShownEvent) -> Int {
     :handed_over => 7
     :reopened => 8
     :set_deadline(_, _) => 9
+    :requested(_) => 10
+    :withdrew(_) => 11
   }
 }
 

@@ -89,8 +89,7 @@ export mutation place(
       and old db.extras.row(quote.extra_id) is some(extra)
       and is_current(quote, room, extra)
       and (room.deadline is not some(deadline) or old tx.now < deadline)
-      and old db.orders.count_in(:under(quote.house_id)) < 500
-      and old db.history.count_in(:under(quote.house_id)) < 10_000)
+      and is_within_limits(old db, quote.house_id))
 
   // What's saved is what their screen showed and what they typed, and it's still to be wired.
   claim if succeeds {
@@ -121,9 +120,9 @@ export mutation place(
   visit = access.visit_to(db, tx, :order_extras, house_id)
   room = visit.room(db, room_id)
   extra = extras.find(db, extra_id)
-  check_quote(seen.value, room, extra)
+  check_quote(seen.value, room, extra, outcome: nothing_ordered)
   if deadlines.has_passed(room, tx.now) {
-    fail out_of_date("{room.name} is past its deadline for orders")
+    fail out_of_date("{room.name} is past its deadline for orders", nothing_ordered)
   }
 
   check_limits(db, house_id)
@@ -146,7 +145,7 @@ export mutation place(
 }
 
 // This doesn't call `Prices.at`, or a mistake there would change the claims along with the code.
-spec fn is_current(quote: Quote, room: Room, extra: Extra) -> Bool {
+pub spec fn is_current(quote: Quote, room: Room, extra: Extra) -> Bool {
   listed = match room.stage {
     :open_walls => extra.prices.open_walls
     :closed_walls => extra.prices.closed_walls
@@ -160,37 +159,53 @@ spec fn is_current(quote: Quote, room: Room, extra: Extra) -> Bool {
     and quote.description == extra.description
 }
 
-fn check_quote(quote: Quote, room: Room, extra: Extra) {
+pub spec fn is_within_limits(db: State, house_id: Text) -> Bool {
+  db.orders.count_in(:under(house_id)) + db.requests.count_in(:under(house_id)) < 500
+    and db.history.count_in(:under(house_id)) < 10_000
+}
+
+const nothing_ordered = "Nothing was ordered."
+
+// A refusal says what has changed, and ends with `outcome`.
+pub fn check_quote(quote: Quote, room: Room, extra: Extra, outcome: Str) {
   claim succeeds == is_current(quote, room, extra)
 
-  if not extra.is_offered { fail out_of_date("{extra.name} is no longer offered") }
+  if not extra.is_offered {
+    fail out_of_date("{extra.name} is no longer offered", outcome)
+  }
+
   if quote.stage != room.stage {
-    fail out_of_date("{room.name} is now at “{room.stage.label}”, which has its own prices")
+    fail out_of_date(
+      "{room.name} is now at “{room.stage.label}”, which has its own prices",
+      outcome,
+    )
   }
 
   if quote.unit_price != extra.prices.at(room.stage) {
-    fail out_of_date("The price of this extra has changed")
+    fail out_of_date("The price of this extra has changed", outcome)
   }
 
   if quote.name != extra.name or quote.description != extra.description {
-    fail out_of_date("The contractor has changed this extra")
+    fail out_of_date("The contractor has changed this extra", outcome)
   }
 }
 
-fn check_limits(db: State, house_id: Str) {
+pub fn check_limits(db: State, house_id: Str) {
   if db.history.count_under(house_id) >= state.max_entries {
     fail calls.invalid(
       "This house has had too many changes to take more orders. Please ask your contractor."
     )
   }
 
-  if db.orders.count_under(house_id) >= state.max_orders {
+  waiting = db.requests.count_under(house_id)
+  if db.orders.count_under(house_id) >= state.max_orders - waiting {
+    counting = if waiting > 0 { ", counting waiting requests" } else { "" }
     fail calls.invalid(
-      "A house can have up to {state.max_orders} orders. Remove one before you add another."
+      "A house can have up to {state.max_orders} orders{counting}. Remove one before you add another."
     )
   }
 }
 
-fn out_of_date(what_changed: Str) -> calls.CallError {
-  calls.invalid("{what_changed}. Nothing was ordered.")
+fn out_of_date(what_changed: Str, outcome: Str) -> calls.CallError {
+  calls.invalid("{what_changed}. {outcome}")
 }

@@ -11,6 +11,7 @@ import ./account
 import ./account { UserName }
 import ./account_mail
 import ./invitations
+import ./requests
 import ./roles
 import ./roles { Role }
 import ./state { database, State }
@@ -118,6 +119,7 @@ export mutation withdraw(staff: Staff, edit db: State, edit tx: Tx, id: Text) {
   db.homes.remove(id)
   db.arrivals.remove(id)
   db.invitations.remove(id)
+  requests.lapse_all_from(edit db, id)
 }
 
 // Gives someone their role and, if they're a buyer, their house.
@@ -171,6 +173,8 @@ fn set_home(edit db: State, user_id: Str, assignment: Assignment) {
     db.homes.remove(user_id)
     db.arrivals.remove(user_id)
   }
+
+  requests.lapse_all_from(edit db, user_id)
 }
 
 // For someone who has left. They're signed out and can't sign in, and their rows stay.

@@ -11,6 +11,7 @@ import ./houses
 import ./ordering
 import ./orders
 import ./people
+import ./requests
 import ./reset
 import ./setup
 import ./stages
@@ -35,6 +36,7 @@ pub fn add(edit router: backend.Router) {
   ordering.add_routes(edit router)
   orders.add_routes(edit router)
   people.add_routes(edit router)
+  requests.add_routes(edit router)
   reset.add_routes(edit router)
   setup.add_routes(edit router)
   stages.add_routes(edit router)

@@ -22,6 +22,7 @@ pub State is saved_state.Stored {
       arrivals: _,
       invitations: _,
       removals: _,
+      requests: _,
     } = after
 
     office_rules(before, after, edit tx)
@@ -356,6 +357,16 @@ fn is_fair_tick(role: Role, was: Order?, now: Order?) -> Bool {
   }
 }
 
+// ## Requests
+
+// Its room has moved, its house has been handed over, or whoever asked has stopped buying that.
+fn is_lapse(before: State, after: State, key: RequestKey, was: Request?, now: Request?) -> Bool {
+  (some(request), none) = (was, now) else return false
+  before.stage_of(key) != after.stage_of(key)
+    or is_handover(before, after, key.0)
+    or before.homes.get(request.asker_id) != after.homes.get(request.asker_id)
+}
+
 // ## Handing over
 
 fn handover_rules(before: State, after: State, edit tx: saved_state.Tx) {
@@ -488,6 +499,10 @@ fn all_new_events(before: State, after: State, house_id: Str, is_true: fn(Event)
 fn is_quiet(before: State, after: State, house_id: Str) -> Bool {
   before.is_handed_over(house_id) == after.is_handed_over(house_id)
     and after.orders.all_changes(before.orders, (key, _, _) => key.0 != house_id)
+    and after.requests.all_changes(
+      before.requests,
+      (key, was, now) => key.0 != house_id or is_lapse(before, after, key, was, now),
+    )
     and after.rooms.all_changes(
       before.rooms,
       (key, was, now) => key.0 != house_id or not (is_move(was, now) or is_new_deadline(was, now)),

@@ -51,7 +51,9 @@ export mutation update_house(
 // This is for a house that was added by mistake.
 export mutation remove_house(edit db: State, edit tx: Tx, house_id: Text) {
   visit = access.visit_to(db, tx, :set_up_houses, house_id)
-  if db.history.count_under(house_id) > 0 or db.orders.count_under(house_id) > 0 {
+  if db.history.count_under(house_id) > 0
+      or db.orders.count_under(house_id) > 0
+      or db.requests.count_under(house_id) > 0 {
     fail calls.invalid("Work on {visit.house.name} has begun, so it stays on record.")
   }
 
@@ -99,6 +101,10 @@ fn insert_room(edit db: State, edit tx: Tx, house_id: Str, name: Name) {
 fn delete_room(edit db: State, key: RoomKey, name: Str) {
   if db.orders.count_under(key) > 0 {
     fail calls.invalid("{name} has orders, so it can't be deleted.")
+  }
+
+  if db.requests.count_under(key) > 0 {
+    fail calls.invalid("{name} has a waiting request, so it can't be deleted.")
   }
 
   db.rooms.remove(key)

@@ -1,13 +1,15 @@
 // The small building site that most scenes start from.
 import calls { Seen }
-import server/scenarios { TestClient }
+import server/scenarios { TestClient, move_clock }
 import ../share/pricing { Stage }
 import ./account { signed_in }
+import ./deadlines { server_time, setting }
 import ./extras
 import ./houses { House, Room }
 import ./ordering { Quote }
 import ./orders { Order, OrderId }
 import ./people { invited }
+import ./requests { Request, RequestId }
 import ./setup { new_house }
 import ./stages { position }
 import ./state { Quantity }
@@ -63,3 +65,18 @@ pub fn Site.order(self, room: Room, quantity: Quantity, placement: Str = "") -> 
 pub fn Site.orders(self) -> List<Order> { @ann.send(Server.orders.in_house(@house.id)) }
 
 pub fn Site.wire(self, order: OrderId) { @foreman.send(Server.wiring.set_wired(order, true)) }
+
+// Has the foreman give a room a deadline, and lets that pass.
+pub fn Site.close_orders(self, room: Room) {
+  shown = @foreman.send(Server.houses.one(room.house_id)).rooms.filter(it => it.id == room.id)
+  _ = @foreman.send(setting(shown[0], server_time() + 1m))
+  move_clock(1m)
+}
+
+// Has Ann ask for outlets at today's price.
+pub fn Site.ask(self, room: Room, quantity: Quantity, placement: Str = "") -> RequestId {
+  request_id = @ann.send(Server.requests.ask(Seen.of(@quote(room)), quantity, placement))
+  RequestId { house_id: room.house_id, room_id: room.id, request_id }
+}
+
+pub fn Site.waiting(self) -> List<Request> { @foreman.send(Server.requests.on_site()) }

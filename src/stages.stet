@@ -7,6 +7,7 @@ import ./access
 import ./access { Action, Visit }
 import ./history
 import ./orders
+import ./requests
 import ./roles
 import ./state { Order, OrderKey, OrderTable, Room, RoomKey, State }
 
@@ -32,6 +33,7 @@ export mutation advance(edit db: State, edit tx: Tx, seen: Seen<Position>) {
 
   settle(edit db.orders, (visit.house_id, seen.value.room_id), room.stage)
   move(edit db, seen.value, room, next)
+  requests.lapse_in_room(edit db, visit, seen.value.room_id)
   history.record(edit db, edit tx, visit, :advanced(room.name, next))
 }
 
@@ -69,6 +71,7 @@ export mutation move_back(edit db: State, edit tx: Tx, seen: Seen<Position>) {
   previous =
     room.stage.previous() else fail calls.invalid("{room.name} is still at the first stage.")
   move(edit db, seen.value, room, previous)
+  requests.lapse_in_room(edit db, visit, seen.value.room_id)
   history.record(edit db, edit tx, visit, :moved_back(room.name, previous))
 }
 

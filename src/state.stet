@@ -26,7 +26,8 @@ pub type Reason = Text
 pub type Quantity = Int where 1 <= it <= 99, "Choose a number from 1 to 99."
 
 // The crew's screens have every house's orders, and a history is kept for good. So a house takes no
-// order once it has this many of either, or one buyer could stop the site from working.
+// order or request once it has this many of either, or one buyer could stop the site from working.
+// A waiting request counts as an order.
 pub const max_orders = 500
 pub const max_entries = 10_000
 
@@ -102,6 +103,36 @@ pub OrderIndexes is store.Indexes<OrderKey, Order> {
 
 pub type OrderTable = store.Table<OrderKey, Order, store.InMemory, OrderIndexes>
 
+// What a buyer asked for, as their screen showed it.
+pub data Wish {
+  extra_id: Text,
+  name: Name,
+  description: Note,
+  unit_price: Price,
+  quantity: Quantity,
+  placement: Note,
+  asked_at: Moment,
+}
+
+// A late request that's waiting for the foreman. Its row goes when it's answered or withdrawn, or
+// when it lapses.
+pub data Request {
+  asker_id: Text,
+  stage: Stage,
+  wish: Private<Wish>,  // whose owner is the house
+}
+
+// The ids of a house, a room and a request.
+pub type RequestKey = (Text, Text, Text)
+
+pub data RequestIndexes { asker: store.Index<Text> }
+
+pub RequestIndexes is store.Indexes<RequestKey, Request> {
+  fn add_keys(edit self, _key: RequestKey, request: Request) { @asker.add(request.asker_id) }
+}
+
+pub type RequestTable = store.Table<RequestKey, Request, store.InMemory, RequestIndexes>
+
 // The history has its own copy of each name, so that it still makes sense after a change.
 pub data Item { room_name: Text, name: Name, quantity: Quantity, unit_price: Price }
 
@@ -116,6 +147,8 @@ pub type Event =
   | handed_over
   | reopened
   | set_deadline(room_names: List<Text>, to: Moment?)
+  | requested(Item)
+  | withdrew(Item)
 
 pub data Entry { at: Moment, author_id: Text, event: Event }
 
@@ -150,6 +183,8 @@ pub type State {
 
   // How often each contractor has been disabled or given another role, if ever.
   pub removals: store.Table<Text, Int> = store.Table(),
+
+  pub requests: RequestTable = store.Table(),
 }
 
 pub State is store.Tables

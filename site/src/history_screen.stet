@@ -52,6 +52,8 @@ fn describe(event: ShownEvent) -> Text {
     :set_deadline(rooms, some(at)) =>
       "set the ordering deadline for {locale.list(rooms)} to {locale.date_time(at)}."
     :set_deadline(rooms, none) => "lifted the ordering deadline for {locale.list(rooms)}."
+    :requested(item) => "asked for {placed(item)}, at {dollars(item.unit_price)} each."
+    :withdrew(item) => "withdrew the request for {placed(item)}."
   }
 }
 
@@ -60,11 +62,12 @@ fn placed(item: Item) -> Text { "{item.quantity} × {item.name} in {item.room_na
 fn icon_of(event: ShownEvent) -> icons.Drawing {
   match event {
     :ordered(_) => icons.plus
-    :removed(_) | :canceled(_, _) => icons.minus
+    :removed(_) | :canceled(_, _) | :withdrew(_) => icons.minus
     :wired(_) => icons.zap
     :unticked(_) | :moved_back(_, _) | :reopened => icons.undo_2
     :handed_over => icons.key_round
     :set_deadline(_, _) => icons.alarm_clock
+    :requested(_) => icons.hand
     :advanced(_, :painted) => icons.paint_roller
     :advanced(_, _) => icons.hammer
   }
