@@ -13,6 +13,7 @@ pub State is saved_state.Stored {
     // A new table won't compile until it's listed here, which is a reminder to give it a rule.
     State {
       orders,
+      requests,
       names: _,
       extras: _,
       houses: _,
@@ -22,7 +23,6 @@ pub State is saved_state.Stored {
       arrivals: _,
       invitations: _,
       removals: _,
-      requests: _,
     } = after
 
     office_rules(before, after, edit tx)
@@ -30,6 +30,7 @@ pub State is saved_state.Stored {
     room_rules(before, after, edit tx)
     deadline_rules(before, after, edit tx)
     order_rules(before, after, edit tx)
+    request_rules(before, after, edit tx)
     handover_rules(before, after, edit tx)
     history_rules(before, after, edit tx)
 
@@ -40,10 +41,23 @@ pub State is saved_state.Stored {
         if was is not none { return true }
         order = now else return true
         terms = order.terms.read(private_rows.read_as(key.0)) else return false
-        after.stage_of(key) == order.stage and after.is_listed_price(terms, order.stage)
+        after.stage_of(key) == order.stage
+          and after.is_listed_price(terms.extra_id, terms.unit_price, order.stage)
       }),
     )
     proved require kept_pricing
+
+    kept_quoting = tx.keeps_rule(
+      "a request is made at the listed price for its room's stage, and never changes",
+      requests.all_changes(before.requests, (key, was, now) => {
+        request = now else return true
+        if was is not none { return now == was }
+        wish = request.wish.read(private_rows.read_as(key.0)) else return false
+        after.stage_of(key) == request.stage
+          and after.is_listed_price(wish.extra_id, wish.unit_price, request.stage)
+      }),
+    )
+    proved require kept_quoting
 
     if not tx.skips_proof {
       proved require if before.buries_nothing() { after.buries_nothing() }
@@ -53,7 +67,7 @@ pub State is saved_state.Stored {
 
   // These are true of all the rows, and a new release tests them on the rows that it starts with.
   fn invariants(before: State, after: State, edit checks: saved_state.Checks) {
-    State { houses, rooms, orders, history, .. } = after
+    State { houses, rooms, orders, requests, history, .. } = after
 
     kept_in_reach = checks.keeps_rule(
       "an order's room exists, and hasn't moved on if the order is unwired",
@@ -64,12 +78,20 @@ pub State is saved_state.Stored {
     proved require kept_in_reach
 
     kept_rooms = checks.keeps_rule(
-      "a room that has orders isn't removed",
+      "a room that has orders or requests isn't removed",
       rooms.all_changes(before.rooms, (key, _, now) => {
-        now is not none or orders.count_under(key) == 0
+        now is not none or (orders.count_under(key) == 0 and requests.count_under(key) == 0)
       }),
     )
     proved require kept_rooms
+
+    kept_in_room = checks.keeps_rule(
+      "a request's room exists, and is at the stage at which it was made",
+      requests.all_changes(before.requests, (key, _, now) => {
+        now is not some(request) or after.stage_of(key) == request.stage
+      }),
+    )
+    proved require kept_in_room
 
     // Every screen gets to a room or an entry through its house, so it would be lost without one.
     kept_in_house = checks.keeps_rule(
@@ -109,12 +131,12 @@ fn State.is_in_reach(self, key: OrderKey, order: Order) -> Bool {
 fn State.stage_of(self, order: OrderKey) -> Stage? { @rooms.get((order.0, order.1))?.stage }
 
 // This doesn't call `Prices.at`, or a mistake there would change the rule along with the code.
-fn State.is_listed_price(self, terms: Terms, stage: Stage) -> Bool {
-  extra = @extras.get(terms.extra_id) else return false
+fn State.is_listed_price(self, extra_id: Str, price: Price, stage: Stage) -> Bool {
+  extra = @extras.get(extra_id) else return false
   extra.is_offered and match stage {
-    :open_walls => terms.unit_price == extra.prices.open_walls
-    :closed_walls => terms.unit_price == extra.prices.closed_walls
-    :painted => terms.unit_price == extra.prices.painted
+    :open_walls => price == extra.prices.open_walls
+    :closed_walls => price == extra.prices.closed_walls
+    :painted => price == extra.prices.painted
   }
 }
 
@@ -300,7 +322,7 @@ fn State.has_no_deadline(self, house_id: Str) -> Bool {
 // ## Orders
 
 fn order_rules(before: State, after: State, edit tx: saved_state.Tx) {
-  State { orders, history, homes, .. } = after
+  State { orders, requests, homes, .. } = after
   role = roles.with_rank(tx.role)
 
   kept_own_orders = tx.keeps_rule(
@@ -312,13 +334,14 @@ fn order_rules(before: State, after: State, edit tx: saved_state.Tx) {
   )
   proved require kept_own_orders
 
-  // Removing an order writes an entry too, but each can be removed only once.
+  // Removing one writes an entry too, but each can be removed only once.
   kept_limits = tx.keeps_rule(
-    "an order never takes a house past its limits",
-    orders.all_changes(before.orders, (key, was, _) => {
-      was is not none
-        or (orders.count_under(key.0) <= max_orders and history.count_under(key.0) <= max_entries)
-    }),
+    "no order or request takes a house past its limits",
+    orders.all_changes(before.orders, (key, was, _) => was is not none or after.is_in_limits(key.0))
+      and requests.all_changes(
+        before.requests,
+        (key, was, _) => was is not none or after.is_in_limits(key.0),
+      ),
   )
   proved require kept_limits
 
@@ -344,6 +367,11 @@ fn order_rules(before: State, after: State, edit tx: saved_state.Tx) {
   proved require kept_settled
 }
 
+fn State.is_in_limits(self, house_id: Str) -> Bool {
+  @orders.count_under(house_id) <= max_orders - @requests.count_under(house_id)
+    and @history.count_under(house_id) <= max_entries
+}
+
 fn keeps_terms(was: Order?, now: Order?) -> Bool {
   (some(accepted), some(changed)) = (was, now) else return true
   changed.stage == accepted.stage and changed.terms == accepted.terms
@@ -358,6 +386,48 @@ fn is_fair_tick(role: Role, was: Order?, now: Order?) -> Bool {
 }
 
 // ## Requests
+
+fn request_rules(before: State, after: State, edit tx: saved_state.Tx) {
+  State { houses, rooms, homes, requests, .. } = after
+  role = roles.with_rank(tx.role)
+
+  kept_asking = tx.keeps_rule(
+    "only an open house's buyers ask, in their own name, for a room that's past its deadline",
+    requests.all_changes(before.requests, (key, was, now) => {
+      was is not none
+        or (role is :buyer
+          and homes.get(tx.user_id) == key.0
+          and now?.asker_id == tx.user_id
+          and not after.is_handed_over(key.0)
+          and is_past_deadline(rooms.get((key.0, key.1)), tx.now))
+    }),
+  )
+  proved require kept_asking
+
+  kept_withdrawals = tx.keeps_rule(
+    "unless it lapses, only its house's buyers take a request away",
+    requests.all_changes(before.requests, (key, was, now) => {
+      now is not none
+        or is_lapse(before, after, key, was, now)
+        or (role is :buyer and homes.get(tx.user_id) == key.0)
+    }),
+  )
+  proved require kept_withdrawals
+
+  kept_lapsing = tx.keeps_rule(
+    "no request outlasts a move of its room, a handover, or its asker's having the house",
+    rooms.all_changes(before.rooms, (key, was, now) => {
+      not is_move(was, now) or requests.count_under(key) == 0
+    })
+      and houses.all_changes(before.houses, (id, _, _) => {
+        not is_handover(before, after, id) or requests.count_under(id) == 0
+      })
+      and homes.all_changes(before.homes, (id, was, now) => {
+        was == now or requests.count_by(it => it.asker, id) == 0
+      }),
+  )
+  proved require kept_lapsing
+}
 
 // Its room has moved, its house has been handed over, or whoever asked has stopped buying that.
 fn is_lapse(before: State, after: State, key: RequestKey, was: Request?, now: Request?) -> Bool {
@@ -402,7 +472,7 @@ fn is_handover(before: State, after: State, house_id: Str) -> Bool {
 
 // A change does one thing to a house, and writes one entry there that says what it was.
 fn history_rules(before: State, after: State, edit tx: saved_state.Tx) {
-  State { houses, rooms, orders, history, .. } = after
+  State { houses, rooms, orders, requests, history, .. } = after
   role = roles.with_rank(tx.role)
 
   kept_record = tx.keeps_rule(
@@ -437,6 +507,17 @@ fn history_rules(before: State, after: State, edit tx: saved_state.Tx) {
     }),
   )
   proved require kept_order_entries
+
+  kept_request_entries = tx.keeps_rule(
+    "but for a lapse, one entry says what was done to a request, with what an order's entry has",
+    requests.all_changes(before.requests, (key, was, now) => {
+      if is_lapse(before, after, key, was, now) { return true }
+      item = item_asked_for(after, key, now else was) else return false
+      has_one_new_entry(before, after, key.0)
+        and all_new_events(before, after, key.0, event => tells_of_request(event, role, item, was))
+    }),
+  )
+  proved require kept_request_entries
 
   kept_move_entries = tx.keeps_rule(
     "an entry says which room moved, which way, and to which stage",
@@ -545,6 +626,20 @@ fn tells_of_order(event: Event, role: Role, item: Item, was: Order?, now: Order?
     :canceled(told, _) => told == item and now is none and role is :contractor
     :wired(told) => told == item and was?.is_wired == false and now?.is_wired == true
     :unticked(told) => told == item and was?.is_wired == true and now?.is_wired == false
+    else => false
+  }
+}
+
+fn item_asked_for(db: State, key: RequestKey, request: Request?) -> Item? {
+  saved = (try request).wish
+  Wish { name, quantity, unit_price, .. } = try saved.read(private_rows.read_as(saved.owner))
+  Item { room_name: (try db.rooms.get((key.0, key.1))).name, name, quantity, unit_price }
+}
+
+fn tells_of_request(event: Event, role: Role, item: Item, was: Request?) -> Bool {
+  match event {
+    :requested(told) => told == item and was is none
+    :withdrew(told) => told == item and was is not none and role is :buyer
     else => false
   }
 }

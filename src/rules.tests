@@ -63,6 +63,8 @@ fn sample_events() -> List<Event> {
       :canceled(item, "Why"),
       :wired(item),
       :unticked(item),
+      :requested(item),
+      :withdrew(item),
     ])
   }
 
@@ -306,7 +308,8 @@ test "an order never takes a house past its limits" {
     db.history.insert(("lot", "new"), entry_by("ann", :ordered(two_outlets())))
   })
 
-  expect broken == if is_allowed { none } else { "an order never takes a house past its limits" }
+  expect broken
+    == if is_allowed { none } else { "no order or request takes a house past its limits" }
 }
 
 // ## Wiring
@@ -381,6 +384,116 @@ test "a house that has rooms or a history isn't removed" {
   expect who_may(site, db => db.houses.remove("lot")) == [:contractor]
   site.history.insert(("lot", "first"), entry_by("ann", :reopened))
   expect who_may(site, db => db.houses.remove("lot")) == []
+}
+
+// ## Requests
+
+fn request_key() -> RequestKey { ("lot", "kitchen", "request") }
+
+fn outlet_request(
+  stage: Stage = :open_walls,
+  unit_price: Price = 85,
+  owner: Str = "lot",
+) -> Request {
+  wish = Wish {
+    extra_id: "outlet",
+    name: "Outlet",
+    description: "",
+    unit_price,
+    quantity: 2,
+    placement: "",
+    asked_at: Moment.epoch(),
+  }
+
+  Request { asker_id: "ann", stage, wish: Private(owner, wish) }
+}
+
+fn state_with_request() -> State {
+  var sample = late_state()
+  sample.requests.insert(request_key(), outlet_request())
+  sample
+}
+
+fn who_may_ask(before: State, request: Request) -> List<Role> {
+  who_may(before, db => db.requests.put(request_key(), request))
+}
+
+test "only an open house's buyers ask, in their own name, for a room that's past its deadline" {
+  expect who_may_ask(late_state(), outlet_request()) == [:buyer]
+  expect who_may_ask(late_state(), Request { ..outlet_request(), asker_id: "al" }) == []
+
+  var site = late_state()
+  match each(0..4) {
+    0 => set_deadline(edit site, soon)
+    1 => set_deadline(edit site, none)
+    2 => site.homes.remove("ann")
+    else => hand_over(edit site)
+  }
+
+  expect who_may_ask(site, outlet_request()) == []
+}
+
+test "a request is made at the listed price for its room's stage, and never changes" {
+  wrong = each(
+    outlet_request(unit_price: 160),
+    outlet_request(stage: :closed_walls, unit_price: 160),
+    outlet_request(owner: "another lot"),
+  )
+
+  expect who_may_ask(late_state(), wrong) == [] and who_may_ask(state_with_request(), wrong) == []
+}
+
+test "a waiting request counts toward its house's orders" {
+  (waiting, is_allowed) = each((499, true), (500, false))
+  var site = late_state()
+  for n in 0..waiting {
+    site.requests.insert(("lot", "kitchen", "{n}"), outlet_request())
+  }
+
+  expect (who_may_ask(site, outlet_request()) == [:buyer]) == is_allowed
+  set_deadline(edit site, none)
+  expect (who_may_save(site, outlet_order(:open_walls, 85)) == [:buyer]) == is_allowed
+}
+
+test "unless it lapses, only its house's buyers take a request away" {
+  var site = state_with_request()
+  expect who_may(site, db => db.requests.remove(request_key())) == [:buyer]
+  site.homes.remove("ann")
+  expect who_may(site, db => db.requests.remove(request_key())) == []
+  expect who_may(site, db => db.rooms.remove(kitchen())) == []
+}
+
+test "no request outlasts a move of its room, a handover, or its asker's having the house" {
+  var site = painted_state()
+  site.requests.insert(request_key(), outlet_request(stage: :painted, unit_price: 240))
+  (cause, lapses) = (each(0..3), each(true, false))
+  allowed = who_may(site, db => {
+    match cause {
+      0 => set_stage(edit db, :closed_walls)
+      1 => hand_over(edit db)
+      else => db.homes.remove("ann")
+    }
+
+    if lapses { db.requests.remove(request_key()) }
+  })
+
+  expect allowed.size == if lapses { 1 } else { 0 }
+}
+
+test "but for a lapse, one entry says what was done to a request, with what an order's entry has" {
+  site = state_with_request()
+  expect events_for(:buyer, late_state(), db => db.requests.put(request_key(), outlet_request()))
+    == [:requested(two_outlets())]
+  expect events_for(:buyer, site, db => db.requests.remove(request_key()))
+    == [:withdrew(two_outlets())]
+  expect broken_rule(:buyer, site, db => db.requests.remove(request_key())) is not none
+
+  events = events_for(:contractor, site, db => {
+    db.homes.remove("ann")
+    db.requests.remove(request_key())
+  })
+
+  expect events == []
 }
 
 // ## Handing over
