@@ -18,6 +18,7 @@ pub table Action | refusal: Str {
   hand_over      | "Only the foreman can hand a house over, or reopen it."
   order_extras   | "Only a house's buyers can add or remove its extras."
   ask_late       | "Only a house's buyers can make a request, or withdraw one."
+  answer_late    | "Only the foreman can accept or decline a request."
   manage_orders  | "Only the contractor can list the site's orders, or cancel one."
   tick_off       | "Only people who work on the site can say what's wired."
 }
@@ -25,7 +26,7 @@ pub table Action | refusal: Str {
 // The first row that matches wins.
 table may(role: Role, action: Action) -> Bool {
   :contractor | :set_prices or :set_up_houses or :manage_orders => true
-  :foreman    | :move_rooms or :set_deadlines or :hand_over => true
+  :foreman    | :move_rooms or :set_deadlines or :answer_late or :hand_over => true
   :buyer      | :order_extras or :ask_late => true
   :buyer      | _                          => false
   _           | :see_site or :tick_off     => true

@@ -146,12 +146,12 @@ const not_for_electricians = """
   /_calls/requests/in_house /_calls/requests/on_site /_calls/requests/count
   """
 
-const not_for_foremen =
-  "{not_for_electricians} /_calls/stages/* /_calls/handover/* /_calls/deadlines/set"
+const not_for_foremen = "{not_for_electricians} /_calls/stages/* /_calls/handover/* /_calls/deadlines/set /_calls/requests/accept /_calls/requests/decline"
 
 const not_for_contractors = """
   /_calls/stages/* /_calls/handover/* /_calls/ordering/place /_calls/orders/remove
   /_calls/deadlines/set /_calls/requests/ask /_calls/requests/withdraw
+  /_calls/requests/accept /_calls/requests/decline
   """
 
 const not_for_buyers: List<Text> = [
@@ -161,7 +161,9 @@ const not_for_buyers: List<Text> = [
   "/_calls/orders/cancel",
   "/_calls/orders/on_site",
   "/_calls/people/*",
+  "/_calls/requests/accept",
   "/_calls/requests/count",
+  "/_calls/requests/decline",
   "/_calls/requests/on_site",
   "/_calls/setup/*",
   "/_calls/stages/*",

@@ -174,11 +174,13 @@ pub spec fn is_history_line(
       | (:requested(item), :requested(told))
       | (:withdrew(item), :withdrew(told)) => told == item
         and shown.author == if is_crew or is_still_buying { name } else { "A previous buyer" }
-    (:canceled(item, reason), :canceled(told, why)) => told == item
-      and shown.author == name
-      and why == if is_crew or had_the_house { some(reason) } else { none }
-    (:wired(item), :wired(told)) | (:unticked(item), :unticked(told)) =>
-      told == item and shown.author == name
+    (:canceled(item, reason), :canceled(told, why))
+      | (:declined(item, reason), :declined(told, why)) => told == item
+        and shown.author == name
+        and why == if is_crew or had_the_house { some(reason) } else { none }
+    (:wired(item), :wired(told))
+      | (:unticked(item), :unticked(told))
+      | (:accepted(item), :accepted(told)) => told == item and shown.author == name
     (:advanced(room, stage), :advanced(told, to))
       | (:moved_back(room, stage), :moved_back(told, to)) =>
         (told, to) == (room, stage) and shown.author == name
@@ -189,7 +191,7 @@ pub spec fn is_history_line(
   }
 }
 
-// The harm that an arrival is there to prevent: a buyer reading the reason for a cancellation that
+// The harm that an arrival is there to prevent: a buyer reading a reason that
 // was already in the history when they got the house. The rules make the first `require` true
 // as they get it, and keep the second true for as long as they have it.
 pub proof fn newcomer_reads_no_old_reason(
@@ -204,7 +206,7 @@ pub proof fn newcomer_reads_no_old_reason(
   require now.arrivals.row(user.id) == then.arrivals.row(user.id)
   require roles.with_rank(user.role) is :buyer, is_history_line(now, user, house_id, shown, entry)
   claim if then.history.row((house_id, shown.id)) is not none {
-    shown.event is not :canceled(_, some(_))
+    not (shown.event is :canceled(_, some(_)) | :declined(_, some(_)))
   }
 }
 

@@ -11,7 +11,7 @@ import ./state { Entry, Event, Item, Reason, State, Terms }
 
 pub data Line { key id: Text, at: Moment, author: Text, event: ShownEvent }
 
-// This differs from a saved Event only in that a cancellation may have no reason.
+// This differs from a saved Event only in that a cancellation or a decline may have no reason.
 pub type ShownEvent =
   | ordered(Item)
   | removed(Item)
@@ -25,6 +25,8 @@ pub type ShownEvent =
   | set_deadline(room_names: List<Text>, to: Moment?)
   | requested(Item)
   | withdrew(Item)
+  | accepted(Item)
+  | declined(Item, Reason?)
 
 pub fn ShownEvent.new(event: Event, shows_reason: Bool) -> ShownEvent {
   match event {
@@ -40,6 +42,8 @@ pub fn ShownEvent.new(event: Event, shows_reason: Bool) -> ShownEvent {
     :set_deadline(room_names, to) => :set_deadline(room_names, to)
     :requested(item) => :requested(item)
     :withdrew(item) => :withdrew(item)
+    :accepted(item) => :accepted(item)
+    :declined(item, reason) => :declined(item, if shows_reason { reason } else { none })
   }
 }
 

@@ -59,6 +59,8 @@ fn kind_of(event: ShownEvent) -> Int {
     :set_deadline(_, _) => 9
     :requested(_) => 10
     :withdrew(_) => 11
+    :accepted(_) => 12
+    :declined(_, _) => 13
   }
 }
 

@@ -9,7 +9,7 @@ import ./deadlines
 import ./extras
 import ./history
 import ./roles
-import ./state { Category, Extra, Note, Order, Quantity, Room, State, Terms }
+import ./state { Category, Extra, Note, Order, Quantity, Room, RoomKey, State, Terms }
 
 // Today's price for one extra in one room. An order brings back the quote that the buyer's screen
 // showed, and is refused if any of it has changed.
@@ -126,21 +126,36 @@ export mutation place(
   }
 
   check_limits(db, house_id)
+  terms = terms_of(extra_id, extra, room, quantity, placement, tx.now)
+  order_id = insert(edit db, edit tx, (house_id, room_id), room, terms)
+  history.record(edit db, edit tx, visit, :ordered(history.item(room.name, terms)))
+  order_id
+}
 
-  terms = Terms {
+pub fn terms_of(
+  extra_id: Str,
+  extra: Extra,
+  room: Room,
+  quantity: Quantity,
+  placement: Note,
+  now: Moment,
+) -> Terms {
+  Terms {
     extra_id,
     name: extra.name,
     category: extra.category,
     unit_price: extra.prices.at(room.stage),
     quantity,
     placement,
-    accepted_at: tx.now,
+    accepted_at: now,
   }
+}
 
+// Returns the new order's id.
+pub fn insert(edit db: State, edit tx: Tx, key: RoomKey, room: Room, terms: Terms) -> Text {
   order_id = tx.new_id()
-  order = Order { stage: room.stage, terms: Private(house_id, terms) }
-  db.orders.insert((house_id, room_id, order_id), order)
-  history.record(edit db, edit tx, visit, :ordered(history.item(room.name, terms)))
+  order = Order { stage: room.stage, terms: Private(key.0, terms) }
+  db.orders.insert((key.0, key.1, order_id), order)
   order_id
 }
 

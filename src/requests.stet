@@ -11,7 +11,7 @@ import ./extras
 import ./history
 import ./ordering
 import ./ordering { Quote }
-import ./state { Item, Note, Quantity, RequestKey, State, Wish }
+import ./state { Item, Note, Quantity, Reason, RequestKey, State, Wish }
 
 pub data RequestId { house_id: Text, room_id: Text, request_id: Text }
 
@@ -116,6 +116,33 @@ export mutation withdraw(edit db: State, edit tx: Tx, id: RequestId) {
   visit = access.visit_to(db, tx, :ask_late, id.house_id)
   withdrawn = take_out(edit db, visit, id)
   history.record(edit db, edit tx, visit, :withdrew(withdrawn))
+}
+
+// ## What the foreman does
+
+// Returns the new order's id.
+export mutation accept(edit db: State, edit tx: Tx, id: RequestId) -> Text {
+  RequestId { house_id, room_id, request_id } = id
+  visit = access.visit_to(db, tx, :answer_late, house_id)
+  (request, room) = (visit.request(db, room_id, request_id), visit.room(db, room_id))
+  Wish { extra_id, name, description, unit_price, quantity, placement, .. } = visit.wish(request)
+  extra = extras.find(db, extra_id)
+  seen = Quote { house_id, room_id, extra_id, name, description, stage: request.stage, unit_price }
+  ordering.check_quote(seen, room, extra, outcome: "The request is still waiting.")
+
+  // Its order takes its place among the house's 500.
+  accepted = take_out(edit db, visit, id)
+  ordering.check_limits(db, house_id)
+  terms = ordering.terms_of(extra_id, extra, room, quantity, placement, tx.now)
+  order_id = ordering.insert(edit db, edit tx, (house_id, room_id), room, terms)
+  history.record(edit db, edit tx, visit, :accepted(accepted))
+  order_id
+}
+
+export mutation decline(edit db: State, edit tx: Tx, id: RequestId, reason: Reason) {
+  visit = access.visit_to(db, tx, :answer_late, id.house_id)
+  declined = take_out(edit db, visit, id)
+  history.record(edit db, edit tx, visit, :declined(declined, reason))
 }
 
 fn take_out(edit db: State, visit: Visit, id: RequestId) -> Item {

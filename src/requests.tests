@@ -1,7 +1,10 @@
 import calls { Edit }
+import tasks
 import server/scenarios { move_clock }
+import ../share/pricing { Prices }
 import ./account { joined }
 import ./deadlines { server_time, setting }
+import ./extras { Details, outlet }
 import ./main { play }
 import ./people { Assignment, id_of, invited }
 import ./setup { new_house }
@@ -108,5 +111,97 @@ test "a request lapses for good when whoever asked stops buying the house, and n
       _ = site.contractor.send(Server.people.assign(ann_id, change))
       expect site.waiting().map(it => it.quantity) == [2]
     }
+  })
+}
+
+// ## Answers
+
+test "only the foreman answers a request, and only once" {
+  play(() => {
+    site = late_site()
+    request = site.ask(site.kitchen, 3, "Island")
+    for person in [copy site.ann, copy site.contractor, site.electrician()] {
+      expect person.send(Server.requests.accept(request)) fails e and e.kind is :forbidden
+      expect person.send(Server.requests.decline(request, "No")) fails e and e.kind is :forbidden
+    }
+
+    is_accepted = each(true, false)
+    if is_accepted {
+      _ = site.foreman.send(Server.requests.accept(request))
+    } else {
+      site.foreman.send(Server.requests.decline(request, "The board is up"))
+    }
+
+    gone = "That request is no longer waiting."
+    expect site.foreman.send(Server.requests.accept(request)) fails e and e.message == gone
+    expect site.foreman.send(Server.requests.decline(request, "No")) fails e and e.message == gone
+    expect site.ann.send(Server.requests.withdraw(request)) fails e and e.message == gone
+    expect site.orders().map(it => "{it.placement} {it.total} {it.is_wired}")
+      == if is_accepted { ["Island 255.00 false"] } else { [] }
+  })
+}
+
+test "a request can't be accepted while its extra isn't what the buyer saw" {
+  play(() => {
+    site = late_site()
+    accepting = Server.requests.accept(site.ask(site.kitchen, 1))
+    changed = each(
+      Details { ..outlet(), name: "Socket" },
+      Details { ..outlet(), description: "A cheaper make." },
+      Details { ..outlet(), prices: Prices { ..outlet().prices, open_walls: 84 } },
+    )
+
+    _ = site.contractor.send(Server.extras.update(site.outlet_id, Edit.of(outlet(), changed)))
+    expect site.foreman.send(accepting) fails e and e.message.ends_with("is still waiting.")
+
+    // A price for another stage is no part of what they asked for.
+    dearer_later = Details { ..outlet(), prices: Prices { ..outlet().prices, painted: 999 } }
+    _ = site.contractor.send(Server.extras.update(site.outlet_id, Edit.of(changed, dearer_later)))
+    site.contractor.send(Server.extras.set_offered(site.outlet_id, false))
+    expect site.foreman.send(accepting) fails e
+      and e.message == "Outlet is no longer offered. The request is still waiting."
+    site.contractor.send(Server.extras.set_offered(site.outlet_id, true))
+    _ = site.foreman.send(accepting)
+    expect site.orders().map(it => it.total) == [85]
+  })
+}
+
+test "of an acceptance and a withdrawal or a move at the same moment, exactly one goes through" {
+  set_time_limit(2m)
+  play(() => {
+    site = late_site()
+    (request, is_move) = (site.ask(site.kitchen, 1), each(false, true))
+    (rival, other) = if is_move {
+      (invited("gus", :foreman).0, Server.stages.advance(position(site.kitchen, :open_walls)))
+    } else {
+      (copy site.ann, Server.requests.withdraw(request))
+    }
+
+    accept_turn = each(0, 1)
+    simulate(only: [], () => {
+      replies = tasks.map_index(2, turn => {
+        if turn == accept_turn {
+          site.foreman.post_call(Server.requests.accept(request))
+        } else {
+          rival.post_call(other)
+        }
+      })
+
+      expect replies.count(reply => reply.status() == 200) == 1 and site.waiting().is_empty()
+      is_accepted = replies[accept_turn].status() == 200
+      expect site.orders().size == if is_accepted { 1 } else { 0 }
+      expect (site.kitchen_now().stage is :closed_walls) == (is_move and not is_accepted)
+    })
+  })
+}
+
+test "a request becomes one order, even if the server crashes or its disk fails" {
+  set_time_limit(2m)
+  play(() => {
+    site = late_site()
+    accepting = Server.requests.accept(site.ask(site.kitchen, 2))
+    _ = simulate(() => site.foreman.post_call(accepting))
+    _ = site.foreman.post_call(accepting)
+    expect site.orders().map(it => it.total) == [170] and site.waiting().is_empty()
   })
 }

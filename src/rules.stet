@@ -298,9 +298,11 @@ fn deadline_rules(before: State, after: State, edit tx: saved_state.Tx) {
   proved require kept_clearing
 
   kept_final = tx.keeps_rule(
-    "past its deadline, a room gains no order",
-    orders.all_changes(before.orders, (key, was, _) => {
-      was is not none or not is_past_deadline(before.rooms.get((key.0, key.1)), tx.now)
+    "past its deadline, a room gains no order unless the foreman accepts a request",
+    orders.all_changes(before.orders, (key, was, now) => {
+      was is not none
+        or not is_past_deadline(before.rooms.get((key.0, key.1)), tx.now)
+        or (role is :foreman and is_acceptance(before, after, key, now))
     }),
   )
   proved require kept_final
@@ -326,10 +328,14 @@ fn order_rules(before: State, after: State, edit tx: saved_state.Tx) {
   role = roles.with_rank(tx.role)
 
   kept_own_orders = tx.keeps_rule(
-    "only a house's buyers order for it, and only they or the contractor remove an order",
+    "each order is placed or asked for by its house's buyers, and only they or the contractor remove one",
     orders.all_changes(before.orders, (key, was, now) => {
       is_its_buyer = role is :buyer and homes.get(tx.user_id) == key.0
-      is_its_buyer or (was is not none and (now is not none or role is :contractor))
+      if was is none {
+        return is_its_buyer or (role is :foreman and is_acceptance(before, after, key, now))
+      }
+
+      is_its_buyer or now is not none or role is :contractor
     }),
   )
   proved require kept_own_orders
@@ -405,10 +411,11 @@ fn request_rules(before: State, after: State, edit tx: saved_state.Tx) {
   proved require kept_asking
 
   kept_withdrawals = tx.keeps_rule(
-    "unless it lapses, only its house's buyers take a request away",
+    "unless it lapses, only its house's buyers or the foreman take a request away",
     requests.all_changes(before.requests, (key, was, now) => {
       now is not none
         or is_lapse(before, after, key, was, now)
+        or role is :foreman
         or (role is :buyer and homes.get(tx.user_id) == key.0)
     }),
   )
@@ -427,6 +434,25 @@ fn request_rules(before: State, after: State, edit tx: saved_state.Tx) {
       }),
   )
   proved require kept_lapsing
+}
+
+// The house gains just this order, and loses a request that had the same room, stage and terms.
+fn is_acceptance(before: State, after: State, key: OrderKey, now: Order?) -> Bool {
+  order = now else return false
+  after.orders.all_changes(before.orders, (other, _, _) => other == key)
+    and not after.requests.all_changes(before.requests, (asked, was, left) => {
+      (some(request), none) = (was, left) else return true
+      not ((asked.0, asked.1) == (key.0, key.1) and is_as_asked(order, request, key.0))
+    })
+}
+
+fn is_as_asked(order: Order, request: Request, house_id: Str) -> Bool {
+  terms = order.terms.read(private_rows.read_as(house_id)) else return false
+  wish = request.wish.read(private_rows.read_as(house_id)) else return false
+  order.stage == request.stage
+    and (terms.extra_id, terms.name, terms.unit_price)
+      == (wish.extra_id, wish.name, wish.unit_price)
+    and (terms.quantity, terms.placement) == (wish.quantity, wish.placement)
 }
 
 // Its room has moved, its house has been handed over, or whoever asked has stopped buying that.
@@ -513,8 +539,14 @@ fn history_rules(before: State, after: State, edit tx: saved_state.Tx) {
     requests.all_changes(before.requests, (key, was, now) => {
       if is_lapse(before, after, key, was, now) { return true }
       item = item_asked_for(after, key, now else was) else return false
+      is_ordered = after.orders.count_under(key.0) > before.orders.count_under(key.0)
       has_one_new_entry(before, after, key.0)
-        and all_new_events(before, after, key.0, event => tells_of_request(event, role, item, was))
+        and all_new_events(
+          before,
+          after,
+          key.0,
+          event => tells_of_request(event, role, item, was, is_ordered),
+        )
     }),
   )
   proved require kept_request_entries
@@ -621,7 +653,8 @@ fn item_of(db: State, key: OrderKey, order: Order?) -> Item? {
 
 fn tells_of_order(event: Event, role: Role, item: Item, was: Order?, now: Order?) -> Bool {
   match event {
-    :ordered(told) => told == item and was is none
+    :ordered(told) => told == item and was is none and role is :buyer
+    :accepted(told) => told == item and was is none and role is :foreman
     :removed(told) => told == item and now is none and role is :buyer
     :canceled(told, _) => told == item and now is none and role is :contractor
     :wired(told) => told == item and was?.is_wired == false and now?.is_wired == true
@@ -636,10 +669,12 @@ fn item_asked_for(db: State, key: RequestKey, request: Request?) -> Item? {
   Item { room_name: (try db.rooms.get((key.0, key.1))).name, name, quantity, unit_price }
 }
 
-fn tells_of_request(event: Event, role: Role, item: Item, was: Request?) -> Bool {
+fn tells_of_request(event: Event, role: Role, item: Item, was: Request?, is_ordered: Bool) -> Bool {
   match event {
     :requested(told) => told == item and was is none
     :withdrew(told) => told == item and was is not none and role is :buyer
+    :accepted(told) => told == item and was is not none and role is :foreman and is_ordered
+    :declined(told, _) => told == item and was is not none and role is :foreman and not is_ordered
     else => false
   }
 }

@@ -65,6 +65,8 @@ fn sample_events() -> List<Event> {
       :unticked(item),
       :requested(item),
       :withdrew(item),
+      :accepted(item),
+      :declined(item, "Why"),
     ])
   }
 
@@ -220,7 +222,7 @@ test "a move clears its room's deadline, and a handover all of its house's" {
   expect events == [:handed_over]
 }
 
-test "past its deadline, a room gains no order" {
+test "past its deadline, a buyer's order is refused" {
   var site = late_state()
   expect who_may_save(site, outlet_order(:open_walls, 85)) == []
   set_deadline(edit site, soon)
@@ -455,12 +457,36 @@ test "a waiting request counts toward its house's orders" {
   expect (who_may_save(site, outlet_order(:open_walls, 85)) == [:buyer]) == is_allowed
 }
 
-test "unless it lapses, only its house's buyers take a request away" {
+test "unless it lapses, only its house's buyers or the foreman take a request away" {
   var site = state_with_request()
-  expect who_may(site, db => db.requests.remove(request_key())) == [:buyer]
+  expect who_may(site, db => db.requests.remove(request_key())) == [:buyer, :foreman]
   site.homes.remove("ann")
-  expect who_may(site, db => db.requests.remove(request_key())) == []
+  expect who_may(site, db => db.requests.remove(request_key())) == [:foreman]
   expect who_may(site, db => db.rooms.remove(kitchen())) == []
+}
+
+fn accept(edit db: State) {
+  db.requests.remove(request_key())
+  db.orders.insert(order_key(), outlet_order(:open_walls, 85))
+}
+
+test "the foreman's acceptance uses a request up, and makes one order with its terms" {
+  var site = state_with_request()
+  set_deadline(edit site, each<Moment?>(Moment.epoch(), none))
+  expect who_may(site, db => accept(edit db)) == [:foreman]
+  expect not who_may_save(site, outlet_order(:open_walls, 85)).has(:foreman)
+
+  twice = who_may(site, db => {
+    accept(edit db)
+    db.orders.insert(("lot", "kitchen", "second"), outlet_order(:open_walls, 85))
+  })
+
+  expect twice == []
+  site.requests.put(
+    request_key(),
+    each(outlet_request(unit_price: 160), outlet_request(stage: :painted)),
+  )
+  expect who_may(site, db => accept(edit db)) == []
 }
 
 test "no request outlasts a move of its room, a handover, or its asker's having the house" {
@@ -486,6 +512,9 @@ test "but for a lapse, one entry says what was done to a request, with what an o
     == [:requested(two_outlets())]
   expect events_for(:buyer, site, db => db.requests.remove(request_key()))
     == [:withdrew(two_outlets())]
+  expect events_for(:foreman, site, db => db.requests.remove(request_key()))
+    == [:declined(two_outlets(), "Why")]
+  expect events_for(:foreman, site, db => accept(edit db)) == [:accepted(two_outlets())]
   expect broken_rule(:buyer, site, db => db.requests.remove(request_key())) is not none
 
   events = events_for(:contractor, site, db => {

@@ -149,6 +149,8 @@ pub type Event =
   | set_deadline(room_names: List<Text>, to: Moment?)
   | requested(Item)
   | withdrew(Item)
+  | accepted(Item)
+  | declined(Item, Reason)
 
 pub data Entry { at: Moment, author_id: Text, event: Event }
 

@@ -54,6 +54,10 @@ fn describe(event: ShownEvent) -> Text {
     :set_deadline(rooms, none) => "lifted the ordering deadline for {locale.list(rooms)}."
     :requested(item) => "asked for {placed(item)}, at {dollars(item.unit_price)} each."
     :withdrew(item) => "withdrew the request for {placed(item)}."
+    :accepted(item) =>
+      "accepted the request for {placed(item)}, at {dollars(item.unit_price)} each."
+    :declined(item, some(reason)) => "declined the request for {placed(item)}: “{reason}”"
+    :declined(item, none) => "declined the request for {placed(item)}."
   }
 }
 
@@ -61,13 +65,14 @@ fn placed(item: Item) -> Text { "{item.quantity} × {item.name} in {item.room_na
 
 fn icon_of(event: ShownEvent) -> icons.Drawing {
   match event {
-    :ordered(_) => icons.plus
+    :ordered(_) | :accepted(_) => icons.plus
     :removed(_) | :canceled(_, _) | :withdrew(_) => icons.minus
     :wired(_) => icons.zap
     :unticked(_) | :moved_back(_, _) | :reopened => icons.undo_2
     :handed_over => icons.key_round
     :set_deadline(_, _) => icons.alarm_clock
     :requested(_) => icons.hand
+    :declined(_, _) => icons.x
     :advanced(_, :painted) => icons.paint_roller
     :advanced(_, _) => icons.hammer
   }
