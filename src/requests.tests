@@ -1,6 +1,7 @@
 import calls { Edit }
 import tasks
-import server/scenarios { move_clock }
+import test_tabs { css }
+import server/scenarios { move_clock, wait }
 import ../share/pricing { Prices }
 import ./account { joined }
 import ./deadlines { server_time, setting }
@@ -203,5 +204,75 @@ test "a request becomes one order, even if the server crashes or its disk fails"
     _ = simulate(() => site.foreman.post_call(accepting))
     _ = site.foreman.post_call(accepting)
     expect site.orders().map(it => it.total) == [170] and site.waiting().is_empty()
+  })
+}
+
+// ## Through the page
+
+test "a buyer asks, sees the request apart from the room's orders, and withdraws it"
+    with test_tabs {
+  play(() => {
+    site = Site.open()
+    _ = site.order(site.kitchen, 1)
+    for room in site.house.rooms { site.close_orders(room) }
+    _ = site.ask(site.bedroom, 9)
+    tab = site.ann.open_tab("/houses/{site.house.id}/rooms/{site.kitchen.id}")
+    expect not tab.is_visible("Add Outlet") and tab.count(css(".requests")) == 0
+    tab.click("Request Outlet")
+    expect tab.has_text(css("dialog"), "This is only a request.")
+    tab.type("How many", "3")
+    tab.type("Where in the room", "Island")
+    tab.click("Send request")
+    expect tab.texts(css(".requests li :is(strong, small, .number)"))
+      == ["3 × Outlet", "$255", "Island", "$85 each · Open walls"]
+    expect tab.texts(css("aside strong")) == ["1 × Outlet", "$85", "$85"]
+
+    tab.click("Withdraw 3 × Outlet")
+    tab.click(css("dialog button", text: "Withdraw"))
+    expect tab.count(css(".requests")) == 0
+    tab.click("History")
+    expect tab.texts(css(".event"))[..2] == [
+      "ann withdrew the request for 3 × Outlet in Kitchen.",
+      "ann asked for 3 × Outlet in Kitchen, at $85 each.",
+    ]
+  })
+}
+
+test "an order that misses its deadline isn't sent as a request until the buyer chooses that"
+    with test_tabs {
+  play(() => {
+    site = Site.open()
+    _ = site.foreman.send(setting(site.kitchen, server_time() + 1m))
+    tab = site.ann.open_tab("/houses/{site.house.id}/rooms/{site.kitchen.id}")
+    tab.click("Add Outlet")
+    tab.type("Where in the room", "Island")
+
+    // The deadline passes while her order is on its way.
+    tab.set_network(:late_request(2s))
+    tab.click("Place order")
+    move_clock(1m)
+    wait(3s)
+    tab.set_network(:ok)
+    wait(15s)
+    expect tab.has_text(css("dialog"), "Nothing was ordered.") and tab.is_disabled("Place order")
+    expect site.orders().is_empty() and site.waiting().is_empty()
+
+    tab.click("Make a request instead")
+    tab.click("Send request")
+    expect site.waiting().map(it => it.placement) == ["Island"]
+  })
+}
+
+test "a request isn't sent as an order either, if its deadline is lifted meanwhile" with test_tabs {
+  play(() => {
+    site = late_site()
+    tab = site.ann.open_tab("/houses/{site.house.id}/rooms/{site.kitchen.id}")
+    tab.click("Request Outlet")
+    _ = site.foreman.send(setting(site.kitchen_now(), none))
+    wait(15s)
+    expect tab.is_disabled("Send request")
+    tab.click("Order instead")
+    tab.click("Place order")
+    expect site.orders().size == 1 and site.waiting().is_empty()
   })
 }

@@ -4,10 +4,11 @@ import extra/data_table
 import ../../share/pricing { Stage, Usd }
 import ../../src/houses { Room }
 import ../../src/ordering { Offer }
+import ./deadline
 import ./order_dialog { OrderDialog }
 import ./parts { dollars, ExtraTitle, once }
 
-fn columns(stage: Stage, may_order: Bool) -> List<data_table.Column> {
+fn columns(stage: Stage, may_order: Bool, verb: Str) -> List<data_table.Column> {
   var all: List<data_table.Column> = [
     data_table.column("quote.name", "Extra", cell_class: "wrap"),
     data_table.column("quote.unit_price", "Today", width: 100),
@@ -17,19 +18,26 @@ fn columns(stage: Stage, may_order: Bool) -> List<data_table.Column> {
     all.push(data_table.column("prices.{later.name}", once(later), width: 150))
   }
 
-  if may_order { all.push(data_table.actions_column("Add", width: 104)) }
+  if may_order { all.push(data_table.actions_column(verb, width: 128)) }
   all
 }
 
 pub view OfferTable(room: Room, offers: List<Offer>, may_order: Bool) {
+  live timer = deadline.countdown(room.deadline)
+  live verb = if @timer.has_passed { "Request" } else { "Add" }
   live table = data_table.table(
     offers,
     it => it.quote.extra_id,
-    columns(room.stage, may_order),
+    columns(room.stage, may_order, @verb),
     is_paged: false,
   )
   var chosen: Offer? = none
 
+  if may_order and @timer.has_passed {
+    <p class="alert warning">
+      "Orders for this room have closed. You can still make a request, which the foreman may accept or decline."
+    </p>
+  }
   <data_table.Table
     table={@table}
     label="Extras"
@@ -42,9 +50,9 @@ pub view OfferTable(room: Room, offers: List<Offer>, may_order: Bool) {
       } else if field == "quote.unit_price" {
         <strong class="today">{dollars(quote.unit_price)}</strong>
       } else if field == "actions" {
-        <button aria-label="Add {quote.name}" on.click={@chosen = offer}>
-          <Icon name={icons.plus}/>
-          "Add"
+        <button aria-label="{@verb} {quote.name}" on.click={@chosen = offer}>
+          <Icon name={if @timer.has_passed { icons.hand } else { icons.plus }}/>
+          {@verb}
         </button>
       } else {
         <ExtraTitle category={offer.category} name={quote.name} note={quote.description}/>
@@ -56,6 +64,7 @@ pub view OfferTable(room: Room, offers: List<Offer>, may_order: Bool) {
       room={room}
       offer={chosen}
       latest={offers.first_where(it => it.quote.extra_id == chosen.quote.extra_id)}
+      is_late={@timer.has_passed}
       on.renew={@chosen = value}
       on.close={@chosen = none}
     />

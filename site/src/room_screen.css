@@ -9,11 +9,12 @@ li:first-child { padding-top: 0 }
 .line { display: flex; align-items: baseline; justify-content: space-between; gap: 0.75rem }
 .number { white-space: nowrap }
 .status-line { align-items: center; min-height: 1.875rem }
+.requests li:last-child { padding-bottom: 0; border-bottom: 0 }
 .total { font-size: 1.1rem }
 
 @media (width < 75rem) {
   header, .room { grid-template-columns: minmax(0, 1fr) }
 
   /* In one column, what has been ordered would otherwise be lost below the whole price list. */
-  aside:has(ul) { order: -1 }
+  .side-cards:has(ul) { order: -1 }
 }

@@ -1,15 +1,19 @@
-// One room of a house: what each extra costs there today and later, and what has been ordered.
+// One room of a house: what each extra costs there today and later, and what has been ordered
+// or asked for.
 import icons { Icon }
+import ../../src/access { Action }
 import ../../src/account
 import ../../src/houses { Room }
 import ../../src/ordering
 import ../../src/orders { Order }
+import ../../src/requests { Request }
 import ./deadline { Deadline }
 import ./due_date { DueDate }
 import ./house_layout { HouseLayout }
 import ./offer_table { OfferTable }
 import ./order_parts { OrderStatus, RemoveButton }
 import ./parts { dollars, Empty }
+import ./request_parts { WithdrawButton }
 import ./stage_track { StageTrack }
 
 view RoomScreen(
@@ -20,6 +24,8 @@ view RoomScreen(
   live house = await Server.houses.one(house_id)
   live offers = await Server.ordering.offers(house_id, room_id)
   live all_orders = await Server.orders.in_house(house_id)
+  live all_requests = await Server.requests.in_house(house_id)
+  live waiting = @all_requests.filter(it => it.id.room_id == room_id)
   live may_order = @me.may.has(:order_extras)
 
   room = @house.rooms.first_where(it => it.id == room_id) else return
@@ -40,13 +46,16 @@ view RoomScreen(
         <p>"Orders closed when it was handed over."</p>
       </Empty>
     } else {
-      <OfferTable room={room} offers={@offers} may_order={@may_order}/>
+      <div class="stack"><OfferTable room={room} offers={@offers} may_order={@may_order}/></div>
     }
-    <RoomOrders
-      room={room}
-      accepted={@all_orders.filter(it => it.id.room_id == room_id)}
-      may_remove={@may_order}
-    />
+    <div class="stack side-cards">
+      if not @waiting.is_empty() { <RoomRequests waiting={@waiting} may={@me.may}/> }
+      <RoomOrders
+        room={room}
+        accepted={@all_orders.filter(it => it.id.room_id == room_id)}
+        may_remove={@may_order}
+      />
+    </div>
   </div>
 }
 
@@ -77,4 +86,27 @@ view RoomOrders(room: Room, accepted: List<Order>, may_remove: Bool) {
       </p>
     }
   </aside>
+}
+
+view RoomRequests(waiting: List<Request>, may: List<Action>) {
+  <section class="card stack requests" aria-label="Waiting requests">
+    <h3>"Waiting requests"</h3>
+    <p class="muted">"These aren't orders, and cost nothing, unless the foreman accepts them."</p>
+    <ul>
+      for request in waiting key request.id.request_id {
+        <li>
+          <div class="line">
+            <strong>"{request.quantity} × {request.name}"</strong>
+            <span class="number">{dollars(request.total)}</span>
+          </div>
+          if not request.placement.is_blank() { <small>{request.placement}</small> }
+          <small class="muted">"{dollars(request.unit_price)} each · {request.stage.label}"</small>
+          <div class="line status-line">
+            <span class="status">"Waiting"</span>
+            if may.has(:ask_late) { <WithdrawButton request={request}/> }
+          </div>
+        </li>
+      }
+    </ul>
+  </section>
 }
