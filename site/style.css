@@ -20,8 +20,8 @@
 .sign-in-again::backdrop { background: var(--background) }
 fieldset[name=code] { display: contents }
 
-/* On a tablet, the contractor's five links need the whole bar. */
-@media (width < 64rem) { .user-name { display: none } }
-@media (48rem <= width < 56rem) { .app-name { display: none } }
+/* On a tablet, the contractor's six links need the whole bar. */
+@media (width < 72rem) { .user-name { display: none } }
+@media (48rem <= width < 64rem) { .app-name { display: none } }
 
 @media print { .screen-only { display: none } }

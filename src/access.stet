@@ -149,8 +149,8 @@ pub fn Visit.order(self, db: State, room_id: Str, order_id: Str) -> Order {
     else fail calls.not_found("That order has been removed.")
 }
 
-pub fn Visit.requests(self, db: State) -> List<(RequestKey, Request)> {
-  db.requests.all().under(@house_id).to_list()
+pub fn Visit.requests(self, db: State, room_id: Str) -> List<(RequestKey, Request)> {
+  db.requests.all().under((@house_id, room_id)).to_list()
 }
 
 pub fn Visit.request(self, db: State, room_id: Str, request_id: Str) -> Request {

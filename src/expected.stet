@@ -140,6 +140,7 @@ pub spec fn is_room(db: State, shown: houses.Room, key: RoomKey, room: Room) -> 
   (shown.house_id, shown.id) == key
     and (shown.name, shown.stage, shown.due) == (room.name, room.stage, room.due)
     and shown.deadline == room.deadline
+    and shown.requests == db.requests_in(key).size
     and shown.total == accepted.sum(((_, order)) => cost(order))
     and shown.ordered == accepted.sum(((_, order)) => order.agreed().quantity)
     and shown.unwired

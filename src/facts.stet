@@ -11,8 +11,8 @@ pub spec fn State.orders_in(self, room: RoomKey) -> List<(OrderKey, Order)> {
   @orders.entries().filter(((key, _)) => (key.0, key.1) == room)
 }
 
-pub spec fn State.requests_in(self, house_id: Str) -> List<(RequestKey, Request)> {
-  @requests.entries().filter(((key, _)) => key.0 == house_id)
+pub spec fn State.requests_in(self, room: RoomKey) -> List<(RequestKey, Request)> {
+  @requests.entries().filter(((key, _)) => (key.0, key.1) == room)
 }
 
 pub spec fn State.buyers_of(self, house_id: Str) -> List<Text> {

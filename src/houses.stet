@@ -9,7 +9,8 @@ import ./expected
 import ./orders
 import ./state { Name, State }
 
-// `ordered` and `unwired` count an order for three outlets as three.
+// `ordered` and `unwired` count an order for three outlets as three, and `requests` counts a
+// waiting request once.
 pub data Room {
   key id: Text,
   house_id: Text,
@@ -20,6 +21,7 @@ pub data Room {
   ordered: Int,
   unwired: Int,
   total: Usd,
+  requests: Int,
 }
 
 pub data House {
@@ -79,5 +81,6 @@ pub fn describe_room(db: State, visit: Visit, id: Str, room: state.Room) -> Room
     ordered: accepted.sum(order => order.quantity),
     unwired: orders.count_unwired(accepted),
     total: accepted.sum(order => order.total),
+    requests: visit.requests(db, id).size,
   }
 }

@@ -310,6 +310,7 @@ pub fn Model.room(self, at: Int) -> houses.Room {
     ordered: lines.sum(it => it.quantity),
     unwired: lines.sum(it => if it.is_wired { 0 } else { it.quantity }),
     total: lines.sum(it => it.total),
+    requests: 0,
   }
 }
 

@@ -11,7 +11,7 @@ import ./extras
 import ./history
 import ./ordering
 import ./ordering { Quote }
-import ./state { Item, Note, Quantity, Reason, RequestKey, State, Wish }
+import ./state { Item, Note, Quantity, Reason, RequestKey, Room, State, Wish }
 
 pub data RequestId { house_id: Text, room_id: Text, request_id: Text }
 
@@ -54,12 +54,16 @@ export query count(user: User, db: State) -> Int {
 }
 
 fn waiting_in(db: State, visit: Visit) -> List<Request> {
-  visit.requests(db).map(((key, request)) => {
+  visit.rooms(db).flat_map(((room_id, room)) => in_room(db, visit, room_id, room))
+}
+
+fn in_room(db: State, visit: Visit, room_id: Str, room: Room) -> List<Request> {
+  visit.requests(db, room_id).map(((key, request)) => {
     wish = visit.wish(request)
     Request {
       id: RequestId { house_id: key.0, room_id: key.1, request_id: key.2 },
       house_name: visit.house.name,
-      room_name: visit.room(db, key.1).name,
+      room_name: room.name,
       name: wish.name,
       placement: wish.placement,
       quantity: wish.quantity,

@@ -276,3 +276,83 @@ test "a request isn't sent as an order either, if its deadline is lifted meanwhi
     expect site.orders().size == 1 and site.waiting().is_empty()
   })
 }
+
+test "the crew has the site's requests, oldest first, and the foreman answers them" with test_tabs {
+  play(() => {
+    site = late_site()
+    next_door = new_house(site.contractor, "Lot 3")
+    (bo, _) = invited("bo", :buyer, next_door.id)
+    site.close_orders(next_door.rooms[0])
+    _ = site.ask(site.bedroom, 2)
+    quote = copy bo.send(Server.ordering.offers(next_door.id, next_door.rooms[0].id))[0].quote
+    _ = bo.send(Server.requests.ask(Seen.of(quote), 4, ""))
+    _ = site.ask(site.kitchen, 3)
+
+    for worker in [site.electrician(), copy site.contractor] {
+      theirs = worker.open_tab("/requests")
+      expect theirs.texts(css("td a")) == ["Lot 4 · Bedroom", "Lot 3 · Kitchen", "Lot 4 · Kitchen"]
+      expect theirs.count(css("td button, nav .badge")) == 0
+      theirs.close()
+    }
+
+    tab = site.foreman.open_tab("/")
+    tab.click(css("nav a[href='/requests']"))
+    expect tab.texts(css("td.numeric")) == ["$170", "$340", "$255"]
+    expect tab.texts(css("nav .badge")) == ["3"]
+    tab.click("Accept 2 × Outlet in Bedroom")
+    tab.click(css("dialog button", text: "Accept"))
+    tab.click("Decline 3 × Outlet in Kitchen")
+    tab.type("Reason", "The board is up")
+    tab.click("Decline the request")
+    expect tab.texts(css(".wish")) == ["4 × Outlet"] and tab.texts(css("nav .badge")) == ["1"]
+
+    home = site.ann.open_tab("/houses/{site.house.id}/history")
+    expect not home.is_visible("Requests")
+      and home.texts(css(".event"))[..2] == [
+        "fay declined the request for 3 × Outlet in Kitchen: “The board is up”",
+        "fay accepted the request for 2 × Outlet in Bedroom, at $85 each.",
+      ]
+  })
+}
+
+test "before a move the foreman is told what will lapse, and again if more has come"
+    with test_tabs {
+  play(() => {
+    site = Site.open()
+    site.advance(site.kitchen, to: :closed_walls)
+    for room in site.house.rooms { site.close_orders(room) }
+    _ = (site.ask(site.kitchen, 3), site.ask(site.bedroom, 1))
+    tab = site.foreman.open_tab("/houses/{site.house.id}/work")
+    expect tab.texts(css(".asked")) == ["1 waiting request", "1 waiting request"]
+
+    button = each("Mark as painted", "Move back")
+    if button == "Move back" {
+      tab.click("More for Kitchen")
+      tab.click("Move back to open walls")
+    } else {
+      tab.click("Mark as painted in Kitchen")
+    }
+
+    expect tab.has_text(css("dialog"), "1 waiting request will lapse.")
+    _ = site.ask(site.kitchen, 1)
+    tab.click(css("dialog button", text: button))
+    expect tab.has_text(css("dialog"), "2 waiting requests will lapse.")
+      and site.waiting().size == 3
+    tab.click(css("dialog button", text: button))
+    expect site.waiting().map(it => it.room_name) == ["Bedroom"]
+  })
+}
+
+test "a foreman who is declining a request that has just been withdrawn is told" with test_tabs {
+  play(() => {
+    site = late_site()
+    request = site.ask(site.kitchen, 3)
+    tab = site.foreman.open_tab("/houses/{site.house.id}/rooms/{site.kitchen.id}")
+    tab.click("Decline 3 × Outlet in Kitchen")
+    tab.type("Reason", "Too late")
+    site.ann.send(Server.requests.withdraw(request))
+    wait(15s)
+    tab.click("Decline the request")
+    expect tab.is_visible("That request is no longer waiting.")
+  })
+}

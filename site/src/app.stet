@@ -7,6 +7,7 @@ import ./history_screen
 import ./house_screen
 import ./orders_screen
 import ./people_screen
+import ./requests_screen
 import ./reset_screens
 import ./room_screen
 import ./setup_screen

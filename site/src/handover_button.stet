@@ -1,8 +1,8 @@
 // The foreman's button to hand a house over, or to reopen it.
 import icons { Icon }
-import widgets/dialog
 import ../../src/handover
 import ../../src/houses { House }
+import ./request_parts { confirm_lapsing }
 
 pub view HandoverButton(house: House) {
   live is_wired = house.rooms.all(room => room.unwired == 0)
@@ -11,7 +11,15 @@ pub view HandoverButton(house: House) {
     skip if running
 
     detail = "Its buyers won't be able to order any more extras."
-    if await dialog.confirm("Hand {house.name} over?", detail, accept: "Hand it over") {
+    waiting = house.rooms.sum(room => room.requests)
+    if await confirm_lapsing(
+      "Hand {house.name} over?",
+      detail,
+      "Hand it over",
+      house.id,
+      none,
+      waiting,
+    ) {
       await Server.handover.hand_over(house.id)
     }
   }

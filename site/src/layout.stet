@@ -6,6 +6,7 @@ import widgets/dialog
 import widgets/menus
 import widgets/toasts
 import ../../src/account { Profile }
+import ../../src/requests
 import ./deadline
 import ./sign_in { SignInAgain }
 
@@ -49,6 +50,10 @@ pub view Shell(children: view()) in Layout {
         if @me.may.has(:see_site) {
           <NavLink to="/" icon={icons.land_plot}>"Site"</NavLink>
           <NavLink to="/wiring" icon={icons.list_checks}>"Wiring list"</NavLink>
+          <NavLink to="/requests" icon={icons.hand}>
+            "Requests"
+            if @me.may.has(:answer_late) { <RequestCount/> }
+          </NavLink>
         } else {
           <NavLink to="/" icon={icons.house}>"My house"</NavLink>
         }
@@ -74,6 +79,12 @@ view NavLink(to: Href, icon: icons.Drawing, children: view()) {
   <a href={to} aria-current={if @is_open { "page" }}>
     <Icon name={icon}/>children()
   </a>
+}
+
+view RequestCount() {
+  live waiting = Server.requests.count()
+
+  if @waiting is some(count) and count > 0 { <span class="badge primary">"{count}"</span> }
 }
 
 view AccountMenu(me: Profile) {

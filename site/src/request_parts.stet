@@ -1,6 +1,8 @@
 // What goes beside waiting requests, wherever they're listed.
 import widgets/dialog
+import ../../src/houses
 import ../../src/requests { Request }
+import ./parts { dollars, Field }
 
 pub view WithdrawButton(request: Request) {
   action withdraw() {
@@ -24,4 +26,67 @@ pub view WithdrawButton(request: Request) {
   >
     "Withdraw"
   </button>
+}
+
+// The foreman's two answers.
+pub view AnswerButtons(request: Request, on.decline) {
+  live what = "{request.quantity} × {request.name} in {request.room_name}"
+
+  action accept() {
+    skip if running
+
+    detail = "It becomes an order for {dollars(request.total)}, which has to be wired before the room moves on."
+    if await dialog.confirm("Accept {@what}?", detail, accept: "Accept") {
+      _ = await Server.requests.accept(request.id)
+    }
+  }
+
+  <span class="answers screen-only">
+    <button class="small" aria-label="Accept {@what}" on.click={accept()}>"Accept"</button>
+    <button class="ghost small" aria-label="Decline {@what}" on.click={on.decline()}>
+      "Decline"
+    </button>
+  </span>
+}
+
+pub view DeclineDialog(request: Request, on.close) {
+  <dialog.Dialog aria-label="Decline a request" on.close={on.close()}>
+    <form
+      on.submit={
+        await Server.requests.decline(request.id, form)
+        await on.close()
+      }
+    >
+      <h2>"Decline {request.quantity} × {request.name} in {request.room_name}?"</h2>
+      <p class="muted">"The buyers of {request.house_name} will be told your reason."</p>
+      <Field label="Reason" name="reason" required autocomplete="off" autofocus/>
+      <footer>
+        <button type="button" on.click={on.close()}>"Keep it waiting"</button>
+        <button class="danger">"Decline the request"</button>
+      </footer>
+    </form>
+  </dialog.Dialog>
+}
+
+// Asks the foreman about a move or a handover, and says how many requests it will lapse. With no
+// room, that's the whole house's. If more come while they read it, they're asked again.
+pub fn confirm_lapsing(
+  question: Str,
+  detail: Str,
+  accept: Str,
+  house_id: Str,
+  room_id: Text?,
+  shown: Int,
+) -> Bool {
+  var told = shown
+  loop {
+    lapsing = told.with_noun("waiting request", "waiting requests")
+    warning: Text = if told > 0 { "{lapsing} will lapse. {detail}" } else { detail }
+    if not await dialog.confirm(question, warning, accept: accept) { return false }
+
+    house = await Server.houses.one(house_id)
+    waiting = house.rooms.filter(it => room_id is none or room_id == it.id).sum(it => it.requests)
+    if waiting <= told { return true }
+    told = waiting
+  }
 }

@@ -15,6 +15,8 @@ label span { display: grid; min-width: 0; overflow-wrap: anywhere }
 label small { font-weight: normal; color: var(--muted-foreground) }
 .done strong { font-weight: normal; color: var(--muted-foreground); text-decoration: line-through }
 
+.asked { align-self: start; font-size: 0.875rem }
+
 footer { justify-content: flex-start; margin-top: auto; --gap: 0.5rem }
 
 @media print { footer { display: none } }

@@ -1,7 +1,6 @@
 // One room as the crew sees it, with what must be wired there and the foreman's buttons.
 import calls
 import icons { Icon }
-import widgets/dialog
 import widgets/menus
 import ../../share/pricing { Stage }
 import ../../src/access { Action }
@@ -13,6 +12,7 @@ import ./deadline { Deadline }
 import ./deadline_dialog { DeadlineDialog }
 import ./due_date { DueDate }
 import ./plan_dialog { PlanDialog }
+import ./request_parts { confirm_lapsing }
 import ./stage_track { StageTrack }
 
 pub view RoomCard(checklist: Checklist, may: List<Action>, names_house: Bool = false) {
@@ -47,6 +47,11 @@ pub view RoomCard(checklist: Checklist, may: List<Action>, names_house: Bool = f
     }
     if @settled > 0 {
       <small class="muted">"{@settled.with_noun("extra was", "extras were")} wired earlier."</small>
+    }
+    if @room.requests > 0 {
+      <a class="asked" href="/houses/{@room.house_id}/rooms/{@room.id}">
+        {@room.requests.with_noun("waiting request", "waiting requests")}
+      </a>
     }
     if may.has(:move_rooms) { <ForemanButtons room={@room}/> }
   </article>
@@ -90,7 +95,14 @@ view ForemanButtons(room: Room) {
 
     question = "Move {room.name} to {to.label.lower_ascii()}?"
     detail = "From now on, new extras in this room are charged at that stage's prices."
-    if await dialog.confirm(question, detail, accept: move_label(to)) {
+    if await confirm_lapsing(
+      question,
+      detail,
+      move_label(to),
+      room.house_id,
+      room.id,
+      room.requests,
+    ) {
       await Server.stages.advance(@decision.seen)
     }
   }
@@ -100,7 +112,7 @@ view ForemanButtons(room: Room) {
 
     question = "Move {room.name} back to {to.label.lower_ascii()}?"
     detail = "This is for putting a mistake right. Orders that have been accepted keep their price."
-    if await dialog.confirm(question, detail, accept: "Move back") {
+    if await confirm_lapsing(question, detail, "Move back", room.house_id, room.id, room.requests) {
       await Server.stages.move_back(@decision.seen)
     }
   }

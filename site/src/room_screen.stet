@@ -13,7 +13,7 @@ import ./house_layout { HouseLayout }
 import ./offer_table { OfferTable }
 import ./order_parts { OrderStatus, RemoveButton }
 import ./parts { dollars, Empty }
-import ./request_parts { WithdrawButton }
+import ./request_parts { AnswerButtons, DeclineDialog, WithdrawButton }
 import ./stage_track { StageTrack }
 
 view RoomScreen(
@@ -27,6 +27,7 @@ view RoomScreen(
   live all_requests = await Server.requests.in_house(house_id)
   live waiting = @all_requests.filter(it => it.id.room_id == room_id)
   live may_order = @me.may.has(:order_extras)
+  var declining: Request? = none
 
   room = @house.rooms.first_where(it => it.id == room_id) else return
 
@@ -49,7 +50,9 @@ view RoomScreen(
       <div class="stack"><OfferTable room={room} offers={@offers} may_order={@may_order}/></div>
     }
     <div class="stack side-cards">
-      if not @waiting.is_empty() { <RoomRequests waiting={@waiting} may={@me.may}/> }
+      if not @waiting.is_empty() {
+        <RoomRequests waiting={@waiting} may={@me.may} on.decline={@declining = value}/>
+      }
       <RoomOrders
         room={room}
         accepted={@all_orders.filter(it => it.id.room_id == room_id)}
@@ -57,6 +60,9 @@ view RoomScreen(
       />
     </div>
   </div>
+  if @declining is some(request) {
+    <DeclineDialog request={request} on.close={@declining = none}/>
+  }
 }
 
 view RoomOrders(room: Room, accepted: List<Order>, may_remove: Bool) {
@@ -88,7 +94,7 @@ view RoomOrders(room: Room, accepted: List<Order>, may_remove: Bool) {
   </aside>
 }
 
-view RoomRequests(waiting: List<Request>, may: List<Action>) {
+view RoomRequests(waiting: List<Request>, may: List<Action>, on.decline: Request) {
   <section class="card stack requests" aria-label="Waiting requests">
     <h3>"Waiting requests"</h3>
     <p class="muted">"These aren't orders, and cost nothing, unless the foreman accepts them."</p>
@@ -104,6 +110,9 @@ view RoomRequests(waiting: List<Request>, may: List<Action>) {
           <div class="line status-line">
             <span class="status">"Waiting"</span>
             if may.has(:ask_late) { <WithdrawButton request={request}/> }
+            if may.has(:answer_late) {
+              <AnswerButtons request={request} on.decline={on.decline(request)}/>
+            }
           </div>
         </li>
       }

@@ -93,7 +93,7 @@ view RoomRow(room: Room) {
       <RenameForm room={room} key={room.id} on.close={@is_renaming = false}/>
     } else {
       <div><span class="room-name">{room.name}</span><small>{room.stage.label}</small></div>
-      if room.ordered == 0 {
+      if room.ordered == 0 and room.requests == 0 {
         <button class="ghost small" aria-label="Delete {room.name}" on.click={remove()}>
           "Delete"
         </button>

@@ -1,0 +1,1 @@
+.answers { display: inline-flex; gap: 0.25rem }

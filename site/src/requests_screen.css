@@ -1,0 +1,1 @@
+.wish { display: grid; padding-block: 0.25rem; overflow-wrap: anywhere }
