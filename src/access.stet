@@ -2,6 +2,7 @@
 // test the user themselves.
 import calls
 import server/backend { Tx, User }
+import server/members
 import server/private_rows { Private, Reader }
 import ./account
 import ./history { Line, ShownEvent }
@@ -46,6 +47,19 @@ pub fn permit_reading(user: User, action: Action) {
 
 pub fn permit(tx: Tx, action: Action) {
   if not may(roles.with_rank(tx.role), action) { fail calls.forbidden(action.refusal) }
+}
+
+// Whether this account may be mailed about the press that wrote this entry.
+pub fn may_be_mailed(db: State, member: members.Member, house_id: Str, entry_id: Str) -> Bool {
+  not member.invited
+    and not member.disabled
+    and db.homes.get(member.id) == house_id
+    and not arrived_after(db, member.id, entry_id)
+}
+
+// Whether this buyer was given their house after this entry was written.
+fn arrived_after(db: State, buyer_id: Str, entry_id: Str) -> Bool {
+  db.arrivals.get(buyer_id) is some(newest) and entry_id <= newest
 }
 
 // ## Houses
@@ -186,9 +200,8 @@ pub fn Visit.line(self, db: State, id: Str, row: Private<Entry>) -> Line {
   Line { id, at, author, event: ShownEvent(event, shows_reason: not @came_after(db, id)) }
 }
 
-// Whether the visitor is a buyer who was given the house after this entry was written.
 fn Visit.came_after(self, db: State, entry_id: Str) -> Bool {
-  @buyer_id is some(buyer_id) and db.arrivals.get(buyer_id) is some(newest) and entry_id <= newest
+  @buyer_id is some(buyer_id) and arrived_after(db, buyer_id, entry_id)
 }
 
 fn Visit.read<T: Copy + Owned>(self, row: Private<T>) -> T {

@@ -3,16 +3,18 @@ import calls { Edit, Seen }
 import server/backend { Now, Tx, User }
 import ./access { Visit }
 import ./history
+import ./notices
 import ./stages
 import ./stages { Position }
 import ./state { Room, State }
 
 // A deadline of none lifts it. With `is_for_all`, the same goes for every room in the house that's
-// at the same stage.
+// at the same stage. `zone_name` is the foreman's time zone, for the buyers' mail.
 export mutation set(
   edit db: State,
   edit tx: Tx,
   seen: Seen<Position>,
+  zone_name: Text,
   change: Edit<Moment?>,
   is_for_all: Bool,
 ) -> Moment? {
@@ -32,6 +34,7 @@ export mutation set(
 
   room_names = changing.map(((_, other)) => Text(other.name))
   history.record(edit db, edit tx, visit, :set_deadline(room_names, deadline))
+  notices.tell_buyers(db, edit tx, visit, notices.of_deadline(room_names, deadline, zone_name))
   deadline
 }
 

@@ -19,8 +19,14 @@ pub fn setting(
   room: houses.Room,
   to: Moment?,
   is_for_all: Bool = false,
+  zone_name: Str = "UTC",
 ) -> calls.ExportCall<Moment?> {
-  Server.deadlines.set(position(room, room.stage), Edit.of(room.deadline, to), is_for_all)
+  Server.deadlines.set(
+    position(room, room.stage),
+    zone_name,
+    Edit.of(room.deadline, to),
+    is_for_all,
+  )
 }
 
 fn deadlines_of(site: Site) -> List<Moment?> {

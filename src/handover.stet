@@ -26,8 +26,8 @@ export mutation hand_over(edit db: State, edit tx: Tx, house_id: Text) {
 
   db.houses.put(house_id, House { ..visit.house, is_handed_over: true })
   deadlines.clear_all(edit db, visit)
-  requests.lapse_in_house(edit db, visit)
   history.record(edit db, edit tx, visit, :handed_over)
+  requests.lapse_in_house(edit db, edit tx, visit)
 }
 
 export mutation reopen(edit db: State, edit tx: Tx, house_id: Text) {

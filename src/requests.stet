@@ -9,9 +9,10 @@ import ./access { Visit }
 import ./deadlines
 import ./extras
 import ./history
+import ./notices
 import ./ordering
 import ./ordering { Quote }
-import ./state { Item, Note, Quantity, Reason, RequestKey, Room, State, Wish }
+import ./state { Item, Name, Note, Quantity, Reason, RequestKey, Room, State, Wish }
 
 pub data RequestId { house_id: Text, room_id: Text, request_id: Text }
 
@@ -22,7 +23,7 @@ pub data Request {
   id: RequestId,
   house_name: Text,
   room_name: Text,
-  name: Text,
+  name: Name,
   placement: Text,
   quantity: Quantity,
   stage: Stage,
@@ -140,6 +141,7 @@ export mutation accept(edit db: State, edit tx: Tx, id: RequestId) -> Text {
   terms = ordering.terms_of(extra_id, extra, room, quantity, placement, tx.now)
   order_id = ordering.insert(edit db, edit tx, (house_id, room_id), room, terms)
   history.record(edit db, edit tx, visit, :accepted(accepted))
+  notices.tell_buyers(db, edit tx, visit, notices.of_acceptance(accepted))
   order_id
 }
 
@@ -147,6 +149,7 @@ export mutation decline(edit db: State, edit tx: Tx, id: RequestId, reason: Reas
   visit = access.visit_to(db, tx, :answer_late, id.house_id)
   declined = take_out(edit db, visit, id)
   history.record(edit db, edit tx, visit, :declined(declined, reason))
+  notices.tell_buyers(db, edit tx, visit, notices.of_decline(declined, reason))
 }
 
 fn take_out(edit db: State, visit: Visit, id: RequestId) -> Item {
@@ -161,14 +164,37 @@ fn item(room_name: Str, wish: Wish) -> Item {
 
 // ## Lapsing
 
-// For a room that's moving.
-pub fn lapse_in_room(edit db: State, visit: Visit, room_id: Str) {
+// For a room that has just moved, once the move's entry is written.
+pub fn lapse_in_room(edit db: State, edit tx: Tx, visit: Visit, room_id: Str) {
+  room = visit.room(db, room_id)
+  lapsed = in_room(db, visit, room_id, room)
   _ = db.requests.remove_range(:under((visit.house_id, room_id)))
+  tell_of_lapses(
+    db,
+    edit tx,
+    visit,
+    lapsed,
+    "moved {room.name} to {room.stage.label.lower_ascii()}",
+  )
 }
 
-// For a house that's being handed over.
-pub fn lapse_in_house(edit db: State, visit: Visit) {
+// For a house that has just been handed over, once that's in its history.
+pub fn lapse_in_house(edit db: State, edit tx: Tx, visit: Visit) {
+  lapsed = waiting_in(db, visit)
   _ = db.requests.remove_range(:under(visit.house_id))
+  tell_of_lapses(db, edit tx, visit, lapsed, "handed the house over")
+}
+
+fn tell_of_lapses(db: State, edit tx: Tx, visit: Visit, lapsed: [Request], cause: Str) {
+  if lapsed.is_empty() { return }
+  items = lapsed.map(it => Item {
+    room_name: it.room_name,
+    name: it.name,
+    quantity: it.quantity,
+    unit_price: it.unit_price,
+  })
+
+  notices.tell_buyers(db, edit tx, visit, notices.of_lapses(items, cause))
 }
 
 // For someone who is losing their house.

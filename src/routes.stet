@@ -8,6 +8,7 @@ import ./extras
 import ./handover
 import ./history
 import ./houses
+import ./notices
 import ./ordering
 import ./orders
 import ./people
@@ -44,6 +45,7 @@ pub fn add(edit router: backend.Router) {
   backend.add_sign_out(edit router, database)
   router.background(() => account_mail.send_codes(database))
   router.background(() => account_mail.send_links(database))
+  router.background(() => notices.send_all())
 }
 
 // Says who sent each request.

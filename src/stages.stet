@@ -33,8 +33,8 @@ export mutation advance(edit db: State, edit tx: Tx, seen: Seen<Position>) {
 
   settle(edit db.orders, (visit.house_id, seen.value.room_id), room.stage)
   move(edit db, seen.value, room, next)
-  requests.lapse_in_room(edit db, visit, seen.value.room_id)
   history.record(edit db, edit tx, visit, :advanced(room.name, next))
+  requests.lapse_in_room(edit db, edit tx, visit, seen.value.room_id)
 }
 
 // This only changes an order that was accepted at a later stage, before its room went back.
@@ -71,8 +71,8 @@ export mutation move_back(edit db: State, edit tx: Tx, seen: Seen<Position>) {
   previous =
     room.stage.previous() else fail calls.invalid("{room.name} is still at the first stage.")
   move(edit db, seen.value, room, previous)
-  requests.lapse_in_room(edit db, visit, seen.value.room_id)
   history.record(edit db, edit tx, visit, :moved_back(room.name, previous))
+  requests.lapse_in_room(edit db, edit tx, visit, seen.value.room_id)
 }
 
 // The foreman is asking, the house is open, and the room is still at the stage that they saw.

@@ -1,6 +1,7 @@
 // The dialog in which the foreman sets, changes or lifts a room's deadline.
 import calls { Seen }
 import editing { Draft }
+import locale
 import widgets/dialog
 import ../../src/deadlines
 import ../../src/houses { Room }
@@ -15,13 +16,13 @@ pub view DeadlineDialog(room: Room, seen: Seen<Position>, on.close) {
       edits={edit @draft}
       key={room.id}
       on.submit={
-        await Server.deadlines.set(seen, form)
+        await Server.deadlines.set(seen, locale.zone_name() else "UTC", form)
         await on.close()
       }
     >
       <h2>"When do orders close for {room.name}?"</h2>
       <p class="muted">
-        "From then on, its buyers can't order. Give the time where you are, and they'll see it in theirs."
+        "From then on, its buyers can only make requests. They're told by mail. Give the time as it is where you are."
       </p>
       <Field label="Deadline" type="datetime-local" value={edit @draft} autofocus/>
       <label>

@@ -1,0 +1,136 @@
+import calls { Edit }
+import time
+import server/scenarios { Checkpoint, checkpoint, kill, set_peer, start, wait }
+import ./deadlines { server_time, setting }
+import ./handover
+import ./main { play }
+import ./people { Assignment, id_of, invited }
+import ./requests { late_site }
+import ./site { Site }
+import ./stages { position }
+
+with scenarios
+
+// The text of each mail that they've been sent.
+pub fn mail_to(name: Str, since: Checkpoint) -> List<Text> {
+  since.outgoing_calls("MAIL {name}@example.com").map(sent => sent.body.replace("\r\n", "\n"))
+}
+
+// Lets the mail that's on its way arrive, so that what comes next can be counted.
+pub fn after_mail() -> Checkpoint {
+  wait(30s)
+  checkpoint()
+}
+
+// What each of Ann's mails says, between the house's name and the link.
+fn news(site: Site, since: Checkpoint) -> List<Text> {
+  wait(30s)
+  ending: Text = "\n\nSee how your house stands now:\nhttps://app.example/houses/{site.house.id}"
+  mail_to("ann", since).map(text => {
+    Text(text.trim().strip_prefix("About Lot 4:\n\n")?.strip_suffix(ending) else panic("{text}"))
+  })
+}
+
+test "a deadline is mailed in the foreman's zone, or else in UTC, and so is lifting it" {
+  play(() => {
+    (site, since) = (Site.open(), after_mail())
+    (zone_name, shown) = each(
+      ("America/Chicago", "Friday, March 19, 2027 at 5:00 PM CDT (America/Chicago)"),
+      ("Asia/Calcutta", "Saturday, March 20, 2027 at 3:30 AM IST (Asia/Calcutta)"),
+      ("Nowhere\nat all", "Friday, March 19, 2027 at 10:00 PM UTC"),
+    )
+
+    at = time.parse("2027-03-19T22:00:00Z")
+    for to in [at, at, none] {
+      _ = site.foreman.send(setting(site.kitchen_now(), to, is_for_all: true, zone_name: zone_name))
+      wait(5s)
+    }
+
+    expect news(site, since) == [
+      "Orders close on {shown} for:\n- Kitchen\n- Bedroom\n\nAfter that you can only make a request, which the foreman may decline.",
+      "The foreman has lifted the deadline for ordering extras in:\n- Kitchen\n- Bedroom",
+    ]
+  })
+}
+
+test "an answer is mailed with its price and reason, and what a buyer does isn't mailed" {
+  play(() => {
+    (site, since) = (late_site(), after_mail())
+    site.ann.send(Server.requests.withdraw(site.ask(site.kitchen, 1)))
+    _ = site.foreman.send(Server.requests.accept(site.ask(site.kitchen, 2)))
+    wait(5s)
+    site.foreman.send(Server.requests.decline(site.ask(site.bedroom, 3), "The board is up"))
+    expect news(site, since) == [
+      "The foreman has accepted this request, so it's now an order:\n- 2 × Outlet in Kitchen, at $85.00 each: $170.00",
+      "The foreman has declined this request:\n- 3 × Outlet in Bedroom, at $85.00 each: $255.00\n\nThe reason: The board is up\n\n{no_charge}",
+    ]
+  })
+}
+
+test "whatever characters a reason has, its mail arrives" {
+  play(() => {
+    (site, since) = (late_site(), after_mail())
+    reason = each("a\rb", "a\r\n.\r\nb", "a\u{0}b", "😀".repeat(300))
+    site.foreman.send(Server.requests.decline(site.ask(site.kitchen, 1), reason))
+    expect news(site, since).size == 1
+  })
+}
+
+test "a move or a handover sends one mail with all that lapsed, and none if nothing did" {
+  play(() => {
+    site = late_site()
+    _ = (site.ask(site.kitchen, 1), site.ask(site.kitchen, 2))
+    since = after_mail()
+    for room in site.house.rooms { site.advance(room, to: :painted) }
+    expect news(site, since) == [
+      "The foreman has moved Kitchen to closed walls, so these requests have lapsed:\n- 1 × Outlet in Kitchen, at $85.00 each: $85.00\n- 2 × Outlet in Kitchen, at $85.00 each: $170.00\n\n{no_charge}",
+    ]
+
+    site.close_orders(site.bedroom)
+    _ = site.ask(site.bedroom, 1)
+    (press, cause) = each(
+      (Server.handover.hand_over(site.house.id), "handed the house over"),
+      (Server.stages.move_back(position(site.bedroom, :painted)), "moved Bedroom to closed walls"),
+    )
+
+    later = after_mail()
+    site.foreman.send(press)
+    expect news(site, later) == [
+      "The foreman has {cause}, so this request has lapsed:\n- 1 × Outlet in Bedroom, at $240.00 each: $240.00\n\n{no_charge}",
+    ]
+  })
+}
+
+test "mail that's held up goes only to those who have had the house all along, and can sign in" {
+  play(() => {
+    site = Site.open()
+    (office, nowhere) = (site.contractor, Assignment { role: :buyer })
+    here = Assignment { role: :buyer, house_id: site.house.id }
+    for name in ["left", "back", "disabled"] { _ = invited(name, :buyer, site.house.id) }
+    _ = invited("new")
+    office.send(Server.people.invite("invited", "invited@example.com", here))
+
+    wait(30s)
+    set_peer("smtp", each(:down, :stall))
+    _ = site.foreman.send(setting(site.kitchen, server_time() + 100h))
+    wait(5s)
+    for (name, from, to) in [
+      ("left", here, nowhere),
+      ("back", here, nowhere),
+      ("back", nowhere, here),
+      ("new", nowhere, here),
+      ("ann", here, here),
+    ] {
+      _ = office.send(Server.people.assign(id_of(office, name), Edit.of(from, to)))
+    }
+
+    office.send(Server.people.set_disabled(id_of(office, "disabled"), true))
+    kill()
+    start([])
+    expect site.kitchen_now().deadline is not none
+    back = checkpoint()
+    set_peer("smtp", :ok)
+    wait(15m)
+    expect mail_to("ann", back).size == 1 and back.outgoing_calls("MAIL").size == 1
+  })
+}
