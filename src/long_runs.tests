@@ -3,7 +3,7 @@
 import calls { Edit, Seen }
 import random
 import time
-import server/scenarios { TestClient, kill, move_clock, start }
+import server/scenarios { TestClient, kill, move_clock, start, wait }
 import ../share/pricing { Price, Prices, Stage, Usd }
 import ./account { signed_in }
 import ./deadlines { server_time }
@@ -13,9 +13,11 @@ import ./history { ShownEvent }
 import ./houses
 import ./main { play }
 import ./model { Model, Person, Step }
+import ./notices { after_mail, mail_to }
 import ./ordering { Quote }
 import ./orders { Order }
 import ./people { Assignment, invited }
+import ./requests { Request }
 import ./setup { new_house }
 import ./stages { Position }
 import ./state { Category, Name, Quantity }
@@ -34,7 +36,7 @@ test "a long run gets to every kind of event, and has both orders and refusals" 
   play(() => {
     (site, refusals) = run(1, length: 600)
     events = site.houses.flat_map(house => house.history.map(entry => kind_of(entry.event)))
-    expect Set.of(events).size == 10
+    expect Set.of(events).size == 14
     expect site.orders.size >= 30 and 100 <= refusals <= 300
     expect site.houses.any(house => house.history.size > 50)  // which takes a second page
 
@@ -42,6 +44,7 @@ test "a long run gets to every kind of event, and has both orders and refusals" 
     shown = Person.all.flat_map(who => site.homes.get(who).map(it => site.history(who, it)) else [])
     expect shown.any(line => line.0 == "A previous buyer")
     expect shown.any(line => line.1 is :canceled(_, none))
+    expect shown.any(line => line.1 is :declined(_, none))
   })
 }
 
@@ -70,6 +73,7 @@ type Accounts = List<(TestClient, Text)>
 // Returns the model as it ends up, and how many steps were refused.
 fn run(seed: Int, length: Int) -> (Model, Int) {
   (accounts, opened) = open_site()
+  since = after_mail()
   var site = opened, earlier = copy opened, rng = random.new(seed), refusals = 0
   for number in 1..=length {
     if rng.below(6) == 0 { move_clock(1h) }
@@ -89,6 +93,7 @@ fn run(seed: Int, length: Int) -> (Model, Int) {
 
     expect (number, who, step, reply is not none) == (number, who, step, site.allows(who, step))
     if reply is some(new_id) { site.apply(who, step, new_id) } else { refusals += 1 }
+    wait(1s)  // A mail that was still on its way would be dropped if its house changed hands.
     if number % 10 == 0 { earlier = copy site }
     if rng.below(100) == 0 {
       kill()
@@ -100,6 +105,10 @@ fn run(seed: Int, length: Int) -> (Model, Int) {
   }
 
   for who in Person.all { check_screens(accounts[Int(who)].0, who, site) }
+  for who in Person.all {
+    expect (who, mail_to(who.shown_as, since).size) == (who, site.mails.get(who) else 0)
+  }
+
   (site, refusals)
 }
 
@@ -141,6 +150,10 @@ fn pick<T: Copy>(edit rng: random.Rng, choices: [T]) -> T { copy choices[rng.bel
 fn draw_step(edit rng: random.Rng, site: Model, earlier: Model, number: Int) -> Step {
   screen = if rng.below(4) == 0 { earlier } else { site }
   (house, room, extra) = (rng.below(2), rng.below(4), rng.below(2))
+  if rng.below(6) == 0 and draw_late_step(edit rng, site, screen, number) is some(step) {
+    return step
+  }
+
   kind = rng.below(108)
   if kind < 18 or site.orders.is_empty() {
     quantity = pick<Quantity>(edit rng, [1, 2, 3, 99])
@@ -184,6 +197,30 @@ fn draw_step(edit rng: random.Rng, site: Model, earlier: Model, number: Int) -> 
   }
 }
 
+fn draw_late_step(edit rng: random.Rng, site: Model, screen: Model, number: Int) -> Step? {
+  kind = rng.below(10)
+  if kind < 6 {
+    late = [0, 1, 2, 3].filter(it => site.is_late(it))
+    room = if late.is_empty() or kind == 0 { rng.below(4) } else { pick(edit rng, late) }
+    extra = rng.below(2)
+    return :ask(
+      room,
+      extra,
+      screen.quote(room, extra),
+      pick<Quantity>(edit rng, [1, 3, 99]),
+      "Spot {number}",
+    )
+  }
+
+  if site.requests.is_empty() { return none }
+  at = screen.requests.find_where(it => it.is_waiting) else rng.below(site.requests.size)
+  match kind {
+    6 => :withdraw(at)
+    7 => :decline(at, "Reason {number}")
+    else => :accept(at)
+  }
+}
+
 // With so few prices, two stages often cost the same, and a later one is often cheaper.
 fn draw_details(edit rng: random.Rng, was: Details, number: Int) -> Details {
   amounts: List<Price> = [0, 0.01, 85, 160.55, 1_000_000]
@@ -197,11 +234,12 @@ fn draw_details(edit rng: random.Rng, was: Details, number: Int) -> Details {
 
 fn usual_person(site: Model, step: Step) -> Person {
   match step {
-    :order(room, _, _, _, _) => a_buyer_of(site, room)
+    :order(room, _, _, _, _) | :ask(room, _, _, _, _) => a_buyer_of(site, room)
+    :withdraw(at) => a_buyer_of(site, site.requests[at].room)
     :remove(order) => a_buyer_of(site, site.orders[order].room)
     :tick(_, _) => :electrician
     :advance(_, _) | :move_back(_, _) | :plan(_, _, _) | :hand_over(_) | :reopen(_) => :foreman
-    :set_deadline(_, _, _) => :foreman
+    :set_deadline(_, _, _) | :accept(_) | :decline(_, _) => :foreman
     else => :contractor
   }
 }
@@ -212,12 +250,17 @@ fn a_buyer_of(site: Model, room: Int) -> Person {
 
 // ## Talking to the server
 
-// Returns the id of a new order, and otherwise "".
+// Returns the id of a new order or request, and otherwise "".
 fn send(accounts: Accounts, who: Person, site: Model, step: Step) -> Text {
   client = accounts[Int(who)].0
   match step {
     :order(_, _, quote, quantity, placement) =>
       return client.send(Server.ordering.place(Seen.of(quote), quantity, placement))
+    :ask(_, _, quote, quantity, placement) =>
+      return client.send(Server.requests.ask(Seen.of(quote), quantity, placement))
+    :withdraw(at) => client.send(Server.requests.withdraw(site.requests[at].id))
+    :accept(at) => return client.send(Server.requests.accept(site.requests[at].id))
+    :decline(at, reason) => client.send(Server.requests.decline(site.requests[at].id, reason))
     :remove(order) => client.send(Server.orders.remove(site.orders[order].id))
     :cancel(order, reason) => client.send(Server.orders.cancel(site.orders[order].id, reason))
     :tick(order, is_wired) => client.send(Server.wiring.set_wired(site.orders[order].id, is_wired))
@@ -284,6 +327,8 @@ fn check_screens(client: TestClient, who: Person, site: Model) {
 
   if not who.is_buyer {
     expect undated_lists(client.send(Server.wiring.on_site())) == site.site_checklists()
+    expect undated_requests(client.send(Server.requests.on_site())) == site.waiting()
+    expect client.send(Server.requests.count()) == site.waiting().size
   }
 }
 
@@ -291,6 +336,7 @@ fn check_house(client: TestClient, who: Person, site: Model, house: Int) {
   id = site.houses[house].id
   expect client.send(Server.houses.one(id)) == site.house(house)
   expect undated(client.send(Server.orders.in_house(id))) == site.statement(house)
+  expect undated_requests(client.send(Server.requests.in_house(id))) == site.waiting_in(house)
   expect whole_history(client, id) == site.history(who, house)
   if who.is_buyer {
     for room in site.rooms_of(house) {
@@ -305,6 +351,7 @@ fn check_shut_out(client: TestClient, site: Model, house: Int) {
   (id, room) = (site.houses[house].id, site.rooms[site.rooms_of(house)[0]])
   expect client.send(Server.houses.one(id)) fails e and e.kind is :not_found
   expect client.send(Server.orders.in_house(id)) fails e and e.kind is :not_found
+  expect client.send(Server.requests.in_house(id)) fails e and e.kind is :not_found
   expect client.send(Server.history.page(id, none)) fails e and e.kind is :not_found
   expect client.send(Server.ordering.offers(id, room.id)) fails e and e.kind is :not_found
 }
@@ -320,6 +367,10 @@ fn whole_history(client: TestClient, house_id: Str) -> List<(Text, ShownEvent)> 
 
 fn undated(lines: [Order]) -> List<Order> {
   lines.map(line => Order { ..line, accepted_at: Moment.epoch() })
+}
+
+fn undated_requests(waiting: [Request]) -> List<Request> {
+  waiting.map(request => Request { ..request, asked_at: Moment.epoch() })
 }
 
 fn undated_lists(lists: [Checklist]) -> List<Checklist> {

@@ -7,6 +7,7 @@ import ./history { ShownEvent }
 import ./houses
 import ./ordering { Offer, Quote }
 import ./orders { Order, OrderId }
+import ./requests { Request, RequestId }
 import ./state { Item, Name, Quantity }
 import ./wiring { Checklist }
 
@@ -19,9 +20,13 @@ pub table Person | shown_as: Str | is_buyer: Bool {
   cy             | "cy"          | true
 }
 
-// Houses, rooms, extras and orders go by their positions in the model's lists.
+// Houses, rooms, extras, orders and requests go by their positions in the model's lists.
 pub type Step =
   | order(room: Int, extra: Int, quote: Quote, quantity: Quantity, placement: Text)
+  | ask(room: Int, extra: Int, quote: Quote, quantity: Quantity, placement: Text)
+  | withdraw(request: Int)
+  | accept(request: Int)
+  | decline(request: Int, reason: Name)
   | remove(order: Int)
   | cancel(order: Int, reason: Name)
   | tick(order: Int, is_wired: Bool)
@@ -64,13 +69,27 @@ pub data Accepted {
   layers: Int = 0,  // how many of wallboard and paint have gone on over it
 }
 
+pub data Asked {
+  id: RequestId,
+  asker: Person,
+  room: Int,
+  extra: Int,
+  quote: Quote,
+  quantity: Quantity,
+  placement: Text,
+  name: Name,
+  is_waiting: Bool = true,
+}
+
 pub data Model {
   houses: List<House>,
   rooms: List<Room>,
   extras: List<Extra>,
   homes: Map<Person, Int>,
   orders: List<Accepted> = [],
+  requests: List<Asked> = [],
   now: Moment = Moment.epoch(),
+  mails: Map<Person, Int> = Map(),  // how many each has been sent
 }
 
 fn price_at(prices: Prices, stage: Stage) -> Price {
@@ -86,6 +105,16 @@ pub fn Model.allows(self, who: Person, step: Step) -> Bool {
       and not @is_late(room)
       and @extras[extra].is_offered
       and quote == @quote(room, extra)
+    :ask(room, extra, quote, _, _) => @is_buyer_of(who, room)
+      and @is_late(room)
+      and @extras[extra].is_offered
+      and quote == @quote(room, extra)
+    :withdraw(at) => @requests[at].is_waiting and @is_buyer_of(who, @requests[at].room)
+    :accept(at) => {
+      Asked { room, extra, quote, is_waiting, .. } = @requests[at]
+      who is :foreman and is_waiting and @extras[extra].is_offered and quote == @quote(room, extra)
+    }
+    :decline(at, _) => who is :foreman and @requests[at].is_waiting
     :remove(order) => @is_buyer_of(who, @orders[order].room) and @can_go(@orders[order])
     :cancel(order, _) => who is :contractor and @can_go(@orders[order])
     :tick(at, is_wired) => {
@@ -107,7 +136,7 @@ pub fn Model.allows(self, who: Person, step: Step) -> Bool {
   }
 }
 
-// `new_id` is the id that the server gave an order.
+// `new_id` is the id that the server gave an order or a request.
 pub fn Model.apply(edit self, who: Person, step: Step, new_id: Text) {
   match step {
     :order(room, extra, quote, quantity, placement) => {
@@ -115,6 +144,31 @@ pub fn Model.apply(edit self, who: Person, step: Step, new_id: Text) {
       (details, stage) = (copy @extras[extra].details, @rooms[room].stage)
       @orders.push(Accepted { id, room, details, stage, quantity, placement })
       @write(who, @rooms[room].house, :ordered(@item(@orders.size - 1)))
+    }
+    :ask(room, extra, quote, quantity, placement) => {
+      id = RequestId { house_id: quote.house_id, room_id: quote.room_id, request_id: new_id }
+      name = copy @extras[extra].details.name
+      @requests.push(Asked { id, asker: who, room, extra, quote, name, quantity, placement })
+      @write(who, @rooms[room].house, :requested(@asked_item(@requests.size - 1)))
+    }
+    :withdraw(at) => {
+      @requests[at].is_waiting = false
+      @write(who, @rooms[@requests[at].room].house, :withdrew(@asked_item(at)))
+    }
+    :accept(at) => {
+      Asked { room, extra, quote, quantity, placement, .. } = copy @requests[at]
+      id = OrderId { house_id: quote.house_id, room_id: quote.room_id, order_id: new_id }
+      details = copy @extras[extra].details
+      @orders.push(Accepted { id, room, details, stage: quote.stage, quantity, placement })
+      @requests[at].is_waiting = false
+      @write(who, @rooms[room].house, :accepted(@asked_item(at)))
+      @mail(@rooms[room].house)
+    }
+    :decline(at, reason) => {
+      house = @rooms[@requests[at].room].house
+      @requests[at].is_waiting = false
+      @write(who, house, :declined(@asked_item(at), reason))
+      @mail(house)
     }
     :remove(order) => {
       @orders[order].is_gone = true
@@ -144,6 +198,7 @@ pub fn Model.apply(edit self, who: Person, step: Step, new_id: Text) {
         if order.room == room { order.layers += 1 }
       }
 
+      @lapse([room])
       @write(who, @rooms[room].house, :advanced(@rooms[room].name, @rooms[room].stage))
     }
     :move_back(room, seen) => {
@@ -158,6 +213,7 @@ pub fn Model.apply(edit self, who: Person, step: Step, new_id: Text) {
         if order.room == room and order.layers > 0 { order.layers -= 1 }
       }
 
+      @lapse([room])
       @write(who, @rooms[room].house, :moved_back(@rooms[room].name, @rooms[room].stage))
     }
     :plan(room, due, is_for_all) => for other in @rooms_of(@rooms[room].house) {
@@ -176,11 +232,15 @@ pub fn Model.apply(edit self, who: Person, step: Step, new_id: Text) {
         @rooms[other].deadline = to
       }
 
-      if names.size > 0 { @write(who, @rooms[room].house, :set_deadline(names, to)) }
+      if names.size > 0 {
+        @write(who, @rooms[room].house, :set_deadline(names, to))
+        @mail(@rooms[room].house)
+      }
     }
     :hand_over(house) => if not @houses[house].is_closed {
       for room in @rooms_of(house) { @rooms[room].deadline = none }
       @houses[house].is_closed = true
+      @lapse(@rooms_of(house))
       @write(who, house, :handed_over)
     }
     :reopen(house) => if @houses[house].is_closed {
@@ -191,6 +251,12 @@ pub fn Model.apply(edit self, who: Person, step: Step, new_id: Text) {
     :set_offered(extra, is_offered) => @extras[extra].is_offered = is_offered
     :rename_room(room, name) => @rooms[room].name = name
     :rehouse(buyer, home) => {
+      if @homes.get(buyer) != home {
+        for edit request in @requests {
+          if request.asker == buyer { request.is_waiting = false }
+        }
+      }
+
       if home is some(house) { @homes[buyer] = house } else { _ = @homes.swap_remove(buyer) }
       for house in 0..@houses.size {
         if home == house { continue }
@@ -203,6 +269,25 @@ pub fn Model.apply(edit self, who: Person, step: Step, new_id: Text) {
 fn Model.write(edit self, who: Person, house: Int, take event: ShownEvent) {
   witnesses = Person.all.filter(it => @homes.get(it) == house)
   @houses[house].history.push(Entry { author: who, event, witnesses })
+}
+
+fn Model.mail(edit self, house: Int) {
+  for who in Person.all {
+    if @homes.get(who) == house { @mails.get_or_insert(who, 0) += 1 }
+  }
+}
+
+// The rooms are all in one house.
+fn Model.lapse(edit self, rooms: [Int]) {
+  if @requests.any(it => it.is_waiting and rooms.has(it.room)) { @mail(@rooms[rooms[0]].house) }
+  for edit request in @requests {
+    if rooms.has(request.room) { request.is_waiting = false }
+  }
+}
+
+fn Model.asked_item(self, at: Int) -> Item {
+  Asked { room, name, quantity, quote, .. } = @requests[at]
+  Item { room_name: @rooms[room].name, name, quantity, unit_price: quote.unit_price }
 }
 
 fn Model.item(self, at: Int) -> Item {
@@ -298,6 +383,26 @@ pub fn Model.statement(self, house: Int) -> List<Order> {
   @rooms_of(house).flat_map(room => @lines(room))
 }
 
+// The site's, oldest first.
+pub fn Model.waiting(self) -> List<Request> {
+  @requests.filter(it => it.is_waiting).map(request => Request {
+    id: request.id,
+    house_name: @houses[@rooms[request.room].house].name,
+    room_name: @rooms[request.room].name,
+    name: request.name,
+    placement: request.placement,
+    quantity: request.quantity,
+    stage: request.quote.stage,
+    unit_price: request.quote.unit_price,
+    total: Usd.units(request.quote.unit_price.units * request.quantity),
+    asked_at: Moment.epoch(),
+  })
+}
+
+pub fn Model.waiting_in(self, house: Int) -> List<Request> {
+  @rooms_of(house).flat_map(room => @waiting().filter(it => it.id.room_id == @rooms[room].id))
+}
+
 pub fn Model.room(self, at: Int) -> houses.Room {
   (Room { id, house, name, stage, due, deadline }, lines) = (@rooms[at], @lines(at))
   houses.Room {
@@ -310,7 +415,7 @@ pub fn Model.room(self, at: Int) -> houses.Room {
     ordered: lines.sum(it => it.quantity),
     unwired: lines.sum(it => if it.is_wired { 0 } else { it.quantity }),
     total: lines.sum(it => it.total),
-    requests: 0,
+    requests: @requests.count(it => it.is_waiting and it.room == at),
   }
 }
 
@@ -334,6 +439,10 @@ pub fn Model.history(self, reader: Person, house: Int) -> List<(Text, ShownEvent
     name: Text = if has_left { "A previous buyer" } else { author.shown_as }
     if event is :canceled(item, _) and not witnesses.has(reader) {
       return (name, ShownEvent.canceled(item, none))
+    }
+
+    if event is :declined(item, _) and not witnesses.has(reader) {
+      return (name, ShownEvent.declined(item, none))
     }
 
     (name, event)
