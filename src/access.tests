@@ -2,7 +2,7 @@
 import calls { Edit, Seen }
 import time
 import server/access_test { Customer }
-import server/scenarios { anonymous, move_clock }
+import server/scenarios { Reply, anonymous, move_clock }
 import server/two_worlds
 import ./account { joined, signed_in }
 import ./deadlines { server_time, setting }
@@ -12,9 +12,11 @@ import ./main { play }
 import ./ordering
 import ./orders { OrderId }
 import ./people { Assignment, invited }
+import ./requests { RequestId }
 import ./setup { new_house }
 import ./site { Site }
 import ./stages { position }
+import ./state { Reason }
 import ./wiring
 import ./houses
 import ./requests
@@ -44,6 +46,8 @@ test "a neighbor can't tell what's been ordered next door, or how far that house
       site.advance(site.bedroom, to: :closed_walls)
       site.ann.post_call(Server.ordering.place(Seen.of(site.quote(site.kitchen)), 3, "Island"))
     })
+
+    _ = neighbor.post_call(Server.requests.ask(Seen.of(site.quote(site.kitchen)), 1, ""))
   })
 }
 
@@ -73,6 +77,29 @@ test "a neighbor can't tell of a removal, a cancellation, a tick, a date or a mo
   })
 }
 
+test "a neighbor can't tell of a deadline, a request or an answer to one" {
+  set_time_limit(10m)
+  two_worlds.run(play, worlds => {
+    site = Site.open()
+    next_door = new_house(site.contractor, "Lot 5")
+    (neighbor, _) = invited("bo", :buyer, next_door.id)
+    for room in [site.kitchen, next_door.rooms[0]] { site.close_orders(room) }
+    (asked, quote) = ([1, 2, 3].map(it => site.ask(site.kitchen, it)), site.quote(site.kitchen))
+    _ = worlds.secretly(owner: site.ann, outsiders: [neighbor, anonymous()], () => {
+      _ = site.foreman.send(Server.requests.accept(asked[0]))
+      site.foreman.send(Server.requests.decline(asked[1], "The board is up."))
+      site.ann.send(Server.requests.withdraw(asked[2]))
+      _ = site.ask(site.kitchen, 4)
+      site.foreman.post_call(setting(site.kitchen_now(), none))
+    })
+
+    for request in asked { _ = neighbor.post_call(Server.requests.withdraw(request)) }
+    _ = neighbor.post_call(Server.requests.ask(Seen.of(quote), 1, ""))
+    offered = neighbor.send(Server.ordering.offers(next_door.id, next_door.rooms[0].id))
+    _ = neighbor.send(Server.requests.ask(Seen.of(offered[0].quote), 1, ""))
+  })
+}
+
 test "a buyer who has moved can't tell that their old house has been resold and handed over" {
   set_time_limit(10m)
   two_worlds.run(play, worlds => {
@@ -80,6 +107,8 @@ test "a buyer who has moved can't tell that their old house has been resold and 
     ((leaver, leaver_id), (_, newcomer_id)) = (invited("bo", :buyer, site.house.id), invited("cy"))
     for room in site.house.rooms { site.advance(room, to: :painted) }
     (order, quote) = (site.order(site.kitchen, 2), site.quote(site.kitchen))
+    site.close_orders(site.bedroom)
+    request = site.ask(site.bedroom, 1)
     next_door = new_house(site.contractor, "Lot 5")
     rehouse(site, leaver_id, from: site.house.id, to: next_door.id)
     _ = worlds.secretly(owner: site.ann, outsiders: [leaver, anonymous()], () => {
@@ -92,24 +121,33 @@ test "a buyer who has moved can't tell that their old house has been resold and 
     // They still have a screen open from before the move.
     _ = leaver.post_call(Server.ordering.place(Seen.of(quote), 1, ""))
     _ = leaver.post_call(Server.orders.remove(order))
+    _ = leaver.post_call(Server.requests.ask(Seen.of(quote), 1, ""))
+    _ = leaver.post_call(Server.requests.withdraw(request))
   })
 }
 
-test "a house's next buyer can't tell why an order was canceled before they came" {
+test "a house's next buyer can't tell why an order was canceled, or a request declined, before they came" {
   set_time_limit(10m)
   two_worlds.run(play, worlds => {
     site = Site.open()
     (order, (bo, bo_id)) = (site.order(site.kitchen, 1), invited("bo"))
+    site.close_orders(site.bedroom)
+    request = site.ask(site.bedroom, 1)
     _ = worlds.secretly_either(
       owner: site.ann,
       outsiders: [bo, anonymous()],
-      () => site.contractor.post_call(Server.orders.cancel(order, "Her loan fell through")),
-      () => site.contractor.post_call(Server.orders.cancel(order, "That circuit is full.")),
+      () => turn_down(site, order, request, "Her loan fell through"),
+      () => turn_down(site, order, request, "That circuit is full."),
     )
 
     rehouse(site, bo_id, from: none, to: site.house.id)
-    expect bo.send(Server.history.page(site.house.id, none)).lines.size == 2
+    expect bo.send(Server.history.page(site.house.id, none)).lines.size == 5
   })
+}
+
+fn turn_down(site: Site, order: OrderId, request: RequestId, reason: Reason) -> Reply {
+  site.foreman.send(Server.requests.decline(request, reason))
+  site.contractor.post_call(Server.orders.cancel(order, reason))
 }
 
 fn rehouse(site: Site, buyer_id: Str, from: Text? = none, to: Text? = none) {

@@ -5,6 +5,7 @@ import ./handover
 import ./houses
 import ./main { play }
 import ./orders
+import ./people { id_of }
 import ./site { Site }
 import ./stages { position }
 
@@ -50,6 +51,15 @@ test "only the foreman sets a deadline, at any stage, and not one that has passe
       and e.message == "That time has passed."
     _ = site.foreman.send(setting(kitchen, friday))
     expect deadlines_of(site) == [some(friday), none]
+  })
+}
+
+test "a foreman who has been disabled can't set a deadline" {
+  play(() => {
+    site = Site.open()
+    site.contractor.send(Server.people.set_disabled(id_of(site.contractor, "fay"), true))
+    expect site.foreman.send(setting(site.kitchen, server_time() + 1h)) fails e
+      and e.kind is :signed_out
   })
 }
 

@@ -64,7 +64,9 @@ const no_charge = "Nothing was ordered, and there's nothing to pay."
 fn local_time(at: Moment, zone_name: Str) -> Text {
   pattern = "%A, %B %-d, %Y at %-I:%M %p"
   place = tzdata.load(zone_name) else return "{zone.format(pattern, at)} UTC"
-  "{place.format(pattern, at)} {place.format("%Z", at)} ({zone_name})"
+  short_name = place.format("%Z", at)
+  named: Text = if short_name == zone_name { short_name } else { "{short_name} ({zone_name})" }
+  "{place.format(pattern, at)} {named}"
 }
 
 fn priced(items: [Item]) -> Text {

@@ -37,6 +37,7 @@ test "a deadline is mailed in the foreman's zone, or else in UTC, and so is lift
     (zone_name, shown) = each(
       ("America/Chicago", "Friday, March 19, 2027 at 5:00 PM CDT (America/Chicago)"),
       ("Asia/Calcutta", "Saturday, March 20, 2027 at 3:30 AM IST (Asia/Calcutta)"),
+      ("UTC", "Friday, March 19, 2027 at 10:00 PM UTC"),
       ("Nowhere\nat all", "Friday, March 19, 2027 at 10:00 PM UTC"),
     )
 
