@@ -1,7 +1,8 @@
 #!/usr/bin/env node
-// One buyer sends the largest orders to the built server, many at once and as fast as it takes
+// One buyer sends the largest orders or requests to the built server, many at once and as fast as it takes
 // them. They have to be stopped while everyone else's screens still work.
 import assert from "node:assert/strict";
+import { setTimeout as sleep } from "node:timers/promises";
 import { accept, invite, play, post, send, sign_in } from "./support/server.mjs";
 
 const at_once = 16;
@@ -19,17 +20,19 @@ async function new_buyer(contractor, name) {
   const [{ quote }] = await send(cookie, "ordering/offers", { house_id, room_id });
   const largest = { seen: quote, quantity: 99, placement: "😀".repeat(300) };
   return {
+    position: { house_id, room_id, stage: "open_walls" },
+    ask: () => post(cookie, "requests/ask", largest),
     order: () => post(cookie, "ordering/place", largest),
     remove: (order_id) => send(cookie, "orders/remove", { id: { house_id, room_id, order_id } }),
   };
 }
 
-// Returns how many orders were accepted.
-async function flood(buyer, after_each = () => {}) {
+// Returns how many were accepted.
+async function flood(send_one, after_each = () => {}) {
   let accepted = 0;
   const keep_ordering = async () => {
     while (accepted < give_up_after) {
-      const { status, body } = await buyer.order();
+      const { status, body } = await send_one();
       if (status !== 200) return assert.equal(body.kind, "invalid", JSON.stringify(body));
       accepted += 1;
       await after_each(body);
@@ -43,7 +46,7 @@ async function flood(buyer, after_each = () => {}) {
 await play(async (contractor) => {
   await send(contractor, "extras/add_common");
 
-  const kept = await flood(await new_buyer(contractor, "ann"));
+  const kept = await flood((await new_buyer(contractor, "ann")).order);
   assert.equal(kept, 500);
   await send(contractor, "houses/list");
   assert.equal((await send(contractor, "wiring/on_site"))[0].items.length, kept);
@@ -52,8 +55,37 @@ await play(async (contractor) => {
   // An order that's removed at once still leaves two entries in the history, which stay for good.
   // The last few orders may be accepted before their removals are written.
   const bo = await new_buyer(contractor, "bo");
-  const taken_back = await flood(bo, bo.remove);
+  const taken_back = await flood(bo.order, bo.remove);
   assert.ok(5_000 <= taken_back && taken_back <= 5_000 + at_once / 2, `${taken_back} were accepted`);
+
+  assert.equal((await accept(await invite(contractor, "fay", { role: "foreman" }))).status, 200);
+  const foreman = await sign_in("fay@example.com");
+  const close_orders = async (buyer) => {
+    const change = { was: null, now: new Date(Date.now() + 2_000).toISOString() };
+    const args = { seen: buyer.position, zone_name: "UTC", change, is_for_all: false };
+    await send(foreman, "deadlines/set", args);
+    await sleep(2_100);
+  };
+
+  // Requests stop at the same limit, and a move lapses them all.
+  const di = await new_buyer(contractor, "di");
+  await close_orders(di);
+  assert.equal(await flood(di.ask), 500);
+  assert.equal((await send(foreman, "requests/on_site")).length, 500);
+  await send(foreman, "stages/advance", { seen: di.position });
+  assert.equal(await send(foreman, "requests/count"), 0);
+
+  // Once the history is full, a request that's waiting can be declined, but not accepted.
+  const ed = await new_buyer(contractor, "ed");
+  await close_orders(ed);
+  const { house_id, room_id } = ed.position;
+  const id = { house_id, room_id, request_id: (await ed.ask()).body };
+  const decline = (request_id) =>
+    send(foreman, "requests/decline", { id: { ...id, request_id }, reason: "😀".repeat(300) });
+  const declined = await flood(ed.ask, decline);
+  assert.ok(4_999 <= declined && declined <= 4_999 + at_once / 2, `${declined} were taken`);
+  assert.match((await post(foreman, "requests/accept", { id })).body.message, /too many changes/);
+  await decline(id.request_id);
 
   const neighbor = await new_buyer(contractor, "cy");
   assert.equal((await neighbor.order()).status, 200);

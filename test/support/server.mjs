@@ -11,7 +11,8 @@ const { PROGRAM, URL } = process.env;
 const password = "a-password";
 
 const DATA = mkdtempSync(join(tmpdir(), "flood-"));
-const settings = { DATA, SMTP: "log", ADMIN_EMAIL: "admin@example.com", ADMIN_PASSWORD: password };
+const SMTP = process.env.TEST_RELAY ?? "log";
+const settings = { DATA, SMTP, ADMIN_EMAIL: "admin@example.com", ADMIN_PASSWORD: password };
 const server = spawn(PROGRAM, { env: { ...process.env, ...settings }, timeout: 300_000 });
 const stopped = new Promise((resolve) => server.on("close", resolve));
 let log = "";
@@ -42,7 +43,7 @@ export async function send(cookie, path, args) {
   return body;
 }
 
-async function wait_for(find) {
+export async function wait_for(find) {
   for (let tries = 0; tries < 600; tries++) {
     const found = await find();
     if (found) return found;
