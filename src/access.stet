@@ -51,6 +51,10 @@ pub fn permit(tx: Tx, action: Action) {
 
 // Whether this account may be mailed about the press that wrote this entry.
 pub fn may_be_mailed(db: State, member: members.Member, house_id: Str, entry_id: Str) -> Bool {
+  claim if result {
+    db.buyers_of(house_id).has(member.id) and not (member.invited or member.disabled)
+  }
+
   not member.invited
     and not member.disabled
     and db.homes.get(member.id) == house_id
@@ -164,7 +168,13 @@ pub fn Visit.order(self, db: State, room_id: Str, order_id: Str) -> Order {
 }
 
 pub fn Visit.requests(self, db: State, room_id: Str) -> List<(RequestKey, Request)> {
-  db.requests.all().under((@house_id, room_id)).to_list()
+  claim identical(result, db.requests_in((@house_id, room_id)))
+
+  found = db.requests.all().under((@house_id, room_id)).to_list()
+  prove every row in found { db.requests.entries().has(row) }
+  prove every row in found { db.requests_in((@house_id, room_id)).has(row) }
+  proof state.same_rows(found, db.requests_in((@house_id, room_id)))
+  found
 }
 
 pub fn Visit.request(self, db: State, room_id: Str, request_id: Str) -> Request {

@@ -1,12 +1,15 @@
 // What each query should send, worked out plainly from the saved rows. Each query claims to agree
 // with this file. Don't share code between the two, or one slip would change both.
 import server/backend { User }
+import server/members
 import ../share/pricing { Usd }
+import ./access
 import ./history { Line }
 import ./houses
 import ./orders
+import ./requests
 import ./roles
-import ./state { Entry, House, Order, OrderKey, Room, RoomKey, State }
+import ./state { Entry, House, Order, OrderKey, Request, RequestKey, Room, RoomKey, State }
 import ./wiring { Checklist }
 
 // ## Orders
@@ -132,6 +135,47 @@ proof fn listed_under_one<V: Exact>(
   }
 }
 
+// ## Requests
+
+pub spec fn request_line(
+  house: House,
+  room: Room,
+  key: RequestKey,
+  request: Request,
+) -> requests.Request {
+  wish = request.asked()
+  requests.Request {
+    id: requests.RequestId { house_id: key.0, room_id: key.1, request_id: key.2 },
+    house_name: house.name,
+    room_name: room.name,
+    name: wish.name,
+    placement: wish.placement,
+    quantity: wish.quantity,
+    stage: request.stage,
+    unit_price: wish.unit_price,
+    total: Usd(wish.unit_price) * wish.quantity,
+    asked_at: wish.asked_at,
+  }
+}
+
+pub spec fn room_requests(
+  db: State,
+  house: House,
+  key: RoomKey,
+  room: Room,
+) -> List<requests.Request> {
+  db.requests_in(key)
+    .map(((request_key, request)) => request_line(house, room, request_key, request))
+}
+
+pub spec fn house_requests(db: State, house_id: Text, house: House) -> List<requests.Request> {
+  db.rooms_in(house_id).flat_map(((id, room)) => room_requests(db, house, (house_id, id), room))
+}
+
+pub spec fn site_requests(db: State) -> List<requests.Request> {
+  db.houses.entries().flat_map(((id, house)) => house_requests(db, id, house))
+}
+
 // ## Rooms and houses
 
 // Each of the room's orders is in its figures once.
@@ -208,6 +252,24 @@ pub proof fn newcomer_reads_no_old_reason(
   require roles.with_rank(user.role) is :buyer, is_history_line(now, user, house_id, shown, entry)
   claim if then.history.row((house_id, shown.id)) is not none {
     not (shown.event is :canceled(_, some(_)) | :declined(_, some(_)))
+  }
+}
+
+// ## Mail
+
+// The same harm by mail: news of a press going to someone who got the house, or got
+// it back, after that press. The two `require`s are as for a reason, above.
+pub proof fn newcomer_gets_no_old_mail(
+  then: State,
+  now: State,
+  member: members.Member,
+  house_id: Text,
+  entry_id: Text,
+) {
+  require then.is_newest_entry(house_id, then.arrivals.row(member.id))
+  require now.arrivals.row(member.id) == then.arrivals.row(member.id)
+  claim if then.history.row((house_id, entry_id)) is not none {
+    not access.may_be_mailed(now, member, house_id, entry_id)
   }
 }
 

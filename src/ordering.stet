@@ -111,6 +111,9 @@ export mutation place(
     old db.orders.row(key) is none and db.orders.differs_only_at(old db.orders, key)
   }
 
+  // Not even a refused order turns into a request.
+  claim identical(db.requests, old db.requests)
+
   // A neighbor's refusal says nothing about the house.
   claim if access.is_stranger(old db, old tx, quote.house_id) {
     fails calls.CallError(refusal) and refusal == access.no_such_house()

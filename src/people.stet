@@ -116,10 +116,10 @@ NewLink is backend.Change {
 export mutation withdraw(staff: Staff, edit db: State, edit tx: Tx, id: Text) {
   members.withdraw_invitation(edit tx, id, members.as_staff(staff), database)
   db.names.remove(id)
+  requests.lapse_all_from(edit db, id)
   db.homes.remove(id)
   db.arrivals.remove(id)
   db.invitations.remove(id)
-  requests.lapse_all_from(edit db, id)
 }
 
 // Gives someone their role and, if they're a buyer, their house.
@@ -164,17 +164,17 @@ fn set_home(edit db: State, user_id: Str, assignment: Assignment) {
   if assignment.role is :buyer and assignment.house_id is some(house_id) {
     if not db.houses.has(house_id) { fail calls.not_found("We can't find that house.") }
     if db.homes.get(user_id) == house_id { return }
+    requests.lapse_all_from(edit db, user_id)
     db.homes.put(user_id, house_id)
     match db.newest_entry_id(house_id) {
       some(entry_id) => db.arrivals.put(user_id, entry_id)
       none => db.arrivals.remove(user_id)
     }
   } else {
+    requests.lapse_all_from(edit db, user_id)
     db.homes.remove(user_id)
     db.arrivals.remove(user_id)
   }
-
-  requests.lapse_all_from(edit db, user_id)
 }
 
 // For someone who has left. They're signed out and can't sign in, and their rows stay.

@@ -10,14 +10,15 @@ import ./history
 import ./houses
 import ./ordering
 import ./orders
+import ./requests
 import ./roles
 import ./setup
-import ./state { House, OrderKey, RoomKey, State }
+import ./state { House, OrderKey, RequestKey, RoomKey, State }
 import ./wiring
 
 // All that a buyer is meant to know: the price list, their own account, and their house with its
-// buyers' names, its rooms and its orders. This doesn't call access.stet, or a mistake there would
-// change the claims along with the code.
+// buyers' names, its rooms, its orders and its requests. This doesn't call access.stet, or a
+// mistake there would change the claims along with the code.
 spec fn look_alike(a: State, b: State, user: User) -> Bool {
   user.role == roles.Role.buyer.rank
     and identical(a.extras, b.extras)
@@ -33,6 +34,9 @@ spec fn agree_on_house(a: State, b: State, home: Text) -> Bool {
     })
     and (every key: OrderKey {
       if key.0 == home { a.orders.row(key) == b.orders.row(key) }
+    })
+    and (every key: RequestKey {
+      if key.0 == home { a.requests.row(key) == b.requests.row(key) }
     })
     and (every id: Text { (a.homes.row(id) == home) == (b.homes.row(id) == home) })
     and (every id: Text {
@@ -50,6 +54,9 @@ pub type Query =
   | statement(house_id: Text)
   | offers(house_id: Text, room_id: Text)
   | history_page(house_id: Text, before: Text?)
+  | house_requests(house_id: Text)
+  | site_requests
+  | request_count
   | site_orders
   | site_wiring
   | house_wiring(house_id: Text)
@@ -61,6 +68,8 @@ type Reply =
   | houses(List<houses.House>)
   | orders(List<orders.Order>)
   | offers(List<ordering.Offer>)
+  | requests(List<requests.Request>)
+  | count(Int)
   | checklists(List<wiring.Checklist>)
   | details(setup.Details)
   | some_page
@@ -83,6 +92,9 @@ fn reply_to(db: State, user: User, query: Query) -> Reply fails nothing {
     :house(id) => :houses([houses.one(user, db, id)])
     :statement(id) => :orders(orders.in_house(user, db, id))
     :offers(id, room_id) => :offers(ordering.offers(user, db, id, room_id))
+    :house_requests(id) => :requests(requests.in_house(user, db, id))
+    :site_requests => :requests(requests.on_site(user, db))
+    :request_count => :count(requests.count(user, db))
     :site_orders => :orders(orders.on_site(user, db))
     :site_wiring => :checklists(wiring.on_site(user, db))
     :house_wiring(id) => :checklists(wiring.in_house(user, db, id))
@@ -113,6 +125,7 @@ pub fn neighbors_change_no_reply(a: State, b: State, user: User, query: Query) -
     state.same_rows(access.houses_for(a, user), access.houses_for(b, user))
     if a.homes.row(user.id) is some(home) and a.houses.row(home) is some(house) {
       same_lines(a, b, home, house)
+      same_request_lines(a, b, home, house)
       if (from_a, from_b) is (:houses(in_a), :houses(in_b)) and in_a.size == in_b.size {
         prove every i in 0..in_a.size { in_a[i] == in_b[i] } by {
           same_summary(a, b, home, house, in_a[i], in_b[i])
@@ -141,6 +154,19 @@ proof fn same_lines(a: State, b: State, home: Text, house: House) {
   )
 }
 
+proof fn same_request_lines(a: State, b: State, home: Text, house: House) {
+  require agree_on_house(a, b, home)
+  claim identical(expected.house_requests(a, home, house), expected.house_requests(b, home, house))
+
+  same_contents(a, b, home)
+  flat_map_same(
+    a.rooms_in(home),
+    ((id, room)) => expected.room_requests(a, house, (home, id), room),
+    b.rooms_in(home),
+    ((id, room)) => expected.room_requests(b, house, (home, id), room),
+  )
+}
+
 proof fn same_summary(
   a: State,
   b: State,
@@ -162,6 +188,12 @@ proof fn same_contents(a: State, b: State, home: Text) {
   claim identical(a.buyers_of(home), b.buyers_of(home))
   claim every id: Text { identical(a.orders_in((home, id)), b.orders_in((home, id))) } by {
     same_orders(a, b, (home, id))
+  }
+
+  claim every id: Text {
+    identical(a.requests_in((home, id)), b.requests_in((home, id)))
+  } by {
+    same_requests(a, b, (home, id))
   }
 
   (in_a, in_b) = (
@@ -188,4 +220,14 @@ proof fn same_orders(a: State, b: State, room: RoomKey) {
   prove every row in b.orders_in(room) { a.orders.entries().has(row) }
 
   state.same_rows(a.orders_in(room), b.orders_in(room))
+}
+
+proof fn same_requests(a: State, b: State, room: RoomKey) {
+  require agree_on_house(a, b, room.0)
+  claim identical(a.requests_in(room), b.requests_in(room))
+
+  prove every row in a.requests_in(room) { b.requests.entries().has(row) }
+  prove every row in b.requests_in(room) { a.requests.entries().has(row) }
+
+  state.same_rows(a.requests_in(room), b.requests_in(room))
 }

@@ -2,17 +2,20 @@
 import calls { Seen }
 import fields
 import server/backend { Tx, User }
+import server/private_rows
 import server/private_rows { Private }
 import ../share/pricing { Price, Stage, Usd }
 import ./access
 import ./access { Visit }
 import ./deadlines
+import ./expected
 import ./extras
 import ./history
 import ./notices
 import ./ordering
 import ./ordering { Quote }
-import ./state { Item, Name, Note, Quantity, Reason, RequestKey, Room, State, Wish }
+import ./roles
+import ./state { Item, Name, Note, Quantity, Reason, RequestKey, RequestTable, Room, State, Wish }
 
 pub data RequestId { house_id: Text, room_id: Text, request_id: Text }
 
@@ -38,15 +41,26 @@ pub Request is fields.Fields
 
 // The requests come room by room, with the oldest first.
 export query in_house(user: User, db: State, house_id: Text) -> List<Request> {
+  claim succeeds == access.may_enter(db, user, house_id)
+  claim if succeeds {
+    db.houses.row(house_id) is some(house)
+      and result == expected.house_requests(db, house_id, house)
+  }
+
   waiting_in(db, access.visit(db, user, house_id))
 }
 
 // The oldest come first. An id sorts after earlier ones, even if the clock has been set back.
 export query on_site(user: User, db: State) -> List<Request> {
+  claim succeeds == (roles.with_rank(user.role) is not :buyer)
+  claim if succeeds { is_permutation(result, expected.site_requests(db)) }
+
   access.permit_reading(user, :see_site)
-  access.visit_all(db, user)
-    .flat_map(visit => waiting_in(db, visit))
-    .sorted_by(request => copy request.id.request_id)
+  visits = access.visit_all(db, user)
+  prove identical(access.houses_for(db, user), db.houses.entries())
+  waiting = visits.flat_map(visit => waiting_in(db, visit))
+  prove identical(waiting, expected.site_requests(db))
+  waiting.sorted_by(request => copy request.id.request_id)
 }
 
 export query count(user: User, db: State) -> Int {
@@ -55,10 +69,14 @@ export query count(user: User, db: State) -> Int {
 }
 
 fn waiting_in(db: State, visit: Visit) -> List<Request> {
+  claim result == expected.house_requests(db, visit.house_id, visit.house)
+
   visit.rooms(db).flat_map(((room_id, room)) => in_room(db, visit, room_id, room))
 }
 
 fn in_room(db: State, visit: Visit, room_id: Str, room: Room) -> List<Request> {
+  claim result == expected.room_requests(db, visit.house, (visit.house_id, room_id), room)
+
   visit.requests(db, room_id).map(((key, request)) => {
     wish = visit.wish(request)
     Request {
@@ -86,6 +104,37 @@ export mutation ask(
   quantity: Quantity,
   placement: Note,
 ) -> Text {
+  spec quote = seen.value
+  spec key = (quote.house_id, quote.room_id, result)
+
+  // A buyer's request for their own open house is taken exactly when their screen is up to date,
+  // the room is past its deadline, and the house is within its limits.
+  claim succeeds
+    == (is_open_to_buyer(old db, old tx, quote.house_id)
+      and old db.rooms.row((quote.house_id, quote.room_id)) is some(room)
+      and old db.extras.row(quote.extra_id) is some(extra)
+      and ordering.is_current(quote, room, extra)
+      and room.deadline is some(deadline)
+      and old tx.now >= deadline
+      and ordering.is_within_limits(old db, quote.house_id))
+
+  // What's saved is what their screen showed and what they typed.
+  claim if succeeds {
+    db.requests.row(key) is some(request)
+      and request.wish.owner == quote.house_id
+      and as_seen(key, request) == quote
+      and (request.asked().quantity, request.asked().placement) == (quantity, placement)
+      and db.requests.differs_only_at(old db.requests, key)
+  }
+
+  // It costs nothing and holds nothing up, since those go by the orders.
+  claim identical(db.orders, old db.orders)
+
+  // A neighbor's refusal says nothing about the house.
+  claim if access.is_stranger(old db, old tx, quote.house_id) {
+    fails calls.CallError(refusal) and refusal == access.no_such_house()
+  }
+
   Quote { house_id, room_id, extra_id, .. } = seen.value
   visit = access.visit_to(db, tx, :ask_late, house_id)
   room = visit.room(db, room_id)
@@ -118,6 +167,16 @@ export mutation ask(
 
 // A request never changes, so its id is enough to say what the buyer saw.
 export mutation withdraw(edit db: State, edit tx: Tx, id: RequestId) {
+  claim succeeds == (is_open_to_buyer(old db, old tx, id.house_id) and is_waiting(old db, id))
+  claim if succeeds {
+    is_taken_out(old db, db, id) and identical(db.orders, old db.orders)
+  }
+
+  // A neighbor's refusal says nothing about the house.
+  claim if access.is_stranger(old db, old tx, id.house_id) {
+    fails calls.CallError(refusal) and refusal == access.no_such_house()
+  }
+
   visit = access.visit_to(db, tx, :ask_late, id.house_id)
   withdrawn = take_out(edit db, visit, id)
   history.record(edit db, edit tx, visit, :withdrew(withdrawn))
@@ -127,6 +186,32 @@ export mutation withdraw(edit db: State, edit tx: Tx, id: RequestId) {
 
 // Returns the new order's id.
 export mutation accept(edit db: State, edit tx: Tx, id: RequestId) -> Text {
+  spec key = (id.house_id, id.room_id, result)
+
+  // The foreman can accept a waiting request exactly when the price list still says what its buyer
+  // saw, and the house is within its limits. The request already has its place among the 500.
+  claim succeeds
+    == (is_open_to_foreman(old db, old tx, id.house_id)
+      and old db.requests.row(id.key()) is some(request)
+      and old db.rooms.row((id.house_id, id.room_id)) is some(room)
+      and old db.extras.row(request.asked().extra_id) is some(extra)
+      and ordering.is_current(as_seen(id.key(), request), room, extra)
+      and old db.orders.count_in(:under(id.house_id))
+          + old db.requests.count_in(:under(id.house_id))
+        <= 500
+      and old db.history.count_in(:under(id.house_id)) < 10_000)
+
+  // It's used up, and becomes one new order, on the terms that its buyer saw.
+  claim if succeeds {
+    is_taken_out(old db, db, id)
+      and old db.orders.row(key) is none
+      and db.orders.differs_only_at(old db.orders, key)
+      and old db.requests.row(id.key()) is some(request)
+      and db.orders.row(key) is some(order)
+      and is_order_for(order, request)
+      and order.agreed().accepted_at == tx.now
+  }
+
   RequestId { house_id, room_id, request_id } = id
   visit = access.visit_to(db, tx, :answer_late, house_id)
   (request, room) = (visit.request(db, room_id, request_id), visit.room(db, room_id))
@@ -146,6 +231,20 @@ export mutation accept(edit db: State, edit tx: Tx, id: RequestId) -> Text {
 }
 
 export mutation decline(edit db: State, edit tx: Tx, id: RequestId, reason: Reason) {
+  claim succeeds == (is_open_to_foreman(old db, old tx, id.house_id) and is_waiting(old db, id))
+  claim if succeeds {
+    is_taken_out(old db, db, id) and identical(db.orders, old db.orders)
+  }
+
+  // The rules check the rest of the entry, but can't see the reason that was sent.
+  claim if succeeds {
+    every key: (Text, Text) {
+      if old db.history.row(key) is none and db.history.row(key) is some(row) {
+        row.read(private_rows.read_as(key.0))?.event is some(:declined(_, told)) and told == reason
+      }
+    }
+  }
+
   visit = access.visit_to(db, tx, :answer_late, id.house_id)
   declined = take_out(edit db, visit, id)
   history.record(edit db, edit tx, visit, :declined(declined, reason))
@@ -197,7 +296,73 @@ fn tell_of_lapses(db: State, edit tx: Tx, visit: Visit, lapsed: [Request], cause
   notices.tell_buyers(db, edit tx, visit, notices.of_lapses(items, cause))
 }
 
-// For someone who is losing their house.
+// For someone who is about to lose their house, if they have one.
 pub fn lapse_all_from(edit db: State, asker_id: Str) {
-  for key in db.requests.all_with_key(it => it.asker, asker_id).keys() { db.requests.remove(key) }
+  house_id = db.homes.get(asker_id) else return
+  remove_asked_by(edit db.requests, house_id, asker_id)
+}
+
+fn remove_asked_by(edit all: RequestTable, house_id: Text, asker_id: Str) {
+  claim every key: RequestKey {
+    was = (old all).row(key)
+    all.row(key) == if key.0 == house_id and was?.asker_id == asker_id { none } else { was }
+  }
+
+  found = all.all().under(house_id).to_list()
+  for done, (key, request) in found {
+    invariant every other: RequestKey {
+      was = (old all).row(other)
+      all.row(other)
+        == if found[..done].any(it => it.0 == other) and was?.asker_id == asker_id {
+          none
+        } else {
+          was
+        }
+    }
+
+    if request.asker_id == asker_id { all.remove(key) }
+  }
+}
+
+// ## What the claims go by
+
+spec fn is_open_to_buyer(db: State, tx: Tx, house_id: Text) -> Bool {
+  roles.with_rank(tx.role) is :buyer
+    and db.homes.row(tx.user_id) == house_id
+    and db.houses.row(house_id)?.is_handed_over == false
+}
+
+spec fn is_open_to_foreman(db: State, tx: Tx, house_id: Text) -> Bool {
+  roles.with_rank(tx.role) is :foreman and db.houses.row(house_id)?.is_handed_over == false
+}
+
+spec fn is_waiting(db: State, id: RequestId) -> Bool {
+  db.requests.row(id.key()) is not none and db.rooms.row((id.house_id, id.room_id)) is not none
+}
+
+// That request has gone, and no other has changed.
+spec fn is_taken_out(before: State, after: State, id: RequestId) -> Bool {
+  after.requests.row(id.key()) is none and after.requests.differs_only_at(before.requests, id.key())
+}
+
+spec fn as_seen(key: RequestKey, request: state.Request) -> Quote {
+  Wish { extra_id, name, description, unit_price, .. } = request.asked()
+  Quote {
+    house_id: key.0,
+    room_id: key.1,
+    extra_id,
+    name,
+    description,
+    stage: request.stage,
+    unit_price,
+  }
+}
+
+spec fn is_order_for(order: state.Order, request: state.Request) -> Bool {
+  (terms, wish) = (order.agreed(), request.asked())
+  order.stage == request.stage
+    and not order.is_wired
+    and (terms.extra_id, terms.name, terms.unit_price)
+      == (wish.extra_id, wish.name, wish.unit_price)
+    and (terms.quantity, terms.placement) == (wish.quantity, wish.placement)
 }

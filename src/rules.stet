@@ -430,10 +430,18 @@ fn request_rules(before: State, after: State, edit tx: saved_state.Tx) {
         not is_handover(before, after, id) or requests.count_under(id) == 0
       })
       and homes.all_changes(before.homes, (id, was, now) => {
-        was == now or requests.count_by(it => it.asker, id) == 0
+        was == now or was is not some(house_id) or after.has_no_request_from(house_id, id)
       }),
   )
   proved require kept_lapsing
+}
+
+fn State.has_no_request_from(self, house_id: Str, asker_id: Str) -> Bool {
+  claim result == every key: RequestKey {
+    key.0 != house_id or @requests.row(key)?.asker_id != asker_id
+  }
+
+  @requests.all().under(house_id).to_list().all(((_, request)) => request.asker_id != asker_id)
 }
 
 // The house gains just this order, and loses a request that had the same room, stage and terms.
@@ -618,8 +626,18 @@ fn is_quiet(before: State, after: State, house_id: Str) -> Bool {
     )
     and after.rooms.all_changes(
       before.rooms,
-      (key, was, now) => key.0 != house_id or not (is_move(was, now) or is_new_deadline(was, now)),
+      (key, was, now) => key.0 != house_id or not is_move(was, now),
     )
+    and has_no_new_deadline(before, after, house_id)
+}
+
+fn has_no_new_deadline(before: State, after: State, house_id: Str) -> Bool {
+  claim result == every key: RoomKey {
+    key.0 != house_id or not is_new_deadline(before.rooms.row(key), after.rooms.row(key))
+  }
+
+  found = after.rooms.all().under(house_id).to_list()
+  found.all(((key, room)) => not is_new_deadline(before.rooms.get(key), room))
 }
 
 fn is_move(was: Room?, now: Room?) -> Bool {

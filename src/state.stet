@@ -59,6 +59,8 @@ pub data Room {
 // A house's id, and then the room's.
 pub type RoomKey = (Text, Text)
 
+pub type RoomTable = store.Table<RoomKey, Room>
+
 // What was agreed when an order was accepted. It has its own copy of what the price list said then.
 pub data Terms {
   extra_id: Text,
@@ -125,13 +127,7 @@ pub data Request {
 // The ids of a house, a room and a request.
 pub type RequestKey = (Text, Text, Text)
 
-pub data RequestIndexes { asker: store.Index<Text> }
-
-pub RequestIndexes is store.Indexes<RequestKey, Request> {
-  fn add_keys(edit self, _key: RequestKey, request: Request) { @asker.add(request.asker_id) }
-}
-
-pub type RequestTable = store.Table<RequestKey, Request, store.InMemory, RequestIndexes>
+pub type RequestTable = store.Table<RequestKey, Request>
 
 // The history has its own copy of each name, so that it still makes sense after a change.
 pub data Item { room_name: Text, name: Name, quantity: Quantity, unit_price: Price }
@@ -169,7 +165,7 @@ pub type State {
   pub names: store.Table<Text, UserName> = store.Table(),
   pub extras: store.Table<Text, Extra> = store.Table(),  // by id
   pub houses: store.Table<Text, House> = store.Table(),  // by id
-  pub rooms: store.Table<RoomKey, Room> = store.Table(),
+  pub rooms: RoomTable = store.Table(),
   pub orders: OrderTable = store.Table(),
   pub history: store.Table<(Text, Text), Private<Entry>> = store.Table(),  // by house and id
 

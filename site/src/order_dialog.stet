@@ -43,6 +43,7 @@ pub view OrderDialog(
   <dialog.Dialog aria-label={@title} on.close={on.close()}>
     <form
       on.submit={
+        // allow(unchecked-edit): This adds an order or a request, and replaces nothing.
         await send(form)
         await on.close()
       }
