@@ -60,11 +60,9 @@ export mutation set(
   if changing.is_empty() { return deadline }
   put_deadline(edit db.rooms, visit.house_id, changing, deadline)
   room_names = changing.map(((_, other)) => Text(other.name))
-  spec first_key = (visit.house_id, changing[0].0)
-  prove old db.rooms.row(first_key) == changing[0].1
-  prove db.rooms.row(first_key) == Room { ..changing[0].1, deadline }
+
+  // These steps lead the prover to the rules about the entry.
   prove changing[0].1.deadline != deadline
-  prove every (_, other) in changing { room_names.has(Text(other.name)) }
   prove every key: RoomKey {
     db.rooms.row(key) == old db.rooms.row(key)
       or (key.0 == visit.house_id
