@@ -22,6 +22,6 @@ fieldset[name=code] { display: contents }
 
 /* On a tablet, the contractor's six links need the whole bar. */
 @media (width < 72rem) { .user-name { display: none } }
-@media (48rem <= width < 64rem) { .app-name { display: none } }
+@media screen and (48rem <= width < 64rem) { .app-name { display: none } }
 
 @media print { .screen-only { display: none } }

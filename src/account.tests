@@ -85,7 +85,7 @@ test "each role gets its own links, and a sign-out clears every tab" with scenar
   play(() => {
     links = css("nav[aria-label=Main] a")
     expect signed_in("admin").open_tab("/").texts(links)
-      == ["Site", "Wiring list", "Orders", "Price list", "People"]
+      == ["Site", "Wiring list", "Requests", "Orders", "Price list", "People"]
 
     tab = open_tab("/")
     join_by_form(tab, "ann")
