@@ -1,15 +1,15 @@
 # Notes
 
 ## Open questions
-None.
+- Should a buyer be able to change an order into a room that's past its deadline? The ticket for "Change room" doesn't mention deadlines, and such a room gains no order unless the foreman accepts a request, so it's refused. A change out of such a room goes through, as a removal does.
 
 ## Rules that must always hold
 Who may do what:
-- A buyer sees only their own house, and the price list. They add and remove extras there, and make and withdraw requests. No screen or mail tells a buyer about a house that isn't theirs.
+- A buyer sees only their own house, and the price list. They add and remove extras there, change an order's room, and make and withdraw requests. No screen or mail tells a buyer about a house that isn't theirs.
 - An electrician sees every house, and ticks off the extras that are wired.
 - The foreman does what an electrician does. Only the foreman moves a room to another stage, says when it's due to move, sets, changes or lifts its deadline, accepts or declines a request, or hands a house over.
 - The contractor does what an electrician does. Only the contractor changes the price list, sets up houses and rooms, invites people, gives out roles, or says who is buying a house.
-- Every order for a house was placed or asked for by one of its buyers. Nobody can remove an order but those buyers and the contractor.
+- Every order for a house was placed or asked for by one of its buyers. Nobody can remove an order but those buyers and the contractor, and only those buyers can change its room.
 
 Invitations:
 - Once a contractor is removed, nobody gets in by an invitation of theirs unless another contractor sends it again.
@@ -30,7 +30,16 @@ Orders and rooms:
 - A room's list, and the site's, has every extra that holds the room up. Once it's all ticked, the foreman can move the room on.
 - No order or request takes a house past its limits. They don't stop a removal, a tick, a move, a handover, a deadline, a withdrawal or a decline.
 - A house owes each of its orders once, at the accepted price times the quantity.
-- Every order, removal, tick, move, handover, reopening, request, withdrawal, acceptance and decline, and every press that changes deadlines, is written once in the house's history, with who did it, when, and to what. Nothing else is written there, not even a lapse, and nobody can edit it.
+- Every order, removal, change of room, tick, move, handover, reopening, request, withdrawal, acceptance and decline, and every press that changes deadlines, is written once in the house's history, with who did it, when, and to what. Nothing else is written there, not even a lapse, and nobody can edit it.
+
+Changing an order's room:
+- It never changes what the house owes.
+- An order is in exactly one room, and is never lost or doubled on the way.
+- Only an unwired order changes room. It goes to another room of its house that's at the same stage as its present room, and isn't past its deadline.
+- The whole order goes over, and only its place may be retyped. It keeps its extra, name, quantity and price, and the stage and time of its acceptance, whatever the price list says now.
+- A tick, a removal, a cancellation or a change of room is refused if its screen shows the order in a room where it no longer is.
+- It works in a house that has 500 orders, and is refused once the history has 10,000 entries.
+- A refused change says why, and leaves the order as it was.
 
 Deadlines and late requests:
 - Past its deadline, by the server's clock, a room gains no order unless the foreman accepts a buyer's request. A refused order never turns into a request.
@@ -43,7 +52,7 @@ Deadlines and late requests:
 - Mail about a house goes only to accepted, enabled accounts that have had the house from the press until the mail is sent. If it can't be sent, the change still stands.
 
 A house that changes hands:
-- A buyer's history never gives a past buyer's name as its author. An order, a removal, a request or a withdrawal by someone who isn't now buying that house reads "A previous buyer".
+- A buyer's history never gives a past buyer's name as its author. An order, a removal, a change of room, a request or a withdrawal by someone who isn't now buying that house reads "A previous buyer".
 - A buyer is shown the reason for a cancellation or a decline only if they've had the house, without a break, since before it was given.
 - What's hidden from a buyer never reaches their browser. The crew and the contractor see every name and reason.
 - Hiding those changes no order, price, total or saved entry, and drops no entry.
@@ -76,4 +85,7 @@ A house that changes hands:
 - A house's buyers each get one mail when the foreman changes deadlines, accepts or declines a request, or lapses some by a move or a handover. It has the rooms or extras, any price or reason, and a link. Someone who is disabled or only invited at the press gets none.
 - A mail gives a deadline in the time zone of the foreman's device, and names the zone. If the server doesn't know that zone, it uses UTC.
 - A mail that can't be sent is tried again for three days. Mails that were held up may arrive in any order, so each is dated at its press.
+- An order that has changed room is listed among its new room's orders by when it was accepted. Its entry has both rooms, and nobody is mailed.
+- "Change room" lists the other rooms at that stage, and marks those that are past their deadline, which can't be picked. A screen that still shows an order in its old room is told where it is now. If the order has come back since, that screen's press goes through, even if its place was retyped.
+- On the foreman's card for a room, "Due date" and "Order deadline" are buttons side by side. A painted room has just the second.
 - A house's drawing has its rooms equally wide. A statement has them in the house's order, and counts each one's extras.
