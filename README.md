@@ -14,7 +14,7 @@ An electrician's portal for new-home buyers, where an extra outlet's price depen
 
 Open http://127.0.0.1:8081 and sign in with those, as the contractor. Under Price list, start with the common extras. Under Site, add a house. Under People, invite a foreman and a buyer: `stet run` prints each invitation's link in place of mailing it. Any contractor can demote or disable another.
 
-**To make a room's list final,** the foreman chooses Deadline on its card. Late requests then wait under Requests, and hold nothing up. The house's buyers are mailed about deadlines, answers, and requests that a move or a handover lapses.
+**To make a room's list final,** the foreman chooses "Order deadline" on its card. Late requests then wait under Requests, and hold nothing up. The house's buyers are mailed about deadlines, answers, and requests that a move or a handover lapses.
 
 **When a contractor leaves,** disable them or give them another role. Their unaccepted invitations stop, and People marks those as stopped. Choose "Invite again" for anyone whom you still want. Accounts that were already accepted keep working, so look through People for accounts that the departing contractor made, or whose role they changed.
 

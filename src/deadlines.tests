@@ -144,7 +144,7 @@ test "the foreman sets a deadline, each person sees it in their zone, and she li
     site = Site.open()
     _ = site.order(site.kitchen, 1)
     tab = tab_in("America/Chicago", site.foreman, "/houses/{site.house.id}/work")
-    tab.click("Deadline for Kitchen")
+    tab.click("Order deadline for Kitchen")
     tab.type(css("dialog input[type=datetime-local]"), "2027-03-01T02:59")
     tab.click("Save")
     expect tab.is_visible("That time has passed.")
@@ -160,7 +160,7 @@ test "the foreman sets a deadline, each person sees it in their zone, and she li
     home.click("Kitchen")
     expect home.texts(css(".deadline")) == [at_six]
 
-    tab.click("Deadline for Kitchen")
+    tab.click("Order deadline for Kitchen")
     tab.click("Lift the deadline")
     expect tab.count(css(".deadline, dialog form")) == 0
     home.click("History")

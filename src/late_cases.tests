@@ -82,7 +82,7 @@ fn one_press_for_the_open_rooms(lot: Lot) {
   _ = lot.ann.send(Server.ordering.place(lot.quote("Kitchen"), 2, ""))
   (entries, since) = (lot.entries(), after_mail())
   tab = tab_in("America/Chicago", lot.fay, "/houses/{lot.id}/work")
-  tab.click("Deadline for Kitchen")
+  tab.click("Order deadline for Kitchen")
   tab.type(css("dialog input[type=datetime-local]"), "2027-03-05T17:00")
   tab.click(css("input[name=is_for_all]"))
   tab.click("Save")

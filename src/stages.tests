@@ -80,7 +80,7 @@ test "the foreman sets a date for a whole house, and moving a room clears its ow
   play(() => {
     site = Site.open()
     tab = site.foreman.open_tab("/houses/{site.house.id}/work")
-    tab.click("Set a date for Kitchen")
+    tab.click("Due date for Kitchen")
     tab.type("Date", "2027-02-27")
     tab.click("Save")
     expect tab.is_visible("That date has passed.")
@@ -147,5 +147,21 @@ test "the room that's due soonest leads the wiring list and its house's card" wi
     tab.click("Site")
     expect tab.texts(css(".next > *")) == ["Next: Bedroom", "Walls close in 8 days"]
     expect site.contractor.send(plan_for_march(site.kitchen, 3)) fails e and e.kind is :forbidden
+  })
+}
+
+test "a card's due date and order deadline are buttons side by side, at any width" with test_tabs {
+  play(() => {
+    site = Site.open()
+    site.advance(site.kitchen, to: :closed_walls)
+    site.advance(site.bedroom, to: :painted)
+    tab = site.foreman.open_tab("/houses/{site.house.id}/work")
+    buttons = css(".dates button:not(.ghost)")
+    expect tab.texts(buttons) == ["Due date", "Order deadline", "Order deadline"]
+    for width in [1280, 800, 390, 320] {
+      tab.resize(width, 800)
+      boxes = tab.bounding_boxes(buttons)
+      expect boxes[0].y == boxes[1].y and boxes[0].x + boxes[0].width < boxes[1].x
+    }
   })
 }

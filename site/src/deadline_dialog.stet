@@ -11,7 +11,7 @@ import ./parts { Field }
 pub view DeadlineDialog(room: Room, seen: Seen<Position>, on.close) {
   var draft = Draft.of(room.deadline)
 
-  <dialog.Dialog aria-label="Ordering deadline" on.close={on.close()}>
+  <dialog.Dialog aria-label="Order deadline" on.close={on.close()}>
     <form
       edits={edit @draft}
       key={room.id}

@@ -9,7 +9,7 @@ import ./parts { DialogButtons, Field }
 pub view PlanDialog(room: Room, seen: Seen<Position>, on.close) {
   var draft = Draft.of(room.due)
 
-  <dialog.Dialog aria-label="Set a date" on.close={on.close()}>
+  <dialog.Dialog aria-label="Due date" on.close={on.close()}>
     <form
       edits={edit @draft}
       key={room.id}

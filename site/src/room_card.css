@@ -19,4 +19,7 @@ label small { font-weight: normal; color: var(--muted-foreground) }
 
 footer { justify-content: flex-start; margin-top: auto; --gap: 0.5rem }
 
+/* If the row has to wrap, these two go to the next line together. */
+.dates { display: flex; gap: 0.5rem }
+
 @media print { footer { display: none } }

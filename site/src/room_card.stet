@@ -127,17 +127,17 @@ view ForemanButtons(room: Room) {
         <Icon name={if room.unwired > 0 { icons.lock } else { icons.arrow_right }}/>
         {move_label(next)}
       </button>
-      <button class="ghost" aria-label="Set a date for {room.name}" on.click={@is_planning = true}>
-        "Set a date"
-      </button>
     }
-    <button
-      class="ghost"
-      aria-label="Deadline for {room.name}"
-      on.click={@is_setting_deadline = true}
-    >
-      "Deadline"
-    </button>
+    <div class="dates">
+      if room.stage.next() is not none {
+        <button aria-label="Due date for {room.name}" on.click={@is_planning = true}>
+          "Due date"
+        </button>
+      }
+      <button aria-label="Order deadline for {room.name}" on.click={@is_setting_deadline = true}>
+        "Order deadline"
+      </button>
+    </div>
     if room.stage.previous() is some(previous) {
       <menus.Menu class="ghost icon end" aria-label="More for {room.name}">
         view label() { <Icon name={icons.ellipsis}/> }
