@@ -18,6 +18,7 @@ pub table Action | refusal: Str {
   set_deadlines  | "Only the foreman can set or lift a deadline."
   hand_over      | "Only the foreman can hand a house over, or reopen it."
   order_extras   | "Only a house's buyers can add or remove its extras."
+  change_room    | "Only a house's buyers can change an order's room."
   ask_late       | "Only a house's buyers can make a request, or withdraw one."
   answer_late    | "Only the foreman can accept or decline a request."
   manage_orders  | "Only the contractor can list the site's orders, or cancel one."
@@ -28,10 +29,10 @@ pub table Action | refusal: Str {
 table may(role: Role, action: Action) -> Bool {
   :contractor | :set_prices or :set_up_houses or :manage_orders => true
   :foreman    | :move_rooms or :set_deadlines or :answer_late or :hand_over => true
-  :buyer      | :order_extras or :ask_late => true
-  :buyer      | _                          => false
-  _           | :see_site or :tick_off     => true
-  _           | _                          => false
+  :buyer      | :order_extras or :change_room or :ask_late => true
+  :buyer      | _                      => false
+  _           | :see_site or :tick_off => true
+  _           | _                      => false
 }
 
 // The page offers only what's in this list.
@@ -199,7 +200,11 @@ pub fn Visit.wish(self, request: Request) -> Wish { @read(request.wish) }
 // This is the only way to read an entry, so no query can show a buyer their house's past buyers.
 pub fn Visit.line(self, db: State, id: Str, row: Private<Entry>) -> Line {
   Entry { at, author_id, event } = @read(row)
-  is_by_past_buyer = event is :ordered(_) | :removed(_) | :requested(_) | :withdrew(_)
+  is_by_past_buyer = event is :ordered(_)
+      | :removed(_)
+      | :changed_room(_, _)
+      | :requested(_)
+      | :withdrew(_)
     and db.homes.get(author_id) != @house_id
   author: Text = if @buyer_id is not none and is_by_past_buyer {
     "A previous buyer"

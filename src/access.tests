@@ -20,6 +20,7 @@ import ./state { Reason }
 import ./wiring
 import ./houses
 import ./requests
+import ./room_changes
 
 with scenarios
 
@@ -77,6 +78,25 @@ test "a neighbor can't tell of a removal, a cancellation, a tick, a date or a mo
   })
 }
 
+test "a neighbor can't tell that an order has changed room" {
+  set_time_limit(10m)
+  two_worlds.run(play, worlds => {
+    site = Site.open()
+    next_door = new_house(site.contractor, "Lot 5")
+    (neighbor, _) = invited("bo", :buyer, next_door.id)
+    order = site.order(site.kitchen, 2)
+    _ = worlds.secretly(owner: site.ann, outsiders: [neighbor, anonymous()], () => {
+      site.ann.post_call(Server.room_changes.change(order, site.bedroom.id, "By the bed"))
+    })
+
+    for room in [site.bedroom, next_door.rooms[0]] {
+      _ = neighbor.post_call(Server.room_changes.change(order, room.id, ""))
+    }
+
+    _ = neighbor.post_call(Server.requests.ask(Seen.of(site.quote(site.kitchen)), 1, ""))
+  })
+}
+
 test "a neighbor can't tell of a deadline, a request or an answer to one" {
   set_time_limit(10m)
   two_worlds.run(play, worlds => {
@@ -121,6 +141,7 @@ test "a buyer who has moved can't tell that their old house has been resold and 
     // They still have a screen open from before the move.
     _ = leaver.post_call(Server.ordering.place(Seen.of(quote), 1, ""))
     _ = leaver.post_call(Server.orders.remove(order))
+    _ = leaver.post_call(Server.room_changes.change(order, site.bedroom.id, ""))
     _ = leaver.post_call(Server.requests.ask(Seen.of(quote), 1, ""))
     _ = leaver.post_call(Server.requests.withdraw(request))
   })
@@ -189,7 +210,7 @@ const not_for_foremen = "{not_for_electricians} /_calls/stages/* /_calls/handove
 const not_for_contractors = """
   /_calls/stages/* /_calls/handover/* /_calls/ordering/place /_calls/orders/remove
   /_calls/deadlines/set /_calls/requests/ask /_calls/requests/withdraw
-  /_calls/requests/accept /_calls/requests/decline
+  /_calls/requests/accept /_calls/requests/decline /_calls/room_changes/*
   """
 
 const not_for_buyers: List<Text> = [
@@ -229,6 +250,7 @@ fn set_up_users(name: Str) -> Customer {
   }
 
   house = new_house(contractor, "Lot of {name}")
+  contractor.send(Server.setup.add_room(house.id, "Den"))
   (buyer, _) = invited(name, :buyer, house.id)
   (leaver, leaver_id) = invited("left-{name}", :buyer, house.id)
   for room in house.rooms {
@@ -251,6 +273,12 @@ fn set_up_users(name: Str) -> Customer {
   for _ in 0..3 {
     _ = buyer.send(Server.requests.ask(Seen.of(late), 1, "By the bed of {name}"))
   }
+
+  den = copy buyer.send(Server.houses.one(house.id)).rooms[2]
+  for_den = copy buyer.send(Server.ordering.offers(house.id, den.id))[0].quote
+  order_id = buyer.send(Server.ordering.place(Seen.of(for_den), 1, ""))
+  misplaced = OrderId { house_id: house.id, room_id: den.id, order_id }
+  buyer.send(Server.room_changes.change(misplaced, house.rooms[0].id, "By the sink of {name}"))
 
   Customer {
     people: [buyer],

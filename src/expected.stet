@@ -219,6 +219,8 @@ pub spec fn is_history_line(
       | (:requested(item), :requested(told))
       | (:withdrew(item), :withdrew(told)) => told == item
         and shown.author == if is_crew or is_still_buying { name } else { "A previous buyer" }
+    (:changed_room(item, room), :changed_room(told, to)) => (told, to) == (item, room)
+      and shown.author == if is_crew or is_still_buying { name } else { "A previous buyer" }
     (:canceled(item, reason), :canceled(told, why))
       | (:declined(item, reason), :declined(told, why)) => told == item
         and shown.author == name

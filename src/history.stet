@@ -27,6 +27,7 @@ pub type ShownEvent =
   | withdrew(Item)
   | accepted(Item)
   | declined(Item, Reason?)
+  | changed_room(from: Item, to: Text)
 
 pub fn ShownEvent.new(event: Event, shows_reason: Bool) -> ShownEvent {
   match event {
@@ -44,6 +45,7 @@ pub fn ShownEvent.new(event: Event, shows_reason: Bool) -> ShownEvent {
     :withdrew(item) => :withdrew(item)
     :accepted(item) => :accepted(item)
     :declined(item, reason) => :declined(item, if shows_reason { reason } else { none })
+    :changed_room(from, to) => :changed_room(from, to)
   }
 }
 
@@ -69,7 +71,11 @@ export query page(user: User, db: State, house_id: Text, before: Text?) -> Page 
   // them.
   claim if succeeds and roles.with_rank(user.role) is :buyer {
     every line in result.lines {
-      if line.event is :ordered(_) | :removed(_) | :requested(_) | :withdrew(_)
+      if line.event is :ordered(_)
+            | :removed(_)
+            | :changed_room(_, _)
+            | :requested(_)
+            | :withdrew(_)
           and line.author != "A previous buyer" {
         any id: Text {
           db.homes.row(id) == house_id and line.author == (db.names.row(id) else "")

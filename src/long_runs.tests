@@ -64,6 +64,7 @@ fn kind_of(event: ShownEvent) -> Int {
     :withdrew(_) => 11
     :accepted(_) => 12
     :declined(_, _) => 13
+    :changed_room(_, _) => 14
   }
 }
 

@@ -14,6 +14,7 @@ import ./orders
 import ./people
 import ./requests
 import ./reset
+import ./room_changes
 import ./setup
 import ./stages
 import ./state { database }
@@ -39,6 +40,7 @@ pub fn add(edit router: backend.Router) {
   people.add_routes(edit router)
   requests.add_routes(edit router)
   reset.add_routes(edit router)
+  room_changes.add_routes(edit router)
   setup.add_routes(edit router)
   stages.add_routes(edit router)
   wiring.add_routes(edit router)

@@ -30,6 +30,7 @@ pub State is saved_state.Stored {
     room_rules(before, after, edit tx)
     deadline_rules(before, after, edit tx)
     order_rules(before, after, edit tx)
+    room_change_rules(before, after, edit tx)
     request_rules(before, after, edit tx)
     handover_rules(before, after, edit tx)
     history_rules(before, after, edit tx)
@@ -38,7 +39,7 @@ pub State is saved_state.Stored {
     kept_pricing = tx.keeps_rule(
       "an order is accepted at the listed price for its room's stage",
       orders.all_changes(before.orders, (key, was, now) => {
-        if was is not none { return true }
+        if was is not none or changes_room(before, after, key) { return true }
         order = now else return true
         terms = order.terms.read(private_rows.read_as(key.0)) else return false
         after.stage_of(key) == order.stage
@@ -343,7 +344,9 @@ fn order_rules(before: State, after: State, edit tx: saved_state.Tx) {
   // Removing one writes an entry too, but each can be removed only once.
   kept_limits = tx.keeps_rule(
     "no order or request takes a house past its limits",
-    orders.all_changes(before.orders, (key, was, _) => was is not none or after.is_in_limits(key.0))
+    orders.all_changes(before.orders, (key, was, _) => {
+      was is not none or changes_room(before, after, key) or after.is_in_limits(key.0)
+    })
       and requests.all_changes(
         before.requests,
         (key, was, _) => was is not none or after.is_in_limits(key.0),
@@ -389,6 +392,51 @@ fn is_fair_tick(role: Role, was: Order?, now: Order?) -> Bool {
     (some(from), some(to)) => from == to or role is not :buyer
     else => true
   }
+}
+
+// ## Changing an order's room
+// The other rules see this as one row that's removed and one that's added. So they say who may do
+// it, that the order is unwired, and that its new room isn't past its deadline.
+
+fn room_change_rules(before: State, after: State, edit tx: saved_state.Tx) {
+  State { orders, history, .. } = after
+
+  kept_whole = tx.keeps_rule(
+    "an order changes room whole, to one room at the same stage, and no other order changes",
+    all_room_changes(before, after, (from, to) => {
+      is_same_but_for_place(before.orders.get(from), orders.get(to), to.0)
+        and after.stage_of(from) == after.stage_of(to)
+        and orders.all_changes(before.orders, (key, _, _) => key == from or key == to)
+    }),
+  )
+  proved require kept_whole
+
+  kept_entry_limit = tx.keeps_rule(
+    "no change of room takes a house's history past its limit",
+    all_room_changes(before, after, (_, to) => history.count_under(to.0) <= max_entries),
+  )
+  proved require kept_entry_limit
+}
+
+// Tests each order that leaves a room and appears in another of its house, by its two keys.
+fn all_room_changes(before: State, after: State, is_fair: fn(OrderKey, OrderKey) -> Bool) -> Bool {
+  after.orders.all_changes(before.orders, (to, was, _) => {
+    was is not none or after.orders.all_changes(before.orders, (from, _, now) => {
+      now is not none or (from.0, from.2) != (to.0, to.2) or is_fair(from, to)
+    })
+  })
+}
+
+fn changes_room(before: State, after: State, key: OrderKey) -> Bool {
+  not all_room_changes(before, after, (from, to) => key != from and key != to)
+}
+
+fn is_same_but_for_place(was: Order?, now: Order?, house_id: Str) -> Bool {
+  (some(from), some(to)) = (was, now) else return false
+  agreed = from.terms.read(private_rows.read_as(house_id)) else return false
+  terms = to.terms.read(private_rows.read_as(house_id)) else return false
+  to == Order { ..from, terms: to.terms }
+    and terms == Terms { ..agreed, placement: terms.placement }
 }
 
 // ## Requests
@@ -536,11 +584,22 @@ fn history_rules(before: State, after: State, edit tx: saved_state.Tx) {
     "an entry says what was done to an order, with its room, name, quantity and price",
     orders.all_changes(before.orders, (key, was, now) => {
       if is_settled_by_move(before, after, key, was, now) { return true }
+      if changes_room(before, after, key) { return true }
       item = item_of(after, key, now else was) else return false
       all_new_events(before, after, key.0, event => tells_of_order(event, role, item, was, now))
     }),
   )
   proved require kept_order_entries
+
+  kept_room_change_entries = tx.keeps_rule(
+    "an entry says which order changed room, with both rooms",
+    all_room_changes(before, after, (from, to) => {
+      item = item_of(after, from, before.orders.get(from)) else return false
+      room = after.rooms.get((to.0, to.1)) else return false
+      all_new_events(before, after, to.0, event => event == :changed_room(item, room.name))
+    }),
+  )
+  proved require kept_room_change_entries
 
   kept_request_entries = tx.keeps_rule(
     "but for a lapse, one entry says what was done to a request, with what an order's entry has",

@@ -67,6 +67,8 @@ fn sample_events() -> List<Event> {
       :withdrew(item),
       :accepted(item),
       :declined(item, "Why"),
+      :changed_room(item, "Den"),
+      :changed_room(item, "Kitchen"),
     ])
   }
 
@@ -312,6 +314,99 @@ test "an order never takes a house past its limits" {
 
   expect broken
     == if is_allowed { none } else { "no order or request takes a house past its limits" }
+}
+
+// ## Changing an order's room
+
+fn state_with_den(take den: Room = Room { name: "Den" }) -> State {
+  var sample = state_with_order()
+  sample.rooms.insert(("lot", "den"), den)
+  sample
+}
+
+fn change_to_den(edit db: State, arriving: Order = outlet_order(:open_walls, 85)) {
+  db.orders.remove(order_key())
+  db.orders.insert(("lot", "den", "order"), arriving)
+}
+
+test "only a house's buyers change an order's room, whatever the price list says now" {
+  var site = state_with_den()
+  site.extras.put("outlet", Extra { ..outlet(), is_offered: each(true, false) })
+  expect who_may(site, db => change_to_den(edit db)) == [:buyer]
+  site.homes.remove("ann")
+  expect who_may(site, db => change_to_den(edit db)) == []
+}
+
+test "an order changes room whole, and only its place may differ" {
+  order = outlet_order(:open_walls, 85)
+  agreed = order.terms.read(private_rows.read_as("lot")) else panic("it's the lot's")
+  (terms, is_allowed) = each(
+    (Terms { ..agreed, placement: "Under the desk" }, true),
+    (Terms { ..agreed, extra_id: "light" }, false),
+    (Terms { ..agreed, name: "Light" }, false),
+    (Terms { ..agreed, quantity: 1 }, false),
+    (Terms { ..agreed, unit_price: 160 }, false),
+    (Terms { ..agreed, accepted_at: soon }, false),
+  )
+
+  arriving = Order { ..order, terms: Private("lot", terms) }
+  expect who_may(state_with_den(), db => change_to_den(edit db, arriving)).has(:buyer) == is_allowed
+  expect who_may(state_with_den(), db => change_to_den(edit db, Order { ..order, stage: :painted }))
+    == []
+}
+
+test "only an unwired order changes room, to one at the same stage that isn't past its deadline" {
+  den = each(
+    Room { name: "Den", stage: :closed_walls },
+    Room { name: "Den", deadline: Moment.epoch() },
+  )
+  var site = state_with_den(den)
+  order = outlet_order(:painted, 240)  // Its room has gone back, so closed walls wouldn't bury it.
+  site.orders.put(order_key(), order)
+  expect who_may(site, db => change_to_den(edit db, order)) == []
+
+  site = state_with_den()
+  site.orders.put(order_key(), wired_order())
+  expect who_may(site, db => change_to_den(edit db, wired_order())) == []
+}
+
+test "an order isn't doubled as it changes room, and no other is lost" {
+  var site = state_with_den()
+  site.orders.insert(("lot", "kitchen", "second"), outlet_order(:open_walls, 85))
+  is_doubled = each(true, false)
+  allowed = who_may(site, db => {
+    change_to_den(edit db)
+    if is_doubled {
+      db.orders.insert(("lot", "kitchen", "copy"), outlet_order(:open_walls, 85))
+    } else {
+      db.orders.remove(("lot", "kitchen", "second"))
+    }
+  })
+
+  expect allowed == []
+}
+
+test "a change of room is stopped by a full history, and not by a house's orders" {
+  (entries, is_allowed) = each((9_999, true), (10_000, false))
+  var site = state_with_den()
+  for n in 0..500 { site.orders.insert(("lot", "kitchen", "{n}"), wired_order()) }
+  for n in 0..entries {
+    site.history.insert(("lot", "{n}"), entry_by("ann", :reopened))
+  }
+
+  broken = broken_rule(:buyer, site, db => {
+    change_to_den(edit db)
+    db.history.insert(("lot", "new"), entry_by("ann", :changed_room(two_outlets(), "Den")))
+  })
+
+  expect broken
+    == if is_allowed { none } else { "no change of room takes a house's history past its limit" }
+}
+
+test "an entry says which order changed room, with both rooms" {
+  expect broken_rule(:buyer, state_with_den(), db => change_to_den(edit db)) is not none
+  expect events_for(:buyer, state_with_den(), db => change_to_den(edit db))
+    == [:changed_room(two_outlets(), "Den")]
 }
 
 // ## Wiring

@@ -27,7 +27,7 @@ pub type Quantity = Int where 1 <= it <= 99, "Choose a number from 1 to 99."
 
 // The crew's screens have every house's orders, and a history is kept for good. So a house takes no
 // order or request once it has this many of either, or one buyer could stop the site from working.
-// A waiting request counts as an order.
+// A waiting request counts as an order. A change of room adds only an entry, so only those stop it.
 pub const max_orders = 500
 pub const max_entries = 10_000
 
@@ -62,6 +62,7 @@ pub type RoomKey = (Text, Text)
 pub type RoomTable = store.Table<RoomKey, Room>
 
 // What was agreed when an order was accepted. It has its own copy of what the price list said then.
+// Only `placement` ever changes, and only along with the order's room.
 pub data Terms {
   extra_id: Text,
   name: Name,
@@ -147,6 +148,7 @@ pub type Event =
   | withdrew(Item)
   | accepted(Item)
   | declined(Item, Reason)
+  | changed_room(from: Item, to: Text)
 
 pub data Entry { at: Moment, author_id: Text, event: Event }
 

@@ -41,6 +41,7 @@ fn describe(event: ShownEvent) -> Text {
   match event {
     :ordered(item) => "ordered {placed(item)}, at {dollars(item.unit_price)} each."
     :removed(item) => "removed {placed(item)}."
+    :changed_room(item, to) => "changed {item.quantity} × {item.name}, at {dollars(item.unit_price)} each, from {item.room_name} to {to}."
     :canceled(item, some(reason)) => "canceled {placed(item)}: “{reason}”"
     :canceled(item, none) => "canceled {placed(item)}."
     :wired(item) => "marked {placed(item)} as wired."
@@ -67,6 +68,7 @@ fn icon_of(event: ShownEvent) -> icons.Drawing {
   match event {
     :ordered(_) | :accepted(_) => icons.plus
     :removed(_) | :canceled(_, _) | :withdrew(_) => icons.minus
+    :changed_room(_, _) => icons.arrow_right_left
     :wired(_) => icons.zap
     :unticked(_) | :moved_back(_, _) | :reopened => icons.undo_2
     :handed_over => icons.key_round
