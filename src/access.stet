@@ -164,8 +164,14 @@ pub fn Visit.orders(self, db: State, room_id: Str) -> List<(OrderKey, Order)> {
 }
 
 pub fn Visit.order(self, db: State, room_id: Str, order_id: Str) -> Order {
-  db.orders.get((@house_id, room_id, order_id))
-    else fail calls.not_found("That order has been removed.")
+  db.orders.get((@house_id, room_id, order_id)) else fail @no_such_order(db, order_id)
+}
+
+// An order that has changed room is still owed for, so nobody may be told that it's been removed.
+fn Visit.no_such_order(self, db: State, order_id: Str) -> calls.CallError {
+  (_, room) = @rooms(db).first_where(((id, _)) => db.orders.has((@house_id, id, order_id)))
+    else return calls.not_found("That order has been removed.")
+  calls.not_found("That order is now in {room.name}, so nothing was changed.")
 }
 
 pub fn Visit.requests(self, db: State, room_id: Str) -> List<(RequestKey, Request)> {

@@ -93,7 +93,7 @@ pub fn count_unwired(orders: [Order]) -> Int {
   orders.filter(order => not order.is_wired).sum(order => order.quantity)
 }
 
-// An order's terms never change, so its id is enough to say what the buyer saw.
+// An order's id has its room, and its price never changes, so that's enough to say what was seen.
 export mutation remove(edit db: State, edit tx: Tx, id: OrderId) {
   claim succeeds
     == (roles.with_rank(old tx.role) is :buyer

@@ -1,5 +1,6 @@
 // The owner's cases for changing an order's room, and where that meets the older rules.
 import calls { Edit, Seen }
+import tasks
 import test_tabs { css }
 import server/scenarios { TestClient, move_clock }
 import ./deadlines { server_time, setting }
@@ -138,5 +139,78 @@ test "the next buyer isn't told who changed an order's room" with test_tabs {
       expect reader.open_tab("/houses/{site.house.id}/history").texts(css(".event")).first()
         == "{author} changed 2 × Outlet, at $85 each, from Kitchen to Den."
     }
+  })
+}
+
+// ## Old screens, races and crashes
+
+test "a press on a screen that has the order in its old room is refused, and told where it is" {
+  play(() => {
+    lot = Lot.open()
+    (site, as_shown) = (lot.site, lot.outlets)
+    _ = lot.change(as_shown, to: "Office")
+    why = "That order is now in Office, so nothing was changed."
+    expect site.electrician().send(Server.wiring.set_wired(as_shown, true)) fails e
+      and e.message == why
+    expect site.ann.send(Server.orders.remove(as_shown)) fails e and e.message == why
+    expect site.contractor.send(Server.orders.cancel(as_shown, "No.")) fails e and e.message == why
+    expect lot.change(as_shown, to: "Den") fails e and e.message == why
+
+    site.advance(site.kitchen, to: :closed_walls)
+    expect site.advance(lot.room("Office"), to: :closed_walls) fails e
+      and e.message.ends_with("waiting for 2.")
+    site.contractor.send(Server.setup.remove_room(site.house.id, site.kitchen.id))
+    expect site.wire(as_shown) fails e and e.message == why
+  })
+}
+
+type Rival = change_to_office | tick | removal | closing_the_den
+
+test "of a change of room and a rival press at the same moment, exactly one takes effect" {
+  set_time_limit(2m)
+  play(() => {
+    lot = Lot.open()
+    (site, den, office) = (lot.site, lot.room("Den"), lot.room("Office"))
+    (al, eli) = (invited("al", :buyer, site.house.id).0, site.electrician())
+    (rival, anns_turn, entries) = (each(Rival.all), each(0, 1), lot.entries())
+    simulate(only: [], () => {
+      replies = tasks.map_index(2, turn => {
+        if turn == anns_turn {
+          return site.ann.post_call(Server.room_changes.change(lot.outlets, den.id, ""))
+        }
+
+        match rival {
+          :change_to_office => al.post_call(Server.room_changes.change(lot.outlets, office.id, ""))
+          :tick => eli.post_call(Server.wiring.set_wired(lot.outlets, true))
+          :removal => al.post_call(Server.orders.remove(lot.outlets))
+          :closing_the_den =>
+            site.foreman.post_call(Server.stages.advance(position(den, :open_walls)))
+        }
+      })
+
+      expect replies.count(reply => reply.status() == 200) == 1 and lot.entries() == entries + 1
+      expect site.orders().map(it => "{it.room_name} {it.total} {it.is_wired}").join("; ")
+        == match rival {
+          _ if replies[anns_turn].status() == 200 => "Den 170.00 false"
+          :change_to_office => "Office 170.00 false"
+          :tick => "Kitchen 170.00 true"
+          :removal => ""
+          :closing_the_den => "Kitchen 170.00 false"
+        }
+    })
+  })
+}
+
+test "an order changes room once, with its entry, even if the server crashes or its disk fails" {
+  set_time_limit(2m)
+  play(() => {
+    lot = Lot.open()
+    (changing, entries) =
+      (Server.room_changes.change(lot.outlets, lot.room("Den").id, "By the TV"), lot.entries())
+    same_call = lot.site.ann.with_header("idempotency-key", "to-the-den")
+    _ = simulate(() => same_call.post_call(changing))
+    expect lot.site.orders().map(it => it.total) == [170]
+    same_call.send(changing)
+    expect lot.statement() == ["Den, By the TV, 170.00"] and lot.entries() == entries + 1
   })
 }

@@ -120,7 +120,7 @@ export mutation set_wired(edit db: State, edit tx: Tx, id: OrderId, is_wired: Bo
   }
 
   visit = access.visit_to(db, tx, :tick_off, id.house_id)
-  (room, order) = (visit.room(db, id.room_id), visit.order(db, id.room_id, id.order_id))
+  (order, room) = (visit.order(db, id.room_id, id.order_id), visit.room(db, id.room_id))
   if order.is_wired == is_wired { return }
   if not is_wired and order.is_settled(room.stage) {
     fail calls.invalid("{room.name} has moved on since that was wired, so it stays ticked.")
