@@ -29,7 +29,7 @@ test "a statement has each order at its own price, with subtotals and a total" w
     expect tab.texts(css("tr:has(.extra) td.numeric"))
       == ["2 × $85", "$170", "1 × $160", "$160", "3 × $240", "$720"]
     expect tab.texts(css(".accepted small")) == ["Open walls", "Closed walls", "Painted"]
-    expect tab.texts(css("td button.small")) == ["Remove", "Remove"]
+    expect tab.texts(css("td button.small")) == ["Change room", "Remove", "Change room", "Remove"]
   })
 }
 

@@ -1,16 +1,19 @@
 // The owner's cases for changing an order's room, and where that meets the older rules.
 import calls { Edit, Seen }
 import tasks
-import test_tabs { css }
-import server/scenarios { TestClient, move_clock }
+import test_tabs { BrowserTab, css }
+import server/scenarios { TestClient, kill, move_clock, start, wait }
+import ../share/pricing { Prices }
 import ./deadlines { server_time, setting }
+import ./extras { Details, add_extra, outlet }
 import ./houses
 import ./main { play }
+import ./notices { after_mail, mail_to }
+import ./ordering
 import ./people { Assignment, id_of, invited }
 import ./setup { new_house }
 import ./site { Site }
 import ./stages { position }
-import ./extras
 import ./wiring
 
 with scenarios
@@ -212,5 +215,168 @@ test "an order changes room once, with its entry, even if the server crashes or 
     expect lot.site.orders().map(it => it.total) == [170]
     same_call.send(changing)
     expect lot.statement() == ["Den, By the TV, 170.00"] and lot.entries() == entries + 1
+  })
+}
+
+// ## Through the page
+
+// Both screens on which a buyer can remove an order.
+fn Lot.screens(self) -> List<Text> {
+  ["/houses/{@site.house.id}/rooms/{@site.kitchen.id}", "/houses/{@site.house.id}/statement"]
+}
+
+fn open_dialog(buyer: TestClient, screen: Str) -> BrowserTab {
+  tab = buyer.open_tab(screen)
+  tab.click("Change room for 2 × Outlet")
+  tab
+}
+
+fn choices(tab: BrowserTab) -> List<Text> { tab.texts(css("dialog option"))[1..] }
+
+fn confirm(tab: BrowserTab) { tab.click(css("dialog button", text: "Change room")) }
+
+test "Al changes Ann's outlets to the office, at their first price and date" with test_tabs {
+  set_time_limit(2m)
+  play(() => {
+    lot = Lot.open()
+    (site, office, first) = (lot.site, lot.room("Office"), copy lot.site.orders()[0])
+    (al, _) = invited("al", :buyer, site.house.id)
+    move_clock(24h)
+    prices = Prices { ..outlet().prices, open_walls: 110 }
+    _ = add_extra(site.contractor, Details { ..outlet(), name: "Recessed light", prices })
+    light = copy site.ann.send(Server.ordering.offers(site.house.id, office.id))[1].quote
+    _ = site.ann.send(Server.ordering.place(Seen.of(light), 1, ""))
+    dearer = Details { ..outlet(), prices: Prices { ..prices, open_walls: 90 } }
+    _ = site.contractor.send(Server.extras.update(site.outlet_id, Edit.of(outlet(), dearer)))
+
+    (entries, since) = (lot.entries(), after_mail())
+    tab = open_dialog(al, lot.screens()[each(0, 1)])
+    expect choices(tab) == ["Office", "Den"] and tab.value("Where in the room") == "By the sink"
+    tab.type(css("dialog select"), "Office")
+    tab.type("Where in the room", "Under the desk")
+    confirm(tab)
+    expect tab.is_visible("Your order is now in Office.")
+      and not tab.is_visible("Where in the room")
+    tab.close()
+    if each(false, true) {
+      kill()
+      start([])
+    }
+
+    id = OrderId { ..first.id, room_id: office.id }
+    expect site.orders()[0]
+      == orders.Order { ..first, id, room_name: "Office", placement: "Under the desk" }
+    every_screen_follows(lot)
+    wait(30s)
+    expect lot.entries() == entries + 1
+      and ["ann", "al", "fay", "admin"].all(it => mail_to(it, since).is_empty())
+  })
+}
+
+fn every_screen_follows(lot: Lot) {
+  tab = lot.site.ann.open_tab(lot.screens()[0])
+  expect tab.count(css("aside li")) == 0
+  tab.click("All rooms")
+  tab.click("Office")
+  expect tab.texts(css("aside strong"))
+    == ["2 × Outlet", "$170", "1 × Recessed light", "$110", "$280"]
+  expect tab.texts(css("aside small"))
+    == ["Under the desk", "$85 each · Open walls", "$110 each · Open walls"]
+  tab.click("Statement")
+  expect tab.texts(css(".stats dd")) == ["$280", "$0", "$280"]
+  expect tab.texts(css(".table-group button")) == ["Office · 3 extras"]
+  tab.click("History")
+  expect tab.texts(css(".event"))[0]
+    == "al changed 2 × Outlet, at $85 each, from Kitchen to Office."
+
+  crew = lot.site.contractor.open_tab("/wiring")
+  expect crew.texts(css("article header > *")) == ["Lot 4 · Office", "3 to wire"]
+  expect crew.texts(css("article label span > *"))
+    == ["2 × Outlet", "Under the desk", "1 × Recessed light"]
+  crew.click("Orders")
+  expect crew.count(css("td", text: "Office")) == 2 and crew.count(css("td", text: "Kitchen")) == 0
+}
+
+test "a change that's overtaken while its dialog is open is refused, and says why" with test_tabs {
+  set_time_limit(2m)
+  play(() => {
+    lot = Lot.open()
+    tab = open_dialog(lot.site.ann, lot.screens()[each(0, 1)])
+    tab.type(css("dialog select"), "Den")
+    tab.type("Where in the room", "By the TV")
+    overtaker = each(0..4)
+    match overtaker {
+      0 => lot.site.advance(lot.room("Den"), to: :closed_walls)
+      1 => lot.site.close_orders(lot.room("Den"))
+      2 => lot.site.wire(lot.outlets)
+      else => _ = lot.change(lot.outlets, to: "Office")
+    }
+
+    (before, entries) = (lot.site.orders(), lot.entries())
+    wait(15s)
+    confirm(tab)
+    why = [
+      "Den is at “Closed walls”",
+      "Den is past its deadline",
+      "already been wired",
+      "now in Office",
+    ]
+    expect tab.has_text(css("dialog"), why[overtaker])
+    expect lot.site.orders() == before and lot.entries() == entries
+  })
+}
+
+test "the dialog marks a room that's past its deadline, and says when there's none to pick"
+    with test_tabs {
+  play(() => {
+    lot = Lot.open()
+    lot.site.close_orders(lot.room("Den"))
+    tab = open_dialog(lot.site.ann, lot.screens()[0])
+    expect choices(tab) == ["Office", "Den (past its deadline)"]
+    expect tab.texts(css("dialog option[disabled]")) == ["Den (past its deadline)"]
+    for name in ["Office", "Den"] { lot.site.advance(lot.room(name), to: :closed_walls) }
+    wait(15s)
+    expect tab.is_visible("No other room is at the same stage as Kitchen.")
+    expect tab.is_disabled(css("dialog button", text: "Change room"))
+  })
+}
+
+test "only a buyer is offered a change of room, which starts from that order's own place"
+    with test_tabs {
+  play(() => {
+    lot = Lot.open()
+    _ = lot.site.order(lot.site.kitchen, 1, "Island")
+    lot.site.wire(lot.site.order(lot.site.kitchen, 3))
+    screen = copy lot.screens()[each(0, 1)]
+    expect not lot.site.contractor.open_tab(screen).screen().contains("Change room")
+
+    tab = open_dialog(lot.site.ann, screen)
+    tab.type("Where in the room", "By the TV")
+    tab.press("escape")
+    expect not tab.is_visible("Change room for 3 × Outlet")
+    tab.click("Change room for 1 × Outlet")
+    tab.type(css("dialog select"), "Den")
+    confirm(tab)
+    expect lot.statement().last() == "Den, Island, 85.00"
+  })
+}
+
+test "a removal or a cancellation that's being confirmed doesn't follow the order to its new room"
+    with test_tabs {
+  play(() => {
+    lot = Lot.open()
+    buyer = lot.site.ann.open_tab(lot.screens()[each(0, 1)])
+    buyer.click("Remove 2 × Outlet")
+    contractor = lot.site.contractor.open_tab(lot.screens()[1])
+    contractor.click("Cancel 2 × Outlet")
+    _ = lot.change(lot.outlets, to: "Den")
+    wait(15s)
+    expect buyer.has_text(css("body"), "This page changed before you could answer")
+    expect buyer.count(css("dialog button")) == 0
+
+    contractor.type("Reason", "No room by the sink.")
+    contractor.click("Cancel the order")
+    expect contractor.has_text(css("dialog"), "That order is now in Den")
+    expect lot.statement() == ["Den, By the sink, 170.00"]
   })
 }

@@ -1,5 +1,6 @@
 // What goes beside orders, wherever they're listed.
 import widgets/dialog
+import ../../src/access { Action }
 import ../../src/orders { Order }
 import ./parts { dollars, Field }
 
@@ -22,7 +23,23 @@ pub view OrderTotals(accepted: List<Order>) {
   </dl>
 }
 
-pub view RemoveButton(order: Order) {
+// What a buyer can do with an order until it's wired.
+pub view BuyerButtons(order: Order, may: List<Action>, on.change_room) {
+  <span class="buttons">
+    if may.has(:change_room) {
+      <button
+        class="ghost small screen-only"
+        aria-label="Change room for {order.quantity} × {order.name}"
+        on.click={on.change_room()}
+      >
+        "Change room"
+      </button>
+    }
+    if may.has(:order_extras) { <RemoveButton order={order}/> }
+  </span>
+}
+
+view RemoveButton(order: Order) {
   action remove() {
     skip if running
 

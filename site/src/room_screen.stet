@@ -7,11 +7,12 @@ import ../../src/houses { Room }
 import ../../src/ordering
 import ../../src/orders { Order }
 import ../../src/requests { Request }
+import ./change_room_dialog { ChangeRoomDialog }
 import ./deadline { Deadline }
 import ./due_date { DueDate }
 import ./house_layout { HouseLayout }
 import ./offer_table { OfferTable }
-import ./order_parts { OrderStatus, RemoveButton }
+import ./order_parts { BuyerButtons, OrderStatus }
 import ./parts { dollars, Empty }
 import ./request_parts { AnswerButtons, DeclineDialog, WithdrawButton }
 import ./stage_track { StageTrack }
@@ -27,6 +28,7 @@ view RoomScreen(
   live all_requests = await Server.requests.in_house(house_id)
   live waiting = @all_requests.filter(it => it.id.room_id == room_id)
   live may_order = @me.may.has(:order_extras)
+  var changing: Order? = none
   var declining: Request? = none
 
   room = @house.rooms.first_where(it => it.id == room_id) else return
@@ -56,16 +58,20 @@ view RoomScreen(
       <RoomOrders
         room={room}
         accepted={@all_orders.filter(it => it.id.room_id == room_id)}
-        may_remove={@may_order}
+        may={@me.may}
+        on.change_room={@changing = value}
       />
     </div>
   </div>
+  if @changing is some(order) {
+    <ChangeRoomDialog order={order} rooms={@house.rooms} on.close={@changing = none}/>
+  }
   if @declining is some(request) {
     <DeclineDialog request={request} on.close={@declining = none}/>
   }
 }
 
-view RoomOrders(room: Room, accepted: List<Order>, may_remove: Bool) {
+view RoomOrders(room: Room, accepted: List<Order>, may: List<Action>, on.change_room: Order) {
   <aside class="card stack" aria-label="Ordered for this room">
     <h3>"Ordered for this room"</h3>
     if accepted.is_empty() {
@@ -82,7 +88,9 @@ view RoomOrders(room: Room, accepted: List<Order>, may_remove: Bool) {
             <small class="muted">"{dollars(order.unit_price)} each · {order.stage.label}"</small>
             <div class="line status-line">
               <OrderStatus order={order}/>
-              if may_remove and not order.is_wired { <RemoveButton order={order}/> }
+              if not order.is_wired {
+                <BuyerButtons order={order} may={may} on.change_room={on.change_room(order)}/>
+              }
             </div>
           </li>
         }

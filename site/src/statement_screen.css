@@ -6,6 +6,10 @@
 /* The table counts a room's orders, and the heading beside this counts its extras. */
 .lines :global(.table-count) { display: none }
 
+/* Side by side, a buyer's two buttons would run off a tablet's screen. */
+.lines :global(.buttons) { display: flex; flex-direction: column; align-items: flex-end; margin-inline-start: -0.5rem }
+.lines :global(.buttons button) { padding-inline: 0.25rem }
+
 /* On a tablet or on paper, the extra's name needs the room more than its icon does. */
 @media (48rem <= width < 62rem), print {
   .lines :global(.symbol) { display: none }

@@ -3,15 +3,20 @@ import icons { Icon }
 import locale
 import extra/data_table
 import extra/data_table/showing
+import ../../src/access { Action }
 import ../../src/account
+import ../../src/houses
 import ../../src/orders { Order }
+import ./change_room_dialog { ChangeRoomDialog }
 import ./house_layout { HouseLayout }
-import ./order_parts { CancelDialog, OrderStatus, OrderTotals, RemoveButton }
+import ./order_parts { BuyerButtons, CancelDialog, OrderStatus, OrderTotals }
 import ./parts { dollars, Empty, ExtraTitle }
 
 view StatementScreen(house_id: Text) at "/houses/{house_id}/statement" in HouseLayout {
   live me = await Server.account.profile()
   live accepted = await Server.orders.in_house(house_id)
+  live house = await Server.houses.one(house_id)
+  var changing: Order? = none
 
   if @accepted.is_empty() {
     <Empty icon={icons.receipt_text} title="No extras have been ordered">
@@ -24,15 +29,14 @@ view StatementScreen(house_id: Text) at "/houses/{house_id}/statement" in HouseL
         <Icon name={icons.printer}/>"Print"
       </button>
     </div>
-    <Lines
-      accepted={@accepted}
-      may_remove={@me.may.has(:order_extras)}
-      may_cancel={@me.may.has(:manage_orders)}
-    />
+    <Lines accepted={@accepted} may={@me.may} on.change_room={@changing = value}/>
+  }
+  if @changing is some(order) {
+    <ChangeRoomDialog order={order} rooms={@house.rooms} on.close={@changing = none}/>
   }
 }
 
-view Lines(accepted: List<Order>, may_remove: Bool, may_cancel: Bool) {
+view Lines(accepted: List<Order>, may: List<Action>, on.change_room: Order) {
   live columns = [
     data_table.column("name", "Extra", cell_class: "wrap"),
     data_table.column("room_name", "Room", hidden: true),
@@ -78,8 +82,8 @@ view Lines(accepted: List<Order>, may_remove: Bool, may_cancel: Bool) {
                 <Cell
                   order={order}
                   field={field}
-                  may_remove={may_remove}
-                  may_cancel={may_cancel}
+                  may={may}
+                  on.change_room={on.change_room(order)}
                   on.cancel={@canceling = order}
                 />
               }
@@ -94,14 +98,15 @@ view Lines(accepted: List<Order>, may_remove: Bool, may_cancel: Bool) {
   }
 }
 
+// An order that changes room gets a new row, or a removal that's being confirmed would follow it.
 fn line_key(accepted: [Order], groups: [data_table.Group], line: data_table.Line) -> Text {
   match line {
     :heading(at) => "room {groups[at].name}"
-    :row(position) => "order {accepted[position].id.order_id}"
+    :row(position) => "order {accepted[position].id.order_id} in {accepted[position].id.room_id}"
   }
 }
 
-view Cell(order: Order, field: Str, may_remove: Bool, may_cancel: Bool, on.cancel) {
+view Cell(order: Order, field: Str, may: List<Action>, on.change_room, on.cancel) {
   match field {
     "name" => <ExtraTitle category={order.category} name={order.name} note={order.placement}/>
     "accepted_at" => <span class="accepted">
@@ -111,8 +116,8 @@ view Cell(order: Order, field: Str, may_remove: Bool, may_cancel: Bool, on.cance
     "unit_price" => "{order.quantity} × {dollars(order.unit_price)}"
     "total" => "{dollars(order.total)}"
     else => if not order.is_wired {
-      if may_remove { <RemoveButton order={order}/> }
-      if may_cancel {
+      <BuyerButtons order={order} may={may} on.change_room={on.change_room()}/>
+      if may.has(:manage_orders) {
         <button
           class="ghost small screen-only"
           aria-label="Cancel {order.quantity} × {order.name}"

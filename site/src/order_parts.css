@@ -1,0 +1,1 @@
+.buttons { display: inline-flex; gap: 0.125rem; white-space: nowrap }
