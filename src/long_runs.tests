@@ -15,9 +15,10 @@ import ./main { play }
 import ./model { Model, Person, Step }
 import ./notices { after_mail, mail_to }
 import ./ordering { Quote }
-import ./orders { Order }
+import ./orders { Order, OrderId }
 import ./people { Assignment, invited }
 import ./requests { Request }
+import ./room_changes
 import ./setup { new_house }
 import ./stages { Position }
 import ./state { Category, Name, Quantity }
@@ -36,7 +37,7 @@ test "a long run gets to every kind of event, and has both orders and refusals" 
   play(() => {
     (site, refusals) = run(1, length: 600)
     events = site.houses.flat_map(house => house.history.map(entry => kind_of(entry.event)))
-    expect Set.of(events).size == 14
+    expect Set.of(events).size == 15
     expect site.orders.size >= 30 and 100 <= refusals <= 300
     expect site.houses.any(house => house.history.size > 50)  // which takes a second page
 
@@ -155,7 +156,7 @@ fn draw_step(edit rng: random.Rng, site: Model, earlier: Model, number: Int) -> 
     return step
   }
 
-  kind = rng.below(108)
+  kind = rng.below(124)
   if kind < 18 or site.orders.is_empty() {
     quantity = pick<Quantity>(edit rng, [1, 2, 3, 99])
     return :order(room, extra, screen.quote(room, extra), quantity, "Spot {number}")
@@ -164,12 +165,17 @@ fn draw_step(edit rng: random.Rng, site: Model, earlier: Model, number: Int) -> 
   any_order = rng.below(site.orders.size)
   recent = max(any_order, site.orders.size - 1 - rng.below(3))
   waiting = site.orders.find_where(it => not it.is_wired and not it.is_gone) else any_order
+  shown_in =
+    List.filled_by(site.orders.size, at => (screen.orders.get(at) else site.orders[at]).room)
   match kind {
-    0..=22 => :remove(recent)
-    23..=26 => :cancel(recent, "Reason {number}")
-    27..=42 => :tick(waiting, true)
-    43..=45 => :tick(any_order, true)
-    46..=51 => :tick(pick(edit rng, [recent, any_order]), false)
+    0..=22 => :remove(recent, shown_in[recent])
+    23..=26 => :cancel(recent, shown_in[recent], "Reason {number}")
+    27..=42 => :tick(waiting, shown_in[waiting], true)
+    43..=45 => :tick(any_order, shown_in[any_order], true)
+    46..=51 => {
+      order = pick(edit rng, [recent, any_order])
+      :tick(order, shown_in[order], false)
+    }
     52..=66 => :advance(room, screen.rooms[room].stage)
     67..=72 => :move_back(room, screen.rooms[room].stage)
     // Day 0 is none.
@@ -191,6 +197,12 @@ fn draw_step(edit rng: random.Rng, site: Model, earlier: Model, number: Int) -> 
       ]),
       rng.below(2) == 0,
     )
+    108..=123 => {
+      order = pick(edit rng, [recent, waiting])
+      others = site.rooms_of(site.rooms[shown_in[order]].house).filter(it => it != shown_in[order])
+      to = if rng.below(4) == 0 { room } else { pick(edit rng, others) }
+      :change_room(order, shown_in[order], to, "Spot {number}")
+    }
     else => :rehouse(
       pick<Person>(edit rng, [:ann, :bo, :cy]),
       if rng.below(5) > 0 { house } else { none },
@@ -237,8 +249,8 @@ fn usual_person(site: Model, step: Step) -> Person {
   match step {
     :order(room, _, _, _, _) | :ask(room, _, _, _, _) => a_buyer_of(site, room)
     :withdraw(at) => a_buyer_of(site, site.requests[at].room)
-    :remove(order) => a_buyer_of(site, site.orders[order].room)
-    :tick(_, _) => :electrician
+    :remove(_, room) | :change_room(_, room, _, _) => a_buyer_of(site, room)
+    :tick(_, _, _) => :electrician
     :advance(_, _) | :move_back(_, _) | :plan(_, _, _) | :hand_over(_) | :reopen(_) => :foreman
     :set_deadline(_, _, _) | :accept(_) | :decline(_, _) => :foreman
     else => :contractor
@@ -262,9 +274,14 @@ fn send(accounts: Accounts, who: Person, site: Model, step: Step) -> Text {
     :withdraw(at) => client.send(Server.requests.withdraw(site.requests[at].id))
     :accept(at) => return client.send(Server.requests.accept(site.requests[at].id))
     :decline(at, reason) => client.send(Server.requests.decline(site.requests[at].id, reason))
-    :remove(order) => client.send(Server.orders.remove(site.orders[order].id))
-    :cancel(order, reason) => client.send(Server.orders.cancel(site.orders[order].id, reason))
-    :tick(order, is_wired) => client.send(Server.wiring.set_wired(site.orders[order].id, is_wired))
+    :remove(order, room) => client.send(Server.orders.remove(order_in(site, room, order)))
+    :cancel(order, room, reason) =>
+      client.send(Server.orders.cancel(order_in(site, room, order), reason))
+    :tick(order, room, is_wired) =>
+      client.send(Server.wiring.set_wired(order_in(site, room, order), is_wired))
+    :change_room(order, room, to, placement) => client.send(
+      Server.room_changes.change(order_in(site, room, order), site.rooms[to].id, placement)
+    )
     :advance(room, seen) => client.send(Server.stages.advance(position(site, room, seen)))
     :move_back(room, seen) => client.send(Server.stages.move_back(position(site, room, seen)))
     :plan(room, due, is_for_all) => {
@@ -295,6 +312,10 @@ fn send(accounts: Accounts, who: Person, site: Model, step: Step) -> Text {
   }
 
   ""
+}
+
+fn order_in(site: Model, room: Int, order: Int) -> OrderId {
+  OrderId { ..site.orders[order].id, room_id: site.rooms[room].id }
 }
 
 fn position(site: Model, room: Int, stage: Stage) -> Seen<Position> {

@@ -21,15 +21,17 @@ pub table Person | shown_as: Str | is_buyer: Bool {
 }
 
 // Houses, rooms, extras, orders and requests go by their positions in the model's lists.
+// `shown_in` is the room in which the screen had the order.
 pub type Step =
   | order(room: Int, extra: Int, quote: Quote, quantity: Quantity, placement: Text)
   | ask(room: Int, extra: Int, quote: Quote, quantity: Quantity, placement: Text)
   | withdraw(request: Int)
   | accept(request: Int)
   | decline(request: Int, reason: Name)
-  | remove(order: Int)
-  | cancel(order: Int, reason: Name)
-  | tick(order: Int, is_wired: Bool)
+  | remove(order: Int, shown_in: Int)
+  | cancel(order: Int, shown_in: Int, reason: Name)
+  | tick(order: Int, shown_in: Int, is_wired: Bool)
+  | change_room(order: Int, shown_in: Int, to: Int, placement: Text)
   | advance(room: Int, seen: Stage)
   | move_back(room: Int, seen: Stage)
   | plan(room: Int, due: time.Date?, is_for_all: Bool)
@@ -115,12 +117,19 @@ pub fn Model.allows(self, who: Person, step: Step) -> Bool {
       who is :foreman and is_waiting and @extras[extra].is_offered and quote == @quote(room, extra)
     }
     :decline(at, _) => who is :foreman and @requests[at].is_waiting
-    :remove(order) => @is_buyer_of(who, @orders[order].room) and @can_go(@orders[order])
-    :cancel(order, _) => who is :contractor and @can_go(@orders[order])
-    :tick(at, is_wired) => {
+    :remove(order, room) => @is_buyer_of(who, room) and @can_go(@orders[order], from: room)
+    :cancel(order, room, _) => who is :contractor and @can_go(@orders[order], from: room)
+    :change_room(order, room, to, _) => @is_buyer_of(who, room)
+      and @can_go(@orders[order], from: room)
+      and to != room
+      and @rooms[to].house == @rooms[room].house
+      and @rooms[to].stage == @rooms[room].stage
+      and not @is_late(to)
+    :tick(at, room, is_wired) => {
       order = @orders[at]
       not who.is_buyer
         and not order.is_gone
+        and order.room == room
         and @is_open(order.room)
         and (is_wired or order.layers == 0)
     }
@@ -170,15 +179,21 @@ pub fn Model.apply(edit self, who: Person, step: Step, new_id: Text) {
       @write(who, house, :declined(@asked_item(at), reason))
       @mail(house)
     }
-    :remove(order) => {
+    :remove(order, _) => {
       @orders[order].is_gone = true
       @write(who, @house_of(order), :removed(@item(order)))
     }
-    :cancel(order, reason) => {
+    :cancel(order, _, reason) => {
       @orders[order].is_gone = true
       @write(who, @house_of(order), :canceled(@item(order), reason))
     }
-    :tick(order, is_wired) => if @orders[order].is_wired != is_wired {
+    :change_room(order, _, to, placement) => {
+      @write(who, @house_of(order), :changed_room(@item(order), @rooms[to].name))
+      @orders[order].room = to
+      @orders[order].id.room_id = @rooms[to].id
+      @orders[order].placement = placement
+    }
+    :tick(order, _, is_wired) => if @orders[order].is_wired != is_wired {
       @orders[order].is_wired = is_wired
       @write(
         who,
@@ -318,8 +333,8 @@ pub fn Model.is_late(self, room: Int) -> Bool { @rooms[room].deadline is some(at
 
 fn Model.is_wired(self, room: Int) -> Bool { @orders_of(room).all(it => it.is_wired) }
 
-fn Model.can_go(self, order: Accepted) -> Bool {
-  not order.is_gone and not order.is_wired and @is_open(order.room)
+fn Model.can_go(self, order: Accepted, from: Int) -> Bool {
+  order.room == from and not order.is_gone and not order.is_wired and @is_open(order.room)
 }
 
 fn Model.can_move(self, who: Person, room: Int, seen: Stage) -> Bool {
