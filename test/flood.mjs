@@ -20,9 +20,12 @@ async function new_buyer(contractor, name) {
   const [{ quote }] = await send(cookie, "ordering/offers", { house_id, room_id });
   const largest = { seen: quote, quantity: 99, placement: "😀".repeat(300) };
   return {
+    cookie,
     position: { house_id, room_id, stage: "open_walls" },
     ask: () => post(cookie, "requests/ask", largest),
     order: () => post(cookie, "ordering/place", largest),
+    change_room: (id, to) =>
+      post(cookie, "room_changes/change", { id, room_id: to, placement: largest.placement }),
     remove: (order_id) => send(cookie, "orders/remove", { id: { house_id, room_id, order_id } }),
   };
 }
@@ -46,7 +49,8 @@ async function flood(send_one, after_each = () => {}) {
 await play(async (contractor) => {
   await send(contractor, "extras/add_common");
 
-  const kept = await flood((await new_buyer(contractor, "ann")).order);
+  const ann = await new_buyer(contractor, "ann");
+  const kept = await flood(ann.order);
   assert.equal(kept, 500);
   await send(contractor, "houses/list");
   assert.equal((await send(contractor, "wiring/on_site"))[0].items.length, kept);
@@ -86,6 +90,27 @@ await play(async (contractor) => {
   assert.ok(4_999 <= declined && declined <= 4_999 + at_once / 2, `${declined} were taken`);
   assert.match((await post(foreman, "requests/accept", { id })).body.message, /too many changes/);
   await decline(id.request_id);
+
+  // A change of room works in a house that has 500 orders, until its history has 10,000 entries.
+  const house = { house_id: ann.position.house_id };
+  await send(contractor, "setup/add_room", { ...house, name: "Den" });
+  const [kitchen, den] = (await send(contractor, "houses/one", house)).rooms.map((room) => room.id);
+  const statement = () => send(contractor, "orders/in_house", house);
+  const before = await statement();
+  const ids = before.map((order) => ({ ...order.id }));
+  const change_next = async () => {
+    const id = ids.shift();
+    const room_id = id.room_id === kitchen ? den : kitchen;
+    const reply = await ann.change_room(id, room_id);
+    ids.push(reply.status === 200 ? { ...id, room_id } : id);
+    return reply;
+  };
+
+  assert.equal(await flood(change_next), 10_000 - kept);
+  assert.match((await change_next()).body.message, /too many changes/);
+  const owed = (orders) => orders.map((order) => `${order.id.order_id} ${order.total}`).sort();
+  assert.deepEqual(owed(await statement()), owed(before));
+  await send(ann.cookie, "orders/remove", { id: ids.at(-1) });
 
   const neighbor = await new_buyer(contractor, "cy");
   assert.equal((await neighbor.order()).status, 200);
