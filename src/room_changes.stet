@@ -4,12 +4,55 @@ import server/backend { Tx }
 import server/private_rows { Private }
 import ./access
 import ./deadlines
+import ./expected
 import ./history
 import ./orders { OrderId }
-import ./state { Note, Order, Room, State, Terms }
+import ./roles
+import ./state { Note, Order, OrderKey, Room, State, Terms }
 
 // `id` has the room that the buyer's screen showed, so it's refused if the order has left that one.
 export mutation change(edit db: State, edit tx: Tx, id: OrderId, room_id: Text, placement: Note) {
+  spec new_key = (id.house_id, room_id, id.order_id)
+
+  // Neither the price list nor the number of orders comes into it.
+  claim succeeds
+    == (roles.with_rank(old tx.role) is :buyer
+      and old db.homes.row(tx.user_id) == id.house_id
+      and old db.houses.row(id.house_id)?.is_handed_over == false
+      and old db.is_waiting(id.key())
+      and room_id != id.room_id
+      and old db.rooms.row((id.house_id, room_id)) is some(room)
+      and old db.rooms.row((id.house_id, id.room_id))?.stage == room.stage
+      and (room.deadline is not some(deadline) or old tx.now < deadline)
+      and old db.history.count_in(:under(id.house_id)) < 10_000)
+
+  // The whole order goes over, with the place that was typed.
+  claim if succeeds {
+    db.orders.row(id.key()) is none
+      and old db.orders.row(id.key()) is some(was)
+      and db.orders.row(new_key) is some(now)
+      and now == Order { ..was, terms: now.terms }
+      and now.agreed() == Terms { ..was.agreed(), placement }
+  }
+
+  // It takes no other order's place, and no other changes.
+  claim if succeeds {
+    old db.orders.row(new_key) is none and every key: OrderKey {
+      key == id.key() or key == new_key or db.orders.row(key) == old db.orders.row(key)
+    }
+  }
+
+  // The harms: a change to what's owed, or an order that's lost or doubled.
+  claim if succeeds {
+    db.orders.sum_change(old db.orders, it => expected.cost(it).units) == 0
+      and db.orders.count_in(:under(id.house_id)) == old db.orders.count_in(:under(id.house_id))
+  }
+
+  // A neighbor's refusal says nothing about the house.
+  claim if access.is_stranger(old db, old tx, id.house_id) {
+    fails calls.CallError(refusal) and refusal == access.no_such_house()
+  }
+
   visit = access.visit_to(db, tx, :change_room, id.house_id)
   order = visit.order(db, id.room_id, id.order_id)
   if order.is_wired {
@@ -17,6 +60,7 @@ export mutation change(edit db: State, edit tx: Tx, id: OrderId, room_id: Text, 
   }
 
   (from, to) = (visit.room(db, id.room_id), visit.room(db, room_id))
+  if from.stage.step > order.stage.step { panic("no room moves on over an unwired order") }
   if room_id == id.room_id { fail calls.invalid("That order is already in {to.name}.") }
   check_new_room(from, to, tx.now)
   if db.history.count_under(id.house_id) >= state.max_entries {

@@ -418,17 +418,25 @@ fn room_change_rules(before: State, after: State, edit tx: saved_state.Tx) {
   proved require kept_entry_limit
 }
 
-// Tests each order that leaves a room and appears in another of its house, by its two keys.
+// An order has left one room, and appeared under the same id in another of its house.
+fn is_room_change(before: State, after: State, from: OrderKey, to: OrderKey) -> Bool {
+  (from.0, from.2) == (to.0, to.2)
+    and (before.orders.has(from) and not after.orders.has(from))
+    and (after.orders.has(to) and not before.orders.has(to))
+}
+
 fn all_room_changes(before: State, after: State, is_fair: fn(OrderKey, OrderKey) -> Bool) -> Bool {
   after.orders.all_changes(before.orders, (to, was, _) => {
-    was is not none or after.orders.all_changes(before.orders, (from, _, now) => {
-      now is not none or (from.0, from.2) != (to.0, to.2) or is_fair(from, to)
+    was is not none or after.orders.all_changes(before.orders, (from, _, _) => {
+      not is_room_change(before, after, from, to) or is_fair(from, to)
     })
   })
 }
 
 fn changes_room(before: State, after: State, key: OrderKey) -> Bool {
-  not all_room_changes(before, after, (from, to) => key != from and key != to)
+  not after.orders.all_changes(before.orders, (other, _, _) => {
+    not (is_room_change(before, after, key, other) or is_room_change(before, after, other, key))
+  })
 }
 
 fn is_same_but_for_place(was: Order?, now: Order?, house_id: Str) -> Bool {

@@ -24,6 +24,7 @@ pub view ChangeRoomDialog(order: Order, rooms: List<Room>, on.close) {
       key={order.id.order_id}
       on.submit={
         Room { id, name, .. } = copy @chosen else return
+        // allow(unchecked-edit): The place is for the new room, and the old one only suggests it.
         await Server.room_changes.change(order.id, id, form)
         toasts.show("Your order is now in {name}.", kind: :success)
         await on.close()
