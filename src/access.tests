@@ -72,7 +72,11 @@ test "a neighbor can't tell of a removal, a cancellation, a tick, a date or a mo
 
     // The neighbor tries each order, and then makes one whose id and history could give a count
     // away.
-    for order in ordered { _ = neighbor.post_call(Server.orders.remove(order)) }
+    for order in ordered {
+      _ = neighbor.post_call(Server.orders.remove(order))
+      _ = neighbor.post_call(Server.room_changes.change(order, site.bedroom.id, ""))
+    }
+
     offered = neighbor.send(Server.ordering.offers(next_door.id, next_door.rooms[0].id))
     _ = neighbor.send(Server.ordering.place(Seen.of(offered[0].quote), 1, ""))
   })
