@@ -14,7 +14,7 @@ An electrician's portal for new-home buyers, where an extra outlet's price depen
 
 Open http://127.0.0.1:8081 and sign in with those, as the contractor. Under Price list, start with the common extras. Under Site, add a house. Under People, invite a foreman and a buyer: `stet run` prints each invitation's link in place of mailing it. Any contractor can demote or disable another.
 
-**To make a room's list final,** the foreman chooses "Order deadline" on its card. Late requests then wait under Requests, and hold nothing up. The house's buyers are mailed about deadlines, answers, and requests that a move or a handover lapses.
+**To close a room to new orders,** the foreman chooses "Order deadline" on its card. Late requests then wait under Requests, and hold nothing up. Buyers can still remove an unwired order, or change it to another room. The house's buyers are mailed about deadlines, answers, and requests that a move or a handover lapses.
 
 **If an order is in the wrong room,** a buyer chooses "Change room" beside it, and it keeps its price. The new room has to be at the same stage, and not past its deadline.
 
@@ -25,6 +25,8 @@ Open http://127.0.0.1:8081 and sign in with those, as the contractor. Under Pric
 `stet test` runs the tests, which need Node 22.15 or later and Chromium, and `stet prove` checks the proofs.
 
 ## What's proved
+The proofs are about the server, and the page is only tested. A house is "open" until it's handed over.
+
 **Of every change that the server can make** (src/rules.stet). All but "no unwired extra is left" are also checked as each change is saved:
 - A new order has the listed price for its room's stage, and its stage, price, quantity and other terms never change. Only its place can, and only as it changes room.
 - Only a house's buyers change an order's room, and only while it's unwired. It leaves one room and arrives whole in one other, at the same stage, and no other order changes.
@@ -38,25 +40,28 @@ Open http://127.0.0.1:8081 and sign in with those, as the contractor. Under Pric
 - Only an open house's buyers make a request, for a room that's past its deadline, at the listed price for its stage. It never changes, and unless it lapses, only that house's buyers or the foreman take it away.
 - No request outlasts a move of its room, a handover, or its asker's having the house.
 - Only the foreman moves a room, one stage at a time, sets its date or hands a house over. Only the contractor changes the price list, sets up houses and rooms, or says who is buying.
-- When a buyer is given a house, the point that its history has reached is recorded, and stays as it is for as long as they have that house.
-- Only a contractor changes whose an invitation is, and only to themselves. A contractor's recorded removal is never taken back.
+- When a buyer is given a house, the server records which of its history came before them. That record stays as it is while they have the house.
+- An invitation's recorded sender changes only to the contractor who is making the change. The record that a contractor was disabled or given another role is never erased.
 - A house is handed over only when it's all painted and wired, and its rooms and orders then stay as they are until it's reopened.
-- Each order, removal, cancellation, change of room, tick, untick, move, handover, reopening, request, withdrawal, acceptance and decline, and each press that changes deadlines, writes one entry in its house's history. A lapse writes none. The entry has the true author, time and kind of event, and the true rooms, stage, extra, quantity, price and deadline where it has those. No other entry is written, and none is edited or removed.
+- Each order, removal, cancellation, change of room, tick, untick, move, handover, reopening, request, withdrawal, acceptance and decline, and each press that changes deadlines, writes one entry in its house's history. Nothing else does, not even a lapse.
+- An entry has the true author, time and kind of event, and any room, stage, extra, quantity, price or deadline in it is true too. No entry is edited or removed.
 
-**Of the mutations that do the day's work** (the claims at the top of each):
+**Of when a press goes through, and what it saves** (the claims at the top of each mutation):
 - A buyer's order for their own house, unless it's been handed over, goes through exactly when their screen matches the room's stage and the price list, the room isn't past its deadline, and the house is within its limits. It's saved with the extra, the name, the stage and the price that they saw, and the quantity and the place that they typed. Even if it's refused, it makes no request.
 - A request is taken on the same terms, but only past the deadline, and is saved with what they saw and typed. Making, withdrawing or declining one changes no order.
 - The foreman can accept a waiting request exactly when its extra is on offer with the name, description and price that its buyer saw, and the house is within its limits. The foreman can always decline one, and its house's buyers can always withdraw it. None of these changes another request, and a decline's entry has the reason that was given.
 - A buyer's change of room in their own open house goes through exactly when the order is unwired and in the room that they saw, the new room is another of that house's at the same stage and isn't past its deadline, and the history has under 10,000 entries. It's saved with the place that they typed. The house has as many orders as before, and what they cost adds up to the same.
 - A deadline that's saved goes to just the rooms that its press covers, changes no order or request, and has just the rooms that changed in its entry. That a press goes through, with the time that was typed, is only tested.
 - The foreman can move an unpainted room of an open house on, from the stage that they saw, exactly when nothing in it is unwired. They can always hand a finished house over. So no request holds either up.
-- Removing, canceling, ticking, moving back and reopening each go through exactly when NOTES.md allows. A removal, a cancellation or a tick changes no other order, and a move no other room. A cancellation's entry has the reason that was given.
+- In an open house, its buyers can remove any unwired order, and the contractor can cancel one. The crew can tick any order, and untick it until its room moves on. Each is refused if the order isn't in the room that they saw, and changes no other order. A cancellation's entry has the reason that was given.
+- The foreman can always reopen a house, and can move a closed or painted room of an open house back from the stage that they saw. A move changes no other room.
 
 **Of mail about a house** (`may_be_mailed` in src/access.stet):
-- It allows only an accepted, enabled account that has the house, and that wasn't given it after the press. That it's asked at the press and again as each mail is sent, that the mail is sent at all, and what it says, are only tested.
+- The check on who may be mailed passes only an accepted, enabled account that has had the house since before the foreman's press. It's only tested that each mail is checked, at the press and again as it's sent, that it's sent at all, and what it says.
 
 **Of invitations** (src/invitations.stet):
-- Recording a contractor's removal stops exactly their invitations and those with no known sender. `check_open` refuses exactly those that have stopped. That disabling and demoting record a removal, and that choosing a password asks `check_open`, are only tested.
+- Recording that a contractor has left stops exactly the invitations that are recorded as theirs, and those with no known sender. The check on a link refuses exactly those that have stopped.
+- The steps around that are only tested: that sending or changing an invitation records its sender, that disabling or demoting a contractor records that they've left, and that choosing a password checks the link. So it's only partly proved that nobody gets in by a departed contractor's invitation.
 - Disabling, enabling, and changing a role or a house leave every stopped invitation stopped.
 - The compiler checks that no other export disables someone or sets a role, apart from inviting.
 
@@ -65,19 +70,22 @@ Open http://127.0.0.1:8081 and sign in with those, as the contractor. Under Pric
 - A room's wiring list has every extra that holds the room up. It's all ticked, and its count of what's to wire is 0, exactly when nothing does. The site's list has that list for each room that's held up, in every house that hasn't been handed over.
 - A house's list of requests, and the site's, has each waiting request as it was made. A room is sent with its deadline and its count of requests. The order of the site's list, and the count in the foreman's navigation, are only tested.
 - A buyer is offered every extra that's on offer, at the listed price for that room's stage, with the listed prices for waiting.
-- Each line on a page of history is an entry of that house, as it was written, with two exceptions for a buyer and none for the crew. An order, a removal, a change of room, a request or a withdrawal by someone who isn't now buying the house reads "A previous buyer". A cancellation or a decline has no reason if it comes at or before the point recorded for that buyer, as all do that were in the history when they got the house.
+- Each line on a page of history is an entry of that house, as it was written, but two things are kept from a buyer. An order, a removal, a change of room, a request or a withdrawal by someone who isn't now buying the house reads "A previous buyer". A cancellation or a decline from before they got the house has no reason.
 
 **That buyers see only their own house** (src/privacy.stet):
-- However two sites differ outside a buyer's house, the price list and that buyer's account, each query that's listed there gives that buyer the same reply or the same refusal. For a page of history, that covers only whether it's refused.
-- A buyer who orders or asks for another house, or removes an order or a request there, or changes an order's room there, is always told just that the house can't be found.
-- `set_home` in src/people.stet leaves someone with just the house that it's given, or with none if they aren't a buyer, and changes nobody else's. An invitation changes the name and the house of nobody who is already listed. That the contractor's choice is what reaches `set_home` is only tested.
-- The compiler checks that only `admit` in src/access.stet, and the rules, can unlock an order's terms, a request's or a history entry. A `Visit` gives out an entry only as the line that its visitor may see.
+- What a query sends a buyer, or how it refuses them, depends only on their own house, their account and the price list. For a page of history, the proof is just that other houses don't affect whether it's refused, and that each line is from their own.
+- A buyer who orders or asks for another house, or removes an order or a request there, or changes an order's room there, is always told just that the house can't be found. That the replies to a buyer's other presses give nothing away is only tested.
+- Saving someone's house (`set_home` in src/people.stet) leaves them with just that one, or with none if they aren't a buyer, and changes nobody else's. That it's the house which the contractor chose is only tested. An invitation never changes the name or the house of someone who is already listed.
+- An order's terms, a request's and a history entry are locked to their house. The compiler checks that only the rules, and the test of who may see a house (`admit` in src/access.stet), can unlock them.
 
 ### Where the proofs stop
-- They take Stet's word for the store, for accounts and their mailed links, for who is signed in and with which role, and that a later id sorts after an earlier one, so that no two orders share one. They say nothing of a call that panics, which saves nothing, or of how long a reply takes.
+- They take Stet's word for the store, for accounts and their mailed links, for who is signed in and with which role, and that a later id sorts after an earlier one, so that no two orders share one.
+- They don't rule out a call that panics, which saves nothing, or a slow reply. So "goes through" and "can always" mean that the app doesn't refuse the press.
+- They start at the call. "What they saw" and "their screen" mean what the page sent, and that it sends what it showed is only tested.
+- A tick, a removal, a cancellation or a change of room is checked against the room that was seen, and not the place. So it goes through if the order has left and come back with another place.
 - They end at the server's reply. The page adds up a statement's lines and a house's rooms by itself, works out the order dialog's figures, and counts the requests that a move or a handover will lapse.
 - They say what's on a page of history, but would let it leave entries out.
-- The privacy proof lists today's queries by hand, and leaves out the list of people, which the library refuses to all but the contractor, and the server's clock. Houses, rooms, deadlines, names, ticks, who made a request and mail that's waiting to go aren't locked as terms are, so a new query could read them without a `Visit`. Only the tests in src/access.tests, which try each new query by themselves, would notice.
+- The privacy proof lists today's queries by hand, and leaves out the list of people, which the library refuses to all but the contractor, and the server's clock. Houses, rooms, deadlines, names, ticks, who made a request and mail that's waiting to go aren't locked as terms are, so a new query could show them to a neighbor. Only src/access.tests, which finds and tries each new query, would notice. Hiding a past buyer's name and reasons is proved just for today's history query.
 - Rows that another release saved aren't covered. At start, `State.invariants` checks that each order has a room, each request has one at its own stage, each room has a house, and no unwired extra has been left behind.
 
 ## What's checked at run time
