@@ -29,3 +29,35 @@ All of it was on the built server, by its calls and in Chromium.
 - **Mail:** no settings and then a restart, one full mailbox among good ones, control characters in a reason, and 500 of the largest requests lapsing at once.
 - **Restarts:** after a kill, with the first contractor demoted or disabled, and on data from the first release.
 - **Size:** 128 extras, a statement of 500 orders, and 400 houses with 12,000 unwired orders. The slowest screen was the site's wiring list, at about 3 seconds for 100 such houses and 11 for 400.
+
+## 2027-01-09, a second look, at ae77d23
+One small bug, in the contractor's search of orders. I found no wrong charge, lost order or leak between houses. The code hasn't changed since the review above, so its findings stand.
+
+### Bug: searching Orders for a numbered house totals and downloads other houses too
+- **Input:** on January 9, 2027, Lot 1's buyer orders an outlet ($85), Lot 2's a ceiling light ($140), and Lot 3's a 240-volt outlet ($480), each for the Kitchen. The contractor opens Orders, types `Lot 2` in the search box, and chooses "Download CSV".
+- **Right answer:** Lot 2's one order, with a total of $140. The screen says "The totals and the download follow your search and filters", it's the list that the contractor bills from, and the app itself suggests names such as "Lot 4".
+- **What it did:** it listed all three orders, with a total of $705, and the file had all three houses, with the places that their buyers typed. `Lot 1` gave the same, and so did `Lot 7`, `Lot 9` and `Lot 27`, which don't exist. `Lot 3` gave just its own $480, so the search can seem to work. Quotation marks find nothing.
+- **Also seen:** on a site of 100 houses, `Plot 27` matched all 3,001 orders. `To be wired` and `$85` match nothing, though rows show those very words.
+- The rows do name their houses. The House filter and each house's statement are right.
+
+### For the owner to decide
+I saw each of these. README.md and NOTES.md don't rule it out, but it could hurt someone.
+1. **A buyer can pay twice for what they asked for once.** Ann requests 2 outlets, "By the sink". Fay lifts the deadline, and the mail doesn't mention the request. Ann orders the same 2 outlets, and Fay then accepts the request. Neither dialog mentions the other, and the house owes $340. Ann can remove one only until it's ticked.
+2. **The price can rise long before the deadline that a buyer was mailed.** Ann is mailed "Orders close on Friday, January 29" for the Den. Fay closes its walls on January 9, and her dialog doesn't mention that deadline. An outlet goes from $85 to $165, and nobody is mailed.
+3. **Nobody is mailed about a cancellation.** The contractor cancels Ann's car charger, and Fay closes the Garage's walls. The order is gone from the room, and only History says why. To order it again now costs $790, and not $480. A declined request is mailed, though less is at stake.
+4. **The description that a buyer agreed to isn't kept.** Ann orders a 240-volt outlet "On its own 50-amp circuit", and the contractor changes that to "On a shared 20-amp circuit". The old words are then in no order, wiring list or history entry, so neither Ann nor the electrician can tell what she bought.
+5. **Disabling a buyer whose sale fell through doesn't take them off the house.** The contractor disables Ann, and invites Cy to Lot 1. Cy sees "Ann and Cy", and her name in the history. Her request for $4,800 keeps waiting, and when Fay accepts it, Cy's house owes that. README.md gives the right step, but People doesn't prompt for it.
+6. **"Cancel" doesn't stop an order that's waiting for a signal.** Offline, Ann presses "Place order" and then "Cancel". The dialog stays, with "Waiting for the server", and the order is placed when she's online again.
+7. **Ticks made with no signal are dropped after about half a minute.** Eli's boxes clear, and a notice for each asks him to try again. It names the extra and its place, run together, but not the house or the room.
+8. **A deadline for "every room" reopens those that had closed.** The Kitchen is past its deadline. Fay sets one for the Den and ticks that box, and the Kitchen takes orders again. The dialog doesn't say so.
+9. **A new house can get a room that wasn't typed.** The dialog says "Type a name and press Enter". `Bedroom` then adds "Bedroom 3", and `Hall, upstairs` adds two rooms. Both show before the house is saved.
+
+### What I tried
+All of it was on the built server, by its calls and in Chromium, and chosen for what the first review left.
+- **Lists:** Orders' search, filters and download, with look-alike and punctuated names. Look-alike rooms on a statement. A printed statement and wiring list of 90 orders, and a wiring list printed in dark mode. Long names at widths from 320 to 1280.
+- **Bad networks:** an order that's offline, slow, pressed twice or has its reply lost, also across a change of price. Each made exactly one order.
+- **Accounts:** odd addresses, repeated invitations, a disabled person's reset link and unsent tick, a changed password, and a changed ADMIN_EMAIL. Two contractors demoting each other at once, 40 times, or editing one person. Two accounts in one browser, and Back after signing out.
+- **Neighbors:** a buyer's live connection carried nothing when the house next door ordered.
+- **Running it:** plain HTTP under a host name, with a real relay, from invitation to order. Each data file cut short, damaged or missing, and two servers on one folder. A journal that's cut short starts without its last orders, and the log says so. A damaged or missing one doesn't start.
+- **Size:** nine tabs in one browser, and 27 live screens on a site of 3,000 orders, where a tick showed in under a second.
+- **Not tried:** backups. `stet release` passed, but this machine lacks the tools for its `--verify` and for `stet deploy docker`, which writes out/backup.
