@@ -10,11 +10,11 @@ import ./extras { add_extra, outlet }
 import ./handover
 import ./main { play }
 import ./ordering
-import ./orders { OrderId }
+import ./orders { ShownOrder }
 import ./people { Assignment, invited }
 import ./requests { RequestId }
 import ./setup { new_house }
-import ./site { Site }
+import ./site { Site, shown_in }
 import ./stages { position }
 import ./state { Reason }
 import ./wiring
@@ -170,7 +170,7 @@ test "a house's next buyer can't tell why an order was canceled, or a request de
   })
 }
 
-fn turn_down(site: Site, order: OrderId, request: RequestId, reason: Reason) -> Reply {
+fn turn_down(site: Site, order: ShownOrder, request: RequestId, reason: Reason) -> Reply {
   site.foreman.send(Server.requests.decline(request, reason))
   site.contractor.post_call(Server.orders.cancel(order, reason))
 }
@@ -261,7 +261,7 @@ fn set_up_users(name: Str) -> Customer {
     quote = copy buyer.send(Server.ordering.offers(house.id, room.id))[0].quote
     order_id = buyer.send(Server.ordering.place(Seen.of(quote), 1, "By the desk of {name}"))
     if room.name == "Bedroom" {
-      order = OrderId { house_id: house.id, room_id: room.id, order_id }
+      order = shown_in(room, order_id, "By the desk of {name}")
       for is_wired in [true, false, true] {
         electrician.send(Server.wiring.set_wired(order, is_wired))
       }
@@ -281,7 +281,7 @@ fn set_up_users(name: Str) -> Customer {
   den = copy buyer.send(Server.houses.one(house.id)).rooms[2]
   for_den = copy buyer.send(Server.ordering.offers(house.id, den.id))[0].quote
   order_id = buyer.send(Server.ordering.place(Seen.of(for_den), 1, ""))
-  misplaced = OrderId { house_id: house.id, room_id: den.id, order_id }
+  misplaced = shown_in(den, order_id)
   buyer.send(Server.room_changes.change(misplaced, house.rooms[0].id, "By the sink of {name}"))
 
   Customer {

@@ -68,7 +68,7 @@ test "the foreman hands a house over, and its buyer is offered nothing more" wit
     tab.click("Site")
     expect tab.texts(css("article h2")) == [] and tab.is_visible("1 house handed over")
 
-    home = site.ann.open_tab("/houses/{site.house.id}/rooms/{order.room_id}")
+    home = site.ann.open_tab("/houses/{site.house.id}/rooms/{order.id.room_id}")
     expect home.is_visible("Handed over") and not home.is_visible("Add Outlet")
     home.click("History")
     expect home.texts(css(".event")).first() == "fay handed the house over."

@@ -7,10 +7,10 @@ import ./main { play }
 import ./ordering
 import ./people { Assignment, id_of, invited }
 import ./setup { new_house }
-import ./site { Site }
+import ./site { Site, shown_in }
 import ./stages { position }
 import ./wiring
-import ./orders { OrderId }
+import ./orders
 
 with scenarios
 
@@ -118,7 +118,7 @@ test "a buyer reads a reason only if they've had the house ever since" with test
     _ = add_extra(site.contractor, extras.Details { ..outlet(), name: "Light" })
     light = bo.send(Server.ordering.offers(house_id, room_id))[1].quote
     order_id = bo.send(Server.ordering.place(Seen.of(light), 1, ""))
-    order = OrderId { house_id, room_id, order_id }
+    order = shown_in(site.kitchen, order_id)
     site.contractor.send(Server.orders.cancel(order, "No joist there"))
     (cy, _) = invited("cy", :buyer, house_id)
 

@@ -13,11 +13,11 @@ import ./houses { Room }
 import ./main { play }
 import ./notices { after_mail, mail_to }
 import ./ordering { Quote }
-import ./orders { OrderId }
+import ./orders
 import ./people { Assignment, id_of, invited }
 import ./requests { RequestId }
 import ./setup { new_house }
-import ./site { Site }
+import ./site { Site, shown_in }
 import ./stages { position }
 import ./state { Quantity }
 
@@ -139,7 +139,7 @@ fn the_foreman_accepts(lot: Lot, request: RequestId) {
   expect lot.fay.send(Server.stages.advance(position(kitchen, :open_walls))) fails e
     and e.message.ends_with("waiting for 6.")
 
-  lot.al.send(Server.orders.remove(OrderId { house_id: lot.id, room_id: kitchen.id, order_id }))
+  lot.al.send(Server.orders.remove(shown_in(kitchen, order_id)))
   expect lot.owes() == 255 and lot.waiting() == 0
 }
 

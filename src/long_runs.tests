@@ -12,10 +12,10 @@ import ./handover
 import ./history { ShownEvent }
 import ./houses
 import ./main { play }
-import ./model { Model, Person, Step }
+import ./model { Model, Person, Spot, Step }
 import ./notices { after_mail, mail_to }
 import ./ordering { Quote }
-import ./orders { Order, OrderId }
+import ./orders { Order, OrderId, ShownOrder }
 import ./people { Assignment, invited }
 import ./requests { Request }
 import ./room_changes
@@ -165,16 +165,24 @@ fn draw_step(edit rng: random.Rng, site: Model, earlier: Model, number: Int) -> 
   any_order = rng.below(site.orders.size)
   recent = max(any_order, site.orders.size - 1 - rng.below(3))
   waiting = site.orders.find_where(it => not it.is_wired and not it.is_gone) else any_order
-  shown_in =
-    List.filled_by(site.orders.size, at => (screen.orders.get(at) else site.orders[at]).room)
+  var shown =
+    List.filled_by(site.orders.size, at => (screen.orders.get(at) else site.orders[at]).spot())
+
+  // Few runs take an order to another room and back between two looks at it, so this pretends to.
+  if rng.below(10) == 0 {
+    for edit spot in shown {
+      spot.placement = pick<Text>(edit rng, ["", "An earlier spot"])
+    }
+  }
+
   match kind {
-    0..=22 => :remove(recent, shown_in[recent])
-    23..=26 => :cancel(recent, shown_in[recent], "Reason {number}")
-    27..=42 => :tick(waiting, shown_in[waiting], true)
-    43..=45 => :tick(any_order, shown_in[any_order], true)
+    0..=22 => :remove(recent, shown[recent])
+    23..=26 => :cancel(recent, shown[recent], "Reason {number}")
+    27..=42 => :tick(waiting, shown[waiting], true)
+    43..=45 => :tick(any_order, shown[any_order], true)
     46..=51 => {
       order = pick(edit rng, [recent, any_order])
-      :tick(order, shown_in[order], false)
+      :tick(order, shown[order], false)
     }
     52..=66 => :advance(room, screen.rooms[room].stage)
     67..=72 => :move_back(room, screen.rooms[room].stage)
@@ -199,9 +207,10 @@ fn draw_step(edit rng: random.Rng, site: Model, earlier: Model, number: Int) -> 
     )
     108..=123 => {
       order = pick(edit rng, [recent, waiting])
-      others = site.rooms_of(site.rooms[shown_in[order]].house).filter(it => it != shown_in[order])
+      others =
+        site.rooms_of(site.rooms[shown[order].room].house).filter(it => it != shown[order].room)
       to = if rng.below(4) == 0 { room } else { pick(edit rng, others) }
-      :change_room(order, shown_in[order], to, "Spot {number}")
+      :change_room(order, shown[order], to, "Spot {number}")
     }
     else => :rehouse(
       pick<Person>(edit rng, [:ann, :bo, :cy]),
@@ -249,7 +258,7 @@ fn usual_person(site: Model, step: Step) -> Person {
   match step {
     :order(room, _, _, _, _) | :ask(room, _, _, _, _) => a_buyer_of(site, room)
     :withdraw(at) => a_buyer_of(site, site.requests[at].room)
-    :remove(_, room) | :change_room(_, room, _, _) => a_buyer_of(site, room)
+    :remove(_, shown) | :change_room(_, shown, _, _) => a_buyer_of(site, shown.room)
     :tick(_, _, _) => :electrician
     :advance(_, _) | :move_back(_, _) | :plan(_, _, _) | :hand_over(_) | :reopen(_) => :foreman
     :set_deadline(_, _, _) | :accept(_) | :decline(_, _) => :foreman
@@ -274,13 +283,13 @@ fn send(accounts: Accounts, who: Person, site: Model, step: Step) -> Text {
     :withdraw(at) => client.send(Server.requests.withdraw(site.requests[at].id))
     :accept(at) => return client.send(Server.requests.accept(site.requests[at].id))
     :decline(at, reason) => client.send(Server.requests.decline(site.requests[at].id, reason))
-    :remove(order, room) => client.send(Server.orders.remove(order_in(site, room, order)))
-    :cancel(order, room, reason) =>
-      client.send(Server.orders.cancel(order_in(site, room, order), reason))
-    :tick(order, room, is_wired) =>
-      client.send(Server.wiring.set_wired(order_in(site, room, order), is_wired))
-    :change_room(order, room, to, placement) => client.send(
-      Server.room_changes.change(order_in(site, room, order), site.rooms[to].id, placement)
+    :remove(order, spot) => client.send(Server.orders.remove(order_at(site, spot, order)))
+    :cancel(order, spot, reason) =>
+      client.send(Server.orders.cancel(order_at(site, spot, order), reason))
+    :tick(order, spot, is_wired) =>
+      client.send(Server.wiring.set_wired(order_at(site, spot, order), is_wired))
+    :change_room(order, spot, to, placement) => client.send(
+      Server.room_changes.change(order_at(site, spot, order), site.rooms[to].id, placement)
     )
     :advance(room, seen) => client.send(Server.stages.advance(position(site, room, seen)))
     :move_back(room, seen) => client.send(Server.stages.move_back(position(site, room, seen)))
@@ -314,8 +323,9 @@ fn send(accounts: Accounts, who: Person, site: Model, step: Step) -> Text {
   ""
 }
 
-fn order_in(site: Model, room: Int, order: Int) -> OrderId {
-  OrderId { ..site.orders[order].id, room_id: site.rooms[room].id }
+fn order_at(site: Model, spot: Spot, order: Int) -> ShownOrder {
+  id = OrderId { ..site.orders[order].id, room_id: site.rooms[spot.room].id }
+  ShownOrder { id, placement: spot.placement }
 }
 
 fn position(site: Model, room: Int, stage: Stage) -> Seen<Position> {

@@ -12,6 +12,7 @@ import ./orders { Order }
 import ./people { invited }
 import ./room_changes
 import ./setup
+import ./site { as_shown }
 import ./state { Name, Quantity }
 
 // Ann and Al buy Lot 1, and Bo Lot 2. Ann has ordered 2 outlets for the kitchen, "By the sink".
@@ -83,5 +84,5 @@ pub fn Lots.entries(self) -> Int { @fay.send(Server.history.page(@lot_1, none)).
 
 // Has Al change the outlets' room.
 pub fn Lots.change_outlets(self, room: Str, placement: Str) {
-  @al.send(Server.room_changes.change(@orders()[0].id, @room(room).id, placement))
+  @al.send(Server.room_changes.change(as_shown(@orders()[0]), @room(room).id, placement))
 }

@@ -91,7 +91,9 @@ test "if an extra is wired while its buyer is being asked about removing it, the
   play(() => {
     site = Site.open()
     order = site.order(site.kitchen, 2)
-    tab = site.ann.open_tab("/houses/{site.house.id}/{each("statement", "rooms/{order.room_id}")}")
+    tab = site.ann.open_tab(
+      "/houses/{site.house.id}/{each("statement", "rooms/{order.id.room_id}")}"
+    )
     tab.click("Remove 2 × Outlet")
     site.wire(order)
     wait(15s)

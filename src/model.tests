@@ -20,18 +20,20 @@ pub table Person | shown_as: Str | is_buyer: Bool {
   cy             | "cy"          | true
 }
 
+// Where a screen had an order.
+pub data Spot { room: Int, placement: Text }
+
 // Houses, rooms, extras, orders and requests go by their positions in the model's lists.
-// `shown_in` is the room in which the screen had the order.
 pub type Step =
   | order(room: Int, extra: Int, quote: Quote, quantity: Quantity, placement: Text)
   | ask(room: Int, extra: Int, quote: Quote, quantity: Quantity, placement: Text)
   | withdraw(request: Int)
   | accept(request: Int)
   | decline(request: Int, reason: Name)
-  | remove(order: Int, shown_in: Int)
-  | cancel(order: Int, shown_in: Int, reason: Name)
-  | tick(order: Int, shown_in: Int, is_wired: Bool)
-  | change_room(order: Int, shown_in: Int, to: Int, placement: Text)
+  | remove(order: Int, shown: Spot)
+  | cancel(order: Int, shown: Spot, reason: Name)
+  | tick(order: Int, shown: Spot, is_wired: Bool)
+  | change_room(order: Int, shown: Spot, to: Int, placement: Text)
   | advance(room: Int, seen: Stage)
   | move_back(room: Int, seen: Stage)
   | plan(room: Int, due: time.Date?, is_for_all: Bool)
@@ -70,6 +72,8 @@ pub data Accepted {
   is_gone: Bool = false,
   layers: Int = 0,  // how many of wallboard and paint have gone on over it
 }
+
+pub fn Accepted.spot(self) -> Spot { Spot { room: @room, placement: @placement } }
 
 pub data Asked {
   id: RequestId,
@@ -117,19 +121,19 @@ pub fn Model.allows(self, who: Person, step: Step) -> Bool {
       who is :foreman and is_waiting and @extras[extra].is_offered and quote == @quote(room, extra)
     }
     :decline(at, _) => who is :foreman and @requests[at].is_waiting
-    :remove(order, room) => @is_buyer_of(who, room) and @can_go(@orders[order], from: room)
-    :cancel(order, room, _) => who is :contractor and @can_go(@orders[order], from: room)
-    :change_room(order, room, to, _) => @is_buyer_of(who, room)
-      and @can_go(@orders[order], from: room)
-      and to != room
-      and @rooms[to].house == @rooms[room].house
-      and @rooms[to].stage == @rooms[room].stage
+    :remove(order, shown) => @is_buyer_of(who, shown.room) and @can_go(@orders[order], from: shown)
+    :cancel(order, shown, _) => who is :contractor and @can_go(@orders[order], from: shown)
+    :change_room(order, shown, to, _) => @is_buyer_of(who, shown.room)
+      and @can_go(@orders[order], from: shown)
+      and to != shown.room
+      and @rooms[to].house == @rooms[shown.room].house
+      and @rooms[to].stage == @rooms[shown.room].stage
       and not @is_late(to)
-    :tick(at, room, is_wired) => {
+    :tick(at, shown, is_wired) => {
       order = @orders[at]
       not who.is_buyer
         and not order.is_gone
-        and order.room == room
+        and order.spot() == shown
         and @is_open(order.room)
         and (is_wired or order.layers == 0)
     }
@@ -333,8 +337,8 @@ pub fn Model.is_late(self, room: Int) -> Bool { @rooms[room].deadline is some(at
 
 fn Model.is_wired(self, room: Int) -> Bool { @orders_of(room).all(it => it.is_wired) }
 
-fn Model.can_go(self, order: Accepted, from: Int) -> Bool {
-  order.room == from and not order.is_gone and not order.is_wired and @is_open(order.room)
+fn Model.can_go(self, order: Accepted, from: Spot) -> Bool {
+  order.spot() == from and not order.is_gone and not order.is_wired and @is_open(order.room)
 }
 
 fn Model.can_move(self, who: Person, room: Int, seen: Stage) -> Bool {

@@ -6,7 +6,7 @@ import ./extras { Details, outlet }
 import ./main { play }
 import ./people { invited }
 import ./setup { new_house }
-import ./site { Site }
+import ./site { Site, as_shown }
 import ./stages { position }
 import ./orders
 import ./handover
@@ -100,7 +100,7 @@ test "a house takes 500 orders in all its rooms, and another once one is removed
 
     site.ann.send(Server.orders.remove(ordered[1]))
     _ = site.ann.send(one_more)
-    for order in site.orders() { site.wire(order.id) }
+    for order in site.orders() { site.wire(as_shown(order)) }
     for room in site.house.rooms { site.advance(room, to: :painted) }
     site.foreman.send(Server.handover.hand_over(site.house.id))
     expect site.orders().sum(it => it.total) == 4_199_170  // 499 × 99 + 1 outlets, at $85

@@ -15,6 +15,14 @@ pub data OrderId { house_id: Text, room_id: Text, order_id: Text }
 
 pub fn OrderId.key(self) -> state.OrderKey { (@house_id, @room_id, @order_id) }
 
+// An order as someone's screen showed it, which every press on one brings back. Only its room and
+// its place can change, and the id has the room.
+pub data ShownOrder { id: OrderId, placement: Text }
+
+pub spec fn ShownOrder.is_current(self, db: State) -> Bool {
+  db.orders.row(@id.key()) is some(order) and order.agreed().placement == @placement
+}
+
 // `stage` is the one at which it was accepted.
 pub data Order {
   id: OrderId,
@@ -93,28 +101,27 @@ pub fn count_unwired(orders: [Order]) -> Int {
   orders.filter(order => not order.is_wired).sum(order => order.quantity)
 }
 
-// An order's id has its room, and its price never changes, so that's enough to say what was seen.
-export mutation remove(edit db: State, edit tx: Tx, id: OrderId) {
+export mutation remove(edit db: State, edit tx: Tx, seen: ShownOrder) {
   claim succeeds
     == (roles.with_rank(old tx.role) is :buyer
-      and old db.homes.row(tx.user_id) == id.house_id
-      and can_be_taken_out(old db, id))
-  claim if succeeds { is_taken_out(old db, db, id) }
+      and old db.homes.row(tx.user_id) == seen.id.house_id
+      and can_be_taken_out(old db, seen))
+  claim if succeeds { is_taken_out(old db, db, seen.id) }
 
   // A neighbor's refusal says nothing about the house.
-  claim if access.is_stranger(old db, old tx, id.house_id) {
+  claim if access.is_stranger(old db, old tx, seen.id.house_id) {
     fails calls.CallError(refusal) and refusal == access.no_such_house()
   }
 
-  visit = access.visit_to(db, tx, :order_extras, id.house_id)
-  item = take_out(edit db, visit, id)
+  visit = access.visit_to(db, tx, :order_extras, seen.id.house_id)
+  item = take_out(edit db, visit, seen)
   history.record(edit db, edit tx, visit, :removed(item))
 }
 
 // Without this, an extra that can't be put in would hold its room up until the buyer removed it.
-export mutation cancel(edit db: State, edit tx: Tx, id: OrderId, reason: Reason) {
-  claim succeeds == (roles.with_rank(old tx.role) is :contractor and can_be_taken_out(old db, id))
-  claim if succeeds { is_taken_out(old db, db, id) }
+export mutation cancel(edit db: State, edit tx: Tx, seen: ShownOrder, reason: Reason) {
+  claim succeeds == (roles.with_rank(old tx.role) is :contractor and can_be_taken_out(old db, seen))
+  claim if succeeds { is_taken_out(old db, db, seen.id) }
 
   // The rules check the rest of the entry, but can't see the reason that was sent.
   claim if succeeds {
@@ -125,15 +132,17 @@ export mutation cancel(edit db: State, edit tx: Tx, id: OrderId, reason: Reason)
     }
   }
 
-  visit = access.visit_to(db, tx, :manage_orders, id.house_id)
-  item = take_out(edit db, visit, id)
+  visit = access.visit_to(db, tx, :manage_orders, seen.id.house_id)
+  item = take_out(edit db, visit, seen)
   history.record(edit db, edit tx, visit, :canceled(item, reason))
 }
 
-spec fn can_be_taken_out(db: State, id: OrderId) -> Bool {
+spec fn can_be_taken_out(db: State, seen: ShownOrder) -> Bool {
+  id = seen.id
   db.houses.row(id.house_id)?.is_handed_over == false
     and db.rooms.row((id.house_id, id.room_id)) is not none
     and db.is_waiting(id.key())
+    and seen.is_current(db)
 }
 
 // That order has gone, and no other has changed.
@@ -141,7 +150,8 @@ spec fn is_taken_out(before: State, after: State, id: OrderId) -> Bool {
   after.orders.row(id.key()) is none and after.orders.differs_only_at(before.orders, id.key())
 }
 
-fn take_out(edit db: State, visit: Visit, id: OrderId) -> Item {
+fn take_out(edit db: State, visit: Visit, seen: ShownOrder) -> Item {
+  id = seen.id
   order = visit.order(db, id.room_id, id.order_id)
   if order.is_wired {
     fail calls.invalid("That has already been wired, so it can't be removed.")

@@ -6,12 +6,18 @@ import ./access
 import ./deadlines
 import ./expected
 import ./history
-import ./orders { OrderId }
+import ./orders { ShownOrder }
 import ./roles
 import ./state { Note, Order, OrderKey, Room, State, Terms }
 
-// `id` has the room that the buyer's screen showed, so it's refused if the order has left that one.
-export mutation change(edit db: State, edit tx: Tx, id: OrderId, room_id: Text, placement: Note) {
+export mutation change(
+  edit db: State,
+  edit tx: Tx,
+  seen: ShownOrder,
+  room_id: Text,
+  placement: Note,
+) {
+  spec id = seen.id
   spec new_key = (id.house_id, room_id, id.order_id)
 
   // Neither the price list nor the number of orders comes into it.
@@ -20,6 +26,7 @@ export mutation change(edit db: State, edit tx: Tx, id: OrderId, room_id: Text, 
       and old db.homes.row(tx.user_id) == id.house_id
       and old db.houses.row(id.house_id)?.is_handed_over == false
       and old db.is_waiting(id.key())
+      and seen.is_current(old db)
       and room_id != id.room_id
       and old db.rooms.row((id.house_id, room_id)) is some(room)
       and old db.rooms.row((id.house_id, id.room_id))?.stage == room.stage
@@ -53,17 +60,17 @@ export mutation change(edit db: State, edit tx: Tx, id: OrderId, room_id: Text, 
     fails calls.CallError(refusal) and refusal == access.no_such_house()
   }
 
-  visit = access.visit_to(db, tx, :change_room, id.house_id)
-  order = visit.order(db, id.room_id, id.order_id)
+  visit = access.visit_to(db, tx, :change_room, seen.id.house_id)
+  order = visit.order(db, seen.id.room_id, seen.id.order_id)
   if order.is_wired {
     fail calls.invalid("That has already been wired, so its room can't be changed.")
   }
 
-  (from, to) = (visit.room(db, id.room_id), visit.room(db, room_id))
+  (from, to) = (visit.room(db, seen.id.room_id), visit.room(db, room_id))
   if from.stage.step > order.stage.step { panic("no room moves on over an unwired order") }
-  if room_id == id.room_id { fail calls.invalid("That order is already in {to.name}.") }
+  if room_id == seen.id.room_id { fail calls.invalid("That order is already in {to.name}.") }
   check_new_room(from, to, tx.now)
-  if db.history.count_under(id.house_id) >= state.max_entries {
+  if db.history.count_under(seen.id.house_id) >= state.max_entries {
     fail calls.invalid(
       "This house has had too many changes for an order to change room. Please ask your contractor."
     )
@@ -71,10 +78,10 @@ export mutation change(edit db: State, edit tx: Tx, id: OrderId, room_id: Text, 
 
   // It keeps its own id, which lists it among the new room's orders by when it was accepted.
   terms = Terms { ..visit.terms(order), placement }
-  db.orders.remove(id.key())
-  db.orders.insert((id.house_id, room_id, id.order_id), Order {
+  db.orders.remove(seen.id.key())
+  db.orders.insert((seen.id.house_id, room_id, seen.id.order_id), Order {
     ..order,
-    terms: Private(id.house_id, terms),
+    terms: Private(seen.id.house_id, terms),
   })
 
   history.record(edit db, edit tx, visit, :changed_room(history.item(from.name, terms), to.name))

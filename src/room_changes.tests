@@ -10,6 +10,7 @@ import ./houses
 import ./main { play }
 import ./notices { after_mail, mail_to }
 import ./ordering
+import ./orders { OrderId }
 import ./people { Assignment, id_of, invited }
 import ./setup { new_house }
 import ./site { Site }
@@ -19,7 +20,7 @@ import ./wiring
 with scenarios
 
 // Only the garage has closed walls. Ann has ordered 2 outlets for the kitchen, at $85 each.
-data Lot { site: Site, outlets: OrderId }
+data Lot { site: Site, outlets: ShownOrder }
 
 fn Lot.open() -> Lot {
   site = Site.open()
@@ -37,11 +38,11 @@ fn Lot.room(self, name: Str) -> houses.Room {
   copy @site.foreman.send(Server.houses.one(@site.house.id)).rooms.filter(it => it.name == name)[0]
 }
 
-// Has Ann change an order's room, and returns its id there.
-fn Lot.change(self, order: OrderId, to: Str) -> OrderId {
+// Has Ann change an order's room, and returns it as it's shown there.
+fn Lot.change(self, order: ShownOrder, to: Str) -> ShownOrder {
   room_id = copy @room(to).id
   @site.ann.send(Server.room_changes.change(order, room_id, "By the sink"))
-  OrderId { ..order, room_id }
+  ShownOrder { id: OrderId { ..order.id, room_id }, placement: "By the sink" }
 }
 
 fn Lot.statement(self) -> List<Text> {

@@ -7,7 +7,7 @@ import ./deadlines { server_time, setting }
 import ./extras
 import ./houses { House, Room }
 import ./ordering { Quote }
-import ./orders { Order, OrderId }
+import ./orders { Order, OrderId, ShownOrder }
 import ./people { invited }
 import ./requests { Request, RequestId }
 import ./setup { new_house }
@@ -57,14 +57,22 @@ pub fn Site.quote(self, room: Room) -> Quote {
 }
 
 // Has Ann order outlets at today's price.
-pub fn Site.order(self, room: Room, quantity: Quantity, placement: Str = "") -> OrderId {
+pub fn Site.order(self, room: Room, quantity: Quantity, placement: Str = "") -> ShownOrder {
   order_id = @ann.send(Server.ordering.place(Seen.of(@quote(room)), quantity, placement))
-  OrderId { house_id: room.house_id, room_id: room.id, order_id }
+  shown_in(room, order_id, placement)
+}
+
+pub fn shown_in(room: Room, order_id: Str, placement: Str = "") -> ShownOrder {
+  ShownOrder { id: OrderId { house_id: room.house_id, room_id: room.id, order_id }, placement }
+}
+
+pub fn as_shown(order: Order) -> ShownOrder {
+  ShownOrder { id: order.id, placement: order.placement }
 }
 
 pub fn Site.orders(self) -> List<Order> { @ann.send(Server.orders.in_house(@house.id)) }
 
-pub fn Site.wire(self, order: OrderId) { @foreman.send(Server.wiring.set_wired(order, true)) }
+pub fn Site.wire(self, order: ShownOrder) { @foreman.send(Server.wiring.set_wired(order, true)) }
 
 // Has the foreman give a room a deadline, and lets that pass.
 pub fn Site.close_orders(self, room: Room) {

@@ -7,7 +7,7 @@ import ./expected
 import ./history
 import ./houses
 import ./orders
-import ./orders { OrderId }
+import ./orders { ShownOrder }
 import ./roles
 import ./state { Order, OrderKey, Room, RoomKey, State }
 
@@ -106,27 +106,40 @@ fn checklist_of(db: State, visit: Visit, id: Text, room: Room) -> Checklist {
   }
 }
 
-export mutation set_wired(edit db: State, edit tx: Tx, id: OrderId, is_wired: Bool) {
+export mutation set_wired(edit db: State, edit tx: Tx, seen: ShownOrder, is_wired: Bool) {
+  spec id = seen.id
+
   // The crew can tick off any order in an open house, and take a tick back until its room moves on.
   claim succeeds
     == (roles.with_rank(old tx.role) is not :buyer
       and old db.houses.row(id.house_id)?.is_handed_over == false
       and old db.rooms.row((id.house_id, id.room_id)) is some(room)
       and old db.orders.row(id.key()) is some(order)
+      and seen.is_current(old db)
       and (is_wired or not order.stays_ticked(room)))
   claim if succeeds {
     db.orders.row(id.key())?.is_wired == is_wired
       and db.orders.differs_only_at(old db.orders, id.key())
   }
 
-  visit = access.visit_to(db, tx, :tick_off, id.house_id)
-  (order, room) = (visit.order(db, id.room_id, id.order_id), visit.room(db, id.room_id))
+  // The harm: something that's ticked as wired at a place that the screen didn't show.
+  claim if succeeds {
+    every key: OrderKey {
+      if db.orders.row(key) is some(now) and now.is_wired and old db.is_waiting(key) {
+        (key.1, now.agreed().placement) == (id.room_id, seen.placement)
+      }
+    }
+  }
+
+  visit = access.visit_to(db, tx, :tick_off, seen.id.house_id)
+  (order, room) =
+    (visit.order(db, seen.id.room_id, seen.id.order_id), visit.room(db, seen.id.room_id))
   if order.is_wired == is_wired { return }
   if not is_wired and order.is_settled(room.stage) {
     fail calls.invalid("{room.name} has moved on since that was wired, so it stays ticked.")
   }
 
-  db.orders.put(id.key(), Order { ..order, is_wired })
+  db.orders.put(seen.id.key(), Order { ..order, is_wired })
   item = history.item(room.name, visit.terms(order))
   history.record(edit db, edit tx, visit, if is_wired { :wired(item) } else { :unticked(item) })
 }

@@ -7,6 +7,7 @@ import { accept, invite, play, post, send, sign_in } from "./support/server.mjs"
 
 const at_once = 16;
 const give_up_after = 10_000;
+const placement = "😀".repeat(300);
 
 // Adds a house and its buyer, and returns them with a way to order there.
 async function new_buyer(contractor, name) {
@@ -18,15 +19,16 @@ async function new_buyer(contractor, name) {
   const cookie = await sign_in(`${name}@example.com`);
   const room_id = (await send(cookie, "houses/one", { house_id })).rooms[0].id;
   const [{ quote }] = await send(cookie, "ordering/offers", { house_id, room_id });
-  const largest = { seen: quote, quantity: 99, placement: "😀".repeat(300) };
+  const largest = { seen: quote, quantity: 99, placement };
   return {
     cookie,
     position: { house_id, room_id, stage: "open_walls" },
     ask: () => post(cookie, "requests/ask", largest),
     order: () => post(cookie, "ordering/place", largest),
     change_room: (id, to) =>
-      post(cookie, "room_changes/change", { id, room_id: to, placement: largest.placement }),
-    remove: (order_id) => send(cookie, "orders/remove", { id: { house_id, room_id, order_id } }),
+      post(cookie, "room_changes/change", { seen: { id, placement }, room_id: to, placement }),
+    remove: (order_id) =>
+      send(cookie, "orders/remove", { seen: { id: { house_id, room_id, order_id }, placement } }),
   };
 }
 
@@ -110,7 +112,7 @@ await play(async (contractor) => {
   assert.match((await change_next()).body.message, /too many changes/);
   const owed = (orders) => orders.map((order) => `${order.id.order_id} ${order.total}`).sort();
   assert.deepEqual(owed(await statement()), owed(before));
-  await send(ann.cookie, "orders/remove", { id: ids.at(-1) });
+  await send(ann.cookie, "orders/remove", { seen: { id: ids.at(-1), placement } });
 
   const neighbor = await new_buyer(contractor, "cy");
   assert.equal((await neighbor.order()).status, 200);

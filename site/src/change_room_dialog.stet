@@ -6,6 +6,7 @@ import ../../src/houses { Room }
 import ../../src/orders { Order }
 import ../../src/room_changes
 import ./deadline
+import ./order_parts { as_shown }
 import ./parts { dollars, Field }
 
 // `order` is as it was when the dialog opened, so the change is refused if it has left that room.
@@ -25,7 +26,7 @@ pub view ChangeRoomDialog(order: Order, rooms: List<Room>, on.close) {
       on.submit={
         Room { id, name, .. } = copy @chosen else return
         // allow(unchecked-edit): The place is for the new room, and the old one only suggests it.
-        await Server.room_changes.change(order.id, id, form)
+        await Server.room_changes.change(as_shown(order), id, form)
         toasts.show("Your order is now in {name}.", kind: :success)
         await on.close()
       }

@@ -1,8 +1,12 @@
 // What goes beside orders, wherever they're listed.
 import widgets/dialog
 import ../../src/access { Action }
-import ../../src/orders { Order }
+import ../../src/orders { Order, ShownOrder }
 import ./parts { dollars, Field }
+
+pub fn as_shown(order: Order) -> ShownOrder {
+  ShownOrder { id: order.id, placement: order.placement }
+}
 
 pub view OrderStatus(order: Order) {
   if order.is_wired {
@@ -52,7 +56,7 @@ view RemoveButton(order: Order) {
       decline: "Keep it",
       is_destructive: true,
     ) {
-      await Server.orders.remove(order.id)
+      await Server.orders.remove(as_shown(order))
     }
   }
 
@@ -69,7 +73,7 @@ pub view CancelDialog(order: Order, on.close) {
   <dialog.Dialog aria-label="Cancel an order" on.close={on.close()}>
     <form
       on.submit={
-        await Server.orders.cancel(order.id, form)
+        await Server.orders.cancel(as_shown(order), form)
         await on.close()
       }
     >

@@ -11,6 +11,7 @@ import ../../src/wiring { Checklist }
 import ./deadline { Deadline }
 import ./deadline_dialog { DeadlineDialog }
 import ./due_date { DueDate }
+import ./order_parts { as_shown }
 import ./plan_dialog { PlanDialog }
 import ./request_parts { confirm_lapsing }
 import ./stage_track { StageTrack }
@@ -59,7 +60,7 @@ pub view RoomCard(checklist: Checklist, may: List<Action>, names_house: Bool = f
 
 view ChecklistItem(order: Order, may_tick: Bool) {
   // The box shows the tick that's being saved. If the server refuses it, the box goes back.
-  live is_wired = Server.wiring.set_wired.pending_for(order.id)?.is_wired else order.is_wired
+  live is_wired = Server.wiring.set_wired.pending_for(as_shown(order))?.is_wired else order.is_wired
 
   <li>
     <label class.done={@is_wired}>
@@ -67,7 +68,7 @@ view ChecklistItem(order: Order, may_tick: Bool) {
         type="checkbox"
         checked={@is_wired}
         disabled={not may_tick}
-        on.change={Server.wiring.set_wired(order.id, checked)}
+        on.change={Server.wiring.set_wired(as_shown(order), checked)}
       />
       <span>
         <strong>"{order.quantity} × {order.name}"</strong>
