@@ -1,7 +1,7 @@
 # Notes
 
 ## Open questions
-- Should a buyer be able to change an order into a room that's past its deadline? The ticket for "Change room" doesn't mention deadlines, and such a room gains no order unless the foreman accepts a request, so it's refused. A change out of such a room goes through, as a removal does.
+None.
 
 ## Rules that must always hold
 Who may do what:
@@ -35,9 +35,9 @@ Orders and rooms:
 Changing an order's room:
 - It never changes what the house owes.
 - An order is in exactly one room, and is never lost or doubled on the way.
-- Only an unwired order changes room. It goes to another room of its house that's at the same stage as its present room, and isn't past its deadline.
+- Only an unwired order changes room. It goes to another room of its house that's at the same stage as its present room, and isn't past its deadline. It can leave a room that is.
 - The whole order goes over, and only its place may be retyped. It keeps its extra, name, quantity and price, and the stage and time of its acceptance, whatever the price list says now.
-- A tick, a removal, a cancellation or a change of room is refused if its screen shows the order in a room where it no longer is.
+- A tick, an untick, a removal, a cancellation or a change of room is refused if its screen shows the order in a room where it no longer is, or at a place that it no longer has. So nothing is ticked as wired at a place that the screen didn't show.
 - It works in a house that has 500 orders, and is refused once the history has 10,000 entries.
 - A refused change says why, and leaves the order as it was.
 
@@ -86,6 +86,7 @@ A house that changes hands:
 - A mail gives a deadline in the time zone of the foreman's device, and names the zone. If the server doesn't know that zone, it uses UTC.
 - A mail that can't be sent is tried again for three days. Mails that were held up may arrive in any order, so each is dated at its press.
 - An order that has changed room is listed among its new room's orders by when it was accepted. Its entry has both rooms, and nobody is mailed.
-- "Change room" lists the other rooms at that stage, and marks those that are past their deadline, which can't be picked. A screen that still shows an order in its old room is told where it is now. If the order has come back since, that screen's press goes through, even if its place was retyped.
+- "Change room" lists the other rooms at that stage, and marks those that are past their deadline, which can't be picked.
+- A press from a screen that has an order's old room or place is told its present one, or that it has no place. If the order is back in the same room with the same place, letter for letter, the press goes through. A dialog goes by what was shown when it opened.
 - On the foreman's card for a room, "Due date" and "Order deadline" are buttons side by side. A painted room has just the second.
 - A house's drawing has its rooms equally wide. A statement has them in the house's order, and counts each one's extras.

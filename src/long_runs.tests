@@ -169,9 +169,9 @@ fn draw_step(edit rng: random.Rng, site: Model, earlier: Model, number: Int) -> 
     List.filled_by(site.orders.size, at => (screen.orders.get(at) else site.orders[at]).spot())
 
   // Few runs take an order to another room and back between two looks at it, so this pretends to.
-  if rng.below(10) == 0 {
+  if number % 9 == 0 {
     for edit spot in shown {
-      spot.placement = pick<Text>(edit rng, ["", "An earlier spot"])
+      spot.placement = if number % 2 == 0 { "" } else { "An earlier spot" }
     }
   }
 

@@ -151,12 +151,11 @@ spec fn is_taken_out(before: State, after: State, id: OrderId) -> Bool {
 }
 
 fn take_out(edit db: State, visit: Visit, seen: ShownOrder) -> Item {
-  id = seen.id
-  order = visit.order(db, id.room_id, id.order_id)
+  order = visit.order(db, seen)
   if order.is_wired {
     fail calls.invalid("That has already been wired, so it can't be removed.")
   }
 
-  db.orders.remove(id.key())
-  history.item(visit.room(db, id.room_id).name, visit.terms(order))
+  db.orders.remove(seen.id.key())
+  history.item(visit.room(db, seen.id.room_id).name, visit.terms(order))
 }

@@ -61,7 +61,7 @@ export mutation change(
   }
 
   visit = access.visit_to(db, tx, :change_room, seen.id.house_id)
-  order = visit.order(db, seen.id.room_id, seen.id.order_id)
+  order = visit.order(db, seen)
   if order.is_wired {
     fail calls.invalid("That has already been wired, so its room can't be changed.")
   }

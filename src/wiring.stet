@@ -132,8 +132,7 @@ export mutation set_wired(edit db: State, edit tx: Tx, seen: ShownOrder, is_wire
   }
 
   visit = access.visit_to(db, tx, :tick_off, seen.id.house_id)
-  (order, room) =
-    (visit.order(db, seen.id.room_id, seen.id.order_id), visit.room(db, seen.id.room_id))
+  (order, room) = (visit.order(db, seen), visit.room(db, seen.id.room_id))
   if order.is_wired == is_wired { return }
   if not is_wired and order.is_settled(room.stage) {
     fail calls.invalid("{room.name} has moved on since that was wired, so it stays ticked.")

@@ -9,7 +9,8 @@ import ./deadline
 import ./order_parts { as_shown }
 import ./parts { dollars, Field }
 
-// `order` is as it was when the dialog opened, so the change is refused if it has left that room.
+// `order` is as it was when the dialog opened, so the change is refused if it has left that room,
+// or that place.
 pub view ChangeRoomDialog(order: Order, rooms: List<Room>, on.close) {
   var chosen_id = ""
   live stage = rooms.first_where(it => it.id == order.id.room_id)?.stage

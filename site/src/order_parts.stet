@@ -47,6 +47,7 @@ view RemoveButton(order: Order) {
   action remove() {
     skip if running
 
+    seen = as_shown(order)  // The row may get another place while they read the question.
     question = "Remove {order.quantity} × {order.name}?"
     detail = "{dollars(order.total)} comes off your total. If you add it again, you'll pay that day's price."
     if await dialog.confirm(
@@ -56,7 +57,7 @@ view RemoveButton(order: Order) {
       decline: "Keep it",
       is_destructive: true,
     ) {
-      await Server.orders.remove(as_shown(order))
+      await Server.orders.remove(seen)
     }
   }
 
