@@ -1,11 +1,15 @@
 // The search of Orders, which the contractor bills from.
+import random
 import test_tabs { BrowserTab, css }
 import server/scenarios { wait }
 import ./lots { Lots, add_lot, order }
 import ./main { play }
 import ./orders
+import ./orders { Order }
 import ./people { invited }
 import ./site { as_shown }
+import ./state { Name }
+import ./houses
 
 with scenarios
 
@@ -21,6 +25,12 @@ fn four_houses() -> Lots {
 fn search(tab: BrowserTab, typed: Str) {
   tab.type(css("input[type=search]"), typed)
   wait(1s)
+}
+
+fn filter(tab: BrowserTab, column: Str, choice: Str) {
+  tab.click(css("button[popovertarget]", text: column))
+  tab.click(css("[popover] label span", text: choice))
+  tab.press("escape")
 }
 
 fn listed_houses(tab: BrowserTab) -> List<Text> { tab.texts(css("tbody a")).sorted() }
@@ -64,5 +74,77 @@ test "a house's name finds just that house, and anything else is one phrase" wit
     lots.ann.send(Server.orders.remove(as_shown(lots.orders()[0])))
     wait(15s)
     expect (listed_houses(tab), total(tab)) == ([], "$0") and tab.is_disabled("Download CSV")
+  })
+}
+
+// ## Drawn searches
+
+// Each has a part of another's name, or of a room's or an extra's.
+const more_houses: List<Name> = ["Lot 12", "Lot  1 East", "Plot 2", "Den", "Outlet Row", "USB"]
+const rooms: List<Text> = ["Kitchen", "Office", "Den"]
+const extras: List<Text> = ["Outlet", "USB outlet", "240-volt outlet", "Ceiling light"]
+
+// A row has these too, but not in a name.
+const other_words: List<Text> = ["2027", "Mar", "170", "2", "wired", "sink"]
+
+fn pick<T: Copy>(edit rng: random.Rng, choices: [T]) -> T { copy choices[rng.below(choices.size)] }
+
+fn draw_search(edit rng: random.Rng, houses: [Text]) -> Text {
+  names = houses + rooms + extras
+  name = pick(edit rng, names)
+  phrase: Text = match rng.below(6) {
+    0 => "{name} {pick(edit rng, names)}"
+    1 => pick(edit rng, other_words)
+    2 => name.first_bytes(1 + rng.below(name.size))
+    3 => name
+    else => pick(edit rng, houses)
+  }
+
+  pick(edit rng, [phrase, phrase.upper_ascii(), " {phrase.lower_ascii().replace(" ", "  ")} "])
+}
+
+// The owner's rule, for names in plain letters.
+fn is_found(order: Order, typed: Str, houses: [Text]) -> Bool {
+  if houses.any(name => plain(name) == plain(typed)) {
+    return plain(order.house_name) == plain(typed)
+  }
+
+  [order.name, order.house_name, order.room_name].any(name => plain(name).contains(plain(typed)))
+}
+
+fn plain(name: Str) -> Text { name.lower_ascii().words().list().join(" ") }
+
+test "any search and filter lists, totals and downloads just what the rule says" (seed: u32)
+    with test_tabs {
+  set_time_limit(3m)
+  play(() => {
+    lots = Lots.open()
+    var rng = random.new(seed)
+    for n, name in more_houses {
+      (buyer, _) = invited("buyer{n}", :buyer, add_lot(lots.contractor, name))
+      for _ in 0..rng.below(4) {
+        order(buyer, 1, pick(edit rng, extras), pick(edit rng, rooms))
+      }
+    }
+
+    all = lots.contractor.send(Server.orders.on_site())
+    houses = lots.contractor.send(Server.houses.list()).map(it => it.name)
+    tab = lots.contractor.open_tab("/orders")
+    only_extra = if rng.below(2) == 0 { some(pick(edit rng, all).name) } else { none }
+    if only_extra is some(name) { filter(tab, "Extra", name) }
+    for _ in 0..12 {
+      typed = draw_search(edit rng, houses)
+      search(tab, typed)
+      found = all.filter(it => is_found(it, typed, houses) and (only_extra else it.name) == it.name)
+      expect (typed, listed_houses(tab))
+        == (typed, found.map(it => it.house_name.replace("  ", " ")).sorted())
+      expect "{total(tab).replace(",", "")}.00" == "${found.sum(it => it.total)}"
+      if found.is_empty() {
+        expect tab.is_disabled("Download CSV")
+      } else {
+        expect download(tab).map(line => line.split(',').list()[..3].join(",")).sorted()
+          == found.map(it => "{it.house_name},{it.room_name},{it.name}").sorted()
+      }
+    }
   })
 }
