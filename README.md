@@ -18,6 +18,8 @@ Open http://127.0.0.1:8081 and sign in with those, as the contractor. Under Pric
 
 **If an order is in the wrong room,** a buyer chooses "Change room" beside it, and it keeps its price. The new room has to be at the same stage, and not past its deadline.
 
+**To bill a house,** type its whole name in the search of Orders. That lists only that house's orders, even if it has none. Any other search lists each order whose extra, house or room has the whole search, as one phrase, in its name. Case and spacing are ignored, as they are for duplicate names. Filters narrow the result, and the totals and the download follow it.
+
 **When a contractor leaves,** disable them or give them another role. Their unaccepted invitations stop, and People marks those as stopped. Choose "Invite again" for anyone whom you still want. Accounts that were already accepted keep working, so look through People for accounts that the departing contractor made, or whose role they changed.
 
 **When a sale falls through,** take the house from its buyer under People, and give it to the next. They take over its orders, but don't see the last buyer's name in its history, or why earlier orders were canceled or requests declined. The last buyer's waiting requests lapse. The next buyer does see the place that was typed for each order.
@@ -106,10 +108,11 @@ Only the contractor can set someone else's name. That's a `guard_rule`, which re
 That the page follows the server's clock on a device whose own is wrong was tried by hand, since a scene gives both the same clock.
 
 ## The code
-src/ is the server. Start at state.stet for the data, rules.stet for how it may change, and access.stet for who may do what. facts.stet, expected.stet and privacy.stet are only for proofs. site/src/ is the page, which starts in app.stet, and share/ has the stages and prices that both use. Most tests start from the small site in src/site.tests.
+src/ is the server. Start at state.stet for the data, rules.stet for how it may change, and access.stet for who may do what. facts.stet, expected.stet and privacy.stet are only for proofs. site/src/ is the page, which starts in app.stet, and share/ has the stages, the prices and the comparison of names that both use. Most tests start from the small site in src/site.tests.
 
 The page uses Stet's look, data tables, dialogs, toasts, tabs, menus, icons and MultiSelect. It leaves these parts:
 - `GroupedTable`, since it puts a statement's rooms by alphabet. The statement is built from that package's `Table`, `GroupRow` and `TableRow`.
+- The data table's `Toolbar` and `Search` on Orders, since they search word by word, in every column. That screen has its own box, beside the package's `Filter` and `ColumnChooser`.
 - `relative_time`, since a history that settles who was first needs exact times.
 - `SearchableSelect`, since one site's houses, and one house's rooms, fit in a plain select.
 - `tooltips`, since the crew works on phones, where nothing hovers.

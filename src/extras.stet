@@ -5,7 +5,7 @@ import server/backend { Tx, User }
 import ../share/pricing { Prices }
 import ./access
 import ./common_extras
-import ./names
+import ../share/names
 import ./state { Category, Extra, Name, Note, State }
 
 // The part of an extra that its form edits.

@@ -70,10 +70,42 @@ test "a house's name finds just that house, and anything else is one phrase" wit
       expect (typed, listed_houses(tab).size, total(tab)) == (typed, rows, amount)
     }
 
+    search(tab, "Lot 2")
+    filter(tab, "Status", "Wired")
+    expect (listed_houses(tab), total(tab)) == ([], "$0")
+    tab.click("Reset")
+    expect total(tab) == "$910" and tab.value(css("input[type=search]")) == ""
+
+    // A filter still applies when the search finds nothing that it would let through.
+    filter(tab, "House", "Lot 3")
+    search(tab, "Lot 2")
+    expect listed_houses(tab).is_empty()
+    tab.click("Clear filters")
+
     search(tab, "Lot 1")
     lots.ann.send(Server.orders.remove(as_shown(lots.orders()[0])))
     wait(15s)
     expect (listed_houses(tab), total(tab)) == ([], "$0") and tab.is_disabled("Download CSV")
+  })
+}
+
+test "a house is found by any spelling of its name that would count as a duplicate" with test_tabs {
+  play(() => {
+    lots = Lots.open()
+    for n, name in ["Bay café, 50%", "Bay café, 50% off", "\u{3164}"] {
+      order(invited("buyer{n}", :buyer, add_lot(lots.contractor, name)).0, n + 1, "Ceiling light")
+    }
+
+    tab = lots.contractor.open_tab("/orders")
+    for (typed, amount) in [
+      ("BAY\u{a0}CAFÉ, 50%", "$140"),
+      ("B\u{ad}ay cafe\u{301}, 50% ", "$140"),
+      ("café, 50%", "$420"),
+      (" ", "$1,010"),  // A blank search isn't the name of the house that looks blank.
+    ] {
+      search(tab, typed)
+      expect (typed, total(tab)) == (typed, amount)
+    }
   })
 }
 

@@ -2,7 +2,7 @@
 import calls { Edit }
 import server/backend { Tx, User }
 import ./access
-import ./names
+import ../share/names
 import ./state { House, Name, Note, Room, RoomKey, State }
 
 pub data Details { name: Name, address: Note }

@@ -5,13 +5,21 @@ import icons { Icon }
 import locale
 import time
 import extra/data_table
+import ../../src/houses
 import ../../src/orders { Order }
 import ./layout { Shell }
 import ./order_parts { OrderStatus, OrderTotals }
+import ./order_search
 import ./parts { dollars }
 
 view OrdersScreen() at "/orders" in Shell {
   live accepted = await Server.orders.on_site()
+  live all_houses = await Server.houses.list()
+
+  // The table's own search goes word by word, in every column. So ours is one of its filters.
+  var query = data_table.Query {}
+  live search = @query.filter_value("search")
+  live found = order_search.find(@accepted, @all_houses, @search)
   live statuses = [
     data_table.FilterOption { value: "false", label: "To be wired" },
     data_table.FilterOption { value: "true", label: "Wired" },
@@ -25,8 +33,15 @@ view OrdersScreen() at "/orders" in Shell {
     data_table.column("quantity", "Quantity"),
     data_table.column("total", "Amount"),
   ]
-  live table =
-    data_table.table(@accepted, order => order.id.order_id, @columns, default_sort: "-accepted_at")
+  live table = data_table.table(
+    @found,
+    order => order.id.order_id,
+    @columns,
+    @query,
+    default_sort: "-accepted_at",
+    own_filters: ["search"],
+    on.query: @query = value,
+  )
   live matching = @table.matching_rows()
 
   <title>"Orders"</title>
@@ -44,7 +59,23 @@ view OrdersScreen() at "/orders" in Shell {
     </button>
   </header>
   <div class="totals"><OrderTotals accepted={@matching}/></div>
-  <data_table.DataTable table={@table} label="Orders" empty="No buyer has ordered anything yet.">
+  <div class="row toolbar">
+    <input
+      type="search"
+      aria-label="Search"
+      placeholder="House, room or extra"
+      value={@search}
+      on.input={@table.show(@query.with_filter_value("search", value))}
+    />
+    for column in @columns if column.filter key column.field {
+      <data_table.Filter table={@table} field={column.field}/>
+    }
+    if @query.is_filtered() {
+      <button class="ghost" on.click={@table.show(@query.unfiltered())}>"Reset"</button>
+    }
+    <div class="end wide-only"><data_table.ColumnChooser table={@table}/></div>
+  </div>
+  <data_table.Table table={@table} label="Orders" empty="No buyer has ordered anything yet.">
     view cell(order, field) {
       match field {
         "house_name" => <a href="/houses/{order.id.house_id}/statement">{order.house_name}</a>
@@ -54,7 +85,8 @@ view OrdersScreen() at "/orders" in Shell {
         else => "{@table.cell_text(order, field)}"
       }
     }
-  </data_table.DataTable>
+  </data_table.Table>
+  <data_table.Footer table={@table}/>
 }
 
 fn as_csv(accepted: [Order]) -> Text {
