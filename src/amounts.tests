@@ -1,11 +1,17 @@
 // Every price and amount has to show whole and clear of its neighbors, from 320 pixels wide.
+import calls { Edit }
 import test_tabs { BrowserTab, css, open_blank_tab }
-import server/scenarios { TestClient }
+import server/scenarios { TestClient, move_clock }
 import ../share/pricing { Price, Prices }
+import ./deadlines { server_time, setting }
 import ./extras { Details, add_extra, outlet }
-import ./lots { Lots, order }
+import ./lots { Lots, order, quote }
 import ./main { play }
+import ./requests
+import ./site { as_shown }
+import ./wiring
 import ./state { Name }
+import ./setup
 
 with scenarios
 
@@ -30,12 +36,17 @@ fn tab_speaking(language: Str, person: TestClient, browser: Str) -> BrowserTab {
   person.open_tab("/", browser: browser)
 }
 
+// A table's frame sticks out of what it's in on purpose, so only its box and its cells count.
+fn is_cut_off(tab: BrowserTab, text: Str, inside: Str = "main") -> Bool {
+  boxes = "html, {inside} .data-table, {inside} :not(table, tbody, tr, :has(table))"
+  tab.overflows_horizontally(css(boxes, showing: text))
+}
+
 // Each text is the whole of some element, and nothing that shows it is too narrow for it.
 fn check_whole(tab: BrowserTab, width: Int, texts: [Text]) {
   for text in texts {
     expect (width, text, tab.is_visible(text)) == (width, text, true)
-    is_cut_off = tab.overflows_horizontally(css("html, main *", showing: text))
-    expect (width, text, is_cut_off) == (width, text, false)
+    expect (width, text, is_cut_off(tab, text)) == (width, text, false)
   }
 }
 
@@ -63,5 +74,87 @@ test "a room, a statement, Orders and the price list show large amounts whole" w
 
     expect ann.texts(css(".subtotal")) + ann.texts(css(".stats dd"))[..1]
       == [amounts[2], amounts[2]]
+  })
+}
+
+// ## Every screen
+
+// The commonest phones, and each side of the widths at which a layout changes.
+const widths: List<Int> = [320, 360, 390, 600, 768, 769, 895, 896, 991, 992, 1199, 1200, 1920]
+
+// This goes by the dollar sign, so it also covers an amount that's added to a screen later.
+fn check_amounts(tab: BrowserTab, screen: Str, inside: Str = "main") {
+  innermost = css("{inside} :is(span, strong, small, dd, td):not(:has(*))", showing: "$")
+  inline = css("{inside} :is(span, strong):not(:has(*))", showing: "$")
+  for width in widths {
+    tab.resize(width, 2400)
+    var faults = List<Text>()
+    if is_cut_off(tab, "$", inside) { faults.push("something is cut off") }
+    if tab.count(innermost) > 0 {
+      boxes = tab.bounding_boxes(innermost)
+      for at, text in tab.texts(innermost) {
+        if boxes[..at].any(box => box.overlaps(boxes[at])) { faults.push("{text} overlaps") }
+      }
+    }
+
+    if tab.count(inline) > 0 {
+      boxes = tab.bounding_boxes(inline)
+      for at, text in tab.texts(inline) {
+        if not text.has(' ') and boxes[at].height > 30.0 { faults.push("{text} is on two lines") }
+      }
+    }
+
+    expect (screen, width, faults) == (screen, width, [])
+  }
+}
+
+test "no screen or dialog cuts off an amount, breaks it or runs it into another" with test_tabs {
+  set_time_limit(5m)
+  play(() => {
+    lots = dear_lots()
+    lots.eli.send(Server.wiring.set_wired(as_shown(lots.orders()[1]), true))
+    den = lots.room("Den")
+    _ = lots.fay.send(setting(den, server_time() + 1m))
+    move_clock(1m)
+    _ = lots.ann.send(Server.requests.ask(quote(lots.ann, "Substation", "Den"), 99, ""))
+    long_name = Edit<Name>.of("Kitchen", "Kitchen, breakfast nook, walk-in pantry and laundry")
+    kitchen = lots.room("Kitchen")
+    _ = lots.contractor.send(Server.setup.rename_room(lots.lot_1, kitchen.id, long_name))
+
+    house: Text = "/houses/{lots.lot_1}"
+    (person, address, button) = each<(TestClient, Text, Text?)>(
+      (lots.ann, house, none),
+      (lots.ann, "{house}/rooms/{kitchen.id}", "Add Substation"),
+      (lots.ann, "{house}/rooms/{den.id}", "Request Substation"),
+      (lots.ann, "{house}/statement", "Remove 99 × Substation"),
+      (lots.ann, "{house}/history", none),
+      (lots.fay, "/requests", "Accept 99 × Substation in Den"),
+      (lots.contractor, "{house}/statement", "Cancel 99 × Substation"),
+      (lots.contractor, "/orders", none),
+      (lots.contractor, "/prices", none),
+    )
+
+    tab = tab_speaking("en-GB", person, "theirs")
+    tab.visit(address)
+    expect tab.screen().contains("US$")
+    check_amounts(tab, address)
+    if button is some(label) {
+      tab.click(label)
+      if tab.count(css("input[name=how_many]")) > 0 { tab.type("How many", "99") }
+      check_amounts(tab, label, inside: "dialog[open]")
+    }
+  })
+}
+
+test "the form for an extra shows its prices whole" with test_tabs {
+  set_time_limit(2m)
+  play(() => {
+    tab = dear_lots().contractor.open_tab("/prices")
+    tab.click("Change Substation")
+    tab.click("Edit")
+    for width in widths {
+      tab.resize(width, 2400)
+      expect (width, tab.overflows_horizontally(css(".price-fields input"))) == (width, false)
+    }
   })
 }
