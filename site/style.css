@@ -20,6 +20,19 @@
 .sign-in-again::backdrop { background: var(--background) }
 fieldset[name=code] { display: contents }
 
+/* A column of figures is as wide as its longest, and on a phone's card a figure that doesn't fit
+   goes to the next line. So give such a column no `width`, which would cut it off. */
+.data-table:has(td.numeric) table { table-layout: auto; min-width: 0 }
+.data-table td.numeric { min-width: min-content; overflow-wrap: normal }
+.data-table td.wrap { overflow-wrap: anywhere }
+
+/* On a tablet, the largest amounts only leave room for the names if a table is set closer. */
+@media (48rem < width < 62rem), print {
+  .data-table:has(td.numeric) :is(th, td) { font-size: 0.875rem }
+  .data-table:has(td.numeric) :is(th, td):not(:first-child) { padding-inline-start: 0 }
+  .data-table td.wrap { min-width: 5rem }
+}
+
 /* On a tablet, the contractor's six links need the whole bar. */
 @media (width < 72rem) { .user-name { display: none } }
 @media screen and (48rem <= width < 64rem) { .app-name { display: none } }

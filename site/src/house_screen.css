@@ -6,7 +6,7 @@
 /* The rooms are equally wide. What's left of the last row is the house's outside wall. */
 .cutaway ul {
   display: grid;
-  grid-template-columns: repeat(auto-fit, minmax(max(30%, 8.5rem), 1fr));
+  grid-template-columns: repeat(auto-fit, minmax(max(30%, 9rem), 1fr));
   gap: 5px;
   margin: -1px 2.5% 0;
   padding: 0;
@@ -31,11 +31,11 @@
 .plate a { color: inherit; text-decoration: none }
 .plate a::after { content: ""; position: absolute; inset: 0 }
 .plate a:hover::after { outline: 3px solid var(--primary) }
-.ordered { font-weight: 600 }
+.ordered { font-weight: 600; overflow-wrap: normal }
 
-.totals { display: grid; gap: 0.25rem }
+.totals { container-type: inline-size; display: grid; gap: 0.25rem }
 .totals > * { margin: 0 }
-.amount { font-size: 2rem; font-weight: 700; line-height: 1.2 }
+.amount { font-size: min(2rem, 11cqi); font-weight: 700; line-height: 1.2 }
 
 .progress { --wall-height: 1.875rem; display: grid; gap: 0.625rem; padding: 0 }
 .progress li { display: grid; grid-template-columns: 2.75rem 1fr auto; align-items: center; gap: 0.75rem; margin: 0 }

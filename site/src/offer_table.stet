@@ -11,11 +11,11 @@ import ./parts { dollars, ExtraTitle, once }
 fn columns(stage: Stage, may_order: Bool, verb: Str) -> List<data_table.Column> {
   var all: List<data_table.Column> = [
     data_table.column("quote.name", "Extra", cell_class: "wrap"),
-    data_table.column("quote.unit_price", "Today", width: 100),
+    data_table.column("quote.unit_price", "Today"),
   ]
 
   for later in stage.later() {
-    all.push(data_table.column("prices.{later.name}", once(later), width: 150))
+    all.push(data_table.column("prices.{later.name}", once(later)))
   }
 
   if may_order { all.push(data_table.actions_column(verb, width: 128)) }

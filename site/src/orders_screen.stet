@@ -25,9 +25,9 @@ view OrdersScreen() at "/orders" in Shell {
     data_table.FilterOption { value: "true", label: "Wired" },
   ]
   live columns = [
-    data_table.column("name", "Extra", filter: true),
-    data_table.column("house_name", "House", filter: true),
-    data_table.column("room_name", "Room"),
+    data_table.column("name", "Extra", filter: true, cell_class: "wrap"),
+    data_table.column("house_name", "House", filter: true, cell_class: "wrap"),
+    data_table.column("room_name", "Room", cell_class: "wrap"),
     data_table.column("accepted_at", "Accepted"),
     data_table.column("is_wired", "Status", options: @statuses),
     data_table.column("quantity", "Quantity"),

@@ -48,7 +48,7 @@ fn columns(may_edit: Bool) -> List<data_table.Column> {
     data_table.column("details.name", "Extra", cell_class: "wrap"),
   ]
   for stage in Stage.all {
-    all.push(data_table.column(price_field(stage), stage.label, width: 150))
+    all.push(data_table.column(price_field(stage), stage.label))
   }
 
   if may_edit { all.push(data_table.actions_column("Actions")) }

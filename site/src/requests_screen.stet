@@ -12,7 +12,7 @@ fn columns(may_answer: Bool) -> List<data_table.Column> {
     data_table.column("name", "Extra", cell_class: "wrap"),
     data_table.column("house_name", "Room", cell_class: "wrap"),
     data_table.column("asked_at", "Asked", width: 185),
-    data_table.column("total", "Amount", width: 110),
+    data_table.column("total", "Amount"),
   ]
 
   if may_answer { all.push(data_table.actions_column("Answer", width: 170)) }

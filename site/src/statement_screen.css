@@ -6,6 +6,9 @@
 /* The table counts a room's orders, and the heading beside this counts its extras. */
 .lines :global(.table-count) { display: none }
 
+/* A long name would otherwise push the amounts out of view. */
+.lines :global(.table-group button) { position: static; height: auto; margin-inline-start: 0; white-space: normal; overflow-wrap: anywhere; text-align: start }
+
 /* Side by side, a buyer's two buttons would run off a tablet's screen. */
 .lines :global(.buttons) { display: flex; flex-direction: column; align-items: flex-end; margin-inline-start: -0.5rem }
 .lines :global(.buttons button) { padding-inline: 0.25rem }

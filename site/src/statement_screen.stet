@@ -40,10 +40,10 @@ view Lines(accepted: List<Order>, may: List<Action>, on.change_room: Order) {
   live columns = [
     data_table.column("name", "Extra", cell_class: "wrap"),
     data_table.column("room_name", "Room", hidden: true),
-    data_table.column("accepted_at", "Accepted", width: 120),
-    data_table.column("is_wired", "Status", width: 130),
-    data_table.column("unit_price", "Price", width: 125),
-    data_table.column("total", "Amount", width: 110),
+    data_table.column("accepted_at", "Accepted"),
+    data_table.column("is_wired", "Status"),
+    data_table.column("unit_price", "Price"),
+    data_table.column("total", "Amount"),
     data_table.actions_column("Actions", width: 100),
   ]
   live table = data_table.table(accepted, order => order.id.order_id, @columns, is_paged: false)
