@@ -89,4 +89,5 @@ A house that changes hands:
 - "Change room" lists the other rooms at that stage, and marks those that are past their deadline, which can't be picked.
 - A press from a screen that has an order's old room or place is told its present one, or that it has no place. If the order is back in the same room with the same place, letter for letter, the press goes through. A dialog goes by what was shown when it opened.
 - On the foreman's card for a room, "Due date" and "Order deadline" are buttons side by side. A painted room has just the second.
+- Every price and amount under $100,000,000 is shown whole and clear of its neighbors, from 320 pixels wide, also as "US$". On a phone's statement, a room's subtotal is on the line that has its name.
 - A house's drawing has its rooms equally wide. A statement has them in the house's order, and counts each one's extras.

@@ -158,3 +158,17 @@ test "the form for an extra shows its prices whole" with test_tabs {
     }
   })
 }
+
+test "on a phone's statement, a room's subtotal is on one line with its name" with test_tabs {
+  play(() => {
+    lots = Lots.open()
+    tab = lots.ann.open_tab("/houses/{lots.lot_1}/statement")
+    for width in [320, 390, 768] {
+      tab.resize(width, 2400)
+      (name, subtotal) =
+        (tab.bounding_box(css(".table-group button")), tab.bounding_box(css(".subtotal")))
+      expect (name.y + name.height / 2.0 - subtotal.y - subtotal.height / 2.0).abs() < 1.0
+      expect name.x + name.width < subtotal.x and name.height < 2.5 * subtotal.height
+    }
+  })
+}

@@ -32,7 +32,7 @@ pub view BuyerButtons(order: Order, may: List<Action>, on.change_room) {
   <span class="buttons">
     if may.has(:change_room) {
       <button
-        class="ghost small screen-only"
+        class="small screen-only"
         aria-label="Change room for {order.quantity} × {order.name}"
         on.click={on.change_room()}
       >
@@ -62,7 +62,7 @@ view RemoveButton(order: Order) {
   }
 
   <button
-    class="ghost small screen-only"
+    class="small screen-only"
     aria-label="Remove {order.quantity} × {order.name}"
     on.click={remove()}
   >

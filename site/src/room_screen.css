@@ -8,7 +8,7 @@ li { display: grid; gap: 0.125rem; margin: 0; padding-block: 0.75rem; border-bot
 li:first-child { padding-top: 0 }
 .line { display: flex; align-items: baseline; justify-content: space-between; gap: 0.75rem }
 .number { white-space: nowrap }
-.status-line { flex-wrap: wrap; gap: 0; align-items: center; min-height: 1.875rem }
+.status-line { flex-wrap: wrap; gap: 0.25rem 0; align-items: center; min-height: 1.875rem }
 .requests li:last-child { padding-bottom: 0; border-bottom: 0 }
 .total { font-size: 1.1rem }
 

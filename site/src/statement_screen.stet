@@ -44,7 +44,7 @@ view Lines(accepted: List<Order>, may: List<Action>, on.change_room: Order) {
     data_table.column("is_wired", "Status"),
     data_table.column("unit_price", "Price"),
     data_table.column("total", "Amount"),
-    data_table.actions_column("Actions", width: 100),
+    data_table.actions_column("Actions", width: 120),
   ]
   live table = data_table.table(accepted, order => order.id.order_id, @columns, is_paged: false)
   live grouping = data_table.grouping(@table, "room_name")
