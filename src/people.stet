@@ -187,6 +187,10 @@ export mutation set_disabled(
 ) {
   claim invitations.revives_none(old db, db)
 
+  // The harm: a buyer who is disabled and keeps a house, though nobody has said that they should.
+  claim if succeeds and is_disabled { db.homes.row(id) is none }
+  claim identical(db.homes, old db.homes) and identical(db.requests, old db.requests)
+
   if is_disabled {
     members.disable(edit tx, id, members.as_staff(staff), database)
     leaver = find_member(tx, id)
