@@ -52,6 +52,7 @@ Deadlines and late requests:
 - Mail about a house goes only to accepted, enabled accounts that have had the house from the press until the mail is sent. If it can't be sent, the change still stands.
 
 A house that changes hands:
+- A buyer who has a house is disabled only once the contractor has said whether they're still buying it. If they aren't, they're disabled and lose the house together, or else nothing changes. That's refused if their role or house isn't what the contractor's screen showed.
 - A buyer's history never gives a past buyer's name as its author. An order, a removal, a change of room, a request or a withdrawal by someone who isn't now buying that house reads "A previous buyer".
 - A buyer is shown the reason for a cancellation or a decline only if they've had the house, without a break, since before it was given.
 - What's hidden from a buyer never reaches their browser. The crew and the contractor see every name and reason.
@@ -80,7 +81,8 @@ A house that changes hands:
 - A deadline shows on the house's drawing, in its room and on wiring lists, in each reader's time zone. One press can set or lift it for all of a house's rooms at that stage. Its entry and its mail name just the rooms whose deadline changed, and a press that changes none writes and mails nothing.
 - Waiting requests show in their room, apart from its orders, and in the crew's list, oldest first. The foreman's count is of requests, so one for three lights counts once.
 - Before a move or a handover, the foreman is told how many requests will lapse, and is asked again if more have come meanwhile. The server never refuses either because of a request.
-- A buyer who is disabled still has the house, so their requests keep waiting.
+- A buyer who is disabled while still buying keeps the house, so their requests keep waiting. That answer goes through even if their role or house has changed meanwhile. Enabling someone gives them no house.
+- "Disable" from a screen that doesn't yet show a buyer's house is refused, so that the contractor is asked about it.
 - An accepted request is an order from the time of its acceptance.
 - A house's buyers each get one mail when the foreman changes deadlines, accepts or declines a request, or lapses some by a move or a handover. It has the rooms or extras, any price or reason, and a link. Someone who is disabled or only invited at the press gets none.
 - A mail gives a deadline in the time zone of the foreman's device, and names the zone. If the server doesn't know that zone, it uses UTC.

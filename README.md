@@ -22,7 +22,7 @@ Open http://127.0.0.1:8081 and sign in with those, as the contractor. Under Pric
 
 **When a contractor leaves,** disable them or give them another role. Their unaccepted invitations stop, and People marks those as stopped. Choose "Invite again" for anyone whom you still want. Accounts that were already accepted keep working, so look through People for accounts that the departing contractor made, or whose role they changed.
 
-**When a sale falls through,** take the house from its buyer under People, and give it to the next. They take over its orders, but don't see the last buyer's name in its history, or why earlier orders were canceled or requests declined. The last buyer's waiting requests lapse. The next buyer does see the place that was typed for each order.
+**When a sale falls through,** choose "Disable" on its buyer under People, and answer "No longer buying". To leave their account working, choose "Change role or house" instead. Then give the house to its next buyer. They take over its orders, but don't see the last buyer's name in its history, or why earlier orders were canceled or requests declined. The last buyer's waiting requests lapse. The next buyer does see the place that was typed for each order.
 
 `stet test` runs the tests, which need Node 22.15 or later and Chromium, and `stet prove` checks the proofs.
 

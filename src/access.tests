@@ -294,6 +294,8 @@ fn set_up_users(name: Str) -> Customer {
       (foreman, not_for_foremen),
       (copy contractor, not_for_contractors),
     ],
-    leavers: [(leaver, contractor.new_call(Server.people.set_disabled(leaver_id, true)))],
+    leavers: [
+      (leaver, contractor.new_call(Server.people.disable_buyer(leaver_id, house.id, true))),
+    ],
   }
 }

@@ -1,5 +1,6 @@
 // Disabling a buyer who has a house.
-import calls { Edit }
+import calls { Edit, ExportCall }
+import tasks
 import test_tabs { BrowserTab, css }
 import server/scenarios { move_clock, wait }
 import ./account { signed_in }
@@ -7,7 +8,7 @@ import ./deadlines { server_time, setting }
 import ./houses
 import ./lots { Lots, quote }
 import ./main { play }
-import ./people { Assignment, Person, id_of, invited }
+import ./people { Assignment, Person, invited }
 import ./requests
 
 with scenarios
@@ -58,5 +59,115 @@ test "a buyer whose sale fell through is disabled and loses the house together" 
     office.click("Change ann")
     office.click("Enable")
     expect signed_in("ann").send(Server.houses.list()).is_empty()
+  })
+}
+
+test "backing out changes nothing, and a buyer who is still buying is only disabled"
+    with test_tabs {
+  play(() => {
+    lots = lots_with_request()
+    office = press_disable(lots, "ann")
+    if each(true, false) { office.click("Cancel") } else { office.press("escape") }
+    expect standing(lots, "ann") == (false, some(lots.lot_1), 1)
+
+    office.click("Change ann")
+    office.click("Disable")
+    office.click("Still buying")
+    expect standing(lots, "ann") == (true, some(lots.lot_1), 1)
+    expect lots.ann.send(Server.houses.list()) fails e and e.kind is :signed_out
+  })
+}
+
+test "disabling the crew, or a buyer who has no house, asks nothing" with test_tabs {
+  play(() => {
+    lots = Lots.open()
+    _ = invited("cy")
+    for name in ["eli", "cy"] {
+      expect press_disable(lots, name).count(css("dialog[open]")) == 0
+      expect person(lots, name).is_disabled
+    }
+  })
+}
+
+// ## Two contractors at once
+
+fn reassigning(lots: Lots, name: Str, to: Assignment) -> ExportCall<Assignment> {
+  Person { id, assignment, .. } = person(lots, name)
+  Server.people.assign(id, Edit.of(assignment, to))
+}
+
+test "“No longer buying” is refused if their role or house changed during the question"
+    with test_tabs {
+  set_time_limit(2m)
+  play(() => {
+    lots = lots_with_request()
+    office = press_disable(lots, "ann")
+    moved = each(
+      Assignment { role: :buyer, house_id: lots.lot_2 },
+      Assignment { role: :buyer },
+      Assignment { role: :electrician },
+    )
+
+    _ = invited("pat", :contractor).0.send(reassigning(lots, "ann", moved))
+    wait(15s)
+    before = person(lots, "ann")
+    expect office.texts(css("dialog h2")) == ["Is ann still buying Lot 1?"]
+    office.click("No longer buying")
+    expect office.has_text(css("dialog"), "Their role or house has changed")
+    expect person(lots, "ann") == before and before.assignment == moved and not before.is_disabled
+
+    office.click("Still buying")
+    expect person(lots, "ann") == Person { ..before, is_disabled: true }
+  })
+}
+
+test "a screen that's too old to show a buyer's house can't disable them unasked" with test_tabs {
+  play(() => {
+    lots = Lots.open()
+    _ = invited("cy")
+    office = lots.contractor.open_tab("/people")
+    office.click("Change cy")
+    office.set_network(:late_request(3s))
+    office.click("Disable")
+    _ = lots.contractor.send(reassigning(lots, "cy", Assignment {
+      role: :buyer,
+      house_id: lots.lot_2,
+    }))
+
+    wait(5s)
+    expect office.screen().contains("That buyer now has a house")
+      and not person(lots, "cy").is_disabled
+  })
+}
+
+test "of ending a sale and giving its buyer another house at once, exactly one goes through" {
+  set_time_limit(2m)
+  play(() => {
+    lots = lots_with_request()
+    (pat, _) = invited("pat", :contractor)
+    ending = Server.people.disable_buyer(person(lots, "ann").id, lots.lot_1, false)
+    moving = reassigning(lots, "ann", Assignment { role: :buyer, house_id: lots.lot_2 })
+    endings_turn = each(0, 1)
+    simulate(only: [], () => {
+      replies = tasks.map_index(2, turn => {
+        if turn == endings_turn { lots.contractor.post_call(ending) } else { pat.post_call(moving) }
+      })
+
+      expect replies.count(reply => reply.status() == 200) == 1
+      has_ended = replies[endings_turn].status() == 200
+      expect standing(lots, "ann")
+        == (has_ended, if has_ended { none } else { some(lots.lot_2) }, 0)
+    })
+  })
+}
+
+test "a crash can't disable a buyer without taking the house, or take it without disabling them" {
+  set_time_limit(2m)
+  play(() => {
+    lots = lots_with_request()
+    ending = Server.people.disable_buyer(person(lots, "ann").id, lots.lot_1, false)
+    _ = simulate(() => lots.contractor.post_call(ending))
+    after = standing(lots, "ann")
+    expect after == (true, none, 0) or after == (false, some(lots.lot_1), 1)
   })
 }

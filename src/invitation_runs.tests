@@ -189,7 +189,10 @@ fn send(actor: Account, target: Account, step: Step) {
       change = Edit.of(target.assignment, assignment)
       _ = signed_in(actor.name).send(Server.people.assign(target.id, change))
     }
-    :disable => signed_in(actor.name).send(Server.people.set_disabled(target.id, true))
+    :disable => signed_in(actor.name).send(match target.assignment.house_id {
+      some(house_id) => Server.people.disable_buyer(target.id, house_id, true)
+      none => Server.people.set_disabled(target.id, true)
+    })
     :enable => signed_in(actor.name).send(Server.people.set_disabled(target.id, false))
     :withdraw => signed_in(actor.name).send(Server.people.withdraw(target.id))
     :forget => {

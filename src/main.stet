@@ -24,7 +24,7 @@ import ./state { database }
 claim never uses private_rows.read_as except [access.admit, state.State.rules]
 
 // Whatever disables someone or changes their role has to stop their invitations, as these do.
-claim never uses members.disable except [people.set_disabled, people.assign]
+claim never uses members.disable except [people.set_disabled, people.disable_buyer, people.assign]
 claim never uses members.set_role except [people.assign, people.Invitation.save]
 
 fn main() {

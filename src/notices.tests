@@ -125,7 +125,7 @@ test "mail that's held up goes only to those who have had the house all along, a
       _ = office.send(Server.people.assign(id_of(office, name), Edit.of(from, to)))
     }
 
-    office.send(Server.people.set_disabled(id_of(office, "disabled"), true))
+    office.send(Server.people.disable_buyer(id_of(office, "disabled"), site.house.id, true))
     kill()
     start([])
     expect site.kitchen_now().deadline is not none

@@ -14,7 +14,7 @@ import ./invitations
 import ./requests
 import ./roles
 import ./roles { Role }
-import ./state { database, State }
+import ./state { database, RequestKey, State }
 
 // If the role went to whoever joined first, a stranger could take over a new server. If no
 // contractor can sign in, a new ADMIN_EMAIL adds another, who can then disable the old ones.
@@ -177,7 +177,7 @@ fn set_home(edit db: State, user_id: Str, assignment: Assignment) {
   }
 }
 
-// For someone who has left. They're signed out and can't sign in, and their rows stay.
+// For someone who has left. A buyer who has a house needs `disable_buyer`.
 export mutation set_disabled(
   staff: Staff,
   edit db: State,
@@ -192,10 +192,63 @@ export mutation set_disabled(
   claim identical(db.homes, old db.homes) and identical(db.requests, old db.requests)
 
   if is_disabled {
-    members.disable(edit tx, id, members.as_staff(staff), database)
-    leaver = find_member(tx, id)
-    invitations.stop_all_from(edit db, edit tx, staff, leaver)
+    if db.homes.has(id) {
+      fail calls.invalid(
+        "That buyer now has a house, so nothing was changed. Choose “Disable” again."
+      )
+    }
+
+    disable(edit db, edit tx, staff, id)
   } else {
     members.enable(edit tx, id, members.as_staff(staff), database)
   }
+}
+
+// `house_id` is the one that the contractor was asked about.
+export mutation disable_buyer(
+  staff: Staff,
+  edit db: State,
+  edit tx: Tx,
+  id: Text,
+  house_id: Text,
+  is_still_buying: Bool,
+) {
+  claim invitations.revives_none(old db, db)
+  claim if succeeds { disable(id: id) returned _ }
+  claim if is_still_buying {
+    identical(db.homes, old db.homes) and identical(db.requests, old db.requests)
+  }
+
+  // They lose just the house that was asked about, and just their own requests there lapse.
+  claim if succeeds and not is_still_buying {
+    old db.homes.row(id) == house_id
+      and db.homes.row(id) is none
+      and db.homes.differs_only_at(old db.homes, id)
+      and every key: RequestKey {
+        was = old db.requests.row(key)
+        db.requests.row(key) == if key.0 == house_id and was?.asker_id == id { none } else { was }
+      }
+  }
+
+  // The house owes what it did.
+  claim identical(db.orders, old db.orders)
+
+  if not is_still_buying {
+    if assignment_of(db, find_member(tx, id)) != (Assignment { role: :buyer, house_id }) {
+      fail calls.invalid(
+        "Their role or house has changed since you were asked, so nothing was changed."
+      )
+    }
+
+    set_home(edit db, id, Assignment { role: :buyer })
+  }
+
+  disable(edit db, edit tx, staff, id)
+}
+
+// They're signed out and can't sign in, and their rows stay.
+fn disable(edit db: State, edit tx: Tx, staff: Staff, id: Str) {
+  members.disable(edit tx, id, members.as_staff(staff), database)
+  leaver = find_member(tx, id)
+  invitations.stop_all_from(edit db, edit tx, staff, leaver)
 }

@@ -56,6 +56,7 @@ test "nobody but the contractor can invite someone, give a role or disable an ac
     promotion = Edit.of(Assignment { role: :buyer }, Assignment { role: :contractor })
     expect ann.send(Server.people.assign(ann_id, promotion)) fails e and e.kind is :forbidden
     expect ann.send(Server.people.set_disabled(bo_id, true)) fails e and e.kind is :forbidden
+    expect ann.send(Server.people.disable_buyer(bo_id, "", true)) fails e and e.kind is :forbidden
   })
 }
 

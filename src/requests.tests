@@ -98,7 +98,7 @@ test "a request lapses for good when whoever asked stops buying the house, and n
 
     (ann_id, here) =
       (id_of(site.contractor, "ann"), Assignment { role: :buyer, house_id: site.house.id })
-    site.contractor.send(Server.people.set_disabled(ann_id, true))
+    site.contractor.send(Server.people.disable_buyer(ann_id, site.house.id, true))
     _ = site.contractor.send(Server.people.assign(ann_id, Edit.of(here, here)))
     expect site.waiting().map(it => it.quantity) == [1, 2]
 

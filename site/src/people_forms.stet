@@ -1,4 +1,5 @@
-// The dialogs in which the contractor invites someone, or changes their role or their house.
+// The dialogs in which the contractor invites someone, changes their role or their house, or
+// disables a buyer.
 import editing { Draft }
 import widgets/dialog
 import widgets/toasts
@@ -45,6 +46,26 @@ pub view AssignDialog(person: Person, all_houses: List<House>, on.close) {
       <AssignmentFields assignment={edit @draft} all_houses={all_houses}/>
       <DialogButtons submit="Save" on.cancel={on.close()}/>
     </form>
+  </dialog.Dialog>
+}
+
+// `house` is the one that they had when the dialog opened, and no other can be taken from them.
+pub view DisableBuyerDialog(person: Person, house: House, on.close) {
+  fn disable(is_still_buying: Bool) {
+    await Server.people.disable_buyer(person.id, house.id, is_still_buying)
+    await on.close()
+  }
+
+  <dialog.Dialog aria-label="Disable a buyer" on.close={on.close()}>
+    <h2>"Is {person.name} still buying {house.name}?"</h2>
+    <p class="muted">
+      "They're disabled either way. If they're still buying, they keep the house, and their requests keep waiting. If not, they lose it, and their requests lapse. Its orders stay."
+    </p>
+    <footer>
+      <button type="button" on.click={on.close()}>"Cancel"</button>
+      <button on.click={await disable(true)}>"Still buying"</button>
+      <button class="danger" on.click={await disable(false)}>"No longer buying"</button>
+    </footer>
   </dialog.Dialog>
 }
 

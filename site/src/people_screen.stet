@@ -8,7 +8,7 @@ import widgets/toasts
 import ../../src/houses { House }
 import ../../src/people { Person }
 import ./layout { Shell }
-import ./people_forms { AssignDialog, InviteDialog }
+import ./people_forms { AssignDialog, DisableBuyerDialog, InviteDialog }
 
 // A person in the words that the table shows, searches and sorts by.
 data Row { id: Text, name: Text, email: Text, role: Text, house: Text, status: Text }
@@ -47,6 +47,15 @@ view PeopleScreen() at "/people" in Shell {
   live table = data_table.table(@rows, row => row.id, @columns, default_sort: "name")
   var is_inviting = false
   var assigned_id: Text? = none
+  var disabling: (Person, House)? = none
+
+  fn disable(person: Person) {
+    if @all_houses.first_where(it => it.id == person.assignment.house_id) is some(house) {
+      @disabling = (person, house)
+    } else {
+      Server.people.set_disabled(person.id, true)
+    }
+  }
 
   <title>"People"</title>
   <header>
@@ -72,7 +81,11 @@ view PeopleScreen() at "/people" in Shell {
         </div>
         "actions" => if @everyone.first_where(it => it.id == row.id and it.may_change)
             is some(person) {
-          <PersonMenu person={person} on.assign={@assigned_id = row.id}/>
+          <PersonMenu
+            person={person}
+            on.assign={@assigned_id = row.id}
+            on.disable={disable(person)}
+          />
         }
         else => "{@table.cell_text(row, field)}"
       }
@@ -89,9 +102,12 @@ view PeopleScreen() at "/people" in Shell {
       on.close={@assigned_id = none}
     />
   }
+  if @disabling is some((person, house)) {
+    <DisableBuyerDialog person={person} house={house} on.close={@disabling = none}/>
+  }
 }
 
-view PersonMenu(person: Person, on.assign) {
+view PersonMenu(person: Person, on.assign, on.disable) {
   action invite_again() {
     skip if running
 
@@ -107,10 +123,12 @@ view PersonMenu(person: Person, on.assign) {
       <menus.MenuItem on.click={Server.people.withdraw(person.id)}>
         "Withdraw invitation"
       </menus.MenuItem>
-    } else {
-      <menus.MenuItem on.click={Server.people.set_disabled(person.id, not person.is_disabled)}>
-        if person.is_disabled { "Enable" } else { "Disable" }
+    } else if person.is_disabled {
+      <menus.MenuItem on.click={Server.people.set_disabled(person.id, false)}>
+        "Enable"
       </menus.MenuItem>
+    } else {
+      <menus.MenuItem on.click={on.disable()}>"Disable"</menus.MenuItem>
     }
   </menus.Menu>
 }

@@ -47,9 +47,7 @@ fn columns(may_edit: Bool) -> List<data_table.Column> {
   var all: List<data_table.Column> = [
     data_table.column("details.name", "Extra", cell_class: "wrap"),
   ]
-  for stage in Stage.all {
-    all.push(data_table.column(price_field(stage), stage.label))
-  }
+  for stage in Stage.all { all.push(data_table.column(price_field(stage), stage.label)) }
 
   if may_edit { all.push(data_table.actions_column("Actions")) }
   all
