@@ -43,11 +43,13 @@ test "a neighbor can't tell what's been ordered next door, or how far that house
   two_worlds.run(play, worlds => {
     site = Site.open()
     (neighbor, _) = invited("bo", :buyer, new_house(site.contractor, "Lot 5").id)
+    order = site.order(site.kitchen, 1, "By the sink")
     _ = worlds.secretly(owner: site.ann, outsiders: [neighbor, anonymous()], () => {
       site.advance(site.bedroom, to: :closed_walls)
       site.ann.post_call(Server.ordering.place(Seen.of(site.quote(site.kitchen)), 3, "Island"))
     })
 
+    _ = neighbor.post_call(Server.room_changes.change(order, site.bedroom.id, ""))
     _ = neighbor.post_call(Server.requests.ask(Seen.of(site.quote(site.kitchen)), 1, ""))
   })
 }
@@ -96,6 +98,9 @@ test "a neighbor can't tell that an order has changed room" {
     for room in [site.bedroom, next_door.rooms[0]] {
       _ = neighbor.post_call(Server.room_changes.change(order, room.id, ""))
     }
+
+    // Nor do they learn its place by guessing one.
+    _ = neighbor.post_call(Server.orders.remove(ShownOrder { ..order, placement: "By the bed" }))
 
     _ = neighbor.post_call(Server.requests.ask(Seen.of(site.quote(site.kitchen)), 1, ""))
   })
