@@ -3,11 +3,14 @@ import time
 import server/scenarios { Checkpoint, checkpoint, kill, set_peer, start, wait }
 import ./deadlines { server_time, setting }
 import ./handover
+import ./lots { Lots }
 import ./main { play }
 import ./people { Assignment, id_of, invited }
 import ./requests { late_site }
-import ./site { Site }
+import ./site { Site, as_shown }
 import ./stages { position }
+import ./orders
+import ./wiring
 
 with scenarios
 
@@ -133,5 +136,58 @@ test "mail that's held up goes only to those who have had the house all along, a
     set_peer("smtp", :ok)
     wait(15m)
     expect mail_to("ann", back).size == 1 and back.outgoing_calls("MAIL").size == 1
+  })
+}
+
+// ## Cancellations
+
+test "a cancellation is mailed once to each of the house's buyers, and to nobody else" {
+  play(() => {
+    (lots, since) = (Lots.open(), after_mail())
+    lots.contractor.send(Server.orders.cancel(as_shown(lots.orders()[0]), "The panel is full"))
+    wait(30s)
+    for name in ["ann", "al"] {
+      expect mail_to(name, since).map(text => Text(text.trim())) == [
+        "About Lot 1:\n\nThe contractor has canceled this order:\n- 2 × Outlet in Kitchen, at $85.00 each: $170.00\n\nThe reason: The panel is full\n\nIt won't be wired, and there's nothing to pay for it.\n\nSee how your house stands now:\nhttps://app.example/houses/{lots.lot_1}",
+      ]
+    }
+
+    expect since.outgoing_calls("MAIL").size == 2
+  })
+}
+
+test "a buyer's own removal, and a cancellation that's refused, mail nobody" {
+  play(() => {
+    (lots, since) = (Lots.open(), after_mail())
+    outlets = as_shown(lots.orders()[0])
+    if each(true, false) {
+      lots.al.send(Server.orders.remove(outlets))
+    } else {
+      lots.eli.send(Server.wiring.set_wired(outlets, true))
+    }
+
+    expect lots.contractor.send(Server.orders.cancel(outlets, "The panel is full")) fails _
+    wait(30s)
+    expect since.outgoing_calls("MAIL").is_empty()
+  })
+}
+
+test "a cancellation stands while mail is down, and reaches only a buyer who has stayed" {
+  play(() => {
+    (lots, (_, cy_id)) = (Lots.open(), invited("cy"))
+    (office, since) = (lots.contractor, after_mail())
+    set_peer("smtp", :down)
+    office.send(Server.orders.cancel(as_shown(lots.orders()[0]), "The panel is full"))
+    expect lots.owes() == 0
+
+    (here, nowhere) =
+      (Assignment { role: :buyer, house_id: lots.lot_1 }, Assignment { role: :buyer })
+    _ = office.send(Server.people.assign(id_of(office, "ann"), Edit.of(here, nowhere)))
+    _ = office.send(Server.people.assign(cy_id, Edit.of(nowhere, here)))
+    kill()
+    start([])
+    set_peer("smtp", :ok)
+    wait(15m)
+    expect ["ann", "al", "cy"].map(name => mail_to(name, since).size) == [0, 1, 0]
   })
 }
