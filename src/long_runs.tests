@@ -3,7 +3,7 @@
 import calls { Edit, Seen }
 import random
 import time
-import server/scenarios { TestClient, kill, move_clock, start, wait }
+import server/scenarios { TestClient, checkpoint, kill, move_clock, start, wait }
 import ../share/pricing { Price, Prices, Stage, Usd }
 import ./account { signed_in }
 import ./deadlines { server_time }
@@ -88,6 +88,7 @@ fn run(seed: Int, length: Int) -> (Model, Int) {
     }
 
     who = if rng.below(8) == 0 { pick(edit rng, Person.all) } else { usual_person(site, step) }
+    (had, pressed) = ([0, 1].map(house => site.statement(house).size), checkpoint())
     reply = some(send(accounts, who, site, step)) catch refusal {
       expect refusal.kind is :invalid | :forbidden | :not_found
       none
@@ -96,6 +97,15 @@ fn run(seed: Int, length: Int) -> (Model, Int) {
     expect (number, who, step, reply is not none) == (number, who, step, site.allows(who, step))
     if reply is some(new_id) { site.apply(who, step, new_id) } else { refusals += 1 }
     wait(1s)  // A mail that was still on its way would be dropped if its house changed hands.
+
+    // The harm: an order that comes or goes behind its buyers' backs, whatever the step was.
+    for buyer, house in site.homes {
+      if not who.is_buyer and site.statement(house).size != had[house] {
+        expect (number, step, buyer, mail_to(buyer.shown_as, pressed).size)
+          == (number, step, buyer, 1)
+      }
+    }
+
     if number % 10 == 0 { earlier = copy site }
     if rng.below(100) == 0 {
       kill()

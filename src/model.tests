@@ -190,6 +190,7 @@ pub fn Model.apply(edit self, who: Person, step: Step, new_id: Text) {
     :cancel(order, _, reason) => {
       @orders[order].is_gone = true
       @write(who, @house_of(order), :canceled(@item(order), reason))
+      @mail(@house_of(order))
     }
     :change_room(order, _, to, placement) => {
       @write(who, @house_of(order), :changed_room(@item(order), @rooms[to].name))

@@ -8,6 +8,7 @@ import ./access
 import ./access { Visit }
 import ./expected
 import ./history
+import ./notices
 import ./roles
 import ./state { Category, Item, Quantity, Reason, Room, State }
 
@@ -107,6 +108,7 @@ export mutation remove(edit db: State, edit tx: Tx, seen: ShownOrder) {
       and old db.homes.row(tx.user_id) == seen.id.house_id
       and can_be_taken_out(old db, seen))
   claim if succeeds { is_taken_out(old db, db, seen.id) }
+  claim notices.tell_buyers never called
 
   // A neighbor's refusal says nothing about the house.
   claim if access.is_stranger(old db, old tx, seen.id.house_id) {
@@ -122,6 +124,7 @@ export mutation remove(edit db: State, edit tx: Tx, seen: ShownOrder) {
 export mutation cancel(edit db: State, edit tx: Tx, seen: ShownOrder, reason: Reason) {
   claim succeeds == (roles.with_rank(old tx.role) is :contractor and can_be_taken_out(old db, seen))
   claim if succeeds { is_taken_out(old db, db, seen.id) }
+  claim notices.tell_buyers.calls.size == if succeeds { 1 } else { 0 }
 
   // The rules check the rest of the entry, but can't see the reason that was sent.
   claim if succeeds {
