@@ -84,7 +84,7 @@ A house that changes hands:
 - A buyer who is disabled while still buying keeps the house, so their requests keep waiting. That answer goes through even if their role or house has changed meanwhile. Enabling someone gives them no house.
 - "Disable" from a screen that doesn't yet show a buyer's house is refused, so that the contractor is asked about it.
 - An accepted request is an order from the time of its acceptance.
-- A house's buyers each get one mail when the foreman changes deadlines, accepts or declines a request, or lapses some by a move or a handover. It has the rooms or extras, any price or reason, and a link. Someone who is disabled or only invited at the press gets none.
+- A house's buyers each get one mail when the foreman changes deadlines, accepts or declines a request, or lapses some by a move or a handover, and when the contractor cancels an order. It has the rooms or extras, any quantity, price, amount or reason, and a link. A buyer's own removal, and a press that's refused, mail nobody. Someone who is disabled or only invited at the press gets none.
 - A mail gives a deadline in the time zone of the foreman's device, and names the zone. If the server doesn't know that zone, it uses UTC.
 - A mail that can't be sent is tried again for three days. Mails that were held up may arrive in any order, so each is dated at its press.
 - An order that has changed room is listed among its new room's orders by when it was accepted. Its entry has both rooms, and nobody is mailed.

@@ -18,6 +18,8 @@ Open http://127.0.0.1:8081 and sign in with those, as the contractor. Under Pric
 
 **If an order is in the wrong room,** a buyer chooses "Change room" beside it, and it keeps its price. The new room has to be at the same stage, and not past its deadline.
 
+**If an extra can't be done,** the contractor cancels it on the house's statement. Each of its buyers is mailed the room, the extra, the quantity, the amount and the reason.
+
 **To bill a house,** type its whole name in the search of Orders. That lists only that house's orders, even if it has none. Any other search lists each order whose extra, house or room has the whole search, as one phrase, in its name. Case and spacing are ignored, as they are for duplicate names. Filters narrow the result, and the totals and the download follow it.
 
 **When a contractor leaves,** disable them or give them another role. Their unaccepted invitations stop, and People marks those as stopped. Choose "Invite again" for anyone whom you still want. Accounts that were already accepted keep working, so look through People for accounts that the departing contractor made, or whose role they changed.

@@ -1,4 +1,4 @@
-// The mail that tells a house's buyers what the foreman has done.
+// The mail that tells a house's buyers what the foreman or the contractor has done.
 import error
 import json { Json }
 import smtp
@@ -43,6 +43,13 @@ pub fn of_decline(item: Item, reason: Str) -> News {
   News {
     subject: "A late request has been declined",
     text: "The foreman has declined this request:\n{priced([item])}\n\nThe reason: {reason}\n\n{no_charge}",
+  }
+}
+
+pub fn of_cancellation(item: Item, reason: Str) -> News {
+  News {
+    subject: "An order has been canceled",
+    text: "The contractor has canceled this order:\n{priced([item])}\n\nThe reason: {reason}\n\nIt won't be wired, and there's nothing to pay for it.",
   }
 }
 

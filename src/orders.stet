@@ -138,6 +138,7 @@ export mutation cancel(edit db: State, edit tx: Tx, seen: ShownOrder, reason: Re
   visit = access.visit_to(db, tx, :manage_orders, seen.id.house_id)
   item = take_out(edit db, visit, seen)
   history.record(edit db, edit tx, visit, :canceled(item, reason))
+  notices.tell_buyers(db, edit tx, visit, notices.of_cancellation(item, reason))
 }
 
 spec fn can_be_taken_out(db: State, seen: ShownOrder) -> Bool {

@@ -80,7 +80,7 @@ pub view CancelDialog(order: Order, on.close) {
     >
       <h2>"Cancel {order.quantity} × {order.name} in {order.room_name}?"</h2>
       <p class="muted">
-        "{dollars(order.total)} comes off the statement. The buyers can read your reason in their house's history."
+        "{dollars(order.total)} comes off the statement. The buyers are mailed your reason, and can read it in their house's history."
       </p>
       <Field label="Reason" name="reason" required autocomplete="off" autofocus/>
       <footer>
