@@ -248,6 +248,8 @@ export mutation disable_buyer(
 
 // They're signed out and can't sign in, and their rows stay.
 fn disable(edit db: State, edit tx: Tx, staff: Staff, id: Str) {
+  claim invitations.revives_none(old db, db)
+
   members.disable(edit tx, id, members.as_staff(staff), database)
   leaver = find_member(tx, id)
   invitations.stop_all_from(edit db, edit tx, staff, leaver)
