@@ -81,6 +81,15 @@ await play(async (contractor) => {
   await send(foreman, "stages/advance", { seen: di.position });
   assert.equal(await send(foreman, "requests/count"), 0);
 
+  // So does the end of their buyer's sale.
+  const flo = await new_buyer(contractor, "flo");
+  await close_orders(flo);
+  assert.equal(await flood(flo.ask), 500);
+  const leaver = (await send(contractor, "people/list")).find((person) => person.name === "flo");
+  const sale = { id: leaver.id, house_id: flo.position.house_id, is_still_buying: false };
+  await send(contractor, "people/disable_buyer", sale);
+  assert.equal(await send(foreman, "requests/count"), 0);
+
   // Once the history is full, a request that's waiting can be declined, but not accepted.
   const ed = await new_buyer(contractor, "ed");
   await close_orders(ed);
@@ -113,6 +122,12 @@ await play(async (contractor) => {
   const owed = (orders) => orders.map((order) => `${order.id.order_id} ${order.total}`).sort();
   assert.deepEqual(owed(await statement()), owed(before));
   await send(ann.cookie, "orders/remove", { seen: { id: ids.at(-1), placement } });
+
+  // The longest place fits in a refusal, and the longest reason in a cancellation.
+  const old_tick = { seen: { id: ids[0], placement: "By the sink" }, is_wired: true };
+  assert.ok((await post(foreman, "wiring/set_wired", old_tick)).body.message.includes(placement));
+  await send(contractor, "orders/cancel", { seen: { id: ids[0], placement }, reason: placement });
+  assert.equal((await statement()).length, kept - 2);
 
   const neighbor = await new_buyer(contractor, "cy");
   assert.equal((await neighbor.order()).status, 200);
