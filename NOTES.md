@@ -30,6 +30,7 @@ Orders and rooms:
 - A room's list, and the site's, has every extra that holds the room up. Once it's all ticked, the foreman can move the room on.
 - No order or request takes a house past its limits. They don't stop a removal, a tick, a move, a handover, a deadline, a withdrawal or a decline.
 - A house owes each of its orders once, at the accepted price times the quantity.
+- A search of Orders for a house's name never lists, totals or downloads another house's order.
 - Every order, removal, change of room, tick, move, handover, reopening, request, withdrawal, acceptance and decline, and every press that changes deadlines, is written once in the house's history, with who did it, when, and to what. Nothing else is written there, not even a lapse, and nobody can edit it.
 
 Changing an order's room:

@@ -29,7 +29,7 @@ Open http://127.0.0.1:8081 and sign in with those, as the contractor. Under Pric
 `stet test` runs the tests, which need Node 22.15 or later and Chromium, and `stet prove` checks the proofs.
 
 ## What's proved
-The proofs are about the server, and the page is only tested. A house is "open" until it's handed over.
+The proofs are about the server, and the page is only tested, but for one rule of its search. A house is "open" until it's handed over.
 
 **Of every change that the server can make** (src/rules.stet). All but "no unwired extra is left" are also checked as each change is saved:
 - A new order has the listed price for its room's stage, and its stage, price, quantity and other terms never change. Only its place can, and only as it changes room.
@@ -54,14 +54,16 @@ The proofs are about the server, and the page is only tested. A house is "open" 
 - A buyer's order for their own house, unless it's been handed over, goes through exactly when their screen matches the room's stage and the price list, the room isn't past its deadline, and the house is within its limits. It's saved with the extra, the name, the stage and the price that they saw, and the quantity and the place that they typed. Even if it's refused, it makes no request.
 - A request is taken on the same terms, but only past the deadline, and is saved with what they saw and typed. Making, withdrawing or declining one changes no order.
 - The foreman can accept a waiting request exactly when its extra is on offer with the name, description and price that its buyer saw, and the house is within its limits. The foreman can always decline one, and its house's buyers can always withdraw it. None of these changes another request, and a decline's entry has the reason that was given.
-- A buyer's change of room in their own open house goes through exactly when the order is unwired and in the room that they saw, the new room is another of that house's at the same stage and isn't past its deadline, and the history has under 10,000 entries. It's saved with the place that they typed. The house has as many orders as before, and what they cost adds up to the same.
+- A buyer's change of room in their own open house goes through exactly when the order is unwired, in the room and at the place that they saw, the new room is another of that house's at the same stage and isn't past its deadline, and the history has under 10,000 entries. It's saved with the place that they typed. The house has as many orders as before, and what they cost adds up to the same.
 - A deadline that's saved goes to just the rooms that its press covers, changes no order or request, and has just the rooms that changed in its entry. That a press goes through, with the time that was typed, is only tested.
 - The foreman can move an unpainted room of an open house on, from the stage that they saw, exactly when nothing in it is unwired. They can always hand a finished house over. So no request holds either up.
-- In an open house, its buyers can remove any unwired order, and the contractor can cancel one. The crew can tick any order, and untick it until its room moves on. Each is refused if the order isn't in the room that they saw, and changes no other order. A cancellation's entry has the reason that was given.
+- In an open house, its buyers can remove any unwired order, and the contractor can cancel one. The crew can tick any order, and untick it until its room moves on. Each is refused if the order isn't in the room and at the place that they saw, and changes no other order. So a tick marks nothing as wired at a place that they didn't see. A cancellation's entry has the reason that was given.
+- A buyer who has a house is disabled only along with an answer about it. "Still buying" changes no house or request. "No longer buying" goes through only if they have the house that was asked about, and then takes it from them alone, and lapses just their requests there. Neither changes an order. That an answer goes through, and that they're then signed out, is only tested.
 - The foreman can always reopen a house, and can move a closed or painted room of an open house back from the stage that they saw. A move changes no other room.
 
 **Of mail about a house** (`may_be_mailed` in src/access.stet):
-- The check on who may be mailed passes only an accepted, enabled account that has had the house since before the foreman's press. It's only tested that each mail is checked, at the press and again as it's sent, that it's sent at all, and what it says.
+- The check on who may be mailed passes only an accepted, enabled account that has had the house since before the press. It's only tested that each mail is checked, at the press and again as it's sent, that it's sent at all, and what it says.
+- A cancellation that goes through starts the mail to its house's buyers once. One that's refused, and a buyer's own removal, never do.
 
 **Of invitations** (src/invitations.stet):
 - Recording that a contractor has left stops exactly the invitations that are recorded as theirs, and those with no known sender. The check on a link refuses exactly those that have stopped.
@@ -76,6 +78,9 @@ The proofs are about the server, and the page is only tested. A house is "open" 
 - A buyer is offered every extra that's on offer, at the listed price for that room's stage, with the listed prices for waiting.
 - Each line on a page of history is an entry of that house, as it was written, but two things are kept from a buyer. An order, a removal, a change of room, a request or a withdrawal by someone who isn't now buying the house reads "A previous buyer". A cancellation or a decline from before they got the house has no reason.
 
+**Of the search of Orders** (site/src/order_search.stet):
+- A search that's the name of just one house finds exactly that house's orders, among those that the page has. When two names count as the same, what other searches find, and that the list, the totals and the download follow the search, are only tested.
+
 **That buyers see only their own house** (src/privacy.stet):
 - What a query sends a buyer, or how it refuses them, depends only on their own house, their account and the price list. For a page of history, the proof is just that other houses don't affect whether it's refused, and that each line is from their own.
 - A buyer who orders or asks for another house, or removes an order or a request there, or changes an order's room there, is always told just that the house can't be found. That the replies to a buyer's other presses give nothing away is only tested.
@@ -86,7 +91,6 @@ The proofs are about the server, and the page is only tested. A house is "open" 
 - They take Stet's word for the store, for accounts and their mailed links, for who is signed in and with which role, and that a later id sorts after an earlier one, so that no two orders share one.
 - They don't rule out a call that panics, which saves nothing, or a slow reply. So "goes through" and "can always" mean that the app doesn't refuse the press.
 - They start at the call. "What they saw" and "their screen" mean what the page sent, and that it sends what it showed is only tested.
-- A tick, a removal, a cancellation or a change of room is checked against the room that was seen, and not the place. So it goes through if the order has left and come back with another place.
 - They end at the server's reply. The page adds up a statement's lines and a house's rooms by itself, works out the order dialog's figures, and counts the requests that a move or a handover will lapse.
 - They say what's on a page of history, but would let it leave entries out.
 - The privacy proof lists today's queries by hand, and leaves out the list of people, which the library refuses to all but the contractor, and the server's clock. Houses, rooms, deadlines, names, ticks, who made a request and mail that's waiting to go aren't locked as terms are, so a new query could show them to a neighbor. Only src/access.tests, which finds and tries each new query, would notice. Hiding a past buyer's name and reasons is proved just for today's history query.
@@ -99,6 +103,9 @@ Only the contractor can set someone else's name. That's a `guard_rule`, which re
 - Long runs of mixed steps by six people, with stale screens and restarts, are compared with a plain model: whether each step is accepted, what one of them is then shown, and how many mails each gets (src/long_runs.tests). That also covers due dates, the order of the site's wiring list and that it has no room twice, and that the history's pages have every entry, newest first.
 - Runs of invitations by contractors who are disabled, demoted and restored are compared with a model of whose each invitation is, which links work, and what People marks as stopped (src/invitation_runs.tests). src/invitations.tests adds races, unsent mail and invitations from an earlier release, and test/invitation_flood.mjs removes a contractor who has sent 11,000.
 - The owner's cases for changing an order's room, that it's then listed by when it was accepted, that nobody is mailed, and that an open dialog doesn't follow an order to its new room (src/room_changes.tests). test/flood.mjs has the case at the limits.
+- What a press from a screen with an old place is told, also offline or from an open dialog (src/places.tests), and the question that "Disable" asks, with its races and crashes (src/disabling.tests).
+- Drawn searches of Orders are compared with a plain version of the rule, in the list, the total and the download (src/searches.tests).
+- That amounts aren't cut off, broken or overlapping, in Chromium, with the largest figures and at thirteen widths from 320 to 1,920 pixels (src/amounts.tests). Other browsers and fonts weren't tried.
 - Every route is tried as every role. Other tests compare all of a neighbor's replies, to writes too, with and without orders, removals, cancellations, changes of room, ticks, dates, deadlines, requests, answers, moves, a resale and a handover next door, and all of a house's next buyer's replies with two different reasons for a cancellation and a decline (src/access.tests).
 - The owner's cases for deadlines and requests (src/late_cases.tests), and each mail's words and who gets it after an outage (src/notices.tests). test/slow_relay.mjs takes a house from a buyer whose mail is half sent.
 - Each rule in src/rules.stet refuses a change that breaks it (src/rules.tests).
@@ -127,6 +134,8 @@ For a hosting service, run `stet release --verify --target x86_64-linux-gnu` and
 - DATA is the folder that it saves in, which has to be on a disk that lasts. After the first start, set DATA_THERE=1, so that it won't start empty if that disk is missing. Back it up with `out/backup --from FOLDER --to NEW_FOLDER`, and never with cp.
 - ADMIN_EMAIL and ADMIN_PASSWORD add the first contractor. Use an address that's yours, since its mail can reset the password. If no contractor can sign in, a new address adds another.
 - SMTP is the mail relay's HOST:PORT, and SMTP_LOGIN is user:password@HOST if it needs a login. MAIL_FROM is the sender's address, and SITE_URL is where a mail's links lead. Nobody can be invited without these, and mail to buyers waits until they're set.
+
+A page that was opened before presses carried an order's place has to be reloaded before it can tick, remove, cancel or change the room of one.
 
 A release from before "Change room" won't start on data that this one has written, so take a backup before upgrading.
 
