@@ -4,18 +4,21 @@ import time
 import server/access_test { Customer }
 import server/scenarios { Reply, anonymous, move_clock }
 import server/two_worlds
-import ./account { joined, signed_in }
-import ./deadlines { server_time, setting }
-import ./extras { add_extra, outlet }
+import ./account { joined }
+import ./extras
 import ./handover
+import ./helpers {
+  add_extra, buying, invited, new_house, outlet, position, reassign, server_time, setting,
+  signed_in,
+}
 import ./main { play }
 import ./ordering
 import ./orders { ShownOrder }
-import ./people { Assignment, invited }
+import ./people { Assignment }
 import ./requests { RequestId }
-import ./setup { new_house }
+import ./setup
 import ./site { Site, shown_in }
-import ./stages { position }
+import ./stages
 import ./state { Reason }
 import ./wiring
 import ./houses
@@ -133,15 +136,15 @@ test "a buyer who has moved can't tell that their old house has been resold and 
   set_time_limit(10m)
   two_worlds.run(play, worlds => {
     site = Site.open()
-    ((leaver, leaver_id), (_, newcomer_id)) = (invited("bo", :buyer, site.house.id), invited("cy"))
+    ((leaver, _), _) = (invited("bo", :buyer, site.house.id), invited("cy"))
     for room in site.house.rooms { site.advance(room, to: :painted) }
     (order, quote) = (site.order(site.kitchen, 2), site.quote(site.kitchen))
     site.close_orders(site.bedroom)
     request = site.ask(site.bedroom, 1)
     next_door = new_house(site.contractor, "Lot 5")
-    rehouse(site, leaver_id, from: site.house.id, to: next_door.id)
+    reassign(site.contractor, "bo", from: buying(site.house.id), to: buying(next_door.id))
     _ = worlds.secretly(owner: site.ann, outsiders: [leaver, anonymous()], () => {
-      rehouse(site, newcomer_id, from: none, to: site.house.id)
+      reassign(site.contractor, "cy", from: buying(none), to: buying(site.house.id))
       _ = new_house(site.contractor, "Lot 6")
       site.wire(order)
       site.foreman.post_call(Server.handover.hand_over(site.house.id))
@@ -160,7 +163,7 @@ test "a house's next buyer can't tell why an order was canceled, or a request de
   set_time_limit(10m)
   two_worlds.run(play, worlds => {
     site = Site.open()
-    (order, (bo, bo_id)) = (site.order(site.kitchen, 1), invited("bo"))
+    (order, (bo, _)) = (site.order(site.kitchen, 1), invited("bo"))
     site.close_orders(site.bedroom)
     request = site.ask(site.bedroom, 1)
     _ = worlds.secretly_either(
@@ -170,7 +173,7 @@ test "a house's next buyer can't tell why an order was canceled, or a request de
       () => turn_down(site, order, request, "That circuit is full."),
     )
 
-    rehouse(site, bo_id, from: none, to: site.house.id)
+    reassign(site.contractor, "bo", from: buying(none), to: buying(site.house.id))
     expect bo.send(Server.history.page(site.house.id, none)).lines.size == 5
   })
 }
@@ -178,12 +181,6 @@ test "a house's next buyer can't tell why an order was canceled, or a request de
 fn turn_down(site: Site, order: ShownOrder, request: RequestId, reason: Reason) -> Reply {
   site.foreman.send(Server.requests.decline(request, reason))
   site.contractor.post_call(Server.orders.cancel(order, reason))
-}
-
-fn rehouse(site: Site, buyer_id: Str, from: Text? = none, to: Text? = none) {
-  change =
-    Edit.of(Assignment { role: :buyer, house_id: from }, Assignment { role: :buyer, house_id: to })
-  _ = site.contractor.send(Server.people.assign(buyer_id, change))
 }
 
 test "only the contractor can tell what someone's email address is" {

@@ -3,8 +3,8 @@ import calls { Edit }
 import test_tabs { BrowserTab, css, open_blank_tab }
 import server/scenarios { TestClient, move_clock }
 import ../share/pricing { Price, Prices }
-import ./deadlines { server_time, setting }
-import ./extras { Details, add_extra, outlet }
+import ./extras { Details }
+import ./helpers { add_extra, outlet, server_time, setting }
 import ./lots { Lots, order, quote }
 import ./main { play }
 import ./requests

@@ -2,33 +2,15 @@ import test_tabs { BrowserTab, css, open_blank_tab }
 import server/scenarios { TestClient, checkpoint, kill, move_clock, start, wait }
 import ../share/pricing { Stage }
 import ./handover
+import ./helpers { id_of, position, server_time, setting, tab_in }
 import ./houses
 import ./main { play }
 import ./orders
-import ./people { id_of }
+import ./people
 import ./site { Site }
-import ./stages { position }
+import ./stages
 
 with scenarios
-
-pub fn server_time() -> Moment {
-  Moment.checked_from_ms(checkpoint().at) else panic("too late")
-}
-
-// The call that a screen which shows `room` would make.
-pub fn setting(
-  room: houses.Room,
-  to: Moment?,
-  is_for_all: Bool = false,
-  zone_name: Str = "UTC",
-) -> calls.ExportCall<Moment?> {
-  Server.deadlines.set(
-    position(room, room.stage),
-    zone_name,
-    Edit.of(room.deadline, to),
-    is_for_all,
-  )
-}
 
 fn deadlines_of(site: Site) -> List<Moment?> {
   site.ann.send(Server.houses.one(site.house.id)).rooms.map(room => room.deadline)
@@ -131,12 +113,6 @@ test "a move either way clears its room's deadline, and a handover clears them a
 
 // ## Through the page
 // A scene starts on Monday, March 1, 2027, just after 09:00 UTC.
-
-pub fn tab_in(zone: Str, person: TestClient, address: Str) -> BrowserTab {
-  blank = open_blank_tab(browser: zone)
-  blank.set_time_zone(zone)
-  person.open_tab(address, browser: zone)
-}
 
 test "the foreman sets a deadline, each person sees it in their zone, and she lifts it"
     with test_tabs {

@@ -3,12 +3,11 @@ import calls { Edit, ExportCall }
 import tasks
 import test_tabs { BrowserTab, css }
 import server/scenarios { move_clock, wait }
-import ./account { signed_in }
-import ./deadlines { server_time, setting }
+import ./helpers { buying, invited, reassign, reassigning, server_time, setting, signed_in }
 import ./houses
 import ./lots { Lots, quote }
 import ./main { play }
-import ./people { Assignment, Person, invited }
+import ./people { Assignment, Person }
 import ./requests
 
 with scenarios
@@ -91,11 +90,6 @@ test "disabling the crew, or a buyer who has no house, asks nothing" with test_t
 
 // ## Two contractors at once
 
-fn reassigning(lots: Lots, name: Str, to: Assignment) -> ExportCall<Assignment> {
-  Person { id, assignment, .. } = person(lots, name)
-  Server.people.assign(id, Edit.of(assignment, to))
-}
-
 test "“No longer buying” is refused if their role or house changed during the question"
     with test_tabs {
   set_time_limit(2m)
@@ -108,7 +102,7 @@ test "“No longer buying” is refused if their role or house changed during th
       Assignment { role: :electrician },
     )
 
-    _ = invited("pat", :contractor).0.send(reassigning(lots, "ann", moved))
+    reassign(invited("pat", :contractor).0, "ann", from: buying(lots.lot_1), to: moved)
     wait(15s)
     before = person(lots, "ann")
     expect office.texts(css("dialog h2")) == ["Is ann still buying Lot 1?"]
@@ -129,11 +123,7 @@ test "a screen that's too old to show a buyer's house can't disable them unasked
     office.click("Change cy")
     office.set_network(:late_request(3s))
     office.click("Disable")
-    _ = lots.contractor.send(reassigning(lots, "cy", Assignment {
-      role: :buyer,
-      house_id: lots.lot_2,
-    }))
-
+    reassign(lots.contractor, "cy", from: buying(none), to: buying(lots.lot_2))
     wait(5s)
     expect office.screen().contains("That buyer now has a house")
       and not person(lots, "cy").is_disabled
@@ -146,7 +136,7 @@ test "of ending a sale and giving its buyer another house at once, exactly one g
     lots = lots_with_request()
     (pat, _) = invited("pat", :contractor)
     ending = Server.people.disable_buyer(person(lots, "ann").id, lots.lot_1, false)
-    moving = reassigning(lots, "ann", Assignment { role: :buyer, house_id: lots.lot_2 })
+    moving = reassigning(pat, "ann", from: buying(lots.lot_1), to: buying(lots.lot_2))
     endings_turn = each(0, 1)
     simulate(only: [], () => {
       replies = tasks.map_index(2, turn => {

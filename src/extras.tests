@@ -1,20 +1,10 @@
 import test_tabs { BrowserTab, css, role }
 import server/scenarios { TestClient, becomes_true }
-import ./account { joined, signed_in }
+import ./account { joined }
+import ./helpers { add_extra, outlet, signed_in }
 import ./main { play }
 
 with scenarios
-
-pub fn outlet() -> Details {
-  prices = Prices { open_walls: 85, closed_walls: 160, painted: 240 }
-  Details { name: "Outlet", description: "A standard duplex outlet.", category: :power, prices }
-}
-
-// Puts an extra on the price list, and returns its id.
-pub fn add_extra(contractor: TestClient, details: Details) -> Text {
-  contractor.send(Server.extras.add(details))
-  copy (contractor.send(Server.extras.list()).last() else panic("it was just added")).id
-}
 
 fn price_cells(tab: BrowserTab) -> List<Text> { tab.texts(css("tbody td.numeric")) }
 

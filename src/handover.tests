@@ -1,9 +1,10 @@
 import calls { Seen }
 import test_tabs { css }
 import server/scenarios
+import ./helpers { position }
 import ./main { play }
 import ./site { Site }
-import ./stages { position }
+import ./stages
 import ./ordering
 import ./wiring
 

@@ -1,14 +1,14 @@
 import calls { Edit, Seen }
 import test_tabs { css }
 import server/scenarios { TestClient, kill, move_clock, start }
-import ./extras { add_extra, outlet }
+import ./extras
+import ./helpers { add_extra, buying, id_of, invited, new_house, outlet, position, reassign }
 import ./houses
 import ./main { play }
 import ./ordering
-import ./people { Assignment, id_of, invited }
-import ./setup { new_house }
+import ./people { Assignment }
 import ./site { Site, shown_in }
-import ./stages { position }
+import ./stages
 import ./wiring
 import ./orders
 
@@ -53,12 +53,6 @@ test "the second page of history starts where the first one ends" with test_tabs
 
 // ## A house that changes hands
 
-fn buying(house_id: Text?) -> Assignment { Assignment { role: :buyer, house_id } }
-
-fn reassign(site: Site, name: Str, from: Assignment, to: Assignment) {
-  _ = site.contractor.send(Server.people.assign(id_of(site.contractor, name), Edit.of(from, to)))
-}
-
 // What their history screen says, newest first.
 fn story(site: Site, reader: TestClient) -> List<Text> {
   tab = reader.open_tab("/houses/{site.house.id}/history")
@@ -72,7 +66,7 @@ fn resold_site() -> (Site, TestClient) {
   site = Site.open()
   site.electrician().send(Server.wiring.set_wired(site.order(site.kitchen, 2), true))
   site.contractor.send(Server.orders.cancel(site.order(site.kitchen, 1), "Ann's loan fell through"))
-  reassign(site, "ann", from: buying(site.house.id), to: buying(none))
+  reassign(site.contractor, "ann", from: buying(site.house.id), to: buying(none))
   (bo, _) = invited("bo", :buyer, site.house.id)
   (site, bo)
 }
@@ -129,14 +123,14 @@ test "a buyer reads a reason only if they've had the house ever since" with test
     expect story(site, cy)[..2] == [without, by_bo]
 
     (here, next_door) = (buying(house_id), buying(new_house(site.contractor, "Lot 3").id))
-    reassign(site, "bo", from: here, to: here)
+    reassign(site.contractor, "bo", from: here, to: here)
     kill()
     start([])
     expect story(site, bo)[..2] == [with_reason, by_bo]
 
-    reassign(site, "bo", from: here, to: next_door)
+    reassign(site.contractor, "bo", from: here, to: next_door)
     expect story(site, cy)[1] == "A previous buyer ordered 1 × Light in Kitchen, at $85 each."
-    reassign(site, "bo", from: next_door, to: here)
+    reassign(site.contractor, "bo", from: next_door, to: here)
     for buyer in [bo, cy] { expect story(site, buyer)[..2] == [without, by_bo] }
   })
 }
@@ -150,7 +144,7 @@ test "a spell on the crew is a break, and hides a buyer's orders but not their t
     site.ann.send(Server.orders.remove(removed))
     site.contractor.send(Server.orders.cancel(canceled, "No room"))
     (here, on_crew) = (buying(site.house.id), Assignment { role: :electrician })
-    reassign(site, "ann", from: here, to: on_crew)
+    reassign(site.contractor, "ann", from: here, to: on_crew)
     site.ann.send(Server.wiring.set_wired(kept, true))
     expect story(site, bo)[..3] == [
       "ann marked 1 × Outlet in Kitchen as wired.",
@@ -158,7 +152,7 @@ test "a spell on the crew is a break, and hides a buyer's orders but not their t
       "A previous buyer removed 2 × Outlet in Kitchen.",
     ]
 
-    reassign(site, "ann", from: on_crew, to: here)
+    reassign(site.contractor, "ann", from: on_crew, to: here)
     expect story(site, site.ann)[1] == "Contractor canceled 3 × Outlet in Kitchen."
   })
 }
@@ -170,7 +164,7 @@ test "a clock that's set back doesn't change which reasons a buyer reads" with t
       (invited("bo"), site.order(site.kitchen, 1), site.order(site.kitchen, 2))
     site.contractor.send(Server.orders.cancel(first, "Before"))
     move_clock(-1h)
-    reassign(site, "bo", from: buying(none), to: buying(site.house.id))
+    reassign(site.contractor, "bo", from: buying(none), to: buying(site.house.id))
     kill()
     move_clock(-1h)
     start([])

@@ -1,10 +1,10 @@
 import test_tabs { css }
 import server/scenarios { anonymous }
 import ../share/pricing { Stage }
-import ./account { joined, signed_in }
+import ./account { joined }
+import ./helpers { invited, new_house, signed_in }
 import ./main { play }
-import ./people { invited }
-import ./setup { new_house }
+import ./setup
 import ./site { Site }
 
 with scenarios

@@ -3,12 +3,11 @@
 import calls { Edit }
 import random
 import server/scenarios { TestClient, anonymous, checkpoint, kill, start, wait }
-import ./account { mailed_code, signed_in }
+import ./helpers { id_of, invited, mailed_code, new_house, pick, signed_in }
 import ./main { play }
-import ./people { Assignment, id_of, invited }
+import ./people { Assignment }
 import ./reset
 import ./roles { Role }
-import ./setup { new_house }
 
 with scenarios
 
@@ -80,8 +79,6 @@ fn run(seed: Int, length: Int) -> Office {
 
   office
 }
-
-fn pick<T: Copy>(edit rng: random.Rng, choices: [T]) -> T { copy choices[rng.below(choices.size)] }
 
 // The page doesn't offer to disable or enable an invitee, but a contractor can still send that.
 fn draw_step(edit rng: random.Rng, invitee: Account, assignment: Assignment) -> Step {

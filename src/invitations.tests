@@ -6,12 +6,14 @@ import server/saved_state
 import server/scenarios {
   TestClient, anonymous, checkpoint, kill, main_host, set_peer, start, wait,
 }
-import ./account { mailed_code, signed_in }
+import ./account
+import ./helpers {
+  buying, id_of, invited, mailed_code, new_house, reassign, reassigning, signed_in,
+}
 import ./main { play }
-import ./people { Assignment, id_of, invited }
+import ./people { Assignment }
 import ./reset
 import ./roles { Role }
-import ./setup { new_house }
 import ./houses
 
 with scenarios
@@ -37,10 +39,7 @@ fn check_shut_out(name: Str, code: Str) {
   expect since.outgoing_calls("MAIL").is_empty()
 }
 
-fn change_role(contractor: TestClient, name: Str, from: Role, to: Role) {
-  change = Edit.of(Assignment { role: from }, Assignment { role: to })
-  _ = contractor.send(Server.people.assign(id_of(contractor, name), change))
-}
+fn as_role(role: Role) -> Assignment { Assignment { role } }
 
 // Their role, their house and their status.
 fn row_of(office: BrowserTab, name: Str) -> List<Text> {
@@ -94,8 +93,8 @@ test "a demoted contractor's invitations include one that they changed, but none
     (owner, (max, _)) = (signed_in("admin"), invited("max", :contractor))
     accept(invite(max, "eli", :electrician))
     gus = invite(owner, "gus", :electrician)
-    change_role(max, "gus", from: :electrician, to: :contractor)
-    change_role(owner, "max", from: :contractor, to: :electrician)
+    reassign(max, "gus", from: as_role(:electrician), to: as_role(:contractor))
+    reassign(owner, "max", from: as_role(:contractor), to: as_role(:electrician))
     check_shut_out("gus", gus)
     expect signed_in("eli").send(Server.account.profile()).role is :electrician
   })
@@ -107,7 +106,7 @@ test "a stopped invitation isn't revived by a new role, by enabling it, or by th
     spare = invite(mal, "spare", :contractor)
     owner.send(Server.people.set_disabled(mal_id, true))
 
-    change_role(owner, "spare", from: :contractor, to: :foreman)
+    reassign(owner, "spare", from: as_role(:contractor), to: as_role(:foreman))
     owner.send(Server.people.set_disabled(id_of(owner, "spare"), false))
     anew = Server.people.invite("spare", "SPARE@example.com", Assignment { role: :buyer })
     expect owner.send(anew) fails e and e.message.contains("already been invited")
@@ -136,8 +135,8 @@ test "a save that changes nothing leaves an invitation with its sender" {
 
     // The dialog still holds a house that was chosen before the role was put back.
     was = Assignment { role: :contractor }
-    change = Edit.of(was, Assignment { ..was, house_id: new_house(owner, "Lot 1").id })
-    _ = owner.send(Server.people.assign(id_of(owner, "spare"), change))
+    with_house = Assignment { ..was, house_id: new_house(owner, "Lot 1").id }
+    reassign(owner, "spare", from: was, to: with_house)
     owner.send(Server.people.set_disabled(mal_id, true))
     check_shut_out("spare", spare)
   })
@@ -188,18 +187,14 @@ test "whatever a contractor does at the moment of being removed, no open invitat
     removal = if each(true, false) {
       owner.new_call(Server.people.set_disabled(mal_id, true))
     } else {
-      owner.new_call(Server.people.assign(mal_id, Edit.of(as_contractor, Assignment {
-        role: :foreman,
-      })))
+      owner.new_call(reassigning(owner, "mal", from: as_contractor, to: as_role(:foreman)))
     }
 
     act = each(LastAct.all)
     last_call = match act {
       :invite => mal.new_call(Server.people.invite("third", "third@example.com", as_contractor))
       :invite_again => mal.new_call(Server.people.invite_again(gus_id))
-      :assign => mal.new_call(
-        Server.people.assign(gus_id, Edit.of(Assignment { role: :buyer }, as_contractor))
-      )
+      :assign => mal.new_call(reassigning(mal, "gus", from: buying(none), to: as_contractor))
       :accept => anonymous().new_call(Server.reset.set_password(spare, "a-password"))
     }
 
@@ -252,16 +247,16 @@ test "an invitation with no known sender stops when any contractor is removed, a
 
     // None of these removes a contractor.
     owner.send(Server.people.set_disabled(fay_id, true))
-    change_role(owner, "fay", from: :foreman, to: :electrician)
-    change_role(owner, "mal", from: :contractor, to: :contractor)
-    change_role(owner, "changed", from: :buyer, to: :contractor)
-    change_role(owner, "changed", from: :contractor, to: :foreman)
+    reassign(owner, "fay", from: as_role(:foreman), to: as_role(:electrician))
+    reassign(owner, "mal", from: as_role(:contractor), to: as_role(:contractor))
+    reassign(owner, "changed", from: as_role(:buyer), to: as_role(:contractor))
+    reassign(owner, "changed", from: as_role(:contractor), to: as_role(:foreman))
     accept(early)
 
     if each(true, false) {
       owner.send(Server.people.set_disabled(mal_id, true))
     } else {
-      change_role(owner, "mal", from: :contractor, to: :buyer)
+      reassign(owner, "mal", from: as_role(:contractor), to: as_role(:buyer))
     }
 
     check_shut_out("late", late)

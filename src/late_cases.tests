@@ -5,20 +5,20 @@ import test_tabs { css }
 import time
 import server/scenarios { Checkpoint, TestClient, kill, move_clock, set_peer, start, wait }
 import ../share/pricing { Prices, Usd }
-import ./account { signed_in }
-import ./deadlines { server_time, setting, tab_in }
-import ./extras { Details, add_extra, outlet }
+import ./extras { Details }
+import ./helpers {
+  add_extra, after_mail, buying, invited, mail_to, new_house, outlet, position, reassign,
+  server_time, setting, signed_in, tab_in,
+}
 import ./history
 import ./houses { Room }
 import ./main { play }
-import ./notices { after_mail, mail_to }
 import ./ordering { Quote }
 import ./orders
-import ./people { Assignment, id_of, invited }
 import ./requests { RequestId }
-import ./setup { new_house }
+import ./setup
 import ./site { Site, shown_in }
-import ./stages { position }
+import ./stages
 import ./state { Quantity }
 
 with scenarios
@@ -175,18 +175,15 @@ fn a_price_rises_and_a_request_lapses(lot: Lot) {
 }
 
 fn the_house_changes_hands_while_mail_is_down(lot: Lot) {
-  (cy, cy_id) = invited("cy")
+  (cy, _) = invited("cy")
   since = after_mail()
   set_peer("smtp", :down)
   lot.fay.send(
     Server.requests.decline(ask(lot.ann, lot.quote("Kitchen"), 1), "Ann's deposit is late")
   )
   _ = ask(lot.ann, lot.quote("Kitchen"), 1)
-  (here, nowhere) = (Assignment { role: :buyer, house_id: lot.id }, Assignment { role: :buyer })
-  _ = lot.contractor.send(
-    Server.people.assign(id_of(lot.contractor, "ann"), Edit.of(here, nowhere))
-  )
-  _ = lot.contractor.send(Server.people.assign(cy_id, Edit.of(nowhere, here)))
+  reassign(lot.contractor, "ann", from: buying(lot.id), to: buying(none))
+  reassign(lot.contractor, "cy", from: buying(none), to: buying(lot.id))
   expect lot.waiting() == 0
 
   asked = "A previous buyer asked for 1 × Outlet in Kitchen, at $90 each."

@@ -5,21 +5,22 @@ import random
 import time
 import server/scenarios { TestClient, checkpoint, kill, move_clock, start, wait }
 import ../share/pricing { Price, Prices, Stage, Usd }
-import ./account { signed_in }
-import ./deadlines { server_time }
-import ./extras { Details, add_extra, outlet }
+import ./account
+import ./extras { Details }
 import ./handover
+import ./helpers {
+  add_extra, after_mail, invited, mail_to, new_house, outlet, pick, server_time, setting, signed_in,
+}
 import ./history { ShownEvent }
 import ./houses
 import ./main { play }
 import ./model { Model, Person, Spot, Step }
-import ./notices { after_mail, mail_to }
 import ./ordering { Quote }
 import ./orders { Order, OrderId, ShownOrder }
-import ./people { Assignment, invited }
+import ./people { Assignment }
 import ./requests { Request }
 import ./room_changes
-import ./setup { new_house }
+import ./setup
 import ./stages { Position }
 import ./state { Category, Name, Quantity }
 import ./wiring { Checklist }
@@ -155,8 +156,6 @@ fn open_site() -> (Accounts, Model) {
 }
 
 // ## Drawing steps
-
-fn pick<T: Copy>(edit rng: random.Rng, choices: [T]) -> T { copy choices[rng.below(choices.size)] }
 
 // Some steps come from a screen that still shows the site as it was `earlier`.
 fn draw_step(edit rng: random.Rng, site: Model, earlier: Model, number: Int) -> Step {
@@ -308,8 +307,7 @@ fn send(accounts: Accounts, who: Person, site: Model, step: Step) -> Text {
         (position(site, room, site.rooms[room].stage), Edit.of(site.rooms[room].due, due))
       _ = client.send(Server.stages.plan(seen, change, is_for_all))
     }
-    :set_deadline(room, to, is_for_all) =>
-      _ = client.send(deadlines.setting(site.room(room), to, is_for_all))
+    :set_deadline(room, to, is_for_all) => _ = client.send(setting(site.room(room), to, is_for_all))
     :hand_over(house) => client.send(Server.handover.hand_over(site.houses[house].id))
     :reopen(house) => client.send(Server.handover.reopen(site.houses[house].id))
     :change_extra(extra, details) => {

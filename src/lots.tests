@@ -3,13 +3,12 @@
 import calls { Seen }
 import server/scenarios { TestClient }
 import ../share/pricing { Usd }
-import ./account { signed_in }
 import ./extras
+import ./helpers { invited, signed_in }
 import ./history
 import ./houses { Room }
 import ./ordering { Quote }
 import ./orders { Order }
-import ./people { invited }
 import ./room_changes
 import ./setup
 import ./site { as_shown }

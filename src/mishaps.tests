@@ -3,14 +3,14 @@ import calls { Seen }
 import tasks
 import test_tabs { css }
 import server/scenarios { kill, start, wait }
+import ./helpers { invited, position }
 import ./history
 import ./main { play }
 import ./ordering
 import ./orders
-import ./people { invited }
 import ../share/pricing { Stage }
 import ./site { Site }
-import ./stages { position }
+import ./stages
 import ./wiring
 
 with scenarios

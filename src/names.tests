@@ -1,10 +1,10 @@
 // The crew goes by names, so each way of giving one has to refuse a name that looks like another.
 import calls { Edit }
 import server/scenarios { TestClient }
-import ./account { signed_in }
-import ./extras { add_extra, outlet }
+import ./extras
+import ./helpers { add_extra, new_house, outlet, signed_in }
 import ./main { play }
-import ./setup { new_house }
+import ./setup
 import ./state { Name }
 import ./houses
 

@@ -1,29 +1,20 @@
 import calls { Edit }
 import time
 import server/scenarios { Checkpoint, checkpoint, kill, set_peer, start, wait }
-import ./deadlines { server_time, setting }
 import ./handover
+import ./helpers {
+  after_mail, buying, id_of, invited, mail_to, position, reassign, server_time, setting,
+}
 import ./lots { Lots }
 import ./main { play }
-import ./people { Assignment, id_of, invited }
+import ./people { Assignment }
 import ./requests { late_site }
 import ./site { Site, as_shown }
-import ./stages { position }
+import ./stages
 import ./orders
 import ./wiring
 
 with scenarios
-
-// The text of each mail that they've been sent.
-pub fn mail_to(name: Str, since: Checkpoint) -> List<Text> {
-  since.outgoing_calls("MAIL {name}@example.com").map(sent => sent.body.replace("\r\n", "\n"))
-}
-
-// Lets the mail that's on its way arrive, so that what comes next can be counted.
-pub fn after_mail() -> Checkpoint {
-  wait(30s)
-  checkpoint()
-}
 
 // What each of Ann's mails says, between the house's name and the link.
 fn news(site: Site, since: Checkpoint) -> List<Text> {
@@ -108,8 +99,7 @@ test "a move or a handover sends one mail with all that lapsed, and none if noth
 test "mail that's held up goes only to those who have had the house all along, and can sign in" {
   play(() => {
     site = Site.open()
-    (office, nowhere) = (site.contractor, Assignment { role: :buyer })
-    here = Assignment { role: :buyer, house_id: site.house.id }
+    (office, here, nowhere) = (site.contractor, buying(site.house.id), buying(none))
     for name in ["left", "back", "disabled"] { _ = invited(name, :buyer, site.house.id) }
     _ = invited("new")
     office.send(Server.people.invite("invited", "invited@example.com", here))
@@ -125,7 +115,7 @@ test "mail that's held up goes only to those who have had the house all along, a
       ("new", nowhere, here),
       ("ann", here, here),
     ] {
-      _ = office.send(Server.people.assign(id_of(office, name), Edit.of(from, to)))
+      reassign(office, name, from, to)
     }
 
     office.send(Server.people.disable_buyer(id_of(office, "disabled"), site.house.id, true))
@@ -174,16 +164,14 @@ test "a buyer's own removal, and a cancellation that's refused, mail nobody" {
 
 test "a cancellation stands while mail is down, and reaches only a buyer who has stayed" {
   play(() => {
-    (lots, (_, cy_id)) = (Lots.open(), invited("cy"))
+    (lots, _) = (Lots.open(), invited("cy"))
     (office, since) = (lots.contractor, after_mail())
     set_peer("smtp", :down)
     office.send(Server.orders.cancel(as_shown(lots.orders()[0]), "The panel is full"))
     expect lots.owes() == 0
 
-    (here, nowhere) =
-      (Assignment { role: :buyer, house_id: lots.lot_1 }, Assignment { role: :buyer })
-    _ = office.send(Server.people.assign(id_of(office, "ann"), Edit.of(here, nowhere)))
-    _ = office.send(Server.people.assign(cy_id, Edit.of(nowhere, here)))
+    reassign(office, "ann", from: buying(lots.lot_1), to: buying(none))
+    reassign(office, "cy", from: buying(none), to: buying(lots.lot_1))
     kill()
     start([])
     set_peer("smtp", :ok)

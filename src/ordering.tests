@@ -2,12 +2,11 @@ import calls { Edit }
 import test_tabs { BrowserTab, css }
 import server/scenarios { becomes_true, wait }
 import ./account { joined }
-import ./extras { Details, outlet }
+import ./extras { Details }
+import ./helpers { invited, new_house, outlet, position }
 import ./main { play }
-import ./people { invited }
-import ./setup { new_house }
 import ./site { Site, as_shown }
-import ./stages { position }
+import ./stages
 import ./orders
 import ./handover
 

@@ -1,9 +1,9 @@
 import calls { Seen }
 import test_tabs { css }
 import server/scenarios { becomes_true }
+import ./helpers { invited, new_house }
 import ./main { play }
-import ./people { invited }
-import ./setup { new_house }
+import ./setup
 import ./site { Site }
 import ./ordering
 import ./houses

@@ -1,26 +1,12 @@
 import calls { Edit }
 import test_tabs { BrowserTab, css }
 import server/scenarios { TestClient, anonymous, checkpoint, wait }
-import ./account { mailed_code, signed_in }
+import ./account
+import ./helpers { buying, id_of, invited, mailed_code, new_house, reassign, signed_in }
 import ./main { play }
 import ./people
 import ./reset
-import ./roles { Role }
-import ./setup { new_house }
 import ./houses
-
-// Returns someone whom the contractor has invited, and their account's id.
-pub fn invited(name: Str, role: Role = :buyer, house_id: Text? = none) -> (TestClient, Text) {
-  (admin, since) = (signed_in("admin"), checkpoint())
-  admin.send(Server.people.invite(name, "{name}@example.com", Assignment { role, house_id }))
-  anonymous().send(Server.reset.set_password(mailed_code(name, since), "a-password"))
-  (signed_in(name), id_of(admin, name))
-}
-
-pub fn id_of(staff: TestClient, name: Str) -> Text {
-  everyone = staff.send(Server.people.list())
-  copy (everyone.first_where(it => it.email == "{name}@example.com") else panic("not listed")).id
-}
 
 test "the contractor invites a partner, demotes them, and disables them" with scenarios, test_tabs {
   play(() => {
@@ -134,8 +120,7 @@ test "inviting a buyer again from an old screen doesn't put them back in their o
     office.click("Change ann")
     office.set_network(:late_request(3s))
     office.click("Invite again")
-    correction = Edit.of(mistake, Assignment { role: :buyer, house_id: right.id })
-    _ = contractor.send(Server.people.assign(id_of(contractor, "ann"), correction))
+    reassign(contractor, "ann", from: mistake, to: buying(right.id))
     wait(20s)
 
     expect anonymous().send(Server.reset.set_password(first_code, "a-password")) fails _
@@ -164,11 +149,9 @@ test "whatever is pressed on an old People screen, another contractor's correcti
     last_button = start_press(office, press)
     office.set_network(:late_request(3s))
     office.click(last_button)
-    moved = Edit.of(was, Assignment { role: :buyer, house_id: second.id })
     match correction {
-      :move_house => _ = contractor.send(Server.people.assign(id, moved))
-      :change_role => _ =
-        contractor.send(Server.people.assign(id, Edit.of(was, Assignment { role: :electrician })))
+      :move_house => reassign(contractor, "ann", from: was, to: buying(second.id))
+      :change_role => reassign(contractor, "ann", from: was, to: Assignment { role: :electrician })
       :withdraw => contractor.send(Server.people.withdraw(id))
     }
 
@@ -213,8 +196,7 @@ test "a contractor who has been removed can't come back by an invitation to them
     if each(true, false) {
       owner.send(Server.people.set_disabled(mal_id, true))
     } else {
-      demotion = Edit.of(as_contractor, Assignment { role: :electrician })
-      _ = owner.send(Server.people.assign(mal_id, demotion))
+      reassign(owner, "mal", from: as_contractor, to: Assignment { role: :electrician })
     }
 
     expect anonymous().send(Server.reset.set_password(code, "a-password")) fails e

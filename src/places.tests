@@ -2,11 +2,11 @@
 import tasks
 import test_tabs { css, in_row }
 import server/scenarios { wait }
+import ./helpers { after_mail, position }
 import ./lots { Lots }
 import ./main { play }
-import ./notices { after_mail }
 import ./site { as_shown }
-import ./stages { position }
+import ./stages
 import ./orders
 import ./wiring
 import ./room_changes

@@ -4,13 +4,15 @@ import test_tabs { css }
 import server/scenarios { move_clock, wait }
 import ../share/pricing { Prices }
 import ./account { joined }
-import ./deadlines { server_time, setting }
-import ./extras { Details, outlet }
+import ./extras { Details }
+import ./helpers {
+  buying, id_of, invited, new_house, outlet, position, reassign, server_time, setting,
+}
 import ./main { play }
-import ./people { Assignment, id_of, invited }
-import ./setup { new_house }
+import ./people { Assignment }
+import ./setup
 import ./site { Site }
-import ./stages { position }
+import ./stages
 
 with scenarios
 
@@ -96,10 +98,9 @@ test "a request lapses for good when whoever asked stops buying the house, and n
     _ = site.ask(site.kitchen, 1)
     _ = al.send(Server.requests.ask(Seen.of(site.quote(site.kitchen)), 2, ""))
 
-    (ann_id, here) =
-      (id_of(site.contractor, "ann"), Assignment { role: :buyer, house_id: site.house.id })
+    (ann_id, here) = (id_of(site.contractor, "ann"), buying(site.house.id))
     site.contractor.send(Server.people.disable_buyer(ann_id, site.house.id, true))
-    _ = site.contractor.send(Server.people.assign(ann_id, Edit.of(here, here)))
+    reassign(site.contractor, "ann", from: here, to: here)
     expect site.waiting().map(it => it.quantity) == [1, 2]
 
     away = each(
@@ -108,8 +109,8 @@ test "a request lapses for good when whoever asked stops buying the house, and n
       Assignment { role: :foreman },
     )
 
-    for change in [Edit.of(here, away), Edit.of(away, here)] {
-      _ = site.contractor.send(Server.people.assign(ann_id, change))
+    for (from, to) in [(here, away), (away, here)] {
+      reassign(site.contractor, "ann", from, to)
       expect site.waiting().map(it => it.quantity) == [2]
     }
   })

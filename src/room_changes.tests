@@ -4,17 +4,18 @@ import tasks
 import test_tabs { BrowserTab, css }
 import server/scenarios { TestClient, kill, move_clock, start, wait }
 import ../share/pricing { Prices }
-import ./deadlines { server_time, setting }
-import ./extras { Details, add_extra, outlet }
+import ./extras { Details }
+import ./helpers {
+  add_extra, after_mail, buying, invited, mail_to, new_house, outlet, position, reassign,
+  server_time, setting,
+}
 import ./houses
 import ./main { play }
-import ./notices { after_mail, mail_to }
 import ./ordering
 import ./orders { OrderId }
-import ./people { Assignment, id_of, invited }
-import ./setup { new_house }
+import ./setup
 import ./site { Site }
-import ./stages { position }
+import ./stages
 import ./wiring
 
 with scenarios
@@ -135,9 +136,7 @@ test "the next buyer isn't told who changed an order's room" with test_tabs {
   play(() => {
     lot = Lot.open()
     (site, _) = (lot.site, lot.change(lot.outlets, to: "Den"))
-    leaving =
-      Edit.of(Assignment { role: :buyer, house_id: site.house.id }, Assignment { role: :buyer })
-    _ = site.contractor.send(Server.people.assign(id_of(site.contractor, "ann"), leaving))
+    reassign(site.contractor, "ann", from: buying(site.house.id), to: buying(none))
     (cy, _) = invited("cy", :buyer, site.house.id)
     for (reader, author) in [(cy, "A previous buyer"), (copy site.foreman, "ann")] {
       expect reader.open_tab("/houses/{site.house.id}/history").texts(css(".event")).first()

@@ -2,11 +2,11 @@
 import random
 import test_tabs { BrowserTab, css }
 import server/scenarios { wait }
+import ./helpers { invited, pick }
 import ./lots { Lots, add_lot, order }
 import ./main { play }
 import ./orders
 import ./orders { Order }
-import ./people { invited }
 import ./site { as_shown }
 import ./state { Name }
 import ./houses
@@ -118,8 +118,6 @@ const extras: List<Text> = ["Outlet", "USB outlet", "240-volt outlet", "Ceiling 
 
 // A row has these too, but not in a name.
 const other_words: List<Text> = ["2027", "Mar", "170", "2", "wired", "sink"]
-
-fn pick<T: Copy>(edit rng: random.Rng, choices: [T]) -> T { copy choices[rng.below(choices.size)] }
 
 fn draw_search(edit rng: random.Rng, houses: [Text]) -> Text {
   names = houses + rooms + extras

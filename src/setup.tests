@@ -1,19 +1,12 @@
 import test_tabs { css }
 import server/scenarios { TestClient }
-import ./account { signed_in }
+import ./helpers { new_house, signed_in }
 import ./houses
 import ./main { play }
 import ./site { Site }
 import ./orders
 
 with scenarios
-
-// Adds a house that has a kitchen and a bedroom.
-pub fn new_house(contractor: TestClient, name: Str) -> houses.House {
-  details = Details { name, address: "Alder Lane" }
-  id = contractor.send(Server.setup.add_house(details, ["Kitchen", "Bedroom"]))
-  contractor.send(Server.houses.one(id))
-}
 
 test "the contractor adds a house, whose rooms all start with open walls" with test_tabs {
   play(() => {

@@ -2,16 +2,14 @@
 import calls { Seen }
 import server/scenarios { TestClient, move_clock }
 import ../share/pricing { Stage }
-import ./account { signed_in }
-import ./deadlines { server_time, setting }
-import ./extras
+import ./helpers {
+  add_extra, invited, new_house, outlet, position, server_time, setting, signed_in,
+}
 import ./houses { House, Room }
 import ./ordering { Quote }
 import ./orders { Order, OrderId, ShownOrder }
-import ./people { invited }
 import ./requests { Request, RequestId }
-import ./setup { new_house }
-import ./stages { position }
+import ./stages
 import ./state { Quantity }
 import ./wiring
 
@@ -36,7 +34,7 @@ pub fn Site.open() -> Site {
     house,
     kitchen: house.rooms[0],
     bedroom: house.rooms[1],
-    outlet_id: extras.add_extra(contractor, extras.outlet()),
+    outlet_id: add_extra(contractor, outlet()),
   }
 }
 

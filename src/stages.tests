@@ -1,15 +1,12 @@
 import test_tabs { css }
 import time
 import server/scenarios { wait }
+import ./helpers { position }
 import ./houses
 import ./main { play }
 import ./site { Site }
 
 with scenarios
-
-pub fn position(room: houses.Room, stage: Stage) -> Seen<Position> {
-  Seen.of(Position { house_id: room.house_id, room_id: room.id, stage })
-}
 
 test "the foreman moves one room on to the last stage, and then back one" with test_tabs {
   play(() => {

@@ -1,8 +1,9 @@
 import test_tabs { css, in_row }
 import server/scenarios { becomes_true }
+import ./helpers { position }
 import ./main { play }
 import ./site { Site }
-import ./stages { position }
+import ./stages
 
 with scenarios
 
