@@ -18,7 +18,6 @@
 .sign-in-again[open] { display: grid; gap: 1rem }
 .sign-in-again > .row { order: -1 }
 .sign-in-again::backdrop { background: var(--background) }
-fieldset[name=code] { display: contents }
 
 /* A column of figures is as wide as its longest, and on a phone's card a figure that doesn't fit
    goes to the next line. So give such a column no `width`, which would cut it off. */

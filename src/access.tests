@@ -4,13 +4,10 @@ import time
 import server/access_test { Customer }
 import server/scenarios { Reply, anonymous, move_clock }
 import server/two_worlds
-import ./account { joined }
+import ./account
 import ./extras
 import ./handover
-import ./helpers {
-  add_extra, buying, invited, new_house, outlet, position, reassign, server_time, setting,
-  signed_in,
-}
+import ./helpers { add_extra, buying, invited, new_house, outlet, position, reassign, server_time, setting, signed_in }
 import ./main { play }
 import ./ordering
 import ./orders { ShownOrder }
@@ -245,7 +242,7 @@ fn play_with_price_list(scene: fn()) {
 
 // This is called for each of two buyers, on one server.
 fn set_up_users(name: Str) -> Customer {
-  (contractor, signed_out) = (signed_in("admin"), joined("old-{name}"))
+  (contractor, signed_out) = (signed_in("admin"), invited("old-{name}").0)
   expect signed_out.post("/_calls/sign_out", "").status() == 204
   (foreman, _) = invited("foreman-{name}", :foreman)
   (electrician, _) = invited("electrician-{name}", :electrician)

@@ -1,7 +1,7 @@
 import test_tabs { BrowserTab, css, role }
 import server/scenarios { TestClient, becomes_true }
-import ./account { joined }
-import ./helpers { add_extra, outlet, signed_in }
+import ./account
+import ./helpers { add_extra, invited, outlet, signed_in }
 import ./main { play }
 
 with scenarios
@@ -33,7 +33,7 @@ test "the contractor adds an extra, mends a mistake, and then changes a price" w
 
 test "a buyer sees only the extras that are offered, and can't change them" with test_tabs {
   play(() => {
-    (contractor, ann) = (signed_in("admin"), joined("ann"))
+    (contractor, ann) = (signed_in("admin"), invited("ann").0)
     id = add_extra(contractor, outlet())
     (office, tab) = (contractor.open_tab("/prices"), ann.open_tab("/prices"))
     expect price_cells(tab) == ["$85", "$160", "$240"]

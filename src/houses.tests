@@ -1,7 +1,7 @@
 import test_tabs { css }
 import server/scenarios { anonymous }
 import ../share/pricing { Stage }
-import ./account { joined }
+import ./account
 import ./helpers { invited, new_house, signed_in }
 import ./main { play }
 import ./setup
@@ -16,7 +16,7 @@ test "the crew sees every house, and a stranger sees none" {
     (worker, _) = invited("fay", each(:electrician, :foreman))
     expect worker.send(Server.houses.list()).map(it => it.name) == ["Lot 4", "Lot 5"]
 
-    stranger = joined("mal")
+    stranger = invited("mal").0
     expect stranger.send(Server.houses.list()).is_empty()
     expect stranger.send(Server.houses.one(house.id)) fails e and e.kind is :not_found
     expect anonymous().send(Server.houses.one(house.id)) fails e and e.kind is :signed_out
@@ -38,7 +38,7 @@ test "a buyer arrives at their own house, and can't open another by its address"
 
 test "a buyer who has no house yet is told what to wait for" with test_tabs {
   play(() => {
-    expect joined("ann").open_tab("/").is_visible("Your house isn't here yet")
+    expect invited("ann").0.open_tab("/").is_visible("Your house isn't here yet")
   })
 }
 

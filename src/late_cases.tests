@@ -6,10 +6,7 @@ import time
 import server/scenarios { Checkpoint, TestClient, kill, move_clock, set_peer, start, wait }
 import ../share/pricing { Prices, Usd }
 import ./extras { Details }
-import ./helpers {
-  add_extra, after_mail, buying, invited, mail_to, new_house, outlet, position, reassign,
-  server_time, setting, signed_in, tab_in,
-}
+import ./helpers { add_extra, after_mail, buying, invited, mail_to, new_house, outlet, position, reassign, server_time, setting, signed_in, tab_in }
 import ./history
 import ./houses { Room }
 import ./main { play }

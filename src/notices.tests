@@ -2,9 +2,7 @@ import calls { Edit }
 import time
 import server/scenarios { Checkpoint, checkpoint, kill, set_peer, start, wait }
 import ./handover
-import ./helpers {
-  after_mail, buying, id_of, invited, mail_to, position, reassign, server_time, setting,
-}
+import ./helpers { after_mail, buying, id_of, invited, mail_to, position, reassign, server_time, setting }
 import ./lots { Lots }
 import ./main { play }
 import ./people { Assignment }

@@ -1,7 +1,7 @@
 import calls { Edit }
 import test_tabs { BrowserTab, css }
 import server/scenarios { becomes_true, wait }
-import ./account { joined }
+import ./account
 import ./extras { Details }
 import ./helpers { invited, new_house, outlet, position }
 import ./main { play }
@@ -72,7 +72,7 @@ test "only a house's own buyers can order for it, or remove an order" {
     ordering = Server.ordering.place(Seen.of(site.quote(site.kitchen)), 1, "")
     removing = Server.orders.remove(site.order(site.kitchen, 1))
     (neighbor, _) = invited("bo", :buyer, new_house(site.contractor, "Lot 5").id)
-    for outsider in [neighbor, joined("mal")] {
+    for outsider in [neighbor, invited("mal").0] {
       expect outsider.send(ordering) fails e and e.kind is :not_found
       expect outsider.send(removing) fails e and e.kind is :not_found
     }

@@ -3,11 +3,9 @@ import tasks
 import test_tabs { css }
 import server/scenarios { move_clock, wait }
 import ../share/pricing { Prices }
-import ./account { joined }
+import ./account
 import ./extras { Details }
-import ./helpers {
-  buying, id_of, invited, new_house, outlet, position, reassign, server_time, setting,
-}
+import ./helpers { buying, id_of, invited, new_house, outlet, position, reassign, server_time, setting }
 import ./main { play }
 import ./people { Assignment }
 import ./setup
@@ -57,7 +55,7 @@ test "only a house's own buyers can ask, or withdraw a request" {
     withdrawing = Server.requests.withdraw(site.ask(site.kitchen, 1))
     for outsider in [
       invited("bo", :buyer, new_house(site.contractor, "Lot 5").id).0,
-      joined("mal"),
+      invited("mal").0,
     ] {
       expect outsider.send(asking) fails e and e.kind is :not_found
       expect outsider.send(withdrawing) fails e and e.kind is :not_found

@@ -5,10 +5,7 @@ import test_tabs { BrowserTab, css }
 import server/scenarios { TestClient, kill, move_clock, start, wait }
 import ../share/pricing { Prices }
 import ./extras { Details }
-import ./helpers {
-  add_extra, after_mail, buying, invited, mail_to, new_house, outlet, position, reassign,
-  server_time, setting,
-}
+import ./helpers { add_extra, after_mail, buying, invited, mail_to, new_house, outlet, position, reassign, server_time, setting }
 import ./houses
 import ./main { play }
 import ./ordering

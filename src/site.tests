@@ -2,9 +2,7 @@
 import calls { Seen }
 import server/scenarios { TestClient, move_clock }
 import ../share/pricing { Stage }
-import ./helpers {
-  add_extra, invited, new_house, outlet, position, server_time, setting, signed_in,
-}
+import ./helpers { add_extra, invited, new_house, outlet, position, server_time, setting, signed_in }
 import ./houses { House, Room }
 import ./ordering { Quote }
 import ./orders { Order, OrderId, ShownOrder }
