@@ -4,10 +4,12 @@ import time
 import server/access_test { Customer }
 import server/scenarios { Reply, anonymous, move_clock }
 import server/two_worlds
-import ./account
 import ./extras
 import ./handover
-import ./helpers { add_extra, buying, invited, new_house, outlet, position, reassign, server_time, setting, signed_in }
+import ./helpers {
+  add_extra, buying, invited, new_house, outlet, position, reassign, server_time, setting,
+  signed_in,
+}
 import ./main { play }
 import ./ordering
 import ./orders { ShownOrder }
@@ -42,14 +44,14 @@ test "a neighbor can't tell what's been ordered next door, or how far that house
   set_time_limit(10m)
   two_worlds.run(play, worlds => {
     site = Site.open()
-    (neighbor, _) = invited("bo", :buyer, new_house(site.contractor, "Lot 5").id)
+    (neighbor, _) = site.add_neighbor()
     order = site.order(site.kitchen, 1, "By the sink")
     _ = worlds.secretly(owner: site.ann, outsiders: [neighbor, anonymous()], () => {
-      site.advance(site.bedroom, to: :closed_walls)
+      site.advance(site.den, to: :closed_walls)
       site.ann.post_call(Server.ordering.place(Seen.of(site.quote(site.kitchen)), 3, "Island"))
     })
 
-    _ = neighbor.post_call(Server.room_changes.change(order, site.bedroom.id, ""))
+    _ = neighbor.post_call(Server.room_changes.change(order, site.den.id, ""))
     _ = neighbor.post_call(Server.requests.ask(Seen.of(site.quote(site.kitchen)), 1, ""))
   })
 }
@@ -58,15 +60,14 @@ test "a neighbor can't tell of a removal, a cancellation, a tick, a date or a mo
   set_time_limit(10m)
   two_worlds.run(play, worlds => {
     site = Site.open()
-    next_door = new_house(site.contractor, "Lot 5")
-    (neighbor, _) = invited("bo", :buyer, next_door.id)
+    (neighbor, next_door) = site.add_neighbor()
     ordered = [1, 2, 3, 4].map(quantity => site.order(site.kitchen, quantity))
     site.wire(ordered[3])
-    site.advance(site.bedroom, to: :closed_walls)
+    site.advance(site.den, to: :closed_walls)
     _ = worlds.secretly(owner: site.ann, outsiders: [neighbor, anonymous()], () => {
       site.contractor.send(Server.orders.cancel(ordered[1], "That circuit is full."))
       site.wire(ordered[2])
-      site.foreman.send(Server.stages.move_back(position(site.bedroom, :closed_walls)))
+      site.foreman.send(Server.stages.move_back(position(site.den, :closed_walls)))
       date = Edit<time.Date?>.of(none, time.Date.of(2027, 3, 12))
       _ = site.foreman.send(Server.stages.plan(position(site.kitchen, :open_walls), date, true))
       site.ann.post_call(Server.orders.remove(ordered[0]))
@@ -76,11 +77,10 @@ test "a neighbor can't tell of a removal, a cancellation, a tick, a date or a mo
     // away.
     for order in ordered {
       _ = neighbor.post_call(Server.orders.remove(order))
-      _ = neighbor.post_call(Server.room_changes.change(order, site.bedroom.id, ""))
+      _ = neighbor.post_call(Server.room_changes.change(order, site.den.id, ""))
     }
 
-    offered = neighbor.send(Server.ordering.offers(next_door.id, next_door.rooms[0].id))
-    _ = neighbor.send(Server.ordering.place(Seen.of(offered[0].quote), 1, ""))
+    _ = site.order(next_door.rooms[0], 1, buyer: neighbor)
   })
 }
 
@@ -88,14 +88,13 @@ test "a neighbor can't tell that an order has changed room" {
   set_time_limit(10m)
   two_worlds.run(play, worlds => {
     site = Site.open()
-    next_door = new_house(site.contractor, "Lot 5")
-    (neighbor, _) = invited("bo", :buyer, next_door.id)
+    (neighbor, next_door) = site.add_neighbor()
     order = site.order(site.kitchen, 2)
     _ = worlds.secretly(owner: site.ann, outsiders: [neighbor, anonymous()], () => {
-      site.ann.post_call(Server.room_changes.change(order, site.bedroom.id, "By the bed"))
+      site.ann.post_call(Server.room_changes.change(order, site.den.id, "By the bed"))
     })
 
-    for room in [site.bedroom, next_door.rooms[0]] {
+    for room in [site.den, next_door.rooms[0]] {
       _ = neighbor.post_call(Server.room_changes.change(order, room.id, ""))
     }
 
@@ -110,8 +109,7 @@ test "a neighbor can't tell of a deadline, a request or an answer to one" {
   set_time_limit(10m)
   two_worlds.run(play, worlds => {
     site = Site.open()
-    next_door = new_house(site.contractor, "Lot 5")
-    (neighbor, _) = invited("bo", :buyer, next_door.id)
+    (neighbor, next_door) = site.add_neighbor()
     for room in [site.kitchen, next_door.rooms[0]] { site.close_orders(room) }
     (asked, quote) = ([1, 2, 3].map(it => site.ask(site.kitchen, it)), site.quote(site.kitchen))
     _ = worlds.secretly(owner: site.ann, outsiders: [neighbor, anonymous()], () => {
@@ -119,13 +117,12 @@ test "a neighbor can't tell of a deadline, a request or an answer to one" {
       site.foreman.send(Server.requests.decline(asked[1], "The board is up."))
       site.ann.send(Server.requests.withdraw(asked[2]))
       _ = site.ask(site.kitchen, 4)
-      site.foreman.post_call(setting(site.kitchen_now(), none))
+      site.foreman.post_call(setting(site.room("Kitchen"), none))
     })
 
     for request in asked { _ = neighbor.post_call(Server.requests.withdraw(request)) }
     _ = neighbor.post_call(Server.requests.ask(Seen.of(quote), 1, ""))
-    offered = neighbor.send(Server.ordering.offers(next_door.id, next_door.rooms[0].id))
-    _ = neighbor.send(Server.requests.ask(Seen.of(offered[0].quote), 1, ""))
+    _ = site.ask(next_door.rooms[0], 1, buyer: neighbor)
   })
 }
 
@@ -136,13 +133,13 @@ test "a buyer who has moved can't tell that their old house has been resold and 
     ((leaver, _), _) = (invited("bo", :buyer, site.house.id), invited("cy"))
     for room in site.house.rooms { site.advance(room, to: :painted) }
     (order, quote) = (site.order(site.kitchen, 2), site.quote(site.kitchen))
-    site.close_orders(site.bedroom)
-    request = site.ask(site.bedroom, 1)
-    next_door = new_house(site.contractor, "Lot 5")
+    site.close_orders(site.den)
+    request = site.ask(site.den, 1)
+    next_door = new_house(site.contractor, "Lot 2")
     reassign(site.contractor, "bo", from: buying(site.house.id), to: buying(next_door.id))
     _ = worlds.secretly(owner: site.ann, outsiders: [leaver, anonymous()], () => {
       reassign(site.contractor, "cy", from: buying(none), to: buying(site.house.id))
-      _ = new_house(site.contractor, "Lot 6")
+      _ = new_house(site.contractor, "Lot 3")
       site.wire(order)
       site.foreman.post_call(Server.handover.hand_over(site.house.id))
     })
@@ -150,7 +147,7 @@ test "a buyer who has moved can't tell that their old house has been resold and 
     // They still have a screen open from before the move.
     _ = leaver.post_call(Server.ordering.place(Seen.of(quote), 1, ""))
     _ = leaver.post_call(Server.orders.remove(order))
-    _ = leaver.post_call(Server.room_changes.change(order, site.bedroom.id, ""))
+    _ = leaver.post_call(Server.room_changes.change(order, site.den.id, ""))
     _ = leaver.post_call(Server.requests.ask(Seen.of(quote), 1, ""))
     _ = leaver.post_call(Server.requests.withdraw(request))
   })
@@ -161,8 +158,8 @@ test "a house's next buyer can't tell why an order was canceled, or a request de
   two_worlds.run(play, worlds => {
     site = Site.open()
     (order, (bo, _)) = (site.order(site.kitchen, 1), invited("bo"))
-    site.close_orders(site.bedroom)
-    request = site.ask(site.bedroom, 1)
+    site.close_orders(site.den)
+    request = site.ask(site.den, 1)
     _ = worlds.secretly_either(
       owner: site.ann,
       outsiders: [bo, anonymous()],

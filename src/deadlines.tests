@@ -24,15 +24,15 @@ test "only the foreman sets a deadline, at any stage, and not one that has passe
   play(() => {
     (site, friday) = (Site.open(), server_time() + 100h)
     site.advance(site.kitchen, to: each(Stage.all))
-    kitchen = site.kitchen_now()
-    for person in [copy site.ann, copy site.contractor, site.electrician()] {
+    kitchen = site.room("Kitchen")
+    for person in [copy site.ann, copy site.contractor, copy site.electrician] {
       expect person.send(setting(kitchen, friday)) fails e and e.kind is :forbidden
     }
 
     expect site.foreman.send(setting(kitchen, server_time())) fails e
       and e.message == "That time has passed."
     _ = site.foreman.send(setting(kitchen, friday))
-    expect deadlines_of(site) == [some(friday), none]
+    expect deadlines_of(site) == [some(friday), none, none]
   })
 }
 
@@ -48,19 +48,19 @@ test "a foreman who has been disabled can't set a deadline" {
 test "a press writes one entry with the rooms that it changed, or none if it changed none" {
   play(() => {
     (site, friday) = (Site.open(), server_time() + 100h)
-    _ = site.foreman.send(setting(site.bedroom, friday))
+    _ = site.foreman.send(setting(site.den, friday))
     for _ in 0..2 {
-      _ = site.foreman.send(setting(site.kitchen_now(), friday, is_for_all: true))
+      _ = site.foreman.send(setting(site.room("Kitchen"), friday, is_for_all: true))
     }
 
     for _ in 0..2 {
-      _ = site.foreman.send(setting(site.kitchen_now(), none, is_for_all: true))
+      _ = site.foreman.send(setting(site.room("Kitchen"), none, is_for_all: true))
     }
 
     expect events(site) == [
-      :set_deadline(["Kitchen", "Bedroom"], none),
-      :set_deadline(["Kitchen"], friday),
-      :set_deadline(["Bedroom"], friday),
+      :set_deadline(["Kitchen", "Office", "Den"], none),
+      :set_deadline(["Kitchen", "Office"], friday),
+      :set_deadline(["Den"], friday),
     ]
   })
 }
@@ -69,9 +69,12 @@ test "a press on an old screen doesn't undo a newer deadline, or reach a room th
   play(() => {
     (site, friday) = (Site.open(), server_time() + 100h)
     _ = site.foreman.send(setting(site.kitchen, friday))
-    site.advance(site.bedroom, to: :closed_walls)
-    for room in site.house.rooms { expect site.foreman.send(setting(room, friday + 1h)) fails _ }
-    expect deadlines_of(site) == [some(friday), none]
+    site.advance(site.den, to: :closed_walls)
+    for room in [site.kitchen, site.den] {
+      expect site.foreman.send(setting(room, friday + 1h)) fails _
+    }
+
+    expect deadlines_of(site) == [some(friday), none, none]
   })
 }
 
@@ -86,8 +89,8 @@ test "past its deadline a room takes no order until that's lifted, but one can b
     expect site.order(site.kitchen, 1) fails e
       and e.message == "Kitchen is past its deadline for orders. Nothing was ordered."
     site.ann.send(Server.orders.remove(order))
-    _ = site.order(site.bedroom, 2)
-    _ = site.foreman.send(setting(site.kitchen_now(), each(none, some(server_time() + 1h))))
+    _ = site.order(site.den, 2)
+    _ = site.foreman.send(setting(site.room("Kitchen"), each(none, some(server_time() + 1h))))
     _ = site.order(site.kitchen, 3)
     expect site.orders().map(it => it.quantity) == [3, 2]
   })
@@ -97,17 +100,17 @@ test "a move either way clears its room's deadline, and a handover clears them a
   play(() => {
     (site, friday) = (Site.open(), server_time() + 100h)
     for room in site.house.rooms { site.advance(room, to: :painted) }
-    _ = site.foreman.send(setting(site.kitchen_now(), friday, is_for_all: true))
+    _ = site.foreman.send(setting(site.room("Kitchen"), friday, is_for_all: true))
     site.foreman.send(Server.stages.move_back(position(site.kitchen, :painted)))
-    expect deadlines_of(site) == [none, some(friday)]
-    _ = site.foreman.send(setting(site.kitchen_now(), friday))
+    expect deadlines_of(site) == [none, some(friday), some(friday)]
+    _ = site.foreman.send(setting(site.room("Kitchen"), friday))
     site.foreman.send(Server.stages.advance(position(site.kitchen, :closed_walls)))
-    expect deadlines_of(site) == [none, some(friday)]
+    expect deadlines_of(site) == [none, some(friday), some(friday)]
 
     site.foreman.send(Server.handover.hand_over(site.house.id))
-    expect site.foreman.send(setting(site.kitchen_now(), friday)) fails e
+    expect site.foreman.send(setting(site.room("Kitchen"), friday)) fails e
       and e.message.contains("has been handed over")
-    expect deadlines_of(site) == [none, none]
+    expect deadlines_of(site) == [none, none, none]
   })
 }
 
@@ -132,7 +135,7 @@ test "the foreman sets a deadline, each person sees it in their zone, and she li
 
     home = tab_in("America/New_York", site.ann, "/")
     at_six = "Orders close Fri, Mar 5, 2027, 6:00 PM"
-    expect home.texts(css(".cutaway .deadline")) == [at_six, at_six]
+    expect home.texts(css(".cutaway .deadline")) == [at_six, at_six, at_six]
     home.click("Kitchen")
     expect home.texts(css(".deadline")) == [at_six]
 
@@ -142,7 +145,7 @@ test "the foreman sets a deadline, each person sees it in their zone, and she li
     home.click("History")
     expect home.texts(css(".event"))[..2] == [
       "fay lifted the ordering deadline for Kitchen.",
-      "fay set the ordering deadline for Kitchen and Bedroom to Mar 5, 2027, 6:00 PM.",
+      "fay set the ordering deadline for Kitchen, Office, and Den to Mar 5, 2027, 6:00 PM.",
     ]
   })
 }

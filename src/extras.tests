@@ -1,6 +1,5 @@
 import test_tabs { BrowserTab, css, role }
 import server/scenarios { TestClient, becomes_true }
-import ./account
 import ./helpers { add_extra, invited, outlet, signed_in }
 import ./main { play }
 
@@ -36,7 +35,7 @@ test "a buyer sees only the extras that are offered, and can't change them" with
     (contractor, ann) = (signed_in("admin"), invited("ann").0)
     id = add_extra(contractor, outlet())
     (office, tab) = (contractor.open_tab("/prices"), ann.open_tab("/prices"))
-    expect price_cells(tab) == ["$85", "$160", "$240"]
+    expect price_cells(tab) == ["$85", "$165", "$240"]
     expect not tab.is_visible("New extra") and not tab.is_visible("Change Outlet")
     expect ann.send(Server.extras.set_offered(id, false)) fails e
       and e.message == "Only the contractor can change the price list."

@@ -20,10 +20,10 @@ test "a house isn't handed over while a room is unpainted, or an extra is unwire
   play(() => {
     site = Site.open()
     handing_over = Server.handover.hand_over(site.house.id)
-    site.advance(site.kitchen, to: :painted)
+    for room in [site.kitchen, site.office] { site.advance(room, to: :painted) }
     expect site.foreman.send(handing_over) fails e and e.message.contains("every room is painted")
-    site.advance(site.bedroom, to: :painted)
-    order = site.order(site.bedroom, 1)
+    site.advance(site.den, to: :painted)
+    order = site.order(site.den, 1)
     expect site.foreman.send(handing_over) fails e and e.message.contains("every extra is wired")
 
     site.wire(order)
@@ -43,7 +43,7 @@ test "nothing changes in a house that's been handed over, until it's reopened" {
     ordering = Server.ordering.place(Seen.of(site.quote(site.kitchen)), 1, "")
     site.foreman.send(Server.handover.hand_over(site.house.id))
 
-    refusal = "Lot 4 has been handed over, so it can't be changed."
+    refusal = "Lot 1 has been handed over, so it can't be changed."
     expect site.ann.send(ordering) fails e and e.message == refusal
     expect site.foreman.send(Server.wiring.set_wired(order, false)) fails e and e.message == refusal
     expect site.foreman.send(Server.stages.move_back(position(site.kitchen, :painted))) fails e

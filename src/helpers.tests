@@ -18,6 +18,7 @@ import ./reset
 import ./roles { Role }
 import ./setup
 import ./stages { Position }
+import ./state { Name }
 
 // ## People
 
@@ -58,9 +59,14 @@ pub fn reassign(contractor: TestClient, name: Str, from: Assignment, to: Assignm
 
 // ## Extras, houses and rooms
 
+// The first of the common extras.
 pub fn outlet() -> Details {
-  prices = Prices { open_walls: 85, closed_walls: 160, painted: 240 }
-  Details { name: "Outlet", description: "A standard duplex outlet.", category: :power, prices }
+  Details {
+    name: "Outlet",
+    description: "A standard duplex outlet, wherever you need one.",
+    category: :power,
+    prices: Prices { open_walls: 85, closed_walls: 165, painted: 240 },
+  }
 }
 
 // Puts an extra on the price list, and returns its id.
@@ -69,10 +75,13 @@ pub fn add_extra(contractor: TestClient, details: Details) -> Text {
   copy (contractor.send(Server.extras.list()).last() else panic("it was just added")).id
 }
 
-// Adds a house that has a kitchen and a bedroom.
-pub fn new_house(contractor: TestClient, name: Str) -> House {
+pub fn new_house(
+  contractor: TestClient,
+  name: Str,
+  rooms: [Name] = ["Kitchen", "Bedroom"],
+) -> House {
   details = setup.Details { name, address: "Alder Lane" }
-  id = contractor.send(Server.setup.add_house(details, ["Kitchen", "Bedroom"]))
+  id = contractor.send(Server.setup.add_house(details, rooms))
   contractor.send(Server.houses.one(id))
 }
 

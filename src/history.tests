@@ -1,11 +1,9 @@
 import calls { Edit, Seen }
 import test_tabs { css }
 import server/scenarios { TestClient, kill, move_clock, start }
-import ./extras
 import ./helpers { add_extra, buying, id_of, invited, new_house, outlet, position, reassign }
 import ./houses
 import ./main { play }
-import ./ordering
 import ./people { Assignment }
 import ./site { Site, shown_in }
 import ./stages
@@ -26,12 +24,12 @@ test "a buyer can read who did what in their house, newest first" with test_tabs
     site.wire(order)  // A tick that changes nothing isn't recorded.
     site.contractor.send(Server.wiring.set_wired(order, false))
     site.ann.send(Server.orders.remove(order))
-    site.advance(site.bedroom, to: :closed_walls)
-    site.foreman.send(Server.stages.move_back(position(site.bedroom, :closed_walls)))
+    site.advance(site.den, to: :closed_walls)
+    site.foreman.send(Server.stages.move_back(position(site.den, :closed_walls)))
     tab.reload()
     expect tab.texts(css(".event")) == [
-      "fay moved Bedroom back to open walls.",
-      "fay moved Bedroom to closed walls.",
+      "fay moved Den back to open walls.",
+      "fay moved Den to closed walls.",
       "ann removed 2 × Outlet in Kitchen.",
       "Contractor marked 2 × Outlet in Kitchen as still to be wired.",
       "fay marked 2 × Outlet in Kitchen as wired.",
@@ -64,7 +62,7 @@ fn story(site: Site, reader: TestClient) -> List<Text> {
 // Ann's purchase falls through, and her house goes to Bo.
 fn resold_site() -> (Site, TestClient) {
   site = Site.open()
-  site.electrician().send(Server.wiring.set_wired(site.order(site.kitchen, 2), true))
+  site.electrician.send(Server.wiring.set_wired(site.order(site.kitchen, 2), true))
   site.contractor.send(Server.orders.cancel(site.order(site.kitchen, 1), "Ann's loan fell through"))
   reassign(site.contractor, "ann", from: buying(site.house.id), to: buying(none))
   (bo, _) = invited("bo", :buyer, site.house.id)
@@ -108,17 +106,14 @@ test "the next buyer takes the orders over, but not the last one's name or reaso
 test "a buyer reads a reason only if they've had the house ever since" with test_tabs {
   play(() => {
     (site, bo) = resold_site()
-    (house_id, room_id) = (site.house.id, site.kitchen.id)
-    _ = add_extra(site.contractor, extras.Details { ..outlet(), name: "Light" })
-    light = bo.send(Server.ordering.offers(house_id, room_id))[1].quote
-    order_id = bo.send(Server.ordering.place(Seen.of(light), 1, ""))
-    order = shown_in(site.kitchen, order_id)
+    house_id = site.house.id
+    order = site.order(site.kitchen, 1, extra: "Ceiling light", buyer: bo)
     site.contractor.send(Server.orders.cancel(order, "No joist there"))
     (cy, _) = invited("cy", :buyer, house_id)
 
-    with_reason = "Contractor canceled 1 × Light in Kitchen: “No joist there”"
-    without = "Contractor canceled 1 × Light in Kitchen."
-    by_bo = "bo ordered 1 × Light in Kitchen, at $85 each."
+    with_reason = "Contractor canceled 1 × Ceiling light in Kitchen: “No joist there”"
+    without = "Contractor canceled 1 × Ceiling light in Kitchen."
+    by_bo = "bo ordered 1 × Ceiling light in Kitchen, at $140 each."
     expect story(site, bo)[..2] == [with_reason, by_bo]
     expect story(site, cy)[..2] == [without, by_bo]
 
@@ -129,7 +124,8 @@ test "a buyer reads a reason only if they've had the house ever since" with test
     expect story(site, bo)[..2] == [with_reason, by_bo]
 
     reassign(site.contractor, "bo", from: here, to: next_door)
-    expect story(site, cy)[1] == "A previous buyer ordered 1 × Light in Kitchen, at $85 each."
+    expect story(site, cy)[1]
+      == "A previous buyer ordered 1 × Ceiling light in Kitchen, at $140 each."
     reassign(site.contractor, "bo", from: next_door, to: here)
     for buyer in [bo, cy] { expect story(site, buyer)[..2] == [without, by_bo] }
   })

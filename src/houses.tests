@@ -1,7 +1,6 @@
 import test_tabs { css }
 import server/scenarios { anonymous }
 import ../share/pricing { Stage }
-import ./account
 import ./helpers { invited, new_house, signed_in }
 import ./main { play }
 import ./setup
@@ -46,12 +45,12 @@ test "each room is drawn and labeled at its own stage, for the buyer and the cre
   play(() => {
     site = Site.open()
     (stage, drawn_with) = each((Stage.closed_walls, ".board"), (Stage.painted, ".paint"))
-    site.advance(site.bedroom, to: stage)
+    site.advance(site.den, to: stage)
     for (person, room) in [(copy site.ann, ".cutaway li"), (copy site.foreman, ".rooms li")] {
       tab = person.open_tab("/")
-      expect tab.has_text(css("{room}:has(.timber)"), "Kitchen")
-      expect tab.has_text(css("{room}:has(.timber)"), "Open walls")
-      expect tab.has_text(css("{room}:has({drawn_with})"), "Bedroom")
+      expect tab.count(css("{room}:has(.timber)")) == 2
+      expect tab.has_text(css("{room}:has(.timber)", showing: "Kitchen"), "Open walls")
+      expect tab.has_text(css("{room}:has({drawn_with})"), "Den")
       expect tab.has_text(css("{room}:has({drawn_with})"), stage.label)
     }
   })
@@ -60,7 +59,7 @@ test "each room is drawn and labeled at its own stage, for the buyer and the cre
 test "a seven-room house has its rooms drawn equally wide" with test_tabs {
   play(() => {
     site = Site.open()
-    for n in 3..=7 {
+    for n in 4..=7 {
       site.contractor.send(Server.setup.add_room(site.house.id, "Room {n}"))
     }
 

@@ -7,7 +7,9 @@ import server/scenarios {
   TestClient, anonymous, checkpoint, kill, main_host, set_peer, start, wait,
 }
 import ./account
-import ./helpers { buying, id_of, invited, mailed_code, new_house, reassign, reassigning, signed_in }
+import ./helpers {
+  buying, id_of, invited, mailed_code, new_house, reassign, reassigning, signed_in,
+}
 import ./main { play }
 import ./people { Assignment }
 import ./reset

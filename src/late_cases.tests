@@ -6,7 +6,10 @@ import time
 import server/scenarios { Checkpoint, TestClient, kill, move_clock, set_peer, start, wait }
 import ../share/pricing { Prices, Usd }
 import ./extras { Details }
-import ./helpers { add_extra, after_mail, buying, invited, mail_to, new_house, outlet, position, reassign, server_time, setting, signed_in, tab_in }
+import ./helpers {
+  add_extra, after_mail, buying, invited, mail_to, new_house, outlet, position, reassign,
+  server_time, setting, signed_in, tab_in,
+}
 import ./history
 import ./houses { Room }
 import ./main { play }
@@ -212,14 +215,14 @@ test "a request takes a house's 500th place, and keeps it until it's accepted" {
   set_time_limit(2m)
   play(() => {
     site = Site.open()
-    for _ in 0..499 { _ = site.order(site.bedroom, 1) }
+    for _ in 0..499 { _ = site.order(site.den, 1) }
     site.close_orders(site.kitchen)
     request = site.ask(site.kitchen, 1)
     full = "A house can have up to 500 orders, counting waiting requests. Remove one before you add another."
     expect site.ask(site.kitchen, 1) fails e and e.message == full
-    expect site.order(site.bedroom, 1) fails e and e.message == full
+    expect site.order(site.den, 1) fails e and e.message == full
 
-    _ = site.foreman.send(setting(site.kitchen_now(), none))
+    _ = site.foreman.send(setting(site.room("Kitchen"), none))
     expect site.waiting().size == 1
     _ = site.foreman.send(Server.requests.accept(request))
     expect site.orders().size == 500
@@ -229,7 +232,7 @@ test "a request takes a house's 500th place, and keeps it until it's accepted" {
 test "a handover lapses a request and clears a deadline for good" with test_tabs {
   play(() => {
     site = Site.open()
-    site.wire(site.order(site.bedroom, 1))
+    site.wire(site.order(site.den, 1))
     for room in site.house.rooms { site.advance(room, to: :painted) }
     site.close_orders(site.kitchen)
     _ = site.ask(site.kitchen, 1)
@@ -240,7 +243,7 @@ test "a handover lapses a request and clears a deadline for good" with test_tabs
     expect tab.has_text(css("dialog"), "1 waiting request will lapse.")
     tab.click("Hand it over")
     tab.click("Reopen")
-    expect site.waiting().is_empty() and site.kitchen_now().deadline is none
+    expect site.waiting().is_empty() and site.room("Kitchen").deadline is none
     expect site.orders().map(it => it.total) == [85]
   })
 }

@@ -8,7 +8,9 @@ import ../share/pricing { Price, Prices, Stage, Usd }
 import ./account
 import ./extras { Details }
 import ./handover
-import ./helpers { add_extra, after_mail, invited, mail_to, new_house, outlet, pick, server_time, setting, signed_in }
+import ./helpers {
+  add_extra, after_mail, invited, mail_to, new_house, outlet, pick, server_time, setting, signed_in,
+}
 import ./history { ShownEvent }
 import ./houses
 import ./main { play }

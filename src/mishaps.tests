@@ -31,7 +31,7 @@ test "of an order and a closing at the same moment, exactly one goes through" {
       })
 
       expect replies.count(reply => reply.status() == 200) == 1
-      kitchen = site.kitchen_now()
+      kitchen = site.room("Kitchen")
       is_ordered = replies[order_turn].status() == 200
       expect (kitchen.stage, kitchen.unwired)
         == if is_ordered { (Stage.open_walls, 1) } else { (Stage.closed_walls, 0) }
@@ -69,7 +69,7 @@ test "two foremen who press at the same moment move a room one stage" {
     simulate(only: [], () => {
       replies = tasks.map_index(2, turn => foremen[turn].post_call(closing))
       expect replies.count(reply => reply.status() == 200) == 1
-      expect site.kitchen_now().stage is :closed_walls
+      expect site.room("Kitchen").stage is :closed_walls
     })
   })
 }
@@ -82,7 +82,7 @@ test "a foreman who confirms after an order has come in is told why the room sta
     _ = site.order(site.kitchen, 2)
     tab.click(css("dialog button", text: "Close the walls"))
     expect tab.has_text(css("body"), "Kitchen can't move on until its extras are wired.")
-    expect site.kitchen_now().stage is :open_walls
+    expect site.room("Kitchen").stage is :open_walls
   })
 }
 
@@ -106,7 +106,7 @@ test "a tick on an order that has just been removed is taken back, with the reas
   play(() => {
     site = Site.open()
     order = site.order(site.kitchen, 2)
-    tab = site.electrician().open_tab("/wiring")
+    tab = site.electrician.open_tab("/wiring")
     tab.set_network(:late_request(2s))
     tab.click(css("article input"))
     site.ann.send(Server.orders.remove(order))
@@ -146,10 +146,10 @@ test "after a restart, orders keep their prices and still hold their room up" {
     site.wire(site.order(site.kitchen, 1))
     site.advance(site.kitchen, to: :closed_walls)
     _ = site.order(site.kitchen, 1)
-    ordering.raise_prices(site)
+    site.raise_prices()
     kill()
     start([])
-    expect site.orders().map(it => (it.total, it.is_wired)) == [(85, true), (160, false)]
+    expect site.orders().map(it => (it.total, it.is_wired)) == [(85, true), (165, false)]
     expect site.foreman.send(Server.stages.advance(position(site.kitchen, :closed_walls))) fails e
       and e.message.ends_with("waiting for 1.")
   })

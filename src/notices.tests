@@ -2,11 +2,13 @@ import calls { Edit }
 import time
 import server/scenarios { Checkpoint, checkpoint, kill, set_peer, start, wait }
 import ./handover
-import ./helpers { after_mail, buying, id_of, invited, mail_to, position, reassign, server_time, setting }
+import ./helpers {
+  after_mail, buying, id_of, invited, mail_to, position, reassign, server_time, setting,
+}
 import ./lots { Lots }
 import ./main { play }
 import ./people { Assignment }
-import ./requests { late_site }
+import ./requests
 import ./site { Site, as_shown }
 import ./stages
 import ./orders
@@ -19,7 +21,7 @@ fn news(site: Site, since: Checkpoint) -> List<Text> {
   wait(30s)
   ending: Text = "\n\nSee how your house stands now:\nhttps://app.example/houses/{site.house.id}"
   mail_to("ann", since).map(text => {
-    Text(text.trim().strip_prefix("About Lot 4:\n\n")?.strip_suffix(ending) else panic("{text}"))
+    Text(text.trim().strip_prefix("About Lot 1:\n\n")?.strip_suffix(ending) else panic("{text}"))
   })
 }
 
@@ -35,34 +37,36 @@ test "a deadline is mailed in the foreman's zone, or else in UTC, and so is lift
 
     at = time.parse("2027-03-19T22:00:00Z")
     for to in [at, at, none] {
-      _ = site.foreman.send(setting(site.kitchen_now(), to, is_for_all: true, zone_name: zone_name))
+      _ = site.foreman.send(
+        setting(site.room("Kitchen"), to, is_for_all: true, zone_name: zone_name)
+      )
       wait(5s)
     }
 
     expect news(site, since) == [
-      "Orders close on {shown} for:\n- Kitchen\n- Bedroom\n\nAfter that you can only make a request, which the foreman may decline.",
-      "The foreman has lifted the deadline for ordering extras in:\n- Kitchen\n- Bedroom",
+      "Orders close on {shown} for:\n- Kitchen\n- Office\n- Den\n\nAfter that you can only make a request, which the foreman may decline.",
+      "The foreman has lifted the deadline for ordering extras in:\n- Kitchen\n- Office\n- Den",
     ]
   })
 }
 
 test "an answer is mailed with its price and reason, and what a buyer does isn't mailed" {
   play(() => {
-    (site, since) = (late_site(), after_mail())
+    (site, since) = (Site.past_deadlines(), after_mail())
     site.ann.send(Server.requests.withdraw(site.ask(site.kitchen, 1)))
     _ = site.foreman.send(Server.requests.accept(site.ask(site.kitchen, 2)))
     wait(5s)
-    site.foreman.send(Server.requests.decline(site.ask(site.bedroom, 3), "The board is up"))
+    site.foreman.send(Server.requests.decline(site.ask(site.den, 3), "The board is up"))
     expect news(site, since) == [
       "The foreman has accepted this request, so it's now an order:\n- 2 × Outlet in Kitchen, at $85.00 each: $170.00",
-      "The foreman has declined this request:\n- 3 × Outlet in Bedroom, at $85.00 each: $255.00\n\nThe reason: The board is up\n\n{no_charge}",
+      "The foreman has declined this request:\n- 3 × Outlet in Den, at $85.00 each: $255.00\n\nThe reason: The board is up\n\n{no_charge}",
     ]
   })
 }
 
 test "whatever characters a reason has, its mail arrives" {
   play(() => {
-    (site, since) = (late_site(), after_mail())
+    (site, since) = (Site.past_deadlines(), after_mail())
     reason = each("a\rb", "a\r\n.\r\nb", "a\u{0}b", "😀".repeat(300))
     site.foreman.send(Server.requests.decline(site.ask(site.kitchen, 1), reason))
     expect news(site, since).size == 1
@@ -71,7 +75,7 @@ test "whatever characters a reason has, its mail arrives" {
 
 test "a move or a handover sends one mail with all that lapsed, and none if nothing did" {
   play(() => {
-    site = late_site()
+    site = Site.past_deadlines()
     _ = (site.ask(site.kitchen, 1), site.ask(site.kitchen, 2))
     since = after_mail()
     for room in site.house.rooms { site.advance(room, to: :painted) }
@@ -79,17 +83,17 @@ test "a move or a handover sends one mail with all that lapsed, and none if noth
       "The foreman has moved Kitchen to closed walls, so these requests have lapsed:\n- 1 × Outlet in Kitchen, at $85.00 each: $85.00\n- 2 × Outlet in Kitchen, at $85.00 each: $170.00\n\n{no_charge}",
     ]
 
-    site.close_orders(site.bedroom)
-    _ = site.ask(site.bedroom, 1)
+    site.close_orders(site.den)
+    _ = site.ask(site.den, 1)
     (press, cause) = each(
       (Server.handover.hand_over(site.house.id), "handed the house over"),
-      (Server.stages.move_back(position(site.bedroom, :painted)), "moved Bedroom to closed walls"),
+      (Server.stages.move_back(position(site.den, :painted)), "moved Den to closed walls"),
     )
 
     later = after_mail()
     site.foreman.send(press)
     expect news(site, later) == [
-      "The foreman has {cause}, so this request has lapsed:\n- 1 × Outlet in Bedroom, at $240.00 each: $240.00\n\n{no_charge}",
+      "The foreman has {cause}, so this request has lapsed:\n- 1 × Outlet in Den, at $240.00 each: $240.00\n\n{no_charge}",
     ]
   })
 }
@@ -119,7 +123,7 @@ test "mail that's held up goes only to those who have had the house all along, a
     office.send(Server.people.disable_buyer(id_of(office, "disabled"), site.house.id, true))
     kill()
     start([])
-    expect site.kitchen_now().deadline is not none
+    expect site.room("Kitchen").deadline is not none
     back = checkpoint()
     set_peer("smtp", :ok)
     wait(15m)

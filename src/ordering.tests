@@ -1,7 +1,6 @@
 import calls { Edit }
 import test_tabs { BrowserTab, css }
 import server/scenarios { becomes_true, wait }
-import ./account
 import ./extras { Details }
 import ./helpers { invited, new_house, outlet, position }
 import ./main { play }
@@ -12,22 +11,12 @@ import ./handover
 
 with scenarios
 
-// Doubles the price of an outlet at every stage.
-pub fn raise_prices(site: Site) {
-  dearer = Details {
-    ..outlet(),
-    prices: Prices { open_walls: 170, closed_walls: 320, painted: 480 },
-  }
-
-  _ = site.contractor.send(Server.extras.update(site.outlet_id, Edit.of(outlet(), dearer)))
-}
-
 test "an order is charged by the stage of its own room, and keeps that price" {
   play(() => {
     site = Site.open()
-    site.advance(site.bedroom, to: :painted)
-    _ = (site.order(site.kitchen, 3), site.order(site.bedroom, 2))
-    raise_prices(site)
+    site.advance(site.den, to: :painted)
+    _ = (site.order(site.kitchen, 3), site.order(site.den, 2))
+    site.raise_prices()
     _ = site.order(site.kitchen, 1)
     expect site.orders().map(it => "{it.stage.name} {it.quantity} × {it.unit_price} = {it.total}")
       == [
@@ -41,7 +30,7 @@ test "an order is charged by the stage of its own room, and keeps that price" {
 test "an order from a screen that shows an earlier stage is refused, even at the same price" {
   play(() => {
     site = Site.open()
-    quote = Quote { ..site.quote(site.kitchen), unit_price: each(85, 160) }
+    quote = Quote { ..site.quote(site.kitchen), unit_price: each(85, 165) }
     site.advance(site.kitchen, to: :closed_walls)
     expect site.ann.send(Server.ordering.place(Seen.of(quote), 1, "")) fails e
       and e.message
@@ -58,11 +47,12 @@ test "an order is refused if its extra has been repriced, changed or withdrawn" 
     expect site.ann.send(renamed) fails e and e.message.contains("has changed this extra")
 
     ordering = Server.ordering.place(Seen.of(quote), 1, "")
-    raise_prices(site)
+    site.raise_prices()
     expect site.ann.send(ordering) fails e and e.message.contains("price of this extra has changed")
     site.contractor.send(Server.extras.set_offered(site.outlet_id, false))
     expect site.ann.send(ordering) fails e and e.message.contains("Outlet is no longer offered")
-    expect site.ann.send(Server.ordering.offers(site.house.id, site.kitchen.id)).is_empty()
+    offers = site.ann.send(Server.ordering.offers(site.house.id, site.kitchen.id))
+    expect offers.size == 7 and offers.all(it => it.quote.name != "Outlet")
   })
 }
 
@@ -71,19 +61,18 @@ test "only a house's own buyers can order for it, or remove an order" {
     site = Site.open()
     ordering = Server.ordering.place(Seen.of(site.quote(site.kitchen)), 1, "")
     removing = Server.orders.remove(site.order(site.kitchen, 1))
-    (neighbor, _) = invited("bo", :buyer, new_house(site.contractor, "Lot 5").id)
+    (neighbor, _) = site.add_neighbor()
     for outsider in [neighbor, invited("mal").0] {
       expect outsider.send(ordering) fails e and e.kind is :not_found
       expect outsider.send(removing) fails e and e.kind is :not_found
     }
 
-    for worker in [copy site.contractor, copy site.foreman, site.electrician()] {
+    for worker in [copy site.contractor, copy site.foreman, copy site.electrician] {
       expect worker.send(ordering) fails e and e.kind is :forbidden
       expect worker.send(removing) fails e and e.kind is :forbidden
     }
 
-    (partner, _) = invited("al", :buyer, site.house.id)
-    partner.send(removing)
+    site.add_partner().send(removing)
     expect site.ann.send(removing) fails e and e.message == "That order has been removed."
   })
 }
@@ -92,7 +81,7 @@ test "a house takes 500 orders in all its rooms, and another once one is removed
   set_time_limit(2m)
   play(() => {
     site = Site.open()
-    ordered = List.filled_by(500, n => site.order(site.house.rooms[n % 2], 99))
+    ordered = List.filled_by(500, n => site.order(site.house.rooms[n % 3], 99))
     one_more = Server.ordering.place(Seen.of(site.quote(site.kitchen)), 1, "")
     expect site.ann.send(one_more) fails e
       and e.message == "A house can have up to 500 orders. Remove one before you add another."
@@ -114,20 +103,22 @@ fn open_kitchen(site: Site) -> BrowserTab {
   tab
 }
 
-fn prices_shown(tab: BrowserTab) -> List<Text> { tab.texts(css("td .today, td .later > *")) }
+fn outlet_prices(tab: BrowserTab) -> List<Text> {
+  tab.texts(css("tr:has([aria-label='Add Outlet']) :is(.today, .later > *)"))
+}
 
 test "a buyer sees today's price beside the price for waiting, at each stage" with test_tabs {
   play(() => {
     site = Site.open()
     tab = open_kitchen(site)
     expect tab.texts(css("th")) == ["Extra", "Today", "Once walls close", "Once painted", "Add"]
-    expect prices_shown(tab) == ["$85", "$160", "$75 more", "$240", "$155 more"]
+    expect outlet_prices(tab) == ["$85", "$165", "$80 more", "$240", "$155 more"]
 
     site.advance(site.kitchen, to: :closed_walls)
-    expect becomes_true(15s, () => prices_shown(tab) == ["$160", "$240", "$80 more"])
+    expect becomes_true(15s, () => outlet_prices(tab) == ["$165", "$240", "$75 more"])
     expect tab.texts(css("th")) == ["Extra", "Today", "Once painted", "Add"]
     site.foreman.send(Server.stages.advance(position(site.kitchen, :closed_walls)))
-    expect becomes_true(15s, () => prices_shown(tab) == ["$240"])
+    expect becomes_true(15s, () => outlet_prices(tab) == ["$240"])
   })
 }
 
@@ -136,7 +127,7 @@ test "a later price that's the same or lower isn't shown as a rise" with test_ta
     site = Site.open()
     odd = Details { ..outlet(), prices: Prices { open_walls: 85, closed_walls: 85, painted: 60.5 } }
     _ = site.contractor.send(Server.extras.update(site.outlet_id, Edit.of(outlet(), odd)))
-    expect prices_shown(open_kitchen(site)) == ["$85", "$85", "no change", "$60.50", "$24.50 less"]
+    expect outlet_prices(open_kitchen(site)) == ["$85", "$85", "no change", "$60.50", "$24.50 less"]
   })
 }
 
@@ -144,8 +135,8 @@ test "a buyer orders, sees it in the room's and the house's totals, and removes 
   play(() => {
     site = Site.open()
     site.wire(site.order(site.kitchen, 1))
-    site.advance(site.bedroom, to: :closed_walls)
-    _ = site.order(site.bedroom, 2)
+    site.advance(site.den, to: :closed_walls)
+    _ = site.order(site.den, 2)
 
     tab = open_kitchen(site)
     tab.click("Add Outlet")
@@ -154,7 +145,7 @@ test "a buyer orders, sees it in the room's and the house's totals, and removes 
     expect tab.is_visible("Choose a number from 1 to 99.")
     tab.type("How many", "3")
     tab.type("Where in the room", "Island")
-    expect tab.texts(css("dialog dd")) == ["$255", "$480", "$720"]
+    expect tab.texts(css("dialog dd")) == ["$255", "$495", "$720"]
     tab.click("Place order")
     expect tab.texts(css("aside strong")) == ["1 × Outlet", "$85", "3 × Outlet", "$255", "$340"]
     expect tab.texts(css("aside .status")) == ["Wired", "To be wired"] and tab.is_visible("Island")
@@ -162,9 +153,9 @@ test "a buyer orders, sees it in the room's and the house's totals, and removes 
     expect not tab.is_visible("Remove 1 × Outlet")
 
     tab.click("All rooms")
-    expect tab.texts(css(".ordered")) == ["4 extras · $340", "2 extras · $320"]
-    expect tab.texts(css(".totals p")) == ["$660", "6 ordered, 1 wired"]
-    expect tab.texts(css(".progress .muted")) == ["1 room", "1 room", "0 rooms"]
+    expect tab.texts(css(".ordered")) == ["4 extras · $340", "2 extras · $330"]
+    expect tab.texts(css(".totals p")) == ["$670", "6 ordered, 1 wired"]
+    expect tab.texts(css(".progress .muted")) == ["2 rooms", "1 room", "0 rooms"]
 
     tab.click("Kitchen")
     tab.click("Remove 3 × Outlet")
@@ -189,12 +180,12 @@ test "if the walls close while a buyer is ordering, they have to agree to the ne
     tab.set_network(:ok)
     expect becomes_true(15s, () => tab.is_visible("Continue at this price"))
     expect tab.has_text(css("dialog"), "Nothing was ordered.") and site.orders().is_empty()
-    expect tab.has_text(css("dialog"), "Outlet is $160 each") and tab.is_disabled("Place order")
+    expect tab.has_text(css("dialog"), "Outlet is $165 each") and tab.is_disabled("Place order")
 
     tab.click("Continue at this price")
-    expect tab.texts(css("dialog dd")) == ["$160", "$240"]
+    expect tab.texts(css("dialog dd")) == ["$165", "$240"]
     tab.click("Place order")
-    expect site.orders().map(it => "{it.placement} {it.total}") == ["Island 160.00"]
+    expect site.orders().map(it => "{it.placement} {it.total}") == ["Island 165.00"]
   })
 }
 
@@ -227,7 +218,7 @@ test "whichever prices change, the order dialog shows the new ones or asks the b
 
     prices = Prices {
       open_walls: each(85, 90),
-      closed_walls: each(160, 150),
+      closed_walls: each(165, 150),
       painted: each(240, 300),
     }
 

@@ -1,22 +1,19 @@
 import calls { Seen }
 import test_tabs { css }
 import server/scenarios { becomes_true }
-import ./helpers { invited, new_house }
 import ./main { play }
 import ./setup
 import ./site { Site }
-import ./ordering
-import ./houses
 
 with scenarios
 
-// The kitchen has 2 wired at $85 and 1 unwired at $160, and the bedroom 3 unwired at $240.
+// The kitchen has 2 wired at $85 and 1 unwired at $165, and the den 3 unwired at $240.
 fn site_with_orders() -> Site {
   site = Site.open()
   site.wire(site.order(site.kitchen, 2, "Island"))
   site.advance(site.kitchen, to: :closed_walls)
-  site.advance(site.bedroom, to: :painted)
-  _ = (site.order(site.bedroom, 3), site.order(site.kitchen, 1))
+  site.advance(site.den, to: :painted)
+  _ = (site.order(site.den, 3), site.order(site.kitchen, 1))
   site
 }
 
@@ -24,10 +21,10 @@ test "a statement has each order at its own price, with subtotals and a total" w
   play(() => {
     tab = site_with_orders().ann.open_tab("/")
     tab.click("Statement")
-    expect tab.texts(css(".stats dd")) == ["$1,050", "$170", "$880"]
-    expect tab.texts(css(".subtotal")) == ["$330", "$720"]
+    expect tab.texts(css(".stats dd")) == ["$1,055", "$170", "$885"]
+    expect tab.texts(css(".subtotal")) == ["$335", "$720"]
     expect tab.texts(css("tr:has(.extra) td.numeric"))
-      == ["2 × $85", "$170", "1 × $160", "$160", "3 × $240", "$720"]
+      == ["2 × $85", "$170", "1 × $165", "$165", "3 × $240", "$720"]
     expect tab.texts(css(".accepted small")) == ["Open walls", "Closed walls", "Painted"]
     expect tab.texts(css("td button.small")) == ["Change room", "Remove", "Change room", "Remove"]
   })
@@ -40,15 +37,15 @@ test "a statement has its rooms in the house's order, and counts their extras" w
       site.contractor.send(Server.setup.add_room(site.house.id, name))
     }
 
-    _ = site.order(site.ann.send(Server.houses.one(site.house.id)).rooms[3], 1)
+    _ = site.order(site.room("Attic"), 1)
     tab = site.ann.open_tab("/houses/{site.house.id}/statement")
-    headings: List<Text> = ["Kitchen · 3 extras", "Bedroom · 3 extras", "Attic · 1 extra"]
+    headings: List<Text> = ["Kitchen · 3 extras", "Den · 3 extras", "Attic · 1 extra"]
     expect tab.texts(css(".table-group button")) == headings
     tab.click("Amount")
     expect tab.texts(css(".table-group button")) == headings
-    tab.click(css(".table-group button", text: "Bedroom · 3 extras"))
+    tab.click(css(".table-group button", text: "Den · 3 extras"))
     expect tab.texts(css("tr:has(.extra) td.numeric"))
-      == ["1 × $160", "$160", "2 × $85", "$170", "1 × $85", "$85"]
+      == ["1 × $165", "$165", "2 × $85", "$170", "1 × $85", "$85"]
   })
 }
 
@@ -59,11 +56,11 @@ test "the contractor cancels an order, and the buyer can read why" with test_tab
     office.click("Cancel 3 × Outlet")
     office.type("Reason", "That circuit is full.")
     office.click("Cancel the order")
-    expect office.texts(css(".stats dd")) == ["$330", "$170", "$160"]
+    expect office.texts(css(".stats dd")) == ["$335", "$170", "$165"]
 
     tab = site.ann.open_tab("/houses/{site.house.id}/history")
     expect tab.texts(css(".event")).first()
-      == "Contractor canceled 3 × Outlet in Bedroom: “That circuit is full.”"
+      == "Contractor canceled 3 × Outlet in Den: “That circuit is full.”"
   })
 }
 
@@ -72,7 +69,7 @@ test "only the contractor can cancel an order, and not one that's wired" {
     site = Site.open()
     order = site.order(site.kitchen, 1)
     canceling = Server.orders.cancel(order, "No room.")
-    for person in [copy site.ann, copy site.foreman, site.electrician()] {
+    for person in [copy site.ann, copy site.foreman, copy site.electrician] {
       expect person.send(canceling) fails e and e.kind is :forbidden
     }
 
@@ -85,14 +82,12 @@ test "the contractor's totals and download cover the whole site, or what's searc
     with test_tabs {
   play(() => {
     site = site_with_orders()
-    house = new_house(site.contractor, "Heron Court")
-    (bo, _) = invited("bo", :buyer, house.id)
-    quote = copy bo.send(Server.ordering.offers(house.id, house.rooms[0].id))[0].quote
-    _ = bo.send(Server.ordering.place(Seen.of(quote), 4, "=1+1, by the door"))
+    (bo, house) = site.add_neighbor(lot: "Heron Court")
+    _ = site.order(house.rooms[0], 4, "=1+1, by the door", buyer: bo)
 
     office = site.contractor.open_tab("/orders")
-    expect office.texts(css(".stats dd")) == ["$1,390", "$170", "$1,220"]
-    expect office.texts(css("td.numeric")) == ["4", "$340", "1", "$160", "3", "$720", "2", "$170"]
+    expect office.texts(css(".stats dd")) == ["$1,395", "$170", "$1,225"]
+    expect office.texts(css("td.numeric")) == ["4", "$340", "1", "$165", "3", "$720", "2", "$170"]
     office.type(css("input[type=search]"), "heron")
     expect becomes_true(2s, () => office.texts(css(".stats dd")) == ["$340", "$0", "$340"])
 

@@ -3,9 +3,10 @@ import tasks
 import test_tabs { css }
 import server/scenarios { move_clock, wait }
 import ../share/pricing { Prices }
-import ./account
 import ./extras { Details }
-import ./helpers { buying, id_of, invited, new_house, outlet, position, reassign, server_time, setting }
+import ./helpers {
+  buying, id_of, invited, new_house, outlet, position, reassign, server_time, setting,
+}
 import ./main { play }
 import ./people { Assignment }
 import ./setup
@@ -13,13 +14,6 @@ import ./site { Site }
 import ./stages
 
 with scenarios
-
-// Both of its rooms are past their deadlines.
-pub fn late_site() -> Site {
-  site = Site.open()
-  for room in site.house.rooms { site.close_orders(room) }
-  site
-}
 
 test "a buyer can ask only past the deadline, and from a screen that's up to date" {
   play(() => {
@@ -44,29 +38,26 @@ test "a buyer can ask only past the deadline, and from a screen that's up to dat
     expect site.waiting().map(it => "{it.room_name} {it.placement} {it.total}")
       == ["Kitchen Island 255.00"]
     expect site.orders().is_empty()
-      and (site.kitchen_now().total, site.kitchen_now().unwired) == (0, 0)
+      and (site.room("Kitchen").total, site.room("Kitchen").unwired) == (0, 0)
   })
 }
 
 test "only a house's own buyers can ask, or withdraw a request" {
   play(() => {
-    site = late_site()
+    site = Site.past_deadlines()
     asking = Server.requests.ask(Seen.of(site.quote(site.kitchen)), 1, "")
     withdrawing = Server.requests.withdraw(site.ask(site.kitchen, 1))
-    for outsider in [
-      invited("bo", :buyer, new_house(site.contractor, "Lot 5").id).0,
-      invited("mal").0,
-    ] {
+    for outsider in [site.add_neighbor().0, invited("mal").0] {
       expect outsider.send(asking) fails e and e.kind is :not_found
       expect outsider.send(withdrawing) fails e and e.kind is :not_found
     }
 
-    for worker in [copy site.contractor, copy site.foreman, site.electrician()] {
+    for worker in [copy site.contractor, copy site.foreman, copy site.electrician] {
       expect worker.send(asking) fails e and e.kind is :forbidden
       expect worker.send(withdrawing) fails e and e.kind is :forbidden
     }
 
-    invited("al", :buyer, site.house.id).0.send(withdrawing)
+    site.add_partner().send(withdrawing)
     expect site.ann.send(withdrawing) fails e and e.message == "That request is no longer waiting."
   })
 }
@@ -76,8 +67,8 @@ test "a request outlasts its deadline and keeps its room, but lapses when that m
     site = Site.open()
     site.advance(site.kitchen, to: :closed_walls)
     for room in site.house.rooms { site.close_orders(room) }
-    _ = (site.ask(site.bedroom, 2), site.ask(site.kitchen, 1))
-    _ = site.foreman.send(setting(site.kitchen_now(), each(none, some(server_time() + 1h))))
+    _ = (site.ask(site.den, 2), site.ask(site.kitchen, 1))
+    _ = site.foreman.send(setting(site.room("Kitchen"), each(none, some(server_time() + 1h))))
     expect site.waiting().map(it => it.quantity) == [2, 1]
     expect site.contractor.send(Server.setup.remove_room(site.house.id, site.kitchen.id)) fails e
       and e.message == "Kitchen has a waiting request, so it can't be deleted."
@@ -91,10 +82,8 @@ test "a request outlasts its deadline and keeps its room, but lapses when that m
 
 test "a request lapses for good when whoever asked stops buying the house, and no other does" {
   play(() => {
-    site = late_site()
-    (al, _) = invited("al", :buyer, site.house.id)
-    _ = site.ask(site.kitchen, 1)
-    _ = al.send(Server.requests.ask(Seen.of(site.quote(site.kitchen)), 2, ""))
+    site = Site.past_deadlines()
+    _ = (site.ask(site.kitchen, 1), site.ask(site.kitchen, 2, buyer: site.add_partner()))
 
     (ann_id, here) = (id_of(site.contractor, "ann"), buying(site.house.id))
     site.contractor.send(Server.people.disable_buyer(ann_id, site.house.id, true))
@@ -103,7 +92,7 @@ test "a request lapses for good when whoever asked stops buying the house, and n
 
     away = each(
       Assignment { role: :buyer },
-      Assignment { role: :buyer, house_id: new_house(site.contractor, "Lot 5").id },
+      Assignment { role: :buyer, house_id: new_house(site.contractor, "Lot 2").id },
       Assignment { role: :foreman },
     )
 
@@ -118,9 +107,9 @@ test "a request lapses for good when whoever asked stops buying the house, and n
 
 test "only the foreman answers a request, and only once" {
   play(() => {
-    site = late_site()
+    site = Site.past_deadlines()
     request = site.ask(site.kitchen, 3, "Island")
-    for person in [copy site.ann, copy site.contractor, site.electrician()] {
+    for person in [copy site.ann, copy site.contractor, copy site.electrician] {
       expect person.send(Server.requests.accept(request)) fails e and e.kind is :forbidden
       expect person.send(Server.requests.decline(request, "No")) fails e and e.kind is :forbidden
     }
@@ -143,7 +132,7 @@ test "only the foreman answers a request, and only once" {
 
 test "a request can't be accepted while its extra isn't what the buyer saw" {
   play(() => {
-    site = late_site()
+    site = Site.past_deadlines()
     accepting = Server.requests.accept(site.ask(site.kitchen, 1))
     changed = each(
       Details { ..outlet(), name: "Socket" },
@@ -169,7 +158,7 @@ test "a request can't be accepted while its extra isn't what the buyer saw" {
 test "of an acceptance and a withdrawal or a move at the same moment, exactly one goes through" {
   set_time_limit(2m)
   play(() => {
-    site = late_site()
+    site = Site.past_deadlines()
     (request, is_move) = (site.ask(site.kitchen, 1), each(false, true))
     (rival, other) = if is_move {
       (invited("gus", :foreman).0, Server.stages.advance(position(site.kitchen, :open_walls)))
@@ -190,7 +179,7 @@ test "of an acceptance and a withdrawal or a move at the same moment, exactly on
       expect replies.count(reply => reply.status() == 200) == 1 and site.waiting().is_empty()
       is_accepted = replies[accept_turn].status() == 200
       expect site.orders().size == if is_accepted { 1 } else { 0 }
-      expect (site.kitchen_now().stage is :closed_walls) == (is_move and not is_accepted)
+      expect (site.room("Kitchen").stage is :closed_walls) == (is_move and not is_accepted)
     })
   })
 }
@@ -198,7 +187,7 @@ test "of an acceptance and a withdrawal or a move at the same moment, exactly on
 test "a request becomes one order, even if the server crashes or its disk fails" {
   set_time_limit(2m)
   play(() => {
-    site = late_site()
+    site = Site.past_deadlines()
     accepting = Server.requests.accept(site.ask(site.kitchen, 2))
     _ = simulate(() => site.foreman.post_call(accepting))
     _ = site.foreman.post_call(accepting)
@@ -214,7 +203,7 @@ test "a buyer asks, sees the request apart from the room's orders, and withdraws
     site = Site.open()
     _ = site.order(site.kitchen, 1)
     for room in site.house.rooms { site.close_orders(room) }
-    _ = site.ask(site.bedroom, 9)
+    _ = site.ask(site.den, 9)
     tab = site.ann.open_tab("/houses/{site.house.id}/rooms/{site.kitchen.id}")
     expect not tab.is_visible("Add Outlet") and tab.count(css(".requests")) == 0
     tab.click("Request Outlet")
@@ -264,10 +253,10 @@ test "an order that misses its deadline isn't sent as a request until the buyer 
 
 test "a request isn't sent as an order either, if its deadline is lifted meanwhile" with test_tabs {
   play(() => {
-    site = late_site()
+    site = Site.past_deadlines()
     tab = site.ann.open_tab("/houses/{site.house.id}/rooms/{site.kitchen.id}")
     tab.click("Request Outlet")
-    _ = site.foreman.send(setting(site.kitchen_now(), none))
+    _ = site.foreman.send(setting(site.room("Kitchen"), none))
     wait(15s)
     expect tab.is_disabled("Send request")
     tab.click("Order instead")
@@ -278,18 +267,16 @@ test "a request isn't sent as an order either, if its deadline is lifted meanwhi
 
 test "the crew has the site's requests, oldest first, and the foreman answers them" with test_tabs {
   play(() => {
-    site = late_site()
-    next_door = new_house(site.contractor, "Lot 3")
-    (bo, _) = invited("bo", :buyer, next_door.id)
+    site = Site.past_deadlines()
+    (bo, next_door) = site.add_neighbor()
     site.close_orders(next_door.rooms[0])
-    _ = site.ask(site.bedroom, 2)
-    quote = copy bo.send(Server.ordering.offers(next_door.id, next_door.rooms[0].id))[0].quote
-    _ = bo.send(Server.requests.ask(Seen.of(quote), 4, ""))
+    _ = site.ask(site.den, 2)
+    _ = site.ask(next_door.rooms[0], 4, buyer: bo)
     _ = site.ask(site.kitchen, 3)
 
-    for worker in [site.electrician(), copy site.contractor] {
+    for worker in [copy site.electrician, copy site.contractor] {
       theirs = worker.open_tab("/requests")
-      expect theirs.texts(css("td a")) == ["Lot 4 · Bedroom", "Lot 3 · Kitchen", "Lot 4 · Kitchen"]
+      expect theirs.texts(css("td a")) == ["Lot 1 · Den", "Lot 2 · Kitchen", "Lot 1 · Kitchen"]
       expect theirs.count(css("td button, nav .badge")) == 0
       theirs.close()
     }
@@ -298,7 +285,7 @@ test "the crew has the site's requests, oldest first, and the foreman answers th
     tab.click(css("nav a[href='/requests']"))
     expect tab.texts(css("td.numeric")) == ["$170", "$340", "$255"]
     expect tab.texts(css("nav .badge")) == ["3"]
-    tab.click("Accept 2 × Outlet in Bedroom")
+    tab.click("Accept 2 × Outlet in Den")
     tab.click(css("dialog button", text: "Accept"))
     tab.click("Decline 3 × Outlet in Kitchen")
     tab.type("Reason", "The board is up")
@@ -309,7 +296,7 @@ test "the crew has the site's requests, oldest first, and the foreman answers th
     expect not home.is_visible("Requests")
       and home.texts(css(".event"))[..2] == [
         "fay declined the request for 3 × Outlet in Kitchen: “The board is up”",
-        "fay accepted the request for 2 × Outlet in Bedroom, at $85 each.",
+        "fay accepted the request for 2 × Outlet in Den, at $85 each.",
       ]
   })
 }
@@ -320,7 +307,7 @@ test "before a move the foreman is told what will lapse, and again if more has c
     site = Site.open()
     site.advance(site.kitchen, to: :closed_walls)
     for room in site.house.rooms { site.close_orders(room) }
-    _ = (site.ask(site.kitchen, 3), site.ask(site.bedroom, 1))
+    _ = (site.ask(site.kitchen, 3), site.ask(site.den, 1))
     tab = site.foreman.open_tab("/houses/{site.house.id}/work")
     expect tab.texts(css(".asked")) == ["1 waiting request", "1 waiting request"]
 
@@ -338,13 +325,13 @@ test "before a move the foreman is told what will lapse, and again if more has c
     expect tab.has_text(css("dialog"), "2 waiting requests will lapse.")
       and site.waiting().size == 3
     tab.click(css("dialog button", text: button))
-    expect site.waiting().map(it => it.room_name) == ["Bedroom"]
+    expect site.waiting().map(it => it.room_name) == ["Den"]
   })
 }
 
 test "a foreman who is declining a request that has just been withdrawn is told" with test_tabs {
   play(() => {
-    site = late_site()
+    site = Site.past_deadlines()
     request = site.ask(site.kitchen, 3)
     tab = site.foreman.open_tab("/houses/{site.house.id}/rooms/{site.kitchen.id}")
     tab.click("Decline 3 × Outlet in Kitchen")

@@ -84,7 +84,7 @@ test "nothing that a buyer relies on can be deleted" {
     site = Site.open()
     (contractor, house_id) = (copy site.contractor, copy site.house.id)
     expect contractor.send(Server.setup.remove_house(house_id)) fails e
-      and e.message == "Lot 4 has a buyer. Take them off it under People first."
+      and e.message == "Lot 1 has a buyer. Take them off it under People first."
 
     order = site.order(site.kitchen, 1)
     removing_kitchen = Server.setup.remove_room(house_id, site.kitchen.id)
@@ -93,9 +93,10 @@ test "nothing that a buyer relies on can be deleted" {
 
     site.ann.send(Server.orders.remove(order))
     contractor.send(removing_kitchen)
-    expect contractor.send(Server.setup.remove_room(house_id, site.bedroom.id)) fails e
+    contractor.send(Server.setup.remove_room(house_id, site.office.id))
+    expect contractor.send(Server.setup.remove_room(house_id, site.den.id)) fails e
       and e.message == "A house needs at least one room."
     expect contractor.send(Server.setup.remove_house(house_id)) fails e
-      and e.message == "Work on Lot 4 has begun, so it stays on record."
+      and e.message == "Work on Lot 1 has begun, so it stays on record."
   })
 }

@@ -15,16 +15,17 @@ test "the foreman moves one room on to the last stage, and then back one" with t
     stages = css("article [aria-current=step]")
     tab.click("Close the walls in Kitchen")
     tab.click(css("dialog button", text: "Close the walls"))
-    expect tab.texts(stages) == ["Closed walls", "Open walls"]
+    expect tab.texts(stages) == ["Closed walls", "Open walls", "Open walls"]
     tab.click("Mark as painted in Kitchen")
     tab.click(css("dialog button", text: "Mark as painted"))
-    expect tab.texts(stages) == ["Painted", "Open walls"]
-    expect site.ann.open_tab("/").texts(css(".cutaway .stage")) == ["Painted", "Open walls"]
+    expect tab.texts(stages) == ["Painted", "Open walls", "Open walls"]
+    expect site.ann.open_tab("/").texts(css(".cutaway .stage"))
+      == ["Painted", "Open walls", "Open walls"]
 
     tab.click("More for Kitchen")
     tab.click("Move back to closed walls")
     tab.click("Move back")
-    expect tab.texts(stages) == ["Closed walls", "Open walls"]
+    expect tab.texts(stages) == ["Closed walls", "Open walls", "Open walls"]
   })
 }
 
@@ -36,7 +37,7 @@ test "a second press from an old screen doesn't move a room twice" {
     expect site.foreman.send(closing) fails e
       and e.message
         == "Someone has already moved Kitchen to “Closed walls”, so nothing was changed."
-    expect site.kitchen_now().stage is :closed_walls
+    expect site.room("Kitchen").stage is :closed_walls
   })
 }
 
@@ -55,7 +56,7 @@ test "nobody but the foreman is offered a move, or can make one" with test_tabs 
   play(() => {
     site = Site.open()
     site.advance(site.kitchen, to: :closed_walls)
-    for person in [copy site.ann, copy site.contractor, site.electrician()] {
+    for person in [copy site.ann, copy site.contractor, copy site.electrician] {
       tab = person.open_tab("/houses/{site.house.id}/work")
       expect tab.count(css("article button")) == 0
       seen = position(site.kitchen, :closed_walls)
@@ -84,11 +85,12 @@ test "the foreman sets a date for a whole house, and moving a room clears its ow
     tab.type("Date", "2027-03-05")
     tab.click(css("input[name=is_for_all]"))
     tab.click("Save")
-    expect tab.texts(css(".due")) == ["Walls close in 4 days", "Walls close in 4 days"]
+    soon = "Walls close in 4 days"
+    expect tab.texts(css(".due")) == [soon, soon, soon]
 
     site.advance(site.kitchen, to: :closed_walls)
-    expect site.kitchen_now().due is none
-    expect site.ann.open_tab("/").texts(css(".due")) == ["Walls close in 4 days"]
+    expect site.room("Kitchen").due is none
+    expect site.ann.open_tab("/").texts(css(".due")) == [soon, soon]
   })
 }
 
@@ -97,8 +99,8 @@ test "a date for a whole house leaves out the rooms that are at another stage" {
     site = Site.open()
     site.advance(site.kitchen, to: :closed_walls)
     change = Edit<time.Date?>.of(none, time.Date.of(2027, 3, 5))
-    _ = site.foreman.send(Server.stages.plan(position(site.bedroom, :open_walls), change, true))
-    expect site.kitchen_now().due is none
+    _ = site.foreman.send(Server.stages.plan(position(site.den, :open_walls), change, true))
+    expect site.room("Kitchen").due is none
     expect site.foreman.send(plan_for_march(site.kitchen, 9)) fails e
       and e.message.contains("already moved")
   })
@@ -110,7 +112,7 @@ test "a date is accepted until it's over everywhere" {
     wait(26h)  // It's now 11:00 UTC on March 2, and still March 1 in the far west.
     _ = site.foreman.send(plan_for_march(site.kitchen, 1))
     wait(1h)
-    expect site.foreman.send(plan_for_march(site.bedroom, 1)) fails e
+    expect site.foreman.send(plan_for_march(site.den, 1)) fails e
       and e.message == "That date has passed."
   })
 }
@@ -119,7 +121,7 @@ test "a date counts down, and one that goes by doesn't change the price" with te
   play(() => {
     site = Site.open()
     _ = site.foreman.send(plan_for_march(site.kitchen, 2))
-    _ = site.foreman.send(plan_for_march(site.bedroom, 25))
+    _ = site.foreman.send(plan_for_march(site.den, 25))
     for expected in ["Walls close tomorrow", "Walls close today", "Walls close any day now"] {
       tab = site.ann.open_tab("/")
       expect tab.texts(css(".due")) == [expected, "Walls close Mar 25"]
@@ -135,14 +137,14 @@ test "a date counts down, and one that goes by doesn't change the price" with te
 test "the room that's due soonest leads the wiring list and its house's card" with test_tabs {
   play(() => {
     site = Site.open()
-    _ = (site.order(site.kitchen, 1), site.order(site.bedroom, 1))
-    _ = site.foreman.send(plan_for_march(site.bedroom, 9))
+    _ = (site.order(site.kitchen, 1), site.order(site.den, 1))
+    _ = site.foreman.send(plan_for_march(site.den, 9))
     tab = site.foreman.open_tab("/wiring")
-    expect tab.texts(css("article h2")) == ["Lot 4 · Bedroom", "Lot 4 · Kitchen"]
+    expect tab.texts(css("article h2")) == ["Lot 1 · Den", "Lot 1 · Kitchen"]
 
     _ = site.foreman.send(plan_for_march(site.kitchen, 20))
     tab.click("Site")
-    expect tab.texts(css(".next > *")) == ["Next: Bedroom", "Walls close in 8 days"]
+    expect tab.texts(css(".next > *")) == ["Next: Den", "Walls close in 8 days"]
     expect site.contractor.send(plan_for_march(site.kitchen, 3)) fails e and e.kind is :forbidden
   })
 }
@@ -151,10 +153,10 @@ test "a card's due date and order deadline are buttons side by side, at any widt
   play(() => {
     site = Site.open()
     site.advance(site.kitchen, to: :closed_walls)
-    site.advance(site.bedroom, to: :painted)
+    for room in [site.office, site.den] { site.advance(room, to: :painted) }
     tab = site.foreman.open_tab("/houses/{site.house.id}/work")
     buttons = css(".dates button:not(.ghost)")
-    expect tab.texts(buttons) == ["Due date", "Order deadline", "Order deadline"]
+    expect tab.texts(buttons) == ["Due date", "Order deadline", "Order deadline", "Order deadline"]
     for width in [1280, 800, 390, 320] {
       tab.resize(width, 800)
       boxes = tab.bounding_boxes(buttons)

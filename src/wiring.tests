@@ -11,11 +11,11 @@ test "a room can't advance until every extra in it is wired or removed" {
   play(() => {
     site = Site.open()
     (first, second) = (site.order(site.kitchen, 2), site.order(site.kitchen, 1))
-    _ = site.order(site.bedroom, 5)
+    _ = site.order(site.den, 5)
     closing = Server.stages.advance(position(site.kitchen, :open_walls))
     expect site.foreman.send(closing) fails e
       and e.message == "Kitchen can't move on until its extras are wired. It's waiting for 3."
-    site.electrician().send(Server.wiring.set_wired(first, true))
+    site.electrician.send(Server.wiring.set_wired(first, true))
     expect site.foreman.send(closing) fails e and e.message.ends_with("waiting for 1.")
     site.ann.send(Server.orders.remove(second))
     site.foreman.send(closing)
@@ -59,7 +59,7 @@ test "an order keeps its price if the room goes back, and still holds the room u
     site.advance(site.kitchen, to: :closed_walls)
     _ = site.order(site.kitchen, 1)
     site.foreman.send(Server.stages.move_back(position(site.kitchen, :closed_walls)))
-    expect site.orders()[0].unit_price == 160 and site.quote(site.kitchen).unit_price == 85
+    expect site.orders()[0].unit_price == 165 and site.quote(site.kitchen).unit_price == 85
     expect site.foreman.send(Server.wiring.in_house(site.house.id))[0].items.size == 1
     expect site.foreman.send(Server.stages.advance(position(site.kitchen, :open_walls))) fails e
       and e.message.ends_with("waiting for 1.")
@@ -86,7 +86,7 @@ test "an extra that's wired after its room went back stays ticked once the room 
     // Opening the walls again is how a wrong tick is put right.
     site.foreman.send(Server.stages.move_back(position(site.kitchen, :closed_walls)))
     site.foreman.send(Server.wiring.set_wired(late, false))
-    expect site.orders().map(it => (it.unit_price, it.is_wired)) == [(160, true), (160, false)]
+    expect site.orders().map(it => (it.unit_price, it.is_wired)) == [(165, true), (165, false)]
   })
 }
 
@@ -100,10 +100,10 @@ test "the foreman's button waits for the last tick on the room's list" with test
     expect tab.texts(css(".rooms li", showing: "to wire")).size == 1
     expect tab.has_text(css(".rooms li", showing: "Kitchen"), "3 to wire")
 
-    tab.click("Lot 4")
+    tab.click("Lot 1")
     expect tab.texts(css("article label strong")) == ["2 × Outlet", "1 × Outlet"]
     expect tab.is_disabled("Close the walls in Kitchen")
-    expect tab.is_enabled("Close the walls in Bedroom")
+    expect tab.is_enabled("Close the walls in Den")
     tab.click(in_row("Over the counter", css("input")))
     expect tab.texts(css("article .badge")) == ["1 to wire"]
     expect tab.is_disabled("Close the walls in Kitchen")
@@ -120,16 +120,16 @@ test "the site's wiring list has each room with work in it, and can hide those t
     with test_tabs {
   play(() => {
     site = Site.open()
-    tab = site.electrician().open_tab("/wiring")
+    tab = site.electrician.open_tab("/wiring")
     expect tab.is_visible("There's nothing to wire")
 
     site.wire(site.order(site.kitchen, 2))
-    _ = (site.order(site.bedroom, 3), site.order(site.bedroom, 1))
+    _ = (site.order(site.den, 3), site.order(site.den, 1))
     rooms = css("article h2")
     expect becomes_true(15s, () => tab.is_visible("4 extras to wire in 1 room."))
-    expect tab.texts(rooms) == ["Lot 4 · Kitchen", "Lot 4 · Bedroom"]
+    expect tab.texts(rooms) == ["Lot 1 · Kitchen", "Lot 1 · Den"]
     tab.click("Hide rooms that are all wired")
-    expect tab.texts(rooms) == ["Lot 4 · Bedroom"]
+    expect tab.texts(rooms) == ["Lot 1 · Den"]
     expect site.ann.open_tab("/wiring").is_visible("That's only for people who work on the site.")
   })
 }
