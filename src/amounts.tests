@@ -5,30 +5,29 @@ import server/scenarios { TestClient, move_clock }
 import ../share/pricing { Price, Prices }
 import ./extras { Details }
 import ./helpers { add_extra, outlet, server_time, setting }
-import ./lots { Lots, order, quote }
 import ./main { play }
 import ./requests
-import ./site { as_shown }
+import ./site { Site, as_shown }
 import ./wiring
 import ./state { Name }
 import ./setup
 
 with scenarios
 
-fn list_extra(lots: Lots, name: Name, price: Price) {
+fn list_extra(site: Site, name: Name, price: Price) {
   prices = Prices { open_walls: price, closed_walls: 1_000_000, painted: 0.01 }
-  _ = add_extra(lots.contractor, Details { ..outlet(), name, prices })
+  _ = add_extra(site.contractor, Details { ..outlet(), name, prices })
 }
 
 // Lot 1 owes $99,125,168.91, all for its kitchen.
-fn dear_lots() -> Lots {
-  lots = Lots.open()
-  list_extra(lots, "Chandelier", 1_299.99)
-  list_extra(lots, "Generator", 12_499.99)
-  list_extra(lots, "Substation", 999_999.99)
-  order(lots.ann, 10, "Generator")
-  order(lots.ann, 99, "Substation")
-  lots
+fn dear_site() -> Site {
+  (site, _) = Site.with_outlets()
+  list_extra(site, "Chandelier", 1_299.99)
+  list_extra(site, "Generator", 12_499.99)
+  list_extra(site, "Substation", 999_999.99)
+  _ = site.order(site.kitchen, 10, extra: "Generator")
+  _ = site.order(site.kitchen, 99, extra: "Substation")
+  site
 }
 
 fn tab_speaking(language: Str, person: TestClient, browser: Str) -> BrowserTab {
@@ -53,15 +52,15 @@ fn check_whole(tab: BrowserTab, width: Int, texts: [Text]) {
 test "a room, a statement, Orders and the price list show large amounts whole" with test_tabs {
   set_time_limit(3m)
   play(() => {
-    lots = dear_lots()
+    site = dear_site()
     (language, sign) = each(("en-US", "$"), ("en-GB", "US$"))
-    ann = tab_speaking(language, lots.ann, "Ann's")
-    office = tab_speaking(language, lots.contractor, "the office's")
+    ann = tab_speaking(language, site.ann, "Ann's")
+    office = tab_speaking(language, site.contractor, "the office's")
     prices: List<Text> = ["{sign}1,299.99", "{sign}12,499.99", "{sign}999,999.99"]
     amounts: List<Text> = ["{sign}124,999.90", "{sign}98,999,999.01", "{sign}99,125,168.91"]
     for (tab, address, texts) in [
-      (ann, "/houses/{lots.lot_1}/rooms/{lots.room("Kitchen").id}", prices),
-      (ann, "/houses/{lots.lot_1}/statement", amounts + ["10 × {sign}12,499.99"]),
+      (ann, "/houses/{site.house.id}/rooms/{site.kitchen.id}", prices),
+      (ann, "/houses/{site.house.id}/statement", amounts + ["10 × {sign}12,499.99"]),
       (office, "/orders", amounts),
       (office, "/prices", prices),
     ] {
@@ -111,27 +110,24 @@ fn check_amounts(tab: BrowserTab, screen: Str, inside: Str = "main") {
 test "no screen or dialog cuts off an amount, breaks it or runs it into another" with test_tabs {
   set_time_limit(5m)
   play(() => {
-    lots = dear_lots()
-    lots.eli.send(Server.wiring.set_wired(as_shown(lots.orders()[1]), true))
-    den = lots.room("Den")
-    _ = lots.fay.send(setting(den, server_time() + 1m))
-    move_clock(1m)
-    _ = lots.ann.send(Server.requests.ask(quote(lots.ann, "Substation", "Den"), 99, ""))
+    site = dear_site()
+    site.electrician.send(Server.wiring.set_wired(as_shown(site.orders()[1]), true))
+    site.close_orders(site.den)
+    _ = site.ask(site.den, 99, extra: "Substation")
     long_name = Edit<Name>.of("Kitchen", "Kitchen, breakfast nook, walk-in pantry and laundry")
-    kitchen = lots.room("Kitchen")
-    _ = lots.contractor.send(Server.setup.rename_room(lots.lot_1, kitchen.id, long_name))
+    _ = site.contractor.send(Server.setup.rename_room(site.house.id, site.kitchen.id, long_name))
 
-    house: Text = "/houses/{lots.lot_1}"
+    house: Text = "/houses/{site.house.id}"
     (person, address, button) = each<(TestClient, Text, Text?)>(
-      (lots.ann, house, none),
-      (lots.ann, "{house}/rooms/{kitchen.id}", "Add Substation"),
-      (lots.ann, "{house}/rooms/{den.id}", "Request Substation"),
-      (lots.ann, "{house}/statement", "Remove 99 × Substation"),
-      (lots.ann, "{house}/history", none),
-      (lots.fay, "/requests", "Accept 99 × Substation in Den"),
-      (lots.contractor, "{house}/statement", "Cancel 99 × Substation"),
-      (lots.contractor, "/orders", none),
-      (lots.contractor, "/prices", none),
+      (site.ann, house, none),
+      (site.ann, "{house}/rooms/{site.kitchen.id}", "Add Substation"),
+      (site.ann, "{house}/rooms/{site.den.id}", "Request Substation"),
+      (site.ann, "{house}/statement", "Remove 99 × Substation"),
+      (site.ann, "{house}/history", none),
+      (site.foreman, "/requests", "Accept 99 × Substation in Den"),
+      (site.contractor, "{house}/statement", "Cancel 99 × Substation"),
+      (site.contractor, "/orders", none),
+      (site.contractor, "/prices", none),
     )
 
     tab = tab_speaking("en-GB", person, "theirs")
@@ -149,7 +145,7 @@ test "no screen or dialog cuts off an amount, breaks it or runs it into another"
 test "the form for an extra shows its prices whole" with test_tabs {
   set_time_limit(2m)
   play(() => {
-    tab = dear_lots().contractor.open_tab("/prices")
+    tab = dear_site().contractor.open_tab("/prices")
     tab.click("Change Substation")
     tab.click("Edit")
     for width in widths {
@@ -161,8 +157,8 @@ test "the form for an extra shows its prices whole" with test_tabs {
 
 test "on a phone's statement, a room's subtotal is on one line with its name" with test_tabs {
   play(() => {
-    lots = Lots.open()
-    tab = lots.ann.open_tab("/houses/{lots.lot_1}/statement")
+    (site, _) = Site.with_outlets()
+    tab = site.ann.open_tab("/houses/{site.house.id}/statement")
     for width in [320, 390, 768] {
       tab.resize(width, 2400)
       (name, subtotal) =

@@ -5,11 +5,10 @@ import ./handover
 import ./helpers {
   after_mail, buying, id_of, invited, mail_to, position, reassign, server_time, setting,
 }
-import ./lots { Lots }
 import ./main { play }
 import ./people { Assignment }
 import ./requests
-import ./site { Site, as_shown }
+import ./site { Site }
 import ./stages
 import ./orders
 import ./wiring
@@ -135,12 +134,14 @@ test "mail that's held up goes only to those who have had the house all along, a
 
 test "a cancellation is mailed once to each of the house's buyers, and to nobody else" {
   play(() => {
-    (lots, since) = (Lots.open(), after_mail())
-    lots.contractor.send(Server.orders.cancel(as_shown(lots.orders()[0]), "The panel is full"))
+    (site, outlets) = Site.with_outlets()
+    _ = (site.add_partner(), site.add_neighbor())
+    since = after_mail()
+    site.contractor.send(Server.orders.cancel(outlets, "The panel is full"))
     wait(30s)
     for name in ["ann", "al"] {
       expect mail_to(name, since).map(text => Text(text.trim())) == [
-        "About Lot 1:\n\nThe contractor has canceled this order:\n- 2 × Outlet in Kitchen, at $85.00 each: $170.00\n\nThe reason: The panel is full\n\nIt won't be wired, and there's nothing to pay for it.\n\nSee how your house stands now:\nhttps://app.example/houses/{lots.lot_1}",
+        "About Lot 1:\n\nThe contractor has canceled this order:\n- 2 × Outlet in Kitchen, at $85.00 each: $170.00\n\nThe reason: The panel is full\n\nIt won't be wired, and there's nothing to pay for it.\n\nSee how your house stands now:\nhttps://app.example/houses/{site.house.id}",
       ]
     }
 
@@ -150,15 +151,15 @@ test "a cancellation is mailed once to each of the house's buyers, and to nobody
 
 test "a buyer's own removal, and a cancellation that's refused, mail nobody" {
   play(() => {
-    (lots, since) = (Lots.open(), after_mail())
-    outlets = as_shown(lots.orders()[0])
+    (site, outlets) = Site.with_outlets()
+    (al, since) = (site.add_partner(), after_mail())
     if each(true, false) {
-      lots.al.send(Server.orders.remove(outlets))
+      al.send(Server.orders.remove(outlets))
     } else {
-      lots.eli.send(Server.wiring.set_wired(outlets, true))
+      site.electrician.send(Server.wiring.set_wired(outlets, true))
     }
 
-    expect lots.contractor.send(Server.orders.cancel(outlets, "The panel is full")) fails _
+    expect site.contractor.send(Server.orders.cancel(outlets, "The panel is full")) fails _
     wait(30s)
     expect since.outgoing_calls("MAIL").is_empty()
   })
@@ -166,14 +167,15 @@ test "a buyer's own removal, and a cancellation that's refused, mail nobody" {
 
 test "a cancellation stands while mail is down, and reaches only a buyer who has stayed" {
   play(() => {
-    (lots, _) = (Lots.open(), invited("cy"))
-    (office, since) = (lots.contractor, after_mail())
+    (site, outlets) = Site.with_outlets()
+    _ = (site.add_partner(), invited("cy"))
+    (office, since) = (site.contractor, after_mail())
     set_peer("smtp", :down)
-    office.send(Server.orders.cancel(as_shown(lots.orders()[0]), "The panel is full"))
-    expect lots.owes() == 0
+    office.send(Server.orders.cancel(outlets, "The panel is full"))
+    expect site.owes() == 0
 
-    reassign(office, "ann", from: buying(lots.lot_1), to: buying(none))
-    reassign(office, "cy", from: buying(none), to: buying(lots.lot_1))
+    reassign(office, "ann", from: buying(site.house.id), to: buying(none))
+    reassign(office, "cy", from: buying(none), to: buying(site.house.id))
     kill()
     start([])
     set_peer("smtp", :ok)

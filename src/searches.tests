@@ -3,23 +3,28 @@ import random
 import test_tabs { BrowserTab, css }
 import server/scenarios { wait }
 import ./helpers { invited, pick }
-import ./lots { Lots, add_lot, order }
 import ./main { play }
 import ./orders
 import ./orders { Order }
-import ./site { as_shown }
+import ./site { Site, as_shown }
 import ./state { Name }
 import ./houses
 
 with scenarios
 
 // Besides Lot 1's outlets for $170, each of three houses has one order in its kitchen.
-fn four_houses() -> Lots {
-  lots = Lots.open()
-  order(lots.bo, 1, "Ceiling light")
-  order(invited("cy", :buyer, add_lot(lots.contractor, "Lot 3")).0, 1, "240-volt outlet")
-  order(invited("di", :buyer, add_lot(lots.contractor, "Lot 12")).0, 1, "USB outlet")
-  lots
+fn four_houses() -> Site {
+  (site, _) = Site.with_outlets()
+  for (name, lot, extra) in [
+    ("bo", "Lot 2", "Ceiling light"),
+    ("cy", "Lot 3", "240-volt outlet"),
+    ("di", "Lot 12", "USB outlet"),
+  ] {
+    (buyer, house) = site.add_neighbor(name, lot)
+    _ = site.order(house.rooms[0], 1, extra: extra, buyer: buyer)
+  }
+
+  site
 }
 
 fn search(tab: BrowserTab, typed: Str) {
@@ -47,8 +52,8 @@ fn download(tab: BrowserTab) -> List<Text> {
 test "a house's name finds just that house, and anything else is one phrase" with test_tabs {
   set_time_limit(2m)
   play(() => {
-    lots = four_houses()
-    tab = lots.contractor.open_tab("/orders")
+    site = four_houses()
+    tab = site.contractor.open_tab("/orders")
     for typed in ["Lot 2", " lot  2 "] {
       search(tab, typed)
       expect (listed_houses(tab), total(tab)) == (["Lot 2"], "$140")
@@ -83,7 +88,7 @@ test "a house's name finds just that house, and anything else is one phrase" wit
     tab.click("Clear filters")
 
     search(tab, "Lot 1")
-    lots.ann.send(Server.orders.remove(as_shown(lots.orders()[0])))
+    site.ann.send(Server.orders.remove(as_shown(site.orders()[0])))
     wait(15s)
     expect (listed_houses(tab), total(tab)) == ([], "$0") and tab.is_disabled("Download CSV")
   })
@@ -91,12 +96,13 @@ test "a house's name finds just that house, and anything else is one phrase" wit
 
 test "a house is found by any spelling of its name that would count as a duplicate" with test_tabs {
   play(() => {
-    lots = Lots.open()
+    (site, _) = Site.with_outlets()
     for n, name in ["Bay café, 50%", "Bay café, 50% off", "\u{3164}"] {
-      order(invited("buyer{n}", :buyer, add_lot(lots.contractor, name)).0, n + 1, "Ceiling light")
+      (buyer, house) = site.add_neighbor("buyer{n}", name)
+      _ = site.order(house.rooms[0], n + 1, extra: "Ceiling light", buyer: buyer)
     }
 
-    tab = lots.contractor.open_tab("/orders")
+    tab = site.contractor.open_tab("/orders")
     for (typed, amount) in [
       ("BAY\u{a0}CAFÉ, 50%", "$140"),
       ("B\u{ad}ay cafe\u{301}, 50% ", "$140"),
@@ -148,18 +154,20 @@ test "any search and filter lists, totals and downloads just what the rule says"
     with test_tabs {
   set_time_limit(3m)
   play(() => {
-    lots = Lots.open()
+    (site, _) = Site.with_outlets()
+    _ = site.add_neighbor()
     var rng = random.new(seed)
     for n, name in more_houses {
-      (buyer, _) = invited("buyer{n}", :buyer, add_lot(lots.contractor, name))
+      (buyer, house) = site.add_neighbor("buyer{n}", name)
       for _ in 0..rng.below(4) {
-        order(buyer, 1, pick(edit rng, extras), pick(edit rng, rooms))
+        extra = pick(edit rng, extras)
+        _ = site.order(pick(edit rng, house.rooms), 1, extra: extra, buyer: buyer)
       }
     }
 
-    all = lots.contractor.send(Server.orders.on_site())
-    houses = lots.contractor.send(Server.houses.list()).map(it => it.name)
-    tab = lots.contractor.open_tab("/orders")
+    all = site.contractor.send(Server.orders.on_site())
+    houses = site.contractor.send(Server.houses.list()).map(it => it.name)
+    tab = site.contractor.open_tab("/orders")
     only_extra = if rng.below(2) == 0 { some(pick(edit rng, all).name) } else { none }
     if only_extra is some(name) { filter(tab, "Extra", name) }
     for _ in 0..12 {

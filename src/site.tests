@@ -1,7 +1,7 @@
 // The small building site that scenes start from.
 import calls { Edit, Seen }
 import server/scenarios { TestClient, move_clock }
-import ../share/pricing { Prices, Stage }
+import ../share/pricing { Prices, Stage, Usd }
 import ./extras { Details }
 import ./helpers { invited, new_house, outlet, position, server_time, setting, signed_in }
 import ./history
@@ -170,6 +170,8 @@ pub fn Site.room(self, name: Str) -> Room { copy @rooms().filter(it => it.name =
 
 // Lot 1's, as Ann is sent them.
 pub fn Site.orders(self) -> List<Order> { @ann.send(Server.orders.in_house(@house.id)) }
+
+pub fn Site.owes(self) -> Usd { @orders().sum(it => it.total) }
 
 // How many lines are on the first page of Lot 1's history.
 pub fn Site.entries(self) -> Int {
