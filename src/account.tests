@@ -1,6 +1,6 @@
-import test_tabs { BrowserTab, css, open_tab }
+import test_tabs { css, open_tab }
 import server/scenarios { anonymous, checkpoint, wait }
-import ./helpers { invited, mailed_code, sign_in_by_form, signed_in }
+import ./helpers { invited, sign_in_by_form, signed_in }
 import ./main { play }
 
 test "signing in takes the right password, which its owner can change" with scenarios, test_tabs {

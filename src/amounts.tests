@@ -1,12 +1,11 @@
 // Every price and amount has to show whole and clear of its neighbors, from 320 pixels wide.
 import calls { Edit }
 import test_tabs { BrowserTab, css, open_blank_tab }
-import server/scenarios { TestClient, move_clock }
+import server/scenarios { TestClient }
 import ../share/pricing { Price, Prices }
 import ./extras { Details }
-import ./helpers { add_extra, outlet, server_time, setting }
+import ./helpers { add_extra, outlet }
 import ./main { play }
-import ./requests
 import ./site { Site, as_shown }
 import ./wiring
 import ./state { Name }

@@ -1,5 +1,5 @@
-import test_tabs { BrowserTab, css, open_blank_tab }
-import server/scenarios { TestClient, checkpoint, kill, move_clock, start, wait }
+import test_tabs { css }
+import server/scenarios { kill, move_clock, start, wait }
 import ../share/pricing { Stage }
 import ./handover
 import ./helpers { id_of, position, server_time, setting, tab_in }

@@ -1,9 +1,9 @@
 // Disabling a buyer who has a house.
-import calls { Edit, ExportCall }
+import calls
 import tasks
 import test_tabs { BrowserTab, css }
-import server/scenarios { move_clock, wait }
-import ./helpers { buying, invited, reassign, reassigning, server_time, setting, signed_in }
+import server/scenarios { wait }
+import ./helpers { buying, invited, reassign, reassigning, signed_in }
 import ./houses
 import ./main { play }
 import ./people { Assignment, Person }

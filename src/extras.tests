@@ -1,5 +1,5 @@
 import test_tabs { BrowserTab, css, role }
-import server/scenarios { TestClient, becomes_true }
+import server/scenarios { becomes_true }
 import ./helpers { add_extra, invited, outlet, signed_in }
 import ./main { play }
 

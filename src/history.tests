@@ -1,11 +1,11 @@
-import calls { Edit, Seen }
+import calls
 import test_tabs { css }
 import server/scenarios { TestClient, kill, move_clock, start }
-import ./helpers { add_extra, buying, id_of, invited, new_house, outlet, position, reassign }
+import ./helpers { buying, id_of, invited, new_house, position, reassign }
 import ./houses
 import ./main { play }
 import ./people { Assignment }
-import ./site { Site, shown_in }
+import ./site { Site }
 import ./stages
 import ./wiring
 import ./orders

@@ -2,7 +2,7 @@
 // a plain model says so. The model is written from NOTES.md, and uses none of the server's code.
 import calls { Edit }
 import random
-import server/scenarios { TestClient, anonymous, checkpoint, kill, start, wait }
+import server/scenarios { anonymous, checkpoint, kill, start, wait }
 import ./helpers { id_of, invited, mailed_code, new_house, pick, signed_in }
 import ./main { play }
 import ./people { Assignment }

@@ -4,7 +4,7 @@ import calls { Edit, Seen }
 import random
 import time
 import server/scenarios { TestClient, checkpoint, kill, move_clock, start, wait }
-import ../share/pricing { Price, Prices, Stage, Usd }
+import ../share/pricing { Price, Prices, Stage }
 import ./account
 import ./extras { Details }
 import ./handover
@@ -15,14 +15,14 @@ import ./history { ShownEvent }
 import ./houses
 import ./main { play }
 import ./model { Model, Person, Spot, Step }
-import ./ordering { Quote }
+import ./ordering
 import ./orders { Order, OrderId, ShownOrder }
 import ./people { Assignment }
 import ./requests { Request }
 import ./room_changes
 import ./setup
 import ./stages { Position }
-import ./state { Category, Name, Quantity }
+import ./state { Category, Quantity }
 import ./wiring { Checklist }
 
 with scenarios

@@ -1,4 +1,4 @@
-import calls { Edit }
+import calls
 import time
 import server/scenarios { Checkpoint, checkpoint, kill, set_peer, start, wait }
 import ./handover
@@ -6,7 +6,7 @@ import ./helpers {
   after_mail, buying, id_of, invited, mail_to, position, reassign, server_time, setting,
 }
 import ./main { play }
-import ./people { Assignment }
+import ./people
 import ./requests
 import ./site { Site }
 import ./stages

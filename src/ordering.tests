@@ -2,7 +2,7 @@ import calls { Edit }
 import test_tabs { BrowserTab, css }
 import server/scenarios { becomes_true, wait }
 import ./extras { Details }
-import ./helpers { invited, new_house, outlet, position }
+import ./helpers { invited, outlet, position }
 import ./main { play }
 import ./site { Site, as_shown }
 import ./stages

@@ -1,6 +1,6 @@
 import calls { Edit }
 import test_tabs { BrowserTab, css }
-import server/scenarios { TestClient, anonymous, checkpoint, wait }
+import server/scenarios { anonymous, checkpoint, wait }
 import ./account
 import ./helpers { buying, id_of, invited, mailed_code, new_house, reassign, signed_in }
 import ./main { play }

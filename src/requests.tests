@@ -80,6 +80,25 @@ test "a request outlasts its deadline and keeps its room, but lapses when that m
   })
 }
 
+test "a handover lapses a request and clears a deadline for good" with test_tabs {
+  play(() => {
+    site = Site.open()
+    site.wire(site.order(site.den, 1))
+    for room in site.house.rooms { site.advance(room, to: :painted) }
+    site.close_orders(site.kitchen)
+    _ = site.ask(site.kitchen, 1)
+    expect site.waiting().map(it => it.total) == [240]
+
+    tab = site.foreman.open_tab("/houses/{site.house.id}/work")
+    tab.click("Hand over")
+    expect tab.has_text(css("dialog"), "1 waiting request will lapse.")
+    tab.click("Hand it over")
+    tab.click("Reopen")
+    expect site.waiting().is_empty() and site.room("Kitchen").deadline is none
+    expect site.orders().map(it => it.total) == [85]
+  })
+}
+
 test "a request lapses for good when whoever asked stops buying the house, and no other does" {
   play(() => {
     site = Site.past_deadlines()
@@ -100,6 +119,24 @@ test "a request lapses for good when whoever asked stops buying the house, and n
       reassign(site.contractor, "ann", from, to)
       expect site.waiting().map(it => it.quantity) == [2]
     }
+  })
+}
+
+test "a request takes a house's 500th place, and keeps it until it's accepted" {
+  set_time_limit(2m)
+  play(() => {
+    site = Site.open()
+    for _ in 0..499 { _ = site.order(site.den, 1) }
+    site.close_orders(site.kitchen)
+    request = site.ask(site.kitchen, 1)
+    full = "A house can have up to 500 orders, counting waiting requests. Remove one before you add another."
+    expect site.ask(site.kitchen, 1) fails e and e.message == full
+    expect site.order(site.den, 1) fails e and e.message == full
+
+    _ = site.foreman.send(setting(site.room("Kitchen"), none))
+    expect site.waiting().size == 1
+    _ = site.foreman.send(Server.requests.accept(request))
+    expect site.orders().size == 500
   })
 }
 

@@ -1,13 +1,12 @@
 // Changing an order's room. places.tests has the presses that go by an order's old place.
-import calls { Edit, Seen }
+import calls { Edit }
 import tasks
 import test_tabs { BrowserTab, css }
 import server/scenarios { TestClient, kill, move_clock, start, wait }
 import ../share/pricing { Prices }
 import ./extras { Details }
 import ./helpers {
-  add_extra, after_mail, buying, invited, mail_to, new_house, outlet, position, reassign,
-  server_time, setting,
+  after_mail, buying, invited, mail_to, outlet, position, reassign, server_time, setting,
 }
 import ./main { play }
 import ./orders { OrderId }

@@ -2,7 +2,7 @@
 import random
 import test_tabs { BrowserTab, css }
 import server/scenarios { wait }
-import ./helpers { invited, pick }
+import ./helpers { pick }
 import ./main { play }
 import ./orders
 import ./orders { Order }
@@ -139,7 +139,7 @@ fn draw_search(edit rng: random.Rng, houses: [Text]) -> Text {
   pick(edit rng, [phrase, phrase.upper_ascii(), " {phrase.lower_ascii().replace(" ", "  ")} "])
 }
 
-// The owner's rule, for names in plain letters.
+// The rule that README.md gives, for names in plain letters.
 fn is_found(order: Order, typed: Str, houses: [Text]) -> Bool {
   if houses.any(name => plain(name) == plain(typed)) {
     return plain(order.house_name) == plain(typed)

@@ -1,5 +1,5 @@
 import test_tabs { css }
-import server/scenarios { TestClient }
+import server/scenarios
 import ./helpers { new_house, signed_in }
 import ./houses
 import ./main { play }
