@@ -157,6 +157,40 @@ fn open_site() -> (Accounts, Model) {
 
 // ## Drawing steps
 
+// How often each kind of step is drawn, against the others in its table.
+table Kind     | weight: Int {
+  order        | 18
+  remove       | 5
+  cancel       | 4
+  tick_unwired | 16
+  tick_any     | 3
+  untick       | 6
+  advance      | 15
+  move_back    | 6
+  set_due_date | 5
+  hand_over    | 5
+  reopen       | 5
+  change_extra | 4
+  set_offered  | 2
+  rename_room  | 2
+  rehouse      | 4
+  set_deadline | 8
+  change_room  | 16
+}
+
+// One draw in six tries this table first.
+table LateKind   | weight: Int {
+  ask_anywhere   | 1
+  ask_where_late | 5
+  withdraw       | 1
+  decline        | 1
+  accept         | 2
+}
+
+fn pick_by_weight<T: Copy>(edit rng: random.Rng, choices: [T], weight: fn(T) -> Int) -> T {
+  pick(edit rng, choices.flat_map(choice => List.filled(weight(choice), choice)))
+}
+
 // Some steps come from a screen that still shows the site as it was `earlier`.
 fn draw_step(edit rng: random.Rng, site: Model, earlier: Model, number: Int) -> Step {
   screen = if rng.below(4) == 0 { earlier } else { site }
@@ -165,15 +199,15 @@ fn draw_step(edit rng: random.Rng, site: Model, earlier: Model, number: Int) -> 
     return step
   }
 
-  kind = rng.below(124)
-  if kind < 18 or site.orders.is_empty() {
+  kind = pick_by_weight(edit rng, Kind.all, it => it.weight)
+  if kind is :order or site.orders.is_empty() {
     quantity = pick<Quantity>(edit rng, [1, 2, 3, 99])
     return :order(room, extra, screen.quote(room, extra), quantity, "Spot {number}")
   }
 
   any_order = rng.below(site.orders.size)
   recent = max(any_order, site.orders.size - 1 - rng.below(3))
-  waiting = site.orders.find_where(it => not it.is_wired and not it.is_gone) else any_order
+  unwired = site.orders.find_where(it => not it.is_wired and not it.is_gone) else any_order
   var shown =
     List.filled_by(site.orders.size, at => (screen.orders.get(at) else site.orders[at]).spot())
 
@@ -185,25 +219,31 @@ fn draw_step(edit rng: random.Rng, site: Model, earlier: Model, number: Int) -> 
   }
 
   match kind {
-    0..=22 => :remove(recent, shown[recent])
-    23..=26 => :cancel(recent, shown[recent], "Reason {number}")
-    27..=42 => :tick(waiting, shown[waiting], true)
-    43..=45 => :tick(any_order, shown[any_order], true)
-    46..=51 => {
+    :order => never
+    :remove => :remove(recent, shown[recent])
+    :cancel => :cancel(recent, shown[recent], "Reason {number}")
+    :tick_unwired => :tick(unwired, shown[unwired], true)
+    :tick_any => :tick(any_order, shown[any_order], true)
+    :untick => {
       order = pick(edit rng, [recent, any_order])
       :tick(order, shown[order], false)
     }
-    52..=66 => :advance(room, screen.rooms[room].stage)
-    67..=72 => :move_back(room, screen.rooms[room].stage)
+    :advance => :advance(room, screen.rooms[room].stage)
+    :move_back => :move_back(room, screen.rooms[room].stage)
     // Day 0 is none.
-    73..=77 => :plan(room, time.Date.of(2027, 4, rng.below(5)), rng.below(2) == 0)
-    78..=82 => :hand_over(house)
-    83..=87 => :reopen(house)
-    88..=91 => :change_extra(extra, draw_details(edit rng, site.extras[extra].details, number))
-    92..=93 => :set_offered(extra, not site.extras[extra].is_offered or rng.below(2) == 0)
-    94..=95 => :rename_room(room, "Room {number}")
+    :set_due_date => :plan(room, time.Date.of(2027, 4, rng.below(5)), rng.below(2) == 0)
+    :hand_over => :hand_over(house)
+    :reopen => :reopen(house)
+    :change_extra =>
+      :change_extra(extra, draw_details(edit rng, site.extras[extra].details, number))
+    :set_offered => :set_offered(extra, not site.extras[extra].is_offered or rng.below(2) == 0)
+    :rename_room => :rename_room(room, "Room {number}")
+    :rehouse => :rehouse(
+      pick<Person>(edit rng, [:ann, :bo, :cy]),
+      if rng.below(5) > 0 { house } else { none },
+    )
     // The half hour keeps a deadline from passing while a step is on its way.
-    100..=107 => :set_deadline(
+    :set_deadline => :set_deadline(
       room,
       pick<Moment?>(edit rng, [
         none,
@@ -214,25 +254,26 @@ fn draw_step(edit rng: random.Rng, site: Model, earlier: Model, number: Int) -> 
       ]),
       rng.below(2) == 0,
     )
-    108..=123 => {
-      order = pick(edit rng, [recent, waiting])
+    :change_room => {
+      order = pick(edit rng, [recent, unwired])
       others =
         site.rooms_of(site.rooms[shown[order].room].house).filter(it => it != shown[order].room)
       to = if rng.below(4) == 0 { room } else { pick(edit rng, others) }
       :change_room(order, shown[order], to, "Spot {number}")
     }
-    else => :rehouse(
-      pick<Person>(edit rng, [:ann, :bo, :cy]),
-      if rng.below(5) > 0 { house } else { none },
-    )
   }
 }
 
 fn draw_late_step(edit rng: random.Rng, site: Model, screen: Model, number: Int) -> Step? {
-  kind = rng.below(10)
-  if kind < 6 {
+  kind = pick_by_weight(edit rng, LateKind.all, it => it.weight)
+  if kind is :ask_anywhere | :ask_where_late {
     late = [0, 1, 2, 3].filter(it => site.is_late(it))
-    room = if late.is_empty() or kind == 0 { rng.below(4) } else { pick(edit rng, late) }
+    room = if late.is_empty() or kind is :ask_anywhere {
+      rng.below(4)
+    } else {
+      pick(edit rng, late)
+    }
+
     extra = rng.below(2)
     return :ask(
       room,
@@ -246,9 +287,10 @@ fn draw_late_step(edit rng: random.Rng, site: Model, screen: Model, number: Int)
   if site.requests.is_empty() { return none }
   at = screen.requests.find_where(it => it.is_waiting) else rng.below(site.requests.size)
   match kind {
-    6 => :withdraw(at)
-    7 => :decline(at, "Reason {number}")
-    else => :accept(at)
+    :ask_anywhere | :ask_where_late => never
+    :withdraw => :withdraw(at)
+    :decline => :decline(at, "Reason {number}")
+    :accept => :accept(at)
   }
 }
 
