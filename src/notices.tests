@@ -1,6 +1,6 @@
 import calls
 import time
-import server/scenarios { Checkpoint, checkpoint, kill, set_peer, start, wait }
+import server/scenarios { Checkpoint, checkpoint, kill, mail_relay_address, set_peer, start, wait }
 import ./handover
 import ./helpers {
   after_mail, buying, id_of, invited, mail_to, position, reassign, server_time, setting,
@@ -8,7 +8,7 @@ import ./helpers {
 import ./main { play }
 import ./people
 import ./requests
-import ./site { Site }
+import ./site { Site, shown_in }
 import ./stages
 import ./orders
 import ./wiring
@@ -21,6 +21,41 @@ fn news(site: Site, since: Checkpoint) -> List<Text> {
   ending: Text = "\n\nSee how your house stands now:\nhttps://app.example/houses/{site.house.id}"
   mail_to("ann", since).map(text => {
     Text(text.trim().strip_prefix("About Lot 1:\n\n")?.strip_suffix(ending) else panic("{text}"))
+  })
+}
+
+// Those of Ann's mails.
+fn subjects(since: Checkpoint) -> List<Text> {
+  wait(30s)
+  since.outgoing_calls("MAIL ann@example.com").map(sent => sent.header("subject"))
+}
+
+test "each kind of news has its own subject" {
+  play(() => {
+    (site, _) = Site.with_outlets()
+    since = after_mail()
+    site.close_orders(site.den)
+    asked = List.filled_by(4, _ => site.ask(site.den, 1))
+
+    // The waits keep the mails in order.
+    wait(5s)
+    order_id = site.foreman.send(Server.requests.accept(asked[0]))
+    wait(5s)
+    site.foreman.send(Server.requests.decline(asked[1], "The board is up"))
+    wait(5s)
+    _ = site.foreman.send(setting(site.room("Den"), none))
+    wait(5s)
+    site.wire(shown_in(site.den, order_id))
+    site.advance(site.den, to: :closed_walls)
+    expect subjects(since) == [
+      "A new deadline for ordering extras",
+      "A late request has been accepted",
+      "A late request has been declined",
+      "An ordering deadline has been lifted",
+      "Late requests have lapsed",
+    ]
+
+    expect site.owes() == 255
   })
 }
 
@@ -181,5 +216,27 @@ test "a cancellation stands while mail is down, and reaches only a buyer who has
     set_peer("smtp", :ok)
     wait(15m)
     expect ["ann", "al", "cy"].map(name => mail_to(name, since).size) == [0, 1, 0]
+  })
+}
+
+test "with no mail settings nobody is invited, and a cancellation's mail waits until they're back" {
+  play(() => {
+    (site, outlets) = Site.with_outlets()
+    (office, since) = (site.contractor, after_mail())
+
+    // One setting has to stay. With none at all, a test's build prints its mail, as `stet run`
+    // does.
+    start(["SMTP=", "SITE_URL="])
+    expect office.send(Server.people.invite("cy", "cy@example.com", buying(none))) fails e
+      and e.message == "This site can't send email yet."
+    expect office.send(Server.people.list()).all(it => it.name != "cy")
+
+    office.send(Server.orders.cancel(outlets, "The panel is full"))
+    wait(15m)
+    expect site.owes() == 0 and since.outgoing_calls("MAIL").is_empty()
+
+    start(["SMTP={mail_relay_address("smtp")}", "SITE_URL=https://app.example"])
+    expect subjects(since) == ["An order has been canceled"]
+    expect since.outgoing_calls("MAIL").size == 1
   })
 }

@@ -234,3 +234,45 @@ test "whichever prices change, the order dialog shows the new ones or asks the b
     expect tab.texts(css("dialog dd")) == for_two and tab.is_enabled("Place order")
   })
 }
+
+test "an order dialog waits while its extra isn't offered, and keeps what was typed"
+    with test_tabs {
+  play(() => {
+    (site, _) = Site.with_outlets()
+    tab = site.ann.open_tab("/houses/{site.house.id}/rooms/{site.office.id}")
+    tab.click("Add USB outlet")
+    tab.type("How many", "3")
+    tab.type("Where in the room", "By the desk")
+
+    price_list = site.contractor.open_tab("/prices")
+    price_list.click("Change USB outlet")
+    price_list.click("Stop offering")
+    wait(15s)
+    expect tab.is_visible("The contractor no longer offers this extra.")
+    expect tab.is_disabled("Place order")
+
+    price_list.click("Change USB outlet")
+    price_list.click("Offer again")
+    wait(15s)
+    expect tab.texts(css("dialog dd")) == ["$360", "$600", "$825"]
+    tab.click("Place order")
+    expect site.orders().map(it => "{it.quantity} {it.name}, {it.room_name}, {it.placement}")
+      == ["2 Outlet, Kitchen, By the sink", "3 USB outlet, Office, By the desk"]
+    expect site.owes() == 530
+  })
+}
+
+test "a place can have 300 characters, and no more" with test_tabs {
+  play(() => {
+    (site, _) = Site.with_outlets()
+    tab = open_kitchen(site)
+    tab.click("Add Outlet")
+    tab.type("Where in the room", "a".repeat(301))
+    tab.click("Place order")
+    expect tab.is_visible("Keep this to 300 characters.") and site.owes() == 170
+
+    tab.type("Where in the room", "a".repeat(300))
+    tab.click("Place order")
+    expect site.orders().map(it => it.placement) == ["By the sink", "a".repeat(300)]
+  })
+}

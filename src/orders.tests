@@ -64,6 +64,21 @@ test "the contractor cancels an order, and the buyer can read why" with test_tab
   })
 }
 
+test "a cancellation needs a reason, of up to 300 characters" with test_tabs {
+  play(() => {
+    (site, _) = Site.with_outlets()
+    office = site.contractor.open_tab("/houses/{site.house.id}/statement")
+    office.click("Cancel 2 × Outlet")
+    office.type("Reason", each("   ", "a".repeat(301)))
+    office.click("Cancel the order")
+    expect office.is_visible("Say why, in up to 300 characters.") and site.owes() == 170
+
+    office.type("Reason", "a".repeat(300))
+    office.click("Cancel the order")
+    expect site.orders().is_empty()
+  })
+}
+
 test "only the contractor can cancel an order, and not one that's wired" {
   play(() => {
     site = Site.open()

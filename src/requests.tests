@@ -5,7 +5,8 @@ import server/scenarios { move_clock, wait }
 import ../share/pricing { Prices }
 import ./extras { Details }
 import ./helpers {
-  buying, id_of, invited, new_house, outlet, position, reassign, server_time, setting,
+  after_mail, buying, id_of, invited, mail_to, new_house, outlet, position, reassign, server_time,
+  setting,
 }
 import ./main { play }
 import ./people { Assignment }
@@ -377,5 +378,33 @@ test "a foreman who is declining a request that has just been withdrawn is told"
     wait(15s)
     tab.click("Decline the request")
     expect tab.is_visible("That request is no longer waiting.")
+  })
+}
+
+test "backing out of a removal, a withdrawal, a cancellation or a decline changes nothing"
+    with test_tabs {
+  play(() => {
+    (site, _) = Site.with_outlets()
+    site.close_orders(site.den)
+    _ = site.ask(site.den, 1)
+    since = after_mail()
+
+    house: Text = "/houses/{site.house.id}"
+    for (person, address, button, needs_reason, way_out) in [
+      (site.ann, "{house}/rooms/{site.kitchen.id}", "Remove 2 × Outlet", false, "Keep it"),
+      (site.ann, "{house}/rooms/{site.den.id}", "Withdraw 1 × Outlet", false, "Keep it"),
+      (site.contractor, "{house}/statement", "Cancel 2 × Outlet", true, "Keep it"),
+      (site.foreman, "/requests", "Decline 1 × Outlet in Den", true, "Keep it waiting"),
+    ] {
+      tab = person.open_tab(address)
+      tab.click(button)
+      if needs_reason { tab.type("Reason", "The panel is full") }
+      tab.click(way_out)
+      expect tab.count(css("dialog[open]")) == 0
+    }
+
+    wait(30s)
+    expect (site.owes(), site.waiting().size, site.entries()) == (170, 1, 3)
+    expect mail_to("ann", since).is_empty()
   })
 }

@@ -134,6 +134,26 @@ test "a date counts down, and one that goes by doesn't change the price" with te
   })
 }
 
+test "a date for painting is counted down for two weeks, and has its year if that's another"
+    with test_tabs {
+  play(() => {
+    (site, _) = Site.with_outlets()
+    site.advance(site.office, to: :closed_walls)
+    crew = site.foreman.open_tab("/houses/{site.house.id}/work")
+    for (typed, shown) in [
+      ("2027-03-02", "Paint goes on tomorrow"),
+      ("2027-03-15", "Paint goes on in 14 days"),
+      ("2027-03-16", "Paint goes on Mar 16"),
+      ("2028-01-05", "Paint goes on Jan 5, 2028"),
+    ] {
+      crew.click("Due date for Office")
+      crew.type("Date", typed)
+      crew.click("Save")
+      expect site.ann.open_tab("/").texts(css(".cutaway .due")) == [shown]
+    }
+  })
+}
+
 test "the room that's due soonest leads the wiring list and its house's card" with test_tabs {
   play(() => {
     site = Site.open()
