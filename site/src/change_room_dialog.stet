@@ -6,7 +6,7 @@ import ../../src/houses { Room }
 import ../../src/orders { Order }
 import ../../src/room_changes
 import ./deadline
-import ./order_parts { as_shown }
+import ./order_parts { as_shown, order_title }
 import ./parts { dollars, Field }
 
 // `order` is as it was when the dialog opened, so the change is refused if it has left that room,
@@ -32,7 +32,7 @@ pub view ChangeRoomDialog(order: Order, rooms: List<Room>, on.close) {
         await on.close()
       }
     >
-      <h2>"Change the room for {order.quantity} × {order.name}"</h2>
+      <h2>"Change the room for {order_title(order)}"</h2>
       <p class="muted">
         "It can go from {order.room_name} to another room at the same stage, and stays at {dollars(order.unit_price)} each."
       </p>

@@ -4,7 +4,7 @@ import locale
 import ../../src/history { ShownEvent }
 import ../../src/state { Item }
 import ./house_layout { HouseLayout }
-import ./parts { dollars, Empty }
+import ./parts { counted, dollars, Empty }
 
 view HistoryScreen(
   house_id: Text,
@@ -41,7 +41,7 @@ fn describe(event: ShownEvent) -> Text {
   match event {
     :ordered(item) => "ordered {placed(item)}, at {dollars(item.unit_price)} each."
     :removed(item) => "removed {placed(item)}."
-    :changed_room(item, to) => "changed {item.quantity} × {item.name}, at {dollars(item.unit_price)} each, from {item.room_name} to {to}."
+    :changed_room(item, to) => "changed {counted(item.quantity, item.name)}, at {dollars(item.unit_price)} each, from {item.room_name} to {to}."
     :canceled(item, some(reason)) => "canceled {placed(item)}: “{reason}”"
     :canceled(item, none) => "canceled {placed(item)}."
     :wired(item) => "marked {placed(item)} as wired."
@@ -62,7 +62,7 @@ fn describe(event: ShownEvent) -> Text {
   }
 }
 
-fn placed(item: Item) -> Text { "{item.quantity} × {item.name} in {item.room_name}" }
+fn placed(item: Item) -> Text { "{counted(item.quantity, item.name)} in {item.room_name}" }
 
 fn icon_of(event: ShownEvent) -> icons.Drawing {
   match event {

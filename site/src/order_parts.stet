@@ -2,11 +2,14 @@
 import widgets/dialog
 import ../../src/access { Action }
 import ../../src/orders { Order, ShownOrder }
-import ./parts { dollars, Field }
+import ./parts { counted, dollars }
+import ./reason_dialog { ReasonDialog }
 
 pub fn as_shown(order: Order) -> ShownOrder {
   ShownOrder { id: order.id, placement: order.placement }
 }
+
+pub fn order_title(order: Order) -> Text { counted(order.quantity, order.name) }
 
 pub view OrderStatus(order: Order) {
   if order.is_wired {
@@ -33,7 +36,7 @@ pub view BuyerButtons(order: Order, may: List<Action>, on.change_room) {
     if may.has(:change_room) {
       <button
         class="small screen-only"
-        aria-label="Change room for {order.quantity} × {order.name}"
+        aria-label="Change room for {order_title(order)}"
         on.click={on.change_room()}
       >
         "Change room"
@@ -48,7 +51,7 @@ view RemoveButton(order: Order) {
     skip if running
 
     seen = as_shown(order)  // The row may get another place while they read the question.
-    question = "Remove {order.quantity} × {order.name}?"
+    question = "Remove {order_title(order)}?"
     detail = "{dollars(order.total)} comes off your total. If you add it again, you'll pay that day's price."
     if await dialog.confirm(
       question,
@@ -61,32 +64,20 @@ view RemoveButton(order: Order) {
     }
   }
 
-  <button
-    class="small screen-only"
-    aria-label="Remove {order.quantity} × {order.name}"
-    on.click={remove()}
-  >
+  <button class="small screen-only" aria-label="Remove {order_title(order)}" on.click={remove()}>
     "Remove"
   </button>
 }
 
 pub view CancelDialog(order: Order, on.close) {
-  <dialog.Dialog aria-label="Cancel an order" on.close={on.close()}>
-    <form
-      on.submit={
-        await Server.orders.cancel(as_shown(order), form)
-        await on.close()
-      }
-    >
-      <h2>"Cancel {order.quantity} × {order.name} in {order.room_name}?"</h2>
-      <p class="muted">
-        "{dollars(order.total)} comes off the statement. The buyers are mailed your reason, and can read it in their house's history."
-      </p>
-      <Field label="Reason" name="reason" required autocomplete="off" autofocus/>
-      <footer>
-        <button type="button" on.click={on.close()}>"Keep it"</button>
-        <button class="danger">"Cancel the order"</button>
-      </footer>
-    </form>
-  </dialog.Dialog>
+  <ReasonDialog
+    label="Cancel an order"
+    question="Cancel {order_title(order)} in {order.room_name}?"
+    keep="Keep it"
+    submit="Cancel the order"
+    on.send={await Server.orders.cancel(as_shown(order), value)}
+    on.close={on.close()}
+  >
+    "{dollars(order.total)} comes off the statement. The buyers are mailed your reason, and can read it in their house's history."
+  </ReasonDialog>
 }

@@ -10,6 +10,9 @@ pub fn dollars(amount: Usd) -> Text {
   locale.money(amount, "USD", decimals: if amount.units % 100 == 0 { 0 } else { 2 })
 }
 
+// As in "2 × Outlet".
+pub fn counted(quantity: Int, name: Str) -> Text { "{quantity} × {name}" }
+
 // Heads the price that a buyer would pay by waiting until this stage.
 pub table once(stage: Stage) -> Str {
   :open_walls   => "While walls are open"

@@ -2,13 +2,16 @@
 import widgets/dialog
 import ../../src/houses
 import ../../src/requests { Request }
-import ./parts { dollars, Field }
+import ./parts { counted, dollars }
+import ./reason_dialog { ReasonDialog }
+
+pub fn request_title(request: Request) -> Text { counted(request.quantity, request.name) }
 
 pub view WithdrawButton(request: Request) {
   action withdraw() {
     skip if running
 
-    question = "Withdraw the request for {request.quantity} × {request.name}?"
+    question = "Withdraw the request for {request_title(request)}?"
     if await dialog.confirm(
       question,
       accept: "Withdraw",
@@ -21,7 +24,7 @@ pub view WithdrawButton(request: Request) {
 
   <button
     class="ghost small screen-only"
-    aria-label="Withdraw {request.quantity} × {request.name}"
+    aria-label="Withdraw {request_title(request)}"
     on.click={withdraw()}
   >
     "Withdraw"
@@ -30,7 +33,7 @@ pub view WithdrawButton(request: Request) {
 
 // The foreman's two answers.
 pub view AnswerButtons(request: Request, on.decline) {
-  live what = "{request.quantity} × {request.name} in {request.room_name}"
+  live what = "{request_title(request)} in {request.room_name}"
 
   action accept() {
     skip if running
@@ -50,22 +53,16 @@ pub view AnswerButtons(request: Request, on.decline) {
 }
 
 pub view DeclineDialog(request: Request, on.close) {
-  <dialog.Dialog aria-label="Decline a request" on.close={on.close()}>
-    <form
-      on.submit={
-        await Server.requests.decline(request.id, form)
-        await on.close()
-      }
-    >
-      <h2>"Decline {request.quantity} × {request.name} in {request.room_name}?"</h2>
-      <p class="muted">"The buyers of {request.house_name} will be told your reason."</p>
-      <Field label="Reason" name="reason" required autocomplete="off" autofocus/>
-      <footer>
-        <button type="button" on.click={on.close()}>"Keep it waiting"</button>
-        <button class="danger">"Decline the request"</button>
-      </footer>
-    </form>
-  </dialog.Dialog>
+  <ReasonDialog
+    label="Decline a request"
+    question="Decline {request_title(request)} in {request.room_name}?"
+    keep="Keep it waiting"
+    submit="Decline the request"
+    on.send={await Server.requests.decline(request.id, value)}
+    on.close={on.close()}
+  >
+    "The buyers of {request.house_name} will be told your reason."
+  </ReasonDialog>
 }
 
 // Asks the foreman about a move or a handover, and says how many requests it will lapse. With no

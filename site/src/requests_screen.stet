@@ -5,7 +5,7 @@ import ../../src/account
 import ../../src/requests { Request }
 import ./layout { Shell }
 import ./parts { dollars }
-import ./request_parts { AnswerButtons, DeclineDialog }
+import ./request_parts { AnswerButtons, DeclineDialog, request_title }
 
 fn columns(may_answer: Bool) -> List<data_table.Column> {
   var all: List<data_table.Column> = [
@@ -39,7 +39,7 @@ view RequestsScreen() at "/requests" in Shell {
     view cell(request, field) {
       match field {
         "name" => <span class="wish">
-          <strong>"{request.quantity} × {request.name}"</strong>
+          <strong>{request_title(request)}</strong>
           if not request.placement.is_blank() { <small class="muted">{request.placement}</small> }
         </span>
         "house_name" => <a href="/houses/{request.id.house_id}/rooms/{request.id.room_id}">

@@ -11,7 +11,7 @@ import ../../src/wiring { Checklist }
 import ./deadline { Deadline }
 import ./deadline_dialog { DeadlineDialog }
 import ./due_date { DueDate }
-import ./order_parts { as_shown }
+import ./order_parts { as_shown, order_title }
 import ./plan_dialog { PlanDialog }
 import ./request_parts { confirm_lapsing }
 import ./stage_track { StageTrack }
@@ -71,7 +71,7 @@ view ChecklistItem(order: Order, may_tick: Bool) {
         on.change={Server.wiring.set_wired(as_shown(order), checked)}
       />
       <span>
-        <strong>"{order.quantity} × {order.name}"</strong>
+        <strong>{order_title(order)}</strong>
         if not order.placement.is_blank() { <small>{order.placement}</small> }
       </span>
     </label>

@@ -1,6 +1,7 @@
 // One room of a house: what each extra costs there today and later, and what has been ordered
 // or asked for.
 import icons { Icon }
+import ../../share/pricing { Stage, Usd }
 import ../../src/access { Action }
 import ../../src/account
 import ../../src/houses { Room }
@@ -12,9 +13,9 @@ import ./deadline { Deadline }
 import ./due_date { DueDate }
 import ./house_layout { HouseLayout }
 import ./offer_table { OfferTable }
-import ./order_parts { BuyerButtons, OrderStatus }
+import ./order_parts { BuyerButtons, order_title, OrderStatus }
 import ./parts { dollars, Empty }
-import ./request_parts { AnswerButtons, DeclineDialog, WithdrawButton }
+import ./request_parts { AnswerButtons, DeclineDialog, request_title, WithdrawButton }
 import ./stage_track { StageTrack }
 
 view RoomScreen(
@@ -80,12 +81,14 @@ view RoomOrders(room: Room, accepted: List<Order>, may: List<Action>, on.change_
       <ul>
         for order in accepted key order.id.order_id {
           <li>
-            <div class="line">
-              <strong>"{order.quantity} × {order.name}"</strong>
+            <Terms
+              title={order_title(order)}
+              placement={order.placement}
+              unit_price={order.unit_price}
+              stage={order.stage}
+            >
               <strong class="number">{dollars(order.total)}</strong>
-            </div>
-            if not order.placement.is_blank() { <small>{order.placement}</small> }
-            <small class="muted">"{dollars(order.unit_price)} each · {order.stage.label}"</small>
+            </Terms>
             <div class="line status-line">
               <OrderStatus order={order}/>
               if not order.is_wired {
@@ -109,12 +112,14 @@ view RoomRequests(waiting: List<Request>, may: List<Action>, on.decline: Request
     <ul>
       for request in waiting key request.id.request_id {
         <li>
-          <div class="line">
-            <strong>"{request.quantity} × {request.name}"</strong>
+          <Terms
+            title={request_title(request)}
+            placement={request.placement}
+            unit_price={request.unit_price}
+            stage={request.stage}
+          >
             <span class="number">{dollars(request.total)}</span>
-          </div>
-          if not request.placement.is_blank() { <small>{request.placement}</small> }
-          <small class="muted">"{dollars(request.unit_price)} each · {request.stage.label}"</small>
+          </Terms>
           <div class="line status-line">
             <span class="status">"Waiting"</span>
             if may.has(:ask_late) { <WithdrawButton request={request}/> }
@@ -126,4 +131,11 @@ view RoomRequests(waiting: List<Request>, may: List<Action>, on.decline: Request
       }
     </ul>
   </section>
+}
+
+// What's been ordered or asked for. The children are its amount, which is bold only if it's owed.
+view Terms(title: Str, placement: Str, unit_price: Usd, stage: Stage, children: view()) {
+  <div class="line"><strong>{title}</strong>children()</div>
+  if not placement.is_blank() { <small>{placement}</small> }
+  <small class="muted">"{dollars(unit_price)} each · {stage.label}"</small>
 }

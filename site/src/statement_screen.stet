@@ -9,7 +9,7 @@ import ../../src/houses
 import ../../src/orders { Order }
 import ./change_room_dialog { ChangeRoomDialog }
 import ./house_layout { HouseLayout }
-import ./order_parts { BuyerButtons, CancelDialog, OrderStatus, OrderTotals }
+import ./order_parts { BuyerButtons, CancelDialog, order_title, OrderStatus, OrderTotals }
 import ./parts { dollars, Empty, ExtraTitle }
 
 view StatementScreen(house_id: Text) at "/houses/{house_id}/statement" in HouseLayout {
@@ -120,7 +120,7 @@ view Cell(order: Order, field: Str, may: List<Action>, on.change_room, on.cancel
       if may.has(:manage_orders) {
         <button
           class="ghost small screen-only"
-          aria-label="Cancel {order.quantity} × {order.name}"
+          aria-label="Cancel {order_title(order)}"
           on.click={on.cancel()}
         >
           "Cancel"
