@@ -339,7 +339,7 @@ test "the crew has the site's requests, oldest first, and the foreman answers th
   })
 }
 
-test "before a move the foreman is told what will lapse, and again if more has come"
+test "before a move the foreman is told what will lapse, and again if that count has risen"
     with test_tabs {
   play(() => {
     site = Site.open()

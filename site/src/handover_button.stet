@@ -11,15 +11,7 @@ pub view HandoverButton(house: House) {
     skip if running
 
     detail = "Its buyers won't be able to order any more extras."
-    waiting = house.rooms.sum(room => room.requests)
-    if await confirm_lapsing(
-      "Hand {house.name} over?",
-      detail,
-      "Hand it over",
-      house.id,
-      none,
-      waiting,
-    ) {
+    if await confirm_lapsing(:in_house(house), "Hand {house.name} over?", detail, "Hand it over") {
       await Server.handover.hand_over(house.id)
     }
   }

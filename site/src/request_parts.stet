@@ -1,6 +1,6 @@
 // What goes beside waiting requests, wherever they're listed.
 import widgets/dialog
-import ../../src/houses
+import ../../src/houses { House, Room }
 import ../../src/requests { Request }
 import ./parts { counted, dollars }
 import ./reason_dialog { ReasonDialog }
@@ -65,25 +65,34 @@ pub view DeclineDialog(request: Request, on.close) {
   </ReasonDialog>
 }
 
-// Asks the foreman about a move or a handover, and says how many requests it will lapse. With no
-// room, that's the whole house's. If more come while they read it, they're asked again.
-pub fn confirm_lapsing(
-  question: Str,
-  detail: Str,
-  accept: Str,
-  house_id: Str,
-  room_id: Text?,
-  shown: Int,
-) -> Bool {
-  var told = shown
+// Whose requests a press will lapse: a room's for a move, and a house's for a handover.
+pub type Lapsing = in_room(Room) | in_house(House)
+
+// Asks the foreman about a move or a handover, and says how many requests it will lapse. They're
+// asked again only if that count has risen by the time that they answer.
+pub fn confirm_lapsing(lapsing: Lapsing, question: Str, detail: Str, accept: Str) -> Bool {
+  var told = match lapsing {
+    :in_room(room) => room.requests
+    :in_house(house) => house.rooms.sum(it => it.requests)
+  }
+
   loop {
-    lapsing = told.with_noun("waiting request", "waiting requests")
-    warning: Text = if told > 0 { "{lapsing} will lapse. {detail}" } else { detail }
+    count = told.with_noun("waiting request", "waiting requests")
+    warning: Text = if told > 0 { "{count} will lapse. {detail}" } else { detail }
     if not await dialog.confirm(question, warning, accept: accept) { return false }
 
-    house = await Server.houses.one(house_id)
-    waiting = house.rooms.filter(it => room_id is none or room_id == it.id).sum(it => it.requests)
+    waiting = await count_again(lapsing)
     if waiting <= told { return true }
     told = waiting
   }
+}
+
+// This asks the server, since the screen may be behind.
+fn count_again(lapsing: Lapsing) -> Int {
+  rooms = match lapsing {
+    :in_room(room) => (await Server.houses.one(room.house_id)).rooms.filter(it => it.id == room.id)
+    :in_house(house) => (await Server.houses.one(house.id)).rooms
+  }
+
+  rooms.sum(it => it.requests)
 }

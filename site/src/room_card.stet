@@ -96,14 +96,7 @@ view ForemanButtons(room: Room) {
 
     question = "Move {room.name} to {to.label.lower_ascii()}?"
     detail = "From now on, new extras in this room are charged at that stage's prices."
-    if await confirm_lapsing(
-      question,
-      detail,
-      move_label(to),
-      room.house_id,
-      room.id,
-      room.requests,
-    ) {
+    if await confirm_lapsing(:in_room(room), question, detail, move_label(to)) {
       await Server.stages.advance(@decision.seen)
     }
   }
@@ -113,7 +106,7 @@ view ForemanButtons(room: Room) {
 
     question = "Move {room.name} back to {to.label.lower_ascii()}?"
     detail = "This is for putting a mistake right. Orders that have been accepted keep their price."
-    if await confirm_lapsing(question, detail, "Move back", room.house_id, room.id, room.requests) {
+    if await confirm_lapsing(:in_room(room), question, detail, "Move back") {
       await Server.stages.move_back(@decision.seen)
     }
   }
