@@ -6,7 +6,6 @@ import server/members
 import server/private_rows { Private, Reader }
 import ./account
 import ./history { Line, ShownEvent }
-import ./orders { ShownOrder }
 import ./roles
 import ./roles { Role }
 import ./state { Entry, House, Order, OrderKey, Request, RequestKey, Room, State, Terms, Wish }
@@ -164,36 +163,8 @@ pub fn Visit.orders(self, db: State, room_id: Str) -> List<(OrderKey, Order)> {
   found
 }
 
-// The order that a press is about, if it's still in the room and at the place that the screen
-// showed.
-pub fn Visit.order(self, db: State, seen: ShownOrder) -> Order {
-  order =
-    db.orders.get((@house_id, seen.id.room_id, seen.id.order_id)) else fail @no_such_order(db, seen)
-  if @new_place(order, seen) is some(news) { fail calls.invalid("{news}, so nothing was changed.") }
-
-  order
-}
-
-// An order that has changed room is still owed for, so nobody may be told that it's been removed.
-fn Visit.no_such_order(self, db: State, seen: ShownOrder) -> calls.CallError {
-  for (room_id, room) in @rooms(db) {
-    order = db.orders.get((@house_id, room_id, seen.id.order_id)) else continue
-    start = @new_place(order, seen).map(news => "{news}, and it's") else "That order is"
-    return calls.not_found("{start} now in {room.name}, so nothing was changed.")
-  }
-
-  calls.not_found("That order has been removed.")
-}
-
-// What to tell a screen that doesn't show the order's place. It's none for one that does.
-fn Visit.new_place(self, order: Order, seen: ShownOrder) -> Text? {
-  placement = @terms(order).placement
-  if placement == seen.placement { return none }
-  if placement.is_blank() {
-    "That order now has no place"
-  } else {
-    "That order's place is now “{placement}”"
-  }
+pub fn Visit.order(self, db: State, room_id: Str, order_id: Str) -> Order? {
+  db.orders.get((@house_id, room_id, order_id))
 }
 
 pub fn Visit.requests(self, db: State, room_id: Str) -> List<(RequestKey, Request)> {

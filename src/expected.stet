@@ -307,20 +307,20 @@ pub spec fn has_each_room(db: State, lists: [Checklist], house_id: Text) -> Bool
 }
 
 // The harm that a list is there to prevent: a room that's held up by something that the crew isn't
-// shown. `stages.advance` claims that only what's waiting holds a room up.
+// shown. `stages.advance` claims that only what's unwired holds a room up.
 pub proof fn list_has_all_that_holds_a_room_up(db: State, shown: Checklist) {
   require is_checklist(db, shown)
 
   spec key = shown.room_key()
   claim every id: Text {
-    db.is_waiting((key.0, key.1, id))
+    db.is_unwired((key.0, key.1, id))
       == any item in shown.items { item.id.order_id == id and not item.is_wired }
   }
 
-  claim shown.items.all(item => item.is_wired) == db.has_nothing_waiting(key)
+  claim shown.items.all(item => item.is_wired) == db.has_nothing_unwired(key)
 
   // The page goes by this count to let the foreman press the button.
-  claim (shown.room.unwired == 0) == db.has_nothing_waiting(key)
+  claim (shown.room.unwired == 0) == db.has_nothing_unwired(key)
 
   accepted = db.orders_in(key)
   prove every (order_key, order) in accepted { db.orders.row((key.0, key.1, order_key.2)) == order }
@@ -330,7 +330,7 @@ pub proof fn list_has_all_that_holds_a_room_up(db: State, shown: Checklist) {
     }
   }
 
-  prove accepted.all(((_, order)) => order.is_wired) == db.has_nothing_waiting(key)
+  prove accepted.all(((_, order)) => order.is_wired) == db.has_nothing_unwired(key)
   if db.houses.row(key.0) is some(house) and db.rooms.row(key) is some(room) {
     prove every (order_key, order) in accepted {
       order.is_wired or shown.items.has(line(house, room, order_key, order))

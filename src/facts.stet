@@ -49,7 +49,7 @@ const no_wish = Wish {
 }
 
 // An order that holds its room up.
-pub spec fn State.is_waiting(self, key: OrderKey) -> Bool { @orders.row(key)?.is_wired == false }
+pub spec fn State.is_unwired(self, key: OrderKey) -> Bool { @orders.row(key)?.is_wired == false }
 
 // An order whose tick can't be taken back.
 pub spec fn Order.stays_ticked(self, room: Room) -> Bool {
@@ -58,14 +58,14 @@ pub spec fn Order.stays_ticked(self, room: Room) -> Bool {
       or (@wired_by is some(stage) and stage.step < room.stage.step))
 }
 
-pub spec fn State.has_nothing_waiting(self, room: RoomKey) -> Bool {
-  every id: Text { not @is_waiting((room.0, room.1, id)) }
+pub spec fn State.has_nothing_unwired(self, room: RoomKey) -> Bool {
+  every id: Text { not @is_unwired((room.0, room.1, id)) }
 }
 
 pub spec fn State.is_painted_and_wired(self, house_id: Str) -> Bool {
   every id: Text {
     if @rooms.row((house_id, id)) is some(room) {
-      room.stage is :painted and @has_nothing_waiting((house_id, id))
+      room.stage is :painted and @has_nothing_unwired((house_id, id))
     }
   }
 }

@@ -25,7 +25,7 @@ claim never uses private_rows.read_as except [access.admit, state.State.rules]
 
 // Whatever disables someone or changes their role has to stop their invitations, as these do.
 claim never uses members.disable except [people.set_disabled, people.disable_buyer, people.assign]
-claim never uses members.set_role except [people.assign, people.Invitation.save]
+claim never uses members.set_role except [people.assign, people.NewInvitation.save]
 
 fn main() {
   system.private_file_modes()  // so that this machine's other users can't read what it saves

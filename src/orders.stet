@@ -1,4 +1,4 @@
-// A house's orders, and how one is taken back.
+// A house's orders, how a press finds the one that its screen showed, and how one is taken back.
 import calls
 import fields
 import server/backend { Tx, User }
@@ -102,6 +102,39 @@ pub fn count_unwired(orders: [Order]) -> Int {
   orders.filter(order => not order.is_wired).sum(order => order.quantity)
 }
 
+// The order that a press is about, if it's still in the room and at the place that the screen
+// showed.
+pub fn order_as_seen(db: State, visit: Visit, seen: ShownOrder) -> state.Order {
+  order = visit.order(db, seen.id.room_id, seen.id.order_id) else fail not_in_room(db, visit, seen)
+  if news_of_place(visit, order, seen) is some(news) {
+    fail calls.invalid("{news}, so nothing was changed.")
+  }
+
+  order
+}
+
+// An order that has changed room is still owed for, so nobody may be told that it's been removed.
+fn not_in_room(db: State, visit: Visit, seen: ShownOrder) -> calls.CallError {
+  for (room_id, room) in visit.rooms(db) {
+    order = visit.order(db, room_id, seen.id.order_id) else continue
+    start = news_of_place(visit, order, seen).map(news => "{news}, and it's") else "That order is"
+    return calls.not_found("{start} now in {room.name}, so nothing was changed.")
+  }
+
+  calls.not_found("That order has been removed.")
+}
+
+// What to tell a screen that doesn't show the order's place. It's none for one that does.
+fn news_of_place(visit: Visit, order: state.Order, seen: ShownOrder) -> Text? {
+  placement = visit.terms(order).placement
+  if placement == seen.placement { return none }
+  if placement.is_blank() {
+    "That order now has no place"
+  } else {
+    "That order's place is now “{placement}”"
+  }
+}
+
 export mutation remove(edit db: State, edit tx: Tx, seen: ShownOrder) {
   claim succeeds
     == (roles.with_rank(old tx.role) is :buyer
@@ -145,7 +178,7 @@ spec fn can_be_taken_out(db: State, seen: ShownOrder) -> Bool {
   id = seen.id
   db.houses.row(id.house_id)?.is_handed_over == false
     and db.rooms.row((id.house_id, id.room_id)) is not none
-    and db.is_waiting(id.key())
+    and db.is_unwired(id.key())
     and seen.is_current(db)
 }
 
@@ -155,7 +188,7 @@ spec fn is_taken_out(before: State, after: State, id: OrderId) -> Bool {
 }
 
 fn take_out(edit db: State, visit: Visit, seen: ShownOrder) -> Item {
-  order = visit.order(db, seen)
+  order = order_as_seen(db, visit, seen)
   if order.is_wired {
     fail calls.invalid("That has already been wired, so it can't be removed.")
   }

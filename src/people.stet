@@ -57,20 +57,20 @@ export query list(staff: Staff) -> List<Person> {
 }
 
 // Adds a member, and mails them a link. Checking the mail settings needs a port, which a
-// transaction can't use. So this returns `After`, and Invitation's `save` is the transaction.
+// transaction can't use. So this returns `After`, and NewInvitation's `save` is the transaction.
 export mutation invite(
   _: Staff,
   name: UserName,
   email: Text,
   assignment: Assignment,
-) -> After<Invitation, ()> {
+) -> After<NewInvitation, ()> {
   account_mail.check_can_send()
-  After(Invitation { name, email, assignment })
+  After(NewInvitation { name, email, assignment })
 }
 
-data Invitation { name: UserName, email: Text, assignment: Assignment }
+data NewInvitation { name: UserName, email: Text, assignment: Assignment }
 
-Invitation is backend.Change {
+NewInvitation is backend.Change {
   fn save(self, staff: Staff, edit db: State, edit tx: Tx) {
     // Only `assign` checks what the contractor was looking at, so an invitation changes nobody who
     // is already listed.
@@ -177,7 +177,8 @@ fn set_home(edit db: State, user_id: Str, assignment: Assignment) {
   }
 }
 
-// For someone who has left. A buyer who has a house needs `disable_buyer`.
+// Disables an account, or enables it again. To disable a buyer who has a house, use
+// `disable_buyer`.
 export mutation set_disabled(
   staff: Staff,
   edit db: State,

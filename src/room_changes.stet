@@ -25,7 +25,7 @@ export mutation change(
     == (roles.with_rank(old tx.role) is :buyer
       and old db.homes.row(tx.user_id) == id.house_id
       and old db.houses.row(id.house_id)?.is_handed_over == false
-      and old db.is_waiting(id.key())
+      and old db.is_unwired(id.key())
       and seen.is_current(old db)
       and room_id != id.room_id
       and old db.rooms.row((id.house_id, room_id)) is some(room)
@@ -61,7 +61,7 @@ export mutation change(
   }
 
   visit = access.visit_to(db, tx, :change_room, seen.id.house_id)
-  order = visit.order(db, seen)
+  order = orders.order_as_seen(db, visit, seen)
   if order.is_wired {
     fail calls.invalid("That has already been wired, so its room can't be changed.")
   }

@@ -19,7 +19,7 @@ export mutation advance(edit db: State, edit tx: Tx, seen: Seen<Position>) {
   claim succeeds
     == (may_move(old db, old tx, seen.value)
       and seen.value.stage is not :painted
-      and old db.has_nothing_waiting((seen.value.house_id, seen.value.room_id)))
+      and old db.has_nothing_unwired((seen.value.house_id, seen.value.room_id)))
   claim if succeeds { has_moved(old db, db, seen.value, steps: 1) }
 
   (visit, room) = room_as_seen(db, tx, :move_rooms, seen)
@@ -106,7 +106,9 @@ export mutation plan(
   }
 
   due = change.over(room.due)
-  if due is some(day) and has_passed(day, tx.now) { fail calls.invalid("That date has passed.") }
+  if due is some(day) and is_over_everywhere(day, tx.now) {
+    fail calls.invalid("That date has passed.")
+  }
 
   for (id, other) in visit.rooms(db) {
     if id == seen.value.room_id or (is_for_all and other.stage == room.stage) {
@@ -118,7 +120,7 @@ export mutation plan(
 }
 
 // The server doesn't know the site's time zone, so a day has passed once it's over everywhere.
-fn has_passed(day: time.Date, now: Moment) -> Bool { day < time.date(now - 12h) }
+fn is_over_everywhere(day: time.Date, now: Moment) -> Bool { day < time.date(now - 12h) }
 
 pub fn room_as_seen(db: State, tx: Tx, action: Action, seen: Seen<Position>) -> (Visit, Room) {
   visit = access.visit_to(db, tx, action, seen.value.house_id)

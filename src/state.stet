@@ -191,7 +191,7 @@ pub State is store.Tables
 
 pub fn State.is_all_wired(self, room: RoomKey) -> Bool {
   // The rules and the mutations both call this, so only this claim would notice a mistake in it.
-  claim result == @has_nothing_waiting(room)
+  claim result == @has_nothing_unwired(room)
 
   @orders.count_by(it => it.unwired, room) == 0
 }

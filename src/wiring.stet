@@ -36,7 +36,7 @@ export query on_site(user: User, db: State) -> List<Checklist> {
   // No room that's held up is left out.
   claim if succeeds {
     every key: OrderKey {
-      if db.is_waiting(key)
+      if db.is_unwired(key)
           and db.rooms.row((key.0, key.1)) is not none
           and db.houses.row(key.0)?.is_handed_over == false {
         any checklist in result { checklist.room_key() == (key.0, key.1) }
@@ -47,7 +47,7 @@ export query on_site(user: User, db: State) -> List<Checklist> {
   access.permit_reading(user, :see_site)
   every_room = in_open_houses(db, user)
   prove every checklist in every_room {
-    checklist.items.size > 0 or db.has_nothing_waiting(checklist.room_key())
+    checklist.items.size > 0 or db.has_nothing_unwired(checklist.room_key())
   } by {
     expected.list_has_all_that_holds_a_room_up(db, checklist)
   }
@@ -125,14 +125,14 @@ export mutation set_wired(edit db: State, edit tx: Tx, seen: ShownOrder, is_wire
   // The harm: something that's ticked as wired at a place that the screen didn't show.
   claim if succeeds {
     every key: OrderKey {
-      if db.orders.row(key) is some(now) and now.is_wired and old db.is_waiting(key) {
+      if db.orders.row(key) is some(now) and now.is_wired and old db.is_unwired(key) {
         (key.1, now.agreed().placement) == (id.room_id, seen.placement)
       }
     }
   }
 
   visit = access.visit_to(db, tx, :tick_off, seen.id.house_id)
-  (order, room) = (visit.order(db, seen), visit.room(db, seen.id.room_id))
+  (order, room) = (orders.order_as_seen(db, visit, seen), visit.room(db, seen.id.room_id))
   if order.is_wired == is_wired { return }
   if not is_wired and order.is_settled(room.stage) {
     fail calls.invalid("{room.name} has moved on since that was wired, so it stays ticked.")

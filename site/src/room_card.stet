@@ -11,8 +11,8 @@ import ../../src/wiring { Checklist }
 import ./deadline { Deadline }
 import ./deadline_dialog { DeadlineDialog }
 import ./due_date { DueDate }
+import ./due_date_dialog { DueDateDialog }
 import ./order_parts { as_shown, order_title }
-import ./plan_dialog { PlanDialog }
 import ./request_parts { confirm_lapsing }
 import ./stage_track { StageTrack }
 
@@ -88,7 +88,7 @@ table move_label(to: Stage) -> Str {
 view ForemanButtons(room: Room) {
   live decision =
     calls.deciding_on(Position { house_id: room.house_id, room_id: room.id, stage: room.stage })
-  var is_planning = false
+  var is_setting_due_date = false
   var is_setting_deadline = false
 
   action advance(to: Stage) {
@@ -124,7 +124,7 @@ view ForemanButtons(room: Room) {
     }
     <div class="dates">
       if room.stage.next() is not none {
-        <button aria-label="Due date for {room.name}" on.click={@is_planning = true}>
+        <button aria-label="Due date for {room.name}" on.click={@is_setting_due_date = true}>
           "Due date"
         </button>
       }
@@ -141,8 +141,13 @@ view ForemanButtons(room: Room) {
       </menus.Menu>
     }
   </footer>
-  if @is_planning {
-    <PlanDialog room={room} key={room.id} seen={@decision.seen} on.close={@is_planning = false}/>
+  if @is_setting_due_date {
+    <DueDateDialog
+      room={room}
+      key={room.id}
+      seen={@decision.seen}
+      on.close={@is_setting_due_date = false}
+    />
   }
   if @is_setting_deadline {
     <DeadlineDialog

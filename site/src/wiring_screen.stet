@@ -10,15 +10,15 @@ import ./room_card { RoomCard }
 view WiringScreen(edit hide_ready: Bool = false) at "/wiring" in Shell {
   live me = await Server.account.profile()
   live checklists = await Server.wiring.on_site()
-  live waiting = @checklists.filter(it => it.room.unwired > 0)
-  live shown = if @hide_ready { @waiting } else { @checklists }
+  live held_up = @checklists.filter(it => it.room.unwired > 0)
+  live shown = if @hide_ready { @held_up } else { @checklists }
 
   <title>"Wiring list"</title>
   <header>
     <hgroup>
       <h1>"Wiring list"</h1>
-      extras = @waiting.sum(it => it.room.unwired).with_noun("extra", "extras")
-      <p>"{extras} to wire in {@waiting.size.with_noun("room", "rooms")}."</p>
+      extras = @held_up.sum(it => it.room.unwired).with_noun("extra", "extras")
+      <p>"{extras} to wire in {@held_up.size.with_noun("room", "rooms")}."</p>
     </hgroup>
     <div class="row screen-only">
       <label>

@@ -6,7 +6,7 @@ import ../../src/houses { Room }
 import ../../src/stages { Position }
 import ./parts { DialogButtons, Field }
 
-pub view PlanDialog(room: Room, seen: Seen<Position>, on.close) {
+pub view DueDateDialog(room: Room, seen: Seen<Position>, on.close) {
   var draft = Draft.of(room.due)
 
   <dialog.Dialog aria-label="Due date" on.close={on.close()}>
