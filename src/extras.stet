@@ -5,7 +5,7 @@ import server/backend { Tx, User }
 import ../share/pricing { Prices }
 import ./access
 import ./common_extras
-import ../share/names
+import ./names
 import ./state { Category, Extra, Name, Note, State }
 
 // The part of an extra that its form edits.
@@ -36,7 +36,7 @@ export query list(user: User, db: State) -> List<Listing> {
 export mutation add(edit db: State, edit tx: Tx, details: Details) {
   access.permit(tx, :set_prices)
   id = tx.new_id()
-  check_name_is_free(db, id, details.name)
+  check_extra_name(db, id, details.name)
   db.extras.insert(id, details.to_extra(is_offered: true))
 }
 
@@ -54,7 +54,7 @@ export mutation update(edit db: State, edit tx: Tx, id: Text, change: Edit<Detai
   access.permit(tx, :set_prices)
   saved = find(db, id)
   details = change.over(Details(saved))
-  check_name_is_free(db, id, details.name)
+  check_extra_name(db, id, details.name)
   db.extras.put(id, details.to_extra(saved.is_offered))
   details
 }
@@ -68,12 +68,8 @@ pub fn find(db: State, id: Str) -> Extra {
   db.extras.get(id) else fail calls.not_found("That extra isn't on the price list.")
 }
 
-// A wiring list names its extras, so two with one name couldn't be told apart.
-fn check_name_is_free(db: State, id: Str, name: Str) {
-  wanted = names.key_of(name)
-  for row in db.extras.all() {
-    if row.key() != id and names.key_of(row.value().name) == wanted {
-      fail calls.invalid("There's already an extra with that name.", field: "name")
-    }
+fn check_extra_name(db: State, id: Str, name: Str) {
+  if names.is_taken(name, db.extras.all(), id, extra => extra.name) {
+    fail calls.invalid("There's already an extra with that name.", field: "name")
   }
 }

@@ -1,4 +1,4 @@
-// The crew goes by names, so each way of giving one has to refuse a name that looks like another.
+// Each way of giving a name has to refuse one that looks like another.
 import calls { Edit }
 import server/scenarios { TestClient }
 import ./extras

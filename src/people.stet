@@ -7,6 +7,7 @@ import calls { Edit }
 import server/backend { After, Staff, Tx }
 import server/members
 import server/password_reset
+import ./access
 import ./account
 import ./account { UserName }
 import ./account_mail
@@ -116,9 +117,7 @@ NewLink is backend.Change {
 export mutation withdraw(staff: Staff, edit db: State, edit tx: Tx, id: Text) {
   members.withdraw_invitation(edit tx, id, members.as_staff(staff), database)
   db.names.remove(id)
-  requests.lapse_all_from(edit db, id)
-  db.homes.remove(id)
-  db.arrivals.remove(id)
+  leave_home(edit db, id)
   db.invitations.remove(id)
 }
 
@@ -161,20 +160,21 @@ fn set_home(edit db: State, user_id: Str, assignment: Assignment) {
       and db.homes.differs_only_at(old db.homes, user_id)
   }
 
-  if assignment.role is :buyer and assignment.house_id is some(house_id) {
-    if not db.houses.has(house_id) { fail calls.not_found("We can't find that house.") }
-    if db.homes.get(user_id) == house_id { return }
-    requests.lapse_all_from(edit db, user_id)
-    db.homes.put(user_id, house_id)
-    match db.newest_entry_id(house_id) {
-      some(entry_id) => db.arrivals.put(user_id, entry_id)
-      none => db.arrivals.remove(user_id)
-    }
-  } else {
-    requests.lapse_all_from(edit db, user_id)
-    db.homes.remove(user_id)
-    db.arrivals.remove(user_id)
-  }
+  (:buyer, some(house_id)) =
+    (assignment.role, assignment.house_id) else return leave_home(edit db, user_id)
+  if not db.houses.has(house_id) { fail access.no_such_house() }
+  if db.homes.get(user_id) == house_id { return }
+
+  leave_home(edit db, user_id)
+  db.homes.put(user_id, house_id)
+  if db.newest_entry_id(house_id) is some(entry_id) { db.arrivals.put(user_id, entry_id) }
+}
+
+// They lose their house, if they have one, and their requests there lapse.
+fn leave_home(edit db: State, user_id: Str) {
+  requests.lapse_all_from(edit db, user_id)
+  db.homes.remove(user_id)
+  db.arrivals.remove(user_id)
 }
 
 // Disables an account, or enables it again. To disable a buyer who has a house, use
@@ -241,7 +241,7 @@ export mutation disable_buyer(
       )
     }
 
-    set_home(edit db, id, Assignment { role: :buyer })
+    leave_home(edit db, id)
   }
 
   disable(edit db, edit tx, staff, id)

@@ -266,7 +266,7 @@ fn item(room_name: Str, wish: Wish) -> Item {
 // For a room that has just moved, once the move's entry is written.
 pub fn lapse_in_room(edit db: State, edit tx: Tx, visit: Visit, room_id: Str) {
   room = visit.room(db, room_id)
-  lapsed = in_room(db, visit, room_id, room)
+  lapsed = items_in(db, visit, room_id, room)
   _ = db.requests.remove_range(:under((visit.house_id, room_id)))
   tell_of_lapses(
     db,
@@ -279,21 +279,18 @@ pub fn lapse_in_room(edit db: State, edit tx: Tx, visit: Visit, room_id: Str) {
 
 // For a house that has just been handed over, once that's in its history.
 pub fn lapse_in_house(edit db: State, edit tx: Tx, visit: Visit) {
-  lapsed = waiting_in(db, visit)
+  lapsed = visit.rooms(db).flat_map(((room_id, room)) => items_in(db, visit, room_id, room))
   _ = db.requests.remove_range(:under(visit.house_id))
   tell_of_lapses(db, edit tx, visit, lapsed, "handed the house over")
 }
 
-fn tell_of_lapses(db: State, edit tx: Tx, visit: Visit, lapsed: [Request], cause: Str) {
-  if lapsed.is_empty() { return }
-  items = lapsed.map(it => Item {
-    room_name: it.room_name,
-    name: it.name,
-    quantity: it.quantity,
-    unit_price: it.unit_price,
-  })
+fn items_in(db: State, visit: Visit, room_id: Str, room: Room) -> List<Item> {
+  visit.requests(db, room_id).map(((_, request)) => item(room.name, visit.wish(request)))
+}
 
-  notices.tell_buyers(db, edit tx, visit, notices.of_lapses(items, cause))
+fn tell_of_lapses(db: State, edit tx: Tx, visit: Visit, lapsed: [Item], cause: Str) {
+  if lapsed.is_empty() { return }
+  notices.tell_buyers(db, edit tx, visit, notices.of_lapses(lapsed, cause))
 }
 
 // For someone who is about to lose their house, if they have one.

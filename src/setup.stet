@@ -2,7 +2,7 @@
 import calls { Edit }
 import server/backend { Tx, User }
 import ./access
-import ../share/names
+import ./names
 import ./state { House, Name, Note, Room, RoomKey, State }
 
 pub data Details { name: Name, address: Note }
@@ -112,21 +112,14 @@ fn delete_room(edit db: State, key: RoomKey, name: Str) {
 
 // ## Names
 
-// The crew goes by names, so two houses can't share one, and nor can two rooms in a house.
 fn check_house_name(db: State, house_id: Str, name: Str) {
-  wanted = names.key_of(name)
-  for row in db.houses.all() {
-    if row.key() != house_id and names.key_of(row.value().name) == wanted {
-      fail calls.invalid("There's already a house with that name.", field: "name")
-    }
+  if names.is_taken(name, db.houses.all(), house_id, house => house.name) {
+    fail calls.invalid("There's already a house with that name.", field: "name")
   }
 }
 
 fn check_room_name(db: State, house_id: Str, room_id: Str, name: Str) {
-  wanted = names.key_of(name)
-  for row in db.rooms.all().under(house_id) {
-    if row.key().1 != room_id and names.key_of(row.value().name) == wanted {
-      fail calls.invalid("A house can't have two rooms called “{name}”.")
-    }
+  if names.is_taken(name, db.rooms.all().under(house_id), (house_id, room_id), room => room.name) {
+    fail calls.invalid("A house can't have two rooms called “{name}”.")
   }
 }
