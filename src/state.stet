@@ -1,6 +1,8 @@
 // What the server saves. rules.stet has the rules that every change to it must follow.
 part facts
 part rules
+part rules/deadlines, rules/handover, rules/history, rules/invitations, rules/office
+part rules/orders, rules/requests, rules/room_changes, rules/rooms, rules/wiring
 
 import time
 import server/members
