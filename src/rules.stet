@@ -14,17 +14,17 @@ pub State is saved_state.Stored {
   fn rules(before: State, after: State, edit tx: saved_state.Tx) {
     // A new table won't compile until it's listed here, which is a reminder to give it a rule.
     State {
-      orders: _,
-      requests: _,
       names: _,
       extras: _,
       houses: _,
       rooms: _,
+      orders: _,
       history: _,
       homes: _,
       arrivals: _,
       invitations: _,
       removals: _,
+      requests: _,
     } = after
 
     history_rules(before, after, edit tx)
@@ -93,4 +93,18 @@ fn State.is_in_reach(self, key: OrderKey, order: Order) -> Bool {
   @stage_of(key) is some(stage) and (order.is_wired or stage.step <= order.stage.step)
 }
 
-fn State.stage_of(self, order: OrderKey) -> Stage? { @rooms.get((order.0, order.1))?.stage }
+// An order's key or a request's, since both begin with their room's.
+type KeyInRoom = (Text, Text, Text)
+
+// The stage that its room is at.
+fn State.stage_of(self, key: KeyInRoom) -> Stage? { @rooms.get((key.0, key.1))?.stage }
+
+// Whether some row that changed passes the test. The store can only say whether all of them pass
+// one, so this asks it whether they all fail.
+fn any_change<K: store.SavedKey, V: Copy + Owned + Equal, By: store.Indexes<K, V>>(
+  before: store.Table<K, V, store.InMemory, By>,
+  after: store.Table<K, V, store.InMemory, By>,
+  passes: fn(K, V?, V?) -> Bool,
+) -> Bool {
+  not after.all_changes(before, (key, was, now) => not passes(key, was, now))
+}

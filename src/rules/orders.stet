@@ -18,6 +18,8 @@ fn order_rules(before: State, after: State, edit tx: saved_state.Tx) {
   )
   proved require kept_own_orders
 
+  // An order that changes room isn't accepted anew. `kept_whole`, in room_changes.stet, has it keep
+  // its price.
   kept_pricing = tx.keeps_rule(
     "an order is accepted at the listed price for its room's stage",
     orders.all_changes(before.orders, (key, was, now) => {
@@ -36,7 +38,8 @@ fn order_rules(before: State, after: State, edit tx: saved_state.Tx) {
   )
   proved require kept_terms
 
-  // Removing one writes an entry too, but each can be removed only once.
+  // Removing one writes an entry too, but each can be removed only once. A change of room adds no
+  // order, by `kept_whole` in room_changes.stet, where `kept_entry_limit` limits its entries.
   kept_limits = tx.keeps_rule(
     "no order or request takes a house past its limits",
     orders.all_changes(before.orders, (key, was, _) => {
@@ -49,6 +52,8 @@ fn order_rules(before: State, after: State, edit tx: saved_state.Tx) {
   )
   proved require kept_limits
 
+  // A move has its own entry, by `kept_move_entries` in rooms.stet, and so does a change of room,
+  // by `kept_room_change_entries` in room_changes.stet.
   kept_order_entries = tx.keeps_rule(
     "an entry says what was done to an order, with its room, name, quantity and price",
     orders.all_changes(before.orders, (key, was, now) => {
@@ -81,7 +86,7 @@ fn State.is_in_limits(self, house_id: Str) -> Bool {
     and @history.count_under(house_id) <= max_entries
 }
 
-// The move has its own entry, and nothing else about the order has changed.
+// Its room has moved on over the order, and nothing else about it has changed.
 fn is_settled_by_move(
   before: State,
   after: State,

@@ -85,9 +85,9 @@ fn State.has_no_request_from(self, house_id: Str, asker_id: Str) -> Bool {
 fn is_acceptance(before: State, after: State, key: OrderKey, now: Order?) -> Bool {
   order = now else return false
   after.orders.all_changes(before.orders, (other, _, _) => other == key)
-    and not after.requests.all_changes(before.requests, (asked, was, left) => {
-      (some(request), none) = (was, left) else return true
-      not ((asked.0, asked.1) == (key.0, key.1) and is_as_asked(order, request, key.0))
+    and any_change(before.requests, after.requests, (asked, was, left) => {
+      (some(request), none) = (was, left) else return false
+      (asked.0, asked.1) == (key.0, key.1) and is_as_asked(order, request, key.0)
     })
 }
 

@@ -48,9 +48,11 @@ fn all_room_changes(before: State, after: State, is_fair: fn(OrderKey, OrderKey)
   })
 }
 
+// Whether this key is either end of a change of room. A rule that lets such a key off has to say
+// which of the rules above covers it instead.
 fn changes_room(before: State, after: State, key: OrderKey) -> Bool {
-  not after.orders.all_changes(before.orders, (other, _, _) => {
-    not (is_room_change(before, after, key, other) or is_room_change(before, after, other, key))
+  any_change(before.orders, after.orders, (other, _, _) => {
+    is_room_change(before, after, key, other) or is_room_change(before, after, other, key)
   })
 }
 
