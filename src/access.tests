@@ -2,7 +2,7 @@
 import calls { Edit, Seen }
 import time
 import server/access_test { Customer }
-import server/scenarios { Reply, anonymous, move_clock }
+import server/scenarios { Reply, TestClient, anonymous, move_clock }
 import server/two_worlds
 import ./extras
 import ./handover
@@ -20,8 +20,7 @@ import ./site { Site, shown_in }
 import ./stages
 import ./state { Reason }
 import ./wiring
-import ./houses
-import ./requests
+import ./houses { House }
 import ./room_changes
 
 with scenarios
@@ -44,13 +43,14 @@ test "a neighbor can't tell what's been ordered next door, or how far that house
   set_time_limit(10m)
   two_worlds.run(play, worlds => {
     site = Site.open()
-    (neighbor, _) = site.add_neighbor()
+    (neighbor, next_door) = site.add_neighbor()
     order = site.order(site.kitchen, 1, "By the sink")
     _ = worlds.secretly(owner: site.ann, outsiders: [neighbor, anonymous()], () => {
       site.advance(site.den, to: :closed_walls)
       site.ann.post_call(Server.ordering.place(Seen.of(site.quote(site.kitchen)), 3, "Island"))
     })
 
+    try_all_offers(neighbor, [site.house, next_door])
     _ = neighbor.post_call(Server.room_changes.change(order, site.den.id, ""))
     _ = neighbor.post_call(Server.requests.ask(Seen.of(site.quote(site.kitchen)), 1, ""))
   })
@@ -81,6 +81,7 @@ test "a neighbor can't tell of a removal, a cancellation, a tick, a date or a mo
     }
 
     _ = site.order(next_door.rooms[0], 1, buyer: neighbor)
+    try_all_offers(neighbor, [site.house, next_door])
   })
 }
 
@@ -102,6 +103,7 @@ test "a neighbor can't tell that an order has changed room" {
     _ = neighbor.post_call(Server.orders.remove(ShownOrder { ..order, placement: "By the bed" }))
 
     _ = neighbor.post_call(Server.requests.ask(Seen.of(site.quote(site.kitchen)), 1, ""))
+    try_all_offers(neighbor, [site.house, next_door])
   })
 }
 
@@ -123,6 +125,7 @@ test "a neighbor can't tell of a deadline, a request or an answer to one" {
     for request in asked { _ = neighbor.post_call(Server.requests.withdraw(request)) }
     _ = neighbor.post_call(Server.requests.ask(Seen.of(quote), 1, ""))
     _ = site.ask(next_door.rooms[0], 1, buyer: neighbor)
+    try_all_offers(neighbor, [site.house, next_door])
   })
 }
 
@@ -150,6 +153,7 @@ test "a buyer who has moved can't tell that their old house has been resold and 
     _ = leaver.post_call(Server.room_changes.change(order, site.den.id, ""))
     _ = leaver.post_call(Server.requests.ask(Seen.of(quote), 1, ""))
     _ = leaver.post_call(Server.requests.withdraw(request))
+    try_all_offers(leaver, [site.house, next_door])
   })
 }
 
@@ -169,7 +173,19 @@ test "a house's next buyer can't tell why an order was canceled, or a request de
 
     reassign(site.contractor, "bo", from: buying(none), to: buying(site.house.id))
     expect bo.send(Server.history.page(site.house.id, none)).lines.size == 5
+    try_all_offers(bo, [site.house])
   })
+}
+
+// The site has too many ids for `two_worlds` to pair each house with each room by itself.
+fn try_all_offers(outsider: TestClient, houses: [House]) {
+  for house in houses {
+    for room in houses.flat_map(it => it.rooms) {
+      for caller in [copy outsider, anonymous()] {
+        _ = caller.post_call(Server.ordering.offers(house.id, room.id))
+      }
+    }
+  }
 }
 
 fn turn_down(site: Site, order: ShownOrder, request: RequestId, reason: Reason) -> Reply {
